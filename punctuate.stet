@@ -1,1 +1,37 @@
 // Turns a manuscript's plain quotes, hyphens and dots into book punctuation as it streams through.
+
+import ./src/decoder { Decoder, NotUtf8 }
+import ./src/stream { Stream }
+import ./src/style { Style }
+
+// The next part of the result.
+pub data Output { text: Text }
+
+// The state of one manuscript on its way through.
+pub unique type Filter { decoder: Decoder, stream: Stream }
+
+// Begins a manuscript.
+export fn Filter.new(style: Style) -> Filter {
+  Filter { decoder: Decoder.new(), stream: Stream.new(style) }
+}
+
+// Takes the next bytes of the manuscript, which may be cut anywhere, and returns the paragraphs
+// that they complete. If it fails, none of the chunk has been taken.
+export fn Filter.push(edit self, chunk: [u8]) -> Output fails NotUtf8 {
+  claim if fails { identical(self, old self) }
+
+  text = @decoder.decode(chunk)
+  Output { text: encode(@stream.push(text)) }
+}
+
+// Ends the manuscript, and returns the rest of the result. It frees the filter, even if it fails.
+export fn Filter.finish(take self) -> Output fails NotUtf8 {
+  @decoder.finish()
+  Output { text: encode(@stream.finish()) }
+}
+
+fn encode(chars: [Char]) -> Text {
+  var text = ""
+  for c in chars { text.push_char(c) }
+  text
+}

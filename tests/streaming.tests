@@ -1,0 +1,46 @@
+import ../punctuate { Filter }
+import ../src/decoder { NotUtf8 }
+import ../src/style { Style }
+
+test "a paragraph comes out once its blank line has arrived" {
+  var filter = Filter.new(Style {})
+  expect filter.push("One\ntwo\n").text == ""
+  expect filter.push(" \t\r\nThree").text == "One\ntwo\n \t\r\n"
+  expect filter.finish().text == "Three"
+}
+
+test "each line can be a paragraph" {
+  var filter = Filter.new(Style { paragraphs: :every_line })
+  expect filter.push("One\r\ntwo").text == "One\r\n"
+}
+
+test "a blank line in a verbatim passage doesn't end the paragraph" {
+  var filter = Filter.new(Style {})
+  expect filter.push("a \{b \{c}\n\nd").text == ""
+  expect filter.push("} e}\n\nf").text == "a \{b \{c}\n\nd} e}\n\n"
+}
+
+test "an empty manuscript gives nothing" { expect Filter.new(Style {}).finish().text == "" }
+
+test "a chunk may end inside a character" {
+  bytes = "é€𝄞".bytes
+  cut = each(0..10)
+  var filter = Filter.new(Style {})
+  _ = filter.push(bytes[..cut])
+  _ = filter.push(bytes[cut..])
+  expect filter.finish().text == "é€𝄞"
+}
+
+test "a chunk that isn't UTF-8 is refused whole" {
+  var filter = Filter.new(Style {})
+  _ = filter.push("caf")
+  expect filter.push(['e', 0xe9, ' ']) fails NotUtf8 { offset: 4 }
+  _ = filter.push("é")
+  expect filter.finish().text == "café"
+}
+
+test "a manuscript can't end inside a character" {
+  var filter = Filter.new(Style {})
+  _ = filter.push(['a', 0xc3])
+  expect filter.finish() fails NotUtf8 { offset: 1 }
+}
