@@ -1,0 +1,65 @@
+// A small export tool. It pushes standard input through the filter, and writes the result to
+// standard output.
+#include <stdio.h>
+#include <string.h>
+#include "punctuate.h"
+
+enum { EXIT_DONE = 0, EXIT_FAILED = 2 };
+
+static const char usage[] =
+  "usage: export [OPTION]... < draft > book\n"
+  "  --line-paragraphs  each line is a paragraph\n";
+
+static bool read_options(int count, char **args, punctuate_Style *style) {
+  for (int i = 1; i < count; i++) {
+    const char *arg = args[i];
+    if (!strcmp(arg, "--line-paragraphs")) style->paragraphs = punctuate_Paragraphs_every_line;
+    else return false;
+  }
+  return true;
+}
+
+// Writes out what a call returned, and frees it. Returns false if the call failed.
+static bool deliver(punctuate_OutputOrNotUtf8 result) {
+  if (result.kind == punctuate_OutputOrNotUtf8_failed) {
+    fprintf(stderr, "export: the draft isn't UTF-8 at byte %lld\n", (long long)result.failed.offset);
+    return false;
+  }
+
+  if (result.ok.text.size > 0) fwrite(result.ok.text.data, 1, result.ok.text.size, stdout);
+  punctuate_drop_Output(&result.ok);
+  return true;
+}
+
+static bool push_draft(punctuate_Filter *filter) {
+  uint8_t chunk[4096];
+  size_t size;
+  while ((size = fread(chunk, 1, sizeof chunk, stdin)) > 0) {
+    if (!deliver(punctuate_Filter_push(filter, (punctuate_Bytes){chunk, size}))) return false;
+  }
+
+  if (ferror(stdin)) perror("export: can't read the draft");
+  return !ferror(stdin);
+}
+
+int main(int count, char **args) {
+  punctuate_Style style = {0};
+  if (!read_options(count, args, &style)) {
+    fputs(usage, stderr);
+    return EXIT_FAILED;
+  }
+
+  punctuate_Filter filter;
+  punctuate_Filter_new(&style, &filter);
+  if (!push_draft(&filter)) {
+    punctuate_drop_Filter(&filter);
+    return EXIT_FAILED;
+  }
+  if (!deliver(punctuate_Filter_finish((punctuate_FilterTaken){&filter}))) return EXIT_FAILED;
+
+  if (fflush(stdout) != 0 || ferror(stdout)) {
+    perror("export: can't write the result");
+    return EXIT_FAILED;
+  }
+  return EXIT_DONE;
+}

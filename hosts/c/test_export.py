@@ -1,0 +1,31 @@
+"""Tests the library through the C export tool, whose path is in EXPORT."""
+
+import os
+import subprocess
+import unittest
+
+
+def export(draft, *options):
+    """Returns the tool's exit code, its output and its messages."""
+    data = draft if isinstance(draft, bytes) else draft.encode()
+    run = subprocess.run([os.environ["EXPORT"], *options], input=data, capture_output=True, timeout=120)
+    return run.returncode, run.stdout.decode(), run.stderr.decode()
+
+
+class ExportTest(unittest.TestCase):
+    def test_an_empty_draft(self):
+        self.assertEqual(export(""), (0, "", ""))
+
+    def test_characters_that_straddle_chunks(self):
+        draft = "é€𝄞\0\r\n\r\n" * 5000
+        self.assertEqual(export(draft), (0, draft, ""))
+
+    def test_a_draft_that_is_not_utf8(self):
+        message = "export: the draft isn't UTF-8 at byte 3\n"
+        self.assertEqual(export(b"caf\xe9 noir"), (2, "", message))
+        self.assertEqual(export(b"caf\xc3"), (2, "", message))
+
+    def test_an_unknown_option(self):
+        code, text, messages = export("", "--help")
+        self.assertEqual((code, text), (2, ""))
+        self.assertTrue(messages.startswith("usage:"))
