@@ -1,4 +1,38 @@
-// Kinds of character.
+// Kinds of character, and runs of them.
+
+import unicode
 
 // Returns true for a character that a blank line may hold before its line feed.
 pub fn is_blank(c: Char) -> Bool { c is ' ' | '\t' | '\r' }
+
+// Returns true for a letter, a digit or an accent, in any script.
+pub fn is_word(c: Char) -> Bool {
+  if Int(c) < 128 { return c is 'a'..='z' | 'A'..='Z' | '0'..='9' }
+  unicode.is_letter(c)
+    or unicode.is_digit(c)
+    or unicode.category(c) is :nonspacing_mark | :spacing_mark
+}
+
+// Returns true for what a plain-text draft puts around words in italics or bold.
+pub fn is_emphasis(c: Char) -> Bool { c is '*' | '_' }
+
+// Returns the character at an index. Beyond its ends, a paragraph is taken to have line feeds.
+pub fn at(text: [Char], index: Int) -> Char { text.get(index) else '\n' }
+
+// Returns the end of the run of characters that begins at `start`.
+pub inline fn run_end(text: [Char], start: Size, is_in_run: pure fn(Char) -> Bool) -> Size {
+  require start <= text.size
+
+  var end = start
+  while end < text.size and is_in_run(text[end]) { end += 1 }
+  end
+}
+
+// Returns the start of the run of characters that ends at `end`.
+pub inline fn run_start(text: [Char], end: Size, is_in_run: pure fn(Char) -> Bool) -> Size {
+  require end <= text.size
+
+  var start = end
+  while start > 0 and is_in_run(text[start - 1]) { start -= 1 }
+  start
+}

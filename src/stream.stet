@@ -2,6 +2,7 @@
 // means can depend on the marks that follow it.
 
 import ./chars
+import ./pauses
 import ./style { Style }
 import ./verbatim
 
@@ -35,4 +36,8 @@ fn Stream.is_paragraph_end(self, c: Char) -> Bool {
   c == '\n' and @depth == 0 and (@is_line_blank or @style.paragraphs == :every_line)
 }
 
-fn Stream.flush(edit self) -> List<Char> { replace(edit @paragraph, []) }
+fn Stream.flush(edit self) -> List<Char> {
+  out = pauses.typeset(@paragraph, @style)
+  @paragraph.clear()
+  out
+}

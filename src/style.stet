@@ -1,10 +1,15 @@
 // The choices that a publisher or an author makes. The first case of each is its default, so that a
 // C caller's zeroed struct is a sensible style.
 
+pub type DashStyle =
+  | closed_em  // this—that
+  | spaced_en  // this – that
+  | spaced_em  // this — that
+
 // How the draft separates its paragraphs.
 pub type Paragraphs =
   | blank_line  // Lines are wrapped, and a blank line ends a paragraph.
   | every_line  // Each line is a paragraph.
 
 // A house style, and how the draft is laid out.
-pub data Style { paragraphs: Paragraphs = :blank_line }
+pub data Style { dashes: DashStyle = :closed_em, paragraphs: Paragraphs = :blank_line }

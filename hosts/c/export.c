@@ -8,12 +8,16 @@ enum { EXIT_DONE = 0, EXIT_FAILED = 2 };
 
 static const char usage[] =
   "usage: export [OPTION]... < draft > book\n"
+  "  --dashes=closed-em|spaced-en|spaced-em\n"
   "  --line-paragraphs  each line is a paragraph\n";
 
 static bool read_options(int count, char **args, punctuate_Style *style) {
   for (int i = 1; i < count; i++) {
     const char *arg = args[i];
-    if (!strcmp(arg, "--line-paragraphs")) style->paragraphs = punctuate_Paragraphs_every_line;
+    if (!strcmp(arg, "--dashes=closed-em")) style->dashes = punctuate_DashStyle_closed_em;
+    else if (!strcmp(arg, "--dashes=spaced-en")) style->dashes = punctuate_DashStyle_spaced_en;
+    else if (!strcmp(arg, "--dashes=spaced-em")) style->dashes = punctuate_DashStyle_spaced_em;
+    else if (!strcmp(arg, "--line-paragraphs")) style->paragraphs = punctuate_Paragraphs_every_line;
     else return false;
   }
   return true;

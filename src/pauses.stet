@@ -1,0 +1,97 @@
+// Turns a paragraph's hyphens into dashes.
+
+import ./chars
+import ./style { DashStyle, Style }
+import ./verbatim
+
+// What stands for a pause in the draft, up to the index `end`, and what is printed for it.
+type Pause { end: Size, printed: List<Char> }
+
+// The blanks and hyphens that begin a line. They may be its indent, a bullet or a scene break.
+type Margin { end: Size, is_whole_line: Bool }
+
+// Four hyphens stand for the rest of a name, as in "Mr. D----".
+const long_dash_hyphens = 4
+
+pub fn typeset(text: [Char], style: Style) -> List<Char> {
+  var out = List<Char>(), at: Size = 0, depth: Size = 0, margin = margin_at(text, 0)
+  while at < text.size {
+    if depth == 0 and pause_at(text, at, margin, style) is some(pause) {
+      out.extend(pause.printed)
+      at = pause.end
+      margin = Margin { end: at, is_whole_line: false }
+    } else {
+      c = text[at]
+      out.push(c)
+      at += 1
+      depth = verbatim.depth_after(depth, c)
+      if c == '\n' { margin = margin_at(text, at) }
+    }
+  }
+
+  out
+}
+
+fn margin_at(text: [Char], line_start: Size) -> Margin {
+  end = chars.run_end(text, line_start, c => c == '-' or chars.is_blank(c))
+  Margin { end, is_whole_line: chars.at(text, end) == '\n' }
+}
+
+fn pause_at(text: [Char], at: Size, margin: Margin, style: Style) -> Pause? {
+  is_in_margin = at < margin.end
+  if is_in_margin and margin.is_whole_line { return none }
+
+  match text[at] {
+    '-' => dash_at(text, at, is_in_margin, style.dashes)
+    // A dash takes in the spaces before it, unless they're the line's indent.
+    ' ' if not is_in_margin and chars.at(text, at - 1) != ' ' =>
+      dash_at(text, at, false, style.dashes)
+    else => none
+  }
+}
+
+// Returns the dash that begins at `start`, with the spaces on both sides of it.
+fn dash_at(text: [Char], start: Size, is_in_margin: Bool, style: DashStyle) -> Pause? {
+  first = chars.run_end(text, start, c => c == ' ')
+  after = chars.run_end(text, first, c => c == '-')
+  hyphens = after - first
+  if hyphens >= long_dash_hyphens {
+    // It's part of a word, or a word by itself, so its spaces are left as they are.
+    return if first == start { Pause { end: after, printed: ['—', '—'] } } else { none }
+  }
+
+  if hyphens == 0 or (hyphens == 1 and (is_in_margin or not stands_alone(text, first))) {
+    return none
+  }
+
+  end = chars.run_end(text, after, c => c == ' ')
+  if style == :closed_em { return Pause { end, printed: ['—'] } }
+
+  var printed = List<Char>()
+  if start < first or follows_text(text, first) { printed.push(' ') }
+  printed.push(if style == :spaced_en { '–' } else { '—' })
+  if after < end or precedes_text(text, after) { printed.push(' ') }
+  Pause { end, printed }
+}
+
+// Returns true if a single hyphen is meant as a dash, as in "this - that".
+fn stands_alone(text: [Char], at: Size) -> Bool {
+  chars.at(text, at - 1) == ' ' and text.get(at + 1) is some(' ' | '\t' | '\r' | '\n' | '”' | '’')
+}
+
+// Returns false at the start of a line, a speech or a bracket, where a dash gets no space before
+// it.
+fn follows_text(text: [Char], at: Size) -> Bool {
+  before = chars.at(text, chars.run_start(text, at, chars.is_emphasis) - 1)
+  not (before.is_space() or before is '(' | '[' | '“' | '‘')
+}
+
+// Returns false at the end of a line, a speech or a clause, where a dash gets no space after it.
+fn precedes_text(text: [Char], at: Size) -> Bool {
+  next = chars.run_end(text, at, chars.is_emphasis)
+  match chars.at(text, next) {
+    '’' => chars.is_word(chars.at(text, next + 1))
+    '”' | ')' | ']' | '.' | ',' | ';' | ':' | '!' | '?' | '…' => false
+    c => not c.is_space()
+  }
+}
