@@ -1,7 +1,7 @@
-// Turns a paragraph's hyphens into dashes.
+// Turns a paragraph's hyphens into dashes, and its dots into ellipses.
 
 import ./chars
-import ./style { DashStyle, Style }
+import ./style { DashStyle, EllipsisStyle, Style }
 import ./verbatim
 
 // What stands for a pause in the draft, up to the index `end`, and what is printed for it.
@@ -12,6 +12,8 @@ type Margin { end: Size, is_whole_line: Bool }
 
 // Four hyphens stand for the rest of a name, as in "Mr. D----".
 const long_dash_hyphens = 4
+
+const no_break_space = '\u{a0}'
 
 pub fn typeset(text: [Char], style: Style) -> List<Char> {
   var out = List<Char>(), at: Size = 0, depth: Size = 0, margin = margin_at(text, 0)
@@ -42,6 +44,7 @@ fn pause_at(text: [Char], at: Size, margin: Margin, style: Style) -> Pause? {
   if is_in_margin and margin.is_whole_line { return none }
 
   match text[at] {
+    '.' => ellipsis_at(text, at, style.ellipses)
     '-' => dash_at(text, at, is_in_margin, style.dashes)
     // A dash takes in the spaces before it, unless they're the line's indent.
     ' ' if not is_in_margin and chars.at(text, at - 1) != ' ' =>
@@ -93,5 +96,43 @@ fn precedes_text(text: [Char], at: Size) -> Bool {
     '’' => chars.is_word(chars.at(text, next + 1))
     '”' | ')' | ']' | '.' | ',' | ';' | ':' | '!' | '?' | '…' => false
     c => not c.is_space()
+  }
+}
+
+// Returns the ellipsis that begins with the dot at `start`, which is typed as "..." or ". . .".
+fn ellipsis_at(text: [Char], start: Size, style: EllipsisStyle) -> Pause? {
+  var end = try third_dot_end(text, start), dots = 3
+  while further_dot_end(text, end) is some(next) { (end, dots) = (next, dots + 1) }
+
+  // Four dots are a full stop and an ellipsis. Any more are just a long ellipsis.
+  has_full_stop = dots == 4
+  var printed = List<Char>()
+  if has_full_stop { printed.push('.') }
+  if style == :one_character {
+    printed.push('…')
+  } else {
+    if has_full_stop or chars.is_word(chars.at(text, start - 1)) { printed.push(no_break_space) }
+    printed.extend(['.', no_break_space, '.', no_break_space, '.'])
+    if chars.is_word(chars.at(text, end)) { printed.push(' ') }
+  }
+
+  Pause { end, printed }
+}
+
+fn third_dot_end(text: [Char], start: Size) -> Size? {
+  match text[start..] {
+    ['.', '.', '.', ..] => start + 3
+    ['.', ' ', '.', ' ', '.', ..] => start + 5
+    else => none
+  }
+}
+
+// After a space, a dot may begin another ellipsis, or a number such as .45.
+fn further_dot_end(text: [Char], at: Size) -> Size? {
+  match text[at..] {
+    ['.', ..] => at + 1
+    [' ', '.', '.' | '0'..='9', ..] => none
+    [' ', '.', ..] => at + 2
+    else => none
   }
 }

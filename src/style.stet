@@ -6,10 +6,18 @@ pub type DashStyle =
   | spaced_en  // this – that
   | spaced_em  // this — that
 
+pub type EllipsisStyle =
+  | one_character  // this…that
+  | spaced_dots    // this . . . that, held together by no-break spaces
+
 // How the draft separates its paragraphs.
 pub type Paragraphs =
   | blank_line  // Lines are wrapped, and a blank line ends a paragraph.
   | every_line  // Each line is a paragraph.
 
 // A house style, and how the draft is laid out.
-pub data Style { dashes: DashStyle = :closed_em, paragraphs: Paragraphs = :blank_line }
+pub data Style {
+  dashes: DashStyle = :closed_em,
+  ellipses: EllipsisStyle = :one_character,
+  paragraphs: Paragraphs = :blank_line,
+}

@@ -9,6 +9,7 @@ enum { EXIT_DONE = 0, EXIT_FAILED = 2 };
 static const char usage[] =
   "usage: export [OPTION]... < draft > book\n"
   "  --dashes=closed-em|spaced-en|spaced-em\n"
+  "  --ellipses=one-character|spaced-dots\n"
   "  --line-paragraphs  each line is a paragraph\n";
 
 static bool read_options(int count, char **args, punctuate_Style *style) {
@@ -17,6 +18,8 @@ static bool read_options(int count, char **args, punctuate_Style *style) {
     if (!strcmp(arg, "--dashes=closed-em")) style->dashes = punctuate_DashStyle_closed_em;
     else if (!strcmp(arg, "--dashes=spaced-en")) style->dashes = punctuate_DashStyle_spaced_en;
     else if (!strcmp(arg, "--dashes=spaced-em")) style->dashes = punctuate_DashStyle_spaced_em;
+    else if (!strcmp(arg, "--ellipses=one-character")) style->ellipses = punctuate_EllipsisStyle_one_character;
+    else if (!strcmp(arg, "--ellipses=spaced-dots")) style->ellipses = punctuate_EllipsisStyle_spaced_dots;
     else if (!strcmp(arg, "--line-paragraphs")) style->paragraphs = punctuate_Paragraphs_every_line;
     else return false;
   }

@@ -1,0 +1,33 @@
+import ../src/style { Style }
+import ./helpers { typeset }
+
+fn one_character(draft: Str) -> Text { typeset(draft) }
+
+// A ~ stands for a no-break space.
+fn spaced(draft: Str) -> Text {
+  typeset(draft, Style { ellipses: :spaced_dots }).replace("\u{a0}", "~")
+}
+
+test one_character {
+  "wait...what"         => "wait…what"
+  "wait . . . what"     => "wait … what"
+  "gone.... Then"       => "gone.… Then"
+  "gone. . . . Then"    => "gone.… Then"
+  "and......"           => "and…"
+  "Wait... ...what?"    => "Wait… …what?"
+  "It ended. ...or not" => "It ended. …or not"
+  "a... .45"            => "a… .45"
+  "so...--"             => "so…—"
+}
+
+test spaced {
+  "wait...what"   => "wait~.~.~. what"
+  "wait ... what" => "wait .~.~. what"
+  "gone.... Then" => "gone.~.~.~. Then"
+  "(...so...)"    => "(.~.~. so~.~.~.)"
+}
+
+test "other dots are left alone" {
+  draft = each("The end.", "J. R. R. T.", "3.14", "so..", ". .\n.", `{wait... . . .}`)
+  expect one_character(draft) == draft and spaced(draft) == draft
+}
