@@ -3,6 +3,7 @@
 
 import ./chars
 import ./pauses
+import ./quotes
 import ./style { Style }
 import ./verbatim
 
@@ -37,7 +38,8 @@ fn Stream.is_paragraph_end(self, c: Char) -> Bool {
 }
 
 fn Stream.flush(edit self) -> List<Char> {
-  out = pauses.typeset(@paragraph, @style)
+  // Quotes come first, since the spaces around a dash depend on which way they face.
+  out = pauses.typeset(quotes.curl(@paragraph, @style.quotes), @style)
   @paragraph.clear()
   out
 }

@@ -1,6 +1,11 @@
 // The choices that a publisher or an author makes. The first case of each is its default, so that a
 // C caller's zeroed struct is a sensible style.
 
+pub type QuoteStyle =
+  | double_first  // “She said ‘no’ twice.”
+  | single_first  // ‘She said “no” twice.’
+  | as_typed      // Each speech keeps the kind of mark that the author gave it.
+
 pub type DashStyle =
   | closed_em  // this—that
   | spaced_en  // this – that
@@ -17,6 +22,7 @@ pub type Paragraphs =
 
 // A house style, and how the draft is laid out.
 pub data Style {
+  quotes: QuoteStyle = :double_first,
   dashes: DashStyle = :closed_em,
   ellipses: EllipsisStyle = :one_character,
   paragraphs: Paragraphs = :blank_line,

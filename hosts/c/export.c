@@ -8,6 +8,7 @@ enum { EXIT_DONE = 0, EXIT_FAILED = 2 };
 
 static const char usage[] =
   "usage: export [OPTION]... < draft > book\n"
+  "  --quotes=double-first|single-first|as-typed\n"
   "  --dashes=closed-em|spaced-en|spaced-em\n"
   "  --ellipses=one-character|spaced-dots\n"
   "  --line-paragraphs  each line is a paragraph\n";
@@ -15,7 +16,10 @@ static const char usage[] =
 static bool read_options(int count, char **args, punctuate_Style *style) {
   for (int i = 1; i < count; i++) {
     const char *arg = args[i];
-    if (!strcmp(arg, "--dashes=closed-em")) style->dashes = punctuate_DashStyle_closed_em;
+    if (!strcmp(arg, "--quotes=double-first")) style->quotes = punctuate_QuoteStyle_double_first;
+    else if (!strcmp(arg, "--quotes=single-first")) style->quotes = punctuate_QuoteStyle_single_first;
+    else if (!strcmp(arg, "--quotes=as-typed")) style->quotes = punctuate_QuoteStyle_as_typed;
+    else if (!strcmp(arg, "--dashes=closed-em")) style->dashes = punctuate_DashStyle_closed_em;
     else if (!strcmp(arg, "--dashes=spaced-en")) style->dashes = punctuate_DashStyle_spaced_en;
     else if (!strcmp(arg, "--dashes=spaced-em")) style->dashes = punctuate_DashStyle_spaced_em;
     else if (!strcmp(arg, "--ellipses=one-character")) style->ellipses = punctuate_EllipsisStyle_one_character;

@@ -1,0 +1,94 @@
+// Finds a paragraph's quote marks, and judges each one by the characters around it.
+
+import unicode
+import ./chars
+import ./verbatim
+
+pub type Kind = single | double
+
+// What a mark seems to do.
+pub type Leaning =
+  | opens
+  | closes
+  | either   // It closes a quotation of its kind if there is one, and otherwise opens one.
+  | neither  // It's an apostrophe.
+
+pub data Mark { at: Size, kind: Kind, is_curly: Bool, leaning: Leaning }
+
+// Quote marks and emphasis that touch, as in *"'Hello. They share the neighbors of the whole run.
+type Cluster { end: Size, before: Side, after: Side }
+
+type Side = gap | word | punctuation
+
+// Returns the marks that are outside verbatim passages, straight or curly.
+pub fn find(text: [Char]) -> List<Mark> {
+  var marks = List<Mark>(), depth: Size = 0, cluster = Cluster { end: 0, before: :gap, after: :gap }
+  for at, c in text {
+    if depth == 0 and chars.is_quote(c) {
+      if at >= cluster.end { cluster = cluster_around(text, at) }
+      kind: Kind = if c is '"' | '“' | '”' { :double } else { :single }
+      is_curly = not chars.is_straight_quote(c)
+      marks.push(Mark { at, kind, is_curly, leaning: leaning_of(text, at, cluster) })
+    }
+
+    depth = verbatim.depth_after(depth, c)
+  }
+
+  marks
+}
+
+fn is_in_cluster(c: Char) -> Bool { chars.is_quote(c) or chars.is_emphasis(c) }
+
+// A byte order mark is invisible, so it counts as a space.
+fn is_gap(c: Char) -> Bool { c.is_space() or c == '\u{feff}' }
+
+fn cluster_around(text: [Char], at: Size) -> Cluster {
+  start = chars.run_start(text, at, is_in_cluster)
+  end = chars.run_end(text, at, is_in_cluster)
+  Cluster { end, before: side_before(text, start), after: side_after(text, end) }
+}
+
+fn side_before(text: [Char], start: Size) -> Side {
+  c = chars.at(text, start - 1)
+  if is_gap(c) or c is '(' | '[' { return :gap }
+  if chars.is_word(c) or c == '}' { :word } else { :punctuation }
+}
+
+// A stop or a closing bracket ends a quotation as a space does, but an ellipsis may begin one.
+fn side_after(text: [Char], end: Size) -> Side {
+  c = chars.at(text, end)
+  if c == '.' and chars.at(text, end + 1) == '.' { return :punctuation }
+  if is_gap(c) or c is '.' | ',' | ';' | ':' | '!' | '?' | ')' | ']' { return :gap }
+  if chars.is_word(c) or c == '{' { :word } else { :punctuation }
+}
+
+table leaning_between(before: Side, after: Side) -> Leaning {
+  :gap         | :gap  => :either
+  :gap         | _     => :opens
+  :word        | :word => :either
+  :word        | _     => :closes
+  :punctuation | :gap  => :closes
+  :punctuation | _     => :either
+}
+
+fn leaning_of(text: [Char], at: Size, cluster: Cluster) -> Leaning {
+  leaning = leaning_between(cluster.before, cluster.after)
+  match text[at] {
+    '“' | '‘' => :opens
+    '”' => :closes
+    '"' => leaning
+    _ if is_inside_word(text, at, cluster) => :neither
+    '’' if leaning == :opens or (leaning == :either and cluster.after == :word) => :neither
+    else => leaning
+  }
+}
+
+// Returns true for the single marks in don't, O'Brien, *Titanic*'s and Jr.'s.
+fn is_inside_word(text: [Char], at: Size, cluster: Cluster) -> Bool {
+  next = chars.at(text, at + 1)
+  match cluster.before {
+    :gap => false
+    :word => chars.is_word(next)
+    :punctuation => unicode.lower_char(next) == 's' and not chars.is_word(chars.at(text, at + 2))
+  }
+}

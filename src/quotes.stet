@@ -1,0 +1,71 @@
+// Replaces a paragraph's straight quotes with curly ones.
+
+import ./chars
+import ./dialogue { Span }
+import ./marks { Kind, Mark }
+import ./style { QuoteStyle }
+import ./verbatim
+
+table Glyph    | char: Char {
+  left_single  | '‘'
+  right_single | '’'
+  left_double  | '“'
+  right_double | '”'
+}
+
+pub fn curl(text: [Char], style: QuoteStyle) -> List<Char> {
+  found = marks.find(text)
+  write(text, choose_glyphs(found, dialogue.pair(found), style))
+}
+
+// Returns a glyph for each mark.
+fn choose_glyphs(found: [Mark], spans: [Span], style: QuoteStyle) -> List<Glyph> {
+  var glyphs = found.map(mark => closing(mark.kind)), enclosing = List<Span>()
+  for span in spans {
+    while enclosing.last() is some(outer) and outer.end <= span.opener { _ = enclosing.pop() }
+
+    // A curly mark is never changed, so its partner has to match it.
+    is_fixed = found[span.opener].is_curly or (span.is_closed and found[span.end].is_curly)
+    kind = printed_kind(
+      if is_fixed { :as_typed } else { style },
+      enclosing.size % 2,
+      found[span.opener].kind,
+    )
+    glyphs[span.opener] = opening(kind)
+    if span.is_closed { glyphs[span.end] = closing(kind) }
+    enclosing.push(span)
+  }
+
+  glyphs
+}
+
+table printed_kind(style: QuoteStyle, level_parity: Int, typed: Kind) -> Kind {
+  :double_first | 0 | _ => :double
+  :double_first | _ | _ => :single
+  :single_first | 0 | _ => :single
+  :single_first | _ | _ => :double
+  :as_typed     | _ | _ => typed
+}
+
+fn opening(kind: Kind) -> Glyph {
+  if kind == :single { :left_single } else { :left_double }
+}
+
+fn closing(kind: Kind) -> Glyph {
+  if kind == :single { :right_single } else { :right_double }
+}
+
+// Puts each mark's glyph in its place, unless the mark is curly already.
+fn write(text: [Char], glyphs: [Glyph]) -> List<Char> {
+  var out = copy text, depth: Size = 0, next: Size = 0
+  for at, c in text {
+    if depth == 0 and chars.is_quote(c) {
+      if chars.is_straight_quote(c) { out[at] = glyphs[next].char }
+      next += 1
+    }
+
+    depth = verbatim.depth_after(depth, c)
+  }
+
+  out
+}

@@ -1,0 +1,48 @@
+import ../src/style { Style }
+import ./helpers { typeset }
+
+fn american(draft: Str) -> Text { typeset(draft) }
+
+fn british(draft: Str) -> Text {
+  typeset(draft, Style { quotes: :single_first, dashes: :spaced_en })
+}
+
+fn as_typed(draft: Str) -> Text { typeset(draft, Style { quotes: :as_typed }) }
+
+test american {
+  `"Hello," she said. "Don't go."`    => "“Hello,” she said. “Don’t go.”"
+  `'He said, "No."'`                  => "“He said, ‘No.’”"
+  `"'"Run," it says,' he told me."`   => "“‘“Run,” it says,’ he told me.”"
+  `"I was--" "--leaving?"`            => "“I was—” “—leaving?”"
+  `"I was--"--he coughed--"--going."` => "“I was—”—he coughed—“—going.”"
+  `He said--"Go"--and left.`          => "He said—“Go”—and left."
+  `"...and so," he said:"...on..."`   => "“…and so,” he said:“…on…”"
+  `("Yes") *"No"* "_Maybe_"`          => "(“Yes”) *“No”* “_Maybe_”"
+  `"?" and "" and "Wait -- "`         => "“?” and “” and “Wait—”"
+  `"Élan," Zoë said, "l'été."`        => "“Élan,” Zoë said, “l’été.”"
+  "\u{feff}\"Go\non.\""               => "\u{feff}“Go\non.”"
+}
+
+test british {
+  `"She said 'no' twice."`          => "‘She said “no” twice.’"
+  `"O'Brien's, *Titanic*'s, Jr.'s"` => "‘O’Brien’s, *Titanic*’s, Jr.’s’"
+  `"Hamlet"'s author`               => "‘Hamlet’’s author"
+  `"But I--" he said--"Go -"`       => "‘But I –’ he said – ‘Go –’"
+}
+
+expect as_typed(`'One,' and "two."`) == "‘One,’ and “two.”"
+
+test "curly marks are kept, and count toward the nesting" {
+  expect american(`“She said 'no' twice."`) == "“She said ‘no’ twice.”"
+  expect british(`“One," and "two.”`) == "“One,” and “two.”"
+}
+
+test "a verbatim passage keeps its quotes, and counts as a word" {
+  expect british(`"{say "it's} and {x}'s {"}"`) == `‘{say "it's} and {x}’s {"}’`
+}
+
+test "a missing mark doesn't turn the rest of the paragraph inside out" {
+  expect british(`"One, he said. "Two."`) == "‘One, he said. ‘Two.’"
+  expect british(`"He said, 'One," and "two."`) == "‘He said, “One,’ and ‘two.’"
+  expect american(`One," he said. "Two."`) == "One,” he said. “Two.”"
+}
