@@ -1,6 +1,7 @@
 // Turns a manuscript's plain quotes, hyphens and dots into book punctuation as it streams through.
 
 import ./src/decoder { Decoder, NotUtf8 }
+import ./src/elisions { BadElision, Elisions }
 import ./src/stream { Stream }
 import ./src/style { Style }
 
@@ -10,9 +11,10 @@ pub data Output { text: Text }
 // The state of one manuscript on its way through.
 pub unique type Filter { decoder: Decoder, stream: Stream }
 
-// Begins a manuscript.
-export fn Filter.new(style: Style) -> Filter {
-  Filter { decoder: Decoder.new(), stream: Stream.new(style) }
+// Begins a manuscript. `elisions` adds the author's own words to the built-in list. They're in
+// UTF-8, with spaces or line breaks between them, as in "'ome 'Arry".
+export fn Filter.new(style: Style, elisions: [u8] = "") -> Filter fails BadElision {
+  Filter { decoder: Decoder.new(), stream: Stream.new(style, Elisions.new(elisions)) }
 }
 
 // Takes the next bytes of the manuscript, which may be cut anywhere, and returns the paragraphs

@@ -2,6 +2,7 @@
 
 import unicode
 import ./chars
+import ./elisions { Elisions }
 import ./verbatim
 
 pub type Kind = single | double
@@ -21,14 +22,20 @@ type Cluster { end: Size, before: Side, after: Side }
 type Side = gap | word | punctuation
 
 // Returns the marks that are outside verbatim passages, straight or curly.
-pub fn find(text: [Char]) -> List<Mark> {
+pub fn find(text: [Char], elisions: Elisions) -> List<Mark> {
   var marks = List<Mark>(), depth: Size = 0, cluster = Cluster { end: 0, before: :gap, after: :gap }
   for at, c in text {
     if depth == 0 and chars.is_quote(c) {
       if at >= cluster.end { cluster = cluster_around(text, at) }
       kind: Kind = if c is '"' | '“' | '”' { :double } else { :single }
       is_curly = not chars.is_straight_quote(c)
-      marks.push(Mark { at, kind, is_curly, leaning: leaning_of(text, at, cluster) })
+      leaning: Leaning = if elisions.begins_at(text, at) {
+        :neither
+      } else {
+        leaning_of(text, at, cluster)
+      }
+
+      marks.push(Mark { at, kind, is_curly, leaning })
     }
 
     depth = verbatim.depth_after(depth, c)

@@ -2,6 +2,7 @@
 
 import ./chars
 import ./dialogue { Span }
+import ./elisions { Elisions }
 import ./marks { Kind, Mark }
 import ./style { QuoteStyle }
 import ./verbatim
@@ -13,8 +14,8 @@ table Glyph    | char: Char {
   right_double | '”'
 }
 
-pub fn curl(text: [Char], style: QuoteStyle) -> List<Char> {
-  found = marks.find(text)
+pub fn curl(text: [Char], elisions: Elisions, style: QuoteStyle) -> List<Char> {
+  found = marks.find(text, elisions)
   write(text, choose_glyphs(found, dialogue.pair(found), style))
 }
 

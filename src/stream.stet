@@ -2,6 +2,7 @@
 // means can depend on the marks that follow it.
 
 import ./chars
+import ./elisions { Elisions }
 import ./pauses
 import ./quotes
 import ./style { Style }
@@ -9,12 +10,13 @@ import ./verbatim
 
 pub type Stream {
   style: Style,
+  elisions: Elisions,
   paragraph: List<Char> = [],
   depth: Size = 0,
   is_line_blank: Bool = true,
 }
 
-pub fn Stream.new(style: Style) -> Stream { Stream { style } }
+pub fn Stream.new(style: Style, take elisions: Elisions) -> Stream { Stream { style, elisions } }
 
 // Returns the paragraphs that `text` completes.
 pub fn Stream.push(edit self, text: [Char]) -> List<Char> {
@@ -39,7 +41,7 @@ fn Stream.is_paragraph_end(self, c: Char) -> Bool {
 
 fn Stream.flush(edit self) -> List<Char> {
   // Quotes come first, since the spaces around a dash depend on which way they face.
-  out = pauses.typeset(quotes.curl(@paragraph, @style.quotes), @style)
+  out = pauses.typeset(quotes.curl(@paragraph, @elisions, @style.quotes), @style)
   @paragraph.clear()
   out
 }

@@ -11,9 +11,10 @@ static const char usage[] =
   "  --quotes=double-first|single-first|as-typed\n"
   "  --dashes=closed-em|spaced-en|spaced-em\n"
   "  --ellipses=one-character|spaced-dots\n"
+  "  --elisions=WORDS   more words that follow an apostrophe, as in \"'ome 'Arry\"\n"
   "  --line-paragraphs  each line is a paragraph\n";
 
-static bool read_options(int count, char **args, punctuate_Style *style) {
+static bool read_options(int count, char **args, punctuate_Style *style, const char **elisions) {
   for (int i = 1; i < count; i++) {
     const char *arg = args[i];
     if (!strcmp(arg, "--quotes=double-first")) style->quotes = punctuate_QuoteStyle_double_first;
@@ -25,6 +26,7 @@ static bool read_options(int count, char **args, punctuate_Style *style) {
     else if (!strcmp(arg, "--ellipses=one-character")) style->ellipses = punctuate_EllipsisStyle_one_character;
     else if (!strcmp(arg, "--ellipses=spaced-dots")) style->ellipses = punctuate_EllipsisStyle_spaced_dots;
     else if (!strcmp(arg, "--line-paragraphs")) style->paragraphs = punctuate_Paragraphs_every_line;
+    else if (!strncmp(arg, "--elisions=", 11)) *elisions = arg + 11;
     else return false;
   }
   return true;
@@ -55,13 +57,20 @@ static bool push_draft(punctuate_Filter *filter) {
 
 int main(int count, char **args) {
   punctuate_Style style = {0};
-  if (!read_options(count, args, &style)) {
+  const char *elisions = "";
+  if (!read_options(count, args, &style, &elisions)) {
     fputs(usage, stderr);
     return EXIT_FAILED;
   }
 
-  punctuate_Filter filter;
-  punctuate_Filter_new(&style, &filter);
+  punctuate_Bytes words = {(const uint8_t *)elisions, strlen(elisions)};
+  punctuate_FilterOrBadElision made = punctuate_Filter_new(&style, words);
+  if (made.kind == punctuate_FilterOrBadElision_failed) {
+    fprintf(stderr, "export: elision %lld isn't a single word\n", (long long)made.failed.index + 1);
+    return EXIT_FAILED;
+  }
+
+  punctuate_Filter filter = made.ok;
   if (!push_draft(&filter)) {
     punctuate_drop_Filter(&filter);
     return EXIT_FAILED;

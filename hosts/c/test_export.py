@@ -25,6 +25,17 @@ class ExportTest(unittest.TestCase):
         self.assertEqual(export(b"caf\xe9 noir"), (2, "", message))
         self.assertEqual(export(b"caf\xc3"), (2, "", message))
 
+    def test_house_styles(self):
+        draft = "\"'Tis 'ome--so... 'sweet.'\"\n"
+        self.assertEqual(export(draft, "--elisions=ome"), (0, "“’Tis ’ome—so… ‘sweet.’”\n", ""))
+        british = ["--quotes=single-first", "--dashes=spaced-en", "--ellipses=spaced-dots", "--elisions=ome"]
+        self.assertEqual(export(draft, *british), (0, "‘’Tis ’ome – so\xa0.\xa0.\xa0. “sweet.”’\n", ""))
+
+    def test_a_bad_elision(self):
+        message = "export: elision 2 isn't a single word\n"
+        self.assertEqual(export("", "--elisions=ome a,b"), (2, "", message))
+        self.assertEqual(export("", b"--elisions=ome \xe9"), (2, "", message))
+
     def test_an_unknown_option(self):
         code, text, messages = export("", "--help")
         self.assertEqual((code, text), (2, ""))
