@@ -1,6 +1,7 @@
 // Words whose first letters are dropped, so that the mark before them is an apostrophe.
 
 import ./chars
+import ./words { word_set }
 
 // One of the author's elisions isn't a single word, so it could never match.
 pub data BadElision {
@@ -20,8 +21,7 @@ pub type Elisions { words: Set<Text> }
 
 // Returns the built-in list with the author's own words, which may be written as 'ome or as ome.
 pub fn Elisions.new(own: [u8]) -> Elisions {
-  var words = Set<Text>()
-  for word in built_in.words() { words.add(word) }
+  var words = word_set(built_in)
   for index, entry in own.words().list() {
     typed = entry.utf8() else fail BadElision { index }
     word = (typed.strip_prefix("'") else typed.trim_prefix("’")).char_list()

@@ -4,6 +4,7 @@ import unicode
 import ./chars
 import ./elisions { Elisions }
 import ./verbatim
+import ./words { Odds }
 
 pub type Kind = single | double
 
@@ -11,13 +12,23 @@ pub type Kind = single | double
 pub type Leaning =
   | opens
   | closes
-  | either   // It closes a quotation of its kind if there is one, and otherwise opens one.
-  | neither  // It's an apostrophe.
+  | either           // It closes a quotation of its kind if there is one, and otherwise opens one.
+  | may_open(Odds)   // It may stand for dropped letters, as in 'ome and '49.
+  | may_close(Odds)  // It may belong to the word before it, as in boys' and goin'.
+  | neither          // It's an apostrophe.
 
-pub data Mark { at: Size, kind: Kind, is_curly: Bool, leaning: Leaning }
+pub data Mark {
+  at: Size,
+  kind: Kind,
+  is_curly: Bool,
+  leaning: Leaning,
+  // Speech opens after punctuation or at the start of a paragraph, but a quoted phrase after a
+  // word.
+  is_mid_sentence: Bool,
+}
 
 // Quote marks and emphasis that touch, as in *"'Hello. They share the neighbors of the whole run.
-type Cluster { end: Size, before: Side, after: Side }
+type Cluster { end: Size, before: Side, after: Side, is_mid_sentence: Bool = false }
 
 type Side = gap | word | punctuation
 
@@ -35,7 +46,7 @@ pub fn find(text: [Char], elisions: Elisions) -> List<Mark> {
         leaning_of(text, at, cluster)
       }
 
-      marks.push(Mark { at, kind, is_curly, leaning })
+      marks.push(Mark { at, kind, is_curly, leaning, is_mid_sentence: cluster.is_mid_sentence })
     }
 
     depth = verbatim.depth_after(depth, c)
@@ -52,7 +63,8 @@ fn is_gap(c: Char) -> Bool { c.is_space() or c == '\u{feff}' }
 fn cluster_around(text: [Char], at: Size) -> Cluster {
   start = chars.run_start(text, at, is_in_cluster)
   end = chars.run_end(text, at, is_in_cluster)
-  Cluster { end, before: side_before(text, start), after: side_after(text, end) }
+  is_mid_sentence = side_before(text, chars.run_start(text, start, is_gap)) == :word
+  Cluster { end, before: side_before(text, start), after: side_after(text, end), is_mid_sentence }
 }
 
 fn side_before(text: [Char], start: Size) -> Side {
@@ -86,6 +98,8 @@ fn leaning_of(text: [Char], at: Size, cluster: Cluster) -> Leaning {
     '"' => leaning
     _ if is_inside_word(text, at, cluster) => :neither
     '’' if leaning == :opens or (leaning == :either and cluster.after == :word) => :neither
+    '\'' if leaning == :opens and words.opening_odds(text, at) is some(odds) => :may_open(odds)
+    _ if chars.is_word(chars.at(text, at - 1)) => :may_close(words.closing_odds(text, at))
     else => leaning
   }
 }

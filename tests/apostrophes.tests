@@ -1,0 +1,37 @@
+import ./helpers { typeset }
+
+// The default style prints outer quotes double, so its result shows which single marks were quotes.
+fn possessive(draft: Str) -> Text { typeset(draft) }
+
+fn dropped(draft: Str) -> Text { typeset(draft) }
+
+test possessive {
+  `The boys' hats.`                             => "The boys’ hats."
+  `'The boys' hats,' said James' aunt.`         => "“The boys’ hats,” said James’ aunt."
+  `'It's the boys', not mine,' he said.`        => "“It’s the boys’, not mine,” he said."
+  `'It's the boys'' he said.`                   => "“It’s the boys’” he said."
+  `He hid the 'boys' hats' in the girls' room.` => "He hid the “boys’ hats” in the girls’ room."
+  `He called it 'love' at the girls' school.`   => "He called it “love” at the girls’ school."
+  `The 'dogs' ran, and the 'cats' hid.`         => "The “dogs” ran, and the “cats” hid."
+  `'Hard Times' was hers.`                      => "“Hard Times” was hers."
+  `'Yes', he said, 'the boys' hats'.`           => "“Yes”, he said, “the boys’ hats”."
+  `'He said "the boys' hats" to me.'`           => "“He said ‘the boys’ hats’ to me.”"
+  `"He said 'the boys' loudly."`                => "“He said ‘the boys’ loudly.”"
+  `It was 'love' and he said, "Go."`            => "It was “love” and he said, “Go.”"
+  `"Call it 'love'--"--he coughed.`             => "“Call it ‘love’—”—he coughed."
+}
+
+test dropped {
+  `'I'm goin' 'ome,' he said.`      => "“I’m goin’ ’ome,” he said."
+  `'Gimme som' o' that,' he said.`  => "“Gimme som’ o’ that,” he said."
+  `'I'm goin' out again', he said.` => "“I’m goin’ out again”, he said."
+  `"I 'ave it, 'onest."`            => "“I ’ave it, ’onest.”"
+  `"Well, 'appen so."`              => "“Well, ’appen so.”"
+  `"I 'ave a 'thing' here."`        => "“I ’ave a ‘thing’ here.”"
+  `'Rock 'n' roll,' he said.`       => "“Rock ’n’ roll,” he said."
+  `In '49 the boys' school shut.`   => "In ’49 the boys’ school shut."
+  `'49 was a 'good' year.`          => "’49 was a “good” year."
+  `'In the '90s,' he said.`         => "“In the ’90s,” he said."
+  `'10 minutes,' he said.`          => "“10 minutes,” he said."
+  `'Well,' he said, 'it began`      => "“Well,” he said, “it began"
+}
