@@ -2,11 +2,12 @@
 
 import ./src/decoder { Decoder, NotUtf8 }
 import ./src/elisions { BadElision, Elisions }
+import ./src/queries { Query }
 import ./src/stream { Stream }
 import ./src/style { Style }
 
-// The next part of the result.
-pub data Output { text: Text }
+// The next part of the result, and the queries in the order that they came to light.
+pub data Output { text: Text, queries: List<Query> }
 
 // The state of one manuscript on its way through.
 pub unique type Filter { decoder: Decoder, stream: Stream }
@@ -23,13 +24,17 @@ export fn Filter.push(edit self, chunk: [u8]) -> Output fails NotUtf8 {
   claim if fails { identical(self, old self) }
 
   text = @decoder.decode(chunk)
-  Output { text: encode(@stream.push(text)) }
+  var queries = List<Query>()
+  out = @stream.push(text, edit queries)
+  Output { text: encode(out), queries }
 }
 
 // Ends the manuscript, and returns the rest of the result. It frees the filter, even if it fails.
 export fn Filter.finish(take self) -> Output fails NotUtf8 {
   @decoder.finish()
-  Output { text: encode(@stream.finish()) }
+  var queries = List<Query>()
+  out = @stream.finish(edit queries)
+  Output { text: encode(out), queries }
 }
 
 fn encode(chars: [Char]) -> Text {

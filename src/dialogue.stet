@@ -1,6 +1,7 @@
 // Pairs up a paragraph's quote marks.
 
 import ./marks { Kind, Mark }
+import ./queries { Query }
 import ./words { Odds }
 
 // A quotation, as indexes of marks. If it isn't closed, `end` is where it was given up.
@@ -10,6 +11,8 @@ pub data Span { opener: Size, end: Size, is_closed: Bool }
 type Quotation {
   kind: Kind,
   opener: Size,
+  // What to ask if it never closes.
+  query: Query,
   // It's speech, and not a phrase in the middle of a sentence.
   is_speech: Bool,
   // If its opener may be an apostrophe, the odds that it isn't.
@@ -24,13 +27,14 @@ type Candidate { index: Size, odds: Odds }
 type Boundary = another_mark | paragraph_end
 
 // The work on one paragraph. The innermost quotation is last in `open`, and its kinds alternate.
-type Pairing { open: List<Quotation> = [], spans: List<Span> = [] }
+type Pairing { open: List<Quotation> = [], spans: List<Span> = [], queries: List<Query> = [] }
 
 // Returns the paragraph's quotations, in the order that they open.
-pub fn pair(marks: [Mark]) -> List<Span> {
+pub fn pair(marks: [Mark], edit queries: List<Query>) -> List<Span> {
   var pairing = Pairing {}
   for index, mark in marks { pairing.add(index, mark) }
   while not pairing.open.is_empty() { pairing.settle_innermost(marks.size, :paragraph_end) }
+  queries.extend(pairing.queries)
   pairing.spans.sorted_by(span => span.opener)
 }
 
@@ -85,6 +89,7 @@ fn Pairing.begin(edit self, index: Size, mark: Mark, doubt: Odds?) {
   @open.push(Quotation {
     kind: mark.kind,
     opener: index,
+    query: Query.new(:unclosed_speech, mark.position),
     is_speech: not mark.is_mid_sentence,
     doubt,
   })
@@ -92,7 +97,11 @@ fn Pairing.begin(edit self, index: Size, mark: Mark, doubt: Odds?) {
 
 fn Pairing.close(edit self, index: Size, mark: Mark) {
   if not @is_innermost(mark.kind) {
-    if @open.size < 2 { return }
+    if @open.size < 2 {
+      @queries.push(Query.new(:unopened_speech, mark.position))
+      return
+    }
+
     @settle_innermost(index, :another_mark)
   }
 
@@ -107,6 +116,7 @@ fn Pairing.settle_innermost(edit self, index: Size, boundary: Boundary) {
     @spans.push(Span { opener: quotation.opener, end, is_closed: true })
   } else if not quotation.is_apostrophe(boundary, is_nested: not @open.is_empty()) {
     @spans.push(Span { opener: quotation.opener, end: index, is_closed: false })
+    @queries.push(quotation.query)
   }
 }
 

@@ -3,6 +3,7 @@
 import unicode
 import ./chars
 import ./elisions { Elisions }
+import ./queries { Position }
 import ./verbatim
 import ./words { Odds }
 
@@ -15,13 +16,15 @@ pub type Leaning =
   | either           // It closes a quotation of its kind if there is one, and otherwise opens one.
   | may_open(Odds)   // It may stand for dropped letters, as in 'ome and '49.
   | may_close(Odds)  // It may belong to the word before it, as in boys' and goin'.
-  | neither          // It's an apostrophe.
+  | neither          // It's an apostrophe, or the feet in 5'10.
 
 pub data Mark {
-  at: Size,
+  position: Position,
   kind: Kind,
   is_curly: Bool,
   leaning: Leaning,
+  // It follows a number, so if it isn't a quote, it stands for feet or inches.
+  is_measure: Bool,
   // Speech opens after punctuation or at the start of a paragraph, but a quoted phrase after a
   // word.
   is_mid_sentence: Bool,
@@ -32,9 +35,11 @@ type Cluster { end: Size, before: Side, after: Side, is_mid_sentence: Bool = fal
 
 type Side = gap | word | punctuation
 
-// Returns the marks that are outside verbatim passages, straight or curly.
-pub fn find(text: [Char], elisions: Elisions) -> List<Mark> {
+// Returns the marks that are outside verbatim passages, straight or curly. `start` is where the
+// paragraph begins in the draft.
+pub fn find(text: [Char], start: Position, elisions: Elisions) -> List<Mark> {
   var marks = List<Mark>(), depth: Size = 0, cluster = Cluster { end: 0, before: :gap, after: :gap }
+  var position = start
   for at, c in text {
     if depth == 0 and chars.is_quote(c) {
       if at >= cluster.end { cluster = cluster_around(text, at) }
@@ -46,10 +51,18 @@ pub fn find(text: [Char], elisions: Elisions) -> List<Mark> {
         leaning_of(text, at, cluster)
       }
 
-      marks.push(Mark { at, kind, is_curly, leaning, is_mid_sentence: cluster.is_mid_sentence })
+      marks.push(Mark {
+        position,
+        kind,
+        is_curly,
+        leaning,
+        is_measure: is_measure(text, at),
+        is_mid_sentence: cluster.is_mid_sentence,
+      })
     }
 
     depth = verbatim.depth_after(depth, c)
+    position = position.after(c)
   }
 
   marks
@@ -95,6 +108,8 @@ fn leaning_of(text: [Char], at: Size, cluster: Cluster) -> Leaning {
   match text[at] {
     '“' | '‘' => :opens
     '”' => :closes
+    '"' if is_measure(text, at) =>
+      :may_close(if follows_feet(text, at) { :unlikely } else { :likely })
     '"' => leaning
     _ if is_inside_word(text, at, cluster) => :neither
     '’' if leaning == :opens or (leaning == :either and cluster.after == :word) => :neither
@@ -112,4 +127,15 @@ fn is_inside_word(text: [Char], at: Size, cluster: Cluster) -> Bool {
     :word => chars.is_word(next)
     :punctuation => unicode.lower_char(next) == 's' and not chars.is_word(chars.at(text, at + 2))
   }
+}
+
+// Returns true for the marks in 5'10", but not for the one in 1990's.
+fn is_measure(text: [Char], at: Size) -> Bool {
+  chars.at(text, at - 1).is_digit()
+    and (text[at] == '"' or not unicode.is_letter(chars.at(text, at + 1)))
+}
+
+fn follows_feet(text: [Char], at: Size) -> Bool {
+  number = chars.run_start(text, at, c => c.is_digit())
+  chars.at(text, number - 1) is '\'' | '′' and chars.at(text, number - 2).is_digit()
 }

@@ -4,6 +4,7 @@ import ./chars
 import ./dialogue { Span }
 import ./elisions { Elisions }
 import ./marks { Kind, Mark }
+import ./queries { Position, Query }
 import ./style { QuoteStyle }
 import ./verbatim
 
@@ -12,16 +13,24 @@ table Glyph    | char: Char {
   right_single | '’'
   left_double  | '“'
   right_double | '”'
+  prime        | '′'
+  double_prime | '\u{2033}'
 }
 
-pub fn curl(text: [Char], elisions: Elisions, style: QuoteStyle) -> List<Char> {
-  found = marks.find(text, elisions)
-  write(text, choose_glyphs(found, dialogue.pair(found), style))
+pub fn curl(
+  text: [Char],
+  start: Position,
+  elisions: Elisions,
+  style: QuoteStyle,
+  edit queries: List<Query>,
+) -> List<Char> {
+  found = marks.find(text, start, elisions)
+  write(text, choose_glyphs(found, dialogue.pair(found, edit queries), style))
 }
 
 // Returns a glyph for each mark.
 fn choose_glyphs(found: [Mark], spans: [Span], style: QuoteStyle) -> List<Glyph> {
-  var glyphs = found.map(mark => closing(mark.kind)), enclosing = List<Span>()
+  var glyphs = found.map(unpaired), enclosing = List<Span>()
   for span in spans {
     while enclosing.last() is some(outer) and outer.end <= span.opener { _ = enclosing.pop() }
 
@@ -46,6 +55,11 @@ table printed_kind(style: QuoteStyle, level_parity: Int, typed: Kind) -> Kind {
   :single_first | 0 | _ => :single
   :single_first | _ | _ => :double
   :as_typed     | _ | _ => typed
+}
+
+fn unpaired(mark: Mark) -> Glyph {
+  if not mark.is_measure { return closing(mark.kind) }
+  if mark.kind == :single { :prime } else { :double_prime }
 }
 
 fn opening(kind: Kind) -> Glyph {

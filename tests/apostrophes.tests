@@ -35,3 +35,15 @@ test dropped {
   `'10 minutes,' he said.`          => "“10 minutes,” he said."
   `'Well,' he said, 'it began`      => "“Well,” he said, “it began"
 }
+
+fn measure(draft: Str) -> Text { typeset(draft) }
+
+test measure {
+  `He was 5'10" and she 6' or so.` => "He was 5′10\u{2033} and she 6′ or so."
+  `"He's 5'10" tall," she said.`   => "“He’s 5′10\u{2033} tall,” she said."
+  `'A 6' pole,' he said.`          => "“A 6′ pole,” he said."
+  `"A 12" record," he said.`       => "“A 12\u{2033} record,” he said."
+  `"Room 101" he said--"Go."`      => "“Room 101” he said—“Go.”"
+  `"Back in '49" and '1984' too.`  => "“Back in ’49” and “1984” too."
+  `The 1990's.`                    => "The 1990’s."
+}

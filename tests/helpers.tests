@@ -1,9 +1,18 @@
-import ../punctuate { Filter }
+import ../punctuate { Filter, Output }
 import ../src/style { Style }
+
+// Returns all that a draft gives when it's pushed in these chunks.
+pub fn run(chunks: [List<u8>], style: Style = Style {}, elisions: Str = "") -> Output {
+  var filter = Filter.new(style, elisions), parts = List<Output>()
+  for chunk in chunks { parts.push(filter.push(chunk)) }
+  parts.push(filter.finish())
+  Output {
+    text: parts.map(part => part.text).join(""),
+    queries: parts.flat_map(part => part.queries),
+  }
+}
 
 // Returns the text that a whole draft becomes.
 pub fn typeset(draft: Str, style: Style = Style {}, elisions: Str = "") -> Text {
-  var filter = Filter.new(style, elisions)
-  first = filter.push(draft)
-  first.text + filter.finish().text
+  run([copy draft.bytes], style, elisions).text
 }

@@ -1,10 +1,10 @@
 // A small export tool. It pushes standard input through the filter, and writes the result to
-// standard output.
+// standard output and the queries to standard error.
 #include <stdio.h>
 #include <string.h>
 #include "punctuate.h"
 
-enum { EXIT_DONE = 0, EXIT_FAILED = 2 };
+enum { EXIT_DONE = 0, EXIT_QUERIED = 1, EXIT_FAILED = 2 };
 
 static const char usage[] =
   "usage: export [OPTION]... < draft > book\n"
@@ -32,23 +32,32 @@ static bool read_options(int count, char **args, punctuate_Style *style, const c
   return true;
 }
 
+static void print_query(const punctuate_Query *query) {
+  punctuate_Text message = punctuate_Query_message(query);
+  fprintf(stderr, "%lld:%lld: %.*s\n", (long long)query->at.line, (long long)query->at.column,
+          (int)message.size, message.data);
+  punctuate_drop_Text(&message);
+}
+
 // Writes out what a call returned, and frees it. Returns false if the call failed.
-static bool deliver(punctuate_OutputOrNotUtf8 result) {
+static bool deliver(punctuate_OutputOrNotUtf8 result, size_t *query_count) {
   if (result.kind == punctuate_OutputOrNotUtf8_failed) {
     fprintf(stderr, "export: the draft isn't UTF-8 at byte %lld\n", (long long)result.failed.offset);
     return false;
   }
 
   if (result.ok.text.size > 0) fwrite(result.ok.text.data, 1, result.ok.text.size, stdout);
+  for (size_t i = 0; i < result.ok.queries.size; i++) print_query(&result.ok.queries.data[i]);
+  *query_count += result.ok.queries.size;
   punctuate_drop_Output(&result.ok);
   return true;
 }
 
-static bool push_draft(punctuate_Filter *filter) {
+static bool push_draft(punctuate_Filter *filter, size_t *query_count) {
   uint8_t chunk[4096];
   size_t size;
   while ((size = fread(chunk, 1, sizeof chunk, stdin)) > 0) {
-    if (!deliver(punctuate_Filter_push(filter, (punctuate_Bytes){chunk, size}))) return false;
+    if (!deliver(punctuate_Filter_push(filter, (punctuate_Bytes){chunk, size}), query_count)) return false;
   }
 
   if (ferror(stdin)) perror("export: can't read the draft");
@@ -71,15 +80,16 @@ int main(int count, char **args) {
   }
 
   punctuate_Filter filter = made.ok;
-  if (!push_draft(&filter)) {
+  size_t query_count = 0;
+  if (!push_draft(&filter, &query_count)) {
     punctuate_drop_Filter(&filter);
     return EXIT_FAILED;
   }
-  if (!deliver(punctuate_Filter_finish((punctuate_FilterTaken){&filter}))) return EXIT_FAILED;
+  if (!deliver(punctuate_Filter_finish((punctuate_FilterTaken){&filter}), &query_count)) return EXIT_FAILED;
 
   if (fflush(stdout) != 0 || ferror(stdout)) {
     perror("export: can't write the result");
     return EXIT_FAILED;
   }
-  return EXIT_DONE;
+  return query_count > 0 ? EXIT_QUERIED : EXIT_DONE;
 }

@@ -31,6 +31,14 @@ class ExportTest(unittest.TestCase):
         british = ["--quotes=single-first", "--dashes=spaced-en", "--ellipses=spaced-dots", "--elisions=ome"]
         self.assertEqual(export(draft, *british), (0, "‘’Tis ’ome – so\xa0.\xa0.\xa0. “sweet.”’\n", ""))
 
+    def test_queries(self):
+        messages = (
+            "1:4: This speech never closes. Where does it end?\n"
+            "3:5: This quote closes a speech that never opened. Where does it begin?\n"
+            "3:7: This verbatim passage never closes, so nothing after it was converted.\n"
+        )
+        self.assertEqual(export('So "go.\n\nNow." {"'), (1, 'So “go.\n\nNow.” {"', messages))
+
     def test_a_bad_elision(self):
         message = "export: elision 2 isn't a single word\n"
         self.assertEqual(export("", "--elisions=ome a,b"), (2, "", message))

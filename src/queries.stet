@@ -1,0 +1,40 @@
+// What the filter asks the author about.
+
+// A place in the draft. Both numbers count from 1, and a column counts Unicode characters.
+pub data Position { line: Size = 1, column: Size = 1 }
+
+pub type Concern =
+  | unclosed_speech    // It's neither closed nor reopened in the next paragraph.
+  | unopened_speech    // A closing quote has no opening one.
+  | unclosed_verbatim  // The rest of the manuscript was left as it is.
+
+pub data Query {
+  concern: Concern,
+  // The mark that has no partner.
+  at: Position,
+  // The line on which the speech last reopened, or else the mark's own line.
+  last_opened_line: Size,
+}
+
+pub fn Position.after(self, c: Char) -> Position {
+  if c == '\n' {
+    Position { line: @line + 1 }
+  } else {
+    Position { line: @line, column: @column + 1 }
+  }
+}
+
+pub fn Query.new(concern: Concern, at: Position) -> Query {
+  Query { concern, at, last_opened_line: at.line }
+}
+
+// Returns the question for the author, without its position.
+export fn Query.message(self) -> Text {
+  match @concern {
+    :unclosed_speech if @last_opened_line != @at.line =>
+      "This speech last reopens on line {@last_opened_line}, and never closes. Where does it end?"
+    :unclosed_speech => "This speech never closes. Where does it end?"
+    :unopened_speech => "This quote closes a speech that never opened. Where does it begin?"
+    :unclosed_verbatim => "This verbatim passage never closes, so nothing after it was converted."
+  }
+}

@@ -1,0 +1,19 @@
+import ./helpers { run }
+
+fn queries(draft: Str) -> Text {
+  found = run([copy draft.bytes]).queries
+  found.map(query => "{query.concern.name} {query.at.line}:{query.at.column}").join(", ")
+}
+
+test queries {
+  `"One," he said. "Two."`                        => ""
+  `The boys' dog is 'ome, and 3' tall.`           => ""
+  `{"} and "{'}"`                                 => ""
+  `"One, he said. "Two."`                         => "unclosed_speech 1:1"
+  `"He said, 'Stop," she said.`                   => "unclosed_speech 1:11"
+  `'Well,' he said, 'it began.`                   => "unclosed_speech 1:18"
+  `'The boys' hats.`                              => "unclosed_speech 1:1"
+  `'Tis so,' he said.`                            => "unopened_speech 1:9"
+  "é...\r\n\r\nand\r\né--é \"Go.\r\n\r\nHe went." => "unclosed_speech 4:6"
+  "\{a} \{b\n\n\{c} \"d"                          => "unclosed_verbatim 1:5"
+}
