@@ -1,4 +1,4 @@
-// Pairs up a paragraph's quote marks.
+// Pairs up each paragraph's quote marks, and follows speech from one paragraph to the next.
 
 import ./marks { Kind, Mark }
 import ./queries { Query }
@@ -26,16 +26,53 @@ type Candidate { index: Size, odds: Odds }
 // Why a quotation can't go on.
 type Boundary = another_mark | paragraph_end
 
-// The work on one paragraph. The innermost quotation is last in `open`, and its kinds alternate.
-type Pairing { open: List<Quotation> = [], spans: List<Span> = [], queries: List<Query> = [] }
+// The speeches that the last paragraph left open, outermost first.
+pub type Dialogue { running: List<Quotation> = [] }
 
-// Returns the paragraph's quotations, in the order that they open.
-pub fn pair(marks: [Mark], edit queries: List<Query>) -> List<Span> {
+// The work on one paragraph. The innermost quotation is last in `open`, and its kinds alternate.
+type Pairing {
+  open: List<Quotation> = [],
+  spans: List<Span> = [],
+  queries: List<Query> = [],
+  // What's still open at the paragraph's end, innermost first.
+  left_open: List<Quotation> = [],
+}
+
+pub fn Dialogue.new() -> Dialogue { Dialogue {} }
+
+// Returns the next paragraph's quotations, in the order that they open.
+pub fn Dialogue.pair(edit self, marks: [Mark], edit queries: List<Query>) -> List<Span> {
   var pairing = Pairing {}
-  for index, mark in marks { pairing.add(index, mark) }
+  for index, speech in @running {
+    mark = marks.get(index) else break
+    if not reopens(mark, speech) { break }
+    pairing.reopen(index, mark, speech)
+  }
+
+  reopened = pairing.open.size
+  for speech in @running[reopened..] { queries.push(speech.query) }
+
+  for index in reopened..marks.size { pairing.add(index, marks[index]) }
   while not pairing.open.is_empty() { pairing.settle_innermost(marks.size, :paragraph_end) }
+
+  @running = pairing.left_open.reversed()
   queries.extend(pairing.queries)
   pairing.spans.sorted_by(span => span.opener)
+}
+
+// Queries the speeches that are open at the end of the manuscript.
+pub fn Dialogue.finish(self, edit queries: List<Query>) {
+  for speech in @running { queries.push(speech.query) }
+}
+
+fn reopens(mark: Mark, speech: Quotation) -> Bool {
+  mark.is_leading and mark.kind == speech.kind and mark.leaning is :opens | :either | :may_open(_)
+}
+
+// If it never closes, the query still points to where the speech first opened.
+fn Pairing.reopen(edit self, index: Size, mark: Mark, speech: Quotation) {
+  query = Query { ..speech.query, last_opened_line: mark.position.line }
+  @open.push(Quotation { kind: mark.kind, opener: index, query, is_speech: true, doubt: none })
 }
 
 fn Pairing.add(edit self, index: Size, mark: Mark) {
@@ -116,7 +153,10 @@ fn Pairing.settle_innermost(edit self, index: Size, boundary: Boundary) {
     @spans.push(Span { opener: quotation.opener, end, is_closed: true })
   } else if not quotation.is_apostrophe(boundary, is_nested: not @open.is_empty()) {
     @spans.push(Span { opener: quotation.opener, end: index, is_closed: false })
-    @queries.push(quotation.query)
+    match boundary {
+      :another_mark => @queries.push(quotation.query)
+      :paragraph_end => @left_open.push(quotation)
+    }
   }
 }
 

@@ -28,10 +28,18 @@ pub data Mark {
   // Speech opens after punctuation or at the start of a paragraph, but a quoted phrase after a
   // word.
   is_mid_sentence: Bool,
+  // Only other marks come before it in its paragraph.
+  is_leading: Bool,
 }
 
 // Quote marks and emphasis that touch, as in *"'Hello. They share the neighbors of the whole run.
-type Cluster { end: Size, before: Side, after: Side, is_mid_sentence: Bool = false }
+type Cluster {
+  end: Size,
+  before: Side,
+  after: Side,
+  is_mid_sentence: Bool = false,
+  is_leading: Bool = false,
+}
 
 type Side = gap | word | punctuation
 
@@ -58,6 +66,7 @@ pub fn find(text: [Char], start: Position, elisions: Elisions) -> List<Mark> {
         leaning,
         is_measure: is_measure(text, at),
         is_mid_sentence: cluster.is_mid_sentence,
+        is_leading: cluster.is_leading,
       })
     }
 
@@ -76,8 +85,14 @@ fn is_gap(c: Char) -> Bool { c.is_space() or c == '\u{feff}' }
 fn cluster_around(text: [Char], at: Size) -> Cluster {
   start = chars.run_start(text, at, is_in_cluster)
   end = chars.run_end(text, at, is_in_cluster)
-  is_mid_sentence = side_before(text, chars.run_start(text, start, is_gap)) == :word
-  Cluster { end, before: side_before(text, start), after: side_after(text, end), is_mid_sentence }
+  gap_start = chars.run_start(text, start, is_gap)
+  Cluster {
+    end,
+    before: side_before(text, start),
+    after: side_after(text, end),
+    is_mid_sentence: side_before(text, gap_start) == :word,
+    is_leading: gap_start == 0,
+  }
 }
 
 fn side_before(text: [Char], start: Size) -> Side {

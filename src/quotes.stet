@@ -1,7 +1,7 @@
 // Replaces a paragraph's straight quotes with curly ones.
 
 import ./chars
-import ./dialogue { Span }
+import ./dialogue { Dialogue, Span }
 import ./elisions { Elisions }
 import ./marks { Kind, Mark }
 import ./queries { Position, Query }
@@ -17,16 +17,28 @@ table Glyph    | char: Char {
   double_prime | '\u{2033}'
 }
 
-pub fn curl(
+pub type Quotes { style: QuoteStyle, elisions: Elisions, dialogue: Dialogue }
+
+pub fn Quotes.new(style: QuoteStyle, take elisions: Elisions) -> Quotes {
+  Quotes { style, elisions, dialogue: Dialogue.new() }
+}
+
+// Converts the next paragraph, which begins at `start` in the draft.
+pub fn Quotes.curl(
+  edit self,
   text: [Char],
   start: Position,
-  elisions: Elisions,
-  style: QuoteStyle,
   edit queries: List<Query>,
 ) -> List<Char> {
-  found = marks.find(text, start, elisions)
-  write(text, choose_glyphs(found, dialogue.pair(found, edit queries), style))
+  // Speech runs on past extra blank lines, and past a verbatim paragraph, such as a verse.
+  if not verbatim.has_prose(text) { return copy text }
+
+  found = marks.find(text, start, @elisions)
+  spans = @dialogue.pair(found, edit queries)
+  write(text, choose_glyphs(found, spans, @style))
 }
+
+pub fn Quotes.finish(self, edit queries: List<Query>) { @dialogue.finish(edit queries) }
 
 // Returns a glyph for each mark.
 fn choose_glyphs(found: [Mark], spans: [Span], style: QuoteStyle) -> List<Glyph> {

@@ -5,13 +5,13 @@ import ./chars
 import ./elisions { Elisions }
 import ./pauses
 import ./queries { Position, Query }
-import ./quotes
+import ./quotes { Quotes }
 import ./style { Style }
 import ./verbatim
 
 pub type Stream {
   style: Style,
-  elisions: Elisions,
+  quotes: Quotes,
   paragraph: List<Char> = [],
   depth: Size = 0,
   is_line_blank: Bool = true,
@@ -21,7 +21,9 @@ pub type Stream {
   verbatim_start: Position = Position {},
 }
 
-pub fn Stream.new(style: Style, take elisions: Elisions) -> Stream { Stream { style, elisions } }
+pub fn Stream.new(style: Style, take elisions: Elisions) -> Stream {
+  Stream { style, quotes: Quotes.new(style.quotes, elisions) }
+}
 
 // Returns the paragraphs that `text` completes.
 pub fn Stream.push(edit self, text: [Char], edit queries: List<Query>) -> List<Char> {
@@ -41,6 +43,7 @@ pub fn Stream.push(edit self, text: [Char], edit queries: List<Query>) -> List<C
 // Returns the last paragraph.
 pub fn Stream.finish(edit self, edit queries: List<Query>) -> List<Char> {
   out = @flush(edit queries)
+  @quotes.finish(edit queries)
   if @depth > 0 { queries.push(Query.new(:unclosed_verbatim, @verbatim_start)) }
   out
 }
@@ -52,7 +55,7 @@ fn Stream.is_paragraph_end(self, c: Char) -> Bool {
 
 fn Stream.flush(edit self, edit queries: List<Query>) -> List<Char> {
   // Quotes come first, since the spaces around a dash depend on which way they face.
-  curled = quotes.curl(@paragraph, @paragraph_start, @elisions, @style.quotes, edit queries)
+  curled = @quotes.curl(@paragraph, @paragraph_start, edit queries)
   out = pauses.typeset(curled, @style)
   @paragraph.clear()
   @paragraph_start = @position

@@ -4,3 +4,14 @@
 pub fn depth_after(depth: Size, c: Char) -> Size {
   if c == '{' { depth + 1 } else if c == '}' and depth > 0 { depth - 1 } else { depth }
 }
+
+// Returns false if a paragraph has only verbatim passages and space.
+pub fn has_prose(text: [Char]) -> Bool {
+  var depth: Size = 0
+  for c in text {
+    if depth == 0 and c != '{' and not c.is_space() { return true }
+    depth = depth_after(depth, c)
+  }
+
+  false
+}

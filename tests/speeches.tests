@@ -1,0 +1,34 @@
+import ../src/queries { Position, Query }
+import ../src/style { Style }
+import ./helpers { run }
+
+// A | stands for a paragraph break. Each query is shown after the text, by its line and column.
+fn speech(draft: Str) -> Text {
+  out = run([copy draft.replace("|", "\n").bytes], Style { paragraphs: :every_line })
+  out.text.replace("\n", "|")
+    + out.queries.map(query => " {query.at.line}:{query.at.column}").join("")
+}
+
+test speech {
+  `"One.|"Two.|"Three."|"Four."`                      => "“One.|“Two.|“Three.”|“Four.”"
+  `"He said, 'One.|"'Two.' Then he left."`            => "“He said, ‘One.|“‘Two.’ Then he left.”"
+  `'The boys' hats blew off.|'I'm goin', too.|'Bye.'` => "“The boys’ hats blew off.|“I’m goin’, too.|“Bye.”"
+  `'So,' he said, 'it began.|'and so on.|'10 more.'`  => "“So,” he said, “it began.|“and so on.|“10 more.”"
+  `"One.|||  *"Two."*`                                => "“One.|||  *“Two.”*"
+  `"It goes:|{a "verse||or two}|"Nice."`              => "“It goes:|\{a \"verse||or two}|“Nice.”"
+  `'One.|''Tis two.'`                                 => "“One.|“’Tis two.”"
+  `'One.|'Tis two.`                                   => "“One.|’Tis two. 1:1"
+  `"One.|He left. "Two."`                             => "“One.|He left. “Two.” 1:1"
+  `"One.|* * *|"Two."`                                => "“One.|* * *|“Two.” 1:1"
+  `"He said, 'One.|"Two."`                            => "“He said, ‘One.|“Two.” 1:11"
+  `"He said, 'One.|"'Two.`                            => "“He said, ‘One.|“‘Two. 1:1 1:11"
+}
+
+test "a speech that never ends is queried once, where it began" {
+  out = run([copy "He said, \"One\nmore.\n\n\"Two.\n\n\"Three.\n\nHe left.\n".bytes])
+  expect out.queries == [
+    Query { concern: :unclosed_speech, at: Position { line: 1, column: 10 }, last_opened_line: 6 },
+  ]
+  expect out.queries[0].message()
+    == "This speech last reopens on line 6, and never closes. Where does it end?"
+}
