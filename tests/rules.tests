@@ -1,0 +1,104 @@
+// The rules in NOTES.md, on drafts that are mostly punctuation, in every style.
+
+import ../src/style { Style }
+import ./helpers { run, typeset }
+
+table Piece        | typed: Str {
+  single           | "'"
+  double           | "\""
+  hyphen           | "-"
+  two_hyphens      | "--"
+  dot              | "."
+  two_dots         | ".."
+  spaced_dot       | " ."
+  space            | " "
+  tab              | "\t"
+  line_feed        | "\n"
+  blank_line       | "\n\n"
+  crlf             | "\r\n"
+  open_brace       | "\{"
+  close_brace      | "}"
+  comma            | ","
+  star             | "*"
+  digits           | "49"
+  capital          | "Él"
+  plural           | "boys"
+  tis              | "tis"
+  curly_opener     | "“"
+  curly_apostrophe | "’"
+  dash             | "—"
+}
+
+fn draft_of(pieces: [Piece]) -> Text { pieces.map(piece => piece.typed).join("") }
+
+// Each word, with the line that it's on.
+fn words_of(text: Str) -> List<(Int, Text)> {
+  var words = List<(Int, Text)>()
+  for number, line in text.split('\n').list() {
+    var spaced = ""
+    for c in line.chars {
+      spaced.push_char(if c is 'a'..='z' | 'É' | '0'..='9' { c } else { ' ' })
+    }
+
+    for word in spaced.words() { words.push((number, word)) }
+  }
+
+  words
+}
+
+fn blank_lines_of(text: Str) -> List<Text?> {
+  text.split('\n').map(line => if line.is_blank() { copy line } else { none })
+}
+
+test "words and paragraph breaks never change" (pieces: List<Piece>, style: Style) {
+  draft = draft_of(pieces)
+  book = typeset(draft, style)
+  expect words_of(book) == words_of(draft)
+  expect blank_lines_of(book) == blank_lines_of(draft)
+  expect book.count("\r\n") == draft.count("\r\n")
+}
+
+test "a verbatim passage is untouched" (
+  before: List<Piece>,
+  inside: List<Piece>,
+  after: List<Piece>,
+  style: Style,
+) {
+  passage = "\{start{draft_of(inside.filter(piece => piece != :close_brace))}end}"
+  expect typeset(draft_of(before) + passage + draft_of(after), style).contains(passage)
+}
+
+test "a listed elision always gets an apostrophe" (
+  before: List<Piece>,
+  after: List<Piece>,
+  style: Style,
+) {
+  prose = draft_of(before.filter(piece => piece != :open_brace))
+  expect typeset("{prose}'Twas {draft_of(after)}", style).contains("’Twas")
+}
+
+test "a second run changes nothing, even in another style" (
+  pieces: List<Piece>,
+  style: Style,
+  other: Style,
+) {
+  book = typeset(draft_of(pieces), style)
+  expect typeset(book, style) == book
+  expect typeset(book, other) == book
+}
+
+test "a second run changes no short run of hyphens, dots and spaces" {
+  style = each(Style {}, Style { dashes: :spaced_en, ellipses: :spaced_dots })
+  var drafts: List<Text> = [""]
+  for _ in 0..6 {
+    drafts = drafts.flat_map(draft => ["-", ".", " ", "a"].map(next => draft + next))
+  }
+
+  book = typeset(drafts.join("\n"), style)
+  expect typeset(book, style) == book
+}
+
+test "the chunks make no difference" (pieces: List<Piece>, style: Style, size: u8) {
+  bytes = draft_of(pieces).into_bytes()
+  expect run(bytes.chunks(size % 7 + 1).map(chunk => copy chunk), style) == run([bytes], style)
+}
