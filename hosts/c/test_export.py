@@ -48,3 +48,16 @@ class ExportTest(unittest.TestCase):
         code, text, messages = export("", "--help")
         self.assertEqual((code, text), (2, ""))
         self.assertTrue(messages.startswith("usage:"))
+
+    def test_a_very_long_novel(self):
+        draft = "\"'Tis the boys' -- well... 'hat,'\nhe said.\n\n\"Yes.\"\n\n"
+        book = "“’Tis the boys’—well… ‘hat,’\nhe said.\n\n“Yes.”\n\n"
+        self.assertTrue(export(draft * 200_000) == (0, book * 200_000, ""))
+
+    def test_huge_paragraphs(self):
+        """Any of these would time out if the work grew with the square of a paragraph's size."""
+        for unit in ["'", '"', " ", "-", "- ", "-- ", ". ", "*", "*'", "*--", "s' ", "1'1\"", " \"a 'b", "{", "{}"]:
+            with self.subTest(unit):
+                code, book, _ = export("a" + unit * 300_000 + "b", "--dashes=spaced-en")
+                self.assertEqual((code in (0, 1), book[0], book[-1]), (True, "a", "b"))
+                self.assertTrue(export(book, "--dashes=spaced-en")[1] == book)
