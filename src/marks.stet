@@ -128,7 +128,7 @@ fn leaning_of(text: [Char], at: Size, cluster: Cluster) -> Leaning {
     '"' => leaning
     _ if is_inside_word(text, at, cluster) => :neither
     '’' if leaning == :opens or (leaning == :either and cluster.after == :word) => :neither
-    '\'' if leaning == :opens and words.opening_odds(text, at) is some(odds) => :may_open(odds)
+    '\'' if leaning != :closes and words.opening_odds(text, at) is some(odds) => :may_open(odds)
     _ if chars.is_word(chars.at(text, at - 1)) => :may_close(words.closing_odds(text, at))
     else => leaning
   }

@@ -73,7 +73,10 @@ fn dash_at(text: [Char], start: Size, is_in_margin: Bool, style: DashStyle) -> P
   var printed = List<Char>()
   if start < first or follows_text(text, first) { printed.push(' ') }
   printed.push(if style == :spaced_en { '–' } else { '—' })
-  if after < end or precedes_text(text, after) { printed.push(' ') }
+  if precedes_text(text, end) or (after < end and chars.at(text, end) is not '”' | '’') {
+    printed.push(' ')
+  }
+
   Pause { end, printed }
 }
 

@@ -22,6 +22,8 @@ test possessive {
 }
 
 test dropped {
+  `"Well--'e did."`                 => "“Well—’e did.”"
+  `'Well--'e did.'`                 => "“Well—’e did.”"
   `'I'm goin' 'ome,' he said.`      => "“I’m goin’ ’ome,” he said."
   `'Gimme som' o' that,' he said.`  => "“Gimme som’ o’ that,” he said."
   `'I'm goin' out again', he said.` => "“I’m goin’ out again”, he said."

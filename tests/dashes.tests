@@ -16,15 +16,16 @@ test closed {
 }
 
 test spaced {
-  "this--that"           => "this – that"
-  "this  --  that"       => "this – that"
-  "this -- -- that"      => "this – – that"
-  "--this--\r\n--that--" => "– this –\r\n– that –"
-  "“--but I--” (--so--)" => "“– but I –” (– so –)"
-  "well--’tis--“so”--"   => "well – ’tis – “so” –"
-  "what--?"              => "what –?"
-  "it--*was*--*so--*"    => "it – *was* – *so –*"
-  "Mr. D---- left"       => "Mr. D—— left"
+  "this--that"               => "this – that"
+  "this  --  that"           => "this – that"
+  "this -- -- that"          => "this – – that"
+  "--this--\r\n--that--"     => "– this –\r\n– that –"
+  "“--but I--” (--so--)"     => "“– but I –” (– so –)"
+  "well--’tis--“so”--"       => "well – ’tis – “so” –"
+  "“I -- ” he said -- ...so" => "“I –” he said – …so"
+  "what--?"                  => "what –?"
+  "it--*was*--*so--*"        => "it – *was* – *so –*"
+  "Mr. D---- left"           => "Mr. D—— left"
 }
 
 expect typeset("this--that", Style { dashes: :spaced_em }) == "this — that"
