@@ -1,6 +1,7 @@
 // Turns a paragraph's hyphens into dashes, and its dots into ellipses.
 
 import ./chars
+import ./outline { is_pause, outline, pause_adds_a_gap }
 import ./style { DashStyle, EllipsisStyle, Style }
 import ./verbatim
 
@@ -16,9 +17,17 @@ const long_dash_hyphens = 4
 const no_break_space = '\u{a0}'
 
 pub fn typeset(text: [Char], style: Style) -> List<Char> {
+  claim outline(result) == outline(text)
+
   var out = List<Char>(), at: Size = 0, depth: Size = 0, margin = margin_at(text, 0)
   while at < text.size {
+    invariant at <= text.size
+      and outline(out) == outline(text[..at])
+      and depth == outline(out).open_braces
+
     if depth == 0 and pause_at(text, at, margin, style) is some(pause) {
+      proof pause_adds_a_gap(out, pause.printed)
+      proof pause_adds_a_gap(text[..at], text[at..pause.end])
       out.extend(pause.printed)
       at = pause.end
       margin = Margin { end: at, is_whole_line: false }
@@ -40,6 +49,12 @@ fn margin_at(text: [Char], line_start: Size) -> Margin {
 }
 
 fn pause_at(text: [Char], at: Size, margin: Margin, style: Style) -> Pause? {
+  require at < text.size
+
+  claim if result is some(pause) {
+    at < pause.end <= text.size and is_pause(text[at..pause.end]) and is_pause(pause.printed)
+  }
+
   is_in_margin = at < margin.end
   if is_in_margin and margin.is_whole_line { return none }
 

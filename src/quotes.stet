@@ -4,6 +4,7 @@ import ./chars
 import ./dialogue { Dialogue, Span }
 import ./elisions { Elisions }
 import ./marks { Kind, Mark }
+import ./outline { outline }
 import ./queries { Position, Query }
 import ./style { QuoteStyle }
 import ./verbatim
@@ -30,12 +31,21 @@ pub fn Quotes.curl(
   start: Position,
   edit queries: List<Query>,
 ) -> List<Char> {
-  // Speech runs on past extra blank lines, and past a verbatim paragraph, such as a verse.
-  if not verbatim.has_prose(text) { return copy text }
+  claim outline(result) == outline(text)
+  claim marks_elisions(@elisions, text, result)
 
   found = marks.find(text, start, @elisions)
-  spans = @dialogue.pair(found, edit queries)
-  write(text, choose_glyphs(found, spans, @style))
+
+  // Speech runs on past extra blank lines, and past a verbatim paragraph, such as a verse.
+  spans = if verbatim.has_prose(text) { @dialogue.pair(found, edit queries) } else { [] }
+  write(text, choose_glyphs(found, spans, @style), @elisions)
+}
+
+// Each listed elision outside a verbatim passage has an apostrophe.
+pub spec fn marks_elisions(elisions: Elisions, draft: [Char], book: [Char]) -> Bool {
+  book.size == draft.size and every at in 0..draft.size {
+    if outline(draft[..at]).open_braces == 0 and elisions.begins_at(draft, at) { book[at] == '’' }
+  }
 }
 
 pub fn Quotes.finish(self, edit queries: List<Query>) { @dialogue.finish(edit queries) }
@@ -82,15 +92,28 @@ fn closing(kind: Kind) -> Glyph {
   if kind == :single { :right_single } else { :right_double }
 }
 
-// Puts each mark's glyph in its place, unless the mark is curly already.
-fn write(text: [Char], glyphs: [Glyph]) -> List<Char> {
-  var out = copy text, depth: Size = 0, next: Size = 0
+// Puts each mark's glyph in its place, unless the mark is curly already. The glyphs are guesses, so
+// the rule about elisions is applied here, where no change to the guessing can break it.
+fn write(text: [Char], glyphs: [Glyph], elisions: Elisions) -> List<Char> {
+  claim outline(result) == outline(text)
+  claim marks_elisions(elisions, text, result)
+
+  var out = List<Char>(), depth: Size = 0, next: Size = 0
   for at, c in text {
-    if depth == 0 and chars.is_quote(c) {
-      if chars.is_straight_quote(c) { out[at] = glyphs[next].char }
-      next += 1
+    invariant out.size == at
+      and outline(out) == outline(text[..at])
+      and depth == outline(out).open_braces
+    invariant every i in 0..at {
+      if outline(text[..i]).open_braces == 0 and elisions.begins_at(text, i) { out[i] == '’' }
     }
 
+    if depth == 0 and chars.is_straight_quote(c) {
+      out.push(if elisions.begins_at(text, at) { '’' } else { glyphs[next].char })
+    } else {
+      out.push(c)
+    }
+
+    if depth == 0 and chars.is_quote(c) { next += 1 }
     depth = verbatim.depth_after(depth, c)
   }
 

@@ -1,0 +1,65 @@
+// Defines what the filter has to leave alone. Only claims use this, and it calls none of the code.
+//
+// Two texts have the same outline if they differ only outside verbatim passages, and there only in
+// the shape of a quote mark, or inside a pause. A pause is a run of hyphens, dashes, dots, ellipses
+// and spaces that isn't just spaces. So they have the same words, lines and blank lines.
+
+// What comes between two characters that are kept.
+pub spec type Gap = spaces(Int) | pause
+
+pub spec data Kept { gap: Gap, char: Char }
+
+pub spec data Outline { kept: List<Kept>, last_gap: Gap, open_braces: Int }
+
+pub spec fn is_pause_mark(c: Char) -> Bool { c is '-' | '–' | '—' | '.' | '…' | '\u{a0}' }
+
+pub spec fn is_quote_mark(c: Char) -> Bool {
+  c is '\'' | '"' | '‘' | '’' | '“' | '”' | '′' | '\u{2033}'
+}
+
+pub spec fn outline(text: [Char]) -> Outline {
+  claim result.open_braces >= 0
+
+  last = text.last() else return Outline { kept: [], last_gap: :spaces(0), open_braces: 0 }
+  extended(outline(text[..text.size - 1]), last)
+}
+
+pub spec fn extended(before: Outline, c: Char) -> Outline {
+  is_prose = before.open_braces == 0
+  if is_prose and is_pause_mark(c) { return Outline { ..before, last_gap: :pause } }
+  if is_prose and c == ' ' {
+    :spaces(count) = before.last_gap else return before
+    return Outline { ..before, last_gap: :spaces(count + 1) }
+  }
+
+  char = if is_prose and is_quote_mark(c) { '"' } else { c }
+  change = if c == '{' { 1 } else if c == '}' and not is_prose { -1 } else { 0 }
+  Outline {
+    kept: before.kept + [Kept { gap: before.last_gap, char }],
+    last_gap: :spaces(0),
+    open_braces: before.open_braces + change,
+  }
+}
+
+pub spec fn is_pause(text: [Char]) -> Bool {
+  (every c in text { c == ' ' or is_pause_mark(c) }) and any c in text { is_pause_mark(c) }
+}
+
+// Any one pause has the same effect on an outline as any other.
+pub proof fn pause_adds_a_gap(before: [Char], run: [Char]) {
+  require outline(before).open_braces == 0, is_pause(run)
+
+  claim outline(before + run) == Outline { ..outline(before), last_gap: :pause }
+
+  spaces_and_marks(before, run)
+}
+
+proof fn spaces_and_marks(before: [Char], run: [Char]) {
+  require outline(before).open_braces == 0, every c in run { c == ' ' or is_pause_mark(c) }
+
+  claim outline(before + run).open_braces == 0
+  claim outline(before + run).kept == outline(before).kept
+  claim if any c in run { is_pause_mark(c) } { outline(before + run).last_gap is :pause }
+
+  if run.size > 0 { spaces_and_marks(before, run[..run.size - 1]) }
+}
