@@ -19,6 +19,7 @@ pub spec fn is_quote_mark(c: Char) -> Bool {
 
 pub spec fn outline(text: [Char]) -> Outline {
   claim result.open_braces >= 0
+  claim if result.last_gap is :spaces(count) { count >= 0 }
 
   last = text.last() else return Outline { kept: [], last_gap: :spaces(0), open_braces: 0 }
   extended(outline(text[..text.size - 1]), last)
@@ -62,4 +63,31 @@ proof fn spaces_and_marks(before: [Char], run: [Char]) {
   claim if any c in run { is_pause_mark(c) } { outline(before + run).last_gap is :pause }
 
   if run.size > 0 { spaces_and_marks(before, run[..run.size - 1]) }
+}
+
+// The text is empty, or ends with a line feed that's outside any verbatim passage.
+pub spec fn ends_at_break(text: [Char]) -> Bool {
+  text.size == 0 or (text[text.size - 1] == '\n' and outline(text).open_braces == 0)
+}
+
+// What follows a break has the outline that it would have by itself.
+pub proof fn outlines_join(before: [Char], after: [Char]) {
+  require ends_at_break(before)
+
+  claim outline(before + after)
+    == Outline { ..outline(after), kept: outline(before).kept + outline(after).kept }
+
+  if after.size > 0 { outlines_join(before, after[..after.size - 1]) }
+}
+
+pub proof fn same_last_break(a: [Char], b: [Char]) {
+  require outline(a) == outline(b), a.last() == '\n'
+
+  claim b.last() == '\n'
+
+  prove outline(a).last_gap == :spaces(0) and outline(a).kept.last()?.char == '\n'
+
+  if b.size > 0 {
+    prove outline(b) == extended(outline(b[..b.size - 1]), b[b.size - 1])
+  }
 }

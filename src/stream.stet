@@ -3,6 +3,7 @@
 
 import ./chars
 import ./elisions { Elisions }
+import ./outline { ends_at_break, outline, outlines_join, same_last_break }
 import ./pauses
 import ./queries { Position, Query }
 import ./quotes { Quotes }
@@ -10,30 +11,46 @@ import ./style { Style }
 import ./verbatim
 
 pub type Stream {
-  style: Style,
-  quotes: Quotes,
+  converter: Converter,
   paragraph: List<Char> = [],
   depth: Size = 0,
   is_line_blank: Bool = true,
   position: Position = Position {},
-  paragraph_start: Position = Position {},
   // The outermost brace that's open, if `depth` isn't 0.
   verbatim_start: Position = Position {},
+  // The paragraphs that are done, as they came in and as they went out.
+  converted: ProofOnly<List<Char>> = proof_only([]),
+  returned: ProofOnly<List<Char>> = proof_only([]),
 }
+  claim @depth == outline(@paragraph).open_braces
+  claim ends_at_break(@converted) and ends_at_break(@returned)
+  claim outline(@returned) == outline(@converted)
+
+type Converter { style: Style, quotes: Quotes, paragraph_start: Position = Position {} }
+
+// All the characters that have been pushed.
+pub spec fn Stream.draft(self) -> [Char] { @converted + @paragraph }
+
+// All the characters that have been returned.
+pub spec fn Stream.book(self) -> [Char] { @returned }
 
 pub fn Stream.new(style: Style, take elisions: Elisions) -> Stream {
-  Stream { style, quotes: Quotes.new(style.quotes, elisions) }
+  claim result.draft().size == 0 and result.book().size == 0
+
+  Stream { converter: Converter { style, quotes: Quotes.new(style.quotes, elisions) } }
 }
 
 // Returns the paragraphs that `text` completes.
 pub fn Stream.push(edit self, text: [Char], edit queries: List<Query>) -> List<Char> {
+  claim @draft() == (old self).draft() + text
+  claim @book() == (old self).book() + result
+
   var out = List<Char>()
-  for c in text {
-    @paragraph.push(c)
-    if @depth == 0 { @verbatim_start = @position }
-    @position = @position.after(c)
-    @depth = verbatim.depth_after(@depth, c)
-    if @is_paragraph_end(c) { out.append(@flush(edit queries)) }
+  for at, c in text {
+    invariant @draft() == (old self).draft() + text[..at] and @book() == (old self).book() + out
+
+    @add(c)
+    if c == '\n' and @is_paragraph_over() { out.append(@flush(edit queries)) }
     @is_line_blank = c == '\n' or (@is_line_blank and chars.is_blank(c))
   }
 
@@ -41,23 +58,57 @@ pub fn Stream.push(edit self, text: [Char], edit queries: List<Query>) -> List<C
 }
 
 // Returns the last paragraph.
-pub fn Stream.finish(edit self, edit queries: List<Query>) -> List<Char> {
-  out = @flush(edit queries)
-  @quotes.finish(edit queries)
+pub fn Stream.finish(take self, edit queries: List<Query>) -> List<Char> {
+  // Words, paragraph breaks and verbatim passages never change.
+  claim outline((old self).book() + result) == outline((old self).draft())
+
+  out = @converter.convert(@paragraph, @position, edit queries)
+  @converter.quotes.finish(edit queries)
   if @depth > 0 { queries.push(Query.new(:unclosed_verbatim, @verbatim_start)) }
+
+  proof outlines_join(@converted, @paragraph)
+  proof outlines_join(@returned, out)
   out
 }
 
-// A verbatim passage counts as one word of its paragraph, even if it has blank lines.
-fn Stream.is_paragraph_end(self, c: Char) -> Bool {
-  c == '\n' and @depth == 0 and (@is_line_blank or @style.paragraphs == :every_line)
+fn Stream.add(edit self, c: Char) {
+  if @depth == 0 { @verbatim_start = @position }
+  @position = @position.after(c)
+  @depth = verbatim.depth_after(@depth, c)
+  @paragraph.push(c)
+}
+
+// This is asked at a line feed. A verbatim passage counts as one word of its paragraph, even if it
+// has blank lines.
+fn Stream.is_paragraph_over(self) -> Bool {
+  @depth == 0 and (@is_line_blank or @converter.style.paragraphs == :every_line)
 }
 
 fn Stream.flush(edit self, edit queries: List<Query>) -> List<Char> {
-  // Quotes come first, since the spaces around a dash depend on which way they face.
-  curled = @quotes.curl(@paragraph, @paragraph_start, edit queries)
-  out = pauses.typeset(curled, @style)
+  proved require @depth == 0 and @paragraph.last() == '\n'
+
+  claim @draft() == (old self).draft() and @book() == (old self).book() + result
+
+  out = @converter.convert(@paragraph, @position, edit queries)
+  proof outlines_join(@converted, @paragraph)
+  proof outlines_join(@returned, out)
+  proof same_last_break(@paragraph, out)
+  @converted = proof_only(@converted + @paragraph)
+  @returned = proof_only(@returned + out)
   @paragraph.clear()
-  @paragraph_start = @position
   out
+}
+
+// Converts the next paragraph, which ends at `end` in the draft.
+fn Converter.convert(
+  edit self,
+  text: [Char],
+  end: Position,
+  edit queries: List<Query>,
+) -> List<Char> {
+  claim outline(result) == outline(text)
+
+  // Quotes come first, since the spaces around a dash depend on which way they face.
+  curled = @quotes.curl(text, replace(edit @paragraph_start, end), edit queries)
+  pauses.typeset(curled, @style)
 }
