@@ -1,6 +1,12 @@
 // Turns a paragraph's hyphens into dashes, and its dots into ellipses.
 
+part proofs/pauses
+
 import ./chars
+import ./finished {
+  DashTail, dots_stay, ends_lone_hyphen, has_at, is_curled, is_finished, is_margin, is_margin_char,
+  is_printed, printed_pause_is_finished, scan,
+}
 import ./outline { is_pause, outline, pause_adds_a_gap }
 import ./style { DashStyle, EllipsisStyle, Style }
 import ./verbatim
@@ -17,17 +23,26 @@ const long_dash_hyphens = 4
 const no_break_space = '\u{a0}'
 
 pub fn typeset(text: [Char], style: Style) -> List<Char> {
+  proved require is_curled(text)
+
   claim outline(result) == outline(text)
+  claim is_finished(result)
 
   var out = List<Char>(), at: Size = 0, depth: Size = 0, margin = margin_at(text, 0)
   while at < text.size {
     invariant at <= text.size
       and outline(out) == outline(text[..at])
       and depth == outline(out).open_braces
+    invariant is_finished(out)
+    invariant margin.end <= text.size and every i in at..margin.end { is_margin_char(text[i]) }
+    invariant if depth > 0 { scan(out).dash == :other and scan(out).dots == :no_dots }
+    invariant if depth == 0 { hyphens_stay(scan(out).dash, text, at, margin) }
+    invariant dots_stay(scan(out).dots, text, at)
 
     if depth == 0 and pause_at(text, at, margin, style) is some(pause) {
       proof pause_adds_a_gap(out, pause.printed)
       proof pause_adds_a_gap(text[..at], text[at..pause.end])
+      proof printed_pause_is_finished(out, pause.printed)
       out.extend(pause.printed)
       at = pause.end
       margin = Margin { end: at, is_whole_line: false }
@@ -44,6 +59,11 @@ pub fn typeset(text: [Char], style: Style) -> List<Char> {
 }
 
 fn margin_at(text: [Char], line_start: Size) -> Margin {
+  require line_start <= text.size
+
+  claim line_start <= result.end and is_margin_end(result, text)
+  claim every i in line_start..result.end { is_margin_char(text[i]) }
+
   end = chars.run_end(text, line_start, c => c == '-' or chars.is_blank(c))
   Margin { end, is_whole_line: chars.at(text, end) == '\n' }
 }
@@ -51,8 +71,15 @@ fn margin_at(text: [Char], line_start: Size) -> Margin {
 fn pause_at(text: [Char], at: Size, margin: Margin, style: Style) -> Pause? {
   require at < text.size
 
-  claim if result is some(pause) {
-    at < pause.end <= text.size and is_pause(text[at..pause.end]) and is_pause(pause.printed)
+  claim if result is some(pause) { is_pause_from(pause, text, at) }
+  claim if result is not none {
+    text[at] is '.' | '-' | ' ' and not (at < margin.end and margin.is_whole_line)
+  }
+
+  claim if result is some(pause) and text[at] != '.' { pause.printed[0] != '.' }
+  claim if result is some(pause) and text[at] == '.' { pause.printed[0] != ' ' }
+  claim if result is none and not (at < margin.end and margin.is_whole_line) {
+    not is_typed_ellipsis(text, at) and not is_typed_dash(text, at, at < margin.end)
   }
 
   is_in_margin = at < margin.end
@@ -70,6 +97,14 @@ fn pause_at(text: [Char], at: Size, margin: Margin, style: Style) -> Pause? {
 
 // Returns the dash that begins at `start`, with the spaces on both sides of it.
 fn dash_at(text: [Char], start: Size, is_in_margin: Bool, style: DashStyle) -> Pause? {
+  require start < text.size
+
+  claim if result is some(pause) {
+    is_pause_from(pause, text, start) and pause.printed[0] != '.'
+  }
+
+  claim if result is none { not is_typed_dash(text, start, is_in_margin) }
+
   first = chars.run_end(text, start, c => c == ' ')
   after = chars.run_end(text, first, c => c == '-')
   hyphens = after - first
@@ -119,6 +154,14 @@ fn precedes_text(text: [Char], at: Size) -> Bool {
 
 // Returns the ellipsis that begins with the dot at `start`, which is typed as "..." or ". . .".
 fn ellipsis_at(text: [Char], start: Size, style: EllipsisStyle) -> Pause? {
+  require start < text.size
+
+  claim if result is some(pause) {
+    is_pause_from(pause, text, start) and pause.printed[0] != ' '
+  }
+
+  claim (result is not none) == is_typed_ellipsis(text, start)
+
   var end = try third_dot_end(text, start), dots = 3
   while further_dot_end(text, end) is some(next) { (end, dots) = (next, dots + 1) }
 

@@ -3,6 +3,7 @@
 import ./chars
 import ./dialogue { Dialogue, Span }
 import ./elisions { Elisions }
+import ./finished { is_curled }
 import ./marks { Kind, Mark }
 import ./outline { outline }
 import ./queries { Position, Query }
@@ -32,6 +33,7 @@ pub fn Quotes.curl(
   edit queries: List<Query>,
 ) -> List<Char> {
   claim outline(result) == outline(text)
+  claim is_curled(result)
   claim marks_elisions(@elisions, text, result)
 
   found = marks.find(text, start, @elisions)
@@ -96,6 +98,7 @@ fn closing(kind: Kind) -> Glyph {
 // the rule about elisions is applied here, where no change to the guessing can break it.
 fn write(text: [Char], glyphs: [Glyph], elisions: Elisions) -> List<Char> {
   claim outline(result) == outline(text)
+  claim is_curled(result)
   claim marks_elisions(elisions, text, result)
 
   var out = List<Char>(), depth: Size = 0, next: Size = 0
@@ -103,6 +106,7 @@ fn write(text: [Char], glyphs: [Glyph], elisions: Elisions) -> List<Char> {
     invariant out.size == at
       and outline(out) == outline(text[..at])
       and depth == outline(out).open_braces
+    invariant is_curled(out)
     invariant every i in 0..at {
       if outline(text[..i]).open_braces == 0 and elisions.begins_at(text, i) { out[i] == '’' }
     }

@@ -3,6 +3,7 @@
 
 import ./chars
 import ./elisions { Elisions }
+import ./finished { is_finished, scans_join }
 import ./outline { ends_at_break, outline, outlines_join, same_last_break }
 import ./pauses
 import ./queries { Position, Query }
@@ -25,6 +26,7 @@ pub type Stream {
   claim @depth == outline(@paragraph).open_braces
   claim ends_at_break(@converted) and ends_at_break(@returned)
   claim outline(@returned) == outline(@converted)
+  claim is_finished(@returned)
 
 type Converter { style: Style, quotes: Quotes, paragraph_start: Position = Position {} }
 
@@ -62,12 +64,16 @@ pub fn Stream.finish(take self, edit queries: List<Query>) -> List<Char> {
   // Words, paragraph breaks and verbatim passages never change.
   claim outline((old self).book() + result) == outline((old self).draft())
 
+  // Nothing is left to convert.
+  claim is_finished((old self).book() + result)
+
   out = @converter.convert(@paragraph, @position, edit queries)
   @converter.quotes.finish(edit queries)
   if @depth > 0 { queries.push(Query.new(:unclosed_verbatim, @verbatim_start)) }
 
   proof outlines_join(@converted, @paragraph)
   proof outlines_join(@returned, out)
+  proof scans_join(@returned, out)
   out
 }
 
@@ -92,6 +98,7 @@ fn Stream.flush(edit self, edit queries: List<Query>) -> List<Char> {
   out = @converter.convert(@paragraph, @position, edit queries)
   proof outlines_join(@converted, @paragraph)
   proof outlines_join(@returned, out)
+  proof scans_join(@returned, out)
   proof same_last_break(@paragraph, out)
   @converted = proof_only(@converted + @paragraph)
   @returned = proof_only(@returned + out)
@@ -107,6 +114,7 @@ fn Converter.convert(
   edit queries: List<Query>,
 ) -> List<Char> {
   claim outline(result) == outline(text)
+  claim is_finished(result)
 
   // Quotes come first, since the spaces around a dash depend on which way they face.
   curled = @quotes.curl(text, replace(edit @paragraph_start, end), edit queries)
