@@ -159,3 +159,22 @@ pub proof fn scans_join(before: [Char], after: [Char]) {
     outlines_join(before, after[..after.size - 1])
   }
 }
+
+pub proof fn prefix_is_finished(text: [Char], size: Int) {
+  require 0 <= size <= text.size
+
+  claim if is_finished(text) { is_finished(text[..size]) }
+
+  if size < text.size { prefix_is_finished(text[..text.size - 1], size) }
+}
+
+// One step of a scan, in terms of a position in the text.
+pub proof fn scan_step(text: [Char], at: Int) {
+  require 0 <= at < text.size, outline(text[..at]).open_braces == 0
+
+  claim scan(text[..at + 1]) == scan_prose(scan(text[..at]), text[at])
+  claim if text[at] != '{' { outline(text[..at + 1]).open_braces == 0 }
+  claim if is_finished(text) { is_finished(text[..at + 1]) }
+
+  prefix_is_finished(text, at + 1)
+}

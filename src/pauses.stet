@@ -5,7 +5,7 @@ part proofs/pauses
 import ./chars
 import ./finished {
   DashTail, dots_stay, ends_lone_hyphen, has_at, is_curled, is_finished, is_margin, is_margin_char,
-  is_printed, printed_pause_is_finished, scan,
+  is_printed, printed_pause_is_finished, scan, scan_step,
 }
 import ./outline { is_pause, outline, pause_adds_a_gap }
 import ./style { DashStyle, EllipsisStyle, Style }
@@ -27,6 +27,7 @@ pub fn typeset(text: [Char], style: Style) -> List<Char> {
 
   claim outline(result) == outline(text)
   claim is_finished(result)
+  claim if is_finished(text) { result == text }
 
   var out = List<Char>(), at: Size = 0, depth: Size = 0, margin = margin_at(text, 0)
   while at < text.size {
@@ -34,6 +35,7 @@ pub fn typeset(text: [Char], style: Style) -> List<Char> {
       and outline(out) == outline(text[..at])
       and depth == outline(out).open_braces
     invariant is_finished(out)
+    invariant if is_finished(text) { out == text[..at] }
     invariant margin.end <= text.size and every i in at..margin.end { is_margin_char(text[i]) }
     invariant if depth > 0 { scan(out).dash == :other and scan(out).dots == :no_dots }
     invariant if depth == 0 { hyphens_stay(scan(out).dash, text, at, margin) }
@@ -43,6 +45,7 @@ pub fn typeset(text: [Char], style: Style) -> List<Char> {
       proof pause_adds_a_gap(out, pause.printed)
       proof pause_adds_a_gap(text[..at], text[at..pause.end])
       proof printed_pause_is_finished(out, pause.printed)
+      proof if is_finished(text) { typed_pause_is_draft(text, at, margin) }
       out.extend(pause.printed)
       at = pause.end
       margin = Margin { end: at, is_whole_line: false }
@@ -78,6 +81,10 @@ fn pause_at(text: [Char], at: Size, margin: Margin, style: Style) -> Pause? {
 
   claim if result is some(pause) and text[at] != '.' { pause.printed[0] != '.' }
   claim if result is some(pause) and text[at] == '.' { pause.printed[0] != ' ' }
+  claim if result is not none {
+    is_typed_ellipsis(text, at) or leads_to_dash(text, at, at < margin.end)
+  }
+
   claim if result is none and not (at < margin.end and margin.is_whole_line) {
     not is_typed_ellipsis(text, at) and not is_typed_dash(text, at, at < margin.end)
   }
@@ -103,11 +110,13 @@ fn dash_at(text: [Char], start: Size, is_in_margin: Bool, style: DashStyle) -> P
     is_pause_from(pause, text, start) and pause.printed[0] != '.'
   }
 
+  claim if result is not none { leads_to_dash(text, start, is_in_margin) }
   claim if result is none { not is_typed_dash(text, start, is_in_margin) }
 
   first = chars.run_end(text, start, c => c == ' ')
   after = chars.run_end(text, first, c => c == '-')
   hyphens = after - first
+  proof spaces_lead_to_dash(text, start, first, is_in_margin)
   if hyphens >= long_dash_hyphens {
     // It's part of a word, or a word by itself, so its spaces are left as they are.
     return if first == start { Pause { end: after, printed: ['—', '—'] } } else { none }

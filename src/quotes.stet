@@ -3,7 +3,7 @@
 import ./chars
 import ./dialogue { Dialogue, Span }
 import ./elisions { Elisions }
-import ./finished { is_curled }
+import ./finished { is_curled, is_finished, scan_step }
 import ./marks { Kind, Mark }
 import ./outline { outline }
 import ./queries { Position, Query }
@@ -34,6 +34,7 @@ pub fn Quotes.curl(
 ) -> List<Char> {
   claim outline(result) == outline(text)
   claim is_curled(result)
+  claim if is_finished(text) { result == text }
   claim marks_elisions(@elisions, text, result)
 
   found = marks.find(text, start, @elisions)
@@ -99,6 +100,7 @@ fn closing(kind: Kind) -> Glyph {
 fn write(text: [Char], glyphs: [Glyph], elisions: Elisions) -> List<Char> {
   claim outline(result) == outline(text)
   claim is_curled(result)
+  claim if is_finished(text) { result == text }
   claim marks_elisions(elisions, text, result)
 
   var out = List<Char>(), depth: Size = 0, next: Size = 0
@@ -107,11 +109,13 @@ fn write(text: [Char], glyphs: [Glyph], elisions: Elisions) -> List<Char> {
       and outline(out) == outline(text[..at])
       and depth == outline(out).open_braces
     invariant is_curled(out)
+    invariant if is_finished(text) { out == text[..at] }
     invariant every i in 0..at {
       if outline(text[..i]).open_braces == 0 and elisions.begins_at(text, i) { out[i] == '’' }
     }
 
     if depth == 0 and chars.is_straight_quote(c) {
+      proof scan_step(text, at)
       out.push(if elisions.begins_at(text, at) { '’' } else { glyphs[next].char })
     } else {
       out.push(c)

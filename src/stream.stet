@@ -27,6 +27,7 @@ pub type Stream {
   claim ends_at_break(@converted) and ends_at_break(@returned)
   claim outline(@returned) == outline(@converted)
   claim is_finished(@returned)
+  claim if is_finished(@converted) { @returned == @converted }
 
 type Converter { style: Style, quotes: Quotes, paragraph_start: Position = Position {} }
 
@@ -64,8 +65,9 @@ pub fn Stream.finish(take self, edit queries: List<Query>) -> List<Char> {
   // Words, paragraph breaks and verbatim passages never change.
   claim outline((old self).book() + result) == outline((old self).draft())
 
-  // Nothing is left to convert.
+  // Nothing is left to convert, and if nothing was, then nothing has changed.
   claim is_finished((old self).book() + result)
+  claim if is_finished((old self).draft()) { (old self).book() + result == (old self).draft() }
 
   out = @converter.convert(@paragraph, @position, edit queries)
   @converter.quotes.finish(edit queries)
@@ -73,6 +75,7 @@ pub fn Stream.finish(take self, edit queries: List<Query>) -> List<Char> {
 
   proof outlines_join(@converted, @paragraph)
   proof outlines_join(@returned, out)
+  proof scans_join(@converted, @paragraph)
   proof scans_join(@returned, out)
   out
 }
@@ -98,6 +101,7 @@ fn Stream.flush(edit self, edit queries: List<Query>) -> List<Char> {
   out = @converter.convert(@paragraph, @position, edit queries)
   proof outlines_join(@converted, @paragraph)
   proof outlines_join(@returned, out)
+  proof scans_join(@converted, @paragraph)
   proof scans_join(@returned, out)
   proof same_last_break(@paragraph, out)
   @converted = proof_only(@converted + @paragraph)
@@ -115,6 +119,7 @@ fn Converter.convert(
 ) -> List<Char> {
   claim outline(result) == outline(text)
   claim is_finished(result)
+  claim if is_finished(text) { result == text }
 
   // Quotes come first, since the spaces around a dash depend on which way they face.
   curled = @quotes.curl(text, replace(edit @paragraph_start, end), edit queries)

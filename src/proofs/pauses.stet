@@ -57,3 +57,77 @@ spec fn is_pause_from(pause: Pause, text: [Char], start: Int) -> Bool {
       or not has_at(pause.printed, size - 1, ' ')
       or not has_at(text, pause.end, '.'))
 }
+
+// A typed dash begins at `at`, or after the spaces that do.
+spec fn leads_to_dash(text: [Char], at: Int, is_in_margin: Bool) -> Bool {
+  decreases text.size - at
+
+  if has_at(text, at, ' ') {
+    leads_to_dash(text, at + 1, is_in_margin)
+  } else {
+    is_typed_dash(text, at, is_in_margin)
+  }
+}
+
+proof fn spaces_lead_to_dash(text: [Char], start: Int, end: Int, is_in_margin: Bool) {
+  require 0 <= start <= end <= text.size, every at in start..end { text[at] == ' ' }
+  decreases end - start
+
+  claim if is_typed_dash(text, end, is_in_margin) { leads_to_dash(text, start, is_in_margin) }
+
+  if start < end { spaces_lead_to_dash(text, start + 1, end, is_in_margin) }
+}
+
+// The code finds no pause in a finished text.
+proof fn typed_pause_is_draft(text: [Char], at: Int, margin: Margin) {
+  require 0 <= at < text.size, outline(text[..at]).open_braces == 0
+  require margin.end <= text.size, every i in at..margin.end { is_margin_char(text[i]) }
+  require hyphens_stay(scan(text[..at]).dash, text, at, margin)
+  require not (at < margin.end and margin.is_whole_line)
+  require is_typed_ellipsis(text, at) or leads_to_dash(text, at, at < margin.end)
+
+  claim not is_finished(text)
+
+  if is_typed_ellipsis(text, at) {
+    scan_step(text, at)
+    scan_step(text, at + 1)
+    scan_step(text, at + 2)
+    if text[at + 1] == ' ' {
+      scan_step(text, at + 3)
+      scan_step(text, at + 4)
+    }
+  } else if at < margin.end {
+    margin_dash_is_draft(text, at, margin.end)
+  } else {
+    dash_is_draft(text, at)
+  }
+}
+
+proof fn dash_is_draft(text: [Char], at: Int) {
+  require 0 <= at < text.size, outline(text[..at]).open_braces == 0
+  require not is_margin(scan(text[..at]).dash), leads_to_dash(text, at, false)
+  decreases text.size - at
+
+  claim not is_finished(text)
+
+  if at > 0 and outline(text[..at - 1]).open_braces == 0 { scan_step(text, at - 1) }
+  scan_step(text, at)
+  if text[at] == ' ' { dash_is_draft(text, at + 1) } else { scan_step(text, at + 1) }
+}
+
+// The margin has two hyphens together, before or after `at`, and more text follows it at `end`.
+proof fn margin_dash_is_draft(text: [Char], at: Int, end: Int) {
+  require 0 <= at <= end < text.size, outline(text[..at]).open_braces == 0
+  require every i in at..end { is_margin_char(text[i]) }
+  require not is_margin_char(text[end]), text[end] != '\n'
+  require is_margin(scan(text[..at]).dash)
+  require scan(text[..at]).dash == :ruled_margin
+    or leads_to_dash(text, at, true)
+    or (scan(text[..at]).dash == :margin_hyphen and text[at] == '-')
+  decreases end - at
+
+  claim not is_finished(text)
+
+  scan_step(text, at)
+  if at < end { margin_dash_is_draft(text, at + 1, end) }
+}
