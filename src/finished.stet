@@ -138,12 +138,10 @@ pub proof fn printed_pause_is_finished(before: [Char], run: [Char]) {
 
   shorter = run[..run.size - 1]
   if run.size > 2 or (run.size == 2 and run[0] is not '.' | ' ') {
-    prove is_printed(shorter)
     printed_pause_is_finished(before, shorter)
     prove (before + run)[..before.size + run.size - 1] == before + shorter
   } else {
     prove scan(before + run[..1]) == scan_prose(scan(before), run[0])
-    prove outline(before + run[..1]).open_braces == 0
   }
 }
 
@@ -160,14 +158,6 @@ pub proof fn scans_join(before: [Char], after: [Char]) {
   }
 }
 
-pub proof fn prefix_is_finished(text: [Char], size: Int) {
-  require 0 <= size <= text.size
-
-  claim if is_finished(text) { is_finished(text[..size]) }
-
-  if size < text.size { prefix_is_finished(text[..text.size - 1], size) }
-}
-
 // One step of a scan, in terms of a position in the text.
 pub proof fn scan_step(text: [Char], at: Int) {
   require 0 <= at < text.size, outline(text[..at]).open_braces == 0
@@ -175,6 +165,4 @@ pub proof fn scan_step(text: [Char], at: Int) {
   claim scan(text[..at + 1]) == scan_prose(scan(text[..at]), text[at])
   claim if text[at] != '{' { outline(text[..at + 1]).open_braces == 0 }
   claim if is_finished(text) { is_finished(text[..at + 1]) }
-
-  prefix_is_finished(text, at + 1)
 }

@@ -79,15 +79,3 @@ pub proof fn outlines_join(before: [Char], after: [Char]) {
 
   if after.size > 0 { outlines_join(before, after[..after.size - 1]) }
 }
-
-pub proof fn same_last_break(a: [Char], b: [Char]) {
-  require outline(a) == outline(b), a.last() == '\n'
-
-  claim b.last() == '\n'
-
-  prove outline(a).last_gap == :spaces(0) and outline(a).kept.last()?.char == '\n'
-
-  if b.size > 0 {
-    prove outline(b) == extended(outline(b[..b.size - 1]), b[b.size - 1])
-  }
-}

@@ -4,7 +4,7 @@
 import ./chars
 import ./elisions { Elisions }
 import ./finished { is_finished, scans_join }
-import ./outline { ends_at_break, outline, outlines_join, same_last_break }
+import ./outline { ends_at_break, outline, outlines_join }
 import ./pauses
 import ./queries { Position, Query }
 import ./quotes { Quotes }
@@ -49,9 +49,7 @@ pub fn Stream.push(edit self, text: [Char], edit queries: List<Query>) -> List<C
   claim @book() == (old self).book() + result
 
   var out = List<Char>()
-  for at, c in text {
-    invariant @draft() == (old self).draft() + text[..at] and @book() == (old self).book() + out
-
+  for c in text {
     @add(c)
     if c == '\n' and @is_paragraph_over() { out.append(@flush(edit queries)) }
     @is_line_blank = c == '\n' or (@is_line_blank and chars.is_blank(c))
@@ -74,9 +72,7 @@ pub fn Stream.finish(take self, edit queries: List<Query>) -> List<Char> {
   if @depth > 0 { queries.push(Query.new(:unclosed_verbatim, @verbatim_start)) }
 
   proof outlines_join(@converted, @paragraph)
-  proof outlines_join(@returned, out)
   proof scans_join(@converted, @paragraph)
-  proof scans_join(@returned, out)
   out
 }
 
@@ -100,10 +96,7 @@ fn Stream.flush(edit self, edit queries: List<Query>) -> List<Char> {
 
   out = @converter.convert(@paragraph, @position, edit queries)
   proof outlines_join(@converted, @paragraph)
-  proof outlines_join(@returned, out)
   proof scans_join(@converted, @paragraph)
-  proof scans_join(@returned, out)
-  proof same_last_break(@paragraph, out)
   @converted = proof_only(@converted + @paragraph)
   @returned = proof_only(@returned + out)
   @paragraph.clear()

@@ -88,6 +88,7 @@ proof fn typed_pause_is_draft(text: [Char], at: Int, margin: Margin) {
 
   claim not is_finished(text)
 
+  // Scanning on through the pause's own characters reaches the one that completes it.
   if is_typed_ellipsis(text, at) {
     scan_step(text, at)
     scan_step(text, at + 1)
@@ -110,8 +111,6 @@ proof fn dash_is_draft(text: [Char], at: Int) {
 
   claim not is_finished(text)
 
-  if at > 0 and outline(text[..at - 1]).open_braces == 0 { scan_step(text, at - 1) }
-  scan_step(text, at)
   if text[at] == ' ' { dash_is_draft(text, at + 1) } else { scan_step(text, at + 1) }
 }
 
