@@ -14,3 +14,29 @@ SPEC.md is a brief, so these were decided without the owner.
 4. **Running the result through again changes nothing.**
 5. **It doesn't matter how the export tool cuts up the file.** The text and the queries are the same.
 6. **I'm told about speech that never ends,** and not about speech that reopens in each paragraph and then closes.
+
+## Other rules
+**Quotes**
+- A mark such as the one in `boys'` or `goin'` closes a quotation only if no surer closing mark follows. Of several, the first that doesn't look like a possessive or a dropped letter wins.
+- If only such look-alikes follow a speech that runs to its paragraph's end, the speech stays open. So `'Hard Times' sold well.` at the start of a sentence is taken for a speech that hasn't closed.
+- A listed elision is matched as a whole word, in any case, even where a quote was meant, as in `the letter 'n'`.
+- An unlisted one before a lower-case word or a two-digit year, as in `'ome` and `'49`, is an apostrophe if nothing closes it, unless it stands where a speech could begin. One with a capital, as in `'Arry`, has to be listed.
+- After a digit, a mark that closes nothing is a prime, for feet or inches.
+- Nested quotes have to alternate between single and double in the draft. A second opening mark of the same kind ends the first speech, with a query.
+- If one mark of a pair is curly already, the pair keeps the kind that was typed.
+
+**Speech across paragraphs**
+- A speech goes on if the next paragraph begins with its opening mark, and nested ones reopen in order. So a forgotten closing quote just before another speaker's paragraph can't be noticed.
+- Extra blank lines and wholly verbatim paragraphs don't interrupt a speech. A scene break does.
+- A speech that never ends gets one query, at its first opening mark. A closing quote with no opening one gets a query too.
+- Lines end with LF or CR LF.
+
+**Dashes and ellipses**
+- Two or three hyphens are a dash, and so is one with a space before it and a space, a line break or a closing quote after it. Four or more become `——`, as in `Mr. D——`.
+- Hyphens in words and number ranges, a bullet at the start of a line, and a line of only hyphens are left alone.
+- The style sets the spaces around a dash, but a line keeps its indent.
+- `...` and `. . .` are an ellipsis. Exactly four dots are a full stop and an ellipsis, and more are one ellipsis.
+
+**Verbatim**
+- A passage counts as one word of its paragraph, even if it has blank lines. One that never closes runs to the end of the manuscript, which is then held in memory, and gets a query.
+- A `}` that closes nothing is plain text.
