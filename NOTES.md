@@ -22,7 +22,7 @@ SPEC.md is a brief, so these were decided without the owner.
 - A listed elision is matched as a whole word, in any case, even where a quote was meant, as in `the letter 'n'`.
 - An unlisted one before a lower-case word or a two-digit year, as in `'ome` and `'49`, is an apostrophe if nothing closes it, unless it stands where a speech could begin. One with a capital, as in `'Arry`, has to be listed.
 - After a digit, a mark that closes nothing is a prime, for feet or inches.
-- Nested quotes have to alternate between single and double in the draft. A second opening mark of the same kind ends the first speech, with a query.
+- Nested quotes have to alternate between single and double in the draft. A second opening mark of the same kind ends the first speech, with a query. If a doubtful mark such as the one in `'ome` comes between them, and the first speech does close later in its paragraph, the second is taken to be inside it.
 - If one mark of a pair is curly already, the pair keeps the kind that was typed.
 
 **Speech across paragraphs**

@@ -1,7 +1,7 @@
 // Pairs up each paragraph's quote marks, and follows speech from one paragraph to the next.
 
 import ./marks { Kind, Mark }
-import ./queries { Query }
+import ./queries { Concern, Query }
 import ./words { Odds }
 
 // A quotation, as indexes of marks. If it isn't closed, `end` is where it was given up.
@@ -11,8 +11,6 @@ pub data Span { opener: Size, end: Size, is_closed: Bool }
 type Quotation {
   kind: Kind,
   opener: Size,
-  // What to ask if it never closes.
-  query: Query,
   // It's speech, and not a phrase in the middle of a sentence.
   is_speech: Bool,
   // If its opener may be an apostrophe, the odds that it isn't.
@@ -26,38 +24,39 @@ type Candidate { index: Size, odds: Odds }
 // Why a quotation can't go on.
 type Boundary = another_mark | paragraph_end
 
+// A speech that a paragraph left open, and what to ask if it never closes.
+type Speech { kind: Kind, query: Query }
+
 // The speeches that the last paragraph left open, outermost first.
-pub type Dialogue { running: List<Quotation> = [] }
+pub type Dialogue { running: List<Speech> = [] }
+
+// A mark that has no partner.
+type Stray { index: Size, concern: Concern }
 
 // The work on one paragraph. The innermost quotation is last in `open`, and its kinds alternate.
-type Pairing {
-  open: List<Quotation> = [],
-  spans: List<Span> = [],
-  queries: List<Query> = [],
-  // What's still open at the paragraph's end, innermost first.
-  left_open: List<Quotation> = [],
-}
+type Pairing { open: List<Quotation> = [], spans: List<Span> = [], strays: List<Stray> = [] }
 
 pub fn Dialogue.new() -> Dialogue { Dialogue {} }
 
 // Returns the next paragraph's quotations, in the order that they open.
 pub fn Dialogue.pair(edit self, marks: [Mark], edit queries: List<Query>) -> List<Span> {
-  var pairing = Pairing {}
-  for index, speech in @running {
-    mark = marks.get(index) else break
-    if not reopens(mark, speech) { break }
-    pairing.reopen(index, mark, speech)
+  reopened = @running[..count_reopened(@running, marks)]
+  for speech in @running[reopened.size..] { queries.push(speech.query) }
+
+  pairing = Pairing.of(marks, reopened.size)
+  for stray in pairing.strays {
+    queries.push(query_about(stray.concern, stray.index, marks, reopened))
   }
 
-  reopened = pairing.open.size
-  for speech in @running[reopened..] { queries.push(speech.query) }
+  var left_open = List<Speech>()
+  for span in pairing.spans {
+    if span.end < marks.size { continue }
+    query = query_about(:unclosed_speech, span.opener, marks, reopened)
+    left_open.push(Speech { kind: marks[span.opener].kind, query })
+  }
 
-  for index in reopened..marks.size { pairing.add(index, marks[index]) }
-  while not pairing.open.is_empty() { pairing.settle_innermost(marks.size, :paragraph_end) }
-
-  @running = pairing.left_open.reversed()
-  queries.extend(pairing.queries)
-  pairing.spans.sorted_by(span => span.opener)
+  @running = left_open
+  pairing.spans
 }
 
 // Queries the speeches that are open at the end of the manuscript.
@@ -65,14 +64,40 @@ pub fn Dialogue.finish(self, edit queries: List<Query>) {
   for speech in @running { queries.push(speech.query) }
 }
 
-fn reopens(mark: Mark, speech: Quotation) -> Bool {
+fn count_reopened(running: [Speech], marks: [Mark]) -> Size {
+  for index, speech in running {
+    if not (marks.get(index) is some(mark) and reopens(mark, speech)) { return index }
+  }
+
+  running.size
+}
+
+fn reopens(mark: Mark, speech: Speech) -> Bool {
   mark.is_leading and mark.kind == speech.kind and mark.leaning is :opens | :either | :may_open(_)
 }
 
-// If it never closes, the query still points to where the speech first opened.
-fn Pairing.reopen(edit self, index: Size, mark: Mark, speech: Quotation) {
-  query = Query { ..speech.query, last_opened_line: mark.position.line }
-  @open.push(Quotation { kind: mark.kind, opener: index, query, is_speech: true, doubt: none })
+// If the mark reopens a speech, the query still points to where that first opened.
+fn query_about(concern: Concern, index: Size, marks: [Mark], reopened: [Speech]) -> Query {
+  at = marks[index].position
+  speech = reopened.get(index) else return Query.new(concern, at)
+  Query { ..speech.query, last_opened_line: at.line }
+}
+
+// Pairs up a paragraph's marks, of which the first few reopen a speech each.
+fn Pairing.of(marks: [Mark], reopened: Size) -> Pairing {
+  var pairing = Pairing {}
+  for index, mark in marks {
+    if index < reopened { pairing.reopen(index, mark) } else { pairing.add(index, mark) }
+  }
+
+  while not pairing.open.is_empty() { pairing.settle_innermost(marks.size, :paragraph_end) }
+  pairing.spans.sort_by(span => span.opener)
+  pairing.end_interrupted(marks)
+  pairing
+}
+
+fn Pairing.reopen(edit self, index: Size, mark: Mark) {
+  @open.push(Quotation { kind: mark.kind, opener: index, is_speech: true, doubt: none })
 }
 
 fn Pairing.add(edit self, index: Size, mark: Mark) {
@@ -126,7 +151,6 @@ fn Pairing.begin(edit self, index: Size, mark: Mark, doubt: Odds?) {
   @open.push(Quotation {
     kind: mark.kind,
     opener: index,
-    query: Query.new(:unclosed_speech, mark.position),
     is_speech: not mark.is_mid_sentence,
     doubt,
   })
@@ -135,7 +159,7 @@ fn Pairing.begin(edit self, index: Size, mark: Mark, doubt: Odds?) {
 fn Pairing.close(edit self, index: Size, mark: Mark) {
   if not @is_innermost(mark.kind) {
     if @open.size < 2 {
-      @queries.push(Query.new(:unopened_speech, mark.position))
+      @strays.push(Stray { index, concern: :unopened_speech })
       return
     }
 
@@ -153,11 +177,34 @@ fn Pairing.settle_innermost(edit self, index: Size, boundary: Boundary) {
     @spans.push(Span { opener: quotation.opener, end, is_closed: true })
   } else if not quotation.is_apostrophe(boundary, is_nested: not @open.is_empty()) {
     @spans.push(Span { opener: quotation.opener, end: index, is_closed: false })
-    match boundary {
-      :another_mark => @queries.push(quotation.query)
-      :paragraph_end => @left_open.push(quotation)
+    if boundary == :another_mark {
+      @strays.push(Stray { index: quotation.opener, concern: :unclosed_speech })
     }
   }
+}
+
+// While a mark like the one in 'ome is in doubt, a new speech seems to be nested in it. If it turns
+// out not to be, the speech around them both is over, and mustn't run on into the next paragraph.
+fn Pairing.end_interrupted(edit self, marks: [Mark]) {
+  for at in reverse 0..@spans.size {
+    span = @spans[at]
+    if span.end < marks.size { continue }
+    @spans[at].end = interruption(span, @spans[at + 1..], marks) else continue
+    @strays.push(Stray { index: span.opener, concern: :unclosed_speech })
+  }
+}
+
+// Returns the opener of the first quotation that's directly inside `speech`, and is of its kind.
+fn interruption(speech: Span, later: [Span], marks: [Mark]) -> Size? {
+  var passed = speech.opener
+  for inner in later {
+    if inner.end <= passed { continue }
+    if marks[inner.opener].kind == marks[speech.opener].kind { return inner.opener }
+    if inner.end == marks.size { break }
+    passed = inner.end
+  }
+
+  none
 }
 
 fn Pairing.pop(edit self) -> Quotation { @open.pop() else panic("a quotation is open") }

@@ -24,6 +24,16 @@ test speech {
   `"He said, 'One.|"'Two.`                            => "“He said, ‘One.|“‘Two. 1:1 1:11"
 }
 
+test "a doubtful mark doesn't hide a speech that was never closed" {
+  (typed, printed) = each(("home", "home"), ("'ome", "’ome"), ("'90s", "’90s"), ("'it'", "‘it’"))
+  expect speech(`"Go ` + typed + ` now, he said. "Two."|"Three."`)
+    == "“Go {printed} now, he said. “Two.”|“Three.” 1:1"
+  expect speech(`"Go ` + typed + ` now, he said. "Two.|"Three."`)
+    == "“Go {printed} now, he said. “Two.|“Three.” 1:1"
+}
+
+expect speech(`'See "Room 101" now. 'Two.'|'Three.'`) == "“See ‘Room 101’ now. “Two.”|“Three.” 1:1"
+
 test "a speech that never ends is queried once, where it began" {
   out = run([copy "He said, \"One\nmore.\n\n\"Two.\n\n\"Three.\n\nHe left.\n".bytes])
   expect out.queries == [
