@@ -135,7 +135,11 @@ fn Pairing.awaits_closer(self, kind: Kind) -> Bool {
 // Inside single quotes, a mark like the one in 'ome is an apostrophe, unless those quotes seem to
 // be over, or are as doubtful as it is.
 fn Pairing.is_dropped_letter(self, odds: Odds) -> Bool {
-  outer = @open.last() else return false
+  innermost = @open.last() else return false
+
+  // A phrase such as "Room 101" is probably over, and the mark is in the speech around it.
+  is_past_phrase = innermost.kind == :double and innermost.has_likely_end()
+  outer = @open.get(@open.size - if is_past_phrase { 2 } else { 1 }) else return false
   if outer.kind != :single or outer.has_likely_end() { return false }
   if odds == :unlikely { return true }
   if outer.is_speech {

@@ -34,6 +34,8 @@ test dropped {
   `In '49 the boys' school shut.`   => "In ’49 the boys’ school shut."
   `'49 was a 'good' year.`          => "’49 was a “good” year."
   `'In the '90s,' he said.`         => "“In the ’90s,” he said."
+  `'See "Room 101" in '49.'`        => "“See ‘Room 101’ in ’49.”"
+  `'See "Room 101" at 'ome.'`       => "“See ‘Room 101’ at ’ome.”"
   `'10 minutes,' he said.`          => "“10 minutes,” he said."
   `'Well,' he said, 'it began`      => "“Well,” he said, “it began"
 }

@@ -1,6 +1,7 @@
-// Writes a well-formed novel twice, as a draft and as a book, and expects the one to give the
-// other.
+// Writes a novel twice, as a draft and as a book, and expects the one to give the other. Its author
+// sometimes loses a quote mark, and the model notes the query that each such slip should get.
 
+import ../src/queries { Position, Query }
 import ../src/style { QuoteStyle, Style }
 import ./helpers { run }
 
@@ -11,21 +12,44 @@ table Words   | typed: Str {
   dropped_g   | "He was goin' home"
   elision     | "'Tis for 'em"
   decade      | "In the '90s"
+  // A column counts the draft's characters, and not its bytes or the book's characters.
+  pauses      | "Zoë--or 𝄞...left"
 }
 
-type Step = say(Words) | open_speech | close_speech | new_paragraph
+type Step =
+  | say(Words)
+  | quote_phrase
+  | open_speech
+  | close_speech
+  | wrap_line
+  | new_paragraph
+  | verse
+  | slip(Slip)
+
+type Slip = reopen_too_few(u8) | open_without_closing | close_only_outer | close_without_opening
 
 type Novel {
   types_single_first: Bool,
+  line_end: Text,
   style: QuoteStyle,
   draft: Text = "",
   book: Text = "",
-  depth: Size = 0,
+  // The query that each open speech would get, outermost first.
+  open: List<Query> = [],
+  queries: List<Query> = [],
+  // The paragraph has a mark like the one in boys', which ends a speech that has no surer end.
+  has_look_alike: Bool = false,
 }
 
 fn Novel.write(edit self, text: Str) {
-  @draft.add(text)
-  @book.add(text.replace("'", "’"))
+  typed = text.replace("\n", @line_end)
+  @draft.add(typed)
+  @book.add(typed.replace("'", "’").replace("--", "—").replace("...", "…"))
+}
+
+fn Novel.position(self) -> Position {
+  lines = @draft.split('\n').list()
+  Position { line: lines.size, column: lines[lines.size - 1].char_count() + 1 }
 }
 
 fn Novel.quote(edit self, level: Int, single: Str, double: Str) {
@@ -41,43 +65,103 @@ fn Novel.quote(edit self, level: Int, single: Str, double: Str) {
   @book.add(if is_printed_single { single } else { double })
 }
 
+fn Novel.open_speech(edit self) {
+  @write(" She said, ")
+  at = @position()
+  @quote(@open.size, "‘", "“")
+  @write("Listen.")
+  @open.push(Query { concern: :unclosed_speech, at, last_opened_line: at.line })
+}
+
+fn Novel.close_speech(edit self) {
+  if @open.pop() is not none { @quote(@open.size, "’", "”") }
+}
+
+// Leaves all but the outermost `kept` speeches without an end.
+fn Novel.abandon(edit self, kept: Int) { @queries.append(@open.split_off(kept)) }
+
+fn Novel.new_paragraph(edit self) {
+  @write("\n\n")
+  for level in 0..@open.size {
+    @open[level].last_opened_line = @position().line
+    @quote(level, "‘", "“")
+  }
+
+  @write("Then.")
+  @has_look_alike = false
+}
+
 // After each step the draft ends with a full stop or a closing quote.
 fn Novel.take_step(edit self, step: Step) {
+  depth = @open.size
   match step {
-    :say(words) => @write(" {words.typed}.")
-    :open_speech => {
-      @write(" She said, ")
-      @quote(@depth, "‘", "“")
-      @write("Listen.")
-      @depth += 1
+    :say(words) => {
+      @write(" {words.typed}.")
+      if words is :possessive | :dropped_g { @has_look_alike = true }
     }
-    :close_speech => if @depth > 0 {
-      @depth -= 1
-      @quote(@depth, "’", "”")
+    :quote_phrase => {
+      @write(" It was ")
+      @quote(depth, "‘", "“")
+      @write("Room 101")
+      @quote(depth, "’", "”")
+      @write(" again.")
     }
-    :new_paragraph => {
-      @write("\n\n")
-      for level in 0..@depth { @quote(level, "‘", "“") }
-      @write("Then.")
+    :open_speech => @open_speech()
+    :close_speech => @close_speech()
+    :wrap_line => @write("\nAnd so.")
+    :new_paragraph => @new_paragraph()
+    :verse => {
+      @write("\n\n\{One,\n\ntwo.}")
+      @new_paragraph()
     }
+    // A slip gets a new paragraph if it could give an earlier mark another reading. For instance, a
+    // spare closing quote after "Room 101" is the surer end of that phrase.
+    :slip(:reopen_too_few(count)) if depth > 0 => {
+      @abandon(count % depth)
+      @new_paragraph()
+    }
+    :slip(:open_without_closing) if depth > 0 => {
+      if depth > 1 or @has_look_alike { @new_paragraph() }
+      @abandon(depth - 1)
+      @open_speech()
+    }
+    :slip(:close_only_outer) if depth > 1 => {
+      @new_paragraph()
+      @abandon(depth - 1)
+      @close_speech()
+    }
+    :slip(:close_without_opening) if depth == 0 => {
+      @new_paragraph()
+      at = @position()
+      @queries.push(Query { concern: :unopened_speech, at, last_opened_line: at.line })
+      @draft.add("\"")
+      @book.add("”")
+    }
+    :slip(_) => {}
   }
 }
 
-test "nested speech is followed across paragraphs" (
+fn in_draft_order(queries: [Query]) -> List<Query> {
+  queries.sorted_by(query => (query.at.line, query.at.column))
+}
+
+// If it stopped here, each open speech would be queried.
+fn Novel.compare(self) {
+  out = run([copy @draft.bytes], Style { quotes: @style })
+  expect out.text == @book
+  expect in_draft_order(out.queries) == in_draft_order(@queries + @open)
+}
+
+test "nested speech is followed across paragraphs, and each slip is queried at its mark" (
   steps: List<Step>,
   types_single_first: Bool,
+  has_crlf: Bool,
   style: QuoteStyle,
 ) {
-  var novel = Novel { types_single_first, style }
+  var novel = Novel { types_single_first, line_end: if has_crlf { "\r\n" } else { "\n" }, style }
   for step in steps { novel.take_step(step) }
+  novel.compare()
 
-  // If it stopped here, each open speech would be queried.
-  cut_short = run([copy novel.draft.bytes], Style { quotes: style })
-  expect cut_short.text == novel.book
-  expect cut_short.queries.map(query => query.concern) == List.filled(novel.depth, :unclosed_speech)
-
-  while novel.depth > 0 { novel.take_step(:close_speech) }
-  whole = run([copy novel.draft.bytes], Style { quotes: style })
-  expect whole.text == novel.book
-  expect whole.queries.is_empty()
+  while not novel.open.is_empty() { novel.close_speech() }
+  novel.compare()
 }
