@@ -41,11 +41,11 @@ pub inline fn run_start(text: [Char], end: Size, is_in_run: pure fn(Char) -> Boo
   start
 }
 
-// Returns the word that begins at `start`, in lower case. It's empty if there is none.
+// Returns the word that begins at `start`, with its case folded. It's empty if there is none.
 pub fn word_at(text: [Char], start: Size) -> Text {
   require start <= text.size
 
   var word = ""
-  for c in text[start..run_end(text, start, is_word)] { word.push_char(unicode.lower_char(c)) }
+  for c in text[start..run_end(text, start, is_word)] { word.push_char(unicode.fold_char(c)) }
   word
 }

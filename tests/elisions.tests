@@ -1,7 +1,7 @@
 import ../punctuate { Filter }
 import ../src/elisions { BadElision }
 import ../src/style { Style }
-import ./helpers { typeset }
+import ./helpers { run, typeset }
 
 fn american(draft: Str) -> Text { typeset(draft) }
 
@@ -13,6 +13,30 @@ test american {
   `rock 'n' roll`                   => "rock ’n’ roll"
   `'Tissue,' he said. 'Empty.'`     => "“Tissue,” he said. “Empty.”"
   `{'tis}`                          => `{'tis}`
+}
+
+// This is written out again, so that a word can't drop off the real list unnoticed.
+const built_in = "bout cause cos em ere gainst im n neath nuff scuse tain't til tis tisn't twas twasn't tween twere twill twixt twon't twould"
+
+// Each of these marks stands where an unlisted word's would open a speech.
+test "every built-in elision gets an apostrophe, in any case and any style" {
+  style = Style { quotes: each(:double_first, :single_first, :as_typed), dashes: :spaced_en }
+  for lower in built_in.words() {
+    for word in [copy lower, lower.upper_ascii(), lower[..1].upper_ascii() + lower[1..]] {
+      out = run([copy "'{word} so. He said, '{word}--'{word}...('{word}".bytes], style)
+      expect out.text == "’{word} so. He said, ’{word} – ’{word}…(’{word}".replace("'", "’")
+      expect out.queries.is_empty()
+    }
+  }
+}
+
+test "a longer word isn't an elision" {
+  word = each("Tisane", "Tis2", "Tisé", "Tis\u{301}")
+  expect american("'{word}.'") == "“{word}.”"
+}
+
+test "a word that ends in a final sigma is matched in capitals" {
+  expect typeset("θα 'χεις. ΘΑ 'ΧΕΙΣ.", elisions: each("χεις", "ΧΕΙΣ")) == "θα ’χεις. ΘΑ ’ΧΕΙΣ."
 }
 
 test "the author's own elisions are added to the list" {
