@@ -6,6 +6,10 @@ pub fn run(chunks: [List<u8>], style: Style = Style {}, elisions: Str = "") -> O
   var filter = Filter.new(style, elisions), parts = List<Output>()
   for chunk in chunks { parts.push(filter.push(chunk)) }
   parts.push(filter.finish())
+  joined(parts)
+}
+
+pub fn joined(parts: [Output]) -> Output {
   Output {
     text: parts.map(part => part.text).join(""),
     queries: parts.flat_map(part => part.queries),

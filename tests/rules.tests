@@ -1,7 +1,9 @@
 // The rules in NOTES.md, on drafts that are mostly punctuation, in every style.
 
+import ../punctuate { Filter, Output }
+import ../src/decoder { NotUtf8 }
 import ../src/style { Style }
-import ./helpers { run, typeset }
+import ./helpers { joined, run, typeset }
 
 table Piece        | typed: Str {
   single           | "'"
@@ -101,4 +103,33 @@ test "a second run changes no short run of hyphens, dots and spaces" {
 test "the chunks make no difference" (pieces: List<Piece>, style: Style, size: u8) {
   bytes = draft_of(pieces).into_bytes()
   expect run(bytes.chunks(size % 7 + 1).map(chunk => copy chunk), style) == run([bytes], style)
+}
+
+type ChunkSize = Int where 0 <= it <= 12
+
+// A spoiled chunk has the draft's next bytes and then a bad one, so those have to be pushed again.
+type Push { size: ChunkSize, is_spoiled: Bool }
+
+test "empty, uneven and refused chunks make no difference" (
+  pieces: List<Piece>,
+  style: Style,
+  pushes: List<Push>,
+) {
+  bytes = draft_of(pieces).into_bytes()
+  var filter = Filter.new(style), parts = List<Output>(), taken = 0
+  for push in pushes {
+    chunk = bytes[taken..].first_items(push.size)
+    if push.is_spoiled {
+      sent = bytes[..taken + chunk.size]
+      bad_byte = sent.find_invalid_utf8() else sent.size
+      expect filter.push(concat([chunk, [0xff]])) fails NotUtf8 { offset: bad_byte }
+    } else {
+      parts.push(filter.push(chunk))
+      taken += chunk.size
+    }
+  }
+
+  parts.push(filter.push(bytes[taken..]))
+  parts.push(filter.finish())
+  expect joined(parts) == run([bytes], style)
 }

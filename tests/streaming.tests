@@ -1,6 +1,7 @@
 import ../punctuate { Filter }
 import ../src/decoder { NotUtf8 }
 import ../src/style { Style }
+import ./helpers { run }
 
 test "a paragraph comes out once its blank line has arrived" {
   var filter = Filter.new(Style {})
@@ -43,4 +44,24 @@ test "a manuscript can't end inside a character" {
   var filter = Filter.new(Style {})
   _ = filter.push(['a', 0xc3])
   expect filter.finish() fails NotUtf8 { offset: 1 }
+}
+
+test "the first bad byte is reported wherever the cuts are" {
+  // These are a spare continuation byte, two overlong forms, a surrogate, a code point that's too
+  // high, and a character that's cut short.
+  bad: List<u8> = each(
+    [0x80],
+    [0xc0, 0xa7],
+    [0xe0, 0x80, 0xa7],
+    [0xed, 0xa0, 0x80],
+    [0xf4, 0x90, 0x80, 0x80],
+    [0xf0, 0x9d, 0x84],
+  )
+  bytes = concat(["€", bad, each("", "a", "é")])
+  for second in 0..=bytes.size {
+    for first in 0..=second {
+      chunks = [copy bytes[..first], copy bytes[first..second], copy bytes[second..]]
+      expect run(chunks) fails NotUtf8 { offset: 3 }
+    }
+  }
 }
