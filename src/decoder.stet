@@ -1,5 +1,7 @@
 // Decodes UTF-8 that arrives in chunks, which may end in the middle of a character.
 
+import ./counts
+
 // The manuscript isn't UTF-8. Adding curly quotes to it would leave a file in two encodings.
 pub data NotUtf8 {
   // How many bytes of the manuscript come before the bad one.
@@ -22,10 +24,10 @@ pub fn Decoder.decode(edit self, chunk: [u8]) -> List<Char> {
   whole = bytes.trim_partial_char()
   text = whole.utf8() else {
     at = whole.find_invalid_utf8() else panic("invalid UTF-8 has a first bad byte")
-    fail NotUtf8 { offset: @decoded_size + at }
+    fail NotUtf8 { offset: counts.add(@decoded_size, at) }
   }
 
-  @decoded_size += whole.size
+  @decoded_size = counts.add(@decoded_size, whole.size)
   @partial_char = copy bytes[whole.size..]
   text.char_list()
 }

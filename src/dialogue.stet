@@ -7,6 +7,10 @@ import ./words { Odds }
 // A quotation, as indexes of marks. If it isn't closed, `end` is where it was given up.
 pub data Span { opener: Size, end: Size, is_closed: Bool }
 
+pub spec fn Span.is_within(self, mark_count: Int) -> Bool {
+  @opener < mark_count and @end <= mark_count and (not @is_closed or @end < mark_count)
+}
+
 // A quotation that hasn't ended yet.
 type Quotation {
   kind: Kind,
@@ -17,6 +21,10 @@ type Quotation {
   doubt: Odds?,
   // Where it will end, unless a mark turns up that can only be a closing quote.
   candidate: Candidate? = none,
+}
+
+spec fn Quotation.is_within(self, mark_count: Int) -> Bool {
+  @opener < mark_count and (@candidate?.index else 0) < mark_count
 }
 
 type Candidate { index: Size, odds: Odds }
@@ -34,12 +42,22 @@ pub type Dialogue { running: List<Speech> = [] }
 type Stray { index: Size, concern: Concern }
 
 // The work on one paragraph. The innermost quotation is last in `open`, and its kinds alternate.
-type Pairing { open: List<Quotation> = [], spans: List<Span> = [], strays: List<Stray> = [] }
+type Pairing {
+  marks: [Mark],
+  open: List<Quotation> = [],
+  spans: List<Span> = [],
+  strays: List<Stray> = [],
+}
+  claim every quotation in @open { quotation.is_within(@marks.size) }
+  claim every span in @spans { span.is_within(@marks.size) }
+  claim every stray in @strays { stray.index < @marks.size }
 
 pub fn Dialogue.new() -> Dialogue { Dialogue {} }
 
 // Returns the next paragraph's quotations, in the order that they open.
 pub fn Dialogue.pair(edit self, marks: [Mark], edit queries: List<Query>) -> List<Span> {
+  claim every span in result { span.is_within(marks.size) }
+
   reopened = @running[..count_reopened(@running, marks)]
   for speech in @running[reopened.size..] { queries.push(speech.query) }
 
@@ -65,6 +83,8 @@ pub fn Dialogue.finish(self, edit queries: List<Query>) {
 }
 
 fn count_reopened(running: [Speech], marks: [Mark]) -> Size {
+  claim result <= running.size
+
   for index, speech in running {
     if not (marks.get(index) is some(mark) and reopens(mark, speech)) { return index }
   }
@@ -78,6 +98,8 @@ fn reopens(mark: Mark, speech: Speech) -> Bool {
 
 // If the mark reopens a speech, the query still points to where that first opened.
 fn query_about(concern: Concern, index: Size, marks: [Mark], reopened: [Speech]) -> Query {
+  require index < marks.size
+
   at = marks[index].position
   speech = reopened.get(index) else return Query.new(concern, at)
   Query { ..speech.query, last_opened_line: at.line }
@@ -85,31 +107,34 @@ fn query_about(concern: Concern, index: Size, marks: [Mark], reopened: [Speech])
 
 // Pairs up a paragraph's marks, of which the first few reopen a speech each.
 fn Pairing.of(marks: [Mark], reopened: Size) -> Pairing {
-  var pairing = Pairing {}
-  for index, mark in marks {
-    if index < reopened { pairing.reopen(index, mark) } else { pairing.add(index, mark) }
+  claim result.marks == marks
+
+  var pairing = Pairing { marks }
+  for index in 0..marks.size {
+    if index < reopened { pairing.reopen(index) } else { pairing.add(index) }
   }
 
   while not pairing.open.is_empty() { pairing.settle_innermost(marks.size, :paragraph_end) }
   pairing.spans.sort_by(span => span.opener)
-  pairing.end_interrupted(marks)
+  pairing.end_interrupted()
   pairing
 }
 
-fn Pairing.reopen(edit self, index: Size, mark: Mark) {
-  @open.push(Quotation { kind: mark.kind, opener: index, is_speech: true, doubt: none })
+fn Pairing.reopen(edit self, index: Size) {
+  require index < @marks.size
+
+  @open.push(Quotation { kind: @marks[index].kind, opener: index, is_speech: true, doubt: none })
 }
 
-fn Pairing.add(edit self, index: Size, mark: Mark) {
+fn Pairing.add(edit self, index: Size) {
+  require index < @marks.size
+
+  mark = @marks[index]
   match mark.leaning {
-    :opens => @begin(index, mark, none)
-    :closes => @close(index, mark)
-    :either => if @awaits_closer(mark.kind) {
-      @close(index, mark)
-    } else {
-      @begin(index, mark, none)
-    }
-    :may_open(odds) => if not @is_dropped_letter(odds) { @begin(index, mark, odds) }
+    :opens => @begin(index, none)
+    :closes => @close(index)
+    :either => if @awaits_closer(mark.kind) { @close(index) } else { @begin(index, none) }
+    :may_open(odds) => if not @is_dropped_letter(odds) { @begin(index, odds) }
     :may_close(odds) => if @reachable(mark.kind) is some(level) {
       @open[level].offer(Candidate { index, odds })
     }
@@ -150,7 +175,10 @@ fn Pairing.is_dropped_letter(self, odds: Odds) -> Bool {
 }
 
 // A quotation can't be directly inside one of its own kind, so that one must be over.
-fn Pairing.begin(edit self, index: Size, mark: Mark, doubt: Odds?) {
+fn Pairing.begin(edit self, index: Size, doubt: Odds?) {
+  require index < @marks.size
+
+  mark = @marks[index]
   if @is_innermost(mark.kind) { @settle_innermost(index, :another_mark) }
   @open.push(Quotation {
     kind: mark.kind,
@@ -160,7 +188,10 @@ fn Pairing.begin(edit self, index: Size, mark: Mark, doubt: Odds?) {
   })
 }
 
-fn Pairing.close(edit self, index: Size, mark: Mark) {
+fn Pairing.close(edit self, index: Size) {
+  require index < @marks.size
+
+  mark = @marks[index]
   if not @is_innermost(mark.kind) {
     if @open.size < 2 {
       @strays.push(Stray { index, concern: :unopened_speech })
@@ -176,6 +207,10 @@ fn Pairing.close(edit self, index: Size, mark: Mark) {
 
 // Ends the innermost quotation, which can't go on past the mark at `index`.
 fn Pairing.settle_innermost(edit self, index: Size, boundary: Boundary) {
+  require not @open.is_empty(), index <= @marks.size
+
+  claim @open.size == old @open.size - 1
+
   quotation = @pop()
   if quotation.closer(boundary) is some(end) {
     @spans.push(Span { opener: quotation.opener, end, is_closed: true })
@@ -189,17 +224,21 @@ fn Pairing.settle_innermost(edit self, index: Size, boundary: Boundary) {
 
 // While a mark like the one in 'ome is in doubt, a new speech seems to be nested in it. If it turns
 // out not to be, the speech around them both is over, and mustn't run on into the next paragraph.
-fn Pairing.end_interrupted(edit self, marks: [Mark]) {
+fn Pairing.end_interrupted(edit self) {
   for at in reverse 0..@spans.size {
     span = @spans[at]
-    if span.end < marks.size { continue }
-    @spans[at].end = interruption(span, @spans[at + 1..], marks) else continue
+    if span.end < @marks.size { continue }
+    @spans[at].end = interruption(span, @spans[at + 1..], @marks) else continue
     @strays.push(Stray { index: span.opener, concern: :unclosed_speech })
   }
 }
 
 // Returns the opener of the first quotation that's directly inside `speech`, and is of its kind.
 fn interruption(speech: Span, later: [Span], marks: [Mark]) -> Size? {
+  proved require every span in [speech] + later { span.is_within(marks.size) }
+
+  claim if result is some(opener) { opener < marks.size }
+
   var passed = speech.opener
   for inner in later {
     if inner.end <= passed { continue }
@@ -211,7 +250,11 @@ fn interruption(speech: Span, later: [Span], marks: [Mark]) -> Size? {
   none
 }
 
-fn Pairing.pop(edit self) -> Quotation { @open.pop() else panic("a quotation is open") }
+fn Pairing.pop(edit self) -> Quotation {
+  require not @open.is_empty()
+
+  @open.remove(@open.size - 1)
+}
 
 fn Quotation.has_likely_end(self) -> Bool { @candidate?.odds == :likely }
 

@@ -3,6 +3,7 @@
 import unicode
 import ./chars
 import ./elisions { Elisions }
+import ./outline { outline }
 import ./queries { Position }
 import ./verbatim
 import ./words { Odds }
@@ -43,12 +44,33 @@ type Cluster {
 
 type Side = gap | word | punctuation
 
+// The indexes of the marks that are outside verbatim passages.
+pub spec fn places(text: [Char]) -> [Int] {
+  last = text.last() else return []
+  before = text[..text.size - 1]
+  is_mark = outline(before).open_braces == 0 and last is '\'' | '"' | '‘' | '’' | '“' | '”'
+  if is_mark { places(before) + [before.size] } else { places(before) }
+}
+
+pub proof fn places_grow(text: [Char], end: Int) {
+  require 0 <= end <= text.size
+
+  claim places(text[..end]).size <= places(text).size
+
+  if end < text.size { places_grow(text[..text.size - 1], end) }
+}
+
 // Returns the marks that are outside verbatim passages, straight or curly. `start` is where the
 // paragraph begins in the draft.
 pub fn find(text: [Char], start: Position, elisions: Elisions) -> List<Mark> {
+  claim result.size == places(text).size
+
   var marks = List<Mark>(), depth: Size = 0, cluster = Cluster { end: 0, before: :gap, after: :gap }
   var position = start
   for at, c in text {
+    invariant depth <= at and depth == outline(text[..at]).open_braces
+    invariant marks.size == places(text[..at]).size
+
     if depth == 0 and chars.is_quote(c) {
       if at >= cluster.end { cluster = cluster_around(text, at) }
       kind: Kind = if c is '"' | '“' | '”' { :double } else { :single }
@@ -83,6 +105,8 @@ fn is_in_cluster(c: Char) -> Bool { chars.is_quote(c) or chars.is_emphasis(c) }
 fn is_gap(c: Char) -> Bool { c.is_space() or c == '\u{feff}' }
 
 fn cluster_around(text: [Char], at: Size) -> Cluster {
+  require at < text.size
+
   start = chars.run_start(text, at, is_in_cluster)
   end = chars.run_end(text, at, is_in_cluster)
   gap_start = chars.run_start(text, start, is_gap)
@@ -119,6 +143,8 @@ table leaning_between(before: Side, after: Side) -> Leaning {
 }
 
 fn leaning_of(text: [Char], at: Size, cluster: Cluster) -> Leaning {
+  require at < text.size
+
   leaning = leaning_between(cluster.before, cluster.after)
   match text[at] {
     '“' | '‘' => :opens
@@ -146,11 +172,15 @@ fn is_inside_word(text: [Char], at: Size, cluster: Cluster) -> Bool {
 
 // Returns true for the marks in 5'10", but not for the one in 1990's.
 fn is_measure(text: [Char], at: Size) -> Bool {
+  require at < text.size
+
   chars.at(text, at - 1).is_digit()
     and (text[at] == '"' or not unicode.is_letter(chars.at(text, at + 1)))
 }
 
 fn follows_feet(text: [Char], at: Size) -> Bool {
+  require at < text.size
+
   number = chars.run_start(text, at, c => c.is_digit())
   chars.at(text, number - 1) is '\'' | '′' and chars.at(text, number - 2).is_digit()
 }

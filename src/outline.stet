@@ -18,7 +18,7 @@ pub spec fn is_quote_mark(c: Char) -> Bool {
 }
 
 pub spec fn outline(text: [Char]) -> Outline {
-  claim result.open_braces >= 0
+  claim 0 <= result.open_braces <= text.size
   claim if result.last_gap is :spaces(count) { count >= 0 }
 
   last = text.last() else return Outline { kept: [], last_gap: :spaces(0), open_braces: 0 }

@@ -147,12 +147,16 @@ fn stands_alone(text: [Char], at: Size) -> Bool {
 // Returns false at the start of a line, a speech or a bracket, where a dash gets no space before
 // it.
 fn follows_text(text: [Char], at: Size) -> Bool {
+  require at <= text.size
+
   before = chars.at(text, chars.run_start(text, at, chars.is_emphasis) - 1)
   not (before.is_space() or before is '(' | '[' | '“' | '‘')
 }
 
 // Returns false at the end of a line, a speech or a clause, where a dash gets no space after it.
 fn precedes_text(text: [Char], at: Size) -> Bool {
+  require at <= text.size
+
   next = chars.run_end(text, at, chars.is_emphasis)
   match chars.at(text, next) {
     '’' => chars.is_word(chars.at(text, next + 1))
@@ -190,6 +194,8 @@ fn ellipsis_at(text: [Char], start: Size, style: EllipsisStyle) -> Pause? {
 }
 
 fn third_dot_end(text: [Char], start: Size) -> Size? {
+  require start <= text.size
+
   match text[start..] {
     ['.', '.', '.', ..] => start + 3
     ['.', ' ', '.', ' ', '.', ..] => start + 5
@@ -199,6 +205,8 @@ fn third_dot_end(text: [Char], start: Size) -> Size? {
 
 // After a space, a dot may begin another ellipsis, or a number such as .45.
 fn further_dot_end(text: [Char], at: Size) -> Size? {
+  require at <= text.size
+
   match text[at..] {
     ['.', ..] => at + 1
     [' ', '.', '.' | '0'..='9', ..] => none

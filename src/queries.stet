@@ -1,5 +1,7 @@
 // What the filter asks the author about.
 
+import ./counts
+
 // A place in the draft. Both numbers count from 1, and a column counts Unicode characters.
 pub data Position { line: Size = 1, column: Size = 1 }
 
@@ -18,9 +20,9 @@ pub data Query {
 
 pub fn Position.after(self, c: Char) -> Position {
   if c == '\n' {
-    Position { line: @line + 1 }
+    Position { line: counts.add(@line, 1) }
   } else {
-    Position { line: @line, column: @column + 1 }
+    Position { line: @line, column: counts.add(@column, 1) }
   }
 }
 
@@ -30,6 +32,9 @@ pub fn Query.new(concern: Concern, at: Position) -> Query {
 
 // Returns the question for the author, without its position.
 export fn Query.message(self) -> Text {
+  claim never panics
+  claim terminates
+
   match @concern {
     :unclosed_speech if @last_opened_line != @at.line =>
       "This speech last reopens on line {@last_opened_line}, and never closes. Where does it end?"

@@ -55,6 +55,10 @@ pub fn Quotes.finish(self, edit queries: List<Query>) { @dialogue.finish(edit qu
 
 // Returns a glyph for each mark.
 fn choose_glyphs(found: [Mark], spans: [Span], style: QuoteStyle) -> List<Glyph> {
+  proved require every span in spans { span.is_within(found.size) }
+
+  claim result.size == found.size
+
   var glyphs = found.map(unpaired), enclosing = List<Span>()
   for span in spans {
     while enclosing.last() is some(outer) and outer.end <= span.opener { _ = enclosing.pop() }
@@ -98,6 +102,8 @@ fn closing(kind: Kind) -> Glyph {
 // Puts each mark's glyph in its place, unless the mark is curly already. The glyphs are guesses, so
 // the rule about elisions is applied here, where no change to the guessing can break it.
 fn write(text: [Char], glyphs: [Glyph], elisions: Elisions) -> List<Char> {
+  proved require glyphs.size == marks.places(text).size
+
   claim outline(result) == outline(text)
   claim is_curled(result)
   claim if is_finished(text) { result == text }
@@ -108,6 +114,7 @@ fn write(text: [Char], glyphs: [Glyph], elisions: Elisions) -> List<Char> {
     invariant out.size == at
       and outline(out) == outline(text[..at])
       and depth == outline(out).open_braces
+    invariant next == marks.places(text[..at]).size and next <= at
     invariant is_curled(out)
     invariant if is_finished(text) { out == text[..at] }
     invariant every i in 0..at {
@@ -116,6 +123,7 @@ fn write(text: [Char], glyphs: [Glyph], elisions: Elisions) -> List<Char> {
 
     if depth == 0 and chars.is_straight_quote(c) {
       proof scan_step(text, at)
+      proof marks.places_grow(text, at + 1)
       out.push(if elisions.begins_at(text, at) { '’' } else { glyphs[next].char })
     } else {
       out.push(c)

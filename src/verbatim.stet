@@ -2,13 +2,17 @@
 
 // Returns the depth after `c`, given the depth before it. A `}` that closes nothing is plain text.
 pub fn depth_after(depth: Size, c: Char) -> Size {
+  require Size.of(depth + 1) is not none
+
   if c == '{' { depth + 1 } else if c == '}' and depth > 0 { depth - 1 } else { depth }
 }
 
 // Returns false if a paragraph has only verbatim passages and space.
 pub fn has_prose(text: [Char]) -> Bool {
   var depth: Size = 0
-  for c in text {
+  for at, c in text {
+    invariant depth <= at
+
     if depth == 0 and c != '{' and not c.is_space() { return true }
     depth = depth_after(depth, c)
   }

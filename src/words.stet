@@ -22,6 +22,8 @@ pub fn word_set(words: Str) -> Set<Text> {
 
 // Judges the single mark at `at`, which ends a word.
 pub fn closing_odds(text: [Char], at: Size) -> Odds {
+  require at < text.size
+
   word = chars.word_at(text, chars.run_start(text, at, chars.is_word))
   next = chars.word_at(text, chars.run_end(text, at + 1, c => c.is_space()))
   is_possessive = word.ends_with("s") and not next.is_empty() and not never_owned.has(next)
@@ -31,6 +33,8 @@ pub fn closing_odds(text: [Char], at: Size) -> Odds {
 
 // Judges the single mark at `at`, which begins a word. Returns none if it can only be a quote.
 pub fn opening_odds(text: [Char], at: Size) -> Odds? {
+  require at < text.size
+
   if is_year(chars.word_at(text, at + 1)) { return :unlikely }
   first = chars.at(text, at + 1)
   if unicode.is_lower(first) { :likely } else { none }
