@@ -1,40 +1,51 @@
-// Rules about whole runs, on the characters of a manuscript that's pushed in any chunks.
+// Rules about whole runs, which make the same calls as a C program does.
 
-import ./src/elisions { Elisions }
-import ./src/finished { is_finished }
-import ./src/outline { outline }
+import ./punctuate { Filter, keeps_rules }
+import ./src/decoder { NotUtf8 }
 import ./src/queries { Query }
-import ./src/stream { Stream }
 import ./src/style { Style }
+import ./src/utf8 { Sequel, prefix_begins_utf8 }
 
-pub data Run { chunks: List<List<Char>>, style: Style, elisions: Elisions }
+// The chunks may be any bytes, of any sizes.
+pub data Run { chunks: List<List<u8>>, style: Style, elisions: List<u8> }
 
-spec fn Run.draft(self) -> [Char] { @chunks.flat_map(chunk => chunk) }
+// The draft is the chunks that weren't refused.
+pub data Outcome { draft: List<u8> = [], book: List<u8> = [], queries: List<Query> = [] }
 
-// Makes the calls that a Filter makes, without its decoding and encoding of UTF-8.
-pub fn Run.book(self) -> List<Char> {
-  // Words, paragraph breaks and verbatim passages never change.
-  claim outline(result) == outline(@draft())
+spec fn joined(chunks: [List<u8>]) -> [u8] { chunks.flat_map(chunk => chunk) }
 
-  claim is_finished(result)
-  claim if is_finished(@draft()) { result == @draft() }
+// Pushes each chunk, carries on if it's refused, and then finishes.
+pub fn Run.outcome(self) -> Outcome {
+  claim if succeeds { keeps_rules(result.draft, result.book) }
 
-  var stream = Stream.new(@style, @elisions), book = List<Char>(), queries = List<Query>()
+  // A manuscript in UTF-8 is taken whole, however it's cut.
+  claim if is_utf8(joined(@chunks)) { never fails NotUtf8 }
+  claim if is_utf8(joined(@chunks)) and succeeds { result.draft == joined(@chunks) }
+
+  var filter = Filter.new(@style, @elisions), outcome = Outcome {}
   for at, chunk in @chunks {
-    invariant stream.draft() == @chunks[..at].flat_map(each_chunk => each_chunk)
-      and stream.book() == book
+    invariant filter.taken() == outcome.draft and filter.returned() == outcome.book
+    invariant if is_utf8(joined(@chunks)) { outcome.draft == joined(@chunks[..at]) }
 
-    book.append(stream.push(chunk, edit queries))
+    prove joined(@chunks) == joined(@chunks[..at]) + chunk + joined(@chunks[at + 1..])
+    proof prefix_begins_utf8(outcome.draft + chunk, Sequel { bytes: joined(@chunks[at + 1..]) })
+    part = filter.push(chunk) catch _ { continue }
+    outcome.draft.extend(chunk)
+    outcome.book.extend(part.text)
+    outcome.queries.extend(part.queries)
   }
 
-  book + stream.finish(edit queries)
+  last = filter.finish()
+  outcome.book.extend(last.text)
+  outcome.queries.extend(last.queries)
+  outcome
 }
 
 // The second run may have other chunks, another style and other elisions.
 pub proof fn second_run_changes_nothing(first: Run, second: Run) {
-  claim if first.book() returns book {
-    if second.book() returns again {
-      if second.draft() == book { again == book }
+  claim if first.outcome() returns once {
+    if second.outcome() returns twice {
+      if twice.draft == once.book { twice.book == once.book }
     }
   }
 }

@@ -6,9 +6,14 @@ must only panic explicitly
 import ./src/counts
 import ./src/decoder { Decoder, NotUtf8 }
 import ./src/elisions { BadElision, Elisions }
+import ./src/finished { is_finished }
+import ./src/outline { outline }
 import ./src/queries { Query }
 import ./src/stream { Stream }
 import ./src/style { Style }
+import ./src/utf8 {
+  begins_utf8, decoded, decoding_undoes_encoding, encoded, rest_begins_utf8, rest_is_utf8,
+}
 
 // The next part of the result, and the queries in the order that they came to light.
 pub data Output { text: Text, queries: List<Query> }
@@ -16,9 +21,16 @@ pub data Output { text: Text, queries: List<Query> }
 // The state of one manuscript on its way through.
 pub unique type Filter { decoder: Decoder, stream: Stream }
 
+// All the bytes that the filter has taken.
+pub spec fn Filter.taken(self) -> [u8] { encoded(@stream.draft()) + @decoder.held() }
+
+// All the bytes that it has returned.
+pub spec fn Filter.returned(self) -> [u8] { encoded(@stream.book()) }
+
 // Begins a manuscript. `elisions` adds the author's own words to the built-in list. They're in
 // UTF-8, with spaces or line breaks between them, as in "'ome 'Arry".
 export fn Filter.new(style: Style, elisions: [u8] = "") -> Filter fails BadElision {
+  claim if succeeds { result.taken().size == 0 and result.returned().size == 0 }
   claim never panics
   claim terminates
 
@@ -28,28 +40,51 @@ export fn Filter.new(style: Style, elisions: [u8] = "") -> Filter fails BadElisi
 // Takes the next bytes of the manuscript, which may be cut anywhere, and returns the paragraphs
 // that they complete. If it fails, none of the chunk has been taken.
 export fn Filter.push(edit self, chunk: [u8]) -> Output fails NotUtf8 {
+  claim if begins_utf8((old self).taken() + chunk) { succeeds }
   claim if fails { identical(self, old self) }
+  claim if succeeds { @taken() == (old self).taken() + chunk }
+  claim if succeeds { @returned() == (old self).returned() + result.text }
   claim never panics except [counts.add]
   claim terminates
 
+  proof rest_begins_utf8(@stream.draft(), @decoder.held() + chunk)
   text = @decoder.decode(chunk)
   var queries = List<Query>()
   out = @stream.push(text, edit queries)
   Output { text: encode(out), queries }
 }
 
+// The rules in NOTES.md that compare a whole manuscript's bytes with the result's.
+pub spec fn keeps_rules(taken: [u8], returned: [u8]) -> Bool {
+  draft = decoded(taken)
+  book = decoded(returned)
+  is_utf8(taken)
+    and is_utf8(returned)
+    and outline(book) == outline(draft)
+    and is_finished(book)
+    and (not is_finished(draft) or returned == taken)
+}
+
 // Ends the manuscript, and returns the rest of the result. It frees the filter, even if it fails.
 export fn Filter.finish(take self) -> Output fails NotUtf8 {
+  claim succeeds == is_utf8(@taken())
+  claim if succeeds { keeps_rules(@taken(), @returned() + result.text) }
   claim never panics except [counts.add]
   claim terminates
 
+  proof rest_is_utf8(@stream.draft(), @decoder.held())
   @decoder.finish()
   var queries = List<Query>()
+  proof decoding_undoes_encoding(@stream.draft())
+  spec earlier = @stream.book()
   out = @stream.finish(edit queries)
+  proof decoding_undoes_encoding(earlier + out)
   Output { text: encode(out), queries }
 }
 
 fn encode(chars: [Char]) -> Text {
+  claim result.bytes == encoded(chars)
+
   var text = ""
   for c in chars { text.push_char(c) }
   text
