@@ -1,12 +1,16 @@
 // Kinds of character, and runs of them.
 
 import unicode
+import ./spelling { first_word, folded, is_word_char, word_ends_at }
+import ./utf8 { encoded }
 
 // Returns true for a character that a blank line may hold before its line feed.
 pub fn is_blank(c: Char) -> Bool { c is ' ' | '\t' | '\r' }
 
 // Returns true for a letter, a digit or an accent, in any script.
 pub fn is_word(c: Char) -> Bool {
+  claim result == is_word_char(c)
+
   if Int(c) < 128 { return c is 'a'..='z' | 'A'..='Z' | '0'..='9' }
   unicode.is_letter(c)
     or unicode.is_digit(c)
@@ -45,7 +49,11 @@ pub inline fn run_start(text: [Char], end: Size, is_in_run: pure fn(Char) -> Boo
 pub fn word_at(text: [Char], start: Size) -> Text {
   require start <= text.size
 
+  claim result.bytes == encoded(folded(first_word(text[start..])))
+
+  end = run_end(text, start, is_word)
+  proof word_ends_at(text[start..], end - start)
   var word = ""
-  for c in text[start..run_end(text, start, is_word)] { word.push_char(unicode.fold_char(c)) }
+  for c in text[start..end] { word.push_char(unicode.fold_char(c)) }
   word
 }

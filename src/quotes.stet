@@ -2,7 +2,7 @@
 
 import ./chars
 import ./dialogue { Dialogue, Span }
-import ./elisions { Elisions }
+import ./elisions { Elisions, is_elision }
 import ./finished { is_curled, is_finished, scan_step }
 import ./marks { Kind, Mark }
 import ./outline { outline }
@@ -47,7 +47,9 @@ pub fn Quotes.curl(
 // Each listed elision outside a verbatim passage has an apostrophe.
 pub spec fn marks_elisions(elisions: Elisions, draft: [Char], book: [Char]) -> Bool {
   book.size == draft.size and every at in 0..draft.size {
-    if outline(draft[..at]).open_braces == 0 and elisions.begins_at(draft, at) { book[at] == '’' }
+    if outline(draft[..at]).open_braces == 0 and is_elision(draft, at, elisions.own) {
+      book[at] == '’'
+    }
   }
 }
 
@@ -118,7 +120,7 @@ fn write(text: [Char], glyphs: [Glyph], elisions: Elisions) -> List<Char> {
     invariant is_curled(out)
     invariant if is_finished(text) { out == text[..at] }
     invariant every i in 0..at {
-      if outline(text[..i]).open_braces == 0 and elisions.begins_at(text, i) { out[i] == '’' }
+      if outline(text[..i]).open_braces == 0 and is_elision(text, i, elisions.own) { out[i] == '’' }
     }
 
     if depth == 0 and chars.is_straight_quote(c) {

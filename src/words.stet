@@ -15,6 +15,8 @@ const never_owned = word_set(
 )
 
 pub fn word_set(words: Str) -> Set<Text> {
+  claim every word in words.word_list() { result.has(word) }
+
   var set = Set<Text>()
   for word in words.words() { set.add(word) }
   set
