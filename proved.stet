@@ -1,6 +1,7 @@
 // Rules about whole runs, which make the same calls as a C program does.
 
 import ./punctuate { Filter, keeps_rules }
+import ./src/changes { Settings }
 import ./src/decoder { NotUtf8 }
 import ./src/queries { Query }
 import ./src/style { Style }
@@ -16,7 +17,9 @@ spec fn joined(chunks: [List<u8>]) -> [u8] { chunks.flat_map(chunk => chunk) }
 
 // Pushes each chunk, carries on if it's refused, and then finishes.
 pub fn Run.outcome(self) -> Outcome {
-  claim if succeeds { keeps_rules(result.draft, result.book) }
+  spec settings = Settings { style: @style, elisions: @elisions }
+
+  claim if succeeds { keeps_rules(result.draft, result.book, settings) }
 
   // A manuscript in UTF-8 is taken whole, however it's cut.
   claim if is_utf8(joined(@chunks)) { never fails NotUtf8 }
@@ -25,6 +28,7 @@ pub fn Run.outcome(self) -> Outcome {
   var filter = Filter.new(@style, @elisions), outcome = Outcome {}
   for at, chunk in @chunks {
     invariant filter.taken() == outcome.draft and filter.returned() == outcome.book
+    invariant filter.settings() == settings
     invariant if is_utf8(joined(@chunks)) { outcome.draft == joined(@chunks[..at]) }
 
     prove joined(@chunks) == joined(@chunks[..at]) + chunk + joined(@chunks[at + 1..])

@@ -3,6 +3,7 @@
 // A panic would end the caller's process.
 must only panic explicitly
 
+import ./src/changes { Settings, may_become }
 import ./src/counts
 import ./src/decoder { Decoder, NotUtf8 }
 import ./src/elisions { BadElision, Elisions }
@@ -27,10 +28,13 @@ pub spec fn Filter.taken(self) -> [u8] { encoded(@stream.draft()) + @decoder.hel
 // All the bytes that it has returned.
 pub spec fn Filter.returned(self) -> [u8] { encoded(@stream.book()) }
 
+pub spec fn Filter.settings(self) -> Settings { @stream.settings() }
+
 // Begins a manuscript. `elisions` adds the author's own words to the built-in list. They're in
 // UTF-8, with spaces or line breaks between them, as in "'ome 'Arry".
 export fn Filter.new(style: Style, elisions: [u8] = "") -> Filter fails BadElision {
   claim if succeeds { result.taken().size == 0 and result.returned().size == 0 }
+  claim if succeeds { result.settings() == Settings { style, elisions } }
   claim never panics
   claim terminates
 
@@ -44,6 +48,7 @@ export fn Filter.push(edit self, chunk: [u8]) -> Output fails NotUtf8 {
   claim if fails { identical(self, old self) }
   claim if succeeds { @taken() == (old self).taken() + chunk }
   claim if succeeds { @returned() == (old self).returned() + result.text }
+  claim @settings() == (old self).settings()
   claim never panics except [counts.add]
   claim terminates
 
@@ -55,12 +60,13 @@ export fn Filter.push(edit self, chunk: [u8]) -> Output fails NotUtf8 {
 }
 
 // The rules in NOTES.md that compare a whole manuscript's bytes with the result's.
-pub spec fn keeps_rules(taken: [u8], returned: [u8]) -> Bool {
+pub spec fn keeps_rules(taken: [u8], returned: [u8], settings: Settings) -> Bool {
   draft = decoded(taken)
   book = decoded(returned)
   is_utf8(taken)
     and is_utf8(returned)
     and outline(book) == outline(draft)
+    and may_become(draft, book, settings)
     and is_finished(book)
     and (not is_finished(draft) or returned == taken)
 }
@@ -68,7 +74,10 @@ pub spec fn keeps_rules(taken: [u8], returned: [u8]) -> Bool {
 // Ends the manuscript, and returns the rest of the result. It frees the filter, even if it fails.
 export fn Filter.finish(take self) -> Output fails NotUtf8 {
   claim succeeds == is_utf8(@taken())
-  claim if succeeds { keeps_rules(@taken(), @returned() + result.text) }
+  claim if succeeds {
+    keeps_rules(@taken(), @returned() + result.text, @settings())
+  }
+
   claim never panics except [counts.add]
   claim terminates
 

@@ -2,6 +2,10 @@
 
 part proofs/pauses
 
+import ./changes {
+  Settings, add_piece, is_dash, is_ellipsis, is_long_dash, is_row_of_dots, is_set_apart,
+  leading_spaces, may_become, may_print_pause, prefix_may_become,
+}
 import ./chars
 import ./finished {
   DashTail, dots_stay, ends_lone_hyphen, has_at, is_curled, is_finished, is_margin, is_margin_char,
@@ -25,6 +29,10 @@ const no_break_space = '\u{a0}'
 pub fn typeset(text: [Char], style: Style) -> List<Char> {
   proved require is_curled(text)
 
+  // There are no straight quotes left, so the elisions don't matter.
+  spec settings = Settings { style, elisions: [] }
+
+  claim may_become(text, result, settings)
   claim outline(result) == outline(text)
   claim is_finished(result)
   claim if is_finished(text) { result == text }
@@ -34,6 +42,7 @@ pub fn typeset(text: [Char], style: Style) -> List<Char> {
     invariant at <= text.size
       and outline(out) == outline(text[..at])
       and depth == outline(out).open_braces
+    invariant prefix_may_become(text, at, out, settings)
     invariant is_finished(out)
     invariant if is_finished(text) { out == text[..at] }
     invariant margin.end <= text.size and every i in at..margin.end { is_margin_char(text[i]) }
@@ -46,11 +55,13 @@ pub fn typeset(text: [Char], style: Style) -> List<Char> {
       proof pause_adds_a_gap(text[..at], text[at..pause.end])
       proof printed_pause_is_finished(out, pause.printed)
       proof if is_finished(text) { typed_pause_is_draft(text, at, margin) }
+      proof add_piece(text, at, pause.end, out, pause.printed, settings)
       out.extend(pause.printed)
       at = pause.end
       margin = Margin { end: at, is_whole_line: false }
     } else {
       c = text[at]
+      proof add_piece(text, at, at + 1, out, [c], settings)
       out.push(c)
       at += 1
       depth = verbatim.depth_after(depth, c)
@@ -75,6 +86,7 @@ fn pause_at(text: [Char], at: Size, margin: Margin, style: Style) -> Pause? {
   require at < text.size
 
   claim if result is some(pause) { is_pause_from(pause, text, at) }
+  claim if result is some(pause) { may_print_pause(text, at, pause.end, pause.printed, style) }
   claim if result is not none {
     text[at] is '.' | '-' | ' ' and not (at < margin.end and margin.is_whole_line)
   }
@@ -110,6 +122,12 @@ fn dash_at(text: [Char], start: Size, is_in_margin: Bool, style: DashStyle) -> P
     is_pause_from(pause, text, start) and pause.printed[0] != '.'
   }
 
+  claim if result is some(pause) {
+    typed = text[start..pause.end]
+    is_dash(typed, is_set_apart(text, start + leading_spaces(typed)), pause.printed, style)
+      or is_long_dash(typed, pause.printed)
+  }
+
   claim if result is not none { leads_to_dash(text, start, is_in_margin) }
   claim if result is none { not is_typed_dash(text, start, is_in_margin) }
 
@@ -127,6 +145,7 @@ fn dash_at(text: [Char], start: Size, is_in_margin: Bool, style: DashStyle) -> P
   }
 
   end = chars.run_end(text, after, c => c == ' ')
+  prove leading_spaces(text[start..end]) == first - start
   if style == :closed_em { return Pause { end, printed: ['—'] } }
 
   var printed = List<Char>()
@@ -173,10 +192,16 @@ fn ellipsis_at(text: [Char], start: Size, style: EllipsisStyle) -> Pause? {
     is_pause_from(pause, text, start) and pause.printed[0] != ' '
   }
 
+  claim if result is some(pause) { is_ellipsis(text[start..pause.end], pause.printed, style) }
   claim (result is not none) == is_typed_ellipsis(text, start)
 
   var end = try third_dot_end(text, start), dots = 3
-  while further_dot_end(text, end) is some(next) { (end, dots) = (next, dots + 1) }
+  while further_dot_end(text, end) is some(next) {
+    invariant start < end <= text.size and is_row_of_dots(text[start..end])
+    invariant dots == text[start..end].count(c => c == '.')
+
+    (end, dots) = (next, dots + 1)
+  }
 
   // Four dots are a full stop and an ellipsis. Any more are just a long ellipsis.
   has_full_stop = dots == 4

@@ -1,8 +1,9 @@
 // Replaces a paragraph's straight quotes with curly ones.
 
+import ./changes { may_curl, may_print_char }
 import ./chars
 import ./dialogue { Dialogue, Span }
-import ./elisions { Elisions, is_elision }
+import ./elisions { Elisions }
 import ./finished { is_curled, is_finished, scan_step }
 import ./marks { Kind, Mark }
 import ./outline { outline }
@@ -19,7 +20,7 @@ table Glyph    | char: Char {
   double_prime | '\u{2033}'
 }
 
-pub type Quotes { style: QuoteStyle, elisions: Elisions, dialogue: Dialogue }
+pub type Quotes { style: QuoteStyle, pub readonly elisions: Elisions, dialogue: Dialogue }
 
 pub fn Quotes.new(style: QuoteStyle, take elisions: Elisions) -> Quotes {
   Quotes { style, elisions, dialogue: Dialogue.new() }
@@ -35,22 +36,13 @@ pub fn Quotes.curl(
   claim outline(result) == outline(text)
   claim is_curled(result)
   claim if is_finished(text) { result == text }
-  claim marks_elisions(@elisions, text, result)
+  claim may_curl(text, result, @elisions.own)
 
   found = marks.find(text, start, @elisions)
 
   // Speech runs on past extra blank lines, and past a verbatim paragraph, such as a verse.
   spans = if verbatim.has_prose(text) { @dialogue.pair(found, edit queries) } else { [] }
   write(text, choose_glyphs(found, spans, @style), @elisions)
-}
-
-// Each listed elision outside a verbatim passage has an apostrophe.
-pub spec fn marks_elisions(elisions: Elisions, draft: [Char], book: [Char]) -> Bool {
-  book.size == draft.size and every at in 0..draft.size {
-    if outline(draft[..at]).open_braces == 0 and is_elision(draft, at, elisions.own) {
-      book[at] == '’'
-    }
-  }
 }
 
 pub fn Quotes.finish(self, edit queries: List<Query>) { @dialogue.finish(edit queries) }
@@ -109,7 +101,7 @@ fn write(text: [Char], glyphs: [Glyph], elisions: Elisions) -> List<Char> {
   claim outline(result) == outline(text)
   claim is_curled(result)
   claim if is_finished(text) { result == text }
-  claim marks_elisions(elisions, text, result)
+  claim may_curl(text, result, elisions.own)
 
   var out = List<Char>(), depth: Size = 0, next: Size = 0
   for at, c in text {
@@ -119,9 +111,7 @@ fn write(text: [Char], glyphs: [Glyph], elisions: Elisions) -> List<Char> {
     invariant next == marks.places(text[..at]).size and next <= at
     invariant is_curled(out)
     invariant if is_finished(text) { out == text[..at] }
-    invariant every i in 0..at {
-      if outline(text[..i]).open_braces == 0 and is_elision(text, i, elisions.own) { out[i] == '’' }
-    }
+    invariant every i in 0..at { may_print_char(text, i, out[i], elisions.own) }
 
     if depth == 0 and chars.is_straight_quote(c) {
       proof scan_step(text, at)

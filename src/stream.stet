@@ -1,6 +1,7 @@
 // Gathers characters into paragraphs. A whole paragraph is held back, because what a quote mark
 // means can depend on the marks that follow it.
 
+import ./changes { Settings, may_become, paragraphs_join, passes_join }
 import ./chars
 import ./elisions { Elisions }
 import ./finished { is_finished, scans_join }
@@ -26,10 +27,17 @@ pub type Stream {
   claim @depth == outline(@paragraph).open_braces
   claim ends_at_break(@converted) and ends_at_break(@returned)
   claim outline(@returned) == outline(@converted)
+  claim may_become(@converted, @returned, @converter.settings())
   claim is_finished(@returned)
   claim if is_finished(@converted) { @returned == @converted }
 
 type Converter { style: Style, quotes: Quotes, paragraph_start: Position = Position {} }
+
+spec fn Converter.settings(self) -> Settings {
+  Settings { style: @style, elisions: @quotes.elisions.own }
+}
+
+pub spec fn Stream.settings(self) -> Settings { @converter.settings() }
 
 // All the characters that have been pushed.
 pub spec fn Stream.draft(self) -> [Char] { @converted + @paragraph }
@@ -39,6 +47,7 @@ pub spec fn Stream.book(self) -> [Char] { @returned }
 
 pub fn Stream.new(style: Style, take elisions: Elisions) -> Stream {
   claim result.draft().size == 0 and result.book().size == 0
+  claim result.settings() == Settings { style, elisions: elisions.own }
 
   Stream { converter: Converter { style, quotes: Quotes.new(style.quotes, elisions) } }
 }
@@ -47,6 +56,7 @@ pub fn Stream.new(style: Style, take elisions: Elisions) -> Stream {
 pub fn Stream.push(edit self, text: [Char], edit queries: List<Query>) -> List<Char> {
   claim @draft() == (old self).draft() + text
   claim @book() == (old self).book() + result
+  claim @settings() == (old self).settings()
 
   var out = List<Char>()
   for c in text {
@@ -63,6 +73,9 @@ pub fn Stream.finish(take self, edit queries: List<Query>) -> List<Char> {
   // Words, paragraph breaks and verbatim passages never change.
   claim outline((old self).book() + result) == outline((old self).draft())
 
+  // It makes no change but those that changes.stet lists.
+  claim may_become((old self).draft(), (old self).book() + result, (old self).settings())
+
   // Nothing is left to convert, and if nothing was, then nothing has changed.
   claim is_finished((old self).book() + result)
   claim if is_finished((old self).draft()) { (old self).book() + result == (old self).draft() }
@@ -73,6 +86,7 @@ pub fn Stream.finish(take self, edit queries: List<Query>) -> List<Char> {
 
   proof outlines_join(@converted, @paragraph)
   proof scans_join(@converted, @paragraph)
+  proof paragraphs_join(@converted, @returned, @paragraph, out, @converter.settings())
   out
 }
 
@@ -93,10 +107,12 @@ fn Stream.flush(edit self, edit queries: List<Query>) -> List<Char> {
   proved require @depth == 0 and @paragraph.last() == '\n'
 
   claim @draft() == (old self).draft() and @book() == (old self).book() + result
+  claim @settings() == (old self).settings()
 
   out = @converter.convert(@paragraph, @position, edit queries)
   proof outlines_join(@converted, @paragraph)
   proof scans_join(@converted, @paragraph)
+  proof paragraphs_join(@converted, @returned, @paragraph, out, @converter.settings())
   @converted = proof_only(@converted + @paragraph)
   @returned = proof_only(@returned + out)
   @paragraph.clear()
@@ -110,11 +126,14 @@ fn Converter.convert(
   end: Position,
   edit queries: List<Query>,
 ) -> List<Char> {
+  claim may_become(text, result, @settings()) and @settings() == (old self).settings()
   claim outline(result) == outline(text)
   claim is_finished(result)
   claim if is_finished(text) { result == text }
 
   // Quotes come first, since the spaces around a dash depend on which way they face.
   curled = @quotes.curl(text, replace(edit @paragraph_start, end), edit queries)
-  pauses.typeset(curled, @style)
+  out = pauses.typeset(curled, @style)
+  proof passes_join(text, curled, text.size, out, @settings())
+  out
 }

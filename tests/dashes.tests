@@ -42,6 +42,7 @@ test "hyphens, bullets and scene breaks aren't dashes" {
     "--------",
   )
   expect closed(draft) == draft and spaced(draft) == draft
+  expect closed("a--b\n{draft}\nc...") == "a—b\n{draft}\nc…"
 }
 
 test "a verbatim passage keeps its hyphens" {

@@ -30,4 +30,5 @@ test spaced {
 test "other dots are left alone" {
   draft = each("The end.", "J. R. R. T.", "3.14", "so..", ". .\n.", `{wait... . . .}`)
   expect one_character(draft) == draft and spaced(draft) == draft
+  expect one_character("a...b {draft} c--d") == "a…b {draft} c—d"
 }

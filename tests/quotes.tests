@@ -35,6 +35,7 @@ expect as_typed(`'One,' and "two."`) == "‘One,’ and “two.”"
 test "curly marks are kept, and count toward the nesting" {
   expect american(`“She said 'no' twice."`) == "“She said ‘no’ twice.”"
   expect british(`“One," and "two.”`) == "“One,” and “two.”"
+  expect american(`‘tis ”so“--it's...`) == "‘tis ”so“—it’s…"
 }
 
 test "a verbatim passage keeps its quotes, and counts as a word" {

@@ -1,0 +1,239 @@
+// The lemmas that carry `may_become` from one piece to a paragraph, and on to a whole manuscript.
+
+part of changes
+
+pub proof fn add_piece(
+  draft: [Char],
+  start: Int,
+  end: Int,
+  book: [Char],
+  printed: [Char],
+  settings: Settings,
+) {
+  require 0 <= start < end <= draft.size, printed.size > 0
+  require prefix_may_become(draft, start, book, settings),
+    may_print(draft, start, end, printed, settings)
+
+  claim prefix_may_become(draft, end, book + printed, settings)
+
+  prove (book + printed)[..book.size] == book and (book + printed)[book.size..] == printed
+}
+
+// The second pass sees no straight quote, so it needs no elisions.
+pub proof fn passes_join(
+  draft: [Char],
+  curled: [Char],
+  end: Int,
+  book: [Char],
+  settings: Settings,
+) {
+  spec second = Settings { style: settings.style, elisions: [] }
+
+  require may_curl(draft, curled, settings.elisions), 0 <= end <= draft.size
+  require prefix_may_become(curled, end, book, second)
+  decreases end
+
+  claim prefix_may_become(draft, end, book, settings)
+
+  if end == 0 { return }
+  (start, cut) = last_piece(curled, end, book, second)
+  passes_join(draft, curled, start, book[..cut], settings)
+  piece_of_both_passes(draft, curled, start, end, book[cut..], settings)
+  add_piece(draft, start, end, book[..cut], book[cut..], settings)
+}
+
+// Where the last piece begins, in the draft and in the book.
+spec fn last_piece(draft: [Char], end: Int, book: [Char], settings: Settings) -> (Int, Int) {
+  opaque
+
+  require 0 < end <= draft.size, prefix_may_become(draft, end, book, settings)
+
+  claim is_last_piece(draft, result.0, end, book, result.1, settings)
+
+  for start in 0..end {
+    invariant every i in 0..start {
+      every j in 0..book.size { not is_last_piece(draft, i, end, book, j, settings) }
+    }
+
+    for cut in 0..book.size {
+      invariant every j in 0..cut { not is_last_piece(draft, start, end, book, j, settings) }
+
+      if is_last_piece(draft, start, end, book, cut, settings) { return (start, cut) }
+    }
+  }
+
+  (0, 0)
+}
+
+spec fn is_last_piece(
+  draft: [Char],
+  start: Int,
+  end: Int,
+  book: [Char],
+  cut: Int,
+  settings: Settings,
+) -> Bool {
+  0 <= start < end <= draft.size
+    and 0 <= cut < book.size
+    and may_print(draft, start, end, book[cut..], settings)
+    and prefix_may_become(draft, start, book[..cut], settings)
+}
+
+proof fn piece_of_both_passes(
+  draft: [Char],
+  curled: [Char],
+  start: Int,
+  end: Int,
+  printed: [Char],
+  settings: Settings,
+) {
+  require may_curl(draft, curled, settings.elisions), 0 <= start < end <= draft.size
+  require may_print(curled, start, end, printed, Settings { style: settings.style, elisions: [] })
+
+  claim may_print(draft, start, end, printed, settings)
+
+  curling_keeps_braces(draft, curled, start, settings.elisions)
+  prove may_print_char(draft, start, curled[start], settings.elisions)
+  if end == start + 1 and printed is [c] and may_print_char(curled, start, c, []) { return }
+  prove every at in start..end { curled[start..end][at - start] is ' ' | '-' | '.' }
+  prove curled[start..end] == draft[start..end]
+  hyphen = start + leading_spaces(draft[start..end])
+  prove if is_set_apart(curled, hyphen) { is_set_apart(draft, hyphen) }
+}
+
+proof fn curling_keeps_braces(draft: [Char], curled: [Char], end: Int, elisions: [u8]) {
+  require may_curl(draft, curled, elisions), 0 <= end <= draft.size
+  decreases end
+
+  claim outline(curled[..end]).open_braces == outline(draft[..end]).open_braces
+
+  if end > 0 {
+    curling_keeps_braces(draft, curled, end - 1, elisions)
+    prove may_print_char(draft, end - 1, curled[end - 1], elisions)
+  }
+}
+
+pub proof fn paragraphs_join(
+  draft: [Char],
+  book: [Char],
+  next: [Char],
+  printed: [Char],
+  settings: Settings,
+) {
+  require ends_at_break(draft),
+    may_become(draft, book, settings),
+    may_become(next, printed, settings)
+
+  claim may_become(draft + next, book + printed, settings)
+
+  pieces_before_break(draft, next, draft.size, book, settings)
+  pieces_after_break(draft, book, next, next.size, printed, settings)
+}
+
+proof fn pieces_before_break(
+  draft: [Char],
+  next: [Char],
+  end: Int,
+  book: [Char],
+  settings: Settings,
+) {
+  require ends_at_break(draft),
+    0 <= end <= draft.size,
+    prefix_may_become(draft, end, book, settings)
+  decreases end
+
+  claim prefix_may_become(draft + next, end, book, settings)
+
+  if end == 0 { return }
+  (start, cut) = last_piece(draft, end, book, settings)
+  pieces_before_break(draft, next, start, book[..cut], settings)
+  piece_before_break(draft, next, start, end, book[cut..], settings)
+  add_piece(draft + next, start, end, book[..cut], book[cut..], settings)
+}
+
+proof fn piece_before_break(
+  draft: [Char],
+  next: [Char],
+  start: Int,
+  end: Int,
+  printed: [Char],
+  settings: Settings,
+) {
+  require ends_at_break(draft),
+    0 <= start < end <= draft.size,
+    may_print(draft, start, end, printed, settings)
+
+  claim may_print(draft + next, start, end, printed, settings)
+
+  whole = draft + next
+  prove whole[..start] == draft[..start] and whole[start..end] == draft[start..end]
+  prove whole[start + 1..] == draft[start + 1..] + next
+  if draft[start] == '\'' { word_stops_at_break(draft[start + 1..], next) }
+  prove is_elision(whole, start, settings.elisions) == is_elision(draft, start, settings.elisions)
+  hyphen = start + leading_spaces(draft[start..end])
+  prove if is_set_apart(draft, hyphen) { is_set_apart(whole, hyphen) }
+}
+
+proof fn word_stops_at_break(text: [Char], next: [Char]) {
+  require text.last() == '\n'
+
+  claim first_word(text + next) == first_word(text)
+
+  if text.size > 1 {
+    word_stops_at_break(text[1..], next)
+    prove (text + next)[1..] == text[1..] + next
+  }
+}
+
+proof fn pieces_after_break(
+  draft: [Char],
+  book: [Char],
+  next: [Char],
+  end: Int,
+  printed: [Char],
+  settings: Settings,
+) {
+  require ends_at_break(draft), prefix_may_become(draft + next, draft.size, book, settings)
+  require 0 <= end <= next.size, prefix_may_become(next, end, printed, settings)
+  decreases end
+
+  claim prefix_may_become(draft + next, draft.size + end, book + printed, settings)
+
+  if end == 0 { return }
+  (start, cut) = last_piece(next, end, printed, settings)
+  pieces_after_break(draft, book, next, start, printed[..cut], settings)
+  piece_after_break(draft, next, start, end, printed[cut..], settings)
+  add_piece(
+    draft + next,
+    draft.size + start,
+    draft.size + end,
+    book + printed[..cut],
+    printed[cut..],
+    settings,
+  )
+  prove book + printed[..cut] + printed[cut..] == book + printed
+}
+
+proof fn piece_after_break(
+  draft: [Char],
+  next: [Char],
+  start: Int,
+  end: Int,
+  printed: [Char],
+  settings: Settings,
+) {
+  require ends_at_break(draft),
+    0 <= start < end <= next.size,
+    may_print(next, start, end, printed, settings)
+
+  claim may_print(draft + next, draft.size + start, draft.size + end, printed, settings)
+
+  whole = draft + next
+  at = draft.size + start
+  outlines_join(draft, next[..start])
+  prove whole[..at] == draft + next[..start] and whole[at..draft.size + end] == next[start..end]
+  prove whole[at + 1..] == next[start + 1..]
+  prove is_elision(whole, at, settings.elisions) == is_elision(next, start, settings.elisions)
+  spaces = leading_spaces(next[start..end])
+  prove if is_set_apart(next, start + spaces) { is_set_apart(whole, at + spaces) }
+}
