@@ -19,7 +19,9 @@ spec fn joined(chunks: [List<u8>]) -> [u8] { chunks.flat_map(chunk => chunk) }
 pub fn Run.outcome(self) -> Outcome {
   spec settings = Settings { style: @style, elisions: @elisions }
 
-  claim if succeeds { keeps_rules(result.draft, result.book, settings) }
+  claim if succeeds {
+    keeps_rules(result.draft, result.book, result.queries, settings)
+  }
 
   // A manuscript in UTF-8 is taken whole, however it's cut.
   claim if is_utf8(joined(@chunks)) { never fails NotUtf8 }
@@ -28,7 +30,7 @@ pub fn Run.outcome(self) -> Outcome {
   var filter = Filter.new(@style, @elisions), outcome = Outcome {}
   for at, chunk in @chunks {
     invariant filter.taken() == outcome.draft and filter.returned() == outcome.book
-    invariant filter.settings() == settings
+    invariant filter.queries() == outcome.queries and filter.settings() == settings
     invariant if is_utf8(joined(@chunks)) { outcome.draft == joined(@chunks[..at]) }
 
     prove joined(@chunks) == joined(@chunks[..at]) + chunk + joined(@chunks[at + 1..])
@@ -50,6 +52,18 @@ pub proof fn second_run_changes_nothing(first: Run, second: Run) {
   claim if first.outcome() returns once {
     if second.outcome() returns twice {
       if twice.draft == once.book { twice.book == once.book }
+    }
+  }
+}
+
+// The chunks may be empty or uneven, may end inside a character, and may have refused ones among
+// them.
+pub proof fn cuts_make_no_difference(first: Run, second: Run) {
+  require first.style == second.style, first.elisions == second.elisions
+
+  claim if first.outcome() returns one {
+    if second.outcome() returns other {
+      if one.draft == other.draft { one.book == other.book and one.queries == other.queries }
     }
   }
 }

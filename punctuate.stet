@@ -10,6 +10,7 @@ import ./src/elisions { BadElision, Elisions }
 import ./src/finished { is_finished }
 import ./src/outline { outline }
 import ./src/queries { Query }
+import ./src/replay { is_in_step, replay }
 import ./src/stream { Stream }
 import ./src/style { Style }
 import ./src/utf8 {
@@ -21,6 +22,7 @@ pub data Output { text: Text, queries: List<Query> }
 
 // The state of one manuscript on its way through.
 pub unique type Filter { decoder: Decoder, stream: Stream }
+  claim is_in_step(@stream)
 
 // All the bytes that the filter has taken.
 pub spec fn Filter.taken(self) -> [u8] { encoded(@stream.draft()) + @decoder.held() }
@@ -28,12 +30,17 @@ pub spec fn Filter.taken(self) -> [u8] { encoded(@stream.draft()) + @decoder.hel
 // All the bytes that it has returned.
 pub spec fn Filter.returned(self) -> [u8] { encoded(@stream.book()) }
 
+pub spec fn Filter.queries(self) -> [Query] { @stream.queries() }
+
 pub spec fn Filter.settings(self) -> Settings { @stream.settings() }
 
 // Begins a manuscript. `elisions` adds the author's own words to the built-in list. They're in
 // UTF-8, with spaces or line breaks between them, as in "'ome 'Arry".
 export fn Filter.new(style: Style, elisions: [u8] = "") -> Filter fails BadElision {
-  claim if succeeds { result.taken().size == 0 and result.returned().size == 0 }
+  claim if succeeds {
+    result.taken().size == 0 and result.returned().size == 0 and result.queries().size == 0
+  }
+
   claim if succeeds { result.settings() == Settings { style, elisions } }
   claim never panics
   claim terminates
@@ -48,19 +55,19 @@ export fn Filter.push(edit self, chunk: [u8]) -> Output fails NotUtf8 {
   claim if fails { identical(self, old self) }
   claim if succeeds { @taken() == (old self).taken() + chunk }
   claim if succeeds { @returned() == (old self).returned() + result.text }
+  claim if succeeds { @queries() == (old self).queries() + result.queries }
   claim @settings() == (old self).settings()
   claim never panics except [counts.add]
   claim terminates
 
   proof rest_begins_utf8(@stream.draft(), @decoder.held() + chunk)
   text = @decoder.decode(chunk)
-  var queries = List<Query>()
-  out = @stream.push(text, edit queries)
-  Output { text: encode(out), queries }
+  out = @stream.push(text)
+  Output { text: encode(out.text), queries: out.queries }
 }
 
 // The rules in NOTES.md that compare a whole manuscript's bytes with the result's.
-pub spec fn keeps_rules(taken: [u8], returned: [u8], settings: Settings) -> Bool {
+pub spec fn keeps_rules(taken: [u8], returned: [u8], queries: [Query], settings: Settings) -> Bool {
   draft = decoded(taken)
   book = decoded(returned)
   is_utf8(taken)
@@ -69,13 +76,16 @@ pub spec fn keeps_rules(taken: [u8], returned: [u8], settings: Settings) -> Bool
     and may_become(draft, book, settings)
     and is_finished(book)
     and (not is_finished(draft) or returned == taken)
+    and replay(settings, draft) is some(uncut)
+    and returned == encoded(uncut.book)
+    and queries == uncut.queries
 }
 
 // Ends the manuscript, and returns the rest of the result. It frees the filter, even if it fails.
 export fn Filter.finish(take self) -> Output fails NotUtf8 {
   claim succeeds == is_utf8(@taken())
   claim if succeeds {
-    keeps_rules(@taken(), @returned() + result.text, @settings())
+    keeps_rules(@taken(), @returned() + result.text, @queries() + result.queries, @settings())
   }
 
   claim never panics except [counts.add]
@@ -83,12 +93,11 @@ export fn Filter.finish(take self) -> Output fails NotUtf8 {
 
   proof rest_is_utf8(@stream.draft(), @decoder.held())
   @decoder.finish()
-  var queries = List<Query>()
   proof decoding_undoes_encoding(@stream.draft())
   spec earlier = @stream.book()
-  out = @stream.finish(edit queries)
-  proof decoding_undoes_encoding(earlier + out)
-  Output { text: encode(out), queries }
+  out = @stream.finish()
+  proof decoding_undoes_encoding(earlier + out.text)
+  Output { text: encode(out.text), queries: out.queries }
 }
 
 fn encode(chars: [Char]) -> Text {

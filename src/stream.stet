@@ -9,6 +9,7 @@ import ./outline { ends_at_break, outline, outlines_join }
 import ./pauses
 import ./queries { Position, Query }
 import ./quotes { Quotes }
+import ./replay { is_in_step }
 import ./style { Style }
 import ./verbatim
 
@@ -23,6 +24,7 @@ pub type Stream {
   // The paragraphs that are done, as they came in and as they went out.
   converted: ProofOnly<List<Char>> = proof_only([]),
   returned: ProofOnly<List<Char>> = proof_only([]),
+  asked: ProofOnly<List<Query>> = proof_only([]),
 }
   claim @depth == outline(@paragraph).open_braces
   claim ends_at_break(@converted) and ends_at_break(@returned)
@@ -30,6 +32,9 @@ pub type Stream {
   claim may_become(@converted, @returned, @converter.settings())
   claim is_finished(@returned)
   claim if is_finished(@converted) { @returned == @converted }
+
+// Converted paragraphs, and the queries that they brought to light.
+pub data Batch { text: List<Char>, queries: List<Query> }
 
 type Converter { style: Style, quotes: Quotes, paragraph_start: Position = Position {} }
 
@@ -45,48 +50,67 @@ pub spec fn Stream.draft(self) -> [Char] { @converted + @paragraph }
 // All the characters that have been returned.
 pub spec fn Stream.book(self) -> [Char] { @returned }
 
+// All the queries that have been returned.
+pub spec fn Stream.queries(self) -> [Query] { @asked }
+
 pub fn Stream.new(style: Style, take elisions: Elisions) -> Stream {
-  claim result.draft().size == 0 and result.book().size == 0
+  claim result.draft().size == 0 and result.book().size == 0 and result.queries().size == 0
   claim result.settings() == Settings { style, elisions: elisions.own }
 
   Stream { converter: Converter { style, quotes: Quotes.new(style.quotes, elisions) } }
 }
 
 // Returns the paragraphs that `text` completes.
-pub fn Stream.push(edit self, text: [Char], edit queries: List<Query>) -> List<Char> {
+pub fn Stream.push(edit self, text: [Char]) -> Batch {
   claim @draft() == (old self).draft() + text
-  claim @book() == (old self).book() + result
+  claim @book() == (old self).book() + result.text
   claim @settings() == (old self).settings()
+  claim @queries() == (old self).queries() + result.queries
+  claim if is_in_step(old self) { is_in_step(self) }
 
-  var out = List<Char>()
+  var out = Batch { text: [], queries: [] }
   for c in text {
-    @add(c)
-    if c == '\n' and @is_paragraph_over() { out.append(@flush(edit queries)) }
-    @is_line_blank = c == '\n' or (@is_line_blank and chars.is_blank(c))
+    done = @step(c) else continue
+    out.text.append(take done.text)
+    out.queries.append(take done.queries)
   }
 
   out
 }
 
+// Takes one character, and returns the paragraph that it completes.
+pub inline fn Stream.step(edit self, c: Char) -> Batch? {
+  claim @draft() == (old self).draft() + [c] and @settings() == (old self).settings()
+  claim @book() == (old self).book() + (result?.text else [])
+  claim @queries() == (old self).queries() + (result?.queries else [])
+
+  @add(c)
+  is_over = c == '\n' and @is_paragraph_over()
+  @is_line_blank = c == '\n' or (@is_line_blank and chars.is_blank(c))
+  if is_over { @flush() } else { none }
+}
+
 // Returns the last paragraph.
-pub fn Stream.finish(take self, edit queries: List<Query>) -> List<Char> {
+pub fn Stream.finish(take self) -> Batch {
   // Words, paragraph breaks and verbatim passages never change.
-  claim outline((old self).book() + result) == outline((old self).draft())
+  claim outline((old self).book() + result.text) == outline((old self).draft())
 
   // It makes no change but those that changes.stet lists.
-  claim may_become((old self).draft(), (old self).book() + result, (old self).settings())
+  claim may_become((old self).draft(), (old self).book() + result.text, (old self).settings())
 
   // Nothing is left to convert, and if nothing was, then nothing has changed.
-  claim is_finished((old self).book() + result)
-  claim if is_finished((old self).draft()) { (old self).book() + result == (old self).draft() }
+  claim is_finished((old self).book() + result.text)
+  claim if is_finished((old self).draft()) { (old self).book() + result.text == (old self).draft() }
 
-  out = @converter.convert(@paragraph, @position, edit queries)
-  @converter.quotes.finish(edit queries)
-  if @depth > 0 { queries.push(Query.new(:unclosed_verbatim, @verbatim_start)) }
+  var out = @converter.convert(@paragraph, @position)
+  @converter.quotes.finish(edit out.queries)
+  if @depth > 0 {
+    out.queries.push(Query.new(:unclosed_verbatim, @verbatim_start))
+  }
 
   proof outlines_join(@converted, @paragraph)
   proof scans_join(@converted, @paragraph)
-  proof paragraphs_join(@converted, @returned, @paragraph, out, @converter.settings())
+  proof paragraphs_join(@converted, @returned, @paragraph, out.text, @converter.settings())
   out
 }
 
@@ -103,37 +127,36 @@ fn Stream.is_paragraph_over(self) -> Bool {
   @depth == 0 and (@is_line_blank or @converter.style.paragraphs == :every_line)
 }
 
-fn Stream.flush(edit self, edit queries: List<Query>) -> List<Char> {
+fn Stream.flush(edit self) -> Batch {
   proved require @depth == 0 and @paragraph.last() == '\n'
 
-  claim @draft() == (old self).draft() and @book() == (old self).book() + result
+  claim @draft() == (old self).draft() and @book() == (old self).book() + result.text
   claim @settings() == (old self).settings()
+  claim @queries() == (old self).queries() + result.queries
 
-  out = @converter.convert(@paragraph, @position, edit queries)
+  out = @converter.convert(@paragraph, @position)
   proof outlines_join(@converted, @paragraph)
   proof scans_join(@converted, @paragraph)
-  proof paragraphs_join(@converted, @returned, @paragraph, out, @converter.settings())
+  proof paragraphs_join(@converted, @returned, @paragraph, out.text, @converter.settings())
   @converted = proof_only(@converted + @paragraph)
-  @returned = proof_only(@returned + out)
+  @returned = proof_only(@returned + out.text)
+  @asked = proof_only(@asked + out.queries)
   @paragraph.clear()
   out
 }
 
 // Converts the next paragraph, which ends at `end` in the draft.
-fn Converter.convert(
-  edit self,
-  text: [Char],
-  end: Position,
-  edit queries: List<Query>,
-) -> List<Char> {
-  claim may_become(text, result, @settings()) and @settings() == (old self).settings()
-  claim outline(result) == outline(text)
-  claim is_finished(result)
-  claim if is_finished(text) { result == text }
+fn Converter.convert(edit self, text: [Char], end: Position) -> Batch {
+  claim may_become(text, result.text, @settings()) and @settings() == (old self).settings()
+  claim outline(result.text) == outline(text)
+  claim is_finished(result.text)
+  claim if is_finished(text) { result.text == text }
+
+  var queries = List<Query>()
 
   // Quotes come first, since the spaces around a dash depend on which way they face.
   curled = @quotes.curl(text, replace(edit @paragraph_start, end), edit queries)
   out = pauses.typeset(curled, @style)
   proof passes_join(text, curled, text.size, out, @settings())
-  out
+  Batch { text: out, queries }
 }
