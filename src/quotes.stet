@@ -2,11 +2,12 @@
 
 import ./changes { may_curl, may_print_char }
 import ./chars
-import ./dialogue { Dialogue, Span }
+import ./dialogue { Dialogue }
 import ./elisions { Elisions }
 import ./finished { is_curled, is_finished, scan_step }
 import ./marks { Kind, Mark }
 import ./outline { outline }
+import ./pairing { Span }
 import ./queries { Position, Query }
 import ./style { QuoteStyle }
 import ./verbatim
