@@ -1,7 +1,7 @@
 // Follows speech from one paragraph to the next, and queries the marks that have no partner.
 
 import ./marks { Kind, Mark }
-import ./pairing { Pairing, Span }
+import ./pairing { Pairing, Span, first_running, is_in_order, running_alternate }
 import ./queries { Concern, Query }
 
 // A speech that a paragraph left open, and what to ask if it never closes.
@@ -9,30 +9,117 @@ type Speech { kind: Kind, query: Query }
 
 // The speeches that the last paragraph left open, outermost first.
 pub type Dialogue { running: List<Speech> = [] }
+  claim every level in 1..@running.size { @running[level - 1].kind != @running[level].kind }
+  claim every speech in @running { speech.query.concern == :unclosed_speech }
+
+// A paragraph's quotations, in the order that they open, and the queries that it brings to light.
+pub data Paired { spans: List<Span>, queries: List<Query> }
+
+// What would be asked if the manuscript ended here.
+pub spec fn Dialogue.pending(self) -> [Query] { @running.map(speech => speech.query) }
+
+// The paragraph begins by reopening this speech, and each one that's around it.
+spec fn is_reopened(running: [Speech], level: Int, marks: [Mark]) -> Bool {
+  0 <= level < min(running.size, marks.size) and every at in 0..=level {
+    marks[at].is_leading and marks[at].can_open() and marks[at].kind == running[at].kind
+  }
+}
+
+// The query gives the line of the mark that opens a speech, and the place where it first opened.
+spec fn is_about_speech(query: Query, opener: Int, marks: [Mark], running: [Speech]) -> Bool {
+  mark = marks.get(opener) else return false
+  query.concern == :unclosed_speech
+    and query.last_opened_line == mark.position.line
+    and query.at
+      == if is_reopened(running, opener, marks) { running[opener].query.at } else { mark.position }
+}
+
+// It's about a speech that wasn't reopened, one that's given up, or a mark that can only close.
+spec fn has_cause(query: Query, spans: [Span], marks: [Mark], running: [Speech]) -> Bool {
+  (any level, speech in running {
+    query == speech.query and not is_reopened(running, level, marks)
+  })
+    or (any span in spans {
+      span.is_given_up(marks) and is_about_speech(query, span.opener, marks, running)
+    })
+    or any mark in marks {
+      mark.leaning == :closes and query.concern == :unopened_speech and query.at == mark.position
+    }
+}
+
+spec fn are_left_open(speeches: [Speech], spans: [Span], marks: [Mark], running: [Speech]) -> Bool {
+  open = spans.filter(span => span.end >= marks.size)
+  speeches.size == open.size and every level, speech in speeches {
+    marks.get(open[level].opener)?.kind == speech.kind
+      and is_about_speech(speech.query, open[level].opener, marks, running)
+  }
+}
 
 pub fn Dialogue.new() -> Dialogue { Dialogue {} }
 
-// Returns the next paragraph's quotations, in the order that they open.
-pub fn Dialogue.pair(edit self, marks: [Mark], edit queries: List<Query>) -> List<Span> {
-  claim every span in result { span.is_within(marks.size) }
+// Takes the next paragraph's marks.
+pub fn Dialogue.pair(edit self, marks: [Mark]) -> Paired {
+  spec before = old @running
+
+  // A mark that reopens a speech, or can only open one, has a quotation, and no mark has two.
+  claim is_in_order(result.spans) and every span in result.spans { span.fits(marks) }
+  claim every index, mark in marks {
+    if mark.leaning == :opens or is_reopened(before, index, marks) {
+      any span in result.spans { span.opener == index }
+    }
+  }
+
+  // A speech is queried if it isn't reopened, or is given up inside the paragraph, and only then.
+  claim every level, speech in before {
+    is_reopened(before, level, marks) or result.queries.has(speech.query)
+  }
+
+  claim every span in result.spans {
+    if span.is_given_up(marks) {
+      any query in result.queries { is_about_speech(query, span.opener, marks, before) }
+    }
+  }
+
+  claim every query in result.queries { has_cause(query, result.spans, marks, before) }
+
+  // Those that run to the paragraph's end wait for the next one.
+  claim are_left_open(@running, result.spans, marks, before)
 
   reopened = @running[..count_reopened(@running, marks)]
-  for speech in @running[reopened.size..] { queries.push(speech.query) }
+  var queries = @running[reopened.size..].map(speech => speech.query)
 
   pairing = Pairing.of(marks, reopened.size)
-  for stray in pairing.strays {
+  for at, stray in pairing.strays {
+    invariant every level in reopened.size..before.size { queries.has(before[level].query) }
+    invariant every query in queries { has_cause(query, pairing.spans, marks, before) }
+    invariant every done in pairing.strays[..at] {
+      if done.concern == :unclosed_speech {
+        any query in queries { is_about_speech(query, done.index, marks, before) }
+      }
+    }
+
     queries.push(query_about(stray.concern, stray.index, marks, reopened))
   }
 
   var left_open = List<Speech>()
-  for span in pairing.spans {
+  for at, span in pairing.spans {
+    invariant are_left_open(left_open, pairing.spans[..at], marks, before)
+    invariant running_alternate(pairing.spans[at..], marks)
+    invariant every level in 1..left_open.size {
+      left_open[level - 1].kind != left_open[level].kind
+    }
+
+    invariant if left_open.last() is some(outer) {
+      first_running(pairing.spans[at..], marks) != outer.kind
+    }
+
     if span.end < marks.size { continue }
     query = query_about(:unclosed_speech, span.opener, marks, reopened)
     left_open.push(Speech { kind: marks[span.opener].kind, query })
   }
 
   @running = left_open
-  pairing.spans
+  Paired { spans: pairing.spans, queries }
 }
 
 // Queries the speeches that are open at the end of the manuscript.
@@ -41,7 +128,9 @@ pub fn Dialogue.finish(self, edit queries: List<Query>) {
 }
 
 fn count_reopened(running: [Speech], marks: [Mark]) -> Size {
-  claim result <= running.size
+  claim result <= running.size and result <= marks.size
+  claim every level in 0..result { reopens(marks[level], running[level]) }
+  claim every level: Int { is_reopened(running, level, marks) == (0 <= level < result) }
 
   for index, speech in running {
     if not (marks.get(index) is some(mark) and reopens(mark, speech)) { return index }

@@ -33,6 +33,8 @@ pub data Mark {
   is_leading: Bool,
 }
 
+pub spec fn Mark.can_open(self) -> Bool { @leaning is :opens | :either | :may_open(_) }
+
 // Quote marks and emphasis that touch, as in *"'Hello. They share the neighbors of the whole run.
 type Cluster {
   end: Size,

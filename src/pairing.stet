@@ -7,8 +7,43 @@ import ./words { Odds }
 // A quotation, as indexes of marks. If it isn't closed, `end` is where it was given up.
 pub data Span { opener: Size, end: Size, is_closed: Bool }
 
-pub spec fn Span.is_within(self, mark_count: Int) -> Bool {
-  @opener < mark_count and @end <= mark_count and (not @is_closed or @end < mark_count)
+// It ends after it opens, and only a mark of its own kind closes it.
+pub spec fn Span.fits(self, marks: [Mark]) -> Bool {
+  @opener < @end <= marks.size
+    and marks[@opener].can_open()
+    and (not @is_closed or can_close(marks, @opener, @end))
+}
+
+// It has no closing mark, and can't run on into the next paragraph.
+pub spec fn Span.is_given_up(self, marks: [Mark]) -> Bool { not @is_closed and @end < marks.size }
+
+pub spec fn is_in_order(spans: [Span]) -> Bool {
+  every later in 0..spans.size {
+    every at in 0..later { spans[at].opener < spans[later].opener }
+  }
+}
+
+spec fn can_close(marks: [Mark], opener: Int, end: Int) -> Bool {
+  0 <= opener < end < marks.size
+    and marks[end].kind == marks[opener].kind
+    and marks[end].leaning is :closes | :either | :may_close(_)
+}
+
+// The kind of the first of these quotations that runs to the paragraph's end.
+pub spec fn first_running(spans: [Span], marks: [Mark]) -> Kind? {
+  span = try spans.first()
+  if span.end < marks.size {
+    first_running(spans[1..], marks)
+  } else {
+    marks.get(span.opener)?.kind
+  }
+}
+
+// Those that run to the paragraph's end are single and double by turns.
+pub spec fn running_alternate(spans: [Span], marks: [Mark]) -> Bool {
+  span = spans.first() else return true
+  running_alternate(spans[1..], marks)
+    and (span.end < marks.size or first_running(spans, marks) != first_running(spans[1..], marks))
 }
 
 // A quotation that hasn't ended yet.
@@ -23,8 +58,15 @@ type Quotation {
   candidate: Candidate? = none,
 }
 
-spec fn Quotation.is_within(self, mark_count: Int) -> Bool {
-  @opener < mark_count and (@candidate?.index else 0) < mark_count
+spec fn Quotation.fits(self, marks: [Mark]) -> Bool {
+  @opener < marks.size
+    and marks[@opener].kind == @kind
+    and marks[@opener].can_open()
+    and if @candidate is some(candidate) {
+      can_close(marks, @opener, candidate.index)
+    } else {
+      true
+    }
 }
 
 type Candidate { index: Size, odds: Odds }
@@ -42,33 +84,112 @@ pub type Pairing {
   pub readonly spans: List<Span> = [],
   pub readonly strays: List<Stray> = [],
 }
-  claim every quotation in @open { quotation.is_within(@marks.size) }
-  claim every span in @spans { span.is_within(@marks.size) }
-  claim every stray in @strays { stray.index < @marks.size }
+  claim every quotation in @open { quotation.fits(@marks) }
+  claim every level in 1..@open.size { @open[level - 1].kind != @open[level].kind }
+  claim every span in @spans { span.fits(@marks) }
+  claim every span in @spans {
+    if span.is_given_up(@marks) {
+      @strays.has(Stray { index: span.opener, concern: :unclosed_speech })
+    }
+  }
+  // The only other strays are marks that can only close.
+  claim every stray in @strays { stray.is_justified(@marks, @spans) }
+
+pub spec fn Stray.is_justified(self, marks: [Mark], spans: [Span]) -> Bool {
+  @index < marks.size and match @concern {
+    :unclosed_speech => any span in spans { span.opener == @index and span.is_given_up(marks) }
+    :unopened_speech => marks[@index].leaning == :closes
+    :unclosed_verbatim => false
+  }
+}
+
+spec fn count_opened(spans: [Span], index: Int) -> Int { spans.count(span => span.opener == index) }
+
+// How many quotations the mark at `index` opens, whether or not they've ended.
+spec fn Pairing.opened_by(self, index: Int) -> Int {
+  @open.count(quotation => quotation.opener == index) + count_opened(@spans, index)
+}
+
+// The mark at `index` opens a quotation, and can't turn out to be an apostrophe.
+spec fn Pairing.is_opener(self, index: Int) -> Bool {
+  (any quotation in @open { quotation.opener == index and quotation.doubt is none })
+    or any span in @spans { span.opener == index }
+}
+
+spec fn Pairing.is_before(self, index: Int) -> Bool {
+  every quotation in @open { quotation.opener < index }
+}
+
+// No quotation has been lost, and only the mark at `index` can have opened another.
+spec fn Pairing.follows(self, earlier: Pairing, index: Int?) -> Bool {
+  @marks == earlier.marks and every opener in 0..@marks.size {
+    @opened_by(opener) <= earlier.opened_by(opener) + Int(index == opener)
+      and (@is_opener(opener) or not earlier.is_opener(opener))
+  }
+}
 
 // Pairs up a paragraph's marks, of which the first few reopen a speech each.
 pub fn Pairing.of(marks: [Mark], reopened: Size) -> Pairing {
+  proved require reopened <= marks.size, every index in 0..reopened { marks[index].can_open() }
+  proved require every index in 1..reopened { marks[index - 1].kind != marks[index].kind }
+
   claim result.marks == marks
+
+  // A mark that reopens a speech, or can only open one, does so. No mark opens two.
+  claim every index, mark in marks {
+    if index < reopened or mark.leaning == :opens {
+      any span in result.spans { span.opener == index }
+    }
+  }
+
+  claim is_in_order(result.spans)
+  claim running_alternate(result.spans, marks)
 
   var pairing = Pairing { marks }
   for index in 0..marks.size {
+    invariant pairing.marks == marks and pairing.is_before(index)
+    invariant if 0 < index <= reopened { pairing.open.last()?.kind == marks[index - 1].kind }
+    invariant every opener in 0..marks.size { pairing.opened_by(opener) <= Int(opener < index) }
+    invariant every opener in 0..index {
+      if opener < reopened or marks[opener].leaning == :opens { pairing.is_opener(opener) }
+    }
+
     if index < reopened { pairing.reopen(index) } else { pairing.add(index) }
   }
 
-  while not pairing.open.is_empty() { pairing.settle_innermost(marks.size, :paragraph_end) }
+  while not pairing.open.is_empty() {
+    invariant pairing.marks == marks
+    invariant every opener in 0..marks.size { pairing.opened_by(opener) <= 1 }
+    invariant every opener in 0..marks.size {
+      if opener < reopened or marks[opener].leaning == :opens { pairing.is_opener(opener) }
+    }
+
+    pairing.settle_innermost(marks.size, :paragraph_end)
+  }
+
   pairing.spans.sort_by(span => span.opener)
+  proof sorted_are_in_order(pairing.spans, marks.size)
   pairing.end_interrupted()
   pairing
 }
 
 fn Pairing.reopen(edit self, index: Size) {
   require index < @marks.size
+  proved require @is_before(index), @marks[index].can_open()
+  proved require @open.last()?.kind != @marks[index].kind
+
+  claim @follows(old self, index) and @is_before(index + 1)
+  claim @is_opener(index) and @open.last()?.kind == @marks[index].kind
 
   @open.push(Quotation { kind: @marks[index].kind, opener: index, is_speech: true, doubt: none })
 }
 
 fn Pairing.add(edit self, index: Size) {
   require index < @marks.size
+  proved require @is_before(index)
+
+  claim @follows(old self, index) and @is_before(index + 1)
+  claim if @marks[index].leaning == :opens { @is_opener(index) }
 
   mark = @marks[index]
   match mark.leaning {
@@ -118,6 +239,10 @@ fn Pairing.is_dropped_letter(self, odds: Odds) -> Bool {
 // A quotation can't be directly inside one of its own kind, so that one must be over.
 fn Pairing.begin(edit self, index: Size, doubt: Odds?) {
   require index < @marks.size
+  proved require @is_before(index), @marks[index].can_open()
+
+  claim @follows(old self, index) and @is_before(index + 1)
+  claim if doubt is none { @is_opener(index) }
 
   mark = @marks[index]
   if @is_innermost(mark.kind) { @settle_innermost(index, :another_mark) }
@@ -131,6 +256,11 @@ fn Pairing.begin(edit self, index: Size, doubt: Odds?) {
 
 fn Pairing.close(edit self, index: Size) {
   require index < @marks.size
+  proved require @is_before(index)
+  proved require @marks[index].leaning == :closes
+    or (@marks[index].leaning == :either and @awaits_closer(@marks[index].kind))
+
+  claim @follows(old self, index) and @is_before(index + 1)
 
   mark = @marks[index]
   if not @is_innermost(mark.kind) {
@@ -142,17 +272,18 @@ fn Pairing.close(edit self, index: Size) {
     @settle_innermost(index, :another_mark)
   }
 
-  quotation = @pop()
+  quotation = @open.remove(@open.size - 1)
   @spans.push(Span { opener: quotation.opener, end: index, is_closed: true })
 }
 
 // Ends the innermost quotation, which can't go on past the mark at `index`.
 fn Pairing.settle_innermost(edit self, index: Size, boundary: Boundary) {
   require not @open.is_empty(), index <= @marks.size
+  proved require @is_before(index), (boundary == :paragraph_end) == (index == @marks.size)
 
-  claim @open.size == old @open.size - 1
+  claim @open == (old @open)[..old @open.size - 1] and @follows(old self, none)
 
-  quotation = @pop()
+  quotation = @open.remove(@open.size - 1)
   if quotation.closer(boundary) is some(end) {
     @spans.push(Span { opener: quotation.opener, end, is_closed: true })
   } else if not quotation.is_apostrophe(boundary, is_nested: not @open.is_empty()) {
@@ -166,7 +297,17 @@ fn Pairing.settle_innermost(edit self, index: Size, boundary: Boundary) {
 // While a mark like the one in 'ome is in doubt, a new speech seems to be nested in it. If it turns
 // out not to be, the speech around them both is over, and mustn't run on into the next paragraph.
 fn Pairing.end_interrupted(edit self) {
+  proved require is_in_order(@spans)
+
+  claim @marks == old @marks and @spans.size == old @spans.size
+  claim every at, span in @spans { span.opener == (old @spans)[at].opener }
+  claim running_alternate(@spans, @marks)
+
   for at in reverse 0..@spans.size {
+    invariant @spans.size == old @spans.size
+    invariant every i, span in @spans { span.opener == (old @spans)[i].opener }
+    invariant running_alternate(@spans[at..], @marks)
+
     span = @spans[at]
     if span.end < @marks.size { continue }
     @spans[at].end = interruption(span, @spans[at + 1..], @marks) else continue
@@ -176,12 +317,17 @@ fn Pairing.end_interrupted(edit self) {
 
 // Returns the opener of the first quotation that's directly inside `speech`, and is of its kind.
 fn interruption(speech: Span, later: [Span], marks: [Mark]) -> Size? {
-  proved require every span in [speech] + later { span.is_within(marks.size) }
+  proved require speech.fits(marks)
+  proved require every span in later { span.fits(marks) and span.opener > speech.opener }
 
-  claim if result is some(opener) { opener < marks.size }
+  claim if result is some(opener) { speech.opener < opener < marks.size }
+  claim if result is none { first_running(later, marks) != marks[speech.opener].kind }
 
   var passed = speech.opener
-  for inner in later {
+  for at, inner in later {
+    invariant passed < marks.size
+      and first_running(later, marks) == first_running(later[at..], marks)
+
     if inner.end <= passed { continue }
     if marks[inner.opener].kind == marks[speech.opener].kind { return inner.opener }
     if inner.end == marks.size { break }
@@ -189,12 +335,6 @@ fn interruption(speech: Span, later: [Span], marks: [Mark]) -> Size? {
   }
 
   none
-}
-
-fn Pairing.pop(edit self) -> Quotation {
-  require not @open.is_empty()
-
-  @open.remove(@open.size - 1)
 }
 
 fn Quotation.has_likely_end(self) -> Bool { @candidate?.odds == :likely }
@@ -220,4 +360,22 @@ fn Quotation.closer(self, boundary: Boundary) -> Size? {
 fn Quotation.is_apostrophe(self, boundary: Boundary, is_nested: Bool) -> Bool {
   odds = @doubt else return false
   odds == :unlikely or not @is_speech or (is_nested and boundary == :another_mark)
+}
+
+proof fn sorted_are_in_order(spans: [Span], mark_count: Int) {
+  require every later in 0..spans.size {
+    every at in 0..later { spans[at].opener <= spans[later].opener }
+  }
+
+  require every span in spans { span.opener < mark_count }
+  require every index in 0..mark_count { count_opened(spans, index) <= 1 }
+
+  claim is_in_order(spans)
+
+  if spans.last() is some(last) {
+    earlier = spans[..spans.size - 1]
+    sorted_are_in_order(earlier, mark_count)
+    prove count_opened(spans, last.opener) <= 1
+    prove count_opened(earlier, last.opener) == 0
+  }
 }

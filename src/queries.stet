@@ -18,6 +18,9 @@ pub data Query {
   last_opened_line: Size,
 }
 
+// Converted paragraphs, and the queries that they brought to light.
+pub data Batch { text: List<Char>, queries: List<Query> }
+
 pub fn Position.after(self, c: Char) -> Position {
   if c == '\n' {
     Position { line: counts.add(@line, 1) }

@@ -2,13 +2,13 @@
 
 import ./changes { may_curl, may_print_char }
 import ./chars
-import ./dialogue { Dialogue }
+import ./dialogue { Dialogue, Paired }
 import ./elisions { Elisions }
 import ./finished { is_curled, is_finished, scan_step }
 import ./marks { Kind, Mark }
 import ./outline { outline }
 import ./pairing { Span }
-import ./queries { Position, Query }
+import ./queries { Batch, Position, Query }
 import ./style { QuoteStyle }
 import ./verbatim
 
@@ -28,29 +28,30 @@ pub fn Quotes.new(style: QuoteStyle, take elisions: Elisions) -> Quotes {
 }
 
 // Converts the next paragraph, which begins at `start` in the draft.
-pub fn Quotes.curl(
-  edit self,
-  text: [Char],
-  start: Position,
-  edit queries: List<Query>,
-) -> List<Char> {
-  claim outline(result) == outline(text)
-  claim is_curled(result)
-  claim if is_finished(text) { result == text }
-  claim may_curl(text, result, @elisions.own)
+pub fn Quotes.curl(edit self, text: [Char], start: Position) -> Batch {
+  claim outline(result.text) == outline(text)
+  claim is_curled(result.text)
+  claim if is_finished(text) { result.text == text }
+  claim may_curl(text, result.text, @elisions.own)
 
   found = marks.find(text, start, @elisions)
 
   // Speech runs on past extra blank lines, and past a verbatim paragraph, such as a verse.
-  spans = if verbatim.has_prose(text) { @dialogue.pair(found, edit queries) } else { [] }
-  write(text, choose_glyphs(found, spans, @style), @elisions)
+  paired = if verbatim.has_prose(text) {
+    @dialogue.pair(found)
+  } else {
+    Paired { spans: [], queries: [] }
+  }
+
+  glyphs = choose_glyphs(found, paired.spans, @style)
+  Batch { text: write(text, glyphs, @elisions), queries: paired.queries }
 }
 
 pub fn Quotes.finish(self, edit queries: List<Query>) { @dialogue.finish(edit queries) }
 
 // Returns a glyph for each mark.
 fn choose_glyphs(found: [Mark], spans: [Span], style: QuoteStyle) -> List<Glyph> {
-  proved require every span in spans { span.is_within(found.size) }
+  proved require every span in spans { span.fits(found) }
 
   claim result.size == found.size
 

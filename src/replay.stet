@@ -6,8 +6,8 @@
 
 import ./changes { Settings }
 import ./elisions { Elisions }
-import ./queries { Query }
-import ./stream { Batch, Stream }
+import ./queries { Batch, Query }
+import ./stream { Stream }
 import ./style { Style }
 
 pub spec data Replay { book: List<Char>, queries: List<Query> }

@@ -7,7 +7,7 @@ import ./elisions { Elisions }
 import ./finished { is_finished, scans_join }
 import ./outline { ends_at_break, outline, outlines_join }
 import ./pauses
-import ./queries { Position, Query }
+import ./queries { Batch, Position, Query }
 import ./quotes { Quotes }
 import ./replay { is_in_step }
 import ./style { Style }
@@ -32,9 +32,6 @@ pub type Stream {
   claim may_become(@converted, @returned, @converter.settings())
   claim is_finished(@returned)
   claim if is_finished(@converted) { @returned == @converted }
-
-// Converted paragraphs, and the queries that they brought to light.
-pub data Batch { text: List<Char>, queries: List<Query> }
 
 type Converter { style: Style, quotes: Quotes, paragraph_start: Position = Position {} }
 
@@ -152,11 +149,9 @@ fn Converter.convert(edit self, text: [Char], end: Position) -> Batch {
   claim is_finished(result.text)
   claim if is_finished(text) { result.text == text }
 
-  var queries = List<Query>()
-
   // Quotes come first, since the spaces around a dash depend on which way they face.
-  curled = @quotes.curl(text, replace(edit @paragraph_start, end), edit queries)
-  out = pauses.typeset(curled, @style)
-  proof passes_join(text, curled, text.size, out, @settings())
-  Batch { text: out, queries }
+  curled = @quotes.curl(text, replace(edit @paragraph_start, end))
+  out = pauses.typeset(curled.text, @style)
+  proof passes_join(text, curled.text, text.size, out, @settings())
+  Batch { text: out, queries: curled.queries }
 }
