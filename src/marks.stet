@@ -158,6 +158,7 @@ fn leaning_of(text: [Char], at: Size, cluster: Cluster) -> Leaning {
     '’' if leaning == :opens or (leaning == :either and cluster.after == :word) => :neither
     '\'' if leaning != :closes and words.opening_odds(text, at) is some(odds) => :may_open(odds)
     _ if chars.is_word(chars.at(text, at - 1)) => :may_close(words.closing_odds(text, at))
+    '’' => :closes
     else => leaning
   }
 }

@@ -13,6 +13,7 @@ test queries {
   `"He said, 'Stop," she said.`                   => "unclosed_speech 1:11"
   `'Well,' he said, 'it began.`                   => "unclosed_speech 1:18"
   `'The boys' hats.`                              => "unclosed_speech 1:1"
+  `I was--’--he said "so."`                       => "unopened_speech 1:8"
   `'Tis so,' he said.`                            => "unopened_speech 1:9"
   "é...\r\n\r\nand\r\né--é \"Go.\r\n\r\nHe went." => "unclosed_speech 4:6"
   "\{a} \{b\n\n\{c} \"d"                          => "unclosed_verbatim 1:5"

@@ -46,4 +46,5 @@ test "a missing mark doesn't turn the rest of the paragraph inside out" {
   expect british(`"One, he said. "Two."`) == "‘One, he said. ‘Two.’"
   expect british(`"He said, 'One," and "two."`) == "‘He said, “One,’ and ‘two.’"
   expect american(`One," he said. "Two."`) == "One,” he said. “Two.”"
+  expect american(`I was--’--he said "so."`) == "I was—’—he said “so.”"
 }
