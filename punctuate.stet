@@ -3,6 +3,7 @@
 // A panic would end the caller's process.
 must only panic explicitly
 
+import ./src/asking { are_queries_right }
 import ./src/changes { Settings, may_become }
 import ./src/counts
 import ./src/decoder { Decoder, NotUtf8 }
@@ -76,6 +77,7 @@ pub spec fn keeps_rules(taken: [u8], returned: [u8], queries: [Query], settings:
     and may_become(draft, book, settings)
     and is_finished(book)
     and (not is_finished(draft) or returned == taken)
+    and are_queries_right(queries, draft)
     and replay(settings, draft) is some(uncut)
     and returned == encoded(uncut.book)
     and queries == uncut.queries

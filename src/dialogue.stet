@@ -1,6 +1,7 @@
 // Follows speech from one paragraph to the next, and queries the marks that have no partner.
 
-import ./marks { Kind, Mark }
+import ./asking { tells_of }
+import ./marks { Kind, Mark, last_double }
 import ./pairing { Pairing, Span, first_running, is_in_order, running_alternate }
 import ./queries { Concern, Query }
 
@@ -17,6 +18,25 @@ pub data Paired { spans: List<Span>, queries: List<Query> }
 
 // What would be asked if the manuscript ended here.
 pub spec fn Dialogue.pending(self) -> [Query] { @running.map(speech => speech.query) }
+
+// A speech in double quotes is still open, and last opened on this line.
+pub spec fn Dialogue.has_double_on(self, line: Int) -> Bool {
+  any speech in @running {
+    speech.kind == :double and speech.query.last_opened_line == line
+  }
+}
+
+// The query is at one of these marks, or where one of the earlier queries is.
+pub spec fn is_placed(query: Query, marks: [Mark], earlier: [Query]) -> Bool {
+  (any other in earlier { other.at == query.at and other.concern == query.concern })
+    or any mark in marks {
+      mark.position == query.at and match query.concern {
+        :unclosed_speech => mark.can_open()
+        :unopened_speech => mark.leaning == :closes
+        :unclosed_verbatim => false
+      }
+    }
+}
 
 // The paragraph begins by reopening this speech, and each one that's around it.
 spec fn is_reopened(running: [Speech], level: Int, marks: [Mark]) -> Bool {
@@ -85,6 +105,20 @@ pub fn Dialogue.pair(edit self, marks: [Mark]) -> Paired {
   // Those that run to the paragraph's end wait for the next one.
   claim are_left_open(@running, result.spans, marks, before)
 
+  // The rules in asking.stet need these, which follow from the claims above.
+  claim every query in result.queries { is_placed(query, marks, (old self).pending()) }
+  claim every query in @pending() { is_placed(query, marks, (old self).pending()) }
+  claim if last_double(marks) is some(index) and marks[index].leaning == :opens {
+    tells_of(result.queries, marks[index].position.line)
+      or @has_double_on(marks[index].position.line)
+  }
+
+  claim every line: Int {
+    if last_double(marks) is none and (old self).has_double_on(line) {
+      tells_of(result.queries, line)
+    }
+  }
+
   reopened = @running[..count_reopened(@running, marks)]
   var queries = @running[reopened.size..].map(speech => speech.query)
 
@@ -124,6 +158,8 @@ pub fn Dialogue.pair(edit self, marks: [Mark]) -> Paired {
 
 // Queries the speeches that are open at the end of the manuscript.
 pub fn Dialogue.finish(self, edit queries: List<Query>) {
+  claim queries == old queries + @pending()
+
   for speech in @running { queries.push(speech.query) }
 }
 

@@ -1,6 +1,8 @@
 // Finds a paragraph's quote marks, and judges each one by the characters around it.
 
 import unicode
+import ./asking { Place, last_double_quote, plainly_opens }
+import ./changes { is_prose }
 import ./chars
 import ./elisions { Elisions }
 import ./outline { outline }
@@ -62,16 +64,54 @@ pub proof fn places_grow(text: [Char], end: Int) {
   if end < text.size { places_grow(text[..text.size - 1], end) }
 }
 
+// The mark is the one at `at`, in a text that begins at `start`.
+pub spec fn Mark.is_at(self, text: [Char], at: Int, start: Position) -> Bool {
+  0 <= at < text.size
+    and is_prose(text, at)
+    and Place.of(start).after(text[..at]) == Place.of(@position)
+    and (not @can_open() or text[at] is '\'' | '"' | '‘' | '“')
+    and (@leaning != :closes or text[at] is '\'' | '"' | '’' | '”')
+    and (@leaning == :opens or not plainly_opens(text, at))
+}
+
+pub spec fn last_double(marks: [Mark]) -> Int? {
+  claim if result is some(index) { 0 <= index < marks.size and marks[index].kind == :double }
+  claim every later in (result else -1) + 1..marks.size { marks[later].kind == :single }
+
+  last = try marks.last()
+  if last.kind == :double { marks.size - 1 } else { last_double(marks[..marks.size - 1]) }
+}
+
 // Returns the marks that are outside verbatim passages, straight or curly. `start` is where the
 // paragraph begins in the draft.
 pub fn find(text: [Char], start: Position, elisions: Elisions) -> List<Mark> {
   claim result.size == places(text).size
+  claim every mark in result {
+    any at in 0..text.size { mark.is_at(text, at, start) }
+  }
+
+  claim (last_double(result) is none) == (last_double_quote(text) is none)
+  claim if last_double(result) is some(index) and last_double_quote(text) is some(at) {
+    result[index].is_at(text, at, start)
+  }
 
   var marks = List<Mark>(), depth: Size = 0, cluster = Cluster { end: 0, before: :gap, after: :gap }
   var position = start
   for at, c in text {
     invariant depth <= at and depth == outline(text[..at]).open_braces
     invariant marks.size == places(text[..at]).size
+    invariant Place.of(start).after(text[..at]) == Place.of(position)
+    invariant cluster.end <= text.size
+      and (cluster.end <= at
+        or (at > 0 and every i in at - 1..cluster.end { is_in_cluster(text[i]) }))
+    invariant every mark in marks {
+      any i in 0..at { mark.is_at(text, i, start) }
+    }
+
+    invariant (last_double(marks) is none) == (last_double_quote(text[..at]) is none)
+    invariant if last_double(marks) is some(index) and last_double_quote(text[..at]) is some(i) {
+      marks[index].is_at(text, i, start)
+    }
 
     if depth == 0 and chars.is_quote(c) {
       if at >= cluster.end { cluster = cluster_around(text, at) }
@@ -108,6 +148,11 @@ fn is_gap(c: Char) -> Bool { c.is_space() or c == '\u{feff}' }
 
 fn cluster_around(text: [Char], at: Size) -> Cluster {
   require at < text.size
+
+  claim result.end <= text.size and every i in at..result.end { is_in_cluster(text[i]) }
+  claim if text[at] == '"' and plainly_opens(text, at) {
+    result.before == :gap and result.after == :word
+  }
 
   start = chars.run_start(text, at, is_in_cluster)
   end = chars.run_end(text, at, is_in_cluster)
@@ -146,6 +191,12 @@ table leaning_between(before: Side, after: Side) -> Leaning {
 
 fn leaning_of(text: [Char], at: Size, cluster: Cluster) -> Leaning {
   require at < text.size
+
+  claim if text[at] is '’' | '”' { result is :closes | :may_close(_) | :neither }
+  claim if text[at] is '‘' | '“' { result == :opens }
+  claim if plainly_opens(text, at) and cluster.before == :gap and cluster.after == :word {
+    result == :opens
+  }
 
   leaning = leaning_between(cluster.before, cluster.after)
   match text[at] {

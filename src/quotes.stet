@@ -1,5 +1,6 @@
 // Replaces a paragraph's straight quotes with curly ones.
 
+import ./asking { Place, last_double_quote, open_speech_line, points_at_quote, tells_of }
 import ./changes { may_curl, may_print_char }
 import ./chars
 import ./dialogue { Dialogue, Paired }
@@ -21,10 +22,36 @@ table Glyph    | char: Char {
   double_prime | '\u{2033}'
 }
 
-pub type Quotes { style: QuoteStyle, pub readonly elisions: Elisions, dialogue: Dialogue }
+pub type Quotes {
+  style: QuoteStyle,
+  pub readonly elisions: Elisions,
+  pub readonly dialogue: Dialogue,
+}
 
 pub fn Quotes.new(style: QuoteStyle, take elisions: Elisions) -> Quotes {
   Quotes { style, elisions, dialogue: Dialogue.new() }
+}
+
+// What a paragraph has to ask and to leave pending, for the rules in asking.stet to go on holding.
+pub spec fn asks_rightly(
+  before: Dialogue,
+  text: [Char],
+  start: Place,
+  queries: [Query],
+  after: Dialogue,
+) -> Bool {
+  (every query in queries + after.pending() {
+    points_at_quote(query, text, start)
+      or any other in before.pending() { other.at == query.at and other.concern == query.concern }
+  })
+    and (last_double_quote(text) is not none or every line: Int {
+      if before.has_double_on(line) { tells_of(queries, line) or after.has_double_on(line) }
+    })
+    and if open_speech_line(text, start) is some(line) {
+      tells_of(queries, line) or after.has_double_on(line)
+    } else {
+      true
+    }
 }
 
 // Converts the next paragraph, which begins at `start` in the draft.
@@ -33,6 +60,7 @@ pub fn Quotes.curl(edit self, text: [Char], start: Position) -> Batch {
   claim is_curled(result.text)
   claim if is_finished(text) { result.text == text }
   claim may_curl(text, result.text, @elisions.own)
+  claim asks_rightly(old @dialogue, text, Place.of(start), result.queries, @dialogue)
 
   found = marks.find(text, start, @elisions)
 

@@ -1,14 +1,21 @@
 // Gathers characters into paragraphs. A whole paragraph is held back, because what a quote mark
 // means can depend on the marks that follow it.
 
+part proofs/stream
+
+import ./asking {
+  Place, are_queries_right, open_brace, open_speech_line, open_speeches_join, places_join,
+  pointing_joins, points_at_quote, tells_of,
+}
 import ./changes { Settings, may_become, paragraphs_join, passes_join }
 import ./chars
+import ./dialogue { Dialogue }
 import ./elisions { Elisions }
 import ./finished { is_finished, scans_join }
 import ./outline { ends_at_break, outline, outlines_join }
 import ./pauses
 import ./queries { Batch, Position, Query }
-import ./quotes { Quotes }
+import ./quotes { Quotes, asks_rightly }
 import ./replay { is_in_step }
 import ./style { Style }
 import ./verbatim
@@ -32,6 +39,12 @@ pub type Stream {
   claim may_become(@converted, @returned, @converter.settings())
   claim is_finished(@returned)
   claim if is_finished(@converted) { @returned == @converted }
+  claim Place.of(@converter.paragraph_start) == Place {}.after(@converted)
+  claim Place.of(@position) == Place {}.after(@converted + @paragraph)
+  claim if @depth > 0 {
+    open_brace(@converted + @paragraph) == Place.of(@verbatim_start)
+  }
+  claim is_right_so_far(@asked, @converter.quotes.dialogue, @converted)
 
 type Converter { style: Style, quotes: Quotes, paragraph_start: Position = Position {} }
 
@@ -99,7 +112,11 @@ pub fn Stream.finish(take self) -> Batch {
   claim is_finished((old self).book() + result.text)
   claim if is_finished((old self).draft()) { (old self).book() + result.text == (old self).draft() }
 
+  claim are_queries_right((old self).queries() + result.queries, (old self).draft())
+
+  spec before = @converter.quotes.dialogue
   var out = @converter.convert(@paragraph, @position)
+  proof stays_right(@asked, before, @converted, @paragraph, out.queries, @converter.quotes.dialogue)
   @converter.quotes.finish(edit out.queries)
   if @depth > 0 {
     out.queries.push(Query.new(:unclosed_verbatim, @verbatim_start))
@@ -112,6 +129,7 @@ pub fn Stream.finish(take self) -> Batch {
 }
 
 fn Stream.add(edit self, c: Char) {
+  proof outlines_join(@converted, @paragraph)
   if @depth == 0 { @verbatim_start = @position }
   @position = @position.after(c)
   @depth = verbatim.depth_after(@depth, c)
@@ -135,6 +153,14 @@ fn Stream.flush(edit self) -> Batch {
   proof outlines_join(@converted, @paragraph)
   proof scans_join(@converted, @paragraph)
   proof paragraphs_join(@converted, @returned, @paragraph, out.text, @converter.settings())
+  proof stays_right(
+    @asked,
+    old @converter.quotes.dialogue,
+    @converted,
+    @paragraph,
+    out.queries,
+    @converter.quotes.dialogue,
+  )
   @converted = proof_only(@converted + @paragraph)
   @returned = proof_only(@returned + out.text)
   @asked = proof_only(@asked + out.queries)
@@ -145,6 +171,14 @@ fn Stream.flush(edit self) -> Batch {
 // Converts the next paragraph, which ends at `end` in the draft.
 fn Converter.convert(edit self, text: [Char], end: Position) -> Batch {
   claim may_become(text, result.text, @settings()) and @settings() == (old self).settings()
+  claim @paragraph_start == end
+  claim asks_rightly(
+    old @quotes.dialogue,
+    text,
+    Place.of(old @paragraph_start),
+    result.queries,
+    @quotes.dialogue,
+  )
   claim outline(result.text) == outline(text)
   claim is_finished(result.text)
   claim if is_finished(text) { result.text == text }

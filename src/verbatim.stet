@@ -1,5 +1,8 @@
 // A verbatim passage is in braces, which nest. Its depth is the number of braces that are open.
 
+import ./changes { is_prose }
+import ./outline { outline }
+
 // Returns the depth after `c`, given the depth before it. A `}` that closes nothing is plain text.
 pub fn depth_after(depth: Size, c: Char) -> Size {
   require Size.of(depth + 1) is not none
@@ -9,9 +12,11 @@ pub fn depth_after(depth: Size, c: Char) -> Size {
 
 // Returns false if a paragraph has only verbatim passages and space.
 pub fn has_prose(text: [Char]) -> Bool {
+  claim result or every at, c in text { not is_prose(text, at) or c is not '"' | '“' | '”' }
+
   var depth: Size = 0
   for at, c in text {
-    invariant depth <= at
+    invariant depth <= at and depth == outline(text[..at]).open_braces
 
     if depth == 0 and c != '{' and not c.is_space() { return true }
     depth = depth_after(depth, c)
