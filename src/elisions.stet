@@ -1,7 +1,7 @@
 // Words whose first letters are dropped, so that the mark before them is an apostrophe.
 
 import ./chars
-import ./spelling { first_word, folded, word_ends_at }
+import ./spelling { first_word, folded, is_word_char, word_ends_at }
 import ./utf8 { decoded, encoded }
 import ./words { word_set }
 
@@ -29,9 +29,18 @@ spec fn is_listed(word: [Char], own: [u8]) -> Bool {
     or any entry in own.word_list() { entry_word(entry) == word }
 }
 
-spec fn entry_word(entry: [u8]) -> [Char] {
+spec fn entry_word(entry: [u8]) -> [Char] { folded(without_apostrophe(entry)) }
+
+spec fn without_apostrophe(entry: [u8]) -> [Char] {
   typed = decoded(entry)
-  folded(if typed.first() is some('\'' | '’') { typed[1..] } else { typed })
+  if typed.first() is some('\'' | '’') { typed[1..] } else { typed }
+}
+
+pub spec fn are_single_words(entries: [List<u8>]) -> Bool {
+  every entry in entries {
+    word = without_apostrophe(entry)
+    is_utf8(entry) and word.size > 0 and every c in word { is_word_char(c) }
+  }
 }
 
 // The brief's own example, in case `is_elision` were never true.
@@ -56,10 +65,12 @@ spec fn has_entry(words: Set<Text>, entry: [u8]) -> Bool {
 
 // Returns the built-in list with the author's own words, which may be written as 'ome or as ome.
 pub fn Elisions.new(own: [u8]) -> Elisions {
+  claim succeeds == are_single_words(own.word_list())
   claim if succeeds { result.own == own }
 
   var words = word_set(built_in)
   for index, entry in own.words().list() {
+    invariant are_single_words(own.word_list()[..index])
     invariant every known in built_in.word_list() { words.has(known) }
     invariant every earlier in own.word_list()[..index] { has_entry(words, earlier) }
 
