@@ -5,7 +5,7 @@ import ./outline { outline }
 
 // Returns the depth after `c`, given the depth before it. A `}` that closes nothing is plain text.
 pub fn depth_after(depth: Size, c: Char) -> Size {
-  require Size.of(depth + 1) is not none
+  proved require depth <= Size.max_items()
 
   if c == '{' { depth + 1 } else if c == '}' and depth > 0 { depth - 1 } else { depth }
 }
