@@ -56,7 +56,9 @@ class ExportTest(unittest.TestCase):
 
     def test_huge_paragraphs(self):
         """Any of these would time out if the work grew with the square of a paragraph's size."""
-        for unit in ["'", '"', " ", "-", "- ", "-- ", ". ", "*", "*'", "*--", "s' ", "1'1\"", " \"a 'b", "{", "{}"]:
+        units = ["'", '"', " ", "-", "- ", "-- ", ". ", "*", "*'", "*--", "s' ", "1'1\"", " \"a 'b", "{", "{}"]
+        unclosed_speeches = [", \"A, 'B", ", \"A 'b' c", ", \"A, 'b, \"5'10\" c' d", ", 'A \"b, 'c 12\" d"]
+        for unit in units + unclosed_speeches:
             with self.subTest(unit):
                 code, book, _ = export("a" + unit * 300_000 + "b", "--dashes=spaced-en")
                 self.assertEqual((code in (0, 1), book[0], book[-1]), (True, "a", "b"))
