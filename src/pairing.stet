@@ -1,5 +1,7 @@
 // Pairs up the quote marks of one paragraph.
 
+part proofs/pairing
+
 import ./marks { Kind, Mark }
 import ./queries { Concern }
 import ./words { Odds }
@@ -58,17 +60,6 @@ type Quotation {
   candidate: Candidate? = none,
 }
 
-spec fn Quotation.fits(self, marks: [Mark]) -> Bool {
-  @opener < marks.size
-    and marks[@opener].kind == @kind
-    and marks[@opener].can_open()
-    and if @candidate is some(candidate) {
-      can_close(marks, @opener, candidate.index)
-    } else {
-      true
-    }
-}
-
 type Candidate { index: Size, odds: Odds }
 
 // Why a quotation can't go on.
@@ -100,31 +91,6 @@ pub spec fn Stray.is_justified(self, marks: [Mark], spans: [Span]) -> Bool {
     :unclosed_speech => any span in spans { span.opener == @index and span.is_given_up(marks) }
     :unopened_speech => marks[@index].leaning == :closes
     :unclosed_verbatim => false
-  }
-}
-
-spec fn count_opened(spans: [Span], index: Int) -> Int { spans.count(span => span.opener == index) }
-
-// How many quotations the mark at `index` opens, whether or not they've ended.
-spec fn Pairing.opened_by(self, index: Int) -> Int {
-  @open.count(quotation => quotation.opener == index) + count_opened(@spans, index)
-}
-
-// The mark at `index` opens a quotation, and can't turn out to be an apostrophe.
-spec fn Pairing.is_opener(self, index: Int) -> Bool {
-  (any quotation in @open { quotation.opener == index and quotation.doubt is none })
-    or any span in @spans { span.opener == index }
-}
-
-spec fn Pairing.is_before(self, index: Int) -> Bool {
-  every quotation in @open { quotation.opener < index }
-}
-
-// No quotation has been lost, and only the mark at `index` can have opened another.
-spec fn Pairing.follows(self, earlier: Pairing, index: Int?) -> Bool {
-  @marks == earlier.marks and every opener in 0..@marks.size {
-    @opened_by(opener) <= earlier.opened_by(opener) + Int(index == opener)
-      and (@is_opener(opener) or not earlier.is_opener(opener))
   }
 }
 
@@ -360,22 +326,4 @@ fn Quotation.closer(self, boundary: Boundary) -> Size? {
 fn Quotation.is_apostrophe(self, boundary: Boundary, is_nested: Bool) -> Bool {
   odds = @doubt else return false
   odds == :unlikely or not @is_speech or (is_nested and boundary == :another_mark)
-}
-
-proof fn sorted_are_in_order(spans: [Span], mark_count: Int) {
-  require every later in 0..spans.size {
-    every at in 0..later { spans[at].opener <= spans[later].opener }
-  }
-
-  require every span in spans { span.opener < mark_count }
-  require every index in 0..mark_count { count_opened(spans, index) <= 1 }
-
-  claim is_in_order(spans)
-
-  if spans.last() is some(last) {
-    earlier = spans[..spans.size - 1]
-    sorted_are_in_order(earlier, mark_count)
-    prove count_opened(spans, last.opener) <= 1
-    prove count_opened(earlier, last.opener) == 0
-  }
 }
