@@ -84,12 +84,6 @@ pub spec fn tells_of(queries: [Query], line: Int) -> Bool {
   }
 }
 
-pub proof fn places_join(start: Place, before: [Char], after: [Char]) {
-  claim start.after(before + after) == start.after(before).after(after)
-
-  if after.size > 0 { places_join(start, before, after[..after.size - 1]) }
-}
-
 pub proof fn pointing_joins(query: Query, before: [Char], after: [Char]) {
   require ends_at_break(before)
 
@@ -99,15 +93,12 @@ pub proof fn pointing_joins(query: Query, before: [Char], after: [Char]) {
   }
 
   whole = before + after
-  prove every at, c in before { whole[at] == c and whole[..at] == before[..at] }
   prove every at, c in after {
     whole[before.size + at] == c
       and is_prose(whole, before.size + at) == is_prose(after, at)
       and Place {}.after(whole[..before.size + at]) == Place {}.after(before).after(after[..at])
   } by {
-    prove whole[..before.size + at] == before + after[..at]
     outlines_join(before, after[..at])
-    places_join(Place {}, before, after[..at])
   }
 }
 
@@ -122,10 +113,6 @@ pub proof fn open_speeches_join(before: [Char], after: [Char]) {
     }
 
   last_double_quotes_join(before, after)
-  if last_double_quote(after) is some(at) {
-    prove (before + after)[..before.size + at] == before + after[..at]
-    places_join(Place {}, before, after[..at])
-  }
 }
 
 proof fn last_double_quotes_join(before: [Char], after: [Char]) {

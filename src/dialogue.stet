@@ -124,8 +124,6 @@ pub fn Dialogue.pair(edit self, marks: [Mark]) -> Paired {
 
   pairing = Pairing.of(marks, reopened.size)
   for at, stray in pairing.strays {
-    invariant every level in reopened.size..before.size { queries.has(before[level].query) }
-    invariant every query in queries { has_cause(query, pairing.spans, marks, before) }
     invariant every done in pairing.strays[..at] {
       if done.concern == :unclosed_speech {
         any query in queries { is_about_speech(query, done.index, marks, before) }
@@ -138,10 +136,6 @@ pub fn Dialogue.pair(edit self, marks: [Mark]) -> Paired {
   var left_open = List<Speech>()
   for at, span in pairing.spans {
     invariant are_left_open(left_open, pairing.spans[..at], marks, before)
-    invariant running_alternate(pairing.spans[at..], marks)
-    invariant every level in 1..left_open.size {
-      left_open[level - 1].kind != left_open[level].kind
-    }
 
     invariant if left_open.last() is some(outer) {
       first_running(pairing.spans[at..], marks) != outer.kind

@@ -50,8 +50,6 @@ pub proof fn tis_is_an_elision(text: [Char], own: [u8]) {
   claim is_elision(text, 0, own)
 
   word_ends_at(text[1..], 3)
-  prove folded(text[1..4]) == ['t', 'i', 's']
-  prove encoded(['t', 'i', 's']) == "tis"
   prove built_in.word_list().has("tis")
 }
 

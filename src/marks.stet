@@ -99,14 +99,10 @@ pub fn find(text: [Char], start: Position, elisions: Elisions) -> List<Mark> {
   var position = start
   for at, c in text {
     invariant depth <= at and depth == outline(text[..at]).open_braces
-    invariant marks.size == places(text[..at]).size
     invariant Place.of(start).after(text[..at]) == Place.of(position)
     invariant cluster.end <= text.size
       and (cluster.end <= at
         or (at > 0 and every i in at - 1..cluster.end { is_in_cluster(text[i]) }))
-    invariant every mark in marks {
-      any i in 0..at { mark.is_at(text, i, start) }
-    }
 
     invariant (last_double(marks) is none) == (last_double_quote(text[..at]) is none)
     invariant if last_double(marks) is some(index) and last_double_quote(text[..at]) is some(i) {

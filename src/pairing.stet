@@ -113,7 +113,6 @@ pub fn Pairing.of(marks: [Mark], reopened: Size) -> Pairing {
 
   var pairing = Pairing { marks }
   for index in 0..marks.size {
-    invariant pairing.marks == marks and pairing.is_before(index)
     invariant if 0 < index <= reopened { pairing.open.last()?.kind == marks[index - 1].kind }
     invariant every opener in 0..marks.size { pairing.opened_by(opener) <= Int(opener < index) }
     invariant every opener in 0..index {
@@ -124,7 +123,6 @@ pub fn Pairing.of(marks: [Mark], reopened: Size) -> Pairing {
   }
 
   while not pairing.open.is_empty() {
-    invariant pairing.marks == marks
     invariant every opener in 0..marks.size { pairing.opened_by(opener) <= 1 }
     invariant every opener in 0..marks.size {
       if opener < reopened or marks[opener].leaning == :opens { pairing.is_opener(opener) }
@@ -270,8 +268,6 @@ fn Pairing.end_interrupted(edit self) {
   claim running_alternate(@spans, @marks)
 
   for at in reverse 0..@spans.size {
-    invariant @spans.size == old @spans.size
-    invariant every i, span in @spans { span.opener == (old @spans)[i].opener }
     invariant running_alternate(@spans[at..], @marks)
 
     span = @spans[at]

@@ -139,8 +139,9 @@ fn write(text: [Char], glyphs: [Glyph], elisions: Elisions) -> List<Char> {
       and outline(out) == outline(text[..at])
       and depth == outline(out).open_braces
     invariant next == marks.places(text[..at]).size and next <= at
-    invariant is_curled(out)
     invariant if is_finished(text) { out == text[..at] }
+
+    // Whatever the glyphs are, each character so far has been printed as changes.stet allows.
     invariant every i in 0..at { may_print_char(text, i, out[i], elisions.own) }
 
     if depth == 0 and chars.is_straight_quote(c) {

@@ -15,8 +15,6 @@ pub proof fn add_piece(
     may_print(draft, start, end, printed, settings)
 
   claim prefix_may_become(draft, end, book + printed, settings)
-
-  prove (book + printed)[..book.size] == book and (book + printed)[book.size..] == printed
 }
 
 // The second pass sees no straight quote, so it needs no elisions.
@@ -39,7 +37,6 @@ pub proof fn passes_join(
   (start, cut) = last_piece(curled, end, book, second)
   passes_join(draft, curled, start, book[..cut], settings)
   piece_of_both_passes(draft, curled, start, end, book[cut..], settings)
-  add_piece(draft, start, end, book[..cut], book[cut..], settings)
 }
 
 // Where the last piece begins, in the draft and in the book.
@@ -93,12 +90,7 @@ proof fn piece_of_both_passes(
   claim may_print(draft, start, end, printed, settings)
 
   curling_keeps_braces(draft, curled, start, settings.elisions)
-  prove may_print_char(draft, start, curled[start], settings.elisions)
   if end == start + 1 and printed is [c] and may_print_char(curled, start, c, []) { return }
-  prove every at in start..end { curled[start..end][at - start] is ' ' | '-' | '.' }
-  prove curled[start..end] == draft[start..end]
-  hyphen = start + leading_spaces(draft[start..end])
-  prove if is_set_apart(curled, hyphen) { is_set_apart(draft, hyphen) }
 }
 
 proof fn curling_keeps_braces(draft: [Char], curled: [Char], end: Int, elisions: [u8]) {
@@ -107,10 +99,7 @@ proof fn curling_keeps_braces(draft: [Char], curled: [Char], end: Int, elisions:
 
   claim outline(curled[..end]).open_braces == outline(draft[..end]).open_braces
 
-  if end > 0 {
-    curling_keeps_braces(draft, curled, end - 1, elisions)
-    prove may_print_char(draft, end - 1, curled[end - 1], elisions)
-  }
+  if end > 0 { curling_keeps_braces(draft, curled, end - 1, elisions) }
 }
 
 pub proof fn paragraphs_join(
@@ -148,7 +137,6 @@ proof fn pieces_before_break(
   (start, cut) = last_piece(draft, end, book, settings)
   pieces_before_break(draft, next, start, book[..cut], settings)
   piece_before_break(draft, next, start, end, book[cut..], settings)
-  add_piece(draft + next, start, end, book[..cut], book[cut..], settings)
 }
 
 proof fn piece_before_break(
@@ -165,13 +153,7 @@ proof fn piece_before_break(
 
   claim may_print(draft + next, start, end, printed, settings)
 
-  whole = draft + next
-  prove whole[..start] == draft[..start] and whole[start..end] == draft[start..end]
-  prove whole[start + 1..] == draft[start + 1..] + next
   if draft[start] == '\'' { word_stops_at_break(draft[start + 1..], next) }
-  prove is_elision(whole, start, settings.elisions) == is_elision(draft, start, settings.elisions)
-  hyphen = start + leading_spaces(draft[start..end])
-  prove if is_set_apart(draft, hyphen) { is_set_apart(whole, hyphen) }
 }
 
 proof fn word_stops_at_break(text: [Char], next: [Char]) {
@@ -179,10 +161,7 @@ proof fn word_stops_at_break(text: [Char], next: [Char]) {
 
   claim first_word(text + next) == first_word(text)
 
-  if text.size > 1 {
-    word_stops_at_break(text[1..], next)
-    prove (text + next)[1..] == text[1..] + next
-  }
+  if text.size > 1 { word_stops_at_break(text[1..], next) }
 }
 
 proof fn pieces_after_break(
@@ -203,15 +182,6 @@ proof fn pieces_after_break(
   (start, cut) = last_piece(next, end, printed, settings)
   pieces_after_break(draft, book, next, start, printed[..cut], settings)
   piece_after_break(draft, next, start, end, printed[cut..], settings)
-  add_piece(
-    draft + next,
-    draft.size + start,
-    draft.size + end,
-    book + printed[..cut],
-    printed[cut..],
-    settings,
-  )
-  prove book + printed[..cut] + printed[cut..] == book + printed
 }
 
 proof fn piece_after_break(
@@ -228,12 +198,5 @@ proof fn piece_after_break(
 
   claim may_print(draft + next, draft.size + start, draft.size + end, printed, settings)
 
-  whole = draft + next
-  at = draft.size + start
   outlines_join(draft, next[..start])
-  prove whole[..at] == draft + next[..start] and whole[at..draft.size + end] == next[start..end]
-  prove whole[at + 1..] == next[start + 1..]
-  prove is_elision(whole, at, settings.elisions) == is_elision(next, start, settings.elisions)
-  spaces = leading_spaces(next[start..end])
-  prove if is_set_apart(next, start + spaces) { is_set_apart(whole, at + spaces) }
 }

@@ -52,6 +52,5 @@ proof fn sorted_are_in_order(spans: [Span], mark_count: Int) {
     earlier = spans[..spans.size - 1]
     sorted_are_in_order(earlier, mark_count)
     prove count_opened(spans, last.opener) <= 1
-    prove count_opened(earlier, last.opener) == 0
   }
 }
