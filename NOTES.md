@@ -19,7 +19,7 @@ SPEC.md is a brief, so these were decided without the owner.
 **Quotes**
 - A mark such as the one in `boys'` or `goin'` closes a quotation only if no surer closing mark follows. Of several, the first that doesn't look like a possessive or a dropped letter wins.
 - If only such look-alikes follow a speech that runs to its paragraph's end, the speech stays open. So `'Hard Times' sold well.` at the start of a sentence is taken for a speech that hasn't closed.
-- A listed elision is matched as a whole word, in any case, even where a quote was meant, as in `the letter 'n'`.
+- A listed elision is matched as a whole word, in any case, even where a quote was meant, as in `the letter 'n'`. Its accents have to be encoded as they are in the list.
 - An unlisted one before a lower-case word or a two-digit year, as in `'ome` and `'49`, is an apostrophe if nothing closes it, unless it stands where a speech could begin. One with a capital, as in `'Arry`, has to be listed.
 - After a digit, a mark that closes nothing is a prime, for feet or inches.
 - Nested quotes have to alternate between single and double in the draft. A second opening mark of the same kind ends the first speech, with a query. If a doubtful mark such as the one in `'ome` comes between them, and the first speech does close later in its paragraph, the second is taken to be inside it.
@@ -28,7 +28,7 @@ SPEC.md is a brief, so these were decided without the owner.
 **Speech across paragraphs**
 - A speech goes on if the next paragraph begins with its opening mark, and nested ones reopen in order. So a forgotten closing quote just before another speaker's paragraph can't be noticed.
 - Extra blank lines and wholly verbatim paragraphs don't interrupt a speech. A scene break does.
-- A speech that never ends gets one query, at its first opening mark. A closing quote with no opening one gets a query too.
+- A speech that never ends gets one query, at its first opening mark. A closing quote with no opening one gets a query too, and a curly closing quote never opens a speech.
 - Lines end with LF or CR LF.
 
 **Dashes and ellipses**

@@ -76,18 +76,27 @@ This prints `“Come ’ome, ’Arry – now.”`
 Text in `{braces}` is verbatim. NOTES.md says what counts as a dash, an ellipsis or a quote.
 
 ## What's proved
-These hold for the characters of any manuscript, in any style and any chunks, whenever the calls return (proved.stet).
-- **Words and paragraph breaks never change.** All that can differ is the shape of a quote mark, or a run of hyphens, dashes, dots and ellipses with the spaces beside it. Words are never joined or split, and blank lines stay as they are.
-- **Verbatim passages are untouched.**
+These are proved of the bytes that go in and out of `Filter_new`, `Filter_push` and `Filter_finish`, for any manuscript, style, elisions and chunks. Start at proved.stet, and at `keeps_rules` in punctuate.stet.
+- **Words and paragraph breaks never change, and verbatim passages are untouched.** Words are never joined or split, and blank lines stay as they are (src/outline.stet).
+- **Only straight quotes, typed dashes and typed ellipses change** (src/changes.stet). A straight quote becomes one curly mark or prime. Two or more hyphens, or one that's set apart, become the house style's dash, which takes in the spaces around it, and four or more may become `——`. A row of three or more dots becomes the style's ellipsis. So a lone full stop, the point in `3.14`, the hyphen in `well-known` and a mark that's already curly all stay.
+- **A listed elision always gets an apostrophe,** if it's typed with a straight mark outside a verbatim passage. That covers the built-in words and the author's own, in any case (`is_elision` in src/elisions.stet).
 - **A second run changes nothing in the text,** even in another style.
+- **The cuts make no difference to the text or the queries.** Chunks may be empty or uneven, or end inside a character. A manuscript in UTF-8 is never refused, and a chunk that is refused leaves the filter as it was.
+- **Each query points at a mark** (src/asking.stet). Its line and column have a quote that could face that way, or the brace of the verbatim passage that never closes.
+- **What's left open at the end is queried.** That's a verbatim passage, or a speech that plainly opens with the manuscript's last double quote, which is a `“`, or a `"` between a space or a line's start and a letter from A to Z.
+- **Every call returns, and none panics,** unless memory runs out or a manuscript is too long to count, which takes 2^56 bytes. A list of elisions is refused only if one isn't a single word.
 
-It's also proved that the step which curls quotes leaves no straight one outside verbatim passages, and gives an apostrophe to each elision that it finds in the list. Looking a word up, and that the apostrophe keeps its shape through the step for dashes, are only tested.
+The rest of the rule about speech is proved of one paragraph at a time, once its marks have been judged (`Dialogue.pair` in src/dialogue.stet). A mark that can only open begins a speech, and only a later mark of its own kind closes that. A speech is queried if it's given up inside its paragraph, or if the next paragraph doesn't reopen it, and not otherwise. The query gives the place where it first opened, and the line where it last did.
+
+The proofs take Stet's own UTF-8 functions and Unicode tables as given.
 
 ## What's only tested
-- Decoding and encoding UTF-8, and the few lines in punctuate.stet that join them to the proved code.
-- Which way each quote faces, which dash or ellipsis is printed, and the queries. Besides examples, generated novels are compared with a model.
-- That the text and the queries don't depend on how the draft is cut into chunks.
-- That no draft makes it panic, and that its time grows in step with the draft. It converts about 40 MB a second.
-- The C caller, by test/hosts.sh.
+- Which marks open, close or are apostrophes, and so which way each quote faces and whether it's single or double.
+- Where paragraphs are split, and that a whole manuscript gets just one query for each speech that never ends, and none for one that does. Besides examples, generated novels with lost quote marks are compared with a model, down to each query's line and column.
+- The spaces around a dash or an ellipsis, and that a long run of hyphens or dots is taken as one.
+- That an indented bullet and a line of only hyphens are left alone.
+- Which words are built in, apart from 'tis, and the byte or the elision that a refusal names.
+- That its time grows in step with the draft. It converts about 40 MB a second.
+- The generated C interface and the C caller, by test/hosts.sh.
 
 Telling a quote from an apostrophe is a guess from English spelling, and can be wrong. To settle one, type the curly mark yourself.
