@@ -19,6 +19,7 @@ test possessive {
   `"He said 'the boys' loudly."`                => "“He said ‘the boys’ loudly.”"
   `It was 'love' and he said, "Go."`            => "It was “love” and he said, “Go.”"
   `"Call it 'love'--"--he coughed.`             => "“Call it ‘love’—”—he coughed."
+  `'The *Times*' editor left,' he said.`        => "“The *Times*’ editor left,” he said."
 }
 
 test dropped {
