@@ -1,0 +1,37 @@
+// Puts phrases whose marks only look like quotes into each kind of speech. They must never open or
+// close one, raise a query or hide one.
+
+import ./helpers { run }
+
+// A # stands for the phrase.
+table Setting     | draft: Str                    | book: Str                   | is_unclosed: Bool {
+  narration       | `He saw # there.`             | "He saw # there."           | false
+  double          | `"I saw # there," he said.`   | "“I saw # there,” he said." | false
+  single          | `'I saw # there,' he said.`   | "“I saw # there,” he said." | false
+  nested          | `"Say, 'I saw # there.'"`     | "“Say, ‘I saw # there.’”"   | false
+  among_phrases   | `A 'tip' or # or "tap".`      | "A “tip” or # or “tap”."    | false
+  double_runs_on  | "\"I saw # there.\n\n\"So.\"" | "“I saw # there.\n\n“So.”"  | false
+  single_runs_on  | "'I saw # there.\n\n'So.'"    | "“I saw # there.\n\n“So.”"  | false
+  double_unclosed | "\"I saw # there.\n\nSo."     | "“I saw # there.\n\nSo."    | true
+  single_unclosed | "'I saw # there.\n\nSo."      | "“I saw # there.\n\nSo."    | true
+}
+
+fn expect_everywhere(typed: Str, printed: Str) {
+  for setting in Setting.all {
+    out = run([setting.draft.replace("#", typed).into_bytes()])
+    expect out.text == setting.book.replace("#", printed)
+    expect out.queries.size == Int(setting.is_unclosed)
+    expect out.queries.all(query => query.at.line == 1 and query.at.column == 1)
+  }
+}
+
+fn expect_apostrophes(typed: Str) { expect_everywhere(typed, typed.replace("'", "’")) }
+
+fn in_any_markup(word: Str) -> Text { each("#", "*#*", "__#__", `{#}`).replace("#", word) }
+
+test "italics and braces don't turn an apostrophe into a quote" {
+  (boys, hats) = (in_any_markup("boys"), in_any_markup("hats"))
+  expect_apostrophes("the {boys}' {hats}")
+  expect_apostrophes("the *boys'* {hats}")
+  expect_apostrophes("the {boys} 'ammering")
+}
