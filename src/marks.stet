@@ -157,7 +157,7 @@ fn cluster_around(text: [Char], at: Size) -> Cluster {
     end,
     before: side_before(text, start),
     after: side_after(text, end),
-    is_mid_sentence: side_before(text, gap_start) == :word,
+    is_mid_sentence: side_before(text, chars.run_start(text, gap_start, is_in_cluster)) == :word,
     is_leading: gap_start == 0,
   }
 }
@@ -204,10 +204,22 @@ fn leaning_of(text: [Char], at: Size, cluster: Cluster) -> Leaning {
     _ if is_inside_word(text, at, cluster) => :neither
     '’' if leaning == :opens or (leaning == :either and cluster.after == :word) => :neither
     '\'' if leaning != :closes and words.opening_odds(text, at) is some(odds) => :may_open(odds)
-    _ if chars.is_word(chars.at(text, at - 1)) => :may_close(words.closing_odds(text, at))
+    _ if follows_word(text, at) => :may_close(words.closing_odds(text, at))
     '’' => :closes
     else => leaning
   }
+}
+
+fn follows_word(text: [Char], at: Size) -> Bool {
+  require at < text.size
+
+  side_before(text, chars.run_start(text, at, chars.is_emphasis)) == :word
+}
+
+fn precedes_word(text: [Char], at: Size) -> Bool {
+  require at < text.size
+
+  side_after(text, chars.run_end(text, at + 1, chars.is_emphasis)) == :word
 }
 
 // Returns true for the single marks in don't, O'Brien, *Titanic*'s and Jr.'s.
@@ -215,7 +227,7 @@ fn is_inside_word(text: [Char], at: Size, cluster: Cluster) -> Bool {
   next = chars.at(text, at + 1)
   match cluster.before {
     :gap => false
-    :word => chars.is_word(next)
+    :word => precedes_word(text, at)
     :punctuation => unicode.lower_char(next) == 's' and not chars.is_word(chars.at(text, at + 2))
   }
 }

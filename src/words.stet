@@ -22,12 +22,30 @@ pub fn word_set(words: Str) -> Set<Text> {
   set
 }
 
+// Returns the last word before `end`. It's empty if punctuation comes between them.
+fn word_before(text: [Char], end: Size) -> Text {
+  require end <= text.size
+
+  word_end = chars.run_start(text, end, is_space_or_markup)
+  chars.word_at(text, chars.run_start(text, word_end, chars.is_word))
+}
+
+// Returns the first word from `start` on. It's empty if any punctuation but its own quote or
+// apostrophe comes first.
+fn word_after(text: [Char], start: Size) -> Text {
+  require start <= text.size
+
+  next = chars.run_end(text, start, is_space_or_markup)
+  chars.word_at(text, if chars.is_quote(chars.at(text, next)) { next + 1 } else { next })
+}
+
+fn is_space_or_markup(c: Char) -> Bool { c.is_space() or chars.is_emphasis(c) or c is '{' | '}' }
+
 // Judges the single mark at `at`, which ends a word.
 pub fn closing_odds(text: [Char], at: Size) -> Odds {
   require at < text.size
 
-  word = chars.word_at(text, chars.run_start(text, at, chars.is_word))
-  next = chars.word_at(text, chars.run_end(text, at + 1, c => c.is_space()))
+  (word, next) = (word_before(text, at), word_after(text, at + 1))
   is_possessive = word.ends_with("s") and not next.is_empty() and not never_owned.has(next)
   drops_g = word.size > 3 and word.ends_with("in") and not word.ends_with("ain")
   if is_possessive or drops_g or clipped.has(word) { :unlikely } else { :likely }

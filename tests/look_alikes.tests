@@ -34,4 +34,6 @@ test "italics and braces don't turn an apostrophe into a quote" {
   expect_apostrophes("the {boys}' {hats}")
   expect_apostrophes("the *boys'* {hats}")
   expect_apostrophes("the {boys} 'ammering")
+  expect_apostrophes("the {boys}' 'ammers")
+  expect_apostrophes("dell'{hats}")
 }
