@@ -13,6 +13,7 @@ test american {
   `rock 'n' roll`                   => "rock ’n’ roll"
   `'Tissue,' he said. 'Empty.'`     => "“Tissue,” he said. “Empty.”"
   `{'tis}`                          => `{'tis}`
+  `"'Twouldn't do. 'Tweren't me."`  => "“’Twouldn’t do. ’Tweren’t me.”"
 }
 
 // This is written out again, so that a word can't drop off the real list unnoticed.
