@@ -31,6 +31,19 @@ test "every built-in elision gets an apostrophe, in any case and any style" {
   }
 }
 
+test "a verb that's built in has its negative too" {
+  (verb, negative) = each(
+    ("is", "isn't"),
+    ("is", "ain't"),
+    ("was", "wasn't"),
+    ("were", "weren't"),
+    ("will", "won't"),
+    ("would", "wouldn't"),
+  )
+  draft = "'T{verb} so. 'T{negative} so."
+  expect american(draft) == draft.replace("'", "’")
+}
+
 test "a longer word isn't an elision" {
   word = each("Tisane", "Tis2", "Tisé", "Tis\u{301}")
   expect american("'{word}.'") == "“{word}.”"
