@@ -17,7 +17,7 @@ pub BadElision is Shown {
 
 // A listed word can never follow an opening single quote, so this leaves out those that often
 // begin a speech, such as "er", "ow", "round" and "till".
-const built_in = "bout cause cos em ere gainst im n neath nuff scuse tain til tis tisn twas twasn tween twere twill twixt twon twould"
+const built_in = "bout cause cos em ere gainst im n neath nuff scuse tain til tis tisn twas twasn tween twere tweren twill twixt twon twould twouldn"
 
 // The character at `at` is a straight single quote before a word that's built in or is in `own`.
 pub spec fn is_elision(text: [Char], at: Int, own: [u8]) -> Bool {

@@ -17,7 +17,7 @@ test american {
 }
 
 // This is written out again, so that a word can't drop off the real list unnoticed.
-const built_in = "bout cause cos em ere gainst im n neath nuff scuse tain't til tis tisn't twas twasn't tween twere twill twixt twon't twould"
+const built_in = "bout cause cos em ere gainst im n neath nuff scuse tain't til tis tisn't twas twasn't tween twere tweren't twill twixt twon't twould twouldn't"
 
 // Each of these marks stands where an unlisted word's would open a speech.
 test "every built-in elision gets an apostrophe, in any case and any style" {
