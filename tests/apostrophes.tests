@@ -23,22 +23,24 @@ test possessive {
 }
 
 test dropped {
-  `"Well--'e did."`                 => "“Well—’e did.”"
-  `'Well--'e did.'`                 => "“Well—’e did.”"
-  `'I'm goin' 'ome,' he said.`      => "“I’m goin’ ’ome,” he said."
-  `'Gimme som' o' that,' he said.`  => "“Gimme som’ o’ that,” he said."
-  `'I'm goin' out again', he said.` => "“I’m goin’ out again”, he said."
-  `"I 'ave it, 'onest."`            => "“I ’ave it, ’onest.”"
-  `"Well, 'appen so."`              => "“Well, ’appen so.”"
-  `"I 'ave a 'thing' here."`        => "“I ’ave a ‘thing’ here.”"
-  `'Rock 'n' roll,' he said.`       => "“Rock ’n’ roll,” he said."
-  `In '49 the boys' school shut.`   => "In ’49 the boys’ school shut."
-  `'49 was a 'good' year.`          => "’49 was a “good” year."
-  `'In the '90s,' he said.`         => "“In the ’90s,” he said."
-  `'See "Room 101" in '49.'`        => "“See ‘Room 101’ in ’49.”"
-  `'See "Room 101" at 'ome.'`       => "“See ‘Room 101’ at ’ome.”"
-  `'10 minutes,' he said.`          => "“10 minutes,” he said."
-  `'Well,' he said, 'it began`      => "“Well,” he said, “it began"
+  `"Well--'e did."`                  => "“Well—’e did.”"
+  `'Well--'e did.'`                  => "“Well—’e did.”"
+  `'I'm goin' 'ome,' he said.`       => "“I’m goin’ ’ome,” he said."
+  `'Gimme som' o' that,' he said.`   => "“Gimme som’ o’ that,” he said."
+  `'I'm goin' out again', he said.`  => "“I’m goin’ out again”, he said."
+  `"I 'ave it, 'onest."`             => "“I ’ave it, ’onest.”"
+  `"Well, 'appen so."`               => "“Well, ’appen so.”"
+  `"I 'ave a 'thing' here."`         => "“I ’ave a ‘thing’ here.”"
+  `'Rock 'n' roll,' he said.`        => "“Rock ’n’ roll,” he said."
+  `In '49 the boys' school shut.`    => "In ’49 the boys’ school shut."
+  `'49 was a 'good' year.`           => "’49 was a “good” year."
+  `'In the '90s,' he said.`          => "“In the ’90s,” he said."
+  `'See "Room 101" in '49.'`         => "“See ‘Room 101’ in ’49.”"
+  `'See "Room 101" at 'ome.'`        => "“See ‘Room 101’ at ’ome.”"
+  `'10 minutes,' he said.`           => "“10 minutes,” he said."
+  `'Well,' he said, 'it began`       => "“Well,” he said, “it began"
+  `"I 'ave nothin' to say."`         => "“I ’ave nothin’ to say.”"
+  `I went 'ome to the boys' school.` => "I went ’ome to the boys’ school."
 }
 
 fn measure(draft: Str) -> Text { typeset(draft) }
