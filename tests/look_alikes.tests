@@ -1,7 +1,7 @@
 // Puts phrases whose marks only look like quotes into each kind of speech. They must never open or
 // close one, raise a query or hide one.
 
-import ./helpers { run }
+import ./helpers { run, typeset }
 
 // A # stands for the phrase.
 table Setting     | draft: Str                    | book: Str                   | is_unclosed: Bool {
@@ -36,4 +36,20 @@ test "italics and braces don't turn an apostrophe into a quote" {
   expect_apostrophes("the {boys} 'ammering")
   expect_apostrophes("the {boys}' 'ammers")
   expect_apostrophes("dell'{hats}")
+}
+
+test "a dropped h doesn't open a speech, or pair with a later apostrophe" {
+  later = each("the man", "nothin' much", "a cup o' tea", "the boys' hats")
+  lead = each("it", "it,")
+  for word in "he he'll have haven't had hasn't home house how happen honest hello half".words() {
+    expect_apostrophes("{lead} '{word[1..]} by {later}")
+  }
+}
+
+test "a quotation may begin with a word that could have lost an h" {
+  phrase = each("is", "e", "er", "ow", "ad hoc", "art lovers", "old boys", "and others")
+  expect typeset("The '{phrase}' stood out.") == "The “{phrase}” stood out."
+
+  word = each("is", "as", "and", "at", "it", "er", "old")
+  expect typeset("'So,' he said, '{word} so.\n\n'So.'") == "“So,” he said, “{word} so.\n\n“So.”"
 }
