@@ -20,7 +20,8 @@ SPEC.md is a brief, so these were decided without the owner.
 - A mark such as the one in `boys'` or `goin'` closes a quotation only if no surer closing mark follows. Of several, the first that doesn't look like a possessive or a dropped letter wins.
 - If only such look-alikes follow a speech that runs to its paragraph's end, the speech stays open. So `'Hard Times' sold well.` at the start of a sentence is taken for a speech that hasn't closed.
 - A listed elision is matched as a whole word, in any case, even where a quote was meant, as in `the letter 'n'`. Its accents have to be encoded as they are in the list.
-- An unlisted one before a lower-case word or a two-digit year, as in `'ome` and `'49`, is an apostrophe if nothing closes it, unless it stands where a speech could begin. One with a capital, as in `'Arry`, has to be listed.
+- An unlisted one before a lower-case word, as in `'is hat`, is an apostrophe if nothing closes it, unless it stands where a speech could begin. One with a capital, as in `'Arry`, has to be listed.
+- One before a two-digit year or a common word that has lost its h, as in `'49` and `'ome`, is an apostrophe wherever it stands, unless it's closed by a mark that doesn't look like a possessive or a dropped letter. The words are in src/words.stet.
 - After a digit, a mark that closes nothing is a prime, for feet or inches.
 - Nested quotes have to alternate between single and double in the draft. A second opening mark of the same kind ends the first speech, with a query. If a doubtful mark such as the one in `'ome` comes between them, and the first speech does close later in its paragraph, the second is taken to be inside it.
 - If one mark of a pair is curly already, the pair keeps the kind that was typed.

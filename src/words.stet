@@ -9,6 +9,12 @@ pub type Odds = unlikely | likely
 // Words whose last letters are dropped, apart from those like goin'.
 const clipped = word_set("an d fo ha jus mo n o ol t th tho thro wi y yo")
 
+// Common words without their h. This leaves out those that may begin a speech as words in their own
+// right, such as "and", "er" and "is".
+const without_h = word_set(
+  "ad adn alf appen appened appens appy ard asn ave aven avin aving e ead eard eart eaven eld ello elp erself igh imself ome onest ope orrible orse ospital ouse ow ullo undred ungry urry urt usband"
+)
+
 // Words that can't be what a possessive owns.
 const never_owned = word_set(
   "a an and are as at but by for from had has he i in is it meant means of on or said she that the they to was we were which with you"
@@ -55,9 +61,10 @@ pub fn closing_odds(text: [Char], at: Size) -> Odds {
 pub fn opening_odds(text: [Char], at: Size) -> Odds? {
   require at < text.size
 
-  if is_year(chars.word_at(text, at + 1)) { return :unlikely }
-  first = chars.at(text, at + 1)
-  if unicode.is_lower(first) { :likely } else { none }
+  word = chars.word_at(text, at + 1)
+  if is_year(word) { return :unlikely }
+  if not unicode.is_lower(chars.at(text, at + 1)) { return none }
+  if without_h.has(word) { :unlikely } else { :likely }
 }
 
 // Returns true for a year or a decade without its century, as in '49 and '90s.

@@ -41,6 +41,9 @@ test dropped {
   `'Well,' he said, 'it began`       => "“Well,” he said, “it began"
   `"I 'ave nothin' to say."`         => "“I ’ave nothin’ to say.”"
   `I went 'ome to the boys' school.` => "I went ’ome to the boys’ school."
+  `'I'm goin' 'unting,' he said.`    => "“I’m goin’ ’unting,” he said."
+  `"I 'ate a 'thing', 'ardly."`      => "“I ’ate a ‘thing’, ’ardly.”"
+  `'See "Room 101" at 'is.'`         => "“See ‘Room 101’ at ’is.”"
 }
 
 fn measure(draft: Str) -> Text { typeset(draft) }

@@ -25,7 +25,8 @@ test speech {
 }
 
 test "a doubtful mark doesn't hide a speech that was never closed" {
-  (typed, printed) = each(("home", "home"), ("'ome", "’ome"), ("'90s", "’90s"), ("'it'", "‘it’"))
+  (typed, printed) =
+    each(("home", "home"), ("'ome", "’ome"), ("'ide", "’ide"), ("'90s", "’90s"), ("'it'", "‘it’"))
   expect speech(`"Go ` + typed + ` now, he said. "Two."|"Three."`)
     == "“Go {printed} now, he said. “Two.”|“Three.” 1:1"
   expect speech(`"Go ` + typed + ` now, he said. "Two.|"Three."`)
