@@ -56,4 +56,7 @@ test measure {
   `"Room 101" he said--"Go."`      => "“Room 101” he said—“Go.”"
   `"Back in '49" and '1984' too.`  => "“Back in ’49” and “1984” too."
   `The 1990's.`                    => "The 1990’s."
+  `"I bought a 12" record.`        => "“I bought a 12\u{2033} record."
+  `"A 3½" disk," he said.`         => "“A 3½\u{2033} disk,” he said."
+  `A 10'x12' room at 51°30'N.`     => "A 10′x12′ room at 51°30′N."
 }
