@@ -53,3 +53,28 @@ test "a quotation may begin with a word that could have lost an h" {
   word = each("is", "as", "and", "at", "it", "er", "old")
   expect typeset("'So,' he said, '{word} so.\n\n'So.'") == "“So,” he said, “{word} so.\n\n“So.”"
 }
+
+test "a measure gets its primes in any speech" {
+  number = each("6", "12", "3½", "5⅝", "2.5", "3/4", "1,000")
+  typed = each(
+    `a #" pipe`,
+    `an #' pole`,
+    `a man #' tall`,
+    `a cut #" deep`,
+    `5'#" of him`,
+    `5' #" of him`,
+    `a #'x#' room`,
+    `a #"x#" plank`,
+    `a #" x #" plank`,
+    `51°#'N`,
+    `51°30'#"W`,
+  ).replace("#", number)
+  expect_everywhere(typed, typed.replace("'", "′").replace("\"", "\u{2033}"))
+}
+
+test "a quotation may end in a number" {
+  (title, mark) =
+    (each("1984", "Room 101", "Catch-22", "8½", "It was a 10", "Plan A 2"), each("'", "\""))
+  expect typeset("{mark}{title}{mark} he said.") == "“{title}” he said."
+  expect typeset("{mark}Catch-22{mark} sold well.") == "“Catch-22” sold well."
+}
