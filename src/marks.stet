@@ -5,6 +5,7 @@ import ./asking { Place, last_double_quote, plainly_opens }
 import ./changes { is_prose }
 import ./chars
 import ./elisions { Elisions }
+import ./measures { is_measure }
 import ./outline { outline }
 import ./queries { Position }
 import ./verbatim
@@ -198,10 +199,9 @@ fn leaning_of(text: [Char], at: Size, cluster: Cluster) -> Leaning {
   match text[at] {
     '“' | '‘' => :opens
     '”' => :closes
-    '"' if is_measure(text, at) =>
-      :may_close(if follows_feet(text, at) { :unlikely } else { :likely })
+    '\'' | '’' if is_inside_word(text, at, cluster) => :neither
+    _ if is_measure(text, at) => :may_close(measures.closing_odds(text, at))
     '"' => leaning
-    _ if is_inside_word(text, at, cluster) => :neither
     '’' if leaning == :opens or (leaning == :either and cluster.after == :word) => :neither
     '\'' if leaning != :closes and words.opening_odds(text, at) is some(odds) => :may_open(odds)
     _ if follows_word(text, at) => :may_close(words.closing_odds(text, at))
@@ -230,19 +230,4 @@ fn is_inside_word(text: [Char], at: Size, cluster: Cluster) -> Bool {
     :word => precedes_word(text, at)
     :punctuation => unicode.lower_char(next) == 's' and not chars.is_word(chars.at(text, at + 2))
   }
-}
-
-// Returns true for the marks in 5'10", but not for the one in 1990's.
-fn is_measure(text: [Char], at: Size) -> Bool {
-  require at < text.size
-
-  chars.at(text, at - 1).is_digit()
-    and (text[at] == '"' or not unicode.is_letter(chars.at(text, at + 1)))
-}
-
-fn follows_feet(text: [Char], at: Size) -> Bool {
-  require at < text.size
-
-  number = chars.run_start(text, at, c => c.is_digit())
-  chars.at(text, number - 1) is '\'' | '′' and chars.at(text, number - 2).is_digit()
 }

@@ -29,7 +29,7 @@ pub fn word_set(words: Str) -> Set<Text> {
 }
 
 // Returns the last word before `end`. It's empty if punctuation comes between them.
-fn word_before(text: [Char], end: Size) -> Text {
+pub fn word_before(text: [Char], end: Size) -> Text {
   require end <= text.size
 
   word_end = chars.run_start(text, end, is_space_or_markup)
@@ -38,7 +38,7 @@ fn word_before(text: [Char], end: Size) -> Text {
 
 // Returns the first word from `start` on. It's empty if any punctuation but its own quote or
 // apostrophe comes first.
-fn word_after(text: [Char], start: Size) -> Text {
+pub fn word_after(text: [Char], start: Size) -> Text {
   require start <= text.size
 
   next = chars.run_end(text, start, is_space_or_markup)
@@ -47,12 +47,15 @@ fn word_after(text: [Char], start: Size) -> Text {
 
 fn is_space_or_markup(c: Char) -> Bool { c.is_space() or chars.is_emphasis(c) or c is '{' | '}' }
 
+// Returns true if the word may begin the name of what's owned or measured.
+pub fn may_name_thing(word: Str) -> Bool { not word.is_empty() and not never_owned.has(word) }
+
 // Judges the single mark at `at`, which ends a word.
 pub fn closing_odds(text: [Char], at: Size) -> Odds {
   require at < text.size
 
   (word, next) = (word_before(text, at), word_after(text, at + 1))
-  is_possessive = word.ends_with("s") and not next.is_empty() and not never_owned.has(next)
+  is_possessive = word.ends_with("s") and may_name_thing(next)
   drops_g = word.size > 3 and word.ends_with("in") and not word.ends_with("ain")
   if is_possessive or drops_g or clipped.has(word) { :unlikely } else { :likely }
 }

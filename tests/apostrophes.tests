@@ -58,5 +58,7 @@ test measure {
   `The 1990's.`                    => "The 1990’s."
   `"I bought a 12" record.`        => "“I bought a 12\u{2033} record."
   `"A 3½" disk," he said.`         => "“A 3½\u{2033} disk,” he said."
-  `A 10'x12' room at 51°30'N.`     => "A 10′x12′ room at 51°30′N."
+  `A 10'x12' room at 51°30'S.`     => "A 10′x12′ room at 51°30′S."
+  // The rule about listed elisions comes first, and 'n is one.
+  `51°30'N`                        => "51°30’N"
 }

@@ -66,7 +66,8 @@ test "a measure gets its primes in any speech" {
     `a #'x#' room`,
     `a #"x#" plank`,
     `a #" x #" plank`,
-    `51°#'N`,
+    `51°#'S`,
+    `51°#'E`,
     `51°30'#"W`,
   ).replace("#", number)
   expect_everywhere(typed, typed.replace("'", "′").replace("\"", "\u{2033}"))
