@@ -44,6 +44,7 @@ test dropped {
   `'I'm goin' 'unting,' he said.`    => "“I’m goin’ ’unting,” he said."
   `"I 'ate a 'thing', 'ardly."`      => "“I ’ate a ‘thing’, ’ardly.”"
   `'See "Room 101" at 'is.'`         => "“See ‘Room 101’ at ’is.”"
+  `J.R.'d know.`                     => "J.R.’d know."
 }
 
 fn measure(draft: Str) -> Text { typeset(draft) }
