@@ -79,3 +79,14 @@ test "a quotation may end in a number" {
   expect typeset("{mark}{title}{mark} he said.") == "“{title}” he said."
   expect typeset("{mark}Catch-22{mark} sold well.") == "“Catch-22” sold well."
 }
+
+test "any ending may be joined to any form of name" {
+  name = each("Tom", "*Titanic*", `{ls}`, "R2", "86", "J.R.", "Ph.D.", "*Jr.*", "Acme Inc.")
+  for ending in ["s", "d", "ll", "re", "ve", "d've"] { expect_apostrophes("{name}'{ending} go") }
+}
+
+test "a speech that touches a pause may begin as an ending does" {
+  (typed, printed) = each(("--", "—"), ("...", "…"), (":", ":"))
+  speech = each("D'you know?", "d'you know?", "re-enter.")
+  expect typeset("He said{typed}'{speech}'") == "He said{printed}“{speech}”".replace("'", "’")
+}
