@@ -1,6 +1,5 @@
 // Finds a paragraph's quote marks, and judges each one by the characters around it.
 
-import unicode
 import ./asking { Place, last_double_quote, plainly_opens }
 import ./changes { is_prose }
 import ./chars
@@ -222,12 +221,24 @@ fn precedes_word(text: [Char], at: Size) -> Bool {
   side_after(text, chars.run_end(text, at + 1, chars.is_emphasis)) == :word
 }
 
-// Returns true for the single marks in don't, O'Brien, *Titanic*'s and Jr.'s.
+// Returns true for the single marks in don't, O'Brien, *Titanic*'s, Yahoo!'s and J.R.'d.
 fn is_inside_word(text: [Char], at: Size, cluster: Cluster) -> Bool {
-  next = chars.at(text, at + 1)
+  require at < text.size
+
   match cluster.before {
     :gap => false
     :word => precedes_word(text, at)
-    :punctuation => unicode.lower_char(next) == 's' and not chars.is_word(chars.at(text, at + 2))
+    :punctuation => match chars.word_at(text, at + 1) {
+      "s" => true
+      "d" | "ll" | "re" | "ve" => follows_abbreviation(text, at)
+      else => false
+    }
   }
+}
+
+fn follows_abbreviation(text: [Char], at: Size) -> Bool {
+  require at < text.size
+
+  end = chars.run_start(text, at, chars.is_emphasis)
+  chars.at(text, end - 1) == '.' and chars.is_word(chars.at(text, end - 2))
 }
