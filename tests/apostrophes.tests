@@ -45,6 +45,8 @@ test dropped {
   `"I 'ate a 'thing', 'ardly."`      => "“I ’ate a ‘thing’, ’ardly.”"
   `'See "Room 101" at 'is.'`         => "“See ‘Room 101’ at ’is.”"
   `J.R.'d know.`                     => "J.R.’d know."
+  `The 'rock 'n' roll years' ended.` => "The “rock ’n’ roll years” ended."
+  `The 'good ol' days' ended.`       => "The “good ol’ days” ended."
 }
 
 fn measure(draft: Str) -> Text { typeset(draft) }
