@@ -90,3 +90,20 @@ test "a speech that touches a pause may begin as an ending does" {
   speech = each("D'you know?", "d'you know?", "re-enter.")
   expect typeset("He said{typed}'{speech}'") == "He said{printed}“{speech}”".replace("'", "’")
 }
+
+test "a clipped word between two others ends no quotation, however doubtful the real end is" {
+  link = each("'n'", "'N'", "’n’", "an'", "o'", "ol'", "wi'", "fo'", "t'", "th'", "jus'")
+  typed = "tea {link} cake"
+  printed = typed.replace("'", "’")
+  expect_apostrophes(typed)
+  expect typeset("The '{typed} years' ended.") == "The “{printed} years” ended."
+
+  out = run([copy "'Have {typed}, he said. 'No.'".bytes])
+  expect out.text == "“Have {printed}, he said. “No.”" and out.queries.size == 1
+}
+
+test "a quotation may end in what looks like a clipped word" {
+  phrase = each("o", "an", "th", "Model T", "Jackie O", "ha ha", "can't", "Cap'n", "x to the n")
+  expect typeset("The '{phrase}' stood out.") == "The “{phrase}” stood out."
+  expect typeset("He said 'end it with o', and left.") == "He said “end it with o”, and left."
+}
