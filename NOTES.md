@@ -17,7 +17,7 @@ SPEC.md is a brief, so these were decided without the owner.
 
 ## Other rules
 **Quotes**
-- A mark such as the one in `boys'` or `goin'` closes a quotation only if no surer closing mark follows. Of several, the first that doesn't look like a possessive or a dropped letter wins.
+- A mark such as the one in `boys'` or `goin'` closes a quotation only if no surer closing mark follows. Of several, the first that doesn't look like a possessive or a dropped letter wins. Those in `rock 'n' roll` and `cup o' tea` never close one.
 - If only such look-alikes follow a speech that runs to its paragraph's end, the speech stays open. So `'Hard Times' sold well.` at the start of a sentence is taken for a speech that hasn't closed.
 - A listed elision is matched as a whole word, in any case, even where a quote was meant, as in `the letter 'n'`. Its accents have to be encoded as they are in the list.
 - An unlisted one before a lower-case word, as in `'is hat`, is an apostrophe if nothing closes it, unless it stands where a speech could begin. One with a capital, as in `'Arry`, has to be listed.

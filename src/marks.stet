@@ -198,7 +198,7 @@ fn leaning_of(text: [Char], at: Size, cluster: Cluster) -> Leaning {
   match text[at] {
     '“' | '‘' => :opens
     '”' => :closes
-    '\'' | '’' if is_inside_word(text, at, cluster) => :neither
+    '\'' | '’' if is_inside_word(text, at, cluster) or words.ends_link(text, at) => :neither
     _ if is_measure(text, at) => :may_close(measures.closing_odds(text, at))
     '"' => leaning
     '’' if leaning == :opens or (leaning == :either and cluster.after == :word) => :neither

@@ -9,6 +9,9 @@ pub type Odds = unlikely | likely
 // Words whose last letters are dropped, apart from those like goin'.
 const clipped = word_set("an d fo ha jus mo n o ol t th tho thro wi y yo")
 
+// Those of them that lead on to another word.
+const links = word_set("an fo jus o ol t th wi")
+
 // Common words without their h. This leaves out those that may begin a speech as words in their own
 // right, such as "and", "er" and "is".
 const without_h = word_set(
@@ -49,6 +52,21 @@ fn is_space_or_markup(c: Char) -> Bool { c.is_space() or chars.is_emphasis(c) or
 
 // Returns true if the word may begin the name of what's owned or measured.
 pub fn may_name_thing(word: Str) -> Bool { not word.is_empty() and not never_owned.has(word) }
+
+// Returns true for the last mark in "rock 'n' roll" or "cup o' tea", where a quotation can't end.
+pub fn ends_link(text: [Char], at: Size) -> Bool {
+  require at < text.size
+
+  start = chars.run_start(text, at, chars.is_word)
+  word = chars.word_at(text, start)
+  is_link = if chars.at(text, start - 1) is '\'' | '’' {
+    word == "n" and not chars.is_word(chars.at(text, start - 2))
+  } else {
+    links.has(word) and chars.at(text, start - 1).is_space() and unicode.is_lower(text[start])
+  }
+
+  is_link and not word_after(text, at + 1).is_empty()
+}
 
 // Judges the single mark at `at`, which ends a word.
 pub fn closing_odds(text: [Char], at: Size) -> Odds {

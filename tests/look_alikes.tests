@@ -104,6 +104,6 @@ test "a clipped word between two others ends no quotation, however doubtful the 
 
 test "a quotation may end in what looks like a clipped word" {
   phrase = each("o", "an", "th", "Model T", "Jackie O", "ha ha", "can't", "Cap'n", "x to the n")
-  expect typeset("The '{phrase}' stood out.") == "The “{phrase}” stood out."
+  expect typeset("The '{phrase}' stood out.") == "The “{phrase}” stood out.".replace("'", "’")
   expect typeset("He said 'end it with o', and left.") == "He said “end it with o”, and left."
 }
