@@ -20,6 +20,9 @@ test possessive {
   `It was 'love' and he said, "Go."`            => "It was “love” and he said, “Go.”"
   `"Call it 'love'--"--he coughed.`             => "“Call it ‘love’—”—he coughed."
   `'The *Times*' editor left,' he said.`        => "“The *Times*’ editor left,” he said."
+  `He said, 'Yes' quietly.`                     => "He said, “Yes” quietly."
+  `'Don't' was all he said.`                    => "“Don’t” was all he said."
+  `'Begin' was the word.`                       => "“Begin” was the word."
 }
 
 test dropped {
