@@ -107,3 +107,14 @@ test "a quotation may end in what looks like a clipped word" {
   expect typeset("The '{phrase}' stood out.") == "The “{phrase}” stood out.".replace("'", "’")
   expect typeset("He said 'end it with o', and left.") == "He said “end it with o”, and left."
 }
+
+test "a speech ends at a common word that owns nothing and has lost nothing" {
+  lead = each("", "He said, ", "He said ")
+  for word in "Yes This His Us Was Always Perhaps Don't I'd Cap'n Begin Within Cousin".words() {
+    for speech in [copy word, "Oh, {word.lower_ascii()}", "*{word}*"] {
+      out = run([copy "{lead}'{speech}' came next.".bytes])
+      expect out.text == "{lead}“{speech}” came next.".replace("'", "’")
+      expect out.queries.is_empty()
+    }
+  }
+}
