@@ -18,6 +18,11 @@ const without_h = word_set(
   "ad adn alf appen appened appens appy ard asn ave aven avin aving e ead eard eart eaven eld ello elp erself igh imself ome onest ope orrible orse ospital ouse ow ullo undred ungry urry urt usband"
 )
 
+// Common words that end as boys' or goin' does, but can't own anything and have lost no letter.
+const whole = word_set(
+  "always as does has hers his is its ours perhaps sometimes theirs this thus us was yes yours begin cabin chin coin cousin grin join margin origin ruin skin twin within"
+)
+
 // Words that can't be what a possessive owns.
 const never_owned = word_set(
   "a an and are as at but by for from had has he i in is it meant means of on or said she that the they to was we were which with you"
@@ -53,6 +58,14 @@ fn is_space_or_markup(c: Char) -> Bool { c.is_space() or chars.is_emphasis(c) or
 // Returns true if the word may begin the name of what's owned or measured.
 pub fn may_name_thing(word: Str) -> Bool { not word.is_empty() and not never_owned.has(word) }
 
+// Returns true after the t of don't, or the n of Cap'n, which aren't words by themselves.
+fn ends_contraction(text: [Char], end: Size) -> Bool {
+  require end <= text.size
+
+  start = chars.run_start(text, chars.run_start(text, end, is_space_or_markup), chars.is_word)
+  chars.at(text, start - 1) is '\'' | '’' and chars.is_word(chars.at(text, start - 2))
+}
+
 // Returns true for the last mark in "rock 'n' roll" or "cup o' tea", where a quotation can't end.
 pub fn ends_link(text: [Char], at: Size) -> Bool {
   require at < text.size
@@ -60,7 +73,7 @@ pub fn ends_link(text: [Char], at: Size) -> Bool {
   start = chars.run_start(text, at, chars.is_word)
   word = chars.word_at(text, start)
   is_link = if chars.at(text, start - 1) is '\'' | '’' {
-    word == "n" and not chars.is_word(chars.at(text, start - 2))
+    word == "n" and not ends_contraction(text, at)
   } else {
     links.has(word) and chars.at(text, start - 1).is_space() and unicode.is_lower(text[start])
   }
@@ -73,6 +86,7 @@ pub fn closing_odds(text: [Char], at: Size) -> Odds {
   require at < text.size
 
   (word, next) = (word_before(text, at), word_after(text, at + 1))
+  if whole.has(word) or (clipped.has(word) and ends_contraction(text, at)) { return :likely }
   is_possessive = word.ends_with("s") and may_name_thing(next)
   drops_g = word.size > 3 and word.ends_with("in") and not word.ends_with("ain")
   if is_possessive or drops_g or clipped.has(word) { :unlikely } else { :likely }
