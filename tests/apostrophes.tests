@@ -23,6 +23,7 @@ test possessive {
   `He said, 'Yes' quietly.`                     => "He said, “Yes” quietly."
   `'Don't' was all he said.`                    => "“Don’t” was all he said."
   `'Begin' was the word.`                       => "“Begin” was the word."
+  `The 'dogs' ran--'Stop!' he cried.`           => "The “dogs” ran—“Stop!” he cried."
 }
 
 test dropped {
