@@ -48,3 +48,11 @@ test "a missing mark doesn't turn the rest of the paragraph inside out" {
   expect american(`One," he said. "Two."`) == "One,” he said. “Two.”"
   expect american(`I was--’--he said "so."`) == "I was—’—he said “so.”"
 }
+
+test "a speech opens at a pause, whatever was quoted before it" {
+  (typed, printed) = each(("--", "—"), ("...", "…"), (":", ":"), (", ", ", "))
+  phrase = each("love", "dogs", "goin", "Room 101", "just a 10", "Go!")
+  (first, second) = (each("'", "\""), each("'", "\""))
+  expect american("So {first}{phrase}{first} ran{typed}{second}Stop!{second} he cried.")
+    == "So “{phrase}” ran{printed}“Stop!” he cried."
+}
