@@ -33,6 +33,8 @@ pub data Mark {
   is_mid_sentence: Bool,
   // Only other marks come before it in its paragraph.
   is_leading: Bool,
+  // A word follows it, with no space between them.
+  is_before_word: Bool,
 }
 
 pub spec fn Mark.can_open(self) -> Bool { @leaning is :opens | :either | :may_open(_) }
@@ -127,6 +129,7 @@ pub fn find(text: [Char], start: Position, elisions: Elisions) -> List<Mark> {
         is_measure: is_measure(text, at),
         is_mid_sentence: cluster.is_mid_sentence,
         is_leading: cluster.is_leading,
+        is_before_word: cluster.after == :word,
       })
     }
 

@@ -159,7 +159,7 @@ fn Pairing.add(edit self, index: Size) {
   match mark.leaning {
     :opens => @begin(index, none)
     :closes => @close(index)
-    :either => if @awaits_closer(mark.kind) { @close(index) } else { @begin(index, none) }
+    :either => if @awaits_closer(mark) { @close(index) } else { @begin(index, none) }
     :may_open(odds) => if not @is_dropped_letter(odds) { @begin(index, odds) }
     :may_close(odds) => if @reachable(mark.kind) is some(level) {
       @open[level].offer(Candidate { index, odds })
@@ -179,8 +179,14 @@ fn Pairing.reachable(self, kind: Kind) -> Size? {
   Size.of(@open.size - 2)
 }
 
-fn Pairing.awaits_closer(self, kind: Kind) -> Bool {
-  @reachable(kind) is some(level) and not @open[level].has_likely_end()
+// A mark that touches the next word opens a quotation, unless an earlier one has no other end.
+fn Pairing.awaits_closer(self, mark: Mark) -> Bool {
+  level = @reachable(mark.kind) else return false
+  if mark.is_before_word {
+    @open[level].candidate is none
+  } else {
+    not @open[level].has_likely_end()
+  }
 }
 
 // Inside single quotes, a mark like the one in 'ome is an apostrophe, unless those quotes seem to
@@ -222,7 +228,7 @@ fn Pairing.close(edit self, index: Size) {
   require index < @marks.size
   proved require @is_before(index)
   proved require @marks[index].leaning == :closes
-    or (@marks[index].leaning == :either and @awaits_closer(@marks[index].kind))
+    or (@marks[index].leaning == :either and @awaits_closer(@marks[index]))
 
   claim @follows(old self, index) and @is_before(index + 1)
 
