@@ -22,6 +22,7 @@ test speech {
   `"One.|* * *|"Two."`                                => "“One.|* * *|“Two.” 1:1"
   `"He said, 'One.|"Two."`                            => "“He said, ‘One.|“Two.” 1:11"
   `"He said, 'One.|"'Two.`                            => "“He said, ‘One.|“‘Two. 1:1 1:11"
+  `"He said, 'One.|" 'Two.' "`                        => "“He said, ‘One.|“ ‘Two.’ ”"
 }
 
 test "a doubtful mark doesn't hide a speech that was never closed" {
