@@ -28,7 +28,17 @@ type Step =
 
 type Slip = reopen_too_few(u8) | open_without_closing | close_only_outer | close_without_opening
 
+// What comes before each mark that reopens a speech.
+table Spacing | typed: Str {
+  touching    | ""
+  space       | " "
+  tab         | "\t"
+  no_break    | "\u{a0}"
+  thin        | "\u{2009}"
+}
+
 type Novel {
+  spacing: Spacing,
   types_single_first: Bool,
   line_end: Text,
   style: QuoteStyle,
@@ -83,6 +93,7 @@ fn Novel.abandon(edit self, kept: Int) { @queries.append(@open.split_off(kept)) 
 fn Novel.new_paragraph(edit self) {
   @write("\n\n")
   for level in 0..@open.size {
+    @write(@spacing.typed)
     @open[level].last_opened_line = @position().line
     @quote(level, "‘", "“")
   }
@@ -156,9 +167,11 @@ test "nested speech is followed across paragraphs, and each slip is queried at i
   steps: List<Step>,
   types_single_first: Bool,
   has_crlf: Bool,
+  spacing: Spacing,
   style: QuoteStyle,
 ) {
-  var novel = Novel { types_single_first, line_end: if has_crlf { "\r\n" } else { "\n" }, style }
+  line_end = if has_crlf { "\r\n" } else { "\n" }
+  var novel = Novel { spacing, types_single_first, line_end, style }
   for step in steps { novel.take_step(step) }
   novel.compare()
 
