@@ -31,7 +31,7 @@ pub data Mark {
   // Speech opens after punctuation or at the start of a paragraph, but a quoted phrase after a
   // word.
   is_mid_sentence: Bool,
-  // Only other marks come before it in its paragraph.
+  // Only other marks and spaces come before it in its paragraph.
   is_leading: Bool,
   // A word follows it, with no space between them.
   is_before_word: Bool,
@@ -40,13 +40,7 @@ pub data Mark {
 pub spec fn Mark.can_open(self) -> Bool { @leaning is :opens | :either | :may_open(_) }
 
 // Quote marks and emphasis that touch, as in *"'Hello. They share the neighbors of the whole run.
-type Cluster {
-  end: Size,
-  before: Side,
-  after: Side,
-  is_mid_sentence: Bool = false,
-  is_leading: Bool = false,
-}
+type Cluster { end: Size, before: Side, after: Side, is_mid_sentence: Bool = false }
 
 type Side = gap | word | punctuation
 
@@ -99,6 +93,7 @@ pub fn find(text: [Char], start: Position, elisions: Elisions) -> List<Mark> {
 
   var marks = List<Mark>(), depth: Size = 0, cluster = Cluster { end: 0, before: :gap, after: :gap }
   var position = start
+  leading_end = chars.run_end(text, 0, c => is_gap(c) or is_in_cluster(c))
   for at, c in text {
     invariant depth <= at and depth == outline(text[..at]).open_braces
     invariant Place.of(start).after(text[..at]) == Place.of(position)
@@ -128,7 +123,7 @@ pub fn find(text: [Char], start: Position, elisions: Elisions) -> List<Mark> {
         leaning,
         is_measure: is_measure(text, at),
         is_mid_sentence: cluster.is_mid_sentence,
-        is_leading: cluster.is_leading,
+        is_leading: at < leading_end,
         is_before_word: cluster.after == :word,
       })
     }
@@ -161,7 +156,6 @@ fn cluster_around(text: [Char], at: Size) -> Cluster {
     before: side_before(text, start),
     after: side_after(text, end),
     is_mid_sentence: side_before(text, chars.run_start(text, gap_start, is_in_cluster)) == :word,
-    is_leading: gap_start == 0,
   }
 }
 
