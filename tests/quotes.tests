@@ -21,6 +21,7 @@ test american {
   `"?" and "" and "Wait -- "`         => "“?” and “” and “Wait—”"
   `"Élan," Zoë said, "l'été."`        => "“Élan,” Zoë said, “l’été.”"
   "\u{feff}\"Go\non.\""               => "\u{feff}“Go\non.”"
+  `"Say 'he said ". . . go" to me.'"` => "“Say ‘he said “… go” to me.’”"
 }
 
 test british {
