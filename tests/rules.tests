@@ -133,3 +133,13 @@ test "empty, uneven and refused chunks make no difference" (
   parts.push(filter.finish())
   expect joined(parts) == run([bytes], style)
 }
+
+test "the two ways to type an ellipsis give the same book" (
+  before: List<Piece>,
+  after: List<Piece>,
+  style: Style,
+) {
+  start = draft_of(before.filter(piece => piece != :open_brace)) + each(` "`, " '", `."`, "*")
+  end = " so" + draft_of(after)
+  expect typeset("{start}. . .{end}", style) == typeset("{start}...{end}", style)
+}
