@@ -26,6 +26,7 @@ test spaced {
   "what--?"                  => "what –?"
   "it--*was*--*so--*"        => "it – *was* – *so –*"
   "Mr. D---- left"           => "Mr. D—— left"
+  "a gun--.45"               => "a gun – .45"
 }
 
 expect typeset("this--that", Style { dashes: :spaced_em }) == "this — that"

@@ -18,6 +18,7 @@ test one_character {
   "It ended. ...or not" => "It ended. …or not"
   "a... .45"            => "a… .45"
   "so...--"             => "so…—"
+  "files... .bashrc"    => "files… .bashrc"
 }
 
 test spaced {
