@@ -143,3 +143,9 @@ test "the two ways to type an ellipsis give the same book" (
   end = " so" + draft_of(after)
   expect typeset("{start}. . .{end}", style) == typeset("{start}...{end}", style)
 }
+
+test "a dot that begins a word is part of the word" (before: List<Piece>, style: Style) {
+  word = each("45", "bashrc", "élan")
+  start = draft_of(before) + each("a... ", "a . . . ", "a.... ", "a--", ` "`)
+  expect typeset("{start}.{word}", style) == typeset("{start}X{word}", style).replace("X", ".")
+}
