@@ -36,7 +36,7 @@ SPEC.md is a brief, so these were decided without the owner.
 - Two or three hyphens are a dash, and so is one with a space before it and a space, a line break or a closing quote after it. Four or more become `——`, as in `Mr. D——`.
 - Hyphens in words and number ranges, a bullet at the start of a line, and a line of only hyphens are left alone.
 - The style sets the spaces around a dash, but a line keeps its indent.
-- `...` and `. . .` are an ellipsis. Exactly four dots are a full stop and an ellipsis, and more are one ellipsis.
+- `...` and `. . .` are an ellipsis. Exactly four dots are a full stop and an ellipsis, and more are one ellipsis. A dot between a space and a word, as in `.45` or `.bashrc`, isn't a fourth, unless it ends a spaced row before a capital.
 
 **Verbatim**
 - A passage counts as one word of its paragraph, even if it has blank lines. One that never closes runs to the end of the manuscript, which is then held in memory, and gets a query.

@@ -165,12 +165,14 @@ fn side_before(text: [Char], start: Size) -> Side {
   if chars.is_word(c) or c == '}' { :word } else { :punctuation }
 }
 
-// A stop or a closing bracket ends a quotation as a space does, but an ellipsis may begin one.
+// A stop or a closing bracket ends a quotation as a space does, but an ellipsis or the dot of .45
+// may begin one.
 fn side_after(text: [Char], end: Size) -> Side {
   require end <= text.size
 
   if text[end..] is ['.', '.', ..] | ['.', ' ', '.', ..] { return :punctuation }
   c = chars.at(text, end)
+  if c == '.' and chars.is_word(chars.at(text, end + 1)) { return :punctuation }
   if is_gap(c) or c is '.' | ',' | ';' | ':' | '!' | '?' | ')' | ']' { return :gap }
   if chars.is_word(c) or c == '{' { :word } else { :punctuation }
 }

@@ -2,6 +2,7 @@
 
 part proofs/pauses
 
+import unicode
 import ./changes {
   Settings, add_piece, is_dash, is_ellipsis, is_long_dash, is_row_of_dots, is_set_apart,
   leading_spaces, may_become, may_print_pause, prefix_may_become,
@@ -178,8 +179,8 @@ fn precedes_text(text: [Char], at: Size) -> Bool {
 
   next = chars.run_end(text, at, chars.is_emphasis)
   match chars.at(text, next) {
-    '’' => chars.is_word(chars.at(text, next + 1))
-    '”' | ')' | ']' | '.' | ',' | ';' | ':' | '!' | '?' | '…' => false
+    '’' | '.' => chars.is_word(chars.at(text, next + 1))
+    '”' | ')' | ']' | ',' | ';' | ':' | '!' | '?' | '…' => false
     c => not c.is_space()
   }
 }
@@ -228,13 +229,15 @@ fn third_dot_end(text: [Char], start: Size) -> Size? {
   }
 }
 
-// After a space, a dot may begin another ellipsis, or a number such as .45.
+// After a space, a dot may begin another ellipsis, or a word such as .45 or .bashrc. But in
+// "gone. . . .Then", it's the last of a spaced row.
 fn further_dot_end(text: [Char], at: Size) -> Size? {
   require at <= text.size
 
   match text[at..] {
     ['.', ..] => at + 1
-    [' ', '.', '.' | '0'..='9', ..] => none
+    [' ', '.', next, ..] if unicode.is_upper(next) and chars.at(text, at - 2) == ' ' => at + 2
+    [' ', '.', next, ..] if next == '.' or chars.is_word(next) => none
     [' ', '.', ..] => at + 2
     else => none
   }

@@ -19,6 +19,8 @@ test one_character {
   "a... .45"            => "a… .45"
   "so...--"             => "so…—"
   "files... .bashrc"    => "files… .bashrc"
+  "so... .NET"          => "so… .NET"
+  "gone. . . .Then"     => "gone.…Then"
 }
 
 test spaced {
