@@ -24,10 +24,12 @@ test one_character {
 }
 
 test spaced {
-  "wait...what"   => "wait~.~.~. what"
-  "wait ... what" => "wait .~.~. what"
-  "gone.... Then" => "gone.~.~.~. Then"
-  "(...so...)"    => "(.~.~. so~.~.~.)"
+  "wait...what"    => "wait~.~.~. what"
+  "wait ... what"  => "wait .~.~. what"
+  "gone.... Then"  => "gone.~.~.~. Then"
+  "(...so...)"     => "(.~.~. so~.~.~.)"
+  "Well...'tis so" => "Well~.~.~. ’tis so"
+  `goin'..."Go"`   => "goin’~.~.~. “Go”"
 }
 
 test "other dots are left alone" {
