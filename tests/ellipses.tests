@@ -37,3 +37,14 @@ test "other dots are left alone" {
   expect one_character(draft) == draft and spaced(draft) == draft
   expect one_character("a...b {draft} c--d") == "a…b {draft} c—d"
 }
+
+test "spaced dots stand apart from a word, whatever is around the word" {
+  before = each("so", "goin'", "*so*", `{so}`, `"so"`, "'so'", "(so)", "so?", "so,", "6'")
+  after = each("on", "'tis", "_on_", `{on}`, `"On"`, "'On'", "(on)")
+  expect spaced("{before}...{after}") == "{spaced(before)}~.~.~. {spaced(after)}"
+}
+
+test "spaced dots stay against the quote, bracket or dash that they're inside" {
+  (before, after) = each(("“", "”"), ("‘", "’"), ("(", ")"), ("[", "]"), ("*", "*"), ("—", "—"))
+  expect spaced("{before}...{after}") == "{before}.~.~.{after}"
+}
