@@ -211,12 +211,31 @@ fn ellipsis_at(text: [Char], start: Size, style: EllipsisStyle) -> Pause? {
   if style == :one_character {
     printed.push('…')
   } else {
-    if has_full_stop or chars.is_word(chars.at(text, start - 1)) { printed.push(no_break_space) }
+    if has_full_stop or follows_phrase(text, start) { printed.push(no_break_space) }
     printed.extend(['.', no_break_space, '.', no_break_space, '.'])
-    if chars.is_word(chars.at(text, end)) { printed.push(' ') }
+    if precedes_phrase(text, end) { printed.push(' ') }
   }
 
   Pause { end, printed }
+}
+
+// Returns true just after a word, or the punctuation that ends one.
+fn follows_phrase(text: [Char], at: Size) -> Bool {
+  require at <= text.size
+
+  c = chars.at(text, chars.run_start(text, at, chars.is_emphasis) - 1)
+  chars.is_word(c) or c is '}' | '’' | '”' | '′' | '\u{2033}' | ')' | ']' | ',' | ';' | '!' | '?'
+}
+
+// Returns true just before a word, or the punctuation that begins one.
+fn precedes_phrase(text: [Char], at: Size) -> Bool {
+  require at <= text.size
+
+  next = chars.run_end(text, at, chars.is_emphasis)
+  match chars.at(text, next) {
+    '’' => chars.is_word(chars.at(text, next + 1))
+    c => chars.is_word(c) or c is '{' | '‘' | '“' | '(' | '['
+  }
 }
 
 fn third_dot_end(text: [Char], start: Size) -> Size? {
