@@ -13,6 +13,7 @@ test closed {
   "this -\nthat"           => "this—\nthat"
   "this\n  -- that"        => "this\n  —that"
   "Mr. D---- of ----shire" => "Mr. D—— of ——shire"
+  "\u{feff}---\nOne"       => "\u{feff}---\nOne"
 }
 
 test spaced {

@@ -17,4 +17,5 @@ test queries {
   `'Tis so,' he said.`                            => "unopened_speech 1:9"
   "é...\r\n\r\nand\r\né--é \"Go.\r\n\r\nHe went." => "unclosed_speech 4:6"
   "\{a} \{b\n\n\{c} \"d"                          => "unclosed_verbatim 1:5"
+  "\"One.\n\u{c}\n\"Two.\""                       => ""
 }
