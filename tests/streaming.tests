@@ -65,3 +65,15 @@ test "the first bad byte is reported wherever the cuts are" {
     }
   }
 }
+
+test "nothing invisible changes what a blank line, a scene break or a bullet is" {
+  for code in 0..0x10000 {
+    c = Char.of(u32(code)) else continue
+    if c == '\n' or not (c.is_space() or c == '\u{feff}') { continue }
+
+    draft = "{c}---{c}\n{c}- a\n\n“One.\n{c}\n{c}\n“Two.”"
+    out = run([copy draft.bytes])
+    expect out.text == draft
+    expect out.queries == []
+  }
+}
