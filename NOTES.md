@@ -30,7 +30,7 @@ SPEC.md is a brief, so these were decided without the owner.
 - A speech goes on if the next paragraph begins with its opening mark, and nested ones reopen in order. So a forgotten closing quote just before another speaker's paragraph can't be noticed.
 - Extra blank lines and wholly verbatim paragraphs don't interrupt a speech. A scene break does.
 - A speech that never ends gets one query, at its first opening mark. A closing quote with no opening one gets a query too, and a curly closing quote never opens a speech.
-- Lines end with LF or CR LF.
+- Lines end with LF or CR LF. A line is blank if it has only spaces of any kind, form feeds or a byte order mark.
 
 **Dashes and ellipses**
 - Two or three hyphens are a dash, and so is one with a space before it and a space, a line break or a closing quote after it. Four or more become `——`, as in `Mr. D——`.

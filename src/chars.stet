@@ -4,8 +4,11 @@ import unicode
 import ./spelling { first_word, folded, is_word_char, word_ends_at }
 import ./utf8 { encoded }
 
+// A byte order mark is invisible, so it counts as a space.
+pub fn is_gap(c: Char) -> Bool { c.is_space() or c == '\u{feff}' }
+
 // Returns true for a character that a blank line may hold before its line feed.
-pub fn is_blank(c: Char) -> Bool { c is ' ' | '\t' | '\r' }
+pub fn is_blank(c: Char) -> Bool { c != '\n' and is_gap(c) }
 
 // Returns true for a letter, a digit or an accent, in any script.
 pub fn is_word(c: Char) -> Bool {

@@ -36,7 +36,9 @@ pub spec fn scan_prose(before: Scan, c: Char) -> Scan {
   }
 }
 
-pub spec fn is_margin_char(c: Char) -> Bool { c is '-' | ' ' | '\t' | '\r' }
+pub spec fn is_margin_char(c: Char) -> Bool {
+  c is '-' | '\u{feff}' or (c.is_space() and c != '\n')
+}
 
 pub spec fn is_margin(tail: DashTail) -> Bool { tail is :margin | :margin_hyphen | :ruled_margin }
 

@@ -2,7 +2,7 @@
 
 import ./asking { Place, last_double_quote, plainly_opens }
 import ./changes { is_prose }
-import ./chars
+import ./chars { is_gap }
 import ./elisions { Elisions }
 import ./measures { is_measure }
 import ./outline { outline }
@@ -136,9 +136,6 @@ pub fn find(text: [Char], start: Position, elisions: Elisions) -> List<Mark> {
 }
 
 fn is_in_cluster(c: Char) -> Bool { chars.is_quote(c) or chars.is_emphasis(c) }
-
-// A byte order mark is invisible, so it counts as a space.
-fn is_gap(c: Char) -> Bool { c.is_space() or c == '\u{feff}' }
 
 fn cluster_around(text: [Char], at: Size) -> Cluster {
   require at < text.size

@@ -1,6 +1,7 @@
 // A verbatim passage is in braces, which nest. Its depth is the number of braces that are open.
 
 import ./changes { is_prose }
+import ./chars
 import ./outline { outline }
 
 // Returns the depth after `c`, given the depth before it. A `}` that closes nothing is plain text.
@@ -18,7 +19,7 @@ pub fn has_prose(text: [Char]) -> Bool {
   for at, c in text {
     invariant depth <= at and depth == outline(text[..at]).open_braces
 
-    if depth == 0 and c != '{' and not c.is_space() { return true }
+    if depth == 0 and c != '{' and not chars.is_gap(c) { return true }
     depth = depth_after(depth, c)
   }
 
