@@ -39,6 +39,11 @@ test "curly marks are kept, and count toward the nesting" {
   expect american(`‘tis ”so“--it's...`) == "‘tis ”so“—it’s…"
 }
 
+test "a speech and a curly one that's nested with it get different marks" {
+  expect american(`‘He said "no" twice.’`) == "‘He said “no” twice.’"
+  expect american(`'He said “no” twice.'`) == "‘He said “no” twice.’"
+}
+
 test "a verbatim passage keeps its quotes, and counts as a word" {
   expect british(`"{say "it's} and {x}'s {"}"`) == `‘{say "it's} and {x}’s {"}’`
 }
