@@ -62,3 +62,21 @@ test "a speech opens at a pause, whatever was quoted before it" {
   expect american("So {first}{phrase}{first} ran{typed}{second}Stop!{second} he cried.")
     == "So “{phrase}” ran{printed}“Stop!” he cried."
 }
+
+test "nested quotes alternate, whichever of their marks are curly already" {
+  style = Style { quotes: each(:double_first, :single_first, :as_typed) }
+  books = ["“A ‘B “C” D’ and ‘E’ too.”", "‘A “B ‘C’ D” and “E” too.’"]
+  var draft = ""
+  for c in each(books[0], books[1]).chars {
+    draft.push_char(match c {
+      '“' | '”' => each(c, '"')
+      '‘' | '’' => each(c, '\'')
+      else => c
+    })
+  }
+
+  // The speeches on either side still get the house style.
+  other = typeset(`"So."`, style)
+  book = typeset(`"So." ` + draft + ` "So."`, style)
+  expect books.any(nested => book == "{other} {nested} {other}")
+}
