@@ -24,7 +24,7 @@ SPEC.md is a brief, so these were decided without the owner.
 - One before a two-digit year or a common word that has lost its h, as in `'49` and `'ome`, is an apostrophe wherever it stands, unless it's closed by a mark that doesn't look like a possessive or a dropped letter. The words are in src/words.stet.
 - After a digit or a fraction, a mark that closes nothing is a prime, except in a word such as `1990's`. One that's plainly a measure, as in `5'10"`, `a 12" record` or `6' tall`, is a look-alike, as a possessive is.
 - Nested quotes have to alternate between single and double in the draft. A second opening mark of the same kind ends the first speech, with a query. If a doubtful mark such as the one in `'ome` comes between them, and the first speech does close later in its paragraph, the second is taken to be inside it.
-- If one mark of a pair is curly already, the pair keeps the kind that was typed.
+- If one mark of a pair is curly already, the pair keeps the kind that was typed, and so do the quotes nested with it in its paragraph.
 
 **Speech across paragraphs**
 - A speech goes on if the next paragraph begins with its opening mark, and nested ones reopen in order. So a forgotten closing quote just before another speaker's paragraph can't be noticed.

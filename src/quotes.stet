@@ -83,12 +83,12 @@ fn choose_glyphs(found: [Mark], spans: [Span], style: QuoteStyle) -> List<Glyph>
 
   claim result.size == found.size
 
-  var glyphs = found.map(unpaired), enclosing = List<Span>()
-  for span in spans {
+  var glyphs = found.map(unpaired), enclosing = List<Span>(), is_fixed = false
+  for at, span in spans {
     while enclosing.last() is some(outer) and outer.end <= span.opener { _ = enclosing.pop() }
 
-    // A curly mark is never changed, so its partner has to match it.
-    is_fixed = found[span.opener].is_curly or (span.is_closed and found[span.end].is_curly)
+    // A curly mark is never changed, so its partner and the quotes nested with it have to suit it.
+    if enclosing.is_empty() { is_fixed = has_curly_quote(found, spans[at..], span.end) }
     kind = printed_kind(
       if is_fixed { :as_typed } else { style },
       enclosing.size % 2,
@@ -100,6 +100,18 @@ fn choose_glyphs(found: [Mark], spans: [Span], style: QuoteStyle) -> List<Glyph>
   }
 
   glyphs
+}
+
+// Returns true if a quotation that opens before the mark at `end` has a curly mark.
+fn has_curly_quote(found: [Mark], spans: [Span], end: Size) -> Bool {
+  proved require every span in spans { span.fits(found) }
+
+  for span in spans {
+    if span.opener >= end { break }
+    if found[span.opener].is_curly or (span.is_closed and found[span.end].is_curly) { return true }
+  }
+
+  false
 }
 
 table printed_kind(style: QuoteStyle, level_parity: Int, typed: Kind) -> Kind {
