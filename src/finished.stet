@@ -108,7 +108,8 @@ pub spec fn dots_stay(tail: DotTail, text: [Char], at: Int) -> Bool {
   }
 }
 
-// What's printed for a pause: no hyphens, and no dots that a second run would see as a row.
+// What's printed for a pause: no hyphens, no dots that a second run would see as a row, and at most
+// one space before its first mark.
 pub spec fn is_printed(run: [Char]) -> Bool {
   is_pause(run)
     and (every c in run { c != '-' })
@@ -116,6 +117,7 @@ pub spec fn is_printed(run: [Char]) -> Bool {
       if run[at] == '.' { run[at - 1] == '\u{a0}' }
     })
     and (run[0] is not '.' | ' ' or (run.size > 1 and run[1] is not '.' | ' '))
+    and run is not ['\u{a0}'] | [' ' | '\u{a0}', ' ' | '\u{a0}', ..]
 }
 
 pub proof fn printed_pause_is_finished(before: [Char], run: [Char]) {
@@ -139,7 +141,7 @@ pub proof fn printed_pause_is_finished(before: [Char], run: [Char]) {
     }
 
   shorter = run[..run.size - 1]
-  if run.size > 2 or (run.size == 2 and run[0] is not '.' | ' ') {
+  if run.size > 2 or (run.size == 2 and run[0] is not '.' | ' ' | '\u{a0}') {
     printed_pause_is_finished(before, shorter)
     prove (before + run)[..before.size + run.size - 1] == before + shorter
   } else {
