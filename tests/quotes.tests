@@ -22,6 +22,10 @@ test american {
   `"Élan," Zoë said, "l'été."`        => "“Élan,” Zoë said, “l’été.”"
   "\u{feff}\"Go\non.\""               => "\u{feff}“Go\non.”"
   `"Say 'he said ". . . go" to me.'"` => "“Say ‘he said “… go” to me.’”"
+  `'Room 101' 5 times.`               => "“Room 101” 5 times."
+  `'Dogs' "Cats"`                     => "“Dogs” “Cats”"
+  `It was 'love'{note}.`              => `It was “love”{note}.`
+  `The 'e-mails' stopped.`            => "The “e-mails” stopped."
 }
 
 test british {
