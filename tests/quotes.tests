@@ -84,3 +84,17 @@ test "nested quotes alternate, whichever of their marks are curly already" {
   book = typeset(`"So." ` + draft + ` "So."`, style)
   expect books.any(nested => book == "{other} {nested} {other}")
 }
+
+test "a quoted phrase closes, whatever comes next" {
+  phrase = each("love", "dogs", "e-mails", "Room 101")
+  (typed, printed) = each(
+    (" ran", " ran"),
+    (" *ran*", " *ran*"),
+    (" 5 times", " 5 times"),
+    (` "Cats"`, " “Cats”"),
+    (" 'Cats'", " “Cats”"),
+    (`{note}`, `{note}`),
+    ("* ran", "* ran"),
+  )
+  expect american("The '{phrase}'{typed}.") == "The “{phrase}”{printed}."
+}
