@@ -201,6 +201,8 @@ fn leaning_of(text: [Char], at: Size, cluster: Cluster) -> Leaning {
     '"' => leaning
     '’' if leaning == :opens or (leaning == :either and cluster.after == :word) => :neither
     '\'' if leaning != :closes and words.opening_odds(text, at) is some(odds) => :may_open(odds)
+    // This may be inside a word, as in d'*Artagnan*, or come before a note, as in 'love'{1}.
+    _ if follows_word(text, at) and precedes_word(text, at) => :may_close(:unlikely)
     _ if follows_word(text, at) => :may_close(words.closing_odds(text, at))
     '’' => :closes
     else => leaning
@@ -225,7 +227,7 @@ fn is_inside_word(text: [Char], at: Size, cluster: Cluster) -> Bool {
 
   match cluster.before {
     :gap => false
-    :word => precedes_word(text, at)
+    :word => chars.is_word(chars.at(text, at + 1))
     :punctuation => match chars.word_at(text, at + 1) {
       "s" => true
       "d" | "ll" | "re" | "ve" => follows_abbreviation(text, at)

@@ -34,18 +34,21 @@ fn is_compound(text: [Char], at: Size) -> Bool {
 
   follows_part or match text[at + 1..] {
     [' ', next, ..] if is_numeral(next) => text[at] != '"'
+      and chars.at(text, chars.run_end(text, at + 2, is_in_number)) is '"' | '\u{2033}'
     [' ', sign, ' ', next, ..] => is_times(sign) and is_numeral(next)
     [sign, next, ..] => is_times(sign) and is_numeral(next)
     else => false
   }
 }
 
-// Returns the start of a number such as 1,000, 2.5 or 3/4.
 fn number_start(text: [Char], end: Size) -> Size {
   require end <= text.size
 
-  chars.run_start(text, end, c => is_numeral(c) or c is ',' | '.' | '/')
+  chars.run_start(text, end, is_in_number)
 }
+
+// A number may be written as 1,000, 2.5 or 3/4.
+fn is_in_number(c: Char) -> Bool { is_numeral(c) or c is ',' | '.' | '/' }
 
 fn is_numeral(c: Char) -> Bool { c is '0'..='9' | '¼'..='¾' | '⅐'..='⅞' }
 

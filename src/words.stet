@@ -44,13 +44,13 @@ pub fn word_before(text: [Char], end: Size) -> Text {
   chars.word_at(text, chars.run_start(text, word_end, chars.is_word))
 }
 
-// Returns the first word from `start` on. It's empty if any punctuation but its own quote or
-// apostrophe comes first.
+// Returns the first word from `start` on. It's empty if any punctuation but an apostrophe comes
+// first.
 pub fn word_after(text: [Char], start: Size) -> Text {
   require start <= text.size
 
   next = chars.run_end(text, start, is_space_or_markup)
-  chars.word_at(text, if chars.is_quote(chars.at(text, next)) { next + 1 } else { next })
+  chars.word_at(text, if chars.at(text, next) is '\'' | '’' { next + 1 } else { next })
 }
 
 fn is_space_or_markup(c: Char) -> Bool { c.is_space() or chars.is_emphasis(c) or c is '{' | '}' }
@@ -99,7 +99,8 @@ pub fn opening_odds(text: [Char], at: Size) -> Odds? {
   word = chars.word_at(text, at + 1)
   if is_year(word) { return :unlikely }
   if not unicode.is_lower(chars.at(text, at + 1)) { return none }
-  if without_h.has(word) { :unlikely } else { :likely }
+  is_prefix = text[at + 1..] is ['e', '-', 'a'..='z', ..]
+  if without_h.has(word) and not is_prefix { :unlikely } else { :likely }
 }
 
 // Returns true for a year or a decade without its century, as in '49 and '90s.
