@@ -5,7 +5,15 @@ SPEC.md is a brief, so these were decided without the owner.
 
 - **How is a passage marked verbatim?** With braces, `{like "this"}`. They nest, and may span paragraphs. They stay in the result, since a second run would otherwise convert the passage, so the export tool has to drop them before printing.
 - **Does a house style choose between single and double quotes?** Yes, by how deeply the speech is nested, whichever the author typed. One setting keeps the author's choice.
-- **What about marks that are already curly?** They are never changed, even a wrong one as in `‘tis`, or one in another house's style. A British result can rightly hold `‘Tis` for a typed `"Tis`, so mending those would let a second run change the text.
+- **What about marks that are already curly?** They are never changed, even a wrong one as in `‘tis`, or one in another house's style. A British result can rightly hold `‘Tis` for a typed `"Tis`, so mending those would let a second run change the text. So a speech of several paragraphs can open with one kind of quote and close with the other, if only some of its marks are curly.
+- **Should a doubtful guess get a query of its own?** It gets none, since that would also query many that are right. Spelling alone can't settle these, so they come out wrong with no warning:
+  - In a single-quoted speech with no surer end, an apostrophe closes it, as in `'We went to the Joneses' for tea.` and `'I'm goin' home, he said. 'Bye.'` That can hide a speech that never ends.
+  - Two apostrophes pair up in `In '49 we stayed at the Joneses'.` and `I saw 'is boys' school.`, and two quotes don't in `The 'ad campaigns' ran.`
+  - `'Hard Times' sold well.` stays open, and isn't queried if the next paragraph begins with a single quote.
+- **Should a possessive be known after a full stop?** It isn't, since `Warner Bros.' lot` looks like a speech's end. It leads to a false query.
+- **Does a listed elision win even after a digit?** Yes, since the brief says always, so the latitude `51°30'N` gets the apostrophe of `'n` and not a prime.
+- **Should wrapping a line change a pause?** It does. A `. . .` that's split between lines is left alone, and a lone hyphen that lands at a line's start is taken for a bullet.
+- **Can two hyphens stand for missing letters?** No, that takes four. So a spaced style prints `d--n` as `d – n`. Sums and web addresses have to be marked verbatim.
 
 ## Rules that must always hold
 1. **My words are never changed.** Letters, digits, line breaks and paragraph breaks come out as they went in, and words are never joined or split.
@@ -27,7 +35,7 @@ SPEC.md is a brief, so these were decided without the owner.
 - If one mark of a pair is curly already, the pair keeps the kind that was typed, and so do the quotes nested with it in its paragraph.
 
 **Speech across paragraphs**
-- A speech goes on if the next paragraph begins with its opening mark, and nested ones reopen in order. So a forgotten closing quote just before another speaker's paragraph can't be noticed.
+- A speech goes on if the next paragraph begins with its opening mark, and nested ones reopen in order, with or without spaces between their marks. So a forgotten closing quote just before another speaker's paragraph can't be noticed.
 - Extra blank lines and wholly verbatim paragraphs don't interrupt a speech. A scene break does.
 - A speech that never ends gets one query, at its first opening mark. A closing quote with no opening one gets a query too, and a curly closing quote never opens a speech.
 - Lines end with LF or CR LF. A line is blank if it has only spaces of any kind, form feeds or a byte order mark.
@@ -36,6 +44,7 @@ SPEC.md is a brief, so these were decided without the owner.
 - Two or three hyphens are a dash, and so is one with a space before it and a space, a line break or a closing quote after it. Four or more become `——`, as in `Mr. D——`.
 - Hyphens in words and number ranges, a bullet at the start of a line, and a line of only hyphens are left alone.
 - The style sets the spaces around a dash, but a line keeps its indent.
+- Spaced dots are set apart from the words on either side, but not from the inside of a quote or a bracket.
 - `...` and `. . .` are an ellipsis. Exactly four dots are a full stop and an ellipsis, and more are one ellipsis. A dot between a space and a word, as in `.45` or `.bashrc`, isn't a fourth, unless it ends a spaced row before a capital.
 
 **Verbatim**

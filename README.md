@@ -91,12 +91,12 @@ The rest of the rule about speech is proved of one paragraph at a time, once its
 The proofs take Stet's own UTF-8 functions and Unicode tables as given.
 
 ## What's only tested
-- Which marks open, close or are apostrophes, and so which way each quote faces and whether it's single or double. That includes not taking an unlisted word for an elision.
+- Which marks open, close or are apostrophes, and so which way each quote faces and whether it's single or double. That includes not taking an unlisted word for an elision. Possessives, dropped letters and measures are tried in each kind of speech (tests/look_alikes.tests).
 - Where paragraphs are split, that a speech runs on past a blank or wholly verbatim one, and that a whole manuscript gets just one query for each speech that never ends, and none for one that does. Besides examples, generated novels with lost quote marks are compared with a model, down to each query's line and column.
 - The spaces around a dash or an ellipsis, and that a long run of hyphens or dots is taken as one.
 - That an indented bullet and a line of only hyphens are left alone.
 - Which words are built in, apart from 'tis, and the byte or the elision that a refusal names.
-- That its time grows in step with the draft. It converts about 40 MB a second.
+- That its time grows in step with the draft. It converts over 20 MB a second.
 - The generated C interface and the C caller, by test/hosts.sh. The proofs don't cover a bad pointer, or a style field that's out of range.
 
-Telling a quote from an apostrophe is a guess from English spelling, and can be wrong. To settle one, type the curly mark yourself.
+Telling a quote from an apostrophe is a guess from English spelling, and can be wrong without a query. NOTES.md lists the known cases. To settle a mark at the start of a word, type it curly. At the end of a word, `’` is as doubtful as `'`, so type the quotation with double quotes, or the apostrophe as `{’}`.
