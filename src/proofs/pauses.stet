@@ -111,7 +111,7 @@ proof fn dash_is_draft(text: [Char], at: Int) {
 
   claim not is_finished(text)
 
-  if text[at] == ' ' { dash_is_draft(text, at + 1) } else { scan_step(text, at + 1) }
+  if text[at] == ' ' { dash_is_draft(text, at + 1) }
 }
 
 // The margin has two hyphens together, before or after `at`, and more text follows it at `end`.
