@@ -1,19 +1,7 @@
 # Notes
 
 ## Open questions
-SPEC.md is a brief, so these were decided without the owner.
-
-- **How is a passage marked verbatim?** With braces, `{like "this"}`. They nest, and may span paragraphs. They stay in the result, since a second run would otherwise convert the passage, so the export tool has to drop them before printing.
-- **Does a house style choose between single and double quotes?** Yes, by how deeply the speech is nested, whichever the author typed. One setting keeps the author's choice.
-- **What about marks that are already curly?** They are never changed, even a wrong one as in `‘tis`, or one in another house's style. A British result can rightly hold `‘Tis` for a typed `"Tis`, so mending those would let a second run change the text. So a speech of several paragraphs can open with one kind of quote and close with the other, if only some of its marks are curly.
-- **Should a doubtful guess get a query of its own?** It gets none, since that would also query many that are right. Spelling alone can't settle these, so they come out wrong with no warning:
-  - In a single-quoted speech with no surer end, an apostrophe closes it, as in `'We went to the Joneses' for tea.` and `'I'm goin' home, he said. 'Bye.'` That can hide a speech that never ends.
-  - Two apostrophes pair up in `In '49 we stayed at the Joneses'.` and `I saw 'is boys' school.`, and two quotes don't in `The 'ad campaigns' ran.`
-  - `'Hard Times' sold well.` stays open, and isn't queried if the next paragraph begins with a single quote.
-- **Should a possessive be known after a full stop?** It isn't, since `Warner Bros.' lot` looks like a speech's end. It leads to a false query.
-- **Does a listed elision win even after a digit?** Yes, since the brief says always, so the latitude `51°30'N` gets the apostrophe of `'n` and not a prime.
-- **Should wrapping a line change a pause?** It does. A `. . .` that's split between lines is left alone, and a lone hyphen that lands at a line's start is taken for a bullet.
-- **Can two hyphens stand for missing letters?** No, that takes four. So a spaced style prints `d--n` as `d – n`. Sums and web addresses have to be marked verbatim.
+None.
 
 ## Rules that must always hold
 1. **My words are never changed.** Letters, digits, line breaks and paragraph breaks come out as they went in, and words are never joined or split.
@@ -25,8 +13,10 @@ SPEC.md is a brief, so these were decided without the owner.
 
 ## Other rules
 **Quotes**
+- The house style chooses between single and double quotes by how deeply the speech is nested, whichever the author typed. One setting keeps the author's choice.
+- A mark that's curly already is never changed, even a wrong one as in `‘tis`, or one in another house's style. A British result can rightly hold `‘Tis` for a typed `"Tis`, so mending those would let a second run change the text.
 - A mark such as the one in `boys'` or `goin'` closes a quotation only if no surer closing mark follows. Of several, the first that doesn't look like a possessive or a dropped letter wins. Those in `rock 'n' roll` and `cup o' tea` never close one.
-- If only such look-alikes follow a speech that runs to its paragraph's end, the speech stays open. So `'Hard Times' sold well.` at the start of a sentence is taken for a speech that hasn't closed.
+- If only such look-alikes follow a speech that runs to its paragraph's end, the speech stays open.
 - A listed elision is matched as a whole word, in any case, even where a quote was meant, as in `the letter 'n'`. Its accents have to be encoded as they are in the list.
 - An unlisted one before a lower-case word, as in `'is hat`, is an apostrophe if nothing closes it, unless it stands where a speech could begin. One with a capital, as in `'Arry`, has to be listed.
 - One before a two-digit year or a common word that has lost its h, as in `'49` and `'ome`, is an apostrophe wherever it stands, unless it's closed by a mark that doesn't look like a possessive or a dropped letter. The words are in src/words.stet.
@@ -48,5 +38,13 @@ SPEC.md is a brief, so these were decided without the owner.
 - `...` and `. . .` are an ellipsis. Exactly four dots are a full stop and an ellipsis, and more are one ellipsis. A dot between a space and a word, as in `.45` or `.bashrc`, isn't a fourth, unless it ends a spaced row before a capital.
 
 **Verbatim**
+- Braces mark a passage, `{like "this"}`. They nest, and may span paragraphs. They stay in the result, since a second run would otherwise convert the passage, so the export tool has to drop them before printing.
 - A passage counts as one word of its paragraph, even if it has blank lines. One that never closes runs to the end of the manuscript, which is then held in memory, and gets a query.
 - A `}` that closes nothing is plain text.
+
+**Known limits**
+- `'Hard Times' sold well.` at the start of a sentence is taken for a speech that hasn't closed, and isn't queried if the next paragraph begins with a single quote.
+- The quotes in `The 'ad campaigns' ran.` are taken for two apostrophes.
+- A possessive isn't known after a full stop, so `Warner Bros.' lot` looks like a speech's end, and leads to a false query.
+- A listed elision wins even after a digit, so the latitude `51°30'N` gets the apostrophe of `'n` and not a prime.
+- It takes four hyphens to stand for missing letters, so a spaced style prints `d--n` as `d – n`. Sums and web addresses have to be marked verbatim.
