@@ -1,4 +1,5 @@
 import ../punctuate { Filter, Output }
+import ../src/queries { Query }
 import ../src/style { Style }
 
 // Returns all that a draft gives when it's pushed in these chunks.
@@ -19,4 +20,15 @@ pub fn joined(parts: [Output]) -> Output {
 // Returns the text that a whole draft becomes.
 pub fn typeset(draft: Str, style: Style = Style {}, elisions: Str = "") -> Text {
   run([copy draft.bytes], style, elisions).text
+}
+
+// Returns each query's concern, line and column.
+pub fn listed(queries: [Query]) -> Text {
+  queries.map(query => "{query.concern.name} {query.at.line}:{query.at.column}").join(", ")
+}
+
+// Returns the text that a whole draft becomes, and then its queries in brackets.
+pub fn proofread(draft: Str, style: Style = Style {}, elisions: Str = "") -> Text {
+  out = run([copy draft.bytes], style, elisions)
+  "{out.text} [{listed(out.queries)}]"
 }

@@ -1,9 +1,6 @@
-import ./helpers { run }
+import ./helpers { listed, run }
 
-fn queries(draft: Str) -> Text {
-  found = run([copy draft.bytes]).queries
-  found.map(query => "{query.concern.name} {query.at.line}:{query.at.column}").join(", ")
-}
+fn queries(draft: Str) -> Text { listed(run([copy draft.bytes]).queries) }
 
 test queries {
   `"One," he said. "Two."`                        => ""
