@@ -39,6 +39,7 @@ pub spec fn points_at_quote(query: Query, text: [Char], start: Place) -> Bool {
     start.after(text[..at]) == Place.of(query.at) and is_prose(text, at) and match query.concern {
       :unclosed_speech => c is '\'' | '"' | '‘' | '“'
       :unopened_speech => c is '\'' | '"' | '’' | '”'
+      :doubtful_quote => c is '\'' | '’'
       :unclosed_verbatim => false
     }
   }

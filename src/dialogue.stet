@@ -33,7 +33,7 @@ pub spec fn is_placed(query: Query, marks: [Mark], earlier: [Query]) -> Bool {
       mark.position == query.at and match query.concern {
         :unclosed_speech => mark.can_open()
         :unopened_speech => mark.leaning == :closes
-        :unclosed_verbatim => false
+        :unclosed_verbatim | :doubtful_quote => false
       }
     }
 }

@@ -90,7 +90,7 @@ pub spec fn Stray.is_justified(self, marks: [Mark], spans: [Span]) -> Bool {
   @index < marks.size and match @concern {
     :unclosed_speech => any span in spans { span.opener == @index and span.is_given_up(marks) }
     :unopened_speech => marks[@index].leaning == :closes
-    :unclosed_verbatim => false
+    else => false
   }
 }
 

@@ -5,14 +5,16 @@ import ./counts
 // A place in the draft. Both numbers count from 1, and a column counts Unicode characters.
 pub data Position { line: Size = 1, column: Size = 1 }
 
+// C callers see these as numbers, so a new one goes at the end.
 pub type Concern =
   | unclosed_speech    // It's neither closed nor reopened in the next paragraph.
   | unopened_speech    // A closing quote has no opening one.
   | unclosed_verbatim  // The rest of the manuscript was left as it is.
+  | doubtful_quote     // A mark that was taken for a closing quote may be an apostrophe.
 
 pub data Query {
   concern: Concern,
-  // The mark that has no partner.
+  // The mark that's asked about.
   at: Position,
   // The line on which the speech last reopened, or else the mark's own line.
   last_opened_line: Size,
@@ -44,5 +46,6 @@ export fn Query.message(self) -> Text {
     :unclosed_speech => "This speech never closes. Where does it end?"
     :unopened_speech => "This quote closes a speech that never opened. Where does it begin?"
     :unclosed_verbatim => "This verbatim passage never closes, so nothing after it was converted."
+    :doubtful_quote => "This mark was taken to close a quotation. Is it an apostrophe?"
   }
 }

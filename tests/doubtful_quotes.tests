@@ -1,6 +1,7 @@
 // A closing quote that could as well be an apostrophe is queried.
 
-import ./helpers { proofread }
+import ../src/style { Style }
+import ./helpers { listed, proofread, run }
 
 fn doubtful(draft: Str) -> Text { proofread(draft) }
 
@@ -17,3 +18,53 @@ test doubtful {
 }
 
 expect proofread(`"Tell 'Arry I'm comin'."`, elisions: "'Arry") == "“Tell ’Arry I’m comin’.” []"
+
+const look_alikes = "boys Joneses JAMES cafés 1990s goin NOTHIN ha tho"
+
+fn in_any_markup(word: Str) -> List<Text> {
+  ["#", "*#*", "__#__", `{#}`].map(markup => markup.replace("#", word))
+}
+
+test "an apostrophe never hides a lost closing quote" {
+  (before, after) = each(("", ""), ("", " 'Bye.'"), ("", "\n\nSo."), ("\"Say, ", "\""))
+  rest = each(".", ", then.", " for tea.", " hats.", "--so.", "\nand so.", `{1}.`)
+
+  // The speech gets double quotes, so the text shows what the mark was taken for.
+  style = Style { quotes: if before.is_empty() { :double_first } else { :single_first } }
+  for word in look_alikes.words().list().flat_map(in_any_markup) {
+    speech = "{before}'Go, {word}"
+    out = run([copy "{speech}'{rest}{after}".bytes], style)
+    query = if out.text.contains("{word}”") {
+      "doubtful_quote 1:{speech.char_count() + 1}"
+    } else {
+      "unclosed_speech 1:{before.size + 1}"
+    }
+
+    expect listed(out.queries) == query
+  }
+}
+
+test "a look-alike's closing quote is queried, unless it's double or the pair is curly" {
+  style = Style { quotes: each(:double_first, :single_first, :as_typed) }
+  (opener, closer, is_queried) = each(
+    ("'", "'", true),
+    ("‘", "'", true),
+    ("'", "’", true),
+    ("‘", "’", false),
+    ("\"", "\"", false),
+    ("“", "\"", false),
+  )
+  for word in "{look_alikes} ol o an".words().list().flat_map(in_any_markup) {
+    phrase = "The {opener}Good, {word}"
+    out = run([copy "{phrase}{closer}, he said.".bytes], style)
+    query = "doubtful_quote 1:{phrase.char_count() + 1}"
+    expect listed(out.queries) == if is_queried { query } else { "" }
+  }
+}
+
+test "a closing quote isn't queried after a whole word, punctuation or a space" {
+  end = each("yes", "His", "begin", "again", "rain", "in", "don't", "Cap'n", "love", "101")
+  for phrase in in_any_markup(end) + ["boys.", "goin!", "boys--", "(boys)", "boys ", `boys {}`] {
+    expect run([copy "The 'Good {phrase}', he said.".bytes]).queries == []
+  }
+}

@@ -1,7 +1,7 @@
 // Writes a novel twice, as a draft and as a book, and expects the one to give the other. Its author
 // sometimes loses a quote mark, and the model notes the query that each such slip should get.
 
-import ../src/queries { Position, Query }
+import ../src/queries { Concern, Position, Query }
 import ../src/style { QuoteStyle, Style }
 import ./helpers { run }
 
@@ -19,6 +19,7 @@ table Words   | typed: Str {
 type Step =
   | say(Words)
   | quote_phrase
+  | quote_plural
   | open_speech
   | close_speech
   | wrap_line
@@ -62,9 +63,16 @@ fn Novel.position(self) -> Position {
   Position { line: lines.size, column: lines[lines.size - 1].char_count() + 1 }
 }
 
+fn Novel.ask_here(edit self, concern: Concern) {
+  at = @position()
+  @queries.push(Query { concern, at, last_opened_line: at.line })
+}
+
+fn Novel.is_typed_single(self, level: Int) -> Bool { (level % 2 == 0) == @types_single_first }
+
 fn Novel.quote(edit self, level: Int, single: Str, double: Str) {
   is_outer = level % 2 == 0
-  is_typed_single = is_outer == @types_single_first
+  is_typed_single = @is_typed_single(level)
   is_printed_single = match @style {
     :double_first => not is_outer
     :single_first => is_outer
@@ -117,6 +125,14 @@ fn Novel.take_step(edit self, step: Step) {
       @quote(depth, "’", "”")
       @write(" again.")
     }
+    :quote_plural => {
+      @write(" They were ")
+      @quote(depth, "‘", "“")
+      @write("Friends")
+      if @is_typed_single(depth) { @ask_here(:doubtful_quote) }
+      @quote(depth, "’", "”")
+      @write(" to him.")
+    }
     :open_speech => @open_speech()
     :close_speech => @close_speech()
     :wrap_line => @write("\nAnd so.")
@@ -143,8 +159,7 @@ fn Novel.take_step(edit self, step: Step) {
     }
     :slip(:close_without_opening) if depth == 0 => {
       @new_paragraph()
-      at = @position()
-      @queries.push(Query { concern: :unopened_speech, at, last_opened_line: at.line })
+      @ask_here(:unopened_speech)
       @draft.add("\"")
       @book.add("”")
     }
