@@ -1,4 +1,4 @@
-// Follows speech from one paragraph to the next, and queries the marks that have no partner.
+// Follows speech from one paragraph to the next, and queries the marks that have no sure partner.
 
 import ./asking { tells_of }
 import ./marks { Kind, Mark, last_double }
@@ -33,7 +33,8 @@ pub spec fn is_placed(query: Query, marks: [Mark], earlier: [Query]) -> Bool {
       mark.position == query.at and match query.concern {
         :unclosed_speech => mark.can_open()
         :unopened_speech => mark.leaning == :closes
-        :unclosed_verbatim | :doubtful_quote => false
+        :doubtful_quote => mark.may_end_word
+        :unclosed_verbatim => false
       }
     }
 }
@@ -54,13 +55,29 @@ spec fn is_about_speech(query: Query, opener: Int, marks: [Mark], running: [Spee
       == if is_reopened(running, opener, marks) { running[opener].query.at } else { mark.position }
 }
 
-// It's about a speech that wasn't reopened, one that's given up, or a mark that can only close.
+// The quotation is closed by what may be an apostrophe, and one of its marks is straight.
+spec fn has_doubtful_end(span: Span, marks: [Mark]) -> Bool {
+  span.is_closed
+    and marks.get(span.end) is some(closer)
+    and closer.may_end_word
+    and (not closer.is_curly or marks.get(span.opener)?.is_curly == false)
+}
+
+spec fn is_about_end(query: Query, span: Span, marks: [Mark]) -> Bool {
+  query.concern == :doubtful_quote and marks.get(span.end)?.position == query.at
+}
+
+// It's about a speech that wasn't reopened, one that's given up, one that has a doubtful end, or a
+// mark that can only close.
 spec fn has_cause(query: Query, spans: [Span], marks: [Mark], running: [Speech]) -> Bool {
   (any level, speech in running {
     query == speech.query and not is_reopened(running, level, marks)
   })
     or (any span in spans {
       span.is_given_up(marks) and is_about_speech(query, span.opener, marks, running)
+    })
+    or (any span in spans {
+      has_doubtful_end(span, marks) and is_about_end(query, span, marks)
     })
     or any mark in marks {
       mark.leaning == :closes and query.concern == :unopened_speech and query.at == mark.position
@@ -100,6 +117,13 @@ pub fn Dialogue.pair(edit self, marks: [Mark]) -> Paired {
     }
   }
 
+  // A closing mark is queried if it may be an apostrophe.
+  claim every span in result.spans {
+    if has_doubtful_end(span, marks) {
+      any query in result.queries { is_about_end(query, span, marks) }
+    }
+  }
+
   claim every query in result.queries { has_cause(query, result.spans, marks, before) }
 
   // Those that run to the paragraph's end wait for the next one.
@@ -132,6 +156,8 @@ pub fn Dialogue.pair(edit self, marks: [Mark]) -> Paired {
 
     queries.push(query_about(stray.concern, stray.index, marks, reopened))
   }
+
+  queries.append(doubtful_ends(pairing.spans, marks))
 
   var left_open = List<Speech>()
   for at, span in pairing.spans {
@@ -180,4 +206,20 @@ fn query_about(concern: Concern, index: Size, marks: [Mark], reopened: [Speech])
   at = marks[index].position
   speech = reopened.get(index) else return Query.new(concern, at)
   Query { ..speech.query, last_opened_line: at.line }
+}
+
+// Queries each closing mark that may be an apostrophe. A pair that's curly already isn't a guess.
+fn doubtful_ends(spans: [Span], marks: [Mark]) -> List<Query> {
+  proved require every span in spans { span.fits(marks) }
+
+  var queries = List<Query>()
+  for span in spans {
+    if not span.is_closed { continue }
+    (opener, closer) = (marks[span.opener], marks[span.end])
+    if closer.may_end_word and not (opener.is_curly and closer.is_curly) {
+      queries.push(Query.new(:doubtful_quote, closer.position))
+    }
+  }
+
+  queries
 }

@@ -28,6 +28,8 @@ pub data Mark {
   leaning: Leaning,
   // It follows a number, so if it isn't a quote, it stands for feet or inches.
   is_measure: Bool,
+  // It's a single mark after a word such as boys or goin, so it may belong to that word.
+  may_end_word: Bool,
   // Speech opens after punctuation or at the start of a paragraph, but a quoted phrase after a
   // word.
   is_mid_sentence: Bool,
@@ -67,6 +69,7 @@ pub spec fn Mark.is_at(self, text: [Char], at: Int, start: Position) -> Bool {
     and Place.of(start).after(text[..at]) == Place.of(@position)
     and (not @can_open() or text[at] is '\'' | '"' | '‘' | '“')
     and (@leaning != :closes or text[at] is '\'' | '"' | '’' | '”')
+    and (not @may_end_word or text[at] is '\'' | '’')
     and (@leaning == :opens or not plainly_opens(text, at))
 }
 
@@ -122,6 +125,9 @@ pub fn find(text: [Char], start: Position, elisions: Elisions) -> List<Mark> {
         is_curly,
         leaning,
         is_measure: is_measure(text, at),
+        may_end_word: c is '\'' | '’'
+          and leaning is :may_close(_)
+          and words.may_take_apostrophe(text, at),
         is_mid_sentence: cluster.is_mid_sentence,
         is_leading: at < leading_end,
         is_before_word: cluster.after == :word,

@@ -6,6 +6,9 @@ import ./chars
 // How likely a mark is to be a quote.
 pub type Odds = unlikely | likely
 
+// What a word could be, going by how it ends.
+type Ending = whole | possessive | clipped
+
 // Words whose last letters are dropped, apart from those like goin'.
 const clipped = word_set("an d fo ha jus mo n o ol t th tho thro wi y yo")
 
@@ -85,11 +88,29 @@ pub fn ends_link(text: [Char], at: Size) -> Bool {
 pub fn closing_odds(text: [Char], at: Size) -> Odds {
   require at < text.size
 
-  (word, next) = (word_before(text, at), word_after(text, at + 1))
-  if whole.has(word) or (clipped.has(word) and ends_contraction(text, at)) { return :likely }
-  is_possessive = word.ends_with("s") and may_name_thing(next)
+  match ending_before(text, at) {
+    :whole => :likely
+    :possessive => if may_name_thing(word_after(text, at + 1)) { :unlikely } else { :likely }
+    :clipped => :unlikely
+  }
+}
+
+// Returns true if the mark at `at` comes straight after a word that could end with an apostrophe.
+pub fn may_take_apostrophe(text: [Char], at: Size) -> Bool {
+  require at < text.size
+
+  end = chars.run_start(text, at, c => chars.is_emphasis(c) or c == '}')
+  chars.is_word(chars.at(text, end - 1)) and ending_before(text, end) != :whole
+}
+
+fn ending_before(text: [Char], end: Size) -> Ending {
+  require end <= text.size
+
+  word = word_before(text, end)
+  if whole.has(word) or (clipped.has(word) and ends_contraction(text, end)) { return :whole }
   drops_g = word.size > 3 and word.ends_with("in") and not word.ends_with("ain")
-  if is_possessive or drops_g or clipped.has(word) { :unlikely } else { :likely }
+  if drops_g or clipped.has(word) { return :clipped }
+  if word.ends_with("s") { :possessive } else { :whole }
 }
 
 // Judges the single mark at `at`, which begins a word. Returns none if it can only be a quote.
