@@ -8,7 +8,7 @@ import ./queries { Position, Query }
 // The rules about all of a manuscript's queries.
 pub spec fn are_queries_right(queries: [Query], draft: [Char]) -> Bool {
   (every query in queries {
-    points_at_quote(query, draft, Place {}) or points_at_open_brace(query, draft)
+    points_at_mark(query, draft, Place {}) or points_at_open_brace(query, draft)
   })
     and (outline(draft).open_braces == 0
       or any query in queries { points_at_open_brace(query, draft) })
@@ -32,14 +32,15 @@ pub spec fn Place.after(self, text: [Char]) -> Place {
   }
 }
 
-// The text begins at `start`, and the query's line and column have a quote mark that may face its
-// way.
-pub spec fn points_at_quote(query: Query, text: [Char], start: Place) -> Bool {
+// The text begins at `start`, and the query's line and column have a mark that suits its concern,
+// outside any verbatim passage.
+pub spec fn points_at_mark(query: Query, text: [Char], start: Place) -> Bool {
   any at, c in text {
     start.after(text[..at]) == Place.of(query.at) and is_prose(text, at) and match query.concern {
       :unclosed_speech => c is '\'' | '"' | '‘' | '“'
       :unopened_speech => c is '\'' | '"' | '’' | '”'
       :doubtful_quote => c is '\'' | '’'
+      :split_pause => c is '.' | '-'
       :unclosed_verbatim => false
     }
   }
@@ -88,9 +89,9 @@ pub spec fn tells_of(queries: [Query], line: Int) -> Bool {
 pub proof fn pointing_joins(query: Query, before: [Char], after: [Char]) {
   require ends_at_break(before)
 
-  claim if points_at_quote(query, before, Place {})
-      or points_at_quote(query, after, Place {}.after(before)) {
-    points_at_quote(query, before + after, Place {})
+  claim if points_at_mark(query, before, Place {})
+      or points_at_mark(query, after, Place {}.after(before)) {
+    points_at_mark(query, before + after, Place {})
   }
 
   whole = before + after

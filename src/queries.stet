@@ -11,6 +11,7 @@ pub type Concern =
   | unopened_speech    // A closing quote has no opening one.
   | unclosed_verbatim  // The rest of the manuscript was left as it is.
   | doubtful_quote     // A mark that was taken for a closing quote may be an apostrophe.
+  | split_pause        // A wrap seems to have broken an ellipsis or a dash, which stays as typed.
 
 pub data Query {
   concern: Concern,
@@ -47,5 +48,6 @@ export fn Query.message(self) -> Text {
     :unopened_speech => "This quote closes a speech that never opened. Where does it begin?"
     :unclosed_verbatim => "This verbatim passage never closes, so nothing after it was converted."
     :doubtful_quote => "This mark was taken to close a quotation. Is it an apostrophe?"
+    :split_pause => "This pause was left as typed. Type ... or --, which a line wrap can't break."
   }
 }

@@ -1,6 +1,6 @@
 // Replaces a paragraph's straight quotes with curly ones.
 
-import ./asking { Place, last_double_quote, open_speech_line, points_at_quote, tells_of }
+import ./asking { Place, last_double_quote, open_speech_line, points_at_mark, tells_of }
 import ./changes { may_curl, may_print_char }
 import ./chars
 import ./dialogue { Dialogue, Paired }
@@ -41,7 +41,7 @@ pub spec fn asks_rightly(
   after: Dialogue,
 ) -> Bool {
   (every query in queries + after.pending() {
-    points_at_quote(query, text, start)
+    points_at_mark(query, text, start)
       or any other in before.pending() { other.at == query.at and other.concern == query.concern }
   })
     and (last_double_quote(text) is not none or every line: Int {

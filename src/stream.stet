@@ -5,7 +5,7 @@ part proofs/stream
 
 import ./asking {
   Place, are_queries_right, open_brace, open_speech_line, open_speeches_join, pointing_joins,
-  points_at_quote, tells_of,
+  points_at_mark, tells_of,
 }
 import ./changes { Settings, may_become, paragraphs_join, passes_join }
 import ./chars

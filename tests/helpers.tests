@@ -1,5 +1,5 @@
 import ../punctuate { Filter, Output }
-import ../src/queries { Query }
+import ../src/queries { Position, Query }
 import ../src/style { Style }
 
 // Returns all that a draft gives when it's pushed in these chunks.
@@ -31,4 +31,10 @@ pub fn listed(queries: [Query]) -> Text {
 pub fn proofread(draft: Str, style: Style = Style {}, elisions: Str = "") -> Text {
   out = run([copy draft.bytes], style, elisions)
   "{out.text} [{listed(out.queries)}]"
+}
+
+// Returns where the draft's next character would be.
+pub fn end_of(draft: Str) -> Position {
+  lines = draft.split('\n').list()
+  Position { line: lines.size, column: lines[lines.size - 1].char_count() + 1 }
 }

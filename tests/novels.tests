@@ -3,7 +3,7 @@
 
 import ../src/queries { Concern, Position, Query }
 import ../src/style { QuoteStyle, Style }
-import ./helpers { run }
+import ./helpers { end_of, run }
 
 table Words   | typed: Str {
   plain       | "The night was long"
@@ -58,10 +58,7 @@ fn Novel.write(edit self, text: Str) {
   @book.add(typed.replace("'", "’").replace("--", "—").replace("...", "…"))
 }
 
-fn Novel.position(self) -> Position {
-  lines = @draft.split('\n').list()
-  Position { line: lines.size, column: lines[lines.size - 1].char_count() + 1 }
-}
+fn Novel.position(self) -> Position { end_of(@draft) }
 
 fn Novel.ask_here(edit self, concern: Concern) {
   at = @position()

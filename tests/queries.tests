@@ -15,4 +15,12 @@ test queries {
   "é...\r\n\r\nand\r\né--é \"Go.\r\n\r\nHe went." => "unclosed_speech 4:6"
   "\{a} \{b\n\n\{c} \"d"                          => "unclosed_verbatim 1:5"
   "\"One.\n\u{c}\n\"Two.\""                       => ""
+  "So.\n..then"                                   => "split_pause 2:1"
+  "So . .\n. .45"                                 => "split_pause 2:1"
+  "So . .\n. ...then"                             => "split_pause 2:1"
+  "So.\n.. . then"                                => ""
+  "He ran\n-\nhome"                               => "split_pause 2:1"
+  "One\n- - -\nTwo"                               => ""
+  "- eggs\n- milk"                                => ""
+  "He said\n-\"Go.\""                             => ""
 }

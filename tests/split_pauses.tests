@@ -1,7 +1,8 @@
 // A pause that a wrap has broken stays as it was typed, and is queried.
 
+import ../src/queries { Query }
 import ../src/style { Style }
-import ./helpers { proofread }
+import ./helpers { end_of, proofread, run, typeset }
 
 fn dots(draft: Str) -> Text { proofread(draft) }
 
@@ -24,3 +25,87 @@ test hyphen {
 
 expect proofread("He ran\n- or walked - home.", Style { paragraphs: :every_line })
   == "He ran\n- or walked—home. []"
+
+// A wrap may come at any space in one of these, or before it.
+table Phrase      | typed: Str {
+  word            | "Zoë"
+  sentence        | "it ended."
+  colon           | "these:"
+  dotted_word     | "so. .45"
+  negative        | "-5"
+  speech          | `"Go - on . . ." he said`
+  cut_off         | `"But -" he said`
+  dash            | "- so"
+  two_hyphens     | "-- so"
+  spaced_dots     | ". . . so"
+  after_full_stop | "gone. . . . Then"
+  close_dots      | "... so"
+  verbatim        | `{a - b . . . c}`
+}
+
+table Blank | typed: Str {
+  nothing   | ""
+  spaces    | "  "
+  tab       | "\t"
+  no_break  | "\u{a0}"
+}
+
+type Wrap { trailing: Blank, has_crlf: Bool, indent: Blank }
+
+fn Wrap.typed(self) -> Text {
+  line_end = if @has_crlf { "\r\n" } else { "\n" }
+  "{@trailing.typed}{line_end}{@indent.typed}"
+}
+
+// A word of a phrase, and the wrap that comes before it in place of a space.
+type Word { typed: Text, is_verbatim: Bool, wrap: Wrap? }
+
+fn Word.is_dot(self) -> Bool { not @is_verbatim and @typed is "." | `."` }
+
+fn Word.is_wrapped_dash(self) -> Bool {
+  not @is_verbatim and @typed is "-" | `-"` and @wrap is not none
+}
+
+// Returns true if the word at `at` is what a wrap has left of a pause.
+fn is_split(words: [Word], at: Int) -> Bool {
+  (before, word) = (words[at - 1].typed, words[at])
+  if word.is_wrapped_dash() {
+    return not before.ends_with(":") and words.count(other => other.is_wrapped_dash()) == 1
+  }
+
+  more_dots = words[at + 1..].first_items(2).count(next => next.is_dot() and next.wrap is none)
+  word.wrap is not none and word.is_dot() and more_dots < 2 and before.ends_with(".")
+}
+
+test "wherever a paragraph is wrapped, just the broken pauses are queried" (
+  phrases: List<(Phrase, [Wrap?; 8])>,
+  style: Style,
+) {
+  var words: List<Word> = [Word { typed: "So", is_verbatim: false, wrap: none }]
+  for (phrase, wraps) in phrases {
+    for at, typed in phrase.typed.words().list() {
+      words.push(Word { typed, is_verbatim: phrase == :verbatim, wrap: wraps[at] })
+    }
+  }
+
+  var draft = "- Before.\n\nSo", expected = List<Query>()
+  for at in 1..words.size {
+    draft.add(words[at].wrap?.typed() else " ")
+    if is_split(words, at) { expected.push(Query.new(:split_pause, end_of(draft))) }
+    draft.add(words[at].typed)
+  }
+
+  draft.add("\n\n. After.\n\n- So.")
+  wrapped = Style { ..style, paragraphs: :blank_line }
+  expect run([copy draft.bytes], wrapped).queries == expected
+
+  by_line = Style { ..style, paragraphs: :every_line }
+  expect run([copy draft.bytes], by_line).queries.all(query => query.concern != :split_pause)
+}
+
+test "an ellipsis that's printed at the start of a line isn't queried in a second run" {
+  style = Style { ellipses: each(:one_character, :spaced_dots) }
+  (typed, rest) = (each("...", ". . .", "....", ". . . ."), each("", "Then", " Then"))
+  book = typeset("It ended.\n{typed}{rest}", style)
+  expect proofread(book, style) == "{book} []"
+}

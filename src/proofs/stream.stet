@@ -3,7 +3,7 @@
 part of stream
 
 spec fn is_right_so_far(asked: [Query], dialogue: Dialogue, draft: [Char]) -> Bool {
-  (every query in asked + dialogue.pending() { points_at_quote(query, draft, Place {}) })
+  (every query in asked + dialogue.pending() { points_at_mark(query, draft, Place {}) })
     and if open_speech_line(draft, Place {}) is some(line) {
       tells_of(asked, line) or dialogue.has_double_on(line)
     } else {
@@ -26,7 +26,7 @@ proof fn stays_right(
 
   open_speeches_join(draft, text)
   prove every query in asked + queries + after.pending() {
-    points_at_quote(query, draft + text, Place {})
+    points_at_mark(query, draft + text, Place {})
   } by {
     pointing_joins(query, draft, text)
   }
