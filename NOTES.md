@@ -33,10 +33,15 @@ None.
 
 **Dashes and ellipses**
 - Two or three hyphens are a dash, and so is one with a space before it and a space, a line break or a closing quote after it. Four or more become `——`, as in `Mr. D——`.
-- Hyphens in words and number ranges, a bullet at the start of a line, and a line of only hyphens are left alone.
+- Hyphens in words and number ranges, a lone one at the start of a line, and a line of only hyphens are left alone.
 - The style sets the spaces around a dash, but a line keeps its indent.
 - Spaced dots are set apart from the words on either side, but not from the inside of a quote or a bracket.
 - `...` and `. . .` are an ellipsis. Exactly four dots are a full stop and an ellipsis, and more are one ellipsis. A dot between a space and a word, as in `.45` or `.bashrc`, isn't a fourth, unless it ends a spaced row before a capital.
+
+**Pauses that a wrap has split**
+- These stay as typed, and get one "split pause" query at the first dot or hyphen of a line that isn't its paragraph's first. The line's indent, and blanks at the end of the line before, make no difference.
+- One or two dots, spaced or not, are queried if the line before ends with a dot in the draft. A whole ellipsis doesn't count, typed or printed, and nor does a dot that touches the next word, as in `.45`.
+- A lone hyphen is queried if it would be a dash in the middle of a line, even if it's all that its line has. It's a bullet if the line before ends with a colon, or another line of the paragraph begins with such a hyphen outside a verbatim passage. A scene break such as `- - -` is neither.
 
 **Verbatim**
 - Braces mark a passage, `{like "this"}`. They nest, and may span paragraphs. They stay in the result, since a second run would otherwise convert the passage, so the export tool has to drop them before printing.

@@ -1,7 +1,7 @@
 // Says in the draft's own terms where a query may point, and when there has to be one. Only claims
 // use this, and it calls none of the code.
 
-import ./changes { is_prose }
+import ./changes { curling_keeps_braces, is_prose, may_curl }
 import ./outline { ends_at_break, outline, outlines_join }
 import ./queries { Position, Query }
 
@@ -101,6 +101,47 @@ pub proof fn pointing_joins(query: Query, before: [Char], after: [Char]) {
       and Place {}.after(whole[..before.size + at]) == Place {}.after(before).after(after[..at])
   } by {
     outlines_join(before, after[..at])
+  }
+}
+
+// A dot or a hyphen is in the same place before and after the quotes are curled.
+pub proof fn curling_keeps_pauses(
+  queries: [Query],
+  draft: [Char],
+  curled: [Char],
+  start: Place,
+  elisions: [u8],
+) {
+  require may_curl(draft, curled, elisions)
+  require every query in queries {
+    query.concern == :split_pause and points_at_mark(query, curled, start)
+  }
+
+  claim every query in queries { points_at_mark(query, draft, start) }
+
+  prove every at in 0..draft.size {
+    is_prose(curled, at) == is_prose(draft, at)
+      and start.after(curled[..at]) == start.after(draft[..at])
+  } by {
+    curling_keeps_braces(draft, curled, at, elisions)
+    curling_keeps_places(draft, curled, at, start, elisions)
+  }
+}
+
+proof fn curling_keeps_places(
+  draft: [Char],
+  curled: [Char],
+  end: Int,
+  start: Place,
+  elisions: [u8],
+) {
+  require may_curl(draft, curled, elisions), 0 <= end <= draft.size
+  decreases end
+
+  claim start.after(curled[..end]) == start.after(draft[..end])
+
+  if end > 0 {
+    curling_keeps_places(draft, curled, end - 1, start, elisions)
   }
 }
 

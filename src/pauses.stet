@@ -161,7 +161,12 @@ fn dash_at(text: [Char], start: Size, is_in_margin: Bool, style: DashStyle) -> P
 
 // Returns true if a single hyphen is meant as a dash, as in "this - that".
 fn stands_alone(text: [Char], at: Size) -> Bool {
-  chars.at(text, at - 1) == ' ' and text.get(at + 1) is some(' ' | '\t' | '\r' | '\n' | '”' | '’')
+  chars.at(text, at - 1) == ' ' and may_end_dash(text, at)
+}
+
+// Returns true if what follows the single hyphen at `at` sets it apart, as a dash would be.
+pub fn may_end_dash(text: [Char], at: Size) -> Bool {
+  text.get(at + 1) is some(' ' | '\t' | '\r' | '\n' | '”' | '’')
 }
 
 // Returns false at the start of a line, a speech or a bracket, where a dash gets no space before

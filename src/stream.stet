@@ -4,8 +4,8 @@
 part proofs/stream
 
 import ./asking {
-  Place, are_queries_right, open_brace, open_speech_line, open_speeches_join, pointing_joins,
-  points_at_mark, tells_of,
+  Place, are_queries_right, curling_keeps_pauses, open_brace, open_speech_line, open_speeches_join,
+  pointing_joins, points_at_mark, tells_of,
 }
 import ./changes { Settings, may_become, paragraphs_join, passes_join }
 import ./chars
@@ -19,6 +19,7 @@ import ./quotes { Quotes, asks_rightly }
 import ./replay { is_in_step }
 import ./style { Style }
 import ./verbatim
+import ./wraps
 
 pub type Stream {
   converter: Converter,
@@ -183,9 +184,13 @@ fn Converter.convert(edit self, text: [Char], end: Position) -> Batch {
   claim is_finished(result.text)
   claim if is_finished(text) { result.text == text }
 
+  start = replace(edit @paragraph_start, end)
+
   // Quotes come first, since the spaces around a dash depend on which way they face.
-  curled = @quotes.curl(text, replace(edit @paragraph_start, end))
+  curled = @quotes.curl(text, start)
   out = pauses.typeset(curled.text, @style)
   proof passes_join(text, curled.text, text.size, out, @settings())
-  Batch { text: out, queries: curled.queries }
+  split = wraps.split_pauses(curled.text, start)
+  proof curling_keeps_pauses(split, text, curled.text, Place.of(start), @quotes.elisions.own)
+  Batch { text: out, queries: curled.queries + split }
 }

@@ -62,15 +62,22 @@ type Word { typed: Text, is_verbatim: Bool, wrap: Wrap? }
 
 fn Word.is_dot(self) -> Bool { not @is_verbatim and @typed is "." | `."` }
 
-fn Word.is_wrapped_dash(self) -> Bool {
-  not @is_verbatim and @typed is "-" | `-"` and @wrap is not none
+// A hyphen before a no-break space isn't a dash, even in the middle of a line.
+fn is_wrapped_dash(words: [Word], at: Int) -> Bool {
+  (word, next_wrap) = (words[at], words.get(at + 1)?.wrap)
+  is_dash = word.typed == `-"` or (word.typed == "-" and next_wrap?.trailing != :no_break)
+  is_dash and word.wrap is not none and not word.is_verbatim
 }
 
 // Returns true if the word at `at` is what a wrap has left of a pause.
 fn is_split(words: [Word], at: Int) -> Bool {
   (before, word) = (words[at - 1].typed, words[at])
-  if word.is_wrapped_dash() {
-    return not before.ends_with(":") and words.count(other => other.is_wrapped_dash()) == 1
+  if is_wrapped_dash(words, at) {
+    for other in 0..words.size {
+      if other != at and is_wrapped_dash(words, other) { return false }
+    }
+
+    return not before.ends_with(":")
   }
 
   more_dots = words[at + 1..].first_items(2).count(next => next.is_dot() and next.wrap is none)

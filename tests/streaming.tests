@@ -1,7 +1,7 @@
 import ../punctuate { Filter }
 import ../src/decoder { NotUtf8 }
 import ../src/style { Style }
-import ./helpers { run }
+import ./helpers { listed, run }
 
 test "a paragraph comes out once its blank line has arrived" {
   var filter = Filter.new(Style {})
@@ -74,6 +74,6 @@ test "nothing invisible changes what a blank line, a scene break or a bullet is"
     draft = "{c}---{c}\n{c}- a\n\n“One.\n{c}\n{c}\n“Two.”"
     out = run([copy draft.bytes])
     expect out.text == draft
-    expect out.queries == []
+    expect listed(out.queries) == "split_pause 2:2"
   }
 }

@@ -93,7 +93,7 @@ proof fn piece_of_both_passes(
   if end == start + 1 and printed is [c] and may_print_char(curled, start, c, []) { return }
 }
 
-proof fn curling_keeps_braces(draft: [Char], curled: [Char], end: Int, elisions: [u8]) {
+pub proof fn curling_keeps_braces(draft: [Char], curled: [Char], end: Int, elisions: [u8]) {
   require may_curl(draft, curled, elisions), 0 <= end <= draft.size
   decreases end
 

@@ -1,0 +1,99 @@
+// Queries the dots and hyphens that a wrap has left at the start of a line, where pauses.stet
+// doesn't take them for a pause.
+
+import ./asking { Place, points_at_mark }
+import ./changes { is_prose }
+import ./chars
+import ./outline { outline }
+import ./pauses
+import ./queries { Position, Query }
+import ./verbatim
+
+// A dot or a hyphen that begins a line, after any indent.
+type LineStart { at: Size, position: Position }
+
+// It's outside any verbatim passage, in a text that begins at `start`.
+spec fn LineStart.is_in(self, text: [Char], start: Position) -> Bool {
+  text.get(@at) is some('.' | '-')
+    and is_prose(text, @at)
+    and Place.of(start).after(text[..@at]) == Place.of(@position)
+}
+
+// Takes a paragraph that begins at `start` in the draft. Its quotes have to be curly, since a
+// hyphen is a dash before a closing quote, but not before an opening one.
+pub fn split_pauses(text: [Char], start: Position) -> List<Query> {
+  claim every query in result {
+    query.concern == :split_pause and points_at_mark(query, text, Place.of(start))
+  }
+
+  lines = line_starts(text, start)
+  is_list = lines.count(line => is_lone_hyphen(text, line.at)) > 1
+  var queries = List<Query>()
+  for line in lines {
+    if is_split(text, line.at, is_list) { queries.push(Query.new(:split_pause, line.position)) }
+  }
+
+  queries
+}
+
+fn line_starts(text: [Char], start: Position) -> List<LineStart> {
+  claim every line in result { line.is_in(text, start) }
+
+  var lines = List<LineStart>(), depth: Size = 0, position = start, is_in_indent = true
+  for at, c in text {
+    invariant depth <= at and depth == outline(text[..at]).open_braces
+    invariant Place.of(start).after(text[..at]) == Place.of(position)
+
+    if is_in_indent and depth == 0 and c is '.' | '-' { lines.push(LineStart { at, position }) }
+    is_in_indent = c == '\n' or (is_in_indent and chars.is_blank(c))
+    depth = verbatim.depth_after(depth, c)
+    position = position.after(c)
+  }
+
+  lines
+}
+
+fn is_split(text: [Char], at: Size, is_list: Bool) -> Bool {
+  require at < text.size
+
+  // A paragraph's first line has no line before it.
+  before = text.get(chars.run_start(text, at, chars.is_gap) - 1) else return false
+  if is_lone_hyphen(text, at) { return before != ':' and not is_list }
+  before == '.' and count_loose_dots(text, at) is 1 | 2
+}
+
+// Returns true for a hyphen that would be a dash in the middle of a line, unless it begins a scene
+// break such as "- - -".
+fn is_lone_hyphen(text: [Char], at: Size) -> Bool {
+  require at < text.size
+
+  end = chars.run_end(text, at + 1, c => c == '-' or chars.is_blank(c))
+  is_scene_break = chars.at(text, end) == '\n' and text[at + 1..end].has('-')
+  text[at] == '-' and pauses.may_end_dash(text, at) and not is_scene_break
+}
+
+// Counts a row of dots, spaced or not, up to any whole ellipsis or word such as .45.
+fn count_loose_dots(text: [Char], start: Size) -> Size {
+  require start <= text.size
+
+  var dots: Size = 0
+  for at in start..text.size {
+    if chars.is_blank(text[at]) { continue }
+    if text[at] != '.' or begins_ellipsis(text[at..]) or chars.is_word(chars.at(text, at + 1)) {
+      break
+    }
+
+    dots += 1
+  }
+
+  dots
+}
+
+// The ellipsis may be typed, or printed by an earlier run.
+fn begins_ellipsis(text: [Char]) -> Bool {
+  match text {
+    ['.', '.', '.', ..] | ['.', '…', ..] => true
+    ['.', ' ' | '\u{a0}', '.', ' ' | '\u{a0}', '.', ..] => true
+    else => false
+  }
+}
