@@ -1,6 +1,6 @@
 import ../src/queries { Position, Query }
 import ../src/style { Style }
-import ./helpers { run }
+import ./helpers { proofread, run }
 
 // A | stands for a paragraph break. Each query is shown after the text, by its line and column.
 fn speech(draft: Str) -> Text {
@@ -43,4 +43,15 @@ test "a speech that never ends is queried once, where it began" {
   ]
   expect out.queries[0].message()
     == "This speech last reopens on line 6, and never closes. Where does it end?"
+}
+
+test "a speech that opens with a curly mark keeps its kind to its end" {
+  expect proofread("‘Cause and effect.\n\n'That is all.'")
+    == "‘Cause and effect.\n\n‘That is all.’ []"
+}
+
+test "its nested quotes do too, and the next speech takes the house style" {
+  draft = "“One.\n\n\"He said 'no' twice.\"\n\n\"Next.\""
+  expect proofread(draft, Style { quotes: :single_first })
+    == "“One.\n\n“He said ‘no’ twice.”\n\n‘Next.’ []"
 }
