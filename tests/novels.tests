@@ -24,6 +24,7 @@ type Step =
   | close_speech
   | wrap_line
   | new_paragraph
+  | curly_paragraph
   | verse
   | slip(Slip)
 
@@ -50,6 +51,8 @@ type Novel {
   queries: List<Query> = [],
   // The paragraph has a mark like the one in boys', which ends a speech that has no surer end.
   has_look_alike: Bool = false,
+  // The outermost speech that's open has had a curly mark.
+  keeps_typed_kind: Bool = false,
 }
 
 fn Novel.write(edit self, text: Str) {
@@ -67,17 +70,19 @@ fn Novel.ask_here(edit self, concern: Concern) {
 
 fn Novel.is_typed_single(self, level: Int) -> Bool { (level % 2 == 0) == @types_single_first }
 
-fn Novel.quote(edit self, level: Int, single: Str, double: Str) {
+fn Novel.quote(edit self, level: Int, single: Str, double: Str, is_curly: Bool = false) {
   is_outer = level % 2 == 0
   is_typed_single = @is_typed_single(level)
   is_printed_single = match @style {
+    _ if @keeps_typed_kind => is_typed_single
     :double_first => not is_outer
     :single_first => is_outer
     :as_typed => is_typed_single
   }
 
-  @draft.add(if is_typed_single { "'" } else { "\"" })
-  @book.add(if is_printed_single { single } else { double })
+  printed = if is_printed_single { single } else { double }
+  @draft.add(if is_curly { printed } else if is_typed_single { "'" } else { "\"" })
+  @book.add(printed)
 }
 
 fn Novel.open_speech(edit self) {
@@ -90,17 +95,22 @@ fn Novel.open_speech(edit self) {
 
 fn Novel.close_speech(edit self) {
   if @open.pop() is not none { @quote(@open.size, "’", "”") }
+  if @open.is_empty() { @keeps_typed_kind = false }
 }
 
 // Leaves all but the outermost `kept` speeches without an end.
-fn Novel.abandon(edit self, kept: Int) { @queries.append(@open.split_off(kept)) }
+fn Novel.abandon(edit self, kept: Int) {
+  @queries.append(@open.split_off(kept))
+  if @open.is_empty() { @keeps_typed_kind = false }
+}
 
-fn Novel.new_paragraph(edit self) {
+fn Novel.new_paragraph(edit self, is_curly: Bool = false) {
   @write("\n\n")
   for level in 0..@open.size {
     @write(@spacing.typed)
     @open[level].last_opened_line = @position().line
-    @quote(level, "‘", "“")
+    if is_curly { @keeps_typed_kind = true }
+    @quote(level, "‘", "“", is_curly)
   }
 
   @write("Then.")
@@ -134,6 +144,7 @@ fn Novel.take_step(edit self, step: Step) {
     :close_speech => @close_speech()
     :wrap_line => @write("\nAnd so.")
     :new_paragraph => @new_paragraph()
+    :curly_paragraph => @new_paragraph(is_curly: true)
     :verse => {
       @write("\n\n\{One,\n\ntwo.}")
       @new_paragraph()

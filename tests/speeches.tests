@@ -1,6 +1,6 @@
 import ../src/queries { Position, Query }
 import ../src/style { Style }
-import ./helpers { proofread, run }
+import ./helpers { proofread, run, typeset }
 
 // A | stands for a paragraph break. Each query is shown after the text, by its line and column.
 fn speech(draft: Str) -> Text {
@@ -54,4 +54,37 @@ test "its nested quotes do too, and the next speech takes the house style" {
   draft = "“One.\n\n\"He said 'no' twice.\"\n\n\"Next.\""
   expect proofread(draft, Style { quotes: :single_first })
     == "“One.\n\n“He said ‘no’ twice.”\n\n‘Next.’ []"
+}
+
+// Returns a book's text with straight quotes, apart from the mark at index `kept`.
+fn straightened(book: Str, kept: Int? = none) -> Text {
+  var draft = ""
+  for at, c in book.char_list() {
+    draft.push_char(match c {
+      _ if at == kept => c
+      '“' | '”' => '"'
+      '‘' | '’' => '\''
+      else => c
+    })
+  }
+
+  draft
+}
+
+test "any one curly mark fixes a speech's kind, from its paragraph to the speech's end" {
+  style = Style { quotes: each(:double_first, :single_first, :as_typed) }
+  gap = each("\n\n", "\n\n\n\n", "\n\n\{A verse.}\n\n")
+  parts = each("“A ‘B,’ C.|“D, ‘E.|“‘F,’ G.|“H ‘I,’ J.”", "‘A “B,” C.|‘D, “E.|‘“F,” G.|‘H “I,” J.’")
+    .split('|')
+    .list()
+  other = typeset(`"So."`, style)
+  for first in 0..parts.size {
+    earlier = parts[..first].map(part => straightened(part) + gap).join("")
+    rest = parts[first..].join(gap)
+    for at, c in parts[first].char_list() {
+      if c is not '“' | '”' | '‘' | '’' { continue }
+      draft = "{earlier}{straightened(rest, at)} \"So.\"{gap}'So.'"
+      expect proofread(draft, style) == "{typeset(earlier, style)}{rest} {other}{gap}{other} []"
+    }
+  }
 }
