@@ -27,6 +27,7 @@ None.
 
 **Speech across paragraphs**
 - A speech goes on if the next paragraph begins with its opening mark, and nested ones reopen in order, with or without spaces between their marks. So a forgotten closing quote just before another speaker's paragraph can't be noticed.
+- Once a curly mark has made a speech keep its typed kind in one paragraph, it keeps that kind to its end, and so do the quotes nested in it. Its earlier paragraphs, and the next speech, have the house style.
 - Extra blank lines and wholly verbatim paragraphs don't interrupt a speech. A scene break does.
 - A speech that never ends gets one query, at its first opening mark. A closing quote with no opening one gets a query too, and a curly closing quote never opens a speech.
 - Lines end with LF or CR LF. A line is blank if it has only spaces of any kind, form feeds or a byte order mark.

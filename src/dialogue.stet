@@ -14,7 +14,12 @@ pub type Dialogue { running: List<Speech> = [] }
   claim every speech in @running { speech.query.concern == :unclosed_speech }
 
 // A paragraph's quotations, in the order that they open, and the queries that it brings to light.
-pub data Paired { spans: List<Span>, queries: List<Query> }
+pub data Paired {
+  spans: List<Span>,
+  queries: List<Query>,
+  // The first quotation goes on with a speech from the paragraph before.
+  resumes_speech: Bool,
+}
 
 // What would be asked if the manuscript ended here.
 pub spec fn Dialogue.pending(self) -> [Query] { @running.map(speech => speech.query) }
@@ -172,8 +177,9 @@ pub fn Dialogue.pair(edit self, marks: [Mark]) -> Paired {
     left_open.push(Speech { kind: marks[span.opener].kind, query })
   }
 
+  resumes_speech = not reopened.is_empty()
   @running = left_open
-  Paired { spans: pairing.spans, queries }
+  Paired { spans: pairing.spans, queries, resumes_speech }
 }
 
 // Queries the speeches that are open at the end of the manuscript.

@@ -26,6 +26,8 @@ pub type Quotes {
   style: QuoteStyle,
   pub readonly elisions: Elisions,
   pub readonly dialogue: Dialogue,
+  // A curly mark has made the latest outermost quotation keep the kind that was typed.
+  is_kind_fixed: Bool = false,
 }
 
 pub fn Quotes.new(style: QuoteStyle, take elisions: Elisions) -> Quotes {
@@ -68,27 +70,36 @@ pub fn Quotes.curl(edit self, text: [Char], start: Position) -> Batch {
   paired = if verbatim.has_prose(text) {
     @dialogue.pair(found)
   } else {
-    Paired { spans: [], queries: [] }
+    Paired { spans: [], queries: [], resumes_speech: false }
   }
 
-  glyphs = choose_glyphs(found, paired.spans, @style)
+  glyphs = choose_glyphs(found, paired, @style, edit @is_kind_fixed)
   Batch { text: write(text, glyphs, @elisions), queries: paired.queries }
 }
 
 pub fn Quotes.finish(self, edit queries: List<Query>) { @dialogue.finish(edit queries) }
 
-// Returns a glyph for each mark.
-fn choose_glyphs(found: [Mark], spans: [Span], style: QuoteStyle) -> List<Glyph> {
-  proved require every span in spans { span.fits(found) }
+// Returns a glyph for each mark. `is_fixed` carries over from one paragraph to the next.
+fn choose_glyphs(
+  found: [Mark],
+  paired: Paired,
+  style: QuoteStyle,
+  edit is_fixed: Bool,
+) -> List<Glyph> {
+  proved require every span in paired.spans { span.fits(found) }
 
   claim result.size == found.size
 
-  var glyphs = found.map(unpaired), enclosing = List<Span>(), is_fixed = false
-  for at, span in spans {
+  var glyphs = found.map(unpaired), enclosing = List<Span>()
+  for at, span in paired.spans {
     while enclosing.last() is some(outer) and outer.end <= span.opener { _ = enclosing.pop() }
 
     // A curly mark is never changed, so its partner and the quotes nested with it have to suit it.
-    if enclosing.is_empty() { is_fixed = has_curly_quote(found, spans[at..], span.end) }
+    if enclosing.is_empty() {
+      stays_fixed = is_fixed and at == 0 and paired.resumes_speech
+      is_fixed = stays_fixed or has_curly_quote(found, paired.spans[at..], span.end)
+    }
+
     kind = printed_kind(
       if is_fixed { :as_typed } else { style },
       enclosing.size % 2,

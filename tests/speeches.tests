@@ -77,14 +77,14 @@ test "any one curly mark fixes a speech's kind, from its paragraph to the speech
   parts = each("“A ‘B,’ C.|“D, ‘E.|“‘F,’ G.|“H ‘I,’ J.”", "‘A “B,” C.|‘D, “E.|‘“F,” G.|‘H “I,” J.’")
     .split('|')
     .list()
-  other = typeset(`"So."`, style)
+  next = " \"So.\"{gap}'So.'"
   for first in 0..parts.size {
     earlier = parts[..first].map(part => straightened(part) + gap).join("")
     rest = parts[first..].join(gap)
     for at, c in parts[first].char_list() {
       if c is not '“' | '”' | '‘' | '’' { continue }
-      draft = "{earlier}{straightened(rest, at)} \"So.\"{gap}'So.'"
-      expect proofread(draft, style) == "{typeset(earlier, style)}{rest} {other}{gap}{other} []"
+      draft = "{earlier}{straightened(rest, at)}{next}"
+      expect proofread(draft, style) == "{typeset(earlier, style)}{rest}{typeset(next, style)} []"
     }
   }
 }
