@@ -39,6 +39,13 @@ class ExportTest(unittest.TestCase):
         )
         self.assertEqual(export('So "go.\n\nNow." {"'), (1, 'So “go.\n\nNow.” {"', messages))
 
+    def test_queries_about_guesses(self):
+        messages = (
+            "1:10: This mark was taken to close a quotation. Is it an apostrophe?\n"
+            "2:1: This pause was left as typed. Type ... or --, which a line wrap can't break.\n"
+        )
+        self.assertEqual(export("The 'dogs' ran\n- or walked."), (1, "The “dogs” ran\n- or walked.", messages))
+
     def test_a_bad_elision(self):
         message = "export: elision 2 isn't a single word\n"
         self.assertEqual(export("", "--elisions=ome a,b"), (2, "", message))
@@ -58,7 +65,8 @@ class ExportTest(unittest.TestCase):
         """Any of these would time out if the work grew with the square of a paragraph's size."""
         units = ["'", '"', " ", "-", "- ", "-- ", ". ", "*", "*'", "*--", "s' ", "1'1\"", " \"a 'b", "{", "{}"]
         unclosed_speeches = [", \"A, 'B", ", \"A 'b' c", ", \"A, 'b, \"5'10\" c' d", ", 'A \"b, 'c 12\" d"]
-        for unit in units + unclosed_speeches:
+        queried = [" 'Dogs'", "\n.", "\n. .", "\n-", "\n- a"]
+        for unit in units + unclosed_speeches + queried:
             with self.subTest(unit):
                 code, book, _ = export("a" + unit * 300_000 + "b", "--dashes=spaced-en")
                 self.assertEqual((code in (0, 1), book[0], book[-1]), (True, "a", "b"))
