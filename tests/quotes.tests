@@ -98,3 +98,9 @@ test "a quoted phrase closes, whatever comes next" {
   )
   expect american("The '{phrase}'{typed}.") == "The “{phrase}”{printed}."
 }
+
+// The second speech runs on past the end of the first, and the curly mark comes after that.
+test "a curly mark has a matching partner where two speeches overlap" {
+  expect american(`'So, "A 12" record, boys' to ‘Tom,' then.`)
+    == "‘So, “A 12\u{2033} record, boys’ to ‘Tom,’ then."
+}
