@@ -38,3 +38,18 @@ pub fn end_of(draft: Str) -> Position {
   lines = draft.split('\n').list()
   Position { line: lines.size, column: lines[lines.size - 1].char_count() + 1 }
 }
+
+// Returns a book's text with straight quotes, apart from the mark at index `kept`.
+pub fn straightened(book: Str, kept: Int? = none) -> Text {
+  var draft = ""
+  for at, c in book.char_list() {
+    draft.push_char(match c {
+      _ if at == kept => c
+      '“' | '”' => '"'
+      '‘' | '’' => '\''
+      else => c
+    })
+  }
+
+  draft
+}

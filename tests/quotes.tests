@@ -1,5 +1,5 @@
 import ../src/style { Style }
-import ./helpers { typeset }
+import ./helpers { straightened, typeset }
 
 fn american(draft: Str) -> Text { typeset(draft) }
 
@@ -103,4 +103,15 @@ test "a quoted phrase closes, whatever comes next" {
 test "a curly mark has a matching partner where two speeches overlap" {
   expect american(`'So, "A 12" record, boys' to ‘Tom,' then.`)
     == "‘So, “A 12\u{2033} record, boys’ to ‘Tom,’ then."
+}
+
+test "overlapping speeches keep their typed kinds, wherever the curly mark is" {
+  style = Style { quotes: each(:double_first, :single_first) }
+  (end, later) = (each("boys", "love", "Room 101"), each("‘Tom,’", "‘Tom, “Ann,”’ or ‘Sam,’"))
+  book = "‘So, “A 12# record, {end}’ to {later} then."
+  for at, c in book.char_list() {
+    if c is not '“' | '”' | '‘' | '’' { continue }
+    draft = straightened(book, at).replace("#", "\"")
+    expect typeset(draft, style) == as_typed(draft)
+  }
 }

@@ -1,6 +1,6 @@
 import ../src/queries { Position, Query }
 import ../src/style { Style }
-import ./helpers { proofread, run, typeset }
+import ./helpers { proofread, run, straightened, typeset }
 
 // A | stands for a paragraph break. Each query is shown after the text, by its line and column.
 fn speech(draft: Str) -> Text {
@@ -54,21 +54,6 @@ test "its nested quotes do too, and the next speech takes the house style" {
   draft = "“One.\n\n\"He said 'no' twice.\"\n\n\"Next.\""
   expect proofread(draft, Style { quotes: :single_first })
     == "“One.\n\n“He said ‘no’ twice.”\n\n‘Next.’ []"
-}
-
-// Returns a book's text with straight quotes, apart from the mark at index `kept`.
-fn straightened(book: Str, kept: Int? = none) -> Text {
-  var draft = ""
-  for at, c in book.char_list() {
-    draft.push_char(match c {
-      _ if at == kept => c
-      '“' | '”' => '"'
-      '‘' | '’' => '\''
-      else => c
-    })
-  }
-
-  draft
 }
 
 test "any one curly mark fixes a speech's kind, from its paragraph to the speech's end" {
