@@ -113,13 +113,16 @@ fn choose_glyphs(
   glyphs
 }
 
-// Returns true if a quotation that opens before the mark at `end` has a curly mark.
+// Returns true if a quotation that opens before the mark at `end` has a curly mark. One of them
+// may outlast that mark, and then those that open inside it count too.
 fn has_curly_quote(found: [Mark], spans: [Span], end: Size) -> Bool {
   proved require every span in spans { span.fits(found) }
 
+  var nest_end = end
   for span in spans {
-    if span.opener >= end { break }
+    if span.opener >= nest_end { break }
     if found[span.opener].is_curly or (span.is_closed and found[span.end].is_curly) { return true }
+    nest_end = max(nest_end, span.end)
   }
 
   false
