@@ -26,6 +26,7 @@ pub fn split_pauses(text: [Char], start: Position) -> List<Query> {
     query.concern == :split_pause and points_at_mark(query, text, Place.of(start))
   }
 
+  if not may_have_split(text) { return [] }
   lines = line_starts(text, start)
   is_list = lines.count(line => is_lone_hyphen(text, line.at)) > 1
   var queries = List<Query>()
@@ -34,6 +35,16 @@ pub fn split_pauses(text: [Char], start: Position) -> List<Query> {
   }
 
   queries
+}
+
+// Most paragraphs have no such line, and this finds that out without counting braces or columns.
+fn may_have_split(text: [Char]) -> Bool {
+  for at, c in text {
+    if c != '\n' { continue }
+    if chars.at(text, chars.run_end(text, at + 1, chars.is_blank)) is '.' | '-' { return true }
+  }
+
+  false
 }
 
 fn line_starts(text: [Char], start: Position) -> List<LineStart> {
