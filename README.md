@@ -1,6 +1,6 @@
 # punctuate
 
-A library for C programs that turns a manuscript's straight quotes, hyphens and dots into book punctuation as the text streams through. It follows nested speech across paragraphs, tells closing quotes from possessives and dropped letters, and queries speech that never ends.
+A library for C programs that turns a manuscript's straight quotes, hyphens and dots into book punctuation as the text streams through. It follows nested speech across paragraphs, tells closing quotes from possessives and dropped letters, and queries speech that never ends, doubtful closing quotes and pauses that a wrap has split.
 
 ## Try it
 hosts/c/export.c is a small export tool that calls the library.
@@ -75,6 +75,26 @@ This prints `“Come ’ome, ’Arry – now.”`
 
 Text in `{braces}` is verbatim. NOTES.md says what counts as a dash, an ellipsis or a quote.
 
+## Queries
+| Concern | In C | What it points at |
+|-|-|-|
+| `unclosed_speech` | 0 | The first opening mark of a speech that never ends |
+| `unopened_speech` | 1 | A closing quote with no opening one |
+| `unclosed_verbatim` | 2 | A brace that never closes |
+| `doubtful_quote` | 3 | A single mark that was taken to close a quotation, but may be an apostrophe, as in `'We went to the Joneses' for tea.` Some right guesses get one too, such as `'friends'` |
+| `split_pause` | 4 | The rest of a `. . .`, or a dash typed as ` - `, that a wrap has left at a line's start. It stays as typed. Type `...` or `--`, which a wrap can't break |
+
+If a doubtful quote is a quote, type both marks of the pair curly, or use double quotes. If it's an apostrophe, supply the lost closing quote, or type it as `{’}`, since at the end of a word `’` is as doubtful as `'`. To settle a mark at the start of a word, type it curly.
+
+## What can be wrong without a query
+Quotes are told from apostrophes by English spelling, and dashes from bullets by the lines around them.
+- A quotation can close at a clipped word that isn't known (`'Gimme som' more.`), or at a measure that doesn't look like one (`"It was 12" or so.`), which hides a lost closing quote.
+- Quotes can be taken for apostrophes, as in `The 'ad campaigns' ran.` and `the letter 'n'`.
+- A speech that's left open isn't queried if the next paragraph begins with the same kind of quote. That covers a lost closing quote before another speaker, and `'Hard Times' sold well.`
+- `51°30'N` gets an apostrophe and not a prime, and `d--n` gets a dash.
+- A dash that a wrap has left at a line's start is taken for a bullet after a colon, or if its paragraph has another. The last dot of a split `. . .` is taken for part of the next word if it touches it.
+- A curly mark makes a speech keep its typed kind of quote from that paragraph on. The earlier paragraphs have gone out already in the house style, so such a speech can still open with one kind and close with the other.
+
 ## What's proved
 These are proved of the bytes that go in and out of `Filter_new`, `Filter_push` and `Filter_finish`, for any manuscript, style, elisions and chunks. Start at proved.stet, and at `keeps_rules` in punctuate.stet.
 - **Words and paragraph breaks never change, and verbatim passages are untouched.** Words are never joined or split, and blank lines stay as they are (src/outline.stet).
@@ -82,21 +102,22 @@ These are proved of the bytes that go in and out of `Filter_new`, `Filter_push` 
 - **A listed elision always gets an apostrophe,** if it's typed with a straight mark outside a verbatim passage. That covers the built-in words and the author's own, in any case (`is_elision` in src/elisions.stet).
 - **A second run changes nothing in the text,** even in another style.
 - **The cuts make no difference to the text or the queries.** Chunks may be empty or uneven, or end inside a character. A manuscript in UTF-8 is never refused, and a chunk that is refused leaves the filter as it was.
-- **Each query points at a mark** (src/asking.stet). Its line and column have a quote that could face that way, or the brace of the verbatim passage that never closes.
+- **Each query points at a mark** (src/asking.stet). Its line and column have the brace of the verbatim passage that never closes, or else a mark outside any such passage: a quote that could face that way, a single one for a doubtful quote, or a dot or a hyphen for a split pause.
 - **What's left open at the end is queried.** That's a verbatim passage, or a speech that plainly opens with the manuscript's last double quote, which is a `“`, or a `"` between a space or a line's start and a letter from A to Z.
 - **Every call returns, and none panics,** unless memory runs out or a manuscript is too long to count, which takes 2^56 bytes. A list of elisions is refused only if one isn't a single word.
 
-The rest of the rule about speech is proved of one paragraph at a time, once its marks have been judged (`Dialogue.pair` in src/dialogue.stet). A mark that can only open begins a speech, and only a later mark of its own kind closes that. A speech is queried if it's given up inside its paragraph, or if the next paragraph doesn't reopen it, and not otherwise. The query gives the place where it first opened, and the line where it last did.
+The rest of the rule about speech is proved of one paragraph at a time, once its marks have been judged (`Dialogue.pair` in src/dialogue.stet). A mark that can only open begins a speech, and only a later mark of its own kind closes that. A speech is queried as unclosed if it's given up inside its paragraph, or if the next paragraph doesn't reopen it, and not otherwise. The query gives the place where it first opened, and the line where it last did. A closing mark is queried as doubtful if it was judged to follow a word like boys or goin and its pair has a straight mark, and not otherwise.
 
 The proofs take Stet's own UTF-8 functions and Unicode tables as given.
 
 ## What's only tested
 - Which marks open, close or are apostrophes, and so which way each quote faces and whether it's single or double. That includes not taking an unlisted word for an elision. Possessives, dropped letters and measures are tried in each kind of speech (tests/look_alikes.tests).
 - Where paragraphs are split, that a speech runs on past a blank or wholly verbatim one, and that a whole manuscript gets just one query for each speech that never ends, and none for one that does. Besides examples, generated novels with lost quote marks are compared with a model, down to each query's line and column.
+- Which words make a closing quote doubtful, and that it gets just one query (tests/doubtful_quotes.tests).
+- Which dots and hyphens are queried as split pauses. Generated paragraphs, wrapped at any space, are compared with a model (tests/split_pauses.tests).
+- That a speech keeps its kind of quote after a curly mark.
 - The spaces around a dash or an ellipsis, and that a long run of hyphens or dots is taken as one.
 - That an indented bullet and a line of only hyphens are left alone.
 - Which words are built in, apart from 'tis, and the byte or the elision that a refusal names.
 - That its time grows in step with the draft. It converts over 20 MB a second.
 - The generated C interface and the C caller, by test/hosts.sh. The proofs don't cover a bad pointer, or a style field that's out of range.
-
-Telling a quote from an apostrophe is a guess from English spelling, and can be wrong without a query. NOTES.md lists the known cases. To settle a mark at the start of a word, type it curly. At the end of a word, `’` is as doubtful as `'`, so type the quotation with double quotes, or the apostrophe as `{’}`.
