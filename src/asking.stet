@@ -124,24 +124,6 @@ pub proof fn curling_keeps_pauses(
       and start.after(curled[..at]) == start.after(draft[..at])
   } by {
     curling_keeps_braces(draft, curled, at, elisions)
-    curling_keeps_places(draft, curled, at, start, elisions)
-  }
-}
-
-proof fn curling_keeps_places(
-  draft: [Char],
-  curled: [Char],
-  end: Int,
-  start: Place,
-  elisions: [u8],
-) {
-  require may_curl(draft, curled, elisions), 0 <= end <= draft.size
-  decreases end
-
-  claim start.after(curled[..end]) == start.after(draft[..end])
-
-  if end > 0 {
-    curling_keeps_places(draft, curled, end - 1, start, elisions)
   }
 }
 
