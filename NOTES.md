@@ -8,22 +8,38 @@ None.
 2. **What I mark verbatim is untouched.**
 3. **A listed elision such as 'tis always gets an apostrophe.**
 4. **Running the result through again changes nothing.**
-5. **It doesn't matter how the export tool cuts up the file.** The text and the queries are the same.
+5. **It doesn't matter how the export tool cuts up the file,** even inside a code. The text and the queries are the same.
 6. **I'm told about speech that never ends,** and not about speech that reopens in each paragraph and then closes.
+7. **A mark that I've coded is printed as I said,** in every style and whatever is around it, unless it begins a listed elision.
 
 ## Other rules
 **Quotes**
 - The house style chooses between single and double quotes by how deeply the speech is nested, whichever the author typed. One setting keeps the author's choice.
 - A mark that's curly already is never changed, even a wrong one as in `‘tis`, or one in another house's style. A British result can rightly hold `‘Tis` for a typed `"Tis`, so mending those would let a second run change the text.
-- A mark such as the one in `boys'` or `goin'` closes a quotation only if no surer closing mark follows. Of several, the first that doesn't look like a possessive or a dropped letter wins. Those in `rock 'n' roll` and `cup o' tea` never close one.
+- A mark such as the one in `boys'` or `goin'` closes a quotation only if no surer closing mark follows. Of several, the first that doesn't look like a possessive or a dropped letter wins. Those in `rock 'n' roll` and `cup o' tea` never close one, unless a code says so.
 - If only such look-alikes follow a speech that runs to its paragraph's end, the speech stays open.
 - A single mark that closes a quotation gets a "doubtful quote" query if it's straight after a word that ends in s, or looks like `goin'` or `ol'`. Emphasis marks or a closing brace may come between them. There's none after a word that's known to be whole, such as yes, begin or again, or if both marks of the pair are curly. In a speech of several paragraphs, the pair is the two marks of the last one.
 - A listed elision is matched as a whole word, in any case, even where a quote was meant, as in `the letter 'n'`. Its accents have to be encoded as they are in the list.
-- An unlisted one before a lower-case word, as in `'is hat`, is an apostrophe if nothing closes it, unless it stands where a speech could begin. One with a capital, as in `'Arry`, has to be listed.
+- An unlisted one before a lower-case word, as in `'is hat`, is an apostrophe if nothing closes it, unless it stands where a speech could begin. One with a capital, as in `'Arry`, has to be listed or coded.
 - One before a two-digit year or a common word that has lost its h, as in `'49` and `'ome`, is an apostrophe wherever it stands, unless it's closed by a mark that doesn't look like a possessive or a dropped letter. The words are in src/words.stet.
 - After a digit or a fraction, a mark that closes nothing is a prime, except in a word such as `1990's`. One that's plainly a measure, as in `5'10"`, `a 12" record` or `6' tall`, is a look-alike, as a possessive is.
 - Nested quotes have to alternate between single and double in the draft. A second opening mark of the same kind ends the first speech, with a query. If a doubtful mark such as the one in `'ome` comes between them, and the first speech does close later in its paragraph, the second is taken to be inside it.
 - If one mark of a pair is curly already, the pair keeps the kind that was typed, and so do the quotes nested with it in its paragraph.
+
+**Codes**
+- A code goes directly before a straight quote, outside any verbatim passage, and is left out of the result. Any other backslash is plain text, and one backslash doesn't escape another, so `\\'` gives `\’`.
+- `\<` opens a quotation, or reopens a running speech, as any opening mark does.
+- `\>` is a sure closing mark of its typed kind, so it outranks look-alikes before it and is never doubtful. With nothing to close, it keeps its typed kind and is queried as unopened.
+- `\'` is an apostrophe, and `\#` makes a prime or a double prime. These open nothing, close nothing and get no query.
+- A code settles only its own mark. Other marks, dashes and ellipses are judged as if its characters weren't there. Columns count them, and a query points at the quote.
+- A listed elision overrules any code but `\'`, and its mark then gets one "overruled code" query. These come first among a paragraph's queries.
+
+**The author's list**
+- An entry such as `comin'` or `Bros.'` makes a straight single mark after that spelling an apostrophe, as `\'` would. A code on the mark outranks it, with no query. `'avin'` counts as both `'avin` and `avin'`.
+- The full stop is part of the spelling, so `Bros.'` and `Bros'` are different entries. Emphasis marks may come just before the mark, as in `*Bros.*'`, but not before the full stop, and a brace may not.
+- For any entry, a word is a run of letters and digits. So `Briens'` matches in `O'Briens'`, and `t'` matches in `can't'`.
+- `-cause` or `-'cause` takes a built-in elision off the list, unless another entry adds it. Any other entry that begins with a hyphen is refused, even `-'n'`.
+- With `-n`, `'n'` is judged like any other quoted letter, even in `rock 'n' roll`, where it then gets a doubtful quote query.
 
 **Speech across paragraphs**
 - A speech goes on if the next paragraph begins with its opening mark, and nested ones reopen in order, with or without spaces between their marks. So a forgotten closing quote just before another speaker's paragraph can't be noticed.
@@ -49,7 +65,7 @@ None.
 - A passage counts as one word of its paragraph, even if it has blank lines. One that never closes runs to the end of the manuscript, which is then held in memory, and gets a query.
 - A `}` that closes nothing is plain text.
 
-**Known limits**
+**Known limits, where no code or entry settles the mark**
 - `'Hard Times' sold well.` at the start of a sentence is taken for a speech that hasn't closed, and isn't queried if the next paragraph begins with a single quote.
 - The quotes in `The 'ad campaigns' ran.` are taken for two apostrophes.
 - A possessive isn't known after a full stop, so `Warner Bros.' lot` looks like a speech's end, and leads to a false query.
