@@ -1,8 +1,9 @@
-// Finds a paragraph's quote marks, and judges each one by the characters around it.
+// Finds a paragraph's quote marks, and judges each one by its code or the characters around it.
 
 import ./asking { Place, last_double_quote, plainly_opens }
 import ./changes { is_prose }
 import ./chars { is_gap }
+import ./codes { Code }
 import ./elisions { Elisions }
 import ./measures { is_measure }
 import ./outline { outline }
@@ -26,7 +27,7 @@ pub data Mark {
   kind: Kind,
   is_curly: Bool,
   leaning: Leaning,
-  // It follows a number, so if it isn't a quote, it stands for feet or inches.
+  // If it isn't a quote, it's a prime, since it follows a number or is coded as one.
   is_measure: Bool,
   // It's a single mark after a word such as boys or goin, so it may belong to that word.
   may_end_word: Bool,
@@ -82,8 +83,9 @@ pub spec fn last_double(marks: [Mark]) -> Int? {
 }
 
 // Returns the marks that are outside verbatim passages, straight or curly. `start` is where the
-// paragraph begins in the draft.
-pub fn find(text: [Char], start: Position, elisions: Elisions) -> List<Mark> {
+// paragraph begins in the draft. Marks are placed in `text`, but are judged in `plain`, which is
+// the same paragraph without its codes.
+pub fn find(text: [Char], plain: [Char], start: Position, elisions: Elisions) -> List<Mark> {
   claim result.size == places(text).size
   claim every mark in result {
     any at in 0..text.size { mark.is_at(text, at, start) }
@@ -95,8 +97,8 @@ pub fn find(text: [Char], start: Position, elisions: Elisions) -> List<Mark> {
   }
 
   var marks = List<Mark>(), depth: Size = 0, cluster = Cluster { end: 0, before: :gap, after: :gap }
-  var position = start
-  leading_end = chars.run_end(text, 0, c => is_gap(c) or is_in_cluster(c))
+  var position = start, left_out: Size = 0
+  leading_end = chars.run_end(plain, 0, c => is_gap(c) or is_in_cluster(c))
   for at, c in text {
     invariant depth <= at and depth == outline(text[..at]).open_braces
     invariant Place.of(start).after(text[..at]) == Place.of(position)
@@ -110,13 +112,17 @@ pub fn find(text: [Char], start: Position, elisions: Elisions) -> List<Mark> {
     }
 
     if depth == 0 and chars.is_quote(c) {
-      if at >= cluster.end { cluster = cluster_around(text, at) }
+      typed = codes.before(text, at)
+      left_out += typed?.size else 0
+      plain_at = at - left_out
+      if plain_at >= cluster.end { cluster = cluster_around(plain, plain_at) }
       kind: Kind = if c is '"' | '“' | '”' { :double } else { :single }
       is_curly = not chars.is_straight_quote(c)
-      leaning: Leaning = if elisions.begins_at(text, at) {
-        :neither
+      code: Code? = if elisions.begins_at(plain, plain_at) { :apostrophe } else { typed }
+      leaning = if code is some(settled) {
+        leaning_for(settled)
       } else {
-        leaning_of(text, at, cluster)
+        leaning_of(plain, plain_at, cluster)
       }
 
       marks.push(Mark {
@@ -124,12 +130,12 @@ pub fn find(text: [Char], start: Position, elisions: Elisions) -> List<Mark> {
         kind,
         is_curly,
         leaning,
-        is_measure: is_measure(text, at),
+        is_measure: if code is none { is_measure(plain, plain_at) } else { code == :prime },
         may_end_word: c is '\'' | '’'
           and leaning is :may_close(_)
-          and words.may_take_apostrophe(text, at),
+          and words.may_take_apostrophe(plain, plain_at),
         is_mid_sentence: cluster.is_mid_sentence,
-        is_leading: at < leading_end,
+        is_leading: plain_at < leading_end,
         is_before_word: cluster.after == :word,
       })
     }
@@ -139,6 +145,12 @@ pub fn find(text: [Char], start: Position, elisions: Elisions) -> List<Mark> {
   }
 
   marks
+}
+
+table leaning_for(code: Code) -> Leaning {
+  :opening              => :opens
+  :closing              => :closes
+  :apostrophe or :prime => :neither
 }
 
 fn is_in_cluster(c: Char) -> Bool { chars.is_quote(c) or chars.is_emphasis(c) }

@@ -1,8 +1,9 @@
-// Replaces a paragraph's straight quotes with curly ones.
+// Replaces a paragraph's straight quotes with curly ones, and leaves out their codes.
 
 import ./asking { Place, last_double_quote, open_speech_line, points_at_mark, tells_of }
 import ./changes { may_curl, may_print_char }
 import ./chars
+import ./codes
 import ./dialogue { Dialogue, Paired }
 import ./elisions { Elisions }
 import ./finished { is_curled, is_finished, scan_step }
@@ -64,7 +65,8 @@ pub fn Quotes.curl(edit self, text: [Char], start: Position) -> Batch {
   claim may_curl(text, result.text, @elisions.own)
   claim asks_rightly(old @dialogue, text, Place.of(start), result.queries, @dialogue)
 
-  found = marks.find(text, start, @elisions)
+  plain = codes.strip(text)
+  found = marks.find(text, plain, start, @elisions)
 
   // Speech runs on past extra blank lines, and past a verbatim paragraph, such as a verse.
   paired = if verbatim.has_prose(text) {
@@ -74,7 +76,7 @@ pub fn Quotes.curl(edit self, text: [Char], start: Position) -> Batch {
   }
 
   glyphs = choose_glyphs(found, paired, @style, edit @is_kind_fixed)
-  Batch { text: write(text, glyphs, @elisions), queries: paired.queries }
+  Batch { text: write(plain, glyphs, @elisions), queries: paired.queries }
 }
 
 pub fn Quotes.finish(self, edit queries: List<Query>) { @dialogue.finish(edit queries) }

@@ -1,0 +1,54 @@
+// A code settles one mark.
+
+import ../src/style { Style }
+import ./helpers { proofread, run }
+
+// A ¶ stands for a blank line.
+fn coded(draft: Str) -> Text { proofread(draft.replace("¶", "\n\n")).replace("\n\n", "¶") }
+
+test coded {
+  `"He called them 'friends\>' once."`  => "“He called them ‘friends’ once.” []"
+  `He called them \<'friends' once.`    => "He called them “friends” once. [doubtful_quote 1:26]"
+  `'We went to the Joneses\' for tea.`  => "“We went to the Joneses’ for tea. [unclosed_speech 1:1]"
+  `"It was 12\#" or so.`                => "“It was 12\u{2033} or so. [unclosed_speech 1:1]"
+  `"\'Arry's 'ere," she said.`          => "“’Arry’s ’ere,” she said. []"
+  `'Hard Times\>' sold well.¶'Did it?'` => "“Hard Times” sold well.¶“Did it?” []"
+  `The \<'ad campaigns\>' ran.`         => "The “ad campaigns” ran. []"
+  `\<"One.¶\<"Two -\>" he said.`        => "“One.¶“Two—” he said. []"
+  `It was 12\>" long.`                  => "It was 12” long. [unopened_speech 1:12]"
+  `\<"Wait.`                            => "“Wait. [unclosed_speech 1:3]"
+  `'The Joneses' and us\>' went.`       => "“The Joneses’ and us” went. []"
+  `\<"A, \<'b.¶\<" \<'C.\>'\>"`         => "“A, ‘b.¶“ ‘C.’” []"
+  `"One.¶\>"`                           => "“One.¶” [unclosed_speech 1:1, unopened_speech 3:3]"
+  `"Go\>' now."`                        => "“Go’ now.” [unopened_speech 1:6]"
+  `\<'Go,’ he said.`                    => "‘Go,’ he said. []"
+  `In 1849\' and six\#'.`               => "In 1849’ and six′. []"
+  `5\#'10" tall`                        => "5′10\u{2033} tall []"
+}
+
+expect proofread(`"He called them 'friends\>' once."`, Style { quotes: :single_first })
+  == "‘He called them “friends” once.’ []"
+
+test "any other backslash is plain text" {
+  draft = each(`{\<'a\>'}`, `a\b \< c`, `\<‘a’`, `a\’b`, `\#′`, `a \`, `a \>`)
+  expect coded(draft) == "{draft} []"
+  expect coded(`a \\'b`) == `a \’b []`
+  expect coded(`"a\"`) == `“a\” []`
+  expect coded(`a\<\'b`) == `a\<’b []`
+  expect coded(`{a\}'s {\<}'s`) == `{a\}’s {\<}’s []`
+}
+
+test "a column counts the codes on its own line" {
+  expect proofread("\\<'A\\>' \\'b \"c\n- d\\#' e.\\>'")
+    == "“A” ’b “c\n- d′ e.’ [unopened_speech 2:12, split_pause 2:1, unclosed_speech 1:13]"
+}
+
+test "a chunk may end inside a code" {
+  bytes = `\<'ad\>' \'Arry\#" \\'`.bytes
+  for second in 0..=bytes.size {
+    for first in 0..=second {
+      chunks = [copy bytes[..first], copy bytes[first..second], copy bytes[second..]]
+      expect run(chunks) == run([copy bytes])
+    }
+  }
+}
