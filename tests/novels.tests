@@ -26,6 +26,7 @@ type Step =
   | new_paragraph
   | curly_paragraph
   | verse
+  | switch_codes
   | slip(Slip)
 
 type Slip = reopen_too_few(u8) | open_without_closing | close_only_outer | close_without_opening
@@ -53,12 +54,18 @@ type Novel {
   has_look_alike: Bool = false,
   // The outermost speech that's open has had a curly mark.
   keeps_typed_kind: Bool = false,
+  // The author is giving each straight quote its code.
+  uses_codes: Bool = false,
 }
 
 fn Novel.write(edit self, text: Str) {
   typed = text.replace("\n", @line_end)
   @draft.add(typed)
   @book.add(typed.replace("'", "’").replace("--", "—").replace("...", "…"))
+}
+
+fn Novel.code(edit self, code: Str) {
+  if @uses_codes { @draft.add(code) }
 }
 
 fn Novel.position(self) -> Position { end_of(@draft) }
@@ -87,6 +94,7 @@ fn Novel.quote(edit self, level: Int, single: Str, double: Str, is_curly: Bool =
 
 fn Novel.open_speech(edit self) {
   @write(" She said, ")
+  @code(`\<`)
   at = @position()
   @quote(@open.size, "‘", "“")
   @write("Listen.")
@@ -94,7 +102,11 @@ fn Novel.open_speech(edit self) {
 }
 
 fn Novel.close_speech(edit self) {
-  if @open.pop() is not none { @quote(@open.size, "’", "”") }
+  if @open.pop() is not none {
+    @code(`\>`)
+    @quote(@open.size, "’", "”")
+  }
+
   if @open.is_empty() { @keeps_typed_kind = false }
 }
 
@@ -109,7 +121,7 @@ fn Novel.new_paragraph(edit self, is_curly: Bool = false) {
   for level in 0..@open.size {
     @write(@spacing.typed)
     @open[level].last_opened_line = @position().line
-    if is_curly { @keeps_typed_kind = true }
+    if is_curly { @keeps_typed_kind = true } else { @code(`\<`) }
     @quote(level, "‘", "“", is_curly)
   }
 
@@ -136,7 +148,8 @@ fn Novel.take_step(edit self, step: Step) {
       @write(" They were ")
       @quote(depth, "‘", "“")
       @write("Friends")
-      if @is_typed_single(depth) { @ask_here(:doubtful_quote) }
+      @code(`\>`)
+      if @is_typed_single(depth) and not @uses_codes { @ask_here(:doubtful_quote) }
       @quote(depth, "’", "”")
       @write(" to him.")
     }
@@ -145,6 +158,7 @@ fn Novel.take_step(edit self, step: Step) {
     :wrap_line => @write("\nAnd so.")
     :new_paragraph => @new_paragraph()
     :curly_paragraph => @new_paragraph(is_curly: true)
+    :switch_codes => @uses_codes = not @uses_codes
     :verse => {
       @write("\n\n\{One,\n\ntwo.}")
       @new_paragraph()
@@ -167,6 +181,7 @@ fn Novel.take_step(edit self, step: Step) {
     }
     :slip(:close_without_opening) if depth == 0 => {
       @new_paragraph()
+      @code(`\>`)
       @ask_here(:unopened_speech)
       @draft.add("\"")
       @book.add("”")

@@ -29,6 +29,10 @@ table Piece        | typed: Str {
   curly_opener     | "“"
   curly_apostrophe | "’"
   dash             | "—"
+  backslash        | `\`
+  opening_code     | `\<`
+  closing_code     | `\>`
+  prime_code       | `\#`
 }
 
 fn draft_of(pieces: [Piece]) -> Text { pieces.map(piece => piece.typed).join("") }
@@ -50,6 +54,10 @@ fn words_of(text: Str) -> List<(Int, Text)> {
 
 fn blank_lines_of(text: Str) -> List<Text?> {
   text.split('\n').map(line => if line.is_blank() { copy line } else { none })
+}
+
+fn marks_of(text: Str) -> List<Char> {
+  text.char_list().filter(c => c is '\'' | '"' | '‘' | '’' | '“' | '”' | '′' | '\u{2033}')
 }
 
 test "words and paragraph breaks never change" (pieces: List<Piece>, style: Style) {
@@ -77,6 +85,39 @@ test "a listed elision always gets an apostrophe" (
 ) {
   prose = draft_of(before.filter(piece => piece != :open_brace))
   expect typeset("{prose}'Twas {draft_of(after)}", style).contains("’Twas")
+}
+
+test "a coded mark is printed as its code says" (
+  before: List<Piece>,
+  after: List<Piece>,
+  style: Style,
+) {
+  (typed, allowed) = each(
+    (`\<'`, "‘“"),
+    (`\<"`, "‘“"),
+    (`\>'`, "’”"),
+    (`\>"`, "’”"),
+    (`\'`, "’"),
+    (`\#'`, "′"),
+    (`\#"`, "\u{2033}"),
+  )
+  prose = draft_of(before.filter(piece => piece != :open_brace))
+  rest = draft_of(after.filter(piece => piece != :tis))
+  book = typeset(prose + typed + rest, style)
+  printed = marks_of(book)[marks_of(prose).size]
+  expect allowed.char_list().has(printed)
+}
+
+test "a code that says what's so already changes no text" (
+  before: List<Piece>,
+  after: List<Piece>,
+  style: Style,
+) {
+  (lead, code, rest) =
+    each(("", `\`, "'tis "), ("don", `\`, "'t"), (" ", `\<`, `"So`), ("so.", `\>`, `" so`))
+  start = draft_of(before.filter(piece => piece != :open_brace)) + " " + lead
+  end = rest + draft_of(after)
+  expect typeset(start + code + end, style) == typeset(start + end, style)
 }
 
 test "a second run changes nothing, even in another style" (
