@@ -40,6 +40,7 @@ pub spec fn points_at_mark(query: Query, text: [Char], start: Place) -> Bool {
       :unclosed_speech => c is '\'' | '"' | '‘' | '“'
       :unopened_speech => c is '\'' | '"' | '’' | '”'
       :doubtful_quote => c is '\'' | '’'
+      :overruled_code => c == '\''
       :split_pause => c is '.' | '-'
       :unclosed_verbatim => false
     }

@@ -38,6 +38,8 @@ pub data Mark {
   is_leading: Bool,
   // A word follows it, with no space between them.
   is_before_word: Bool,
+  // It begins a listed elision, but its code says that it isn't an apostrophe.
+  is_overruled: Bool,
 }
 
 pub spec fn Mark.can_open(self) -> Bool { @leaning is :opens | :either | :may_open(_) }
@@ -137,6 +139,7 @@ pub fn find(text: [Char], plain: [Char], start: Position, elisions: Elisions) ->
         is_mid_sentence: cluster.is_mid_sentence,
         is_leading: plain_at < leading_end,
         is_before_word: cluster.after == :word,
+        is_overruled: typed is not none and typed != code,
       })
     }
 

@@ -76,10 +76,14 @@ pub fn Quotes.curl(edit self, text: [Char], start: Position) -> Batch {
   }
 
   glyphs = choose_glyphs(found, paired, @style, edit @is_kind_fixed)
-  Batch { text: write(plain, glyphs, @elisions), queries: paired.queries }
+  Batch { text: write(plain, glyphs, @elisions), queries: overruled_codes(found) + paired.queries }
 }
 
 pub fn Quotes.finish(self, edit queries: List<Query>) { @dialogue.finish(edit queries) }
+
+fn overruled_codes(found: [Mark]) -> List<Query> {
+  found.filter(mark => mark.is_overruled).map(mark => Query.new(:overruled_code, mark.position))
+}
 
 // Returns a glyph for each mark. `is_fixed` carries over from one paragraph to the next.
 fn choose_glyphs(

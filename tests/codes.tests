@@ -29,6 +29,25 @@ test coded {
 expect proofread(`"He called them 'friends\>' once."`, Style { quotes: :single_first })
   == "‘He called them “friends” once.’ []"
 
+expect coded(`\<'Cause and effect,' he said.`)
+  == "’Cause and effect,’ he said. [overruled_code 1:3, unopened_speech 1:21]"
+
+test "a listed elision overrules any code but an apostrophe's, with one query" {
+  (lead, word) = (each("", "a ", "boys", "30"), each("tis", "N", "Arry"))
+  query = "overruled_code 1:{lead.size + 3}"
+  (code, queries) = each((`\<`, query), (`\>`, query), (`\#`, query), (`\`, ""))
+  expect proofread("{lead}{code}'{word} so.", elisions: "'Arry") == "{lead}’{word} so. [{queries}]"
+}
+
+test "an overruled code neither closes a speech nor reopens one" {
+  expect coded(`'Get\>'em now.`) == "“Get’em now. [overruled_code 1:7, unclosed_speech 1:1]"
+  expect coded(`'One.¶\<'Tis two.`) == "“One.¶’Tis two. [overruled_code 3:3, unclosed_speech 1:1]"
+}
+
+test "only a single mark in prose begins an elision" {
+  expect coded(`\<"Tis so.\>" {\<'tis}`) == `“Tis so.” {\<'tis} []`
+}
+
 test "any other backslash is plain text" {
   draft = each(`{\<'a\>'}`, `a\b \< c`, `\<‘a’`, `a\’b`, `\#′`, `a \`, `a \>`)
   expect coded(draft) == "{draft} []"

@@ -41,10 +41,14 @@ class ExportTest(unittest.TestCase):
 
     def test_queries_about_guesses(self):
         messages = (
-            "1:10: This mark was taken to close a quotation. Is it an apostrophe?\n"
+            "1:10: This mark was taken to close a quotation. Type \\>' if it does, or \\' if it's an apostrophe.\n"
             "2:1: This pause was left as typed. Type ... or --, which a line wrap can't break.\n"
         )
         self.assertEqual(export("The 'dogs' ran\n- or walked."), (1, "The “dogs” ran\n- or walked.", messages))
+
+    def test_codes(self):
+        message = "1:23: This code was ignored, since it's on a listed elision. The word can be taken off the list.\n"
+        self.assertEqual(export(r"The 'dogs\>' ran at \<'em."), (1, "The “dogs” ran at ’em.", message))
 
     def test_a_bad_elision(self):
         message = "export: elision 2 isn't a single word\n"
@@ -66,7 +70,8 @@ class ExportTest(unittest.TestCase):
         units = ["'", '"', " ", "-", "- ", "-- ", ". ", "*", "*'", "*--", "s' ", "1'1\"", " \"a 'b", "{", "{}"]
         unclosed_speeches = [", \"A, 'B", ", \"A 'b' c", ", \"A, 'b, \"5'10\" c' d", ", 'A \"b, 'c 12\" d"]
         queried = [" 'Dogs'", "\n.", "\n. .", "\n-", "\n- a"]
-        for unit in units + unclosed_speeches + queried:
+        coded = ["\\", "\\'", "\\<'", '\\>"', "\\#'", " \\<'tis"]
+        for unit in units + unclosed_speeches + queried + coded:
             with self.subTest(unit):
                 code, book, _ = export("a" + unit * 300_000 + "b", "--dashes=spaced-en")
                 self.assertEqual((code in (0, 1), book[0], book[-1]), (True, "a", "b"))
