@@ -7,7 +7,7 @@ import ./src/asking { are_queries_right }
 import ./src/changes { Settings, may_become }
 import ./src/counts
 import ./src/decoder { Decoder, NotUtf8 }
-import ./src/elisions { BadElision, Elisions, are_single_words }
+import ./src/elisions { BadElision, Elisions, are_well_formed }
 import ./src/finished { is_finished }
 import ./src/outline { outline }
 import ./src/queries { Query }
@@ -35,10 +35,10 @@ pub spec fn Filter.queries(self) -> [Query] { @stream.queries() }
 
 pub spec fn Filter.settings(self) -> Settings { @stream.settings() }
 
-// Begins a manuscript. `elisions` adds the author's own words to the built-in list. They're in
-// UTF-8, with spaces or line breaks between them, as in "'ome 'Arry".
+// Begins a manuscript. `elisions` has the author's own entries for the built-in list. They're in
+// UTF-8, with spaces or line breaks between them, as in "'ome 'Arry comin' Bros.'".
 export fn Filter.new(style: Style, elisions: [u8] = "") -> Filter fails BadElision {
-  claim succeeds == are_single_words(elisions.word_list())
+  claim succeeds == are_well_formed(elisions.word_list())
   claim if succeeds {
     result.taken().size == 0 and result.returned().size == 0 and result.queries().size == 0
   }

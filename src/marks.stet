@@ -120,7 +120,7 @@ pub fn find(text: [Char], plain: [Char], start: Position, elisions: Elisions) ->
       if plain_at >= cluster.end { cluster = cluster_around(plain, plain_at) }
       kind: Kind = if c is '"' | '“' | '”' { :double } else { :single }
       is_curly = not chars.is_straight_quote(c)
-      code: Code? = if elisions.begins_at(plain, plain_at) { :apostrophe } else { typed }
+      code = deciding_code(typed, plain, plain_at, elisions)
       leaning = if code is some(settled) {
         leaning_for(settled)
       } else {
@@ -148,6 +148,14 @@ pub fn find(text: [Char], plain: [Char], start: Position, elisions: Elisions) ->
   }
 
   marks
+}
+
+// A listed elision outranks the code that was typed, and that outranks a listed ending.
+fn deciding_code(typed: Code?, plain: [Char], at: Size, elisions: Elisions) -> Code? {
+  require at < plain.size
+
+  is_listed = elisions.begins_at(plain, at) or (typed is none and elisions.ends_at(plain, at))
+  if is_listed { :apostrophe } else { typed }
 }
 
 table leaning_for(code: Code) -> Leaning {

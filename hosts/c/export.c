@@ -16,7 +16,7 @@ static const char usage[] =
   "  --quotes=double-first|single-first|as-typed\n"
   "  --dashes=closed-em|spaced-en|spaced-em\n"
   "  --ellipses=one-character|spaced-dots\n"
-  "  --elisions=WORDS   more words that follow an apostrophe, as in \"'ome 'Arry\"\n"
+  "  --elisions=WORDS   more words that take an apostrophe, as in \"'ome comin' Bros.'\"\n"
   "  --line-paragraphs  each line is a paragraph\n";
 
 static bool read_options(int count, char **args, punctuate_Style *style, const char **elisions) {
@@ -80,7 +80,8 @@ int main(int count, char **args) {
   punctuate_Bytes words = {(const uint8_t *)elisions, strlen(elisions)};
   punctuate_FilterOrBadElision made = punctuate_Filter_new(&style, words);
   if (made.kind == punctuate_FilterOrBadElision_failed) {
-    fprintf(stderr, "export: elision %lld isn't a single word\n", (long long)made.failed.index + 1);
+    fprintf(stderr, "export: elision %lld isn't a single word, as in 'ome, comin' or Bros.'\n",
+            (long long)made.failed.index + 1);
     return EXIT_FAILED;
   }
 

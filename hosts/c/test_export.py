@@ -51,7 +51,7 @@ class ExportTest(unittest.TestCase):
         self.assertEqual(export(r"The 'dogs\>' ran at \<'em."), (1, "The “dogs” ran at ’em.", message))
 
     def test_a_bad_elision(self):
-        message = "export: elision 2 isn't a single word\n"
+        message = "export: elision 2 isn't a single word, as in 'ome, comin' or Bros.'\n"
         self.assertEqual(export("", "--elisions=ome a,b"), (2, "", message))
         self.assertEqual(export("", b"--elisions=ome \xe9"), (2, "", message))
 

@@ -1,0 +1,88 @@
+// An entry in the author's list settles a word wherever it recurs.
+
+import ../punctuate { Filter }
+import ../src/elisions { BadElision }
+import ../src/style { Style }
+import ./helpers { proofread, run }
+
+const endings = "Bros.' comin' Joneses' 'avin'"
+
+fn with_endings(draft: Str) -> Text { proofread(draft, elisions: endings) }
+
+test with_endings {
+  `'We saw Warner Bros.' lot,' he said.` => "“We saw Warner Bros.’ lot,” he said. []"
+  `'I'm COMIN' home, he said. 'Bye.'`    => "“I’m COMIN’ home, he said. “Bye.” [unclosed_speech 1:1]"
+  `the 'Joneses\>' of old`               => "the “Joneses” of old []"
+  `"'Avin' fun?"`                        => "“’Avin’ fun?” []"
+  `*Bros.*' lot and __comin__'.`         => "*Bros.*’ lot and __comin__’. []"
+  `'Comin,' he said.`                    => "“Comin,” he said. []"
+  `comin\<'So,' Bros.\#'`                => "comin“So,” Bros.′ []"
+  `comin\>'em`                           => "comin’em [overruled_code 1:8]"
+}
+
+test "an ending matches only its own spelling, before a straight single mark" {
+  end = each(
+    "becomin'",
+    "Bros'",
+    "Joneses.'",
+    "Bros..'",
+    "*Bros*.'",
+    "comin '",
+    "comin,'",
+    `{comin}'`,
+    "comin’",
+    `comin"`,
+    `{comin'}`,
+  )
+  draft = "He said 'go {end} then."
+  expect with_endings(draft) == proofread(draft)
+}
+
+test "an ending is matched in any case and script, with either apostrophe" {
+  entry = each("ÉLÈVES", "élèves") + each("'", "’")
+  expect proofread("'Les Élèves' là.", elisions: entry) == "“Les Élèves’ là. [unclosed_speech 1:1]"
+  expect proofread("In 49' too", elisions: "49'") == "In 49’ too []"
+  expect proofread("'Arris Co.' and 'Arris.' too", elisions: "’arris.’ Co.’")
+    == "’Arris Co.’ and ’Arris.’ too []"
+}
+
+// A # stands where a listed ending has its effect.
+table Phrase | typed: Str {
+  clipped    | " comin#'"
+  possessive | " *Joneses*#'"
+  stop       | " Bros.#'"
+  both       | " #'avin#'"
+  single     | "'"
+  double     | "\""
+  space      | " "
+  word       | "boys"
+  comma      | ","
+  dash       | " -"
+  paragraph  | "\n\n"
+}
+
+test "an ending does what an apostrophe's code does" (phrases: List<Phrase>, style: Style) {
+  draft = phrases.map(phrase => phrase.typed).join("")
+  listed = run([draft.replace("#", "").into_bytes()], style, endings)
+  coded = run([draft.replace("#", `\`).into_bytes()], style)
+  expect listed.text == coded.text
+  expect listed.queries.map(query => (query.concern, query.at.line))
+    == coded.queries.map(query => (query.concern, query.at.line))
+}
+
+test "a malformed ending is refused" {
+  bad = each(
+    "Bros..'",
+    "Bros.",
+    "Bros'.",
+    "comin''",
+    "''",
+    ".'",
+    "'.'",
+    "a.b'",
+    "a*'",
+    "comin‘",
+    `comin"`,
+  )
+  expect Filter.new(Style {}, "'ome {bad} ,") fails BadElision { index: 1 }
+}
