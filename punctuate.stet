@@ -36,7 +36,7 @@ pub spec fn Filter.queries(self) -> [Query] { @stream.queries() }
 pub spec fn Filter.settings(self) -> Settings { @stream.settings() }
 
 // Begins a manuscript. `elisions` has the author's own entries for the built-in list. They're in
-// UTF-8, with spaces or line breaks between them, as in "'ome 'Arry comin' Bros.'".
+// UTF-8, with spaces or line breaks between them, as in "'ome 'Arry comin' -cause".
 export fn Filter.new(style: Style, elisions: [u8] = "") -> Filter fails BadElision {
   claim succeeds == are_well_formed(elisions.word_list())
   claim if succeeds {

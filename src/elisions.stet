@@ -6,7 +6,7 @@ import ./spelling { first_word, folded, is_word_char, word_ends_at }
 import ./utf8 { decoded, encoded }
 import ./words { word_set }
 
-// An entry in the author's list is malformed, so it could never match.
+// An entry in the author's list is malformed, or takes off a word that isn't built in.
 pub data BadElision {
   // Its position in the list, counted from 0.
   index: Size,
@@ -14,7 +14,7 @@ pub data BadElision {
 
 pub BadElision is Shown {
   fn text(self) -> Text {
-    "elision {@index + 1} isn't a single word, as in 'ome, comin' or Bros.'"
+    "elision {@index + 1} isn't a word to add, as in 'ome, comin' or Bros.', or a built-in one to take off, as in -cause"
   }
 }
 
@@ -22,44 +22,60 @@ pub BadElision is Shown {
 // begin a speech, such as "er", "ow", "round" and "till".
 const built_in = "bout cause cos em ere gainst im n neath nuff scuse tain til tis tisn twas twasn tween twere tweren twill twixt twon twould twouldn"
 
-// The character at `at` is a straight single quote before a word that's built in or is in `own`.
+// The character at `at` is a straight single quote before a listed word.
 pub spec fn is_elision(text: [Char], at: Int, own: [u8]) -> Bool {
-  0 <= at < text.size and text[at] == '\'' and is_listed(folded(first_word(text[at + 1..])), own)
+  0 <= at < text.size
+    and text[at] == '\''
+    and is_listed(encoded(folded(first_word(text[at + 1..]))), own.word_list())
 }
 
-spec fn is_listed(word: [Char], own: [u8]) -> Bool {
-  built_in.word_list().has(encoded(word))
-    or any entry in own.word_list() { adds(entry) and entry_word(entry) == word }
+// It's added, or else is built in and isn't taken off. The word is folded, and in UTF-8.
+spec fn is_listed(word: [u8], entries: [List<u8>]) -> Bool {
+  is_added(word, entries) or (built_in.word_list().has(word) and not is_taken_off(word, entries))
 }
 
-spec fn entry_word(entry: [u8]) -> [Char] { folded(first_word(without_apostrophe(entry))) }
-
-spec fn after_word(entry: [u8]) -> [Char] {
-  rest = without_apostrophe(entry)
-  rest[first_word(rest).size..]
+// Entries such as ome, 'ome and 'avin' add an elision, but comin' doesn't.
+spec fn is_added(word: [u8], entries: [List<u8>]) -> Bool {
+  any entry in entries {
+    parts = parts_of(decoded(entry))
+    parts.word == word and not parts.has_hyphen and (parts.has_apostrophe or parts.rest.size == 0)
+  }
 }
 
-// The entry is an elision, as in ome, 'ome and 'avin', but not in comin'.
-spec fn adds(entry: [u8]) -> Bool {
-  decoded(entry).first() is some('\'' | '’') or after_word(entry).size == 0
+spec fn is_taken_off(word: [u8], entries: [List<u8>]) -> Bool {
+  any entry in entries {
+    parts = parts_of(decoded(entry))
+    parts.word == word and parts.has_hyphen
+  }
 }
 
-spec fn without_apostrophe(entry: [u8]) -> [Char] {
-  typed = decoded(entry)
-  if typed.first() is some('\'' | '’') { typed[1..] } else { typed }
+// An entry's parts, in the order that they're typed.
+spec data Parts { has_hyphen: Bool, has_apostrophe: Bool, word: List<u8>, rest: List<Char> }
+
+spec fn parts_of(entry: [Char]) -> Parts {
+  has_hyphen = entry.first() == '-'
+  has_apostrophe = entry.get(Int(has_hyphen)) is some('\'' | '’')
+  bare = entry[Int(has_hyphen) + Int(has_apostrophe)..]
+  word = first_word(bare)
+  Parts { has_hyphen, has_apostrophe, word: encoded(folded(word)), rest: bare[word.size..] }
 }
 
 pub spec fn are_well_formed(entries: [List<u8>]) -> Bool {
-  every entry in entries {
-    is_utf8(entry)
-      and entry_word(entry).size > 0
-      and after_word(entry) is [] | ['\'' | '’'] | ['.', '\'' | '’']
+  every entry in entries { is_utf8(entry) and is_well_formed(parts_of(decoded(entry))) }
+}
+
+spec fn is_well_formed(parts: Parts) -> Bool {
+  if parts.has_hyphen {
+    return built_in.word_list().has(parts.word) and parts.rest.size == 0
   }
+
+  parts.word.size > 0 and parts.rest is [] | ['\'' | '’'] | ['.', '\'' | '’']
 }
 
 // The brief's own example, in case `is_elision` were never true.
 pub proof fn tis_is_an_elision(text: [Char], own: [u8]) {
   require text is ['\'', 't' | 'T', 'i' | 'I', 's' | 'S', ' ' | ',' | '.' | '-' | '"' | '\n', ..]
+  require not is_taken_off("tis", own.word_list())
 
   claim is_elision(text, 0, own)
 
@@ -73,37 +89,39 @@ pub type Elisions {
   endings: Set<Text>,
   pub readonly own: ProofOnly<List<u8>>,
 }
-  claim every word in built_in.word_list() { @words.has(word) }
-  claim every entry in @own.word_list() { not adds(entry) or has_entry(@words, entry) }
+  claim every word: Text { @words.has(word) == is_listed(word, @own.word_list()) }
 
-spec fn has_entry(words: Set<Text>, entry: [u8]) -> Bool {
-  any word in words { word.bytes == encoded(entry_word(entry)) }
-}
-
-// Returns the built-in list with the author's own entries, such as 'ome, ome, comin' and Bros.'.
+// Returns the built-in list with the author's own entries, such as 'ome, ome, comin' and -cause.
 pub fn Elisions.new(own: [u8]) -> Elisions {
   claim succeeds == are_well_formed(own.word_list())
   claim if succeeds { result.own == own }
 
-  var words = word_set(built_in), endings = Set<Text>()
+  known = word_set(built_in)
+  var added = Set<Text>(), taken_off = Set<Text>(), endings = Set<Text>()
   for index, entry in own.words().list() {
     invariant are_well_formed(own.word_list()[..index])
-    invariant every known in built_in.word_list() { words.has(known) }
-    invariant every earlier in own.word_list()[..index] {
-      not adds(earlier) or has_entry(words, earlier)
+    invariant every word: Text { added.has(word) == is_added(word, own.word_list()[..index]) }
+    invariant every word: Text {
+      taken_off.has(word) == is_taken_off(word, own.word_list()[..index])
     }
 
     typed = entry.utf8()?.char_list() else fail BadElision { index }
     prove typed == decoded(entry)
-    parsed = Entry.of(typed) else fail BadElision { index }
-    if parsed.is_elision { words.add(parsed.word) }
-    if parsed.ending is some(ending) { endings.add(ending) }
+    has_hyphen = typed.first() == '-'
+    parsed = Entry.of(typed[Int(has_hyphen)..]) else fail BadElision { index }
+    if has_hyphen {
+      if parsed.ending is not none or not known.has(parsed.word) { fail BadElision { index } }
+      taken_off.add(parsed.word)
+    } else {
+      if parsed.is_elision { added.add(parsed.word) }
+      if parsed.ending is some(ending) { endings.add(ending) }
+    }
   }
 
-  Elisions { words, endings, own: proof_only(own) }
+  Elisions { words: known.difference(taken_off).union(added), endings, own: proof_only(own) }
 }
 
-// What one entry of the author's list says about a word, whose case is folded.
+// An entry of the author's list, after any hyphen. Its case is folded.
 type Entry { word: Text, is_elision: Bool, ending: Text? = none }
 
 fn Entry.of(typed: [Char]) -> Entry? {
@@ -124,7 +142,7 @@ fn Entry.of(typed: [Char]) -> Entry? {
 pub fn Elisions.begins_at(self, text: [Char], at: Size) -> Bool {
   require at < text.size
 
-  claim if is_elision(text, at, @own) { result }
+  claim result == is_elision(text, at, @own)
 
   text[at] == '\'' and @words.has(chars.word_at(text, at + 1))
 }

@@ -124,7 +124,7 @@ pub fn find(text: [Char], plain: [Char], start: Position, elisions: Elisions) ->
       leaning = if code is some(settled) {
         leaning_for(settled)
       } else {
-        leaning_of(plain, plain_at, cluster)
+        leaning_of(plain, plain_at, cluster, elisions)
       }
 
       marks.push(Mark {
@@ -212,7 +212,7 @@ table leaning_between(before: Side, after: Side) -> Leaning {
   :punctuation | _     => :either
 }
 
-fn leaning_of(text: [Char], at: Size, cluster: Cluster) -> Leaning {
+fn leaning_of(text: [Char], at: Size, cluster: Cluster, elisions: Elisions) -> Leaning {
   require at < text.size
 
   claim if text[at] is '’' | '”' { result is :closes | :may_close(_) | :neither }
@@ -225,7 +225,8 @@ fn leaning_of(text: [Char], at: Size, cluster: Cluster) -> Leaning {
   match text[at] {
     '“' | '‘' => :opens
     '”' => :closes
-    '\'' | '’' if is_inside_word(text, at, cluster) or words.ends_link(text, at) => :neither
+    '\'' | '’' if is_inside_word(text, at, cluster) or words.ends_link(text, at, elisions) =>
+      :neither
     _ if is_measure(text, at) => :may_close(measures.closing_odds(text, at))
     '"' => leaning
     '’' if leaning == :opens or (leaning == :either and cluster.after == :word) => :neither

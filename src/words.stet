@@ -2,6 +2,7 @@
 
 import unicode
 import ./chars
+import ./elisions { Elisions }
 
 // How likely a mark is to be a quote.
 pub type Odds = unlikely | likely
@@ -70,13 +71,16 @@ fn ends_contraction(text: [Char], end: Size) -> Bool {
 }
 
 // Returns true for the last mark in "rock 'n' roll" or "cup o' tea", where a quotation can't end.
-pub fn ends_link(text: [Char], at: Size) -> Bool {
+// If 'n has been taken off the list, the mark before it may be a quote, and then so may this one.
+pub fn ends_link(text: [Char], at: Size, elisions: Elisions) -> Bool {
   require at < text.size
 
   start = chars.run_start(text, at, chars.is_word)
   word = chars.word_at(text, start)
   is_link = if chars.at(text, start - 1) is '\'' | '’' {
-    word == "n" and not ends_contraction(text, at)
+    word == "n"
+      and (text[start - 1] == '’' or elisions.begins_at(text, start - 1))
+      and not ends_contraction(text, at)
   } else {
     links.has(word) and chars.at(text, start - 1).is_space() and unicode.is_lower(text[start])
   }

@@ -3,7 +3,7 @@
 import ../punctuate { Filter }
 import ../src/elisions { BadElision }
 import ../src/style { Style }
-import ./helpers { proofread, run }
+import ./helpers { proofread, run, typeset }
 
 const endings = "Bros.' comin' Joneses' 'avin'"
 
@@ -85,4 +85,44 @@ test "a malformed ending is refused" {
     `comin"`,
   )
   expect Filter.new(Style {}, "'ome {bad} ,") fails BadElision { index: 1 }
+}
+
+test "a word that's taken off the list can begin a quotation" {
+  draft = each("", `\<`) + "'Cause and effect,' he said. 'Tis so."
+  expect proofread(draft, elisions: each("-cause", "-'cause", "-’CAUSE", "-cause -cause cause'"))
+    == "“Cause and effect,” he said. ’Tis so. []"
+}
+
+expect proofread(`51°30\#'N`, elisions: "-n") == "51°30′N []"
+
+test "a word that's taken off is judged like any unlisted word" {
+  (word, unlisted) = each(("cause", "pause"), ("Tis", "Tip"), ("n", "k"), ("N", "K"))
+  draft =
+    each("Just '# so.", "'# so.", "The '# so' ran.", "The '#' is mute.", `"Go '# so."`, "51°30'#")
+  expect typeset(draft.replace("#", word), elisions: "-{word}")
+    == typeset(draft.replace("#", unlisted)).replace(unlisted, word)
+}
+
+expect proofread("rock 'n' roll", elisions: "-n") == "rock “n” roll [doubtful_quote 1:8]"
+
+test "a word that's also added stays listed, whatever the order" {
+  added = each("'cause", "CAUSE", "'cause'")
+  list = each("{added} -cause", "-cause {added}", "-cause {added} -cause")
+  expect proofread("Just 'cause. 'Cause so.", elisions: list) == "Just ’cause. ’Cause so. []"
+}
+
+test "only a built-in elision can be taken off" {
+  bad = each(
+    "-horse",
+    "-ome",
+    "- -tis",
+    "-'",
+    "--tis",
+    "'-tis",
+    "-tis'",
+    "-'n'",
+    "-tis.",
+    "-tain't",
+  )
+  expect Filter.new(Style {}, "'ome {bad}") fails BadElision { index: 1 }
 }

@@ -16,7 +16,8 @@ static const char usage[] =
   "  --quotes=double-first|single-first|as-typed\n"
   "  --dashes=closed-em|spaced-en|spaced-em\n"
   "  --ellipses=one-character|spaced-dots\n"
-  "  --elisions=WORDS   more words that take an apostrophe, as in \"'ome comin' Bros.'\"\n"
+  "  --elisions=WORDS   more words that take an apostrophe, as in \"'ome comin' Bros.'\",\n"
+  "                     and built-in ones to take off the list, as in -cause\n"
   "  --line-paragraphs  each line is a paragraph\n";
 
 static bool read_options(int count, char **args, punctuate_Style *style, const char **elisions) {
@@ -80,8 +81,8 @@ int main(int count, char **args) {
   punctuate_Bytes words = {(const uint8_t *)elisions, strlen(elisions)};
   punctuate_FilterOrBadElision made = punctuate_Filter_new(&style, words);
   if (made.kind == punctuate_FilterOrBadElision_failed) {
-    fprintf(stderr, "export: elision %lld isn't a single word, as in 'ome, comin' or Bros.'\n",
-            (long long)made.failed.index + 1);
+    fprintf(stderr, "export: elision %lld isn't a word to add, as in 'ome, comin' or Bros.', "
+            "or a built-in one to take off, as in -cause\n", (long long)made.failed.index + 1);
     return EXIT_FAILED;
   }
 

@@ -50,9 +50,16 @@ class ExportTest(unittest.TestCase):
         message = "1:23: This code was ignored, since it's on a listed elision. The word can be taken off the list.\n"
         self.assertEqual(export(r"The 'dogs\>' ran at \<'em."), (1, "The “dogs” ran at ’em.", message))
 
+    def test_list_entries(self):
+        self.assertEqual(export("'Cause I'm comin'.'", "--elisions=-cause comin'"), (0, "“Cause I’m comin’.”", ""))
+
     def test_a_bad_elision(self):
-        message = "export: elision 2 isn't a single word, as in 'ome, comin' or Bros.'\n"
+        message = (
+            "export: elision 2 isn't a word to add, as in 'ome, comin' or Bros.', "
+            "or a built-in one to take off, as in -cause\n"
+        )
         self.assertEqual(export("", "--elisions=ome a,b"), (2, "", message))
+        self.assertEqual(export("", "--elisions='ome -horse"), (2, "", message))
         self.assertEqual(export("", b"--elisions=ome \xe9"), (2, "", message))
 
     def test_an_unknown_option(self):
