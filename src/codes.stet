@@ -24,8 +24,6 @@ pub fn before(text: [Char], at: Size) -> Code? {
 
 // Returns a paragraph without its codes.
 pub fn strip(text: [Char]) -> List<Char> {
-  if not text.has('\\') { return copy text }
-
   var plain = List<Char>(), depth: Size = 0
   for at, c in text {
     if depth == 0 and before(text, at) is some(code) { plain.truncate(plain.size - code.size) }

@@ -7,7 +7,7 @@ import ./codes { Code }
 import ./elisions { Elisions }
 import ./measures { is_measure }
 import ./outline { outline }
-import ./queries { Position }
+import ./queries { Position, Query }
 import ./verbatim
 import ./words { Odds }
 
@@ -38,8 +38,6 @@ pub data Mark {
   is_leading: Bool,
   // A word follows it, with no space between them.
   is_before_word: Bool,
-  // It begins a listed elision, but its code says that it isn't an apostrophe.
-  is_overruled: Bool,
 }
 
 pub spec fn Mark.can_open(self) -> Bool { @leaning is :opens | :either | :may_open(_) }
@@ -86,8 +84,14 @@ pub spec fn last_double(marks: [Mark]) -> Int? {
 
 // Returns the marks that are outside verbatim passages, straight or curly. `start` is where the
 // paragraph begins in the draft. Marks are placed in `text`, but are judged in `plain`, which is
-// the same paragraph without its codes.
-pub fn find(text: [Char], plain: [Char], start: Position, elisions: Elisions) -> List<Mark> {
+// the same paragraph without its codes. Each code that's ignored gets a query in `overruled`.
+pub fn find(
+  text: [Char],
+  plain: [Char],
+  start: Position,
+  elisions: Elisions,
+  edit overruled: List<Query>,
+) -> List<Mark> {
   claim result.size == places(text).size
   claim every mark in result {
     any at in 0..text.size { mark.is_at(text, at, start) }
@@ -121,6 +125,10 @@ pub fn find(text: [Char], plain: [Char], start: Position, elisions: Elisions) ->
       kind: Kind = if c is '"' | '“' | '”' { :double } else { :single }
       is_curly = not chars.is_straight_quote(c)
       code = deciding_code(typed, plain, plain_at, elisions)
+      if typed is not none and typed != code {
+        overruled.push(Query.new(:overruled_code, position))
+      }
+
       leaning = if code is some(settled) {
         leaning_for(settled)
       } else {
@@ -139,7 +147,6 @@ pub fn find(text: [Char], plain: [Char], start: Position, elisions: Elisions) ->
         is_mid_sentence: cluster.is_mid_sentence,
         is_leading: plain_at < leading_end,
         is_before_word: cluster.after == :word,
-        is_overruled: typed is not none and typed != code,
       })
     }
 

@@ -65,8 +65,10 @@ pub fn Quotes.curl(edit self, text: [Char], start: Position) -> Batch {
   claim may_curl(text, result.text, @elisions.own)
   claim asks_rightly(old @dialogue, text, Place.of(start), result.queries, @dialogue)
 
-  plain = codes.strip(text)
-  found = marks.find(text, plain, start, @elisions)
+  // Most paragraphs have no backslash, and needn't be copied.
+  plain: [Char] = if text.has('\\') { codes.strip(text) } else { text }
+  var overruled = List<Query>()
+  found = marks.find(text, plain, start, @elisions, edit overruled)
 
   // Speech runs on past extra blank lines, and past a verbatim paragraph, such as a verse.
   paired = if verbatim.has_prose(text) {
@@ -76,14 +78,10 @@ pub fn Quotes.curl(edit self, text: [Char], start: Position) -> Batch {
   }
 
   glyphs = choose_glyphs(found, paired, @style, edit @is_kind_fixed)
-  Batch { text: write(plain, glyphs, @elisions), queries: overruled_codes(found) + paired.queries }
+  Batch { text: write(plain, glyphs, @elisions), queries: overruled + paired.queries }
 }
 
 pub fn Quotes.finish(self, edit queries: List<Query>) { @dialogue.finish(edit queries) }
-
-fn overruled_codes(found: [Mark]) -> List<Query> {
-  found.filter(mark => mark.is_overruled).map(mark => Query.new(:overruled_code, mark.position))
-}
 
 // Returns a glyph for each mark. `is_fixed` carries over from one paragraph to the next.
 fn choose_glyphs(
