@@ -5,6 +5,7 @@ must only panic explicitly
 
 import ./src/asking { are_queries_right }
 import ./src/changes { Settings, may_become }
+import ./src/coding { uncoded }
 import ./src/counts
 import ./src/decoder { Decoder, NotUtf8 }
 import ./src/elisions { BadElision, Elisions, are_well_formed }
@@ -74,8 +75,8 @@ pub spec fn keeps_rules(taken: [u8], returned: [u8], queries: [Query], settings:
   book = decoded(returned)
   is_utf8(taken)
     and is_utf8(returned)
-    and outline(book) == outline(draft)
-    and may_become(draft, book, settings)
+    and outline(book) == outline(uncoded(draft))
+    and may_become(uncoded(draft), book, settings)
     and is_finished(book)
     and (not is_finished(draft) or returned == taken)
     and are_queries_right(queries, draft)

@@ -41,10 +41,17 @@ pub spec fn points_at_mark(query: Query, text: [Char], start: Place) -> Bool {
       :unopened_speech => c is '\'' | '"' | '’' | '”'
       :doubtful_quote => c is '\'' | '’'
       :overruled_code => c == '\''
-      :split_pause => c is '.' | '-'
+      :split_pause => c is '.' | '-' and ends_in_indent(text[..at])
       :unclosed_verbatim => false
     }
   }
+}
+
+// The text's last line has only blanks.
+pub spec fn ends_in_indent(text: [Char]) -> Bool {
+  last = text.last() else return true
+  last == '\n'
+    or ((last.is_space() or last == '\u{feff}') and ends_in_indent(text[..text.size - 1]))
 }
 
 pub spec fn points_at_open_brace(query: Query, draft: [Char]) -> Bool {
@@ -100,9 +107,19 @@ pub proof fn pointing_joins(query: Query, before: [Char], after: [Char]) {
     whole[before.size + at] == c
       and is_prose(whole, before.size + at) == is_prose(after, at)
       and Place {}.after(whole[..before.size + at]) == Place {}.after(before).after(after[..at])
+      and ends_in_indent(whole[..before.size + at]) == ends_in_indent(after[..at])
   } by {
     outlines_join(before, after[..at])
+    indents_join(before, after[..at])
   }
+}
+
+proof fn indents_join(before: [Char], after: [Char]) {
+  require ends_at_break(before)
+
+  claim ends_in_indent(before + after) == ends_in_indent(after)
+
+  if after.size > 0 { indents_join(before, after[..after.size - 1]) }
 }
 
 // A dot or a hyphen is in the same place before and after the quotes are curled.
@@ -123,6 +140,7 @@ pub proof fn curling_keeps_pauses(
   prove every at in 0..draft.size {
     is_prose(curled, at) == is_prose(draft, at)
       and start.after(curled[..at]) == start.after(draft[..at])
+      and ends_in_indent(curled[..at]) == ends_in_indent(draft[..at])
   } by {
     curling_keeps_braces(draft, curled, at, elisions)
   }

@@ -65,10 +65,11 @@ pub spec fn are_well_formed(entries: [List<u8>]) -> Bool {
 }
 
 spec fn is_well_formed(parts: Parts) -> Bool {
-  if parts.has_hyphen {
-    return built_in.word_list().has(parts.word) and parts.rest.size == 0
-  }
+  is_one_word(parts)
+    and (not parts.has_hyphen or (built_in.word_list().has(parts.word) and parts.rest.size == 0))
+}
 
+spec fn is_one_word(parts: Parts) -> Bool {
   parts.word.size > 0 and parts.rest is [] | ['\'' | '’'] | ['.', '\'' | '’']
 }
 
@@ -107,9 +108,8 @@ pub fn Elisions.new(own: [u8]) -> Elisions {
 
     typed = entry.utf8()?.char_list() else fail BadElision { index }
     prove typed == decoded(entry)
-    has_hyphen = typed.first() == '-'
-    parsed = Entry.of(typed[Int(has_hyphen)..]) else fail BadElision { index }
-    if has_hyphen {
+    parsed = Entry.of(typed) else fail BadElision { index }
+    if parsed.has_hyphen {
       if parsed.ending is not none or not known.has(parsed.word) { fail BadElision { index } }
       taken_off.add(parsed.word)
     } else {
@@ -121,19 +121,31 @@ pub fn Elisions.new(own: [u8]) -> Elisions {
   Elisions { words: known.difference(taken_off).union(added), endings, own: proof_only(own) }
 }
 
-// An entry of the author's list, after any hyphen. Its case is folded.
-type Entry { word: Text, is_elision: Bool, ending: Text? = none }
+// An entry of the author's list, with its case folded.
+type Entry { has_hyphen: Bool, word: Text, is_elision: Bool, ending: Text? = none }
 
 fn Entry.of(typed: [Char]) -> Entry? {
-  has_apostrophe = typed.first() is some('\'' | '’')
-  rest = if has_apostrophe { typed[1..] } else { typed }
+  spec parts = parts_of(typed)
+
+  claim (result is not none) == is_one_word(parts)
+  claim if result is some(entry) {
+    entry.has_hyphen == parts.has_hyphen
+      and entry.word.bytes == parts.word
+      and entry.is_elision == (parts.has_apostrophe or parts.rest.size == 0)
+      and (entry.ending is none) == (parts.rest.size == 0)
+  }
+
+  has_hyphen = typed.first() == '-'
+  has_apostrophe = typed.get(Int(has_hyphen)) is some('\'' | '’')
+  rest = typed[Int(has_hyphen) + Int(has_apostrophe)..]
   end = chars.run_end(rest, 0, chars.is_word)
+  proof word_ends_at(rest, end)
   if end == 0 { return none }
   word = chars.word_at(rest, 0)
   match rest[end..] {
-    [] => Entry { word, is_elision: true }
-    ['\'' | '’'] => Entry { word, is_elision: has_apostrophe, ending: word }
-    ['.', '\'' | '’'] => Entry { word, is_elision: has_apostrophe, ending: word + "." }
+    [] => Entry { has_hyphen, word, is_elision: true }
+    ['\'' | '’'] => Entry { has_hyphen, word, is_elision: has_apostrophe, ending: word }
+    ['.', '\'' | '’'] => Entry { has_hyphen, word, is_elision: has_apostrophe, ending: word + "." }
     else => none
   }
 }

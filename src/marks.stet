@@ -1,9 +1,12 @@
 // Finds a paragraph's quote marks, and judges each one by its code or the characters around it.
 
-import ./asking { Place, last_double_quote, plainly_opens }
+import ./asking { Place, last_double_quote, plainly_opens, points_at_mark }
 import ./changes { is_prose }
 import ./chars { is_gap }
 import ./codes { Code }
+import ./coding {
+  code_at, code_size, uncoded, uncoding_keeps_braces, uncoding_keeps_mark, uncoding_step,
+}
 import ./elisions { Elisions }
 import ./measures { is_measure }
 import ./outline { outline }
@@ -63,6 +66,18 @@ pub proof fn places_grow(text: [Char], end: Int) {
   if end < text.size { places_grow(text[..text.size - 1], end) }
 }
 
+pub proof fn uncoding_keeps_places(text: [Char]) {
+  claim places(uncoded(text)).size == places(text).size
+
+  if text.size == 0 { return }
+  at = text.size - 1
+  before = text[..at - code_size(code_at(text, at))]
+  uncoding_step(text, at)
+  uncoding_keeps_braces(before)
+  uncoding_keeps_places(before)
+  prove places(text[..at]).size == places(before).size
+}
+
 // The mark is the one at `at`, in a text that begins at `start`.
 pub spec fn Mark.is_at(self, text: [Char], at: Int, start: Position) -> Bool {
   0 <= at < text.size
@@ -92,6 +107,9 @@ pub fn find(
   elisions: Elisions,
   edit overruled: List<Query>,
 ) -> List<Mark> {
+  proved require plain == uncoded(text), overruled.is_empty()
+
+  claim every query in overruled { points_at_mark(query, text, Place.of(start)) }
   claim result.size == places(text).size
   claim every mark in result {
     any at in 0..text.size { mark.is_at(text, at, start) }
@@ -104,20 +122,27 @@ pub fn find(
 
   var marks = List<Mark>(), depth: Size = 0, cluster = Cluster { end: 0, before: :gap, after: :gap }
   var position = start, left_out: Size = 0
+  spec var passed = 0  // The end of the latest mark.
   leading_end = chars.run_end(plain, 0, c => is_gap(c) or is_in_cluster(c))
   for at, c in text {
     invariant depth <= at and depth == outline(text[..at]).open_braces
     invariant Place.of(start).after(text[..at]) == Place.of(position)
-    invariant cluster.end <= text.size
-      and (cluster.end <= at
-        or (at > 0 and every i in at - 1..cluster.end { is_in_cluster(text[i]) }))
+    invariant left_out <= passed <= at and (passed == 0 or chars.is_quote(text[passed - 1]))
+    invariant uncoded(text[..at]).size == at - left_out
+    invariant cluster.end <= plain.size
+      and (cluster.end <= passed - left_out
+        or (passed > left_out
+          and every i in passed - left_out - 1..cluster.end { is_in_cluster(plain[i]) }))
 
     invariant (last_double(marks) is none) == (last_double_quote(text[..at]) is none)
     invariant if last_double(marks) is some(index) and last_double_quote(text[..at]) is some(i) {
       marks[index].is_at(text, i, start)
     }
 
+    proof uncoding_step(text, at)
     if depth == 0 and chars.is_quote(c) {
+      proof uncoding_keeps_mark(text, at)
+      spec passed = at + 1
       typed = codes.before(text, at)
       left_out += typed?.size else 0
       plain_at = at - left_out

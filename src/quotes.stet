@@ -4,6 +4,7 @@ import ./asking { Place, last_double_quote, open_speech_line, points_at_mark, te
 import ./changes { may_curl, may_print_char }
 import ./chars
 import ./codes
+import ./coding { nothing_to_uncode, uncoded }
 import ./dialogue { Dialogue, Paired }
 import ./elisions { Elisions }
 import ./finished { is_curled, is_finished, scan_step }
@@ -59,14 +60,16 @@ pub spec fn asks_rightly(
 
 // Converts the next paragraph, which begins at `start` in the draft.
 pub fn Quotes.curl(edit self, text: [Char], start: Position) -> Batch {
-  claim outline(result.text) == outline(text)
+  claim outline(result.text) == outline(uncoded(text))
   claim is_curled(result.text)
   claim if is_finished(text) { result.text == text }
-  claim may_curl(text, result.text, @elisions.own)
+  claim may_curl(uncoded(text), result.text, @elisions.own)
   claim asks_rightly(old @dialogue, text, Place.of(start), result.queries, @dialogue)
 
   // Most paragraphs have no backslash, and needn't be copied.
   plain: [Char] = if text.has('\\') { codes.strip(text) } else { text }
+  proof if is_finished(text) or not text.has('\\') { nothing_to_uncode(text) }
+  proof marks.uncoding_keeps_places(text)
   var overruled = List<Query>()
   found = marks.find(text, plain, start, @elisions, edit overruled)
 

@@ -9,6 +9,7 @@ import ./asking {
 }
 import ./changes { Settings, may_become, paragraphs_join, passes_join }
 import ./chars
+import ./coding { uncoded, uncoding_joins, uncoding_keeps_braces, uncoding_keeps_pause }
 import ./dialogue { Dialogue }
 import ./elisions { Elisions }
 import ./finished { is_finished, scans_join }
@@ -36,8 +37,8 @@ pub type Stream {
 }
   claim @depth == outline(@paragraph).open_braces
   claim ends_at_break(@converted) and ends_at_break(@returned)
-  claim outline(@returned) == outline(@converted)
-  claim may_become(@converted, @returned, @converter.settings())
+  claim outline(@returned) == outline(uncoded(@converted))
+  claim may_become(uncoded(@converted), @returned, @converter.settings())
   claim is_finished(@returned)
   claim if is_finished(@converted) { @returned == @converted }
   claim Place.of(@converter.paragraph_start) == Place {}.after(@converted)
@@ -104,10 +105,14 @@ pub inline fn Stream.step(edit self, c: Char) -> Batch? {
 // Returns the last paragraph.
 pub fn Stream.finish(take self) -> Batch {
   // Words, paragraph breaks and verbatim passages never change.
-  claim outline((old self).book() + result.text) == outline((old self).draft())
+  claim outline((old self).book() + result.text) == outline(uncoded((old self).draft()))
 
   // It makes no change but those that changes.stet lists.
-  claim may_become((old self).draft(), (old self).book() + result.text, (old self).settings())
+  claim may_become(
+    uncoded((old self).draft()),
+    (old self).book() + result.text,
+    (old self).settings(),
+  )
 
   // Nothing is left to convert, and if nothing was, then nothing has changed.
   claim is_finished((old self).book() + result.text)
@@ -125,7 +130,16 @@ pub fn Stream.finish(take self) -> Batch {
 
   proof outlines_join(@converted, @paragraph)
   proof scans_join(@converted, @paragraph)
-  proof paragraphs_join(@converted, @returned, @paragraph, out.text, @converter.settings())
+  proof uncoding_joins(@converted, @paragraph)
+  proof uncoding_keeps_braces(@paragraph)
+  proof outlines_join(uncoded(@converted), uncoded(@paragraph))
+  proof paragraphs_join(
+    uncoded(@converted),
+    @returned,
+    uncoded(@paragraph),
+    out.text,
+    @converter.settings(),
+  )
   out
 }
 
@@ -153,7 +167,16 @@ fn Stream.flush(edit self) -> Batch {
   out = @converter.convert(@paragraph, @position)
   proof outlines_join(@converted, @paragraph)
   proof scans_join(@converted, @paragraph)
-  proof paragraphs_join(@converted, @returned, @paragraph, out.text, @converter.settings())
+  proof uncoding_joins(@converted, @paragraph)
+  proof uncoding_keeps_braces(@paragraph)
+  proof outlines_join(uncoded(@converted), uncoded(@paragraph))
+  proof paragraphs_join(
+    uncoded(@converted),
+    @returned,
+    uncoded(@paragraph),
+    out.text,
+    @converter.settings(),
+  )
   proof stays_right(
     @asked,
     old @converter.quotes.dialogue,
@@ -171,7 +194,7 @@ fn Stream.flush(edit self) -> Batch {
 
 // Converts the next paragraph, which ends at `end` in the draft.
 fn Converter.convert(edit self, text: [Char], end: Position) -> Batch {
-  claim may_become(text, result.text, @settings()) and @settings() == (old self).settings()
+  claim may_become(uncoded(text), result.text, @settings()) and @settings() == (old self).settings()
   claim @paragraph_start == end
   claim asks_rightly(
     old @quotes.dialogue,
@@ -180,7 +203,7 @@ fn Converter.convert(edit self, text: [Char], end: Position) -> Batch {
     result.queries,
     @quotes.dialogue,
   )
-  claim outline(result.text) == outline(text)
+  claim outline(result.text) == outline(uncoded(text))
   claim is_finished(result.text)
   claim if is_finished(text) { result.text == text }
 
@@ -189,8 +212,18 @@ fn Converter.convert(edit self, text: [Char], end: Position) -> Batch {
   // Quotes come first, since the spaces around a dash depend on which way they face.
   curled = @quotes.curl(text, start)
   out = pauses.typeset(curled.text, @style)
-  proof passes_join(text, curled.text, text.size, out, @settings())
+  proof passes_join(uncoded(text), curled.text, curled.text.size, out, @settings())
   split = wraps.split_pauses(curled.text, start)
-  proof curling_keeps_pauses(split, text, curled.text, Place.of(start), @quotes.elisions.own)
+  proof curling_keeps_pauses(
+    split,
+    uncoded(text),
+    curled.text,
+    Place.of(start),
+    @quotes.elisions.own,
+  )
+  prove every query in split { points_at_mark(query, text, Place.of(start)) } by {
+    uncoding_keeps_pause(query, text, Place.of(start))
+  }
+
   Batch { text: out, queries: curled.queries + split }
 }

@@ -33,7 +33,7 @@ const never_owned = word_set(
 )
 
 pub fn word_set(words: Str) -> Set<Text> {
-  claim every word in words.word_list() { result.has(word) }
+  claim every word: Text { result.has(word) == words.word_list().has(word) }
 
   var set = Set<Text>()
   for word in words.words() { set.add(word) }

@@ -1,7 +1,7 @@
 // Queries the dots and hyphens that a wrap has left at the start of a line, where pauses.stet
 // doesn't take them for a pause.
 
-import ./asking { Place, points_at_mark }
+import ./asking { Place, ends_in_indent, points_at_mark }
 import ./changes { is_prose }
 import ./chars
 import ./outline { outline }
@@ -16,6 +16,7 @@ type LineStart { at: Size, position: Position }
 spec fn LineStart.is_in(self, text: [Char], start: Position) -> Bool {
   text.get(@at) is some('.' | '-')
     and is_prose(text, @at)
+    and ends_in_indent(text[..@at])
     and Place.of(start).after(text[..@at]) == Place.of(@position)
 }
 
@@ -54,6 +55,7 @@ fn line_starts(text: [Char], start: Position) -> List<LineStart> {
   for at, c in text {
     invariant depth <= at and depth == outline(text[..at]).open_braces
     invariant Place.of(start).after(text[..at]) == Place.of(position)
+    invariant is_in_indent == ends_in_indent(text[..at])
 
     if is_in_indent and depth == 0 and c is '.' | '-' { lines.push(LineStart { at, position }) }
     is_in_indent = c == '\n' or (is_in_indent and chars.is_blank(c))

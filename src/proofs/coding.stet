@@ -1,0 +1,122 @@
+// The lemmas that relate a draft to the same draft without its codes.
+
+part of coding
+
+// Reading one more character takes back its code, if it has one.
+pub proof fn uncoding_step(text: [Char], at: Int) {
+  require 0 <= at < text.size
+
+  spec size = code_size(code_at(text, at))
+
+  claim uncoded(text[..at]) == uncoded(text[..at - size]) + text[at - size..at]
+  claim uncoded(text[..at + 1]) == uncoded(text[..at - size]) + [text[at]]
+  claim outline(text[..at - size]).open_braces == outline(text[..at]).open_braces
+
+  prove code_at(text[..at + 1], at) == code_at(text, at)
+  if size == 2 {
+    prove uncoded(text[..at - 1]) == uncoded(text[..at - 2]) + [text[at - 2]]
+  }
+}
+
+// A cut that isn't inside a code or just after one leaves a beginning of the whole.
+pub proof fn uncoding_keeps_prefix(text: [Char], end: Int) {
+  require 0 <= end <= text.size, text.get(end - 1) is not some('\\' | '<' | '>' | '#')
+
+  claim uncoded(text[..end]).size <= uncoded(text).size
+  claim uncoded(text)[..uncoded(text[..end]).size] == uncoded(text[..end])
+
+  if end == text.size { return }
+  at = text.size - 1
+  uncoding_keeps_prefix(text[..at - code_size(code_at(text, at))], end)
+}
+
+pub proof fn uncoding_keeps_braces(text: [Char]) {
+  claim outline(uncoded(text)).open_braces == outline(text).open_braces
+
+  if text.size == 0 { return }
+  at = text.size - 1
+  uncoding_step(text, at)
+  uncoding_keeps_braces(text[..at - code_size(code_at(text, at))])
+}
+
+pub proof fn nothing_to_uncode(text: [Char]) {
+  require is_finished(text) or not text.has('\\')
+
+  claim uncoded(text) == text
+
+  if text.size > 0 { nothing_to_uncode(text[..text.size - 1]) }
+}
+
+pub proof fn codes_join(before: [Char], after: [Char], at: Int) {
+  require ends_at_break(before), 0 <= at < after.size
+
+  claim code_at(before + after, before.size + at) == code_at(after, at)
+
+  outlines_join(before, after[..at])
+}
+
+pub proof fn uncoding_joins(before: [Char], after: [Char]) {
+  require ends_at_break(before)
+
+  claim ends_at_break(uncoded(before))
+  claim uncoded(before + after) == uncoded(before) + uncoded(after)
+
+  uncoding_keeps_braces(before)
+  if after.size == 0 { return }
+  at = after.size - 1
+  codes_join(before, after, at)
+  uncoding_joins(before, after[..at - code_size(code_at(after, at))])
+}
+
+// Where a quote mark stands once the codes are left out.
+pub spec fn uncoded_index(text: [Char], at: Int) -> Int {
+  require 0 <= at < text.size
+
+  uncoded(text[..at + 1]).size - 1
+}
+
+pub proof fn uncoding_keeps_mark(text: [Char], at: Int) {
+  require text.get(at) is some('\'' | '"' | '‘' | '’' | '“' | '”')
+
+  spec index = uncoded_index(text, at)
+
+  claim uncoded(text).get(index) == text[at]
+  claim uncoded(text)[..index] == uncoded(text[..at - code_size(code_at(text, at))])
+  claim if plainly_opens(text, at) { plainly_opens(uncoded(text), index) }
+
+  uncoding_step(text, at)
+  uncoding_keeps_prefix(text, at + 1)
+  if text[at] == '"' and plainly_opens(text, at) {
+    uncoding_step(text, at + 1)
+    uncoding_keeps_prefix(text, at + 2)
+  }
+}
+
+// No code comes before a split pause on its line, so its column is the same without them.
+pub proof fn uncoding_keeps_pause(query: Query, text: [Char], start: Place) {
+  require query.concern == :split_pause, points_at_mark(query, uncoded(text), start)
+
+  claim points_at_mark(query, text, start)
+
+  at = text.size - 1
+  before = text[..at - code_size(code_at(text, at))]
+  if points_at_mark(query, uncoded(before), start) {
+    uncoding_keeps_pause(query, before, start)
+  } else {
+    uncoding_keeps_braces(before)
+    uncoding_keeps_indent(before, start)
+  }
+}
+
+proof fn uncoding_keeps_indent(text: [Char], start: Place) {
+  claim start.after(uncoded(text)).line == start.after(text).line
+  claim if ends_in_indent(uncoded(text)) {
+    ends_in_indent(text) and start.after(uncoded(text)) == start.after(text)
+  }
+
+  if text.size == 0 { return }
+  at = text.size - 1
+  size = code_size(code_at(text, at))
+  uncoding_keeps_indent(text[..at - size], start)
+  prove start.after(text[..at]).line == start.after(text[..at - size]).line
+}
