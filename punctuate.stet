@@ -5,7 +5,7 @@ must only panic explicitly
 
 import ./src/asking { are_queries_right }
 import ./src/changes { Settings, may_become }
-import ./src/coding { uncoded }
+import ./src/coding { obeys_codes, uncoded }
 import ./src/counts
 import ./src/decoder { Decoder, NotUtf8 }
 import ./src/elisions { BadElision, Elisions, are_well_formed }
@@ -77,6 +77,7 @@ pub spec fn keeps_rules(taken: [u8], returned: [u8], queries: [Query], settings:
     and is_utf8(returned)
     and outline(book) == outline(uncoded(draft))
     and may_become(uncoded(draft), book, settings)
+    and obeys_codes(draft, book, settings.elisions)
     and is_finished(book)
     and (not is_finished(draft) or returned == taken)
     and are_queries_right(queries, draft)

@@ -3,11 +3,13 @@
 part proofs/coding
 
 import ./asking { Place, ends_in_indent, plainly_opens, points_at_mark }
-import ./changes { is_prose }
+import ./changes { is_prose, may_curl, word_stops_at_break }
 import ./codes { Code }
+import ./elisions { is_elision }
 import ./finished { is_finished, scan_step }
-import ./outline { ends_at_break, outline, outlines_join }
+import ./outline { ends_at_break, is_quote_mark, outline, outlines_join }
 import ./queries { Query }
+import ./spelling { first_word, is_word_char }
 
 // The code that comes directly before the character at `at`.
 pub spec fn code_at(text: [Char], at: Int) -> Code? {
@@ -33,4 +35,31 @@ pub spec fn uncoded(text: [Char]) -> [Char] {
   last = text.last() else return []
   at = text.size - 1
   uncoded(text[..at - code_size(code_at(text, at))]) + [last]
+}
+
+// The book has the draft's quote marks and primes, one for one, and each is as its code says.
+pub spec fn obeys_codes(draft: [Char], book: [Char], elisions: [u8]) -> Bool {
+  marks_in(book).size == marks_in(draft).size and every at in 0..draft.size {
+    if binding_code(draft, at, elisions) is some(code) {
+      marks_in(book).get(marks_in(draft[..at]).size) is some(printed)
+        and obeys(printed, code, draft[at])
+    }
+  }
+}
+
+pub spec fn marks_in(text: [Char]) -> [Char] { text.filter(c => is_quote_mark(c)) }
+
+// A listed elision is the only thing that overrules a code.
+pub spec fn binding_code(draft: [Char], at: Int, elisions: [u8]) -> Code? {
+  if is_elision(draft, at, elisions) { none } else { code_at(draft, at) }
+}
+
+// The house style chooses whether a quote is single or double.
+pub spec fn obeys(printed: Char, code: Code, typed: Char) -> Bool {
+  match code {
+    :opening => printed is '‘' | '“'
+    :closing => printed is '’' | '”'
+    :apostrophe => printed == '’'
+    :prime => printed == if typed == '"' { '\u{2033}' } else { '′' }
+  }
 }

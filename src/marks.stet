@@ -5,7 +5,8 @@ import ./changes { is_prose }
 import ./chars { is_gap }
 import ./codes { Code }
 import ./coding {
-  code_at, code_size, uncoded, uncoding_keeps_braces, uncoding_keeps_mark, uncoding_step,
+  binding_code, code_at, code_size, uncoded, uncoding_keeps_elision, uncoding_keeps_braces,
+  uncoding_keeps_mark, uncoding_step,
 }
 import ./elisions { Elisions }
 import ./measures { is_measure }
@@ -89,6 +90,23 @@ pub spec fn Mark.is_at(self, text: [Char], at: Int, start: Position) -> Bool {
     and (@leaning == :opens or not plainly_opens(text, at))
 }
 
+// The mark has been judged as its code says, and `typed` is its character.
+pub spec fn Mark.heeds(self, code: Code, typed: Char) -> Bool {
+  (@kind == :double) == (typed == '"') and @is_measure == (code == :prime) and match code {
+    :opening => @leaning == :opens
+    :closing => @leaning == :closes
+    :apostrophe | :prime => @leaning == :neither
+  }
+}
+
+pub spec fn heed_codes(marks: [Mark], text: [Char], end: Int, elisions: [u8]) -> Bool {
+  every at in 0..min(end, text.size) {
+    if binding_code(text, at, elisions) is some(code) {
+      marks.get(places(text[..at]).size) is some(mark) and mark.heeds(code, text[at])
+    }
+  }
+}
+
 pub spec fn last_double(marks: [Mark]) -> Int? {
   claim if result is some(index) { 0 <= index < marks.size and marks[index].kind == :double }
   claim every later in (result else -1) + 1..marks.size { marks[later].kind == :single }
@@ -110,7 +128,7 @@ pub fn find(
   proved require plain == uncoded(text), overruled.is_empty()
 
   claim every query in overruled { points_at_mark(query, text, Place.of(start)) }
-  claim result.size == places(text).size
+  claim result.size == places(text).size and heed_codes(result, text, text.size, elisions.own)
   claim every mark in result {
     any at in 0..text.size { mark.is_at(text, at, start) }
   }
@@ -127,6 +145,7 @@ pub fn find(
   for at, c in text {
     invariant depth <= at and depth == outline(text[..at]).open_braces
     invariant Place.of(start).after(text[..at]) == Place.of(position)
+    invariant marks.size == places(text[..at]).size and heed_codes(marks, text, at, elisions.own)
     invariant left_out <= passed <= at and (passed == 0 or chars.is_quote(text[passed - 1]))
     invariant uncoded(text[..at]).size == at - left_out
     invariant cluster.end <= plain.size
@@ -142,6 +161,7 @@ pub fn find(
     proof uncoding_step(text, at)
     if depth == 0 and chars.is_quote(c) {
       proof uncoding_keeps_mark(text, at)
+      proof uncoding_keeps_elision(text, at, elisions.own)
       spec passed = at + 1
       typed = codes.before(text, at)
       left_out += typed?.size else 0

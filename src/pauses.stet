@@ -8,6 +8,7 @@ import ./changes {
   leading_spaces, may_become, may_print_pause, prefix_may_become,
 }
 import ./chars
+import ./coding { marks_in }
 import ./finished {
   DashTail, dots_stay, ends_lone_hyphen, has_at, is_curled, is_finished, is_margin, is_margin_char,
   is_printed, printed_pause_is_finished, scan, scan_step,
@@ -35,6 +36,7 @@ pub fn typeset(text: [Char], style: Style) -> List<Char> {
 
   claim may_become(text, result, settings)
   claim outline(result) == outline(text)
+  claim marks_in(result) == marks_in(text)
   claim is_finished(result)
   claim if is_finished(text) { result == text }
 
@@ -44,6 +46,7 @@ pub fn typeset(text: [Char], style: Style) -> List<Char> {
       and outline(out) == outline(text[..at])
       and depth == outline(out).open_braces
     invariant prefix_may_become(text, at, out, settings)
+    invariant marks_in(out) == marks_in(text[..at])
     invariant is_finished(out)
     invariant if is_finished(text) { out == text[..at] }
     invariant margin.end <= text.size and every i in at..margin.end { is_margin_char(text[i]) }

@@ -1,12 +1,18 @@
 // Replaces a paragraph's straight quotes with curly ones, and leaves out their codes.
 
+part proofs/quotes
+
 import ./asking { Place, last_double_quote, open_speech_line, points_at_mark, tells_of }
-import ./changes { may_curl, may_print_char }
+import ./changes { is_prose, may_curl, may_print_char }
 import ./chars
 import ./codes
-import ./coding { nothing_to_uncode, uncoded }
+import ./coding {
+  binding_code, code_at, code_size, nothing_to_uncode, obeys, obeys_codes, obeys_in_place,
+  paragraph_obeys_codes, uncoded, uncoded_index, uncoding_keeps_braces, uncoding_keeps_elision,
+  uncoding_keeps_mark, uncoding_step,
+}
 import ./dialogue { Dialogue, Paired }
-import ./elisions { Elisions }
+import ./elisions { Elisions, is_elision }
 import ./finished { is_curled, is_finished, scan_step }
 import ./marks { Kind, Mark }
 import ./outline { outline }
@@ -64,6 +70,7 @@ pub fn Quotes.curl(edit self, text: [Char], start: Position) -> Batch {
   claim is_curled(result.text)
   claim if is_finished(text) { result.text == text }
   claim may_curl(uncoded(text), result.text, @elisions.own)
+  claim obeys_codes(text, result.text, @elisions.own)
   claim asks_rightly(old @dialogue, text, Place.of(start), result.queries, @dialogue)
 
   // Most paragraphs have no backslash, and needn't be copied.
@@ -81,7 +88,9 @@ pub fn Quotes.curl(edit self, text: [Char], start: Position) -> Batch {
   }
 
   glyphs = choose_glyphs(found, paired, @style, edit @is_kind_fixed)
-  Batch { text: write(plain, glyphs, @elisions), queries: overruled + paired.queries }
+  curled = write(plain, glyphs, @elisions)
+  proof glyphs_obey_codes(text, found, glyphs, curled, @elisions.own)
+  Batch { text: curled, queries: overruled + paired.queries }
 }
 
 pub fn Quotes.finish(self, edit queries: List<Query>) { @dialogue.finish(edit queries) }
@@ -96,9 +105,20 @@ fn choose_glyphs(
   proved require every span in paired.spans { span.fits(found) }
 
   claim result.size == found.size
+  claim every index, mark in found {
+    if mark.leaning != :opens or any span in paired.spans { span.opener == index } {
+      suits(result[index], mark)
+    }
+  }
 
   var glyphs = found.map(unpaired), enclosing = List<Span>()
   for at, span in paired.spans {
+    invariant glyphs.size == found.size and every index, mark in found {
+      if mark.leaning != :opens or any done in paired.spans[..at] { done.opener == index } {
+        suits(glyphs[index], mark)
+      }
+    }
+
     while enclosing.last() is some(outer) and outer.end <= span.opener { _ = enclosing.pop() }
 
     // A curly mark is never changed, so its partner and the quotes nested with it have to suit it.
@@ -165,6 +185,7 @@ fn write(text: [Char], glyphs: [Glyph], elisions: Elisions) -> List<Char> {
   claim is_curled(result)
   claim if is_finished(text) { result == text }
   claim may_curl(text, result, elisions.own)
+  claim has_glyphs(result, text, glyphs, elisions.own)
 
   var out = List<Char>(), depth: Size = 0, next: Size = 0
   for at, c in text {
@@ -173,6 +194,8 @@ fn write(text: [Char], glyphs: [Glyph], elisions: Elisions) -> List<Char> {
       and depth == outline(out).open_braces
     invariant next == marks.places(text[..at]).size and next <= at
     invariant if is_finished(text) { out == text[..at] }
+
+    invariant has_glyphs(out, text, glyphs, elisions.own)
 
     // Whatever the glyphs are, each character so far has been printed as changes.stet allows.
     invariant every i in 0..at { may_print_char(text, i, out[i], elisions.own) }

@@ -9,7 +9,9 @@ import ./asking {
 }
 import ./changes { Settings, may_become, paragraphs_join, passes_join }
 import ./chars
-import ./coding { uncoded, uncoding_joins, uncoding_keeps_braces, uncoding_keeps_pause }
+import ./coding {
+  obeying_joins, obeys_codes, uncoded, uncoding_joins, uncoding_keeps_braces, uncoding_keeps_pause,
+}
 import ./dialogue { Dialogue }
 import ./elisions { Elisions }
 import ./finished { is_finished, scans_join }
@@ -39,6 +41,7 @@ pub type Stream {
   claim ends_at_break(@converted) and ends_at_break(@returned)
   claim outline(@returned) == outline(uncoded(@converted))
   claim may_become(uncoded(@converted), @returned, @converter.settings())
+  claim obeys_codes(@converted, @returned, @converter.settings().elisions)
   claim is_finished(@returned)
   claim if is_finished(@converted) { @returned == @converted }
   claim Place.of(@converter.paragraph_start) == Place {}.after(@converted)
@@ -114,6 +117,13 @@ pub fn Stream.finish(take self) -> Batch {
     (old self).settings(),
   )
 
+  // Each coded mark is printed as its code says.
+  claim obeys_codes(
+    (old self).draft(),
+    (old self).book() + result.text,
+    (old self).settings().elisions,
+  )
+
   // Nothing is left to convert, and if nothing was, then nothing has changed.
   claim is_finished((old self).book() + result.text)
   claim if is_finished((old self).draft()) { (old self).book() + result.text == (old self).draft() }
@@ -130,6 +140,7 @@ pub fn Stream.finish(take self) -> Batch {
 
   proof outlines_join(@converted, @paragraph)
   proof scans_join(@converted, @paragraph)
+  proof obeying_joins(@converted, @returned, @paragraph, out.text, @converter.settings().elisions)
   proof uncoding_joins(@converted, @paragraph)
   proof uncoding_keeps_braces(@paragraph)
   proof outlines_join(uncoded(@converted), uncoded(@paragraph))
@@ -167,6 +178,7 @@ fn Stream.flush(edit self) -> Batch {
   out = @converter.convert(@paragraph, @position)
   proof outlines_join(@converted, @paragraph)
   proof scans_join(@converted, @paragraph)
+  proof obeying_joins(@converted, @returned, @paragraph, out.text, @converter.settings().elisions)
   proof uncoding_joins(@converted, @paragraph)
   proof uncoding_keeps_braces(@paragraph)
   proof outlines_join(uncoded(@converted), uncoded(@paragraph))
@@ -195,6 +207,7 @@ fn Stream.flush(edit self) -> Batch {
 // Converts the next paragraph, which ends at `end` in the draft.
 fn Converter.convert(edit self, text: [Char], end: Position) -> Batch {
   claim may_become(uncoded(text), result.text, @settings()) and @settings() == (old self).settings()
+  claim obeys_codes(text, result.text, @settings().elisions)
   claim @paragraph_start == end
   claim asks_rightly(
     old @quotes.dialogue,

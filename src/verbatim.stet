@@ -13,7 +13,7 @@ pub fn depth_after(depth: Size, c: Char) -> Size {
 
 // Returns false if a paragraph has only verbatim passages and space.
 pub fn has_prose(text: [Char]) -> Bool {
-  claim result or every at, c in text { not is_prose(text, at) or c is not '"' | '“' | '”' }
+  claim result or every at, c in text { not is_prose(text, at) or not chars.is_quote(c) }
 
   var depth: Size = 0
   for at, c in text {

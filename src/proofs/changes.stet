@@ -156,7 +156,7 @@ proof fn piece_before_break(
   if draft[start] == '\'' { word_stops_at_break(draft[start + 1..], next) }
 }
 
-proof fn word_stops_at_break(text: [Char], next: [Char]) {
+pub proof fn word_stops_at_break(text: [Char], next: [Char]) {
   require text.last() == '\n'
 
   claim first_word(text + next) == first_word(text)

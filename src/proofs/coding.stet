@@ -24,6 +24,10 @@ pub proof fn uncoding_keeps_prefix(text: [Char], end: Int) {
 
   claim uncoded(text[..end]).size <= uncoded(text).size
   claim uncoded(text)[..uncoded(text[..end]).size] == uncoded(text[..end])
+  claim if end < text.size {
+    uncoded(text).get(uncoded(text[..end]).size) is some(next)
+      and (next == text[end] or (text[end] == '\\' and next is '\'' | '"'))
+  }
 
   if end == text.size { return }
   at = text.size - 1
@@ -119,4 +123,118 @@ proof fn uncoding_keeps_indent(text: [Char], start: Place) {
   size = code_size(code_at(text, at))
   uncoding_keeps_indent(text[..at - size], start)
   prove start.after(text[..at]).line == start.after(text[..at - size]).line
+}
+
+// A mark begins the same word with the codes as without them.
+pub proof fn uncoding_keeps_elision(text: [Char], at: Int, elisions: [u8]) {
+  require text.get(at) is some('\'' | '"' | '‘' | '’' | '“' | '”')
+
+  claim is_elision(uncoded(text), uncoded_index(text, at), elisions)
+    == is_elision(text, at, elisions)
+
+  uncoding_keeps_mark(text, at)
+  uncoding_keeps_word(text, at + 1)
+}
+
+proof fn uncoding_keeps_word(text: [Char], start: Int) {
+  require 0 <= start <= text.size, text.get(start - 1) is not some('\\' | '<' | '>' | '#')
+  decreases text.size - start
+
+  spec index = uncoded(text[..start]).size
+
+  claim index <= uncoded(text).size
+    and first_word(uncoded(text)[index..]) == first_word(text[start..])
+
+  uncoding_keeps_prefix(text, start)
+  if start < text.size and is_word_char(text[start]) {
+    uncoding_step(text, start)
+    uncoding_keeps_word(text, start + 1)
+  }
+}
+
+proof fn uncoding_keeps_marks(text: [Char]) {
+  claim marks_in(uncoded(text)) == marks_in(text)
+
+  if text.size == 0 { return }
+  at = text.size - 1
+  before = text[..at - code_size(code_at(text, at))]
+  uncoding_keeps_marks(before)
+  prove marks_in(text[..at]) == marks_in(before)
+}
+
+proof fn curling_keeps_marks(draft: [Char], curled: [Char], end: Int, elisions: [u8]) {
+  require may_curl(draft, curled, elisions), 0 <= end <= draft.size
+  decreases end
+
+  claim marks_in(curled[..end]).size == marks_in(draft[..end]).size
+
+  if end > 0 { curling_keeps_marks(draft, curled, end - 1, elisions) }
+}
+
+// Each coded mark is as its code says, in a text that has lost only its codes.
+pub spec fn obeys_in_place(text: [Char], curled: [Char], elisions: [u8]) -> Bool {
+  every at in 0..text.size {
+    if binding_code(text, at, elisions) is some(code) {
+      curled.get(uncoded_index(text, at)) is some(printed) and obeys(printed, code, text[at])
+    }
+  }
+}
+
+pub proof fn paragraph_obeys_codes(text: [Char], curled: [Char], elisions: [u8]) {
+  require may_curl(uncoded(text), curled, elisions), obeys_in_place(text, curled, elisions)
+
+  claim obeys_codes(text, curled, elisions)
+
+  uncoding_keeps_marks(text)
+  curling_keeps_marks(uncoded(text), curled, curled.size, elisions)
+  prove every at in 0..text.size {
+    if code_at(text, at) is not none {
+      marks_in(curled).get(marks_in(text[..at]).size) == curled.get(uncoded_index(text, at))
+    }
+  } by {
+    if code_at(text, at) is not none { mark_keeps_its_turn(text, curled, at, elisions) }
+  }
+}
+
+proof fn mark_keeps_its_turn(text: [Char], curled: [Char], at: Int, elisions: [u8]) {
+  require may_curl(uncoded(text), curled, elisions), text.get(at) is some('\'' | '"')
+
+  claim marks_in(curled).get(marks_in(text[..at]).size) == curled.get(uncoded_index(text, at))
+
+  index = uncoded_index(text, at)
+  uncoding_keeps_mark(text, at)
+  uncoding_keeps_marks(text[..at + 1])
+  uncoding_keeps_prefix(text, at + 1)
+  curling_keeps_marks(uncoded(text), curled, index + 1, elisions)
+  prove marks_in(curled)
+    == marks_in(curled[..index]) + [curled[index]] + marks_in(curled[index + 1..])
+}
+
+pub proof fn obeying_joins(
+  draft: [Char],
+  book: [Char],
+  next: [Char],
+  printed: [Char],
+  elisions: [u8],
+) {
+  require ends_at_break(draft),
+    obeys_codes(draft, book, elisions),
+    obeys_codes(next, printed, elisions)
+
+  claim obeys_codes(draft + next, book + printed, elisions)
+
+  whole = draft + next
+  prove every at in 0..draft.size {
+    binding_code(whole, at, elisions) == binding_code(draft, at, elisions)
+  } by {
+    if draft[at] == '\'' { word_stops_at_break(draft[at + 1..], next) }
+  }
+
+  prove every at in draft.size..whole.size {
+    binding_code(whole, at, elisions) == binding_code(next, at - draft.size, elisions)
+      and marks_in(whole[..at]).size
+        == marks_in(draft).size + marks_in(next[..at - draft.size]).size
+  } by {
+    codes_join(draft, next, at - draft.size)
+  }
 }
