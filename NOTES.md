@@ -65,7 +65,7 @@ None.
 - A passage counts as one word of its paragraph, even if it has blank lines. One that never closes runs to the end of the manuscript, which is then held in memory, and gets a query.
 - A `}` that closes nothing is plain text.
 
-**Known limits, where no code or entry settles the mark**
+**Known limits, without a code or an entry**
 - `'Hard Times' sold well.` at the start of a sentence is taken for a speech that hasn't closed, and isn't queried if the next paragraph begins with a single quote.
 - The quotes in `The 'ad campaigns' ran.` are taken for two apostrophes.
 - A possessive isn't known after a full stop, so `Warner Bros.' lot` looks like a speech's end, and leads to a false query.

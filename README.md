@@ -1,6 +1,6 @@
 # punctuate
 
-A library for C programs that turns a manuscript's straight quotes, hyphens and dots into book punctuation as the text streams through. It follows nested speech across paragraphs, tells closing quotes from possessives and dropped letters, and queries speech that never ends, doubtful closing quotes and pauses that a wrap has split.
+A library for C programs that turns a manuscript's straight quotes, hyphens and dots into book punctuation as the text streams through. It follows nested speech across paragraphs, tells closing quotes from possessives and dropped letters, and queries speech that never ends, doubtful closing quotes and pauses that a wrap has split. The author can settle a mark with a code, or a word with a list.
 
 ## Try it
 hosts/c/export.c is a small export tool that calls the library.
@@ -60,7 +60,7 @@ int main(void) {
 ```
 This prints `“Come ’ome, ’Arry – now.”`
 
-- `Filter_new` takes the style and the author's own elisions, which are added to the list in src/elisions.stet.
+- `Filter_new` takes the style and the author's list, which is described below.
 - `Filter_push` takes UTF-8 that's cut anywhere, and returns the paragraphs that are complete. It holds back only the current paragraph. A chunk that isn't UTF-8 is refused whole.
 - `Filter_finish` returns the rest, and frees the filter.
 - A query has a concern, a line and a column in the draft. `Query_message` words it for the author.
@@ -75,49 +75,77 @@ This prints `“Come ’ome, ’Arry – now.”`
 
 Text in `{braces}` is verbatim. NOTES.md says what counts as a dash, an ellipsis or a quote.
 
-## Queries
-| Concern | In C | What it points at |
-|-|-|-|
-| `unclosed_speech` | 0 | The first opening mark of a speech that never ends |
-| `unopened_speech` | 1 | A closing quote with no opening one |
-| `unclosed_verbatim` | 2 | A brace that never closes |
-| `doubtful_quote` | 3 | A single mark that was taken to close a quotation, but may be an apostrophe, as in `'We went to the Joneses' for tea.` Some right guesses get one too, such as `'friends'` |
-| `split_pause` | 4 | The rest of a `. . .`, or a dash typed as ` - `, that a wrap has left at a line's start. It stays as typed. Type `...` or `--`, which a wrap can't break |
+## Settling a mark
+A code goes directly before a straight quote, outside any verbatim passage, and settles just that mark.
 
-If a doubtful quote is a quote, type both marks of the pair curly, or use double quotes. If it's an apostrophe, supply the lost closing quote, or type it as `{’}`, since at the end of a word `’` is as doubtful as `'`. To settle a mark at the start of a word, type it curly.
+| Code | The mark | Draft | Result |
+|-|-|-|-|
+| `\<'` `\<"` | opens a quotation | `The \<'ad campaigns\>' ran.` | The “ad campaigns” ran. |
+| `\>'` `\>"` | closes one of its typed kind | `'Hard Times\>' sold well.` | “Hard Times” sold well. |
+| `\'` | is an apostrophe | `"\'Arry's here."` | “’Arry’s here.” |
+| `\#'` `\#"` | is a prime or a double prime | `"It was 12\#" or so."` | “It was 12″ or so.” |
+
+Any other backslash is plain text, even in `\"`. A listed elision such as 'tis gets its apostrophe whatever its code says.
+
+The result has no codes. A second run changes no text, but it may ask again about a mark that a code settled, so keep the codes in the draft and read the queries from that.
+
+## Settling a word
+The author's list is the second argument of `Filter_new`, or `--elisions` in the export tool. Its entries have spaces or line breaks between them, and match whole words in any case.
+
+| Entry | What it does |
+|-|-|
+| `'ome` or `ome` | Adds an elision, so a straight single mark before the word is always an apostrophe |
+| `comin'`, `Joneses'`, `Bros.'` | A straight single mark after that spelling is an apostrophe, unless it has a code |
+| `'avin'` | Counts as both `'avin` and `avin'` |
+| `-cause` or `-'cause` | Takes a built-in elision (src/elisions.stet) off the list, unless another entry adds it |
+
+Any other entry is refused, and so is taking off a word that isn't built in. The refusal has the first bad entry's position.
+
+## Queries
+| Concern | In C | What it points at | How to answer it |
+|-|-|-|-|
+| `unclosed_speech` | 0 | The first opening mark of a speech that never ends | Supply the lost quote. If it's there and was missed, code it with `\>`, or with `\<` where it reopens the speech. If the queried mark is an apostrophe, type `\'` |
+| `unopened_speech` | 1 | A closing quote with no opening one | Supply the opening quote, or code it with `\<` if it was missed. If the queried mark isn't a quote, type `\'`, `\#'` or `\#"` |
+| `unclosed_verbatim` | 2 | A brace that never closes | Type the `}`, or delete the `{` |
+| `doubtful_quote` | 3 | A single mark that was taken to close a quotation, but may be an apostrophe, as in `'We went to the Joneses' for tea.` Some right guesses get one too, such as `'friends'` | Type `\>'` if it's a quote. If it's an apostrophe, type `\'` or list the word, as in `Joneses'`. A curly mark has to be retyped straight |
+| `split_pause` | 4 | The rest of a `. . .`, or a dash typed as ` - `, that a wrap has left at a line's start. It stays as typed | Type `...` or `--`, which a wrap can't break. If it isn't a pause, put it in braces |
+| `overruled_code` | 5 | A mark that begins a listed elision, but is coded as something else, as in `\<'Cause and effect` | Take the word off the list, with `-cause` or by deleting your own entry. If it is an elision, delete the code |
 
 ## What can be wrong without a query
-Quotes are told from apostrophes by English spelling, and dashes from bullets by the lines around them.
+Quotes are told from apostrophes by English spelling, and dashes from bullets by the lines around them. A code or an entry corrects a wrong guess about a straight mark.
 - A quotation can close at a clipped word that isn't known (`'Gimme som' more.`), or at a measure that doesn't look like one (`"It was 12" or so.`), which hides a lost closing quote.
 - Quotes can be taken for apostrophes, as in `The 'ad campaigns' ran.` and `the letter 'n'`.
 - A speech that's left open isn't queried if the next paragraph begins with the same kind of quote. That covers a lost closing quote before another speaker, and `'Hard Times' sold well.`
-- `51°30'N` gets an apostrophe and not a prime, and `d--n` gets a dash.
+- `51°30'N` gets an apostrophe and not a prime, unless the list has `-n` and the mark is coded, and `d--n` gets a dash.
 - A dash that a wrap has left at a line's start is taken for a bullet after a colon, or if its paragraph has another. The last dot of a split `. . .` is taken for part of the next word if it touches it.
 - A curly mark makes a speech keep its typed kind of quote from that paragraph on. The earlier paragraphs have gone out already in the house style, so such a speech can still open with one kind and close with the other.
 
 ## What's proved
 These are proved of the bytes that go in and out of `Filter_new`, `Filter_push` and `Filter_finish`, for any manuscript, style, elisions and chunks. Start at proved.stet, and at `keeps_rules` in punctuate.stet.
-- **Words and paragraph breaks never change, and verbatim passages are untouched.** Words are never joined or split, and blank lines stay as they are (src/outline.stet).
-- **Only straight quotes, typed dashes and typed ellipses change** (src/changes.stet). A straight quote becomes one curly mark or prime. Two or more hyphens, or one that's set apart, become the house style's dash, which takes in the spaces around it, and four or more may become `——`. A row of three or more dots becomes the style's ellipsis. So a lone full stop, the point in `3.14`, the hyphen in `well-known` and a mark that's already curly all stay.
-- **A listed elision always gets an apostrophe,** if it's typed with a straight mark outside a verbatim passage. That covers the built-in words and the author's own, in any case (`is_elision` in src/elisions.stet).
+- **Words and paragraph breaks never change, and verbatim passages are untouched.** Codes are left out, and no other backslash is (`uncoded` in src/coding.stet). Words are never joined or split, and blank lines stay as they are (src/outline.stet).
+- **Apart from the codes, only straight quotes, typed dashes and typed ellipses change** (src/changes.stet). A straight quote becomes one curly mark or prime. Two or more hyphens, or one that's set apart, become the house style's dash, which takes in the spaces around it, and four or more may become `——`. A row of three or more dots becomes the style's ellipsis. So a lone full stop, the point in `3.14`, the hyphen in `well-known` and a mark that's already curly all stay.
+- **A listed elision always gets an apostrophe,** if it's typed with a straight mark outside a verbatim passage. That covers the author's own words and the built-in ones that aren't taken off, in any case and with any code (`is_elision` in src/elisions.stet).
+- **A coded mark is printed as its code says,** unless it begins a listed elision (`obeys_codes` in src/coding.stet). It's an opening quote, a closing quote, an apostrophe, a prime or a double prime. Whether a quote is single or double is only tested.
 - **A second run changes nothing in the text,** even in another style.
 - **The cuts make no difference to the text or the queries.** Chunks may be empty or uneven, or end inside a character. A manuscript in UTF-8 is never refused, and a chunk that is refused leaves the filter as it was.
-- **Each query points at a mark** (src/asking.stet). Its line and column have the brace of the verbatim passage that never closes, or else a mark outside any such passage: a quote that could face that way, a single one for a doubtful quote, or a dot or a hyphen for a split pause.
+- **Each query points at a mark** (src/asking.stet). Its line and column have the brace of the verbatim passage that never closes, or else a mark outside any such passage: a quote that could face that way, a single one for a doubtful quote, a straight single one for an overruled code, or a dot or a hyphen that begins its line for a split pause. Columns count the codes.
 - **What's left open at the end is queried.** That's a verbatim passage, or a speech that plainly opens with the manuscript's last double quote, which is a `“`, or a `"` between a space or a line's start and a letter from A to Z.
-- **Every call returns, and none panics,** unless memory runs out or a manuscript is too long to count, which takes 2^56 bytes. A list of elisions is refused only if one isn't a single word.
+- **Every call returns, and none panics,** unless memory runs out or a manuscript is too long to count, which takes 2^56 bytes. A list is refused if an entry has none of the forms above or takes off a word that isn't built in, and not otherwise.
 
 The rest of the rule about speech is proved of one paragraph at a time, once its marks have been judged (`Dialogue.pair` in src/dialogue.stet). A mark that can only open begins a speech, and only a later mark of its own kind closes that. A speech is queried as unclosed if it's given up inside its paragraph, or if the next paragraph doesn't reopen it, and not otherwise. The query gives the place where it first opened, and the line where it last did. A closing mark is queried as doubtful if it was judged to follow a word like boys or goin and its pair has a straight mark, and not otherwise.
 
 The proofs take Stet's own UTF-8 functions and Unicode tables as given.
 
 ## What's only tested
-- Which marks open, close or are apostrophes, and so which way each quote faces and whether it's single or double. That includes not taking an unlisted word for an elision. Possessives, dropped letters and measures are tried in each kind of speech (tests/look_alikes.tests).
+- Which uncoded marks open, close or are apostrophes, and so which way they face, and whether any quote is single or double. That includes not taking an unlisted word for an elision. Possessives, dropped letters and measures are tried in each kind of speech (tests/look_alikes.tests).
+- Which mark a coded quote pairs with, and which queries a code brings or answers, including the one for an overruled code (tests/codes.tests). The generated novels below have codes too.
+- That an entry such as `comin'` does what `\'` would, and that a word that's taken off is judged like any other (tests/entries.tests).
 - Where paragraphs are split, that a speech runs on past a blank or wholly verbatim one, and that a whole manuscript gets just one query for each speech that never ends, and none for one that does. Besides examples, generated novels with lost quote marks are compared with a model, down to each query's line and column.
 - Which words make a closing quote doubtful, and that it gets just one query (tests/doubtful_quotes.tests).
 - Which dots and hyphens are queried as split pauses. Generated paragraphs, wrapped at any space, are compared with a model (tests/split_pauses.tests).
 - That a speech keeps its kind of quote after a curly mark.
 - The spaces around a dash or an ellipsis, and that a long run of hyphens or dots is taken as one.
 - That an indented bullet and a line of only hyphens are left alone.
-- Which words are built in, apart from 'tis, and the byte or the elision that a refusal names.
+- Which words are built in, apart from 'tis, and the byte or the entry that a refusal names.
 - That its time grows in step with the draft. It converts over 20 MB a second.
 - The generated C interface and the C caller, by test/hosts.sh. The proofs don't cover a bad pointer, or a style field that's out of range.
