@@ -110,16 +110,7 @@ pub proof fn pointing_joins(query: Query, before: [Char], after: [Char]) {
       and ends_in_indent(whole[..before.size + at]) == ends_in_indent(after[..at])
   } by {
     outlines_join(before, after[..at])
-    indents_join(before, after[..at])
   }
-}
-
-proof fn indents_join(before: [Char], after: [Char]) {
-  require ends_at_break(before)
-
-  claim ends_in_indent(before + after) == ends_in_indent(after)
-
-  if after.size > 0 { indents_join(before, after[..after.size - 1]) }
 }
 
 // A dot or a hyphen is in the same place before and after the quotes are curled.

@@ -142,7 +142,6 @@ pub fn Stream.finish(take self) -> Batch {
   proof scans_join(@converted, @paragraph)
   proof obeying_joins(@converted, @returned, @paragraph, out.text, @converter.settings().elisions)
   proof uncoding_joins(@converted, @paragraph)
-  proof uncoding_keeps_braces(@paragraph)
   proof outlines_join(uncoded(@converted), uncoded(@paragraph))
   proof paragraphs_join(
     uncoded(@converted),
@@ -176,7 +175,6 @@ fn Stream.flush(edit self) -> Batch {
   claim @queries() == (old self).queries() + result.queries
 
   out = @converter.convert(@paragraph, @position)
-  proof outlines_join(@converted, @paragraph)
   proof scans_join(@converted, @paragraph)
   proof obeying_joins(@converted, @returned, @paragraph, out.text, @converter.settings().elisions)
   proof uncoding_joins(@converted, @paragraph)

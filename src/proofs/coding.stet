@@ -11,11 +11,6 @@ pub proof fn uncoding_step(text: [Char], at: Int) {
   claim uncoded(text[..at]) == uncoded(text[..at - size]) + text[at - size..at]
   claim uncoded(text[..at + 1]) == uncoded(text[..at - size]) + [text[at]]
   claim outline(text[..at - size]).open_braces == outline(text[..at]).open_braces
-
-  prove code_at(text[..at + 1], at) == code_at(text, at)
-  if size == 2 {
-    prove uncoded(text[..at - 1]) == uncoded(text[..at - 2]) + [text[at - 2]]
-  }
 }
 
 // A cut that isn't inside a code or just after one leaves a beginning of the whole.
@@ -39,7 +34,6 @@ pub proof fn uncoding_keeps_braces(text: [Char]) {
 
   if text.size == 0 { return }
   at = text.size - 1
-  uncoding_step(text, at)
   uncoding_keeps_braces(text[..at - code_size(code_at(text, at))])
 }
 
@@ -88,12 +82,7 @@ pub proof fn uncoding_keeps_mark(text: [Char], at: Int) {
   claim uncoded(text)[..index] == uncoded(text[..at - code_size(code_at(text, at))])
   claim if plainly_opens(text, at) { plainly_opens(uncoded(text), index) }
 
-  uncoding_step(text, at)
   uncoding_keeps_prefix(text, at + 1)
-  if text[at] == '"' and plainly_opens(text, at) {
-    uncoding_step(text, at + 1)
-    uncoding_keeps_prefix(text, at + 2)
-  }
 }
 
 // No code comes before a split pause on its line, so its column is the same without them.
@@ -122,7 +111,6 @@ proof fn uncoding_keeps_indent(text: [Char], start: Place) {
   at = text.size - 1
   size = code_size(code_at(text, at))
   uncoding_keeps_indent(text[..at - size], start)
-  prove start.after(text[..at]).line == start.after(text[..at - size]).line
 }
 
 // A mark begins the same word with the codes as without them.
@@ -146,10 +134,7 @@ proof fn uncoding_keeps_word(text: [Char], start: Int) {
     and first_word(uncoded(text)[index..]) == first_word(text[start..])
 
   uncoding_keeps_prefix(text, start)
-  if start < text.size and is_word_char(text[start]) {
-    uncoding_step(text, start)
-    uncoding_keeps_word(text, start + 1)
-  }
+  if start < text.size and is_word_char(text[start]) { uncoding_keeps_word(text, start + 1) }
 }
 
 proof fn uncoding_keeps_marks(text: [Char]) {

@@ -68,5 +68,4 @@ proof fn mark_keeps_its_glyph(text: [Char], at: Int) {
   uncoding_keeps_mark(text, at)
   uncoding_keeps_braces(before)
   marks.uncoding_keeps_places(before)
-  prove marks.places(text[..at]).size == marks.places(before).size
 }
