@@ -116,7 +116,7 @@ Quotes are told from apostrophes by English spelling, and dashes from bullets by
 - A quotation can close at a clipped word that isn't known (`'Gimme som' more.`), or at a measure that doesn't look like one (`"It was 12" or so.`), which hides a lost closing quote.
 - Quotes can be taken for apostrophes, as in `The 'ad campaigns' ran.` and `the letter 'n'`.
 - A speech that's left open isn't queried if the next paragraph begins with the same kind of quote. That covers a lost closing quote before another speaker, and `'Hard Times' sold well.`
-- `51°30'N` gets an apostrophe and not a prime, unless the list has `-n` and the mark is coded, and `d--n` gets a dash.
+- `51°30'N` gets an apostrophe and not a prime, unless the list has `-n`, and `d--n` gets a dash.
 - A dash that a wrap has left at a line's start is taken for a bullet after a colon, or if its paragraph has another. The last dot of a split `. . .` is taken for part of the next word if it touches it.
 - A curly mark makes a speech keep its typed kind of quote from that paragraph on. The earlier paragraphs have gone out already in the house style, so such a speech can still open with one kind and close with the other.
 
