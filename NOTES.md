@@ -1,7 +1,7 @@
 # Notes
 
 ## Open questions
-None.
+- Should dots with wide spaces, as in `so.  .  .`, be taken for an ellipsis? Closing every gap there would leave `. . .`, which a second run would convert, against rule 4. For now they aren't one, and a gap stays, as "Spaces between sentences" says.
 
 ## Rules that must always hold
 1. **My words are never changed.** Letters, digits, line breaks and paragraph breaks come out as they went in, and words are never joined or split.
@@ -54,6 +54,14 @@ None.
 - The style sets the spaces around a dash, but a line keeps its indent.
 - Spaced dots are set apart from the words on either side, but not from the inside of a quote or a bracket.
 - `...` and `. . .` are an ellipsis. Exactly four dots are a full stop and an ellipsis, and more are one ellipsis. A dot between a space and a word, as in `.45` or `.bashrc`, isn't a fourth, unless it ends a spaced row before a capital.
+
+**Spaces between sentences**
+- A gap after the end of a sentence is printed as one space, in every style, with no query. Columns count all of the draft's spaces.
+- A sentence ends with `.`, `?`, `!`, `:` or an ellipsis, and then any number of quote marks, `)`, `]`, `*` and `_`. An abbreviation's full stop counts.
+- A straight quote counts with any code, even if `\#` prints it as a prime. A prime that's typed as `′` or `″` doesn't count, and nor does a brace, so the spaces in `{Go.}  Now` stay.
+- A gap is two or more ordinary spaces with more text after them on their line, which may be a verbatim passage. A run that has a tab, any other kind of space or a byte order mark isn't one.
+- Dashes and ellipses are found before any gap is closed. So a dash still takes in the spaces around it, and `ended.  . . . Then` gives `ended. … Then`.
+- A gap stays as typed if closing it would print `. . .` with ordinary spaces, since rule 4 comes first. Gaps are closed from the left, so `so.  .  .` gives `so. .  .`.
 
 **Pauses that a wrap has split**
 - These stay as typed, and get one "split pause" query at the first dot or hyphen of a line that isn't its paragraph's first. The line's indent, and blanks at the end of the line before, make no difference.
