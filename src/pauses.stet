@@ -1,4 +1,5 @@
-// Turns a paragraph's hyphens into dashes, and its dots into ellipses.
+// Turns a paragraph's hyphens into dashes and its dots into ellipses, and closes the gaps between
+// its sentences.
 
 part proofs/pauses
 
@@ -14,6 +15,7 @@ import ./finished {
   is_printed, printed_pause_is_finished, scan, scan_step,
 }
 import ./outline { is_pause, outline, pause_adds_a_gap }
+import ./sentences
 import ./style { DashStyle, EllipsisStyle, Style }
 import ./verbatim
 
@@ -28,8 +30,10 @@ const long_dash_hyphens = 4
 
 const no_break_space = '\u{a0}'
 
-pub fn typeset(text: [Char], style: Style) -> List<Char> {
-  proved require is_curled(text)
+// `draft` is `text` as it was before its quotes were curled. Gaps are found there, since a straight
+// quote may end a sentence even if it has become a prime.
+pub fn typeset(text: [Char], draft: [Char], style: Style) -> List<Char> {
+  proved require is_curled(text), draft.size == text.size
 
   // There are no straight quotes left, so the elisions don't matter.
   spec settings = Settings { style, elisions: [] }
@@ -63,6 +67,11 @@ pub fn typeset(text: [Char], style: Style) -> List<Char> {
       out.extend(pause.printed)
       at = pause.end
       margin = Margin { end: at, is_whole_line: false }
+    } else if depth == 0
+        and sentences.gap_end(draft, at) is some(end)
+        and not would_join_dots(out, text, end, style.ellipses) {
+      out.push(' ')
+      at = end
     } else {
       c = text[at]
       proof add_piece(text, at, at + 1, out, [c], settings)
@@ -244,6 +253,27 @@ fn precedes_phrase(text: [Char], at: Size) -> Bool {
     '’' => chars.is_word(chars.at(text, next + 1))
     c => chars.is_word(c) or c is '{' | '‘' | '“' | '(' | '['
   }
+}
+
+// Returns true if one space between `out` and what's printed for text[at..] would make ". . .",
+// which a second run would take for an ellipsis.
+fn would_join_dots(out: [Char], text: [Char], at: Size, style: EllipsisStyle) -> Bool {
+  require at <= text.size
+
+  match out {
+    [.., '.', ' ', '.'] => prints_dot(text, at, style)
+    [.., '.'] => text[at..] is ['.', ' ', ..]
+      and third_dot_end(text, at) is none
+      and prints_dot(text, at + 2, style)
+    else => false
+  }
+}
+
+// Returns true if what's printed for text[at..] begins with a dot.
+fn prints_dot(text: [Char], at: Size, style: EllipsisStyle) -> Bool {
+  if chars.at(text, at) != '.' { return false }
+  ellipsis = ellipsis_at(text, at, style) else return true
+  ellipsis.printed[0] == '.'
 }
 
 fn third_dot_end(text: [Char], start: Size) -> Size? {

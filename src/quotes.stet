@@ -5,7 +5,6 @@ part proofs/quotes
 import ./asking { Place, last_double_quote, open_speech_line, points_at_mark, tells_of }
 import ./changes { is_prose, may_curl, may_print_char }
 import ./chars
-import ./codes
 import ./coding {
   binding_code, code_at, code_size, nothing_to_uncode, obeys, obeys_codes, obeys_in_place,
   paragraph_obeys_codes, uncoded, uncoded_index, uncoding_keeps_braces, uncoding_keeps_elision,
@@ -64,8 +63,11 @@ pub spec fn asks_rightly(
     }
 }
 
-// Converts the next paragraph, which begins at `start` in the draft.
-pub fn Quotes.curl(edit self, text: [Char], start: Position) -> Batch {
+// Converts the next paragraph, which begins at `start` in the draft. `plain` is the same paragraph
+// without its codes.
+pub fn Quotes.curl(edit self, text: [Char], plain: [Char], start: Position) -> Batch {
+  proved require plain == uncoded(text)
+
   claim outline(result.text) == outline(uncoded(text))
   claim is_curled(result.text)
   claim if is_finished(text) { result.text == text }
@@ -73,9 +75,7 @@ pub fn Quotes.curl(edit self, text: [Char], start: Position) -> Batch {
   claim obeys_codes(text, result.text, @elisions.own)
   claim asks_rightly(old @dialogue, text, Place.of(start), result.queries, @dialogue)
 
-  // Most paragraphs have no backslash, and needn't be copied.
-  plain: [Char] = if text.has('\\') { codes.strip(text) } else { text }
-  proof if is_finished(text) or not text.has('\\') { nothing_to_uncode(text) }
+  proof if is_finished(text) { nothing_to_uncode(text) }
   proof marks.uncoding_keeps_places(text)
   var overruled = List<Query>()
   found = marks.find(text, plain, start, @elisions, edit overruled)

@@ -9,8 +9,10 @@ import ./asking {
 }
 import ./changes { Settings, may_become, paragraphs_join, passes_join }
 import ./chars
+import ./codes
 import ./coding {
-  obeying_joins, obeys_codes, uncoded, uncoding_joins, uncoding_keeps_braces, uncoding_keeps_pause,
+  nothing_to_uncode, obeying_joins, obeys_codes, uncoded, uncoding_joins, uncoding_keeps_braces,
+  uncoding_keeps_pause,
 }
 import ./dialogue { Dialogue }
 import ./elisions { Elisions }
@@ -220,9 +222,13 @@ fn Converter.convert(edit self, text: [Char], end: Position) -> Batch {
 
   start = replace(edit @paragraph_start, end)
 
+  // Most paragraphs have no backslash, and needn't be copied.
+  plain: [Char] = if text.has('\\') { codes.strip(text) } else { text }
+  proof if is_finished(text) or not text.has('\\') { nothing_to_uncode(text) }
+
   // Quotes come first, since the spaces around a dash depend on which way they face.
-  curled = @quotes.curl(text, start)
-  out = pauses.typeset(curled.text, @style)
+  curled = @quotes.curl(text, plain, start)
+  out = pauses.typeset(curled.text, plain, @style)
   proof passes_join(uncoded(text), curled.text, curled.text.size, out, @settings())
   split = wraps.split_pauses(curled.text, start)
   proof curling_keeps_pauses(
