@@ -14,6 +14,8 @@ table Piece        | typed: Str {
   two_dots         | ".."
   spaced_dot       | " ."
   space            | " "
+  two_spaces       | "  "
+  question_mark    | "?"
   tab              | "\t"
   line_feed        | "\n"
   blank_line       | "\n\n"
@@ -139,6 +141,17 @@ test "a second run changes no short run of hyphens, dots and spaces" {
 
   book = typeset(drafts.join("\n"), style)
   expect typeset(book, style) == book
+}
+
+test "a second run changes no short run of dots and gaps, even in another style" {
+  styles = [Style {}, Style { ellipses: :spaced_dots }]
+  var drafts: List<Text> = ["."]
+  for _ in 0..6 {
+    drafts = drafts.flat_map(draft => [".", " .", "  .", "  ..."].map(next => draft + next))
+  }
+
+  book = typeset(drafts.join("\n"), styles[each(0, 1)])
+  for style in styles { expect typeset(book, style) == book }
 }
 
 test "the chunks make no difference" (pieces: List<Piece>, style: Style, size: u8) {

@@ -1,7 +1,7 @@
 // A gap between sentences is printed as one space. Here · is a space, and ~ is a no-break space.
 
 import ../src/style { Style }
-import ./helpers { listed, run }
+import ./helpers { listed, run, typeset }
 
 // Returns what a draft becomes, and then any queries in brackets.
 fn printed(draft: Str, style: Style = Style {}) -> Text {
@@ -83,4 +83,64 @@ test "a gap stays only if closing it would print dots that a second run takes fo
   for book in [with_one_character, with_spaced_dots] {
     expect closed(book) == book and spaced(book) == book
   }
+}
+
+// No dot here is next to another, so a draft made of these has no pause.
+table Piece     | typed: Str | printed: Str | role: Role {
+  word          | "so"       | "so"         | :other
+  comma         | ","        | ","          | :other
+  opening_paren | "("        | "("          | :other
+  typed_prime   | "′"        | "′"          | :other
+  verbatim      | `{a.  b.}` | `{a.  b.}`   | :other
+  full_stop     | "Mr."      | "Mr."        | :stop
+  question      | "?"        | "?"          | :stop
+  exclamation   | "!"        | "!"          | :stop
+  colon         | ":"        | ":"          | :stop
+  ellipsis      | "…"        | "…"          | :stop
+  apostrophe    | `\'`       | "’"          | :closer
+  coded_prime   | `\#"`      | "\u{2033}"   | :closer
+  left_quote    | "‘"        | "‘"          | :closer
+  right_quote   | "”"        | "”"          | :closer
+  closing_paren | ")"        | ")"          | :closer
+  bracket       | "]"        | "]"          | :closer
+  star          | "*"        | "*"          | :closer
+  underscore    | "_"        | "_"          | :closer
+}
+
+type Role = stop | closer | other
+
+table Blanks     | typed: Str {
+  nothing        | ""
+  one_space      | " "
+  two_spaces     | "  "
+  three_spaces   | "   "
+  then_tab       | "  \t"
+  after_no_break | "\u{a0}  "
+  thin_inside    | "  \u{2009}  "
+  wrap           | "  \n  "
+  crlf           | "  \r\n"
+  blank_line     | "\n  \n  "
+}
+
+test "just the gaps after a sentence are closed" (steps: List<(Blanks, Piece)>, style: Style) {
+  var draft = "", book = "", has_ended = false
+  for (blanks, piece) in steps {
+    is_gap = has_ended and blanks is :two_spaces | :three_spaces
+    draft.add(blanks.typed + piece.typed)
+    book.add((if is_gap { " " } else { blanks.typed }) + piece.printed)
+    has_ended = piece.role == :stop or (piece.role == :closer and has_ended and blanks == :nothing)
+  }
+
+  expect typeset("{draft}  ", style) == "{book}  "
+}
+
+test "a wider gap gives the same book, and moves only the queries on its line" (style: Style) {
+  (before, after) = (each("So.", `"Go!"`, "'Why?", "So..."), each(`"On`, "'dogs'", `\<'tis`, `{a`))
+  narrow = run([concat(["{before} {after}\n- so"])], style)
+  var wide = run([concat(["{before}    {after}\n- so"])], style)
+  for edit query in wide.queries {
+    if query.at.line == 1 and query.at.column > before.size { query.at.column -= 3 }
+  }
+
+  expect wide == narrow
 }

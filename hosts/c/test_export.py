@@ -46,6 +46,10 @@ class ExportTest(unittest.TestCase):
         )
         self.assertEqual(export("The 'dogs' ran\n- or walked."), (1, "The “dogs” ran\n- or walked.", messages))
 
+    def test_spaces_between_sentences(self):
+        message = "1:13: This speech never closes. Where does it end?\n"
+        self.assertEqual(export('It rained.  "Come in.'), (1, "It rained. “Come in.", message))
+
     def test_codes(self):
         message = "1:23: This code was ignored, since it's on a listed elision. The word can be taken off the list.\n"
         self.assertEqual(export(r"The 'dogs\>' ran at \<'em."), (1, "The “dogs” ran at ’em.", message))
@@ -78,7 +82,8 @@ class ExportTest(unittest.TestCase):
         unclosed_speeches = [", \"A, 'B", ", \"A 'b' c", ", \"A, 'b, \"5'10\" c' d", ", 'A \"b, 'c 12\" d"]
         queried = [" 'Dogs'", "\n.", "\n. .", "\n-", "\n- a"]
         coded = ["\\", "\\'", "\\<'", '\\>"', "\\#'", " \\<'tis"]
-        for unit in units + unclosed_speeches + queried + coded:
+        gaps = [".  ", "?)  ", ")  ", ".  ..."]
+        for unit in units + unclosed_speeches + queried + coded + gaps:
             with self.subTest(unit):
                 code, book, _ = export("a" + unit * 300_000 + "b", "--dashes=spaced-en")
                 self.assertEqual((code in (0, 1), book[0], book[-1]), (True, "a", "b"))
