@@ -13,6 +13,7 @@ import ./src/finished { is_finished }
 import ./src/outline { outline }
 import ./src/queries { Query }
 import ./src/replay { is_in_step, replay }
+import ./src/spacing { is_closed_up }
 import ./src/stream { Stream }
 import ./src/style { Style }
 import ./src/utf8 {
@@ -79,7 +80,8 @@ pub spec fn keeps_rules(taken: [u8], returned: [u8], queries: [Query], settings:
     and may_become(uncoded(draft), book, settings)
     and obeys_codes(draft, book, settings.elisions)
     and is_finished(book)
-    and (not is_finished(draft) or returned == taken)
+    and is_closed_up(book)
+    and (not (is_finished(draft) and is_closed_up(draft)) or returned == taken)
     and are_queries_right(queries, draft)
     and replay(settings, draft) is some(uncut)
     and returned == encoded(uncut.book)

@@ -4,6 +4,7 @@ part proofs/changes
 
 import ./elisions { is_elision }
 import ./outline { ends_at_break, outline, outlines_join }
+import ./spacing { is_sentence_gap, sentences_join }
 import ./spelling { first_word }
 import ./style { DashStyle, EllipsisStyle, Style }
 
@@ -27,7 +28,8 @@ pub spec fn prefix_may_become(draft: [Char], end: Int, book: [Char], settings: S
   }
 }
 
-// A piece is one character, or what's typed for one dash or one ellipsis.
+// A piece is one character, or what's typed for one dash or one ellipsis, or a gap between
+// sentences.
 pub spec fn may_print(
   draft: [Char],
   start: Int,
@@ -39,6 +41,7 @@ pub spec fn may_print(
 
   (end == start + 1 and printed is [c] and may_print_char(draft, start, c, settings.elisions))
     or (is_prose(draft, start) and may_print_pause(draft, start, end, printed, settings.style))
+    or (is_prose(draft, start) and is_sentence_gap(draft, start, end) and printed is [' '])
 }
 
 pub spec fn may_print_pause(

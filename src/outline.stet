@@ -1,8 +1,9 @@
 // Defines what the filter has to leave alone. Only claims use this, and it calls none of the code.
 //
 // Two texts have the same outline if they differ only outside verbatim passages, and there only in
-// the shape of a quote mark, or inside a pause. A pause is a run of hyphens, dashes, dots, ellipses
-// and spaces that isn't just spaces. So they have the same words, lines and blank lines.
+// the shape of a quote mark, inside a pause, or in the width of a gap after a mark that may end a
+// sentence. A pause is a run of hyphens, dashes, dots, ellipses and spaces that isn't just spaces.
+// So they have the same words, lines and blank lines.
 
 // What comes between two characters that are kept.
 pub spec type Gap = spaces(Int) | pause
@@ -30,6 +31,10 @@ pub spec fn extended(before: Outline, c: Char) -> Outline {
   if is_prose and is_pause_mark(c) { return Outline { ..before, last_gap: :pause } }
   if is_prose and c == ' ' {
     :spaces(count) = before.last_gap else return before
+    if count > 0 and before.kept.last() is some(kept) and may_end_sentence(kept.char) {
+      return before
+    }
+
     return Outline { ..before, last_gap: :spaces(count + 1) }
   }
 
@@ -41,6 +46,9 @@ pub spec fn extended(before: Outline, c: Char) -> Outline {
     open_braces: before.open_braces + change,
   }
 }
+
+// An outline has `"` for any quote mark, and its dots are in pauses.
+pub spec fn may_end_sentence(c: Char) -> Bool { c is '?' | '!' | ':' | '"' | ')' | ']' | '*' | '_' }
 
 pub spec fn is_pause(text: [Char]) -> Bool {
   (every c in text { c == ' ' or is_pause_mark(c) }) and any c in text { is_pause_mark(c) }

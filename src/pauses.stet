@@ -1,21 +1,26 @@
 // Turns a paragraph's hyphens into dashes and its dots into ellipses, and closes the gaps between
 // its sentences.
 
-part proofs/pauses
+part proofs/gaps, proofs/pauses
 
 import unicode
 import ./changes {
-  Settings, add_piece, is_dash, is_ellipsis, is_long_dash, is_row_of_dots, is_set_apart,
-  leading_spaces, may_become, may_print_pause, prefix_may_become,
+  Settings, add_piece, curling_keeps_braces, may_curl, pause_of_both_passes, is_prose, is_dash,
+  is_ellipsis, is_long_dash, is_row_of_dots, is_set_apart, leading_spaces, may_become,
+  may_print_pause, prefix_may_become,
 }
 import ./chars
 import ./coding { marks_in }
 import ./finished {
-  DashTail, dots_stay, ends_lone_hyphen, has_at, is_curled, is_finished, is_margin, is_margin_char,
-  is_printed, printed_pause_is_finished, scan, scan_step,
+  DashTail, DotTail, dots_stay, ends_lone_hyphen, has_at, is_curled, is_finished, is_margin,
+  is_margin_char, is_printed, printed_pause_is_finished, scan, scan_step,
 }
-import ./outline { is_pause, outline, pause_adds_a_gap }
+import ./outline { is_pause, is_quote_mark, may_end_sentence, outline, pause_adds_a_gap }
 import ./sentences
+import ./spacing {
+  Dots, Spacing, ends_sentence, final_dots, is_closed_up, is_sentence_gap, is_visible,
+  only_dots_keep_a_gap, spacing,
+}
 import ./style { DashStyle, EllipsisStyle, Style }
 import ./verbatim
 
@@ -32,49 +37,71 @@ const no_break_space = '\u{a0}'
 
 // `draft` is `text` as it was before its quotes were curled. Gaps are found there, since a straight
 // quote may end a sentence even if it has become a prime.
-pub fn typeset(text: [Char], draft: [Char], style: Style) -> List<Char> {
-  proved require is_curled(text), draft.size == text.size
+pub fn typeset(
+  text: [Char],
+  draft: [Char],
+  style: Style,
+  elisions: ProofOnly<List<u8>>,
+) -> List<Char> {
+  proved require is_curled(text), may_curl(draft, text, elisions)
 
-  // There are no straight quotes left, so the elisions don't matter.
-  spec settings = Settings { style, elisions: [] }
+  spec settings = Settings { style, elisions }
+  spec is_done = draft == text and is_finished(text) and is_closed_up(text)
 
-  claim may_become(text, result, settings)
+  claim may_become(draft, result, settings)
   claim outline(result) == outline(text)
   claim marks_in(result) == marks_in(text)
-  claim is_finished(result)
-  claim if is_finished(text) { result == text }
+  claim is_finished(result) and is_closed_up(result)
+  claim if is_done { result == text }
 
   var out = List<Char>(), at: Size = 0, depth: Size = 0, margin = margin_at(text, 0)
   while at < text.size {
     invariant at <= text.size
       and outline(out) == outline(text[..at])
       and depth == outline(out).open_braces
-    invariant prefix_may_become(text, at, out, settings)
+    invariant prefix_may_become(draft, at, out, settings)
     invariant marks_in(out) == marks_in(text[..at])
     invariant is_finished(out)
-    invariant if is_finished(text) { out == text[..at] }
+    invariant if is_done { out == text[..at] }
     invariant margin.end <= text.size and every i in at..margin.end { is_margin_char(text[i]) }
     invariant if depth > 0 { scan(out).dash == :other and scan(out).dots == :no_dots }
     invariant if depth == 0 { hyphens_stay(scan(out).dash, text, at, margin) }
-    invariant dots_stay(scan(out).dots, text, at)
+    invariant dots_stay_apart(scan(out).dots, text, at, style.ellipses)
+    invariant spaces_stay(spacing(out), text, at, style.ellipses)
+    invariant if ends_sentence(out) { ends_sentence(draft[..at]) }
+    invariant if depth > 0 { spacing(out) == :clear }
 
     if depth == 0 and pause_at(text, at, margin, style) is some(pause) {
       proof pause_adds_a_gap(out, pause.printed)
       proof pause_adds_a_gap(text[..at], text[at..pause.end])
       proof printed_pause_is_finished(out, pause.printed)
-      proof if is_finished(text) { typed_pause_is_draft(text, at, margin) }
-      proof add_piece(text, at, pause.end, out, pause.printed, settings)
+      proof if is_done { typed_pause_is_draft(text, at, margin) }
+      proof piece_keeps_marks(text, at, pause.end, out, pause.printed)
+      proof pause_keeps_spacing(out, pause.printed)
+      proof pause_of_both_passes(draft, text, at, pause.end, pause.printed, settings)
+      proof add_piece(draft, at, pause.end, out, pause.printed, settings)
       out.extend(pause.printed)
       at = pause.end
       margin = Margin { end: at, is_whole_line: false }
     } else if depth == 0
         and sentences.gap_end(draft, at) is some(end)
         and not would_join_dots(out, text, end, style.ellipses) {
+      proof curling_keeps_braces(draft, text, at, elisions)
+      proof add_piece(draft, at, end, out, [' '], settings)
+      proof gap_is_one_space(text, at, end)
+      proof piece_keeps_marks(text, at, end, out, [' '])
+      proof dots_end_text(out)
+      proof if is_done { finished_gap_joins_dots(text, at, end, style.ellipses) }
       out.push(' ')
       at = end
     } else {
       c = text[at]
-      proof add_piece(text, at, at + 1, out, [c], settings)
+      proof if c == ' ' and depth == 0 and ends_sentence(out) {
+        other_spaces_stay(draft, text, at, final_dots(out), settings)
+      }
+
+      proof piece_keeps_marks(text, at, at + 1, out, [c])
+      proof add_piece(draft, at, at + 1, out, [c], settings)
       out.push(c)
       at += 1
       depth = verbatim.depth_after(depth, c)
@@ -104,6 +131,11 @@ fn pause_at(text: [Char], at: Size, margin: Margin, style: Style) -> Pause? {
     text[at] is '.' | '-' | ' ' and not (at < margin.end and margin.is_whole_line)
   }
 
+  claim if text[at] == '.' and at >= margin.end {
+    shows_dot(text, at, style.ellipses) == (result is not some(pause) or pause.printed[0] == '.')
+  }
+
+  claim if result is some(pause) { keeps_spaces_apart(pause, text, at) }
   claim if result is some(pause) and text[at] != '.' { pause.printed[0] != '.' }
   claim if result is some(pause) and text[at] == '.' { pause.printed[0] != ' ' }
   claim if result is not none {
@@ -139,6 +171,10 @@ fn dash_at(text: [Char], start: Size, is_in_margin: Bool, style: DashStyle) -> P
     typed = text[start..pause.end]
     is_dash(typed, is_set_apart(text, start + leading_spaces(typed)), pause.printed, style)
       or is_long_dash(typed, pause.printed)
+  }
+
+  claim if result is some(pause) and text[start] == '-' and has_at(text, start - 1, ' ') {
+    pause.printed[0] != ' '
   }
 
   claim if result is not none { leads_to_dash(text, start, is_in_margin) }
@@ -212,6 +248,7 @@ fn ellipsis_at(text: [Char], start: Size, style: EllipsisStyle) -> Pause? {
 
   claim if result is some(pause) { is_ellipsis(text[start..pause.end], pause.printed, style) }
   claim (result is not none) == is_typed_ellipsis(text, start)
+  claim if result is some(pause) { keeps_spaces_apart(pause, text, start) }
 
   var end = try third_dot_end(text, start), dots = 3
   while further_dot_end(text, end) is some(next) {
@@ -260,6 +297,8 @@ fn precedes_phrase(text: [Char], at: Size) -> Bool {
 fn would_join_dots(out: [Char], text: [Char], at: Size, style: EllipsisStyle) -> Bool {
   require at <= text.size
 
+  claim result == joins_dots(final_dots(out), text, at, style)
+
   match out {
     [.., '.', ' ', '.'] => prints_dot(text, at, style)
     [.., '.'] => text[at..] is ['.', ' ', ..]
@@ -271,6 +310,8 @@ fn would_join_dots(out: [Char], text: [Char], at: Size, style: EllipsisStyle) ->
 
 // Returns true if what's printed for text[at..] begins with a dot.
 fn prints_dot(text: [Char], at: Size, style: EllipsisStyle) -> Bool {
+  claim result == shows_dot(text, at, style)
+
   if chars.at(text, at) != '.' { return false }
   ellipsis = ellipsis_at(text, at, style) else return true
   ellipsis.printed[0] == '.'

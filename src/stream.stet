@@ -7,7 +7,7 @@ import ./asking {
   Place, are_queries_right, curling_keeps_pauses, open_brace, open_speech_line, open_speeches_join,
   pointing_joins, points_at_mark, tells_of,
 }
-import ./changes { Settings, may_become, paragraphs_join, passes_join }
+import ./changes { Settings, may_become, paragraphs_join }
 import ./chars
 import ./codes
 import ./coding {
@@ -22,6 +22,7 @@ import ./pauses
 import ./queries { Batch, Position, Query }
 import ./quotes { Quotes, asks_rightly }
 import ./replay { is_in_step }
+import ./spacing { is_closed_up, spacings_join }
 import ./style { Style }
 import ./verbatim
 import ./wraps
@@ -44,8 +45,8 @@ pub type Stream {
   claim outline(@returned) == outline(uncoded(@converted))
   claim may_become(uncoded(@converted), @returned, @converter.settings())
   claim obeys_codes(@converted, @returned, @converter.settings().elisions)
-  claim is_finished(@returned)
-  claim if is_finished(@converted) { @returned == @converted }
+  claim is_finished(@returned) and is_closed_up(@returned)
+  claim if is_finished(@converted) and is_closed_up(@converted) { @returned == @converted }
   claim Place.of(@converter.paragraph_start) == Place {}.after(@converted)
   claim Place.of(@position) == Place {}.after(@converted + @paragraph)
   claim if @depth > 0 {
@@ -128,7 +129,10 @@ pub fn Stream.finish(take self) -> Batch {
 
   // Nothing is left to convert, and if nothing was, then nothing has changed.
   claim is_finished((old self).book() + result.text)
-  claim if is_finished((old self).draft()) { (old self).book() + result.text == (old self).draft() }
+  claim is_closed_up((old self).book() + result.text)
+  claim if is_finished((old self).draft()) and is_closed_up((old self).draft()) {
+    (old self).book() + result.text == (old self).draft()
+  }
 
   claim are_queries_right((old self).queries() + result.queries, (old self).draft())
 
@@ -142,6 +146,8 @@ pub fn Stream.finish(take self) -> Batch {
 
   proof outlines_join(@converted, @paragraph)
   proof scans_join(@converted, @paragraph)
+  proof spacings_join(@converted, @paragraph)
+  proof spacings_join(@returned, out.text)
   proof obeying_joins(@converted, @returned, @paragraph, out.text, @converter.settings().elisions)
   proof uncoding_joins(@converted, @paragraph)
   proof outlines_join(uncoded(@converted), uncoded(@paragraph))
@@ -178,6 +184,8 @@ fn Stream.flush(edit self) -> Batch {
 
   out = @converter.convert(@paragraph, @position)
   proof scans_join(@converted, @paragraph)
+  proof spacings_join(@converted, @paragraph)
+  proof spacings_join(@returned, out.text)
   proof obeying_joins(@converted, @returned, @paragraph, out.text, @converter.settings().elisions)
   proof uncoding_joins(@converted, @paragraph)
   proof uncoding_keeps_braces(@paragraph)
@@ -217,8 +225,8 @@ fn Converter.convert(edit self, text: [Char], end: Position) -> Batch {
     @quotes.dialogue,
   )
   claim outline(result.text) == outline(uncoded(text))
-  claim is_finished(result.text)
-  claim if is_finished(text) { result.text == text }
+  claim is_finished(result.text) and is_closed_up(result.text)
+  claim if is_finished(text) and is_closed_up(text) { result.text == text }
 
   start = replace(edit @paragraph_start, end)
 
@@ -228,8 +236,7 @@ fn Converter.convert(edit self, text: [Char], end: Position) -> Batch {
 
   // Quotes come first, since the spaces around a dash depend on which way they face.
   curled = @quotes.curl(text, plain, start)
-  out = pauses.typeset(curled.text, plain, @style)
-  proof passes_join(uncoded(text), curled.text, curled.text.size, out, @settings())
+  out = pauses.typeset(curled.text, plain, @style, proof_only(@quotes.elisions.own))
   split = wraps.split_pauses(curled.text, start)
   proof curling_keeps_pauses(
     split,

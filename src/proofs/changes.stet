@@ -17,28 +17,6 @@ pub proof fn add_piece(
   claim prefix_may_become(draft, end, book + printed, settings)
 }
 
-// The second pass sees no straight quote, so it needs no elisions.
-pub proof fn passes_join(
-  draft: [Char],
-  curled: [Char],
-  end: Int,
-  book: [Char],
-  settings: Settings,
-) {
-  spec second = Settings { style: settings.style, elisions: [] }
-
-  require may_curl(draft, curled, settings.elisions), 0 <= end <= draft.size
-  require prefix_may_become(curled, end, book, second)
-  decreases end
-
-  claim prefix_may_become(draft, end, book, settings)
-
-  if end == 0 { return }
-  (start, cut) = last_piece(curled, end, book, second)
-  passes_join(draft, curled, start, book[..cut], settings)
-  piece_of_both_passes(draft, curled, start, end, book[cut..], settings)
-}
-
 // Where the last piece begins, in the draft and in the book.
 spec fn last_piece(draft: [Char], end: Int, book: [Char], settings: Settings) -> (Int, Int) {
   opaque
@@ -76,7 +54,8 @@ spec fn is_last_piece(
     and prefix_may_become(draft, start, book[..cut], settings)
 }
 
-proof fn piece_of_both_passes(
+// The second pass finds a pause in the curled text, and it's one in the draft too.
+pub proof fn pause_of_both_passes(
   draft: [Char],
   curled: [Char],
   start: Int,
@@ -85,12 +64,11 @@ proof fn piece_of_both_passes(
   settings: Settings,
 ) {
   require may_curl(draft, curled, settings.elisions), 0 <= start < end <= draft.size
-  require may_print(curled, start, end, printed, Settings { style: settings.style, elisions: [] })
+  require is_prose(curled, start), may_print_pause(curled, start, end, printed, settings.style)
 
   claim may_print(draft, start, end, printed, settings)
 
   curling_keeps_braces(draft, curled, start, settings.elisions)
-  if end == start + 1 and printed is [c] and may_print_char(curled, start, c, []) { return }
 }
 
 pub proof fn curling_keeps_braces(draft: [Char], curled: [Char], end: Int, elisions: [u8]) {
@@ -199,4 +177,5 @@ proof fn piece_after_break(
   claim may_print(draft + next, draft.size + start, draft.size + end, printed, settings)
 
   outlines_join(draft, next[..start])
+  sentences_join(draft, next[..start])
 }

@@ -90,17 +90,25 @@ proof fn typed_pause_is_draft(text: [Char], at: Int, margin: Margin) {
 
   // Scanning on through the pause's own characters reaches the one that completes it.
   if is_typed_ellipsis(text, at) {
-    scan_step(text, at)
-    scan_step(text, at + 1)
-    scan_step(text, at + 2)
-    if text[at + 1] == ' ' {
-      scan_step(text, at + 3)
-      scan_step(text, at + 4)
-    }
+    typed_ellipsis_is_draft(text, at)
   } else if at < margin.end {
     margin_dash_is_draft(text, at, margin.end)
   } else {
     dash_is_draft(text, at)
+  }
+}
+
+proof fn typed_ellipsis_is_draft(text: [Char], at: Int) {
+  require is_typed_ellipsis(text, at), outline(text[..at]).open_braces == 0
+
+  claim not is_finished(text)
+
+  scan_step(text, at)
+  scan_step(text, at + 1)
+  scan_step(text, at + 2)
+  if text[at + 1] == ' ' {
+    scan_step(text, at + 3)
+    scan_step(text, at + 4)
   }
 }
 
@@ -129,4 +137,16 @@ proof fn margin_dash_is_draft(text: [Char], at: Int, end: Int) {
 
   scan_step(text, at)
   if at < end { margin_dash_is_draft(text, at + 1, end) }
+}
+
+proof fn piece_keeps_marks(text: [Char], start: Int, end: Int, out: [Char], printed: [Char]) {
+  require 0 <= start <= end <= text.size, marks_in(out) == marks_in(text[..start])
+  require printed == text[start..end]
+    or ((every c in printed { not is_quote_mark(c) })
+      and every at in start..end { not is_quote_mark(text[at]) })
+
+  claim marks_in(out + printed) == marks_in(text[..end])
+
+  prove text[..end] == text[..start] + text[start..end]
+  prove marks_in(printed) == marks_in(text[start..end])
 }

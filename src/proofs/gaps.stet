@@ -1,0 +1,155 @@
+// The terms and lemmas that the proofs in pauses.stet use for the gaps between sentences.
+
+part of pauses
+
+// What's printed for text[at..] begins with a dot.
+spec fn shows_dot(text: [Char], at: Int, style: EllipsisStyle) -> Bool {
+  if not has_at(text, at, '.') or text.size > Size.max_items() { return false }
+  ellipsis = ellipsis_at(text, at, style) else return true
+  has_at(ellipsis.printed, 0, '.')
+}
+
+// These dots, one space and what's printed for text[at..] make ". . .".
+spec fn joins_dots(dots: Dots, text: [Char], at: Int, style: EllipsisStyle) -> Bool {
+  match dots {
+    :no_dot => false
+    :one_dot => has_at(text, at, '.')
+      and has_at(text, at + 1, ' ')
+      and not is_typed_ellipsis(text, at)
+      and shows_dot(text, at + 2, style)
+    :two_dots => shows_dot(text, at, style)
+  }
+}
+
+// This says less than `dots_stay`, since a gap that's closed may leave a dot next to an ellipsis.
+spec fn dots_stay_apart(tail: DotTail, text: [Char], at: Int, style: EllipsisStyle) -> Bool {
+  match tail {
+    :dot_space => not joins_dots(:one_dot, text, at, style)
+    :two_spaced => not (has_at(text, at, '.') and has_at(text, at + 1, '.'))
+      and not (has_at(text, at, ' ') and shows_dot(text, at + 1, style))
+    :two_spaced_space => not shows_dot(text, at, style)
+    else => dots_stay(tail, text, at)
+  }
+}
+
+// The spaces that `tail` ends with don't become a loose gap when text[at..] is printed after them.
+spec fn spaces_stay(tail: Spacing, text: [Char], at: Int, style: EllipsisStyle) -> Bool {
+  match tail {
+    :clear => true
+    :space(dots) if has_at(text, at, ' ') =>
+      has_at(text, at - 1, ' ') and gap_stays(dots, text, at + 1, style)
+    :space(_) => has_at(text, at - 1, ' ') or not has_at(text, at, '-')
+    :gap(dots) => has_at(text, at - 1, ' ') and gap_stays(dots, text, at, style)
+    :gap_dot => has_at(text, at, ' ') and shows_dot(text, at + 1, style)
+    :gap_dot_space => shows_dot(text, at, style)
+    :loose => false
+  }
+}
+
+spec fn gap_stays(dots: Dots, text: [Char], at: Int, style: EllipsisStyle) -> Bool {
+  decreases text.size - at
+
+  if has_at(text, at, ' ') { return gap_stays(dots, text, at + 1, style) }
+  text.get(at) is not some(c) or not is_visible(c) or joins_dots(dots, text, at, style)
+}
+
+// A pause prints no space next to another, unless it's a dash that ends with one.
+spec fn keeps_spaces_apart(pause: Pause, text: [Char], start: Int) -> Bool {
+  size = pause.printed.size
+  (not has_at(text, start - 1, ' ')
+      or (not has_at(text, start, ' ') and not has_at(pause.printed, 0, ' ')))
+    and (not has_at(text, start, '.')
+      or not has_at(pause.printed, size - 1, ' ')
+      or text.get(pause.end) is not some(' ' | '-'))
+}
+
+// The spaces after a sentence may stay if they aren't a gap, or if closing it would join dots.
+proof fn other_spaces_stay(draft: [Char], text: [Char], at: Int, dots: Dots, settings: Settings) {
+  spec style = settings.style.ellipses
+
+  require may_curl(draft, text, settings.elisions),
+    has_at(text, at, ' '),
+    ends_sentence(draft[..at])
+  require every end: Int {
+    if is_sentence_gap(draft, at, end) { joins_dots(dots, text, end, style) }
+  }
+
+  claim spaces_stay(:space(dots), text, at + 1, style)
+
+  if not has_at(text, at + 1, ' ') { return }
+  end = at + leading_spaces(text[at..])
+  prove if end < text.size and is_visible(text[end]) { is_sentence_gap(draft, at, end) }
+  spaces_lead_to_end(text, at + 2, end, dots, style)
+}
+
+proof fn spaces_lead_to_end(text: [Char], start: Int, end: Int, dots: Dots, style: EllipsisStyle) {
+  require 0 <= start <= end <= text.size, every at in start..end { text[at] == ' ' }
+  decreases end - start
+
+  claim gap_stays(dots, text, start, style) == gap_stays(dots, text, end, style)
+
+  if start < end { spaces_lead_to_end(text, start + 1, end, dots, style) }
+}
+
+proof fn pause_keeps_spacing(before: [Char], run: [Char]) {
+  require is_printed(run)
+  require every at in 1..run.size { run[at] != ' ' or run[at - 1] != ' ' }
+  require match spacing(before) {
+    :clear => true
+    :space(_) => run[0] != ' '
+    :gap(:two_dots) | :gap_dot_space => run[0] == '.'
+    else => false
+  }
+
+  claim spacing(before + run) == :clear
+    or (spacing(before + run) is :space(_)
+      and run.size > 1
+      and run[run.size - 1] == ' '
+      and run[run.size - 2] is '.' | '…')
+
+  spaces_are_single(before, run)
+}
+
+proof fn spaces_are_single(before: [Char], run: [Char]) {
+  require run.size > 0, every at in 1..run.size { run[at] != ' ' or run[at - 1] != ' ' }
+  require spacing(before + run[..1]) is :clear | :space(_)
+  require if spacing(before + run[..1]) is :space(_) { run[0] == ' ' }
+
+  claim spacing(before + run) == :clear
+    or (spacing(before + run) is :space(_) and run[run.size - 1] == ' ')
+
+  if run.size > 1 { spaces_are_single(before, run[..run.size - 1]) }
+}
+
+// An outline doesn't count a gap's spaces after the first.
+proof fn gap_is_one_space(text: [Char], start: Int, end: Int) {
+  require 0 < start < end <= text.size, is_prose(text, start)
+  require every at in start..end { text[at] == ' ' }
+  require text[start - 1] is '.' | '…' | '’' | '”' | '‘' | '“' | '′' | '\u{2033}'
+    or may_end_sentence(text[start - 1])
+  decreases end
+
+  claim outline(text[..end]) == outline(text[..start + 1])
+
+  if end > start + 1 { gap_is_one_space(text, start, end - 1) }
+}
+
+proof fn dots_end_text(text: [Char]) {
+  claim if scan(text).dots is :dot | :two_dots { final_dots(text) != :no_dot }
+  claim if scan(text).dots == :two_spaced { final_dots(text) == :two_dots }
+}
+
+// The code closes no gap in a text that's finished and closed up.
+proof fn finished_gap_joins_dots(text: [Char], start: Int, end: Int, style: EllipsisStyle) {
+  require text.size <= Size.max_items(), is_finished(text), is_closed_up(text)
+  require is_sentence_gap(text, start, end), is_prose(text, start)
+
+  claim joins_dots(final_dots(text[..start]), text, end, style)
+
+  only_dots_keep_a_gap(text, start, end)
+  gap_is_one_space(text, start, end)
+  if is_typed_ellipsis(text, end) { typed_ellipsis_is_draft(text, end) }
+  if has_at(text, end + 1, ' ') and is_typed_ellipsis(text, end + 2) {
+    typed_ellipsis_is_draft(text, end + 2)
+  }
+}
