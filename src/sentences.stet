@@ -1,7 +1,7 @@
 // Finds the gaps that an author has typed between sentences.
 
 import ./chars
-import ./spacing { ends_sentence, is_closer, is_sentence_gap, is_stop }
+import ./spacing { ends_sentence, is_sentence_gap }
 
 // Returns the end of the gap that begins at `start`, in a paragraph that has no codes.
 pub fn gap_end(draft: [Char], start: Size) -> Size? {
@@ -23,17 +23,7 @@ fn follows_sentence(draft: [Char], at: Size) -> Bool {
   claim result == ends_sentence(draft[..at])
 
   start = chars.run_start(draft, at, may_follow_stop)
-  proof closers_keep_the_end(draft, start, at)
   chars.at(draft, start - 1) is '.' | '?' | '!' | ':' | '…'
 }
 
 fn may_follow_stop(c: Char) -> Bool { chars.is_quote(c) or chars.is_emphasis(c) or c is ')' | ']' }
-
-proof fn closers_keep_the_end(draft: [Char], start: Int, end: Int) {
-  require 0 <= start <= end <= draft.size, every at in start..end { is_closer(draft[at]) }
-  decreases end
-
-  claim ends_sentence(draft[..end]) == ends_sentence(draft[..start])
-
-  if start < end { closers_keep_the_end(draft, start, end - 1) }
-}

@@ -18,9 +18,9 @@ pub spec fn ends_sentence(text: [Char]) -> Bool {
   is_stop(last) or (is_closer(last) and ends_sentence(text[..text.size - 1]))
 }
 
-pub spec fn is_stop(c: Char) -> Bool { c is '.' | '?' | '!' | ':' | '…' }
+spec fn is_stop(c: Char) -> Bool { c is '.' | '?' | '!' | ':' | '…' }
 
-pub spec fn is_closer(c: Char) -> Bool {
+spec fn is_closer(c: Char) -> Bool {
   c is '\'' | '"' | '‘' | '’' | '“' | '”' | ')' | ']' | '*' | '_'
 }
 
@@ -72,8 +72,6 @@ pub proof fn only_dots_keep_a_gap(text: [Char], start: Int, end: Int) {
     or (text[..start] is [.., '.'] and text[end..] is ['.', ' ', '.', ..])
 
   spaces_make_a_gap(text, start, end)
-  spacing_step(text, end)
-  if end + 1 < text.size { spacing_step(text, end + 1) }
   if end + 2 < text.size { spacing_step(text, end + 2) }
 }
 

@@ -185,7 +185,6 @@ fn Stream.flush(edit self) -> Batch {
   out = @converter.convert(@paragraph, @position)
   proof scans_join(@converted, @paragraph)
   proof spacings_join(@converted, @paragraph)
-  proof spacings_join(@returned, out.text)
   proof obeying_joins(@converted, @returned, @paragraph, out.text, @converter.settings().elisions)
   proof uncoding_joins(@converted, @paragraph)
   proof uncoding_keeps_braces(@paragraph)

@@ -106,19 +106,6 @@ proof fn pause_keeps_spacing(before: [Char], run: [Char]) {
       and run.size > 1
       and run[run.size - 1] == ' '
       and run[run.size - 2] is '.' | '…')
-
-  spaces_are_single(before, run)
-}
-
-proof fn spaces_are_single(before: [Char], run: [Char]) {
-  require run.size > 0, every at in 1..run.size { run[at] != ' ' or run[at - 1] != ' ' }
-  require spacing(before + run[..1]) is :clear | :space(_)
-  require if spacing(before + run[..1]) is :space(_) { run[0] == ' ' }
-
-  claim spacing(before + run) == :clear
-    or (spacing(before + run) is :space(_) and run[run.size - 1] == ' ')
-
-  if run.size > 1 { spaces_are_single(before, run[..run.size - 1]) }
 }
 
 // An outline doesn't count a gap's spaces after the first.

@@ -102,14 +102,6 @@ proof fn typed_ellipsis_is_draft(text: [Char], at: Int) {
   require is_typed_ellipsis(text, at), outline(text[..at]).open_braces == 0
 
   claim not is_finished(text)
-
-  scan_step(text, at)
-  scan_step(text, at + 1)
-  scan_step(text, at + 2)
-  if text[at + 1] == ' ' {
-    scan_step(text, at + 3)
-    scan_step(text, at + 4)
-  }
 }
 
 proof fn dash_is_draft(text: [Char], at: Int) {
@@ -146,7 +138,4 @@ proof fn piece_keeps_marks(text: [Char], start: Int, end: Int, out: [Char], prin
       and every at in start..end { not is_quote_mark(text[at]) })
 
   claim marks_in(out + printed) == marks_in(text[..end])
-
-  prove text[..end] == text[..start] + text[start..end]
-  prove marks_in(printed) == marks_in(text[start..end])
 }
