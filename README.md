@@ -1,6 +1,6 @@
 # punctuate
 
-A library for C programs that turns a manuscript's straight quotes, hyphens and dots into book punctuation as the text streams through. It follows nested speech across paragraphs, tells closing quotes from possessives and dropped letters, and queries speech that never ends, doubtful closing quotes and pauses that a wrap has split. The author can settle a mark with a code, or a word with a list.
+A library for C programs that turns a manuscript's straight quotes, hyphens and dots into book punctuation as the text streams through, and prints one space between sentences. It follows nested speech across paragraphs, tells closing quotes from possessives and dropped letters, and queries speech that never ends, doubtful closing quotes and pauses that a wrap has split. The author can settle a mark with a code, or a word with a list.
 
 ## Try it
 hosts/c/export.c is a small export tool that calls the library.
@@ -75,6 +75,11 @@ This prints `“Come ’ome, ’Arry – now.”`
 
 Text in `{braces}` is verbatim. NOTES.md says what counts as a dash, an ellipsis or a quote.
 
+## Spaces between sentences
+Two or more spaces after a sentence are printed as one, in every style and with no query. So `"Go."  He went.` gives `“Go.” He went.` A sentence ends with `.`, `?`, `!`, `:` or an ellipsis, and then any quote marks, `)`, `]`, `*` or `_`. Indents, spaces at a line's end or after anything else, and runs with a tab or another kind of space stay as they are. A query's column counts every space that you typed.
+
+There's one exception. A gap stays where closing it would print `. . .`, as in `so.  . .`, since a second run would turn that into an ellipsis.
+
 ## Settling a mark
 A code goes directly before a straight quote, outside any verbatim passage, and settles just that mark.
 
@@ -123,7 +128,8 @@ Quotes are told from apostrophes by English spelling, and dashes from bullets by
 ## What's proved
 These are proved of the bytes that go in and out of `Filter_new`, `Filter_push` and `Filter_finish`, for any manuscript, style, elisions and chunks. Start at proved.stet, and at `keeps_rules` in punctuate.stet.
 - **Words and paragraph breaks never change, and verbatim passages are untouched.** Codes are left out, and no other backslash is (`uncoded` in src/coding.stet). Words are never joined or split, and blank lines stay as they are (src/outline.stet).
-- **Apart from the codes, only straight quotes, typed dashes and typed ellipses change** (src/changes.stet). A straight quote becomes one curly mark or prime. Two or more hyphens, or one that's set apart, become the house style's dash, which takes in the spaces around it, and four or more may become `——`. A row of three or more dots becomes the style's ellipsis. So a lone full stop, the point in `3.14`, the hyphen in `well-known` and a mark that's already curly all stay.
+- **Apart from the codes, only straight quotes, typed dashes, typed ellipses and gaps between sentences change** (src/changes.stet). A straight quote becomes one curly mark or prime. Two or more hyphens, or one that's set apart, become the house style's dash, which takes in the spaces around it, and four or more may become `——`. A row of three or more dots becomes the style's ellipsis. A gap after a sentence in the draft may become one space (`is_sentence_gap` in src/spacing.stet), and no other spaces are closed up. So a lone full stop, the point in `3.14`, the hyphen in `well-known` and a mark that's already curly all stay.
+- **The result has no gap after a sentence,** outside a verbatim passage, unless closing it would make `. . .` (`is_closed_up` and `only_dots_keep_a_gap` in src/spacing.stet).
 - **A listed elision always gets an apostrophe,** if it's typed with a straight mark outside a verbatim passage. That covers the author's own words and the built-in ones that aren't taken off, in any case and with any code (`is_elision` in src/elisions.stet).
 - **A coded mark is printed as its code says,** unless it begins a listed elision (`obeys_codes` in src/coding.stet). It's an opening quote, a closing quote, an apostrophe, a prime or a double prime. Whether a quote is single or double is only tested.
 - **A second run changes nothing in the text,** even in another style.
@@ -145,6 +151,7 @@ The proofs take Stet's own UTF-8 functions and Unicode tables as given.
 - Which dots and hyphens are queried as split pauses. Generated paragraphs, wrapped at any space, are compared with a model (tests/split_pauses.tests).
 - That a speech keeps its kind of quote after a curly mark.
 - The spaces around a dash or an ellipsis, and that a long run of hyphens or dots is taken as one.
+- That a gap is closed where only the draft shows a sentence's end, as when `\#` makes its last quote a prime, and that closing a gap changes no query (tests/sentences.tests).
 - That an indented bullet and a line of only hyphens are left alone.
 - Which words are built in, apart from 'tis, and the byte or the entry that a refusal names.
 - That its time grows in step with the draft. It converts over 20 MB a second.
