@@ -128,22 +128,31 @@ Quotes are told from apostrophes by English spelling, and dashes from bullets by
 ## What's proved
 These are proved of the bytes that go in and out of `Filter_new`, `Filter_push` and `Filter_finish`, for any manuscript, style, elisions and chunks. Start at proved.stet, and at `keeps_rules` in punctuate.stet.
 - **Words and paragraph breaks never change, and verbatim passages are untouched.** Codes are left out, and no other backslash is (`uncoded` in src/coding.stet). Words are never joined or split, and blank lines stay as they are (src/outline.stet).
-- **Apart from the codes, only straight quotes, typed dashes, typed ellipses and gaps between sentences change** (src/changes.stet). A straight quote becomes one curly mark or prime. Two or more hyphens, or one that's set apart, become the house style's dash, which takes in the spaces around it, and four or more may become `——`. A row of three or more dots becomes the style's ellipsis. A gap after a sentence in the draft may become one space (`is_sentence_gap` in src/spacing.stet), and no other spaces are closed up. So a lone full stop, the point in `3.14`, the hyphen in `well-known` and a mark that's already curly all stay.
+- **Apart from the codes, only straight quotes, typed dashes, typed ellipses and gaps between sentences change** (src/changes.stet). So a lone full stop, the point in `3.14`, the hyphen in `well-known` and a mark that's already curly all stay.
+  - A straight quote becomes one curly mark or prime.
+  - Two or three hyphens may become the house style's dash, and the spaces around them may change. So may one hyphen that has a space before it, and a space, a tab, a line break, a quote or an apostrophe after it. Four or more may become `——`.
+  - A row of three or more dots becomes the style's ellipsis.
+  - A gap after a sentence may become one space (`is_sentence_gap` in src/spacing.stet).
 - **The result has no gap after a sentence,** outside a verbatim passage, unless closing it would make `. . .` (`is_closed_up` and `only_dots_keep_a_gap` in src/spacing.stet).
-- **A listed elision always gets an apostrophe,** if it's typed with a straight mark outside a verbatim passage. That covers the author's own words and the built-in ones that aren't taken off, in any case and with any code (`is_elision` in src/elisions.stet).
+- **A listed elision always gets an apostrophe,** if its mark is straight, touches the word and is outside any verbatim passage. So `*'Tis*` is covered, but `'*Tis*` isn't. It holds for the author's own words and the built-in ones that aren't taken off, in capitals or not, and with any code (`is_elision` in src/elisions.stet).
 - **A coded mark is printed as its code says,** unless it begins a listed elision (`obeys_codes` in src/coding.stet). It's an opening quote, a closing quote, an apostrophe, a prime or a double prime. Whether a quote is single or double is only tested.
 - **A second run changes nothing in the text,** even in another style.
 - **The cuts make no difference to the text or the queries.** Chunks may be empty or uneven, or end inside a character. A manuscript in UTF-8 is never refused, and a chunk that is refused leaves the filter as it was.
-- **Each query points at a mark** (src/asking.stet). Its line and column have the brace of the verbatim passage that never closes, or else a mark outside any such passage: a quote that could face that way, a single one for a doubtful quote, a straight single one for an overruled code, or a dot or a hyphen that begins its line for a split pause. Columns count the codes.
-- **What's left open at the end is queried.** That's a verbatim passage, or a speech that plainly opens with the manuscript's last double quote, which is a `“`, or a `"` between a space or a line's start and a letter from A to Z.
+- **Each query points at the kind of mark that it asks about** (src/asking.stet): a quote mark, a dot or a hyphen that begins its line, or the brace of a verbatim passage that never closes. It never points inside a verbatim passage. Its line and column are those of the draft, with the codes counted.
+- **A verbatim passage that never closes is queried.**
+- **Speech that never ends is queried if it opens with the manuscript's last double quote.** That has to be a `“`, or a `"` between a space or a line's start and a letter from A to Z. For any other speech, including all speech in single quotes, see below.
 - **Every call returns, and none panics,** unless memory runs out or a manuscript is too long to count, which takes 2^56 bytes. A list is refused if an entry has none of the forms above or takes off a word that isn't built in, and not otherwise.
 
-The rest of the rule about speech is proved of one paragraph at a time, once its marks have been judged (`Dialogue.pair` in src/dialogue.stet). A mark that can only open begins a speech, and only a later mark of its own kind closes that. A speech is queried as unclosed if it's given up inside its paragraph, or if the next paragraph doesn't reopen it, and not otherwise. The query gives the place where it first opened, and the line where it last did. A closing mark is queried as doubtful if it was judged to follow a word like boys or goin and its pair has a straight mark, and not otherwise.
+It isn't proved that every lost closing quote is noticed, and some aren't. The filter first guesses what each mark is and where each speech closes, and those guesses are only tested. Given the guesses, these are proved of one paragraph at a time (`Dialogue.pair` in src/dialogue.stet):
+- A mark that can only open begins a speech, and only a later mark of the same kind, single or double, can close it.
+- A speech is queried as unclosed if it's taken to break off inside its paragraph, or if it's left open and the next paragraph doesn't reopen it, and not otherwise. The query gives the place where it first opened, and the line where it last did.
+- A closing mark is queried as doubtful if it's taken to follow a word like boys or goin and either mark of its pair is straight, and not otherwise.
 
 The proofs take Stet's own UTF-8 functions and Unicode tables as given.
 
 ## What's only tested
 - Which uncoded marks open, close or are apostrophes, and so which way they face, and whether any quote is single or double. That includes not taking an unlisted word for an elision. Possessives, dropped letters and measures are tried in each kind of speech (tests/look_alikes.tests).
+- That a closing quote with no opening one is queried.
 - Which mark a coded quote pairs with, and which queries a code brings or answers, including the one for an overruled code (tests/codes.tests). The generated novels below have codes too.
 - That an entry such as `comin'` does what `\'` would, and that a word that's taken off is judged like any other (tests/entries.tests).
 - Where paragraphs are split, that a speech runs on past a blank or wholly verbatim one, and that a whole manuscript gets just one query for each speech that never ends, and none for one that does. Besides examples, generated novels with lost quote marks are compared with a model, down to each query's line and column.
