@@ -40,7 +40,7 @@ pub spec fn points_at_mark(query: Query, text: [Char], start: Place) -> Bool {
       :unclosed_speech => c is '\'' | '"' | '‘' | '“'
       :unopened_speech => c is '\'' | '"' | '’' | '”'
       :doubtful_quote => c is '\'' | '’'
-      :overruled_code => c == '\''
+      :overruled_code | :doubtful_apostrophe => c == '\''
       :split_pause => c is '.' | '-' and ends_in_indent(text[..at])
       :unclosed_verbatim => false
     }

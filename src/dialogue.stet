@@ -39,7 +39,7 @@ pub spec fn is_placed(query: Query, marks: [Mark], earlier: [Query]) -> Bool {
         :unclosed_speech => mark.can_open()
         :unopened_speech => mark.leaning == :closes
         :doubtful_quote => mark.may_end_word
-        :unclosed_verbatim | :split_pause | :overruled_code => false
+        :unclosed_verbatim | :split_pause | :overruled_code | :doubtful_apostrophe => false
       }
     }
 }

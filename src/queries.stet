@@ -7,12 +7,13 @@ pub data Position { line: Size = 1, column: Size = 1 }
 
 // C callers see these as numbers, so a new one goes at the end.
 pub type Concern =
-  | unclosed_speech    // It's neither closed nor reopened in the next paragraph.
-  | unopened_speech    // A closing quote has no opening one.
+  | unclosed_speech  // It's neither closed nor reopened in the next paragraph.
+  | unopened_speech  // A closing quote has no opening one.
   | unclosed_verbatim  // The rest of the manuscript was left as it is.
-  | doubtful_quote     // A mark that was taken for a closing quote may be an apostrophe.
-  | split_pause        // A wrap seems to have broken an ellipsis or a dash, which stays as typed.
-  | overruled_code     // The mark begins a listed elision, so it's an apostrophe despite its code.
+  | doubtful_quote  // A mark that was taken for a closing quote may be an apostrophe.
+  | split_pause  // A wrap seems to have broken an ellipsis or a dash, which stays as typed.
+  | overruled_code  // The mark begins a listed elision, so it's an apostrophe despite its code.
+  | doubtful_apostrophe  // A mark that was taken for an apostrophe may be a quote.
 
 pub data Query {
   concern: Concern,
@@ -53,5 +54,7 @@ export fn Query.message(self) -> Text {
     :split_pause => "This pause was left as typed. Type ... or --, which a line wrap can't break."
     :overruled_code =>
       "This code was ignored, since it's on a listed elision. The word can be taken off the list."
+    :doubtful_apostrophe =>
+      `This mark was taken for an apostrophe. Type \' if it is, or \<' or \>' if it's a quote.`
   }
 }

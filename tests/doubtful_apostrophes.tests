@@ -1,6 +1,8 @@
 // An apostrophe that could as well be a quote is queried.
 
-import ./helpers { proofread }
+import ../src/queries { Position }
+import ../src/style { QuoteStyle, Style }
+import ./helpers { end_of, proofread, run }
 
 // A ¶ stands for a blank line.
 fn doubtful(draft: Str, elisions: Str = "") -> Text {
@@ -27,4 +29,89 @@ test doubtful {
   `'I 'spect so.'`      => "“I ’spect so.” []"
   `"Well, 'spect so."`  => "“Well, ’spect so.” []"
   `'Well, \'spect so.'` => "“Well, ’spect so.” []"
+}
+
+// Returns the places of a draft's doubtful apostrophes.
+fn doubts(draft: Str, style: Style = Style {}, elisions: Str = "") -> List<Position> {
+  queries = run([copy draft.bytes], style, elisions).queries
+  queries.filter(query => query.concern == :doubtful_apostrophe).map(query => query.at)
+}
+
+const dashes: List<Text> = ["--", "---", " -- ", " - ", "—", " – ", " — ", "----", " -\n"]
+
+test "a speech that resumes gets an opening quote or a query, even if a quote was lost" {
+  // Either way the speech is printed in double quotes.
+  outer = each("", "'So.\n\n", `"Say, `)
+  style = Style { quotes: if outer.has('"') { :single_first } else { :double_first } }
+  first = each("Come in", "Listen, Martin", "Thanks", "Go on,") + each("", "'")
+  word = each("and", "you", "élan", "e-mail", "S-sorry", "s", "And")
+  for pause in dashes + [", ", "; ", ": ", ".  ", "? ", "! ", "... ", ",\n", ",\r\n  "] {
+    start = "{outer}'{first} he said{pause}"
+    draft = "{start}'{word} so.'"
+    is_apostrophe = run([copy draft.bytes], style).text.contains("’{word} so")
+    expect doubts(draft, style) == if is_apostrophe { [end_of(start)] } else { [] }
+    for code in [`\<`, `\>`, `\#`, `\`] { expect doubts("{start}{code}'{word} so.'", style) == [] }
+  }
+}
+
+// What comes before a word that has lost its first letters.
+table Lead     | typed: Str | may_resume: Bool {
+  space        | " "        | false
+  wrap         | "\n"       | false
+  bracket      | ", ("      | false
+  verbatim     | ` {a,} `   | false
+  hyphen       | " pre- "   | false
+  bullet       | "\n- "     | false
+  ruled_line   | "\n---\n"  | false
+  bare_comma   | ","        | false
+  comma        | ", "       | true
+  semicolon    | ";  "      | true
+  colon        | ":\n"      | true
+  full_stop    | ". \r\n\t" | true
+  question     | "?\u{a0}"  | true
+  exclamation  | "! "       | true
+  dash         | "--"       | true
+  lone_hyphen  | " - "      | true
+  hyphen_first | " -"       | true
+  line_of_dash | "\n--"     | true
+  wrapped_dash | " –\n"     | true
+}
+
+table Dropped | typed: Str | is_doubtful: Bool {
+  unknown     | "'spect"   | true
+  whole_word  | "'and"     | true
+  without_h   | "'ome"     | false
+  year        | "'49"      | false
+  decade      | "'90s"     | false
+  built_in    | "'tis"     | false
+  listed      | "'scape"   | false
+  coded       | `\'spect`  | false
+  overruled   | `\<'tis`   | false
+  curly       | "’spect"   | false
+}
+
+test "just the unknown words where a speech could resume are queried" (
+  steps: List<(Lead, Dropped)>,
+  quotes: QuoteStyle,
+) {
+  (start, end) = each(
+    ("'So", ".'"),
+    ("‘So", "."),
+    ("'One.\n\n'So", ".\n\n'Two.'"),
+    (`"Say, 'So`, `.'"`),
+    (`'Say "no." So`, ".'"),
+  )
+  var draft = copy start, expected = List<Position>()
+  for (lead, word) in steps {
+    draft.add(lead.typed)
+    if lead.may_resume and word.is_doubtful { expected.push(end_of(draft)) }
+    draft.add("{word.typed} so")
+  }
+
+  expect doubts(draft + end, Style { quotes }, "'scape") == expected
+}
+
+test "an apostrophe isn't queried unless the speech just around it is single" {
+  (start, end) = each(("So", "."), (`"So`, `."`), (`'Say, "So`, `."'`), ("'Go.' So", "."))
+  expect doubts("{start}{each(Lead.all).typed}{each(Dropped.all).typed} so{end}") == []
 }

@@ -8,7 +8,8 @@ enum { EXIT_DONE = 0, EXIT_QUERIED = 1, EXIT_FAILED = 2 };
 
 _Static_assert(punctuate_Concern_unclosed_speech == 0 && punctuate_Concern_unopened_speech == 1 &&
                punctuate_Concern_unclosed_verbatim == 2 && punctuate_Concern_doubtful_quote == 3 &&
-               punctuate_Concern_split_pause == 4 && punctuate_Concern_overruled_code == 5,
+               punctuate_Concern_split_pause == 4 && punctuate_Concern_overruled_code == 5 &&
+               punctuate_Concern_doubtful_apostrophe == 6,
                "callers rely on the concerns' numbers");
 
 static const char usage[] =
