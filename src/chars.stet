@@ -23,6 +23,8 @@ pub fn is_word(c: Char) -> Bool {
 // Returns true for what a plain-text draft puts around words in italics or bold.
 pub fn is_emphasis(c: Char) -> Bool { c is '*' | '_' }
 
+pub fn is_dash(c: Char) -> Bool { c is '–' | '—' }
+
 pub fn is_straight_quote(c: Char) -> Bool { c is '\'' | '"' }
 
 pub fn is_quote(c: Char) -> Bool { is_straight_quote(c) or c is '‘' | '’' | '“' | '”' }

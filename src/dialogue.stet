@@ -1,5 +1,6 @@
 // Follows speech from one paragraph to the next, and queries the marks that have no sure partner.
 
+import ./apostrophes
 import ./asking { tells_of }
 import ./marks { Kind, Mark, last_double }
 import ./pairing { Pairing, Span, first_running, is_in_order, running_alternate }
@@ -163,6 +164,7 @@ pub fn Dialogue.pair(edit self, marks: [Mark]) -> Paired {
   }
 
   queries.append(doubtful_ends(pairing.spans, marks))
+  queries.append(apostrophes.doubtful(pairing.spans, marks))
 
   var left_open = List<Speech>()
   for at, span in pairing.spans {

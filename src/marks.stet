@@ -1,5 +1,6 @@
 // Finds a paragraph's quote marks, and judges each one by its code or the characters around it.
 
+import ./apostrophes
 import ./asking { Place, last_double_quote, plainly_opens, points_at_mark }
 import ./changes { is_prose }
 import ./chars { is_gap }
@@ -35,6 +36,8 @@ pub data Mark {
   is_measure: Bool,
   // It's a single mark after a word such as boys or goin, so it may belong to that word.
   may_end_word: Bool,
+  // It's a straight single mark that nothing has settled, where a speech could resume.
+  may_resume_speech: Bool,
   // Speech opens after punctuation or at the start of a paragraph, but a quoted phrase after a
   // word.
   is_mid_sentence: Bool,
@@ -180,6 +183,7 @@ pub fn find(
         leaning_of(plain, plain_at, cluster, elisions)
       }
 
+      is_guess = c == '\'' and code is none
       marks.push(Mark {
         position,
         kind,
@@ -189,6 +193,7 @@ pub fn find(
         may_end_word: c is '\'' | '’'
           and leaning is :may_close(_)
           and words.may_take_apostrophe(plain, plain_at),
+        may_resume_speech: is_guess and apostrophes.may_resume_speech(plain, plain_at),
         is_mid_sentence: cluster.is_mid_sentence,
         is_leading: plain_at < leading_end,
         is_before_word: cluster.after == :word,

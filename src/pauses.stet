@@ -118,9 +118,11 @@ fn margin_at(text: [Char], line_start: Size) -> Margin {
   claim line_start <= result.end and is_margin_end(result, text)
   claim every i in line_start..result.end { is_margin_char(text[i]) }
 
-  end = chars.run_end(text, line_start, c => c == '-' or chars.is_blank(c))
+  end = chars.run_end(text, line_start, is_hyphen_or_blank)
   Margin { end, is_whole_line: chars.at(text, end) == '\n' }
 }
+
+fn is_hyphen_or_blank(c: Char) -> Bool { c == '-' or chars.is_blank(c) }
 
 fn pause_at(text: [Char], at: Size, margin: Margin, style: Style) -> Pause? {
   require at < text.size
@@ -205,6 +207,20 @@ fn dash_at(text: [Char], start: Size, is_in_margin: Bool, style: DashStyle) -> P
   }
 
   Pause { end, printed }
+}
+
+// Returns true if the character at `at` is a printed dash, or one of the hyphens typed for a dash.
+// The quotes needn't be curly yet, and a straight single one is taken for an apostrophe.
+pub fn is_dash_at(text: [Char], at: Int) -> Bool {
+  if text.get(at) != '-' { return chars.is_dash(chars.at(text, at)) }
+  start = chars.run_start(text, at, is_hyphen_or_blank)
+  is_in_margin = chars.at(text, start - 1) == '\n'
+  if is_in_margin and margin_at(text, start).is_whole_line { return false }
+  match (chars.at(text, at - 1), chars.at(text, at + 1)) {
+    ('-', _) | (_, '-') => true
+    (' ', next) => not is_in_margin and (next == '\'' or may_end_dash(text, at))
+    else => false
+  }
 }
 
 // Returns true if a single hyphen is meant as a dash, as in "this - that".

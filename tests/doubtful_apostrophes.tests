@@ -44,12 +44,18 @@ test "a speech that resumes gets an opening quote or a query, even if a quote wa
   outer = each("", "'So.\n\n", `"Say, `)
   style = Style { quotes: if outer.has('"') { :single_first } else { :double_first } }
   first = each("Come in", "Listen, Martin", "Thanks", "Go on,") + each("", "'")
+  is_over = first.ends_with(",'")
   word = each("and", "you", "élan", "e-mail", "S-sorry", "s", "And")
   for pause in dashes + [", ", "; ", ": ", ".  ", "? ", "! ", "... ", ",\n", ",\r\n  "] {
     start = "{outer}'{first} he said{pause}"
     draft = "{start}'{word} so.'"
-    is_apostrophe = run([copy draft.bytes], style).text.contains("’{word} so")
-    expect doubts(draft, style) == if is_apostrophe { [end_of(start)] } else { [] }
+    out = run([copy draft.bytes], style)
+    is_apostrophe = out.text.contains("’{word} so")
+    expect doubts(draft, style) == if is_apostrophe and not is_over { [end_of(start)] } else { [] }
+    if is_apostrophe and is_over {
+      expect out.queries.any(query => query.concern == :unopened_speech)
+    }
+
     for code in [`\<`, `\>`, `\#`, `\`] { expect doubts("{start}{code}'{word} so.'", style) == [] }
   }
 }

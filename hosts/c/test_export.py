@@ -46,6 +46,10 @@ class ExportTest(unittest.TestCase):
         )
         self.assertEqual(export("The 'dogs' ran\n- or walked."), (1, "The “dogs” ran\n- or walked.", messages))
 
+    def test_a_doubtful_apostrophe(self):
+        message = "1:8: This mark was taken for an apostrophe. Type \\' if it is, or \\<' or \\>' if it's a quote.\n"
+        self.assertEqual(export("'Well, 'spect so.'"), (1, "“Well, ’spect so.”", message))
+
     def test_spaces_between_sentences(self):
         message = "1:13: This speech never closes. Where does it end?\n"
         self.assertEqual(export('It rained.  "Come in.'), (1, "It rained. “Come in.", message))
@@ -80,7 +84,7 @@ class ExportTest(unittest.TestCase):
         """Any of these would time out if the work grew with the square of a paragraph's size."""
         units = ["'", '"', " ", "-", "- ", "-- ", ". ", "*", "*'", "*--", "s' ", "1'1\"", " \"a 'b", "{", "{}"]
         unclosed_speeches = [", \"A, 'B", ", \"A 'b' c", ", \"A, 'b, \"5'10\" c' d", ", 'A \"b, 'c 12\" d"]
-        queried = [" 'Dogs'", "\n.", "\n. .", "\n-", "\n- a"]
+        queried = [" 'Dogs'", "\n.", "\n. .", "\n-", "\n- a", ", 'A, 'b", " - 'b"]
         coded = ["\\", "\\'", "\\<'", '\\>"', "\\#'", " \\<'tis"]
         gaps = [".  ", "?)  ", ")  ", ".  ..."]
         for unit in units + unclosed_speeches + queried + coded + gaps:
