@@ -121,3 +121,15 @@ test "an apostrophe isn't queried unless the speech just around it is single" {
   (start, end) = each(("So", "."), (`"So`, `."`), (`'Say, "So`, `."'`), ("'Go.' So", "."))
   expect doubts("{start}{each(Lead.all).typed}{each(Dropped.all).typed} so{end}") == []
 }
+
+test doubtful {
+  `'Hello, Kevin', she said.¶'Hello', he said.`   => "“Hello, Kevin’, she said.¶“Hello”, he said. [doubtful_apostrophe 1:14]"
+  `'Hello, Kevin', she said.`                     => "“Hello, Kevin’, she said. [doubtful_apostrophe 1:14, unclosed_speech 1:1]"
+  `'Hello, Kevin\>', she said.¶'Hello', he said.` => "“Hello, Kevin”, she said.¶“Hello”, he said. []"
+  `'I'm goin', Ma,' he said.`                     => "“I’m goin’, Ma,” he said. []"
+  `'The boys' hats were gone.¶'So I went.'`       => "“The boys’ hats were gone.¶“So I went.” []"
+  `'I was goin', and he knew.¶'So I went.'`       => "“I was goin’, and he knew.¶“So I went.” [doubtful_apostrophe 1:12]"
+}
+
+expect doubtful(`'I was goin', and he knew.¶'So I went.'`, "'spect goin'")
+  == "“I was goin’, and he knew.¶“So I went.” []"
