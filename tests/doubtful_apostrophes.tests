@@ -133,3 +133,76 @@ test doubtful {
 
 expect doubtful(`'I was goin', and he knew.¶'So I went.'`, "'spect goin'")
   == "“I was goin’, and he knew.¶“So I went.” []"
+
+test "a speech that ends at a word gets a closing quote or a query, though another speaker is next" {
+  last = each("Kevin", "Ha ha", "Mo", "Plan D", "boys", "love", "*Berlin*", `{aspirin}`)
+  next = each("\n\n", "\r\n\r\n", " \n \n") + "'Hello,' he said."
+  for tag in [",", ";", ":", ".", "?", "!", "..."].map(stop => "{stop} she said.")
+      + [""]
+      + dashes.map(dash => "{dash}she said.") {
+    start = "'Hello, {last}"
+    draft = "{start}'{tag}{next}"
+    is_apostrophe = run([copy draft.bytes]).text.contains("{last}’")
+    expect doubts(draft) == if is_apostrophe { [end_of(start)] } else { [] }
+    for code in [`\<`, `\>`, `\#`, `\`] { expect doubts("{start}{code}'{tag}{next}") == [] }
+  }
+}
+
+table Clipped | typed: Str         | is_doubtful: Bool {
+  dropped_g   | "goin'"            | true
+  short       | "tho'"             | true
+  emphasized  | "*goin*'"          | true
+  listed      | "comin'"           | false
+  coded       | `goin\'`           | false
+  curly       | "goin’"            | false
+  prime       | "5' 10\" by 2'x4'" | false
+}
+
+// What comes after a word that has lost its last letters.
+table Trail    | typed: Str | may_end: Bool {
+  space        | " "        | false
+  wrap         | "\n"       | false
+  bracket      | "), "      | false
+  spaced_comma | " , "      | false
+  hyphen       | "-"        | false
+  minus        | " -5 "     | false
+  bullet       | "\n- "     | false
+  comma        | ", "       | true
+  semicolon    | "; "       | true
+  colon        | ":\n"      | true
+  full_stop    | ". "       | true
+  question     | "?"        | true
+  exclamation  | "! "       | true
+  dash         | "--"       | true
+  lone_hyphen  | " - "      | true
+  printed_dash | "—"        | true
+  spaced_dash  | " – "      | true
+}
+
+test "just the clipped words where an open speech could end are queried" (
+  steps: List<(Clipped, Trail)>,
+  quotes: QuoteStyle,
+) {
+  (start, end, is_open) = each(
+    ("'So", ".", true),
+    ("‘So", ".\n\n'Two.'", true),
+    ("'One.\n\n'So", ".\n\n'Two.'", true),
+    (`"Say, 'So`, ".", true),
+    ("'So", ".'", false),
+    ("'So", ", he said. 'Two.", false),
+    (`'Say, "So`, `."`, false),
+    (`"So`, ".", false),
+    ("So", ".", false),
+  )
+  var draft = copy start, expected = List<Position>()
+  for (word, trail) in steps {
+    draft.add(" {word.typed}")
+    if is_open and word.is_doubtful and trail.may_end {
+      expected.push(end_of(draft.trim_suffix("'")))
+    }
+
+    draft.add("{trail.typed}so")
+  }
+
+  expect doubts(draft + end, Style { quotes }, "comin'") == expected
+}
