@@ -21,7 +21,8 @@
 - A single mark that closes a quotation gets a "doubtful quote" query if it's straight after a word that ends in s, or looks like `goin'` or `ol'`. Emphasis marks or a closing brace may come between them. There's none after a word that's known to be whole, such as yes, begin or again, or if both marks of the pair are curly. In a speech of several paragraphs, the pair is the two marks of the last one.
 - A straight single mark that's printed as an apostrophe gets one "doubtful apostrophe" query if it could be a quote of the innermost speech or quoted phrase around it. That has to be typed in single quotes, straight or curly. There's none if a code, a listed elision or an entry has settled the mark.
   - It could open one if it begins a word, and follows a dash, or one of `,;:.?!` and then spaces or a line break. A two-digit year or decade, or a common word that has lost its h, isn't queried.
-  - The dash may be typed or printed, and spaces or a line break may come between it and the mark. A bullet or a line of only hyphens isn't one.
+  - It could close one if it ends a word, and one of `,;:.?!`, a dash or the paragraph's end comes straight after it. The speech has to be still open when that paragraph ends. Emphasis marks or a closing brace may come between the word and the mark, and spaces between the mark and the paragraph's end.
+  - The dash may be typed or printed, and spaces may come between it and the mark. So may a line break, if the dash is first. A bullet or a line of only hyphens isn't one.
 - A listed elision is matched as a whole word, in any case, even where a quote was meant, as in `the letter 'n'`. Its accents have to be encoded as they are in the list.
 - An unlisted one before a lower-case word, as in `'is hat`, is an apostrophe if nothing closes it, unless it stands where a speech could begin. One with a capital, as in `'Arry`, has to be listed or coded.
 - One before a two-digit year or a common word that has lost its h, as in `'49` and `'ome`, is an apostrophe wherever it stands, unless it's closed by a mark that doesn't look like a possessive or a dropped letter. The words are in src/words.stet.

@@ -19,13 +19,22 @@ pub fn may_resume_speech(text: [Char], at: Size) -> Bool {
   follows_pause and words.opening_odds(text, at) != :unlikely
 }
 
+// Returns true if a speech could end at the mark at `at`, which ends a word, as in: Kevin', I said.
+pub fn may_end_speech(text: [Char], at: Size) -> Bool {
+  require at < text.size
+
+  is_stop(chars.at(text, at + 1))
+    or chars.run_end(text, at + 1, chars.is_gap) == text.size
+    or pauses.is_dash_at(text, chars.run_end(text, at + 1, chars.is_blank))
+}
+
 fn is_stop(c: Char) -> Bool { c is ',' | ';' | ':' | '.' | '?' | '!' }
 
 // Takes a paragraph's quotations, in the order that they open, and its marks.
 pub fn doubtful(spans: [Span], marks: [Mark]) -> List<Query> {
   proved require every span in spans { span.fits(marks) }
 
-  if not marks.any(mark => mark.may_resume_speech) { return [] }
+  if not marks.any(mark => mark.may_resume_speech or mark.may_end_speech) { return [] }
   var is_quote = List.filled(marks.size, false)
   for span in spans {
     is_quote[span.opener] = true
@@ -54,5 +63,6 @@ pub fn doubtful(spans: [Span], marks: [Mark]) -> List<Query> {
 fn is_doubtful(mark: Mark, speech: Span, marks: [Mark]) -> Bool {
   proved require speech.fits(marks)
 
-  marks[speech.opener].kind == :single and mark.may_resume_speech
+  marks[speech.opener].kind == :single
+    and (mark.may_resume_speech or (mark.may_end_speech and speech.end == marks.size))
 }

@@ -10,7 +10,7 @@ import ./coding {
   uncoding_keeps_mark, uncoding_step,
 }
 import ./elisions { Elisions }
-import ./measures { is_measure }
+import ./measures
 import ./outline { outline }
 import ./queries { Position, Query }
 import ./verbatim
@@ -36,8 +36,9 @@ pub data Mark {
   is_measure: Bool,
   // It's a single mark after a word such as boys or goin, so it may belong to that word.
   may_end_word: Bool,
-  // It's a straight single mark that nothing has settled, where a speech could resume.
+  // It's a straight single mark that nothing has settled, where a speech could resume or end.
   may_resume_speech: Bool,
+  may_end_speech: Bool,
   // Speech opens after punctuation or at the start of a paragraph, but a quoted phrase after a
   // word.
   is_mid_sentence: Bool,
@@ -183,17 +184,21 @@ pub fn find(
         leaning_of(plain, plain_at, cluster, elisions)
       }
 
-      is_guess = c == '\'' and code is none
+      is_measure = if code is none { measures.is_measure(plain, plain_at) } else { code == :prime }
+      is_guess = c == '\'' and code is none and not is_measure
       marks.push(Mark {
         position,
         kind,
         is_curly,
         leaning,
-        is_measure: if code is none { is_measure(plain, plain_at) } else { code == :prime },
+        is_measure,
         may_end_word: c is '\'' | '’'
           and leaning is :may_close(_)
           and words.may_take_apostrophe(plain, plain_at),
         may_resume_speech: is_guess and apostrophes.may_resume_speech(plain, plain_at),
+        may_end_speech: is_guess
+          and follows_word(plain, plain_at)
+          and apostrophes.may_end_speech(plain, plain_at),
         is_mid_sentence: cluster.is_mid_sentence,
         is_leading: plain_at < leading_end,
         is_before_word: cluster.after == :word,
@@ -284,7 +289,7 @@ fn leaning_of(text: [Char], at: Size, cluster: Cluster, elisions: Elisions) -> L
     '”' => :closes
     '\'' | '’' if is_inside_word(text, at, cluster) or words.ends_link(text, at, elisions) =>
       :neither
-    _ if is_measure(text, at) => :may_close(measures.closing_odds(text, at))
+    _ if measures.is_measure(text, at) => :may_close(measures.closing_odds(text, at))
     '"' => leaning
     '’' if leaning == :opens or (leaning == :either and cluster.after == :word) => :neither
     '\'' if leaning != :closes and words.opening_odds(text, at) is some(odds) => :may_open(odds)

@@ -36,6 +36,8 @@ test "an apostrophe never hides a lost closing quote" {
     out = run([copy "{speech}'{rest}{after}".bytes], style)
     query = if out.text.contains("{word}”") {
       "doubtful_quote 1:{speech.char_count() + 1}"
+    } else if rest is "." | ", then." | "--so." {
+      "doubtful_apostrophe 1:{speech.char_count() + 1}, unclosed_speech 1:{before.size + 1}"
     } else {
       "unclosed_speech 1:{before.size + 1}"
     }

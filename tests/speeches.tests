@@ -12,7 +12,7 @@ fn speech(draft: Str) -> Text {
 test speech {
   `"One.|"Two.|"Three."|"Four."`                      => "“One.|“Two.|“Three.”|“Four.”"
   `"He said, 'One.|"'Two.' Then he left."`            => "“He said, ‘One.|“‘Two.’ Then he left.”"
-  `'The boys' hats blew off.|'I'm goin', too.|'Bye.'` => "“The boys’ hats blew off.|“I’m goin’, too.|“Bye.”"
+  `'The boys' hats blew off.|'I'm goin', too.|'Bye.'` => "“The boys’ hats blew off.|“I’m goin’, too.|“Bye.” 2:10"
   `'So,' he said, 'it began.|'and so on.|'10 more.'`  => "“So,” he said, “it began.|“and so on.|“10 more.”"
   `"One.|||  *"Two."*`                                => "“One.|||  *“Two.”*"
   `"It goes:|{a "verse||or two}|"Nice."`              => "“It goes:|\{a \"verse||or two}|“Nice.”"
