@@ -70,3 +70,10 @@ test "a closing quote isn't queried after a whole word, punctuation or a space" 
     expect run([copy "The 'Good {phrase}', he said.".bytes]).queries == []
   }
 }
+
+test doubtful {
+  `"Come in, he said. He was 5'10" tall. "Sit down."`   => "“Come in, he said. He was 5′10” tall. “Sit down.” [doubtful_quote 1:31]"
+  `"Come in, he said. He was 5'10\#" tall. "Sit down."` => "“Come in, he said. He was 5′10\u{2033} tall. “Sit down.” [unclosed_speech 1:1]"
+  `"He is 5'10" tall," she said. "Sit down."`           => "“He is 5′10\u{2033} tall,” she said. “Sit down.” []"
+  `He wrote "Room 12" on it. "No."`                     => "He wrote “Room 12” on it. “No.” []"
+}
