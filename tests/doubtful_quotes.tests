@@ -77,3 +77,60 @@ test doubtful {
   `"He is 5'10" tall," she said. "Sit down."`           => "“He is 5′10\u{2033} tall,” she said. “Sit down.” []"
   `He wrote "Room 12" on it. "No."`                     => "He wrote “Room 12” on it. “No.” []"
 }
+
+// A # stands for the measure's last mark.
+const measures: List<Text> = [
+  "a 12# record",
+  "an 8½# pole",
+  "6# tall",
+  "2.5# deep",
+  "51°30# S",
+  "2\u{2033} x 4#",
+]
+
+test "a measure never hides a lost closing quote" {
+  (mark, outer) = each(("'", "\""), ("\"", "'"))
+  (before, after) =
+    each(("", ""), ("", " {mark}Bye.{mark}"), ("", "\n\nSo."), ("{outer}Say, ", outer))
+
+  // The speech gets double quotes, so the text shows what the mark was taken for.
+  style = Style { quotes: if before.is_empty() { :double_first } else { :single_first } }
+  for measure in measures {
+    (number, rest) = measure.cut('#')
+    speech = "{before}{mark}Go, {number}"
+    out = run([copy "{speech}{mark}{rest else ""}.{after}".bytes], style)
+    query = if out.text.contains("{number}”") {
+      "doubtful_quote 1:{speech.char_count() + 1}"
+    } else {
+      "unclosed_speech 1:{before.size + 1}"
+    }
+
+    expect listed(out.queries) == query
+  }
+}
+
+test "a plain measure's closing quote is queried, unless it's coded or the pair is curly" {
+  (opener, closer, is_queried) = each(
+    ("'", "'", true),
+    ("‘", "'", true),
+    ("'", "’", true),
+    ("‘", "’", false),
+    ("'", `\>'`, false),
+    ("\"", "\"", true),
+    ("“", "\"", true),
+    ("\"", "”", true),
+    ("“", "”", false),
+    ("\"", `\>"`, false),
+  )
+  for measure in measures {
+    (number, rest) = measure.cut('#')
+    phrase = "The {opener}Good, {number}"
+    out = run([copy "{phrase}{closer}{rest else ""}.".bytes])
+    query = "doubtful_quote 1:{phrase.char_count() + 1}"
+    expect listed(out.queries) == if is_queried { query } else { "" }
+  }
+
+  for number in ["Room 12", "1984", "a 10", "8½"] {
+    expect run([copy "The {opener}Good, {number}{closer} was it.".bytes]).queries == []
+  }
+}
