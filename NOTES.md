@@ -26,7 +26,7 @@
 - A listed elision is matched as a whole word, in any case, even where a quote was meant, as in `the letter 'n'`. Its accents have to be encoded as they are in the list.
 - An unlisted one before a lower-case word, as in `'is hat`, is an apostrophe if nothing closes it, unless it stands where a speech could begin. One with a capital, as in `'Arry`, has to be listed or coded.
 - One before a two-digit year or a common word that has lost its h, as in `'49` and `'ome`, is an apostrophe wherever it stands, unless it's closed by a mark that doesn't look like a possessive or a dropped letter. The words are in src/words.stet.
-- After a digit or a fraction, a mark that closes nothing is a prime, except in a word such as `1990's`. One that's plainly a measure, as in `5'10"`, `a 12" record` or `6' tall`, is a look-alike, as a possessive is.
+- After a digit or a fraction, a mark that closes nothing is a prime, except in a word such as `1990's`. One that's plainly a measure, as in `5'10"`, `a 12" record` or `6' tall`, is a look-alike, as a possessive is. If it closes a quotation it gets a doubtful quote query, whether it's single or double, unless it's coded or both marks of the pair are curly.
 - Nested quotes have to alternate between single and double in the draft. A second opening mark of the same kind ends the first speech, with a query. If a doubtful mark such as the one in `'ome` comes between them, and the first speech does close later in its paragraph, the second is taken to be inside it.
 - If one mark of a pair is curly already, the pair keeps the kind that was typed, and so do the quotes nested with it in its paragraph.
 

@@ -61,7 +61,8 @@ spec fn is_about_speech(query: Query, opener: Int, marks: [Mark], running: [Spee
       == if is_reopened(running, opener, marks) { running[opener].query.at } else { mark.position }
 }
 
-// The quotation is closed by what may be an apostrophe, and one of its marks is straight.
+// The quotation is closed by what may be an apostrophe or a prime, and one of its marks is
+// straight.
 spec fn has_doubtful_end(span: Span, marks: [Mark]) -> Bool {
   span.is_closed
     and marks.get(span.end) is some(closer)
@@ -123,7 +124,7 @@ pub fn Dialogue.pair(edit self, marks: [Mark]) -> Paired {
     }
   }
 
-  // A closing mark is queried if it may be an apostrophe.
+  // A closing mark is queried if it may be an apostrophe or a prime.
   claim every span in result.spans {
     if has_doubtful_end(span, marks) {
       any query in result.queries { is_about_end(query, span, marks) }
@@ -216,7 +217,7 @@ fn query_about(concern: Concern, index: Size, marks: [Mark], reopened: [Speech])
   Query { ..speech.query, last_opened_line: at.line }
 }
 
-// Queries each closing mark that may be an apostrophe. A pair that's curly already isn't a guess.
+// Queries each closing mark that may be an apostrophe or a prime, unless its pair is curly already.
 fn doubtful_ends(spans: [Span], marks: [Mark]) -> List<Query> {
   proved require every span in spans { span.fits(marks) }
 

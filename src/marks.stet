@@ -34,7 +34,7 @@ pub data Mark {
   leaning: Leaning,
   // If it isn't a quote, it's a prime, since it follows a number or is coded as one.
   is_measure: Bool,
-  // It's a single mark after a word such as boys or goin, so it may belong to that word.
+  // It may belong to the word or the number before it, as in boys', goin' and 5'10".
   may_end_word: Bool,
   // It's a straight single mark that nothing has settled, where a speech could resume or end.
   may_resume_speech: Bool,
@@ -192,9 +192,7 @@ pub fn find(
         is_curly,
         leaning,
         is_measure,
-        may_end_word: c is '\'' | '’'
-          and leaning is :may_close(_)
-          and words.may_take_apostrophe(plain, plain_at),
+        may_end_word: code is none and may_end_word(plain, plain_at, leaning),
         may_resume_speech: is_guess and apostrophes.may_resume_speech(plain, plain_at),
         may_end_speech: is_guess
           and follows_word(plain, plain_at)
@@ -298,6 +296,16 @@ fn leaning_of(text: [Char], at: Size, cluster: Cluster, elisions: Elisions) -> L
     _ if follows_word(text, at) => :may_close(words.closing_odds(text, at))
     '’' => :closes
     else => leaning
+  }
+}
+
+fn may_end_word(text: [Char], at: Size, leaning: Leaning) -> Bool {
+  require at < text.size
+
+  if measures.is_measure(text, at) {
+    leaning != :opens and measures.closing_odds(text, at) == :unlikely
+  } else {
+    text[at] is '\'' | '’' and leaning is :may_close(_) and words.may_take_apostrophe(text, at)
   }
 }
 

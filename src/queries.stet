@@ -10,7 +10,7 @@ pub type Concern =
   | unclosed_speech  // It's neither closed nor reopened in the next paragraph.
   | unopened_speech  // A closing quote has no opening one.
   | unclosed_verbatim  // The rest of the manuscript was left as it is.
-  | doubtful_quote  // A mark that was taken for a closing quote may be an apostrophe.
+  | doubtful_quote  // A mark that was taken for a closing quote may be an apostrophe or a prime.
   | split_pause  // A wrap seems to have broken an ellipsis or a dash, which stays as typed.
   | overruled_code  // The mark begins a listed elision, so it's an apostrophe despite its code.
   | doubtful_apostrophe  // A mark that was taken for an apostrophe may be a quote.
@@ -49,8 +49,7 @@ export fn Query.message(self) -> Text {
     :unclosed_speech => "This speech never closes. Where does it end?"
     :unopened_speech => "This quote closes a speech that never opened. Where does it begin?"
     :unclosed_verbatim => "This verbatim passage never closes, so nothing after it was converted."
-    :doubtful_quote =>
-      `This mark was taken to close a quotation. Type \>' if it does, or \' if it's an apostrophe.`
+    :doubtful_quote => `This mark was taken to close a quotation. Type \>' if it does, or \' if it's an apostrophe. After a number, put \> before it if it does, or \# if it's a prime.`
     :split_pause => "This pause was left as typed. Type ... or --, which a line wrap can't break."
     :overruled_code =>
       "This code was ignored, since it's on a listed elision. The word can be taken off the list."

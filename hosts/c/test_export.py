@@ -41,7 +41,8 @@ class ExportTest(unittest.TestCase):
 
     def test_queries_about_guesses(self):
         messages = (
-            "1:10: This mark was taken to close a quotation. Type \\>' if it does, or \\' if it's an apostrophe.\n"
+            "1:10: This mark was taken to close a quotation. Type \\>' if it does, or \\' if it's an apostrophe. "
+            "After a number, put \\> before it if it does, or \\# if it's a prime.\n"
             "2:1: This pause was left as typed. Type ... or --, which a line wrap can't break.\n"
         )
         self.assertEqual(export("The 'dogs' ran\n- or walked."), (1, "The “dogs” ran\n- or walked.", messages))
