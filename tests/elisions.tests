@@ -1,7 +1,7 @@
 import ../punctuate { Filter }
 import ../src/elisions { BadElision }
 import ../src/style { Style }
-import ./helpers { run, typeset }
+import ./helpers { proofread, run, typeset }
 
 fn american(draft: Str) -> Text { typeset(draft) }
 
@@ -62,4 +62,13 @@ test "an elision has to be one word" {
   bad = each("'", "one,two", "'tain't")
   expect Filter.new(Style {}, "ome {bad}") fails BadElision { index: 1 }
   expect Filter.new(Style {}, [0xe9]) fails BadElision { index: 0 }
+}
+
+fn emphasized(draft: Str) -> Text { proofread(draft) }
+
+test emphasized {
+  `"'*Tis* true," he said.`     => "“’*Tis* true,” he said. []"
+  `"Get '_em_!" he said.`       => "“Get ’_em_!” he said. []"
+  `'*Tom* is here,' she said.`  => "“*Tom* is here,” she said. []"
+  `"\<'**Tis** true," he said.` => "“’**Tis** true,” he said. [overruled_code 1:4]"
 }
