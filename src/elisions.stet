@@ -2,7 +2,7 @@
 // after them.
 
 import ./chars
-import ./spelling { first_word, folded, is_word_char, word_ends_at }
+import ./spelling { first_word, folded, is_word_char, next_word, word_ends_at }
 import ./utf8 { decoded, encoded }
 import ./words { word_set }
 
@@ -22,11 +22,11 @@ pub BadElision is Shown {
 // begin a speech, such as "er", "ow", "round" and "till".
 const built_in = "bout cause cos em ere gainst im n neath nuff scuse tain til tis tisn twas twasn tween twere tweren twill twixt twon twould twouldn"
 
-// The character at `at` is a straight single quote before a listed word.
+// The character at `at` is a straight single quote before a listed word, as in 'tis and '*Tis*.
 pub spec fn is_elision(text: [Char], at: Int, own: [u8]) -> Bool {
   0 <= at < text.size
     and text[at] == '\''
-    and is_listed(encoded(folded(first_word(text[at + 1..]))), own.word_list())
+    and is_listed(encoded(folded(next_word(text[at + 1..]))), own.word_list())
 }
 
 // It's added, or else is built in and isn't taken off. The word is folded, and in UTF-8.

@@ -15,6 +15,11 @@ pub spec fn first_word(text: [Char]) -> [Char] {
   if text.size > 0 and is_word_char(text[0]) { [text[0]] + first_word(text[1..]) } else { [] }
 }
 
+// The same, after any marks of emphasis.
+pub spec fn next_word(text: [Char]) -> [Char] {
+  if text is ['*' | '_', ..] { next_word(text[1..]) } else { first_word(text) }
+}
+
 // What a word has in common with itself in any other case.
 pub spec fn folded(word: [Char]) -> [Char] { word.map(c => unicode.fold_char(c)) }
 

@@ -72,3 +72,29 @@ test emphasized {
   `'*Tom* is here,' she said.`  => "“*Tom* is here,” she said. []"
   `"\<'**Tis** true," he said.` => "“’**Tis** true,” he said. [overruled_code 1:4]"
 }
+
+type Emphasis = star | underscore
+
+test "emphasis after a listed elision's mark changes no mark and no query" (
+  emphasis: List<Emphasis>,
+  style: Style,
+) {
+  marks = emphasis.map(mark => if mark == :star { "*" } else { "_" }).join("")
+  (before, after) = each(
+    ("", "."),
+    (`"So `, `."`),
+    ("'So, ", ".'"),
+    ("'Go", ", he said. 'Bye.'"),
+    ("The 'rock ", " years' ended."),
+  )
+  for code in ["", `\`, `\<`, `\>`, `\#`] {
+    for word in ["Tis", "em", "ARRY", "n' roll"] {
+      // The wrap keeps the later marks' columns the same.
+      (start, end) = ("{before}{code}'", "{word}\n{after}")
+      out = run([concat([start, marks, end])], style, "'Arry")
+      bare = run([concat([start, end])], style, "'Arry")
+      expect out.text.contains("’{marks}{word[..1]}")
+      expect out.text.replace("*", "").replace("_", "") == bare.text and out.queries == bare.queries
+    }
+  }
+}
