@@ -23,7 +23,7 @@
   - It could open one if it begins a word, and follows a dash, or one of `,;:.?!` and then spaces or a line break. A two-digit year or decade, or a common word that has lost its h, isn't queried.
   - It could close one if it ends a word, and one of `,;:.?!`, a dash or the paragraph's end comes straight after it. The speech has to be still open when that paragraph ends. Emphasis marks or a closing brace may come between the word and the mark, and spaces between the mark and the paragraph's end.
   - The dash may be typed or printed, and spaces may come between it and the mark. So may a line break, if the dash is first. A bullet or a line of only hyphens isn't one.
-- A listed elision is matched as a whole word, in any case, even where a quote was meant, as in `the letter 'n'`. Its accents have to be encoded as they are in the list.
+- A listed elision is matched as a whole word, in any case, even where a quote was meant, as in `the letter 'n'`. Any run of `*` and `_` may come between the mark and the word, as in `'*Tis*`. Its accents have to be encoded as they are in the list.
 - An unlisted one before a lower-case word, as in `'is hat`, is an apostrophe if nothing closes it, unless it stands where a speech could begin. One with a capital, as in `'Arry`, has to be listed or coded.
 - One before a two-digit year or a common word that has lost its h, as in `'49` and `'ome`, is an apostrophe wherever it stands, unless it's closed by a mark that doesn't look like a possessive or a dropped letter. The words are in src/words.stet.
 - After a digit or a fraction, a mark that closes nothing is a prime, except in a word such as `1990's`. One that's plainly a measure, as in `5'10"`, `a 12" record` or `6' tall`, is a look-alike, as a possessive is. If it closes a quotation it gets a doubtful quote query, whether it's single or double, unless it's coded or both marks of the pair are curly.

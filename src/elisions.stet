@@ -156,7 +156,8 @@ pub fn Elisions.begins_at(self, text: [Char], at: Size) -> Bool {
 
   claim result == is_elision(text, at, @own)
 
-  text[at] == '\'' and @words.has(chars.word_at(text, at + 1))
+  text[at] == '\''
+    and @words.has(chars.word_at(text, chars.run_end(text, at + 1, chars.is_emphasis)))
 }
 
 // Returns true if the character at `at` is a straight single quote after a listed ending.

@@ -77,10 +77,11 @@ pub fn ends_link(text: [Char], at: Size, elisions: Elisions) -> Bool {
 
   start = chars.run_start(text, at, chars.is_word)
   word = chars.word_at(text, start)
-  is_link = if chars.at(text, start - 1) is '\'' | '’' {
+  mark = chars.run_start(text, start, chars.is_emphasis) - 1
+  is_link = if chars.at(text, mark) is '\'' | '’' {
     word == "n"
-      and (text[start - 1] == '’' or elisions.begins_at(text, start - 1))
-      and not ends_contraction(text, at)
+      and (text[start - 1] == '’' or elisions.begins_at(text, mark))
+      and not chars.is_word(chars.at(text, mark - 1))
   } else {
     links.has(word) and chars.at(text, start - 1).is_space() and unicode.is_lower(text[start])
   }

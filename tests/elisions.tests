@@ -88,7 +88,8 @@ test "emphasis after a listed elision's mark changes no mark and no query" (
     ("The 'rock ", " years' ended."),
   )
   for code in ["", `\`, `\<`, `\>`, `\#`] {
-    for word in ["Tis", "em", "ARRY", "n' roll"] {
+    // After a word, as in Cap'n', a second mark isn't part of an elision.
+    for word in ["Tis", "em", "ARRY", if before == "'Go" { "n" } else { "n' roll" }] {
       // The wrap keeps the later marks' columns the same.
       (start, end) = ("{before}{code}'", "{word}\n{after}")
       out = run([concat([start, marks, end])], style, "'Arry")

@@ -83,7 +83,7 @@ class ExportTest(unittest.TestCase):
 
     def test_huge_paragraphs(self):
         """Any of these would time out if the work grew with the square of a paragraph's size."""
-        units = ["'", '"', " ", "-", "- ", "-- ", ". ", "*", "*'", "*--", "s' ", "1'1\"", " \"a 'b", "{", "{}"]
+        units = ["'", '"', " ", "-", "- ", "-- ", ". ", "*", "*'", "'*_", "*--", "s' ", "1'1\"", " \"a 'b", "{", "{}"]
         unclosed_speeches = [", \"A, 'B", ", \"A 'b' c", ", \"A, 'b, \"5'10\" c' d", ", 'A \"b, 'c 12\" d"]
         queried = [" 'Dogs'", "\n.", "\n. .", "\n-", "\n- a", ", 'A, 'b", " - 'b", " 'B goin' -"]
         coded = ["\\", "\\'", "\\<'", '\\>"', "\\#'", " \\<'tis"]
