@@ -144,3 +144,12 @@ test "a wider gap gives the same book, and moves only the queries on its line" (
 
   expect wide == narrow
 }
+
+test closed {
+  `"I·was--"··He·stopped.` => "“I·was—”·He·stopped."
+  "“I·was—”··He·stopped."  => "“I·was—”·He·stopped."
+  `"I·was-"··He`           => "“I·was-”··He"
+  "I·was—··He"             => "I·was—··He"
+}
+
+expect printed(`"I·was--"··He·stopped.`, Style { dashes: :spaced_en }) == "“I·was·–”·He·stopped."
