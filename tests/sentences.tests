@@ -153,3 +153,27 @@ test closed {
 }
 
 expect printed(`"I·was--"··He·stopped.`, Style { dashes: :spaced_en }) == "“I·was·–”·He·stopped."
+
+test "a dash ends a sentence if a closing mark follows it, however it's typed" (
+  pieces: List<Piece>,
+  style: Style,
+) {
+  closers = pieces.filter(piece => piece.role == :closer).map(piece => piece.typed).join("")
+  gap = each("  ", "   ")
+  for dash in ["--", "---", "----", " --", "—", "–", " –", "\n--"] {
+    for last in [`"`, "'", `\#"`, "“", ")", "]", "*", "_"] {
+      start = "\"I was{dash}{closers}{last}"
+      expect typeset("{start}{gap}He", style) == typeset("{start} He", style)
+    }
+  }
+
+  // A lone hyphen is a dash before a closing quote, and a dash takes in its spaces.
+  for end in [` -"`, ` - "`, `-- "`, ` --  "`] {
+    start = "\"I was{end}{closers}"
+    expect typeset("{start}{gap}He", style) == typeset("{start} He", style)
+  }
+
+  for other in [`-"`, `- "`, " -)", "\n-\"", "—", "–", "----", "— ”", "—′", `{—}`] {
+    expect typeset("\"I was{other}{gap}He", style).ends_with("{gap}He")
+  }
+}
