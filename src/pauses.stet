@@ -55,6 +55,7 @@ pub fn typeset(
   claim if is_done { result == text }
 
   var out = List<Char>(), at: Size = 0, depth: Size = 0, margin = margin_at(text, 0)
+  var pause_end: Size? = none
   while at < text.size {
     invariant at <= text.size
       and outline(out) == outline(text[..at])
@@ -82,9 +83,10 @@ pub fn typeset(
       proof add_piece(draft, at, pause.end, out, pause.printed, settings)
       out.extend(pause.printed)
       at = pause.end
+      pause_end = at
       margin = Margin { end: at, is_whole_line: false }
     } else if depth == 0
-        and sentences.gap_end(draft, at) is some(end)
+        and sentences.gap_end(draft, at, pause_end) is some(end)
         and not would_join_dots(out, text, end, style.ellipses) {
       proof curling_keeps_braces(draft, text, at, elisions)
       proof add_piece(draft, at, end, out, [' '], settings)
