@@ -177,3 +177,9 @@ test "a dash ends a sentence if a closing mark follows it, however it's typed" (
     expect typeset("\"I was{other}{gap}He", style).ends_with("{gap}He")
   }
 }
+
+test closed {
+  "so.··.··."          => "so.··.··."
+  "So.··.··.··.··Then" => "So.··.··.··.·Then"
+  "ended.··.·.·.·Then" => "ended.·…·Then"
+}
