@@ -183,3 +183,37 @@ test closed {
   "So.··.··.··.··Then" => "So.··.··.··.·Then"
   "ended.··.·.·.·Then" => "ended.·…·Then"
 }
+
+table Dots         | typed: Str | one_character: Str | spaced: Str | loose_dots: Int {
+  one              | "."        | "."                | "."         | 1
+  two              | ".."       | ".."               | ".."        | 2
+  two_spaced       | ".·."      | ".·."              | ".·."       | 2
+  ellipsis         | "..."      | "…"                | ".~.~."     | 0
+  spaced_ellipsis  | ".·.·."    | "…"                | ".~.~."     | 0
+  four             | "...."     | ".…"               | ".~.~.~."   | 0
+  printed_ellipsis | ".~.~."    | ".~.~."            | ".~.~."     | 0
+  question         | "?"        | "?"                | "?"         | 0
+}
+
+test "gaps stay among three dots that aren't in an ellipsis, and are closed elsewhere" (
+  steps: List<(Dots, Bool)>,
+  has_spaced_dots: Bool,
+) {
+  pieces = steps.map(step => step.0)
+  var draft = "So?", book = "So?"
+  for at, (piece, is_wider) in steps {
+    before = pieces[..at].reversed().split_where(other => other.loose_dots == 0)[0]
+    after = pieces[at..].split_where(other => other.loose_dots == 0)[0]
+    is_among_dots = not before.is_empty()
+      and not after.is_empty()
+      and (before + after).sum(other => other.loose_dots) >= 3
+    next = if has_spaced_dots { piece.spaced } else { piece.one_character }
+    would_join = "{book.last_bytes(4)}·{next}".contains(".·.·.")
+    gap = if is_wider { "···" } else { "··" }
+    draft.add(gap + piece.typed)
+    book.add((if is_among_dots or would_join { gap } else { "·" }) + next)
+  }
+
+  expect (if has_spaced_dots { spaced(draft) } else { closed(draft) }) == book
+  expect closed(book) == book and spaced(book) == book
+}
