@@ -1,7 +1,7 @@
 # Notes
 
 ## Open questions
-- Should dots with wide spaces, as in `so.  .  .`, be taken for an ellipsis? Closing every gap there would leave `. . .`, which a second run would convert, against rule 4. For now they aren't one, and a gap stays, as "Spaces between sentences" says.
+- Does a dash with spaces around it count as next to a mark, for a doubtful apostrophe? For now it does, so `Kevin' - she said` and `arm -- 'you` are queried as they would be without the spaces.
 
 ## Rules that must always hold
 1. **My words are never changed.** Letters, digits, line breaks and paragraph breaks come out as they went in, and words are never joined or split.
@@ -66,7 +66,8 @@
 - A straight quote counts with any code, even if `\#` prints it as a prime. A prime that's typed as `′` or `″` doesn't count, and nor does a brace, so the spaces in `{Go.}  Now` stay.
 - A gap is two or more ordinary spaces with more text after them on their line, which may be a verbatim passage. A run that has a tab, any other kind of space or a byte order mark isn't one.
 - Dashes and ellipses are found before any gap is closed. So a dash still takes in the spaces around it, and `ended.  . . . Then` gives `ended. … Then`.
-- A gap stays as typed if closing it would print `. . .` with ordinary spaces, since rule 4 comes first. Gaps are closed from the left, so `so.  .  .` gives `so. .  .`.
+- Dots with wide spaces aren't an ellipsis. Where three or more dots have nothing but ordinary spaces between them, and none is part of an ellipsis, those spaces stay as typed, as in `so.  .  .` and `so..  .`. Every dot of a typed `....` is part of an ellipsis, and so is a dot that a no-break space ties to another.
+- Beside an ellipsis, a gap also stays if closing it would print `. . .` with ordinary spaces, since rule 4 comes first. Gaps are closed from the left, so with spaced dots `so.  .  ...` keeps only its second.
 
 **Pauses that a wrap has split**
 - These stay as typed, and get one "split pause" query at the first dot or hyphen of a line that isn't its paragraph's first. The line's indent, and blanks at the end of the line before, make no difference.

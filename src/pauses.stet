@@ -87,6 +87,7 @@ pub fn typeset(
       margin = Margin { end: at, is_whole_line: false }
     } else if depth == 0
         and sentences.gap_end(draft, at, pause_end) is some(end)
+        and not is_among_loose_dots(out, text, end)
         and not would_join_dots(out, text, end, style.ellipses) {
       proof curling_keeps_braces(draft, text, at, elisions)
       proof add_piece(draft, at, end, out, [' '], settings)
@@ -308,6 +309,28 @@ fn precedes_phrase(text: [Char], at: Size) -> Bool {
     '’' => chars.is_word(chars.at(text, next + 1))
     c => chars.is_word(c) or c is '{' | '‘' | '“' | '(' | '['
   }
+}
+
+// Returns true if the gap between `out` and text[at..] is in a row of three or more loose dots, as
+// in "so.  .  .". A dot is loose if it isn't part of an ellipsis, typed or printed.
+fn is_among_loose_dots(out: [Char], text: [Char], at: Size) -> Bool {
+  require at <= text.size
+
+  if not ends_with_loose_dot(out) or not is_loose_dot(text, at) { return false }
+  ends_with_loose_dot(out[..chars.run_start(out, out.size - 1, c => c == ' ')])
+    or is_loose_dot(text, chars.run_end(text, at + 1, c => c == ' '))
+}
+
+fn ends_with_loose_dot(out: [Char]) -> Bool {
+  out is [.., '.'] and out is not [.., '.', '\u{a0}', '.']
+}
+
+fn is_loose_dot(text: [Char], at: Size) -> Bool {
+  require at <= text.size
+
+  text[at..] is ['.', ..]
+    and text[at..] is not ['.', '\u{a0}', '.', ..]
+    and third_dot_end(text, at) is none
 }
 
 // Returns true if one space between `out` and what's printed for text[at..] would make ". . .",

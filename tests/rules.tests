@@ -147,7 +147,8 @@ test "a second run changes no short run of dots and gaps, even in another style"
   styles = [Style {}, Style { ellipses: :spaced_dots }]
   var drafts: List<Text> = ["."]
   for _ in 0..6 {
-    drafts = drafts.flat_map(draft => [".", " .", "  .", "  ..."].map(next => draft + next))
+    drafts =
+      drafts.flat_map(draft => [".", " .", "  .", "  ...", "\u{a0}."].map(next => draft + next))
   }
 
   book = typeset(drafts.join("\n"), styles[each(0, 1)])

@@ -68,12 +68,13 @@ test "other spaces stay as they are" {
   expect closed(draft) == draft and spaced(draft) == draft
 }
 
-test "a gap stays only if closing it would print dots that a second run takes for an ellipsis" {
+test "a gap stays if closing it would print dots that a second run takes for an ellipsis" {
   (draft, with_one_character, with_spaced_dots) = each(
     ("so.··.", "so.·.", "so.·."),
     ("so.··.·.", "so.··.·.", "so.··.·."),
     ("so.·.···.", "so.·.···.", "so.·.···."),
-    ("so.··.··.··On", "so.·.··.·On", "so.·.··.·On"),
+    ("so.··.··.··On", "so.··.··.·On", "so.··.··.·On"),
+    ("so.··.··...", "so.·.·…", "so.·.··.~.~."),
     ("so.·.··...", "so.·.·…", "so.·.··.~.~."),
     ("so.·.··....", "so.·.··.…", "so.·.··.~.~.~."),
     ("so.··.·...", "so.·.·…", "so.··.·.~.~."),

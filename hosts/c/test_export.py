@@ -87,7 +87,7 @@ class ExportTest(unittest.TestCase):
         unclosed_speeches = [", \"A, 'B", ", \"A 'b' c", ", \"A, 'b, \"5'10\" c' d", ", 'A \"b, 'c 12\" d"]
         queried = [" 'Dogs'", "\n.", "\n. .", "\n-", "\n- a", ", 'A, 'b", " - 'b", " 'B goin' -"]
         coded = ["\\", "\\'", "\\<'", '\\>"', "\\#'", " \\<'tis"]
-        gaps = [".  ", "?)  ", ")  ", ".  ..."]
+        gaps = [".  ", "?)  ", ")  ", ".  ...", '--"  ', ".  .\xa0."]
         for unit in units + unclosed_speeches + queried + coded + gaps:
             with self.subTest(unit):
                 code, book, _ = export("a" + unit * 300_000 + "b", "--dashes=spaced-en")
