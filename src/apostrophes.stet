@@ -6,7 +6,6 @@ import ./marks { Mark }
 import ./pairing { Span }
 import ./pauses
 import ./queries { Query }
-import ./words
 
 // Returns true if the mark at `at` begins a word where a speech could resume, as in: he said, 'and.
 pub fn may_resume_speech(text: [Char], at: Size) -> Bool {
@@ -14,9 +13,7 @@ pub fn may_resume_speech(text: [Char], at: Size) -> Bool {
 
   if not chars.is_word(chars.at(text, at + 1)) { return false }
   start = chars.run_start(text, at, chars.is_gap)
-  follows_pause =
-    pauses.is_dash_at(text, start - 1) or (start < at and is_stop(chars.at(text, start - 1)))
-  follows_pause and words.opening_odds(text, at) != :unlikely
+  pauses.is_dash_at(text, start - 1) or (start < at and is_stop(chars.at(text, start - 1)))
 }
 
 // Returns true if a speech could end at the mark at `at`, which ends a word, as in: Kevin', I said.

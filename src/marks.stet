@@ -193,8 +193,11 @@ pub fn find(
         leaning,
         is_measure,
         may_end_word: code is none and may_end_word(plain, plain_at, leaning),
-        may_resume_speech: is_guess and apostrophes.may_resume_speech(plain, plain_at),
+        may_resume_speech: is_guess
+          and leaning is :may_open(:likely) | :neither
+          and apostrophes.may_resume_speech(plain, plain_at),
         may_end_speech: is_guess
+          and leaning is :may_close(_)
           and follows_word(plain, plain_at)
           and apostrophes.may_end_speech(plain, plain_at),
         is_mid_sentence: cluster.is_mid_sentence,
