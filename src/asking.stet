@@ -2,6 +2,7 @@
 // use this, and it calls none of the code.
 
 import ./changes { curling_keeps_braces, is_prose, may_curl }
+import ./coding { code_at, codes_join }
 import ./outline { ends_at_break, outline, outlines_join }
 import ./queries { Position, Query }
 
@@ -39,11 +40,21 @@ pub spec fn points_at_mark(query: Query, text: [Char], start: Place) -> Bool {
     start.after(text[..at]) == Place.of(query.at) and is_prose(text, at) and match query.concern {
       :unclosed_speech => c is '\'' | '"' | '‘' | '“'
       :unopened_speech => c is '\'' | '"' | '’' | '”'
-      :doubtful_quote => c is '\'' | '’'
-      :overruled_code | :doubtful_apostrophe => c == '\''
+      :doubtful_quote => may_be_doubtful_quote(text, at)
+      :doubtful_apostrophe => c == '\'' and code_at(text, at) is none
+      :overruled_code => c == '\''
       :split_pause => c is '.' | '-' and ends_in_indent(text[..at])
       :unclosed_verbatim => false
     }
+  }
+}
+
+// It has no code, and if it's double then it follows a number.
+pub spec fn may_be_doubtful_quote(text: [Char], at: Int) -> Bool {
+  code_at(text, at) is none and match text.get(at) {
+    some('\'' | '’') => true
+    some('"' | '”') => text.get(at - 1) is some('0'..='9' | '¼'..='¾' | '⅐'..='⅞')
+    else => false
   }
 }
 
@@ -108,7 +119,9 @@ pub proof fn pointing_joins(query: Query, before: [Char], after: [Char]) {
       and is_prose(whole, before.size + at) == is_prose(after, at)
       and Place {}.after(whole[..before.size + at]) == Place {}.after(before).after(after[..at])
       and ends_in_indent(whole[..before.size + at]) == ends_in_indent(after[..at])
+      and code_at(whole, before.size + at) == code_at(after, at)
   } by {
+    codes_join(before, after, at)
     outlines_join(before, after[..at])
   }
 }

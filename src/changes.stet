@@ -5,7 +5,7 @@ part proofs/changes
 import ./elisions { is_elision }
 import ./outline { ends_at_break, outline, outlines_join }
 import ./spacing { is_sentence_gap, sentences_join }
-import ./spelling { first_word }
+import ./spelling { first_word, next_word }
 import ./style { DashStyle, EllipsisStyle, Style }
 
 // What a filter was made with.

@@ -9,7 +9,7 @@ import ./elisions { is_elision }
 import ./finished { is_finished, scan_step }
 import ./outline { ends_at_break, is_quote_mark, outline, outlines_join }
 import ./queries { Query }
-import ./spelling { first_word, is_word_char }
+import ./spelling { first_word, is_word_char, next_word }
 
 // The code that comes directly before the character at `at`.
 pub spec fn code_at(text: [Char], at: Int) -> Code? {

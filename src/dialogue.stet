@@ -40,7 +40,8 @@ pub spec fn is_placed(query: Query, marks: [Mark], earlier: [Query]) -> Bool {
         :unclosed_speech => mark.can_open()
         :unopened_speech => mark.leaning == :closes
         :doubtful_quote => mark.may_end_word
-        :unclosed_verbatim | :split_pause | :overruled_code | :doubtful_apostrophe => false
+        :doubtful_apostrophe => mark.may_resume_speech or mark.may_end_speech
+        :unclosed_verbatim | :split_pause | :overruled_code => false
       }
     }
 }
@@ -74,8 +75,8 @@ spec fn is_about_end(query: Query, span: Span, marks: [Mark]) -> Bool {
   query.concern == :doubtful_quote and marks.get(span.end)?.position == query.at
 }
 
-// It's about a speech that wasn't reopened, one that's given up, one that has a doubtful end, or a
-// mark that can only close.
+// It's about a speech that wasn't reopened, one that's given up, one that has a doubtful end, a
+// doubtful apostrophe, or a mark that can only close.
 spec fn has_cause(query: Query, spans: [Span], marks: [Mark], running: [Speech]) -> Bool {
   (any level, speech in running {
     query == speech.query and not is_reopened(running, level, marks)
@@ -85,6 +86,9 @@ spec fn has_cause(query: Query, spans: [Span], marks: [Mark], running: [Speech])
     })
     or (any span in spans {
       has_doubtful_end(span, marks) and is_about_end(query, span, marks)
+    })
+    or (any index, mark in marks {
+      apostrophes.is_doubtful(index, spans, marks) and apostrophes.is_about(query, mark)
     })
     or any mark in marks {
       mark.leaning == :closes and query.concern == :unopened_speech and query.at == mark.position
@@ -131,6 +135,13 @@ pub fn Dialogue.pair(edit self, marks: [Mark]) -> Paired {
     }
   }
 
+  // An apostrophe is queried if it may be a quote.
+  claim every index, mark in marks {
+    if apostrophes.is_doubtful(index, result.spans, marks) {
+      any query in result.queries { apostrophes.is_about(query, mark) }
+    }
+  }
+
   claim every query in result.queries { has_cause(query, result.spans, marks, before) }
 
   // Those that run to the paragraph's end wait for the next one.
@@ -164,8 +175,10 @@ pub fn Dialogue.pair(edit self, marks: [Mark]) -> Paired {
     queries.push(query_about(stray.concern, stray.index, marks, reopened))
   }
 
+  prove every query in queries { has_cause(query, pairing.spans, marks, before) }
   queries.append(doubtful_ends(pairing.spans, marks))
   queries.append(apostrophes.doubtful(pairing.spans, marks))
+  prove every query in queries { has_cause(query, pairing.spans, marks, before) }
 
   var left_open = List<Speech>()
   for at, span in pairing.spans {
@@ -220,6 +233,18 @@ fn query_about(concern: Concern, index: Size, marks: [Mark], reopened: [Speech])
 // Queries each closing mark that may be an apostrophe or a prime, unless its pair is curly already.
 fn doubtful_ends(spans: [Span], marks: [Mark]) -> List<Query> {
   proved require every span in spans { span.fits(marks) }
+
+  claim every span in spans {
+    if has_doubtful_end(span, marks) {
+      any query in result { is_about_end(query, span, marks) }
+    }
+  }
+
+  claim every query in result {
+    any span in spans {
+      has_doubtful_end(span, marks) and is_about_end(query, span, marks)
+    }
+  }
 
   var queries = List<Query>()
   for span in spans {

@@ -2,7 +2,7 @@
 // after them.
 
 import ./chars
-import ./spelling { first_word, folded, is_word_char, next_word, word_ends_at }
+import ./spelling { emphasis_ends_at, first_word, folded, is_word_char, next_word, word_ends_at }
 import ./utf8 { decoded, encoded }
 import ./words { word_set }
 
@@ -156,8 +156,10 @@ pub fn Elisions.begins_at(self, text: [Char], at: Size) -> Bool {
 
   claim result == is_elision(text, at, @own)
 
-  text[at] == '\''
-    and @words.has(chars.word_at(text, chars.run_end(text, at + 1, chars.is_emphasis)))
+  if text[at] != '\'' { return false }
+  start = chars.run_end(text, at + 1, chars.is_emphasis)
+  proof emphasis_ends_at(text[at + 1..], start - at - 1)
+  @words.has(chars.word_at(text, start))
 }
 
 // Returns true if the character at `at` is a straight single quote after a listed ending.

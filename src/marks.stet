@@ -1,7 +1,7 @@
 // Finds a paragraph's quote marks, and judges each one by its code or the characters around it.
 
 import ./apostrophes
-import ./asking { Place, last_double_quote, plainly_opens, points_at_mark }
+import ./asking { Place, last_double_quote, may_be_doubtful_quote, plainly_opens, points_at_mark }
 import ./changes { is_prose }
 import ./chars { is_gap }
 import ./codes { Code }
@@ -90,7 +90,9 @@ pub spec fn Mark.is_at(self, text: [Char], at: Int, start: Position) -> Bool {
     and Place.of(start).after(text[..at]) == Place.of(@position)
     and (not @can_open() or text[at] is '\'' | '"' | '‘' | '“')
     and (@leaning != :closes or text[at] is '\'' | '"' | '’' | '”')
-    and (not @may_end_word or text[at] is '\'' | '’')
+    and (not @may_end_word or may_be_doubtful_quote(text, at))
+    and (not (@may_resume_speech or @may_end_speech)
+      or (text[at] == '\'' and code_at(text, at) is none))
     and (@leaning == :opens or not plainly_opens(text, at))
 }
 

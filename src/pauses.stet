@@ -18,8 +18,9 @@ import ./finished {
 import ./outline { is_pause, is_quote_mark, may_end_sentence, outline, pause_adds_a_gap }
 import ./sentences
 import ./spacing {
-  Dots, Spacing, ends_sentence, final_dots, is_closed_up, is_sentence_gap, is_visible,
-  only_dots_keep_a_gap, spacing,
+  Dots, Spacing, ends_sentence, final_dots, has_loose_dot_at, has_loose_dot_before, is_broken_off,
+  is_closed_up, is_gap, is_visible, may_end_typed_dash, only_dots_keep_a_gap, spaces_end,
+  spaces_start, spacing, spacing_fits,
 }
 import ./style { DashStyle, EllipsisStyle, Style }
 import ./verbatim
@@ -63,21 +64,26 @@ pub fn typeset(
     invariant prefix_may_become(draft, at, out, settings)
     invariant marks_in(out) == marks_in(text[..at])
     invariant is_finished(out)
-    invariant if is_done { out == text[..at] }
+    invariant if is_done { out == text[..at] and pause_end is none }
     invariant margin.end <= text.size and every i in at..margin.end { is_margin_char(text[i]) }
     invariant if depth > 0 { scan(out).dash == :other and scan(out).dots == :no_dots }
     invariant if depth == 0 { hyphens_stay(scan(out).dash, text, at, margin) }
     invariant dots_stay_apart(scan(out).dots, text, at, style.ellipses)
     invariant spaces_stay(spacing(out), text, at, style.ellipses)
-    invariant if ends_sentence(out) { ends_sentence(draft[..at]) }
+    invariant if pause_end is some(end) { end <= at and ends_pause(draft, end) }
+    invariant if ends_sentence(out) { sentences.has_ended(draft[..at], pause_end) }
+    invariant if out is [.., '–' | '—'] { draft[..at] is [.., '–' | '—'] or pause_end == at }
     invariant if depth > 0 { spacing(out) == :clear }
 
+    proof spacing_fits(out)
     if depth == 0 and pause_at(text, at, margin, style) is some(pause) {
       proof pause_adds_a_gap(out, pause.printed)
       proof pause_adds_a_gap(text[..at], text[at..pause.end])
       proof printed_pause_is_finished(out, pause.printed)
       proof if is_done { typed_pause_is_draft(text, at, margin) }
       proof piece_keeps_marks(text, at, pause.end, out, pause.printed)
+      proof dot_is_no_dash(text, at, at < margin.end)
+      proof pause_ends_in_draft(draft, text, at, pause.end, pause.printed, settings)
       proof pause_keeps_spacing(out, pause.printed)
       proof pause_of_both_passes(draft, text, at, pause.end, pause.printed, settings)
       proof add_piece(draft, at, pause.end, out, pause.printed, settings)
@@ -87,14 +93,14 @@ pub fn typeset(
       margin = Margin { end: at, is_whole_line: false }
     } else if depth == 0
         and sentences.gap_end(draft, at, pause_end) is some(end)
-        and not is_among_loose_dots(out, text, end)
-        and not would_join_dots(out, text, end, style.ellipses) {
+        and not dots_keep_gap(out, text, end, style.ellipses) {
+      proof ended_sentence_is_typed(draft[..at], pause_end)
       proof curling_keeps_braces(draft, text, at, elisions)
       proof add_piece(draft, at, end, out, [' '], settings)
       proof gap_is_one_space(text, at, end)
       proof piece_keeps_marks(text, at, end, out, [' '])
       proof dots_end_text(out)
-      proof if is_done { finished_gap_joins_dots(text, at, end, style.ellipses) }
+      proof if is_done { finished_gap_is_kept(text, at, end, style.ellipses) }
       out.push(' ')
       at = end
     } else {
@@ -309,6 +315,14 @@ fn precedes_phrase(text: [Char], at: Size) -> Bool {
     '’' => chars.is_word(chars.at(text, next + 1))
     c => chars.is_word(c) or c is '{' | '‘' | '“' | '(' | '['
   }
+}
+
+fn dots_keep_gap(out: [Char], text: [Char], at: Size, style: EllipsisStyle) -> Bool {
+  require at <= text.size
+
+  claim result == keeps_gap(final_dots(out), text, at, style)
+
+  is_among_loose_dots(out, text, at) or would_join_dots(out, text, at, style)
 }
 
 // Returns true if the gap between `out` and text[at..] is in a row of three or more loose dots, as

@@ -6,38 +6,88 @@ import ./outline { ends_at_break, outline, outlines_join }
 
 // Two or more ordinary spaces after a sentence, with more text on their line.
 pub spec fn is_sentence_gap(text: [Char], start: Int, end: Int) -> Bool {
+  is_gap(text, start, end) and (ends_sentence(text[..start]) or is_broken_off(text[..start]))
+}
+
+pub spec fn is_gap(text: [Char], start: Int, end: Int) -> Bool {
   0 <= start
     and start + 2 <= end < text.size
-    and ends_sentence(text[..start])
     and (every at in start..end { text[at] == ' ' })
     and is_visible(text[end])
 }
 
+// It ends with a stop and any closers, or with a printed dash and at least one.
 pub spec fn ends_sentence(text: [Char]) -> Bool {
   last = text.last() else return false
-  is_stop(last) or (is_closer(last) and ends_sentence(text[..text.size - 1]))
+  before = text[..text.size - 1]
+  is_stop(last) or (is_closer(last) and (before is [.., '–' | '—'] or ends_sentence(before)))
+}
+
+// It ends with what may be a typed dash, and at least one closer.
+pub spec fn is_broken_off(text: [Char]) -> Bool {
+  last = text.last() else return false
+  before = text[..text.size - 1]
+  is_closer(last) and (may_end_typed_dash(before) or is_broken_off(before))
+}
+
+pub spec fn may_end_typed_dash(text: [Char]) -> Bool {
+  text[..spaces_start(text)] is [.., '-' | ' ', '-']
 }
 
 spec fn is_stop(c: Char) -> Bool { c is '.' | '?' | '!' | ':' | '…' }
 
-spec fn is_closer(c: Char) -> Bool {
+pub spec fn is_closer(c: Char) -> Bool {
   c is '\'' | '"' | '‘' | '’' | '“' | '”' | ')' | ']' | '*' | '_'
 }
 
 pub spec fn is_visible(c: Char) -> Bool { not c.is_space() and c != '\u{feff}' }
 
-// No gap is left, unless closing it would make ". . ." (see `only_dots_keep_a_gap`).
-pub spec fn is_closed_up(text: [Char]) -> Bool { spacing(text) is :clear | :space(_) | :gap(_) }
+// Where the spaces begin that the text ends with.
+pub spec fn spaces_start(text: [Char]) -> Int {
+  claim 0 <= result <= text.size and every at in result..text.size { text[at] == ' ' }
+  claim result == 0 or text[result - 1] != ' '
 
-// How much of ". . ." comes just before a gap.
-pub type Dots = no_dot | one_dot | two_dots
+  if text.last() == ' ' { spaces_start(text[..text.size - 1]) } else { text.size }
+}
+
+// Where the spaces end that begin at `start`.
+pub spec fn spaces_end(text: [Char], start: Int) -> Int {
+  decreases text.size - start
+
+  claim start <= result and every at in start..result { text.get(at) == ' ' }
+  claim text.get(result) != ' '
+
+  if text.get(start) == ' ' { spaces_end(text, start + 1) } else { start }
+}
+
+// No gap is left, unless dots keep it (see `only_dots_keep_a_gap`).
+pub spec fn is_closed_up(text: [Char]) -> Bool {
+  spacing(text) is :clear | :space(_) | :gap(_) | :third_dot | :third_dot_tie
+}
+
+// The dots that come just before a gap. In a printed ellipsis, no-break spaces tie them together,
+// and any other dot is loose.
+pub type Dots =
+  | no_dot
+  | tied_dot
+  | loose_dot
+  | loose_dots  // Two, with nothing but spaces between them.
+  | two_dots    // Any two, with just one space between them.
 
 pub spec fn final_dots(text: [Char]) -> Dots {
-  match text {
-    [.., '.', ' ', '.'] => :two_dots
-    [.., '.'] => :one_dot
-    else => :no_dot
-  }
+  if text is not [.., '.'] { return :no_dot }
+  if text is [.., '.', ' ', '.'] { return :two_dots }
+  if not has_loose_dot_before(text, text.size) { return :tied_dot }
+  is_second = has_loose_dot_before(text, spaces_start(text[..text.size - 1]))
+  if is_second { :loose_dots } else { :loose_dot }
+}
+
+pub spec fn has_loose_dot_before(text: [Char], end: Int) -> Bool {
+  text.get(end - 1) == '.' and not (text.get(end - 2) == '\u{a0}' and text.get(end - 3) == '.')
+}
+
+pub spec fn has_loose_dot_at(text: [Char], at: Int) -> Bool {
+  text.get(at) == '.' and not (text.get(at + 1) == '\u{a0}' and text.get(at + 2) == '.')
 }
 
 // How the text so far ends, as far as a gap is concerned.
@@ -45,34 +95,94 @@ pub type Spacing =
   | clear
   | space(Dots)  // A sentence and one space.
   | gap(Dots)    // A sentence and more than one.
-  | gap_dot      // A gap between two dots, which needs a third.
+  | gap_dot      // A gap between a tied dot and another, which needs " ." next.
   | gap_dot_space
-  | loose  // It has had a gap that could be closed.
+  | second_dot  // A gap between two loose dots, which needs a third.
+  | second_dot_space
+  | second_dot_gap
+  | third_dot  // It has to be loose too.
+  | third_dot_tie
+  | closable  // It has had a gap that could be closed.
 
 pub spec fn spacing(text: [Char]) -> Spacing {
   c = text.last() else return :clear
   before = text[..text.size - 1]
   match spacing(before) {
-    :clear if c == ' ' and outline(before).open_braces == 0 and ends_sentence(before) =>
-      :space(final_dots(before))
+    :clear | :third_dot
+      if c == ' ' and outline(before).open_braces == 0 and ends_sentence(before) =>
+        :space(final_dots(before))
     :space(dots) | :gap(dots) if c == ' ' => :gap(dots)
-    :clear | :space(_) => :clear
+    :third_dot if c == '\u{a0}' => :third_dot_tie
+    :third_dot_tie if c != '.' => :clear
+    :clear | :space(_) | :third_dot => :clear
     :gap(_) if not is_visible(c) => :clear
-    :gap(:two_dots) | :gap_dot_space if c == '.' => :clear
-    :gap(:one_dot) if c == '.' => :gap_dot
+    :gap(:two_dots) | :gap_dot_space | :second_dot_space if c == '.' => :clear
+    :gap(:tied_dot) if c == '.' => :gap_dot
     :gap_dot if c == ' ' => :gap_dot_space
-    else => :loose
+    :gap(:loose_dot) if c == '.' => :second_dot
+    :second_dot if c == ' ' => :second_dot_space
+    :second_dot_space | :second_dot_gap if c == ' ' => :second_dot_gap
+    :gap(:loose_dots) | :second_dot | :second_dot_gap if c == '.' => :third_dot
+    else => :closable
   }
 }
 
+// Closing the gap would make ". . .", or else it's in a row of three loose dots.
 pub proof fn only_dots_keep_a_gap(text: [Char], start: Int, end: Int) {
-  require is_closed_up(text), is_sentence_gap(text, start, end), is_prose(text, start)
+  require is_closed_up(text), is_gap(text, start, end), is_prose(text, start)
+  require ends_sentence(text[..start])
 
   claim (text[..start] is [.., '.', ' ', '.'] and text[end] == '.')
     or (text[..start] is [.., '.'] and text[end..] is ['.', ' ', '.', ..])
+    or (has_loose_dot_before(text, start)
+      and has_loose_dot_at(text, end)
+      and (has_loose_dot_before(text, spaces_start(text[..start - 1]))
+        or has_loose_dot_at(text, spaces_end(text, end + 1))))
 
   spaces_make_a_gap(text, start, end)
+  spacing_step(text, end)
+  if end + 1 < text.size { spacing_step(text, end + 1) }
   if end + 2 < text.size { spacing_step(text, end + 2) }
+  if spacing(text[..end + 1]) == :third_dot { third_dot_is_loose(text, end) }
+  if end + 1 < text.size and spacing(text[..end + 2]) == :third_dot {
+    third_dot_is_loose(text, end + 1)
+  }
+
+  if end + 2 < text.size and spacing(text[..end + 3]) == :second_dot_gap {
+    third_dot_follows(text, end + 3)
+  }
+}
+
+proof fn third_dot_is_loose(text: [Char], at: Int) {
+  require 0 <= at < text.size, is_closed_up(text), spacing(text[..at + 1]) == :third_dot
+
+  claim has_loose_dot_at(text, at)
+
+  if at + 2 < text.size { spacing_step(text, at + 2) }
+}
+
+proof fn third_dot_follows(text: [Char], at: Int) {
+  require 0 <= at <= text.size, is_closed_up(text), spacing(text[..at]) == :second_dot_gap
+  decreases text.size - at
+
+  claim has_loose_dot_at(text, spaces_end(text, at))
+
+  spacing_step(text, at)
+  if text[at] == ' ' { third_dot_follows(text, at + 1) } else { third_dot_is_loose(text, at) }
+}
+
+// What a text's spacing says of its last characters.
+pub proof fn spacing_fits(text: [Char]) {
+  claim match spacing(text) {
+    :space(dots) | :gap(dots) =>
+      text.last() == ' ' and dots == final_dots(text[..spaces_start(text)])
+    :second_dot => final_dots(text) is :loose_dots
+    :gap_dot_space | :second_dot_space | :second_dot_gap => text.last() == ' '
+    :third_dot_tie => text.last() == '\u{a0}'
+    else => true
+  }
+
+  if text.size > 0 { spacing_fits(text[..text.size - 1]) }
 }
 
 proof fn spaces_make_a_gap(text: [Char], start: Int, end: Int) {
@@ -86,17 +196,23 @@ proof fn spaces_make_a_gap(text: [Char], start: Int, end: Int) {
     :space(before) => end == start + 1 and before == dots
     :gap_dot_space => end == start + 1
     :gap(before) => before == dots
-    :loose => true
+    :second_dot_space => end == start + 1 and dots == :loose_dots
+    :second_dot_gap => dots == :loose_dots
+    :closable => true
     else => false
   }
 
-  if end > start + 1 { spaces_make_a_gap(text, start, end - 1) }
+  if end > start + 1 {
+    spaces_make_a_gap(text, start, end - 1)
+  } else {
+    spacing_fits(text[..start])
+  }
 }
 
 proof fn spacing_step(text: [Char], at: Int) {
   require 0 <= at < text.size
 
-  claim if spacing(text[..at + 1]) == :loose { spacing(text) == :loose }
+  claim if spacing(text[..at + 1]) == :closable { spacing(text) == :closable }
 
   if at + 1 < text.size { spacing_step(text[..text.size - 1], at) }
 }
@@ -106,6 +222,16 @@ pub proof fn sentences_join(before: [Char], after: [Char]) {
   require ends_at_break(before)
 
   claim ends_sentence(before + after) == ends_sentence(after)
+  claim spaces_start(before + after) == before.size + spaces_start(after)
+  claim is_broken_off(before + after) == is_broken_off(after)
+
+  if after.size > 0 { sentences_join(before, after[..after.size - 1]) }
+}
+
+proof fn dots_join(before: [Char], after: [Char]) {
+  require ends_at_break(before)
+
+  claim final_dots(before + after) == final_dots(after)
 
   if after.size > 0 { sentences_join(before, after[..after.size - 1]) }
 }
@@ -113,11 +239,12 @@ pub proof fn sentences_join(before: [Char], after: [Char]) {
 pub proof fn spacings_join(before: [Char], after: [Char]) {
   require ends_at_break(before)
 
-  claim spacing(before + after) == if is_closed_up(before) { spacing(after) } else { :loose }
+  claim spacing(before + after) == if is_closed_up(before) { spacing(after) } else { :closable }
 
   if after.size > 0 {
     spacings_join(before, after[..after.size - 1])
     sentences_join(before, after[..after.size - 1])
     outlines_join(before, after[..after.size - 1])
+    dots_join(before, after[..after.size - 1])
   }
 }

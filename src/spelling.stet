@@ -31,3 +31,12 @@ pub proof fn word_ends_at(text: [Char], end: Int) {
 
   if end > 0 { word_ends_at(text[1..], end - 1) }
 }
+
+pub proof fn emphasis_ends_at(text: [Char], end: Int) {
+  require 0 <= end <= text.size, every at in 0..end { text[at] is '*' | '_' }
+  require end == text.size or text[end] is not '*' | '_'
+
+  claim next_word(text) == first_word(text[end..])
+
+  if end > 0 { emphasis_ends_at(text[1..], end - 1) }
+}

@@ -137,7 +137,7 @@ proof fn piece_before_break(
 pub proof fn word_stops_at_break(text: [Char], next: [Char]) {
   require text.last() == '\n'
 
-  claim first_word(text + next) == first_word(text)
+  claim first_word(text + next) == first_word(text) and next_word(text + next) == next_word(text)
 
   if text.size > 1 { word_stops_at_break(text[1..], next) }
 }

@@ -132,9 +132,12 @@ proof fn uncoding_keeps_word(text: [Char], start: Int) {
 
   claim index <= uncoded(text).size
     and first_word(uncoded(text)[index..]) == first_word(text[start..])
+    and next_word(uncoded(text)[index..]) == next_word(text[start..])
 
   uncoding_keeps_prefix(text, start)
-  if start < text.size and is_word_char(text[start]) { uncoding_keeps_word(text, start + 1) }
+  if start < text.size and (is_word_char(text[start]) or text[start] is '*' | '_') {
+    uncoding_keeps_word(text, start + 1)
+  }
 }
 
 proof fn uncoding_keeps_marks(text: [Char]) {

@@ -13,7 +13,7 @@ spec fn shows_dot(text: [Char], at: Int, style: EllipsisStyle) -> Bool {
 spec fn joins_dots(dots: Dots, text: [Char], at: Int, style: EllipsisStyle) -> Bool {
   match dots {
     :no_dot => false
-    :one_dot => has_at(text, at, '.')
+    :tied_dot | :loose_dot | :loose_dots => has_at(text, at, '.')
       and has_at(text, at + 1, ' ')
       and not is_typed_ellipsis(text, at)
       and shows_dot(text, at + 2, style)
@@ -21,10 +21,25 @@ spec fn joins_dots(dots: Dots, text: [Char], at: Int, style: EllipsisStyle) -> B
   }
 }
 
+// The dot at `at` is printed as it is, and isn't tied to the next.
+spec fn stays_loose(text: [Char], at: Int) -> Bool {
+  has_loose_dot_at(text, at) and not is_typed_ellipsis(text, at)
+}
+
+// A gap stays between these dots and text[at..].
+spec fn keeps_gap(dots: Dots, text: [Char], at: Int, style: EllipsisStyle) -> Bool {
+  joins_dots(dots, text, at, style)
+    or (stays_loose(text, at) and match dots {
+      :loose_dot => stays_loose(text, spaces_end(text, at + 1))
+      :loose_dots | :two_dots => true
+      :no_dot | :tied_dot => false
+    })
+}
+
 // This says less than `dots_stay`, since a gap that's closed may leave a dot next to an ellipsis.
 spec fn dots_stay_apart(tail: DotTail, text: [Char], at: Int, style: EllipsisStyle) -> Bool {
   match tail {
-    :dot_space => not joins_dots(:one_dot, text, at, style)
+    :dot_space => not joins_dots(:loose_dot, text, at, style)
     :two_spaced => not (has_at(text, at, '.') and has_at(text, at + 1, '.'))
       and not (has_at(text, at, ' ') and shows_dot(text, at + 1, style))
     :two_spaced_space => not shows_dot(text, at, style)
@@ -32,7 +47,8 @@ spec fn dots_stay_apart(tail: DotTail, text: [Char], at: Int, style: EllipsisSty
   }
 }
 
-// The spaces that `tail` ends with don't become a loose gap when text[at..] is printed after them.
+// The spaces that `tail` ends with don't become a closable gap when text[at..] is printed after
+// them.
 spec fn spaces_stay(tail: Spacing, text: [Char], at: Int, style: EllipsisStyle) -> Bool {
   match tail {
     :clear => true
@@ -42,7 +58,14 @@ spec fn spaces_stay(tail: Spacing, text: [Char], at: Int, style: EllipsisStyle) 
     :gap(dots) => has_at(text, at - 1, ' ') and gap_stays(dots, text, at, style)
     :gap_dot => has_at(text, at, ' ') and shows_dot(text, at + 1, style)
     :gap_dot_space => shows_dot(text, at, style)
-    :loose => false
+    :second_dot => stays_loose(text, spaces_end(text, at))
+      or (has_at(text, at, ' ') and shows_dot(text, at + 1, style))
+    :second_dot_space => has_at(text, at - 1, ' ')
+      and (stays_loose(text, spaces_end(text, at)) or shows_dot(text, at, style))
+    :second_dot_gap => has_at(text, at - 1, ' ') and stays_loose(text, spaces_end(text, at))
+    :third_dot => has_loose_dot_at(text, at - 1)
+    :third_dot_tie => not has_at(text, at, '.')
+    :closable => false
   }
 }
 
@@ -50,35 +73,35 @@ spec fn gap_stays(dots: Dots, text: [Char], at: Int, style: EllipsisStyle) -> Bo
   decreases text.size - at
 
   if has_at(text, at, ' ') { return gap_stays(dots, text, at + 1, style) }
-  text.get(at) is not some(c) or not is_visible(c) or joins_dots(dots, text, at, style)
+  text.get(at) is not some(c) or not is_visible(c) or keeps_gap(dots, text, at, style)
 }
 
-// A pause prints no space next to another, unless it's a dash that ends with one.
+// A pause prints no space next to another, unless it's a dash that ends with one, and doesn't tie
+// itself to a dot.
 spec fn keeps_spaces_apart(pause: Pause, text: [Char], start: Int) -> Bool {
   size = pause.printed.size
   (not has_at(text, start - 1, ' ')
       or (not has_at(text, start, ' ') and not has_at(pause.printed, 0, ' ')))
+    and not (has_at(text, start - 1, '.') and has_at(pause.printed, 0, '\u{a0}'))
     and (not has_at(text, start, '.')
       or not has_at(pause.printed, size - 1, ' ')
       or text.get(pause.end) is not some(' ' | '-'))
 }
 
-// The spaces after a sentence may stay if they aren't a gap, or if closing it would join dots.
+// The spaces after a sentence may stay if they aren't a gap, or if dots keep it.
 proof fn other_spaces_stay(draft: [Char], text: [Char], at: Int, dots: Dots, settings: Settings) {
   spec style = settings.style.ellipses
 
-  require may_curl(draft, text, settings.elisions),
-    has_at(text, at, ' '),
-    ends_sentence(draft[..at])
+  require may_curl(draft, text, settings.elisions), has_at(text, at, ' ')
   require every end: Int {
-    if is_sentence_gap(draft, at, end) { joins_dots(dots, text, end, style) }
+    if is_gap(draft, at, end) { keeps_gap(dots, text, end, style) }
   }
 
   claim spaces_stay(:space(dots), text, at + 1, style)
 
   if not has_at(text, at + 1, ' ') { return }
   end = at + leading_spaces(text[at..])
-  prove if end < text.size and is_visible(text[end]) { is_sentence_gap(draft, at, end) }
+  prove if end < text.size and is_visible(text[end]) { is_gap(draft, at, end) }
   spaces_lead_to_end(text, at + 2, end, dots, style)
 }
 
@@ -97,7 +120,9 @@ proof fn pause_keeps_spacing(before: [Char], run: [Char]) {
   require match spacing(before) {
     :clear => true
     :space(_) => run[0] != ' '
-    :gap(:two_dots) | :gap_dot_space => run[0] == '.'
+    :gap(:two_dots) | :gap_dot_space | :second_dot_space => run[0] == '.'
+    :third_dot => run[0] != '\u{a0}'
+    :third_dot_tie => run[0] != '.'
     else => false
   }
 
@@ -127,11 +152,11 @@ proof fn dots_end_text(text: [Char]) {
 }
 
 // The code closes no gap in a text that's finished and closed up.
-proof fn finished_gap_joins_dots(text: [Char], start: Int, end: Int, style: EllipsisStyle) {
+proof fn finished_gap_is_kept(text: [Char], start: Int, end: Int, style: EllipsisStyle) {
   require text.size <= Size.max_items(), is_finished(text), is_closed_up(text)
-  require is_sentence_gap(text, start, end), is_prose(text, start)
+  require is_gap(text, start, end), ends_sentence(text[..start]), is_prose(text, start)
 
-  claim joins_dots(final_dots(text[..start]), text, end, style)
+  claim keeps_gap(final_dots(text[..start]), text, end, style)
 
   only_dots_keep_a_gap(text, start, end)
   gap_is_one_space(text, start, end)
@@ -139,4 +164,48 @@ proof fn finished_gap_joins_dots(text: [Char], start: Int, end: Int, style: Elli
   if has_at(text, end + 1, ' ') and is_typed_ellipsis(text, end + 2) {
     typed_ellipsis_is_draft(text, end + 2)
   }
+
+  next = spaces_end(text, end + 1)
+  if text[end] == '.' and is_typed_ellipsis(text, next) {
+    if next > end + 1 { gap_is_one_space(text, end + 1, next) }
+    typed_ellipsis_is_draft(text, next)
+  }
+}
+
+// A typed pause ends just before `end`.
+spec fn ends_pause(text: [Char], end: Int) -> Bool {
+  0 < end <= text.size and (text[end - 1] == '.' or may_end_typed_dash(text[..end]))
+}
+
+proof fn pause_ends_in_draft(
+  draft: [Char],
+  text: [Char],
+  start: Int,
+  end: Int,
+  printed: [Char],
+  settings: Settings,
+) {
+  require may_curl(draft, text, settings.elisions), 0 <= start < end <= text.size
+  require may_print_pause(text, start, end, printed, settings.style)
+
+  claim ends_pause(draft, end)
+}
+
+proof fn ended_sentence_is_typed(text: [Char], pause_end: Size?) {
+  require sentences.has_ended(text, pause_end)
+  require if pause_end is some(end) { ends_pause(text, end) } else { true }
+
+  claim ends_sentence(text) or is_broken_off(text)
+
+  if pause_end is some(end) and end + 1 < text.size and not ends_sentence(text) {
+    ended_sentence_is_typed(text[..text.size - 1], pause_end)
+  }
+}
+
+proof fn dot_is_no_dash(text: [Char], at: Int, is_in_margin: Bool) {
+  decreases text.size - at
+
+  claim if has_at(text, spaces_end(text, at), '.') { not leads_to_dash(text, at, is_in_margin) }
+
+  if has_at(text, at, ' ') { dot_is_no_dash(text, at + 1, is_in_margin) }
 }
