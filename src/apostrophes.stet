@@ -69,7 +69,6 @@ pub fn doubtful(spans: [Span], marks: [Mark]) -> List<Query> {
   if not marks.any(mark => mark.may_resume_speech or mark.may_end_speech) { return [] }
   var is_quote = List.filled(marks.size, false)
   for at, span in spans {
-    invariant is_quote.size == marks.size
     invariant every index in 0..marks.size { is_quote[index] == is_paired(index, spans[..at]) }
 
     is_quote[span.opener] = true

@@ -2,7 +2,7 @@
 // use this, and it calls none of the code.
 
 import ./changes { curling_keeps_braces, is_prose, may_curl }
-import ./coding { code_at, codes_join }
+import ./coding { code_at }
 import ./outline { ends_at_break, outline, outlines_join }
 import ./queries { Position, Query }
 
@@ -121,7 +121,6 @@ pub proof fn pointing_joins(query: Query, before: [Char], after: [Char]) {
       and ends_in_indent(whole[..before.size + at]) == ends_in_indent(after[..at])
       and code_at(whole, before.size + at) == code_at(after, at)
   } by {
-    codes_join(before, after, at)
     outlines_join(before, after[..at])
   }
 }

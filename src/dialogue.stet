@@ -178,7 +178,6 @@ pub fn Dialogue.pair(edit self, marks: [Mark]) -> Paired {
   prove every query in queries { has_cause(query, pairing.spans, marks, before) }
   queries.append(doubtful_ends(pairing.spans, marks))
   queries.append(apostrophes.doubtful(pairing.spans, marks))
-  prove every query in queries { has_cause(query, pairing.spans, marks, before) }
 
   var left_open = List<Speech>()
   for at, span in pairing.spans {

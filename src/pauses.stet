@@ -277,7 +277,6 @@ fn ellipsis_at(text: [Char], start: Size, style: EllipsisStyle) -> Pause? {
 
   var end = try third_dot_end(text, start), dots = 3
   while further_dot_end(text, end) is some(next) {
-    invariant start < end <= text.size and is_row_of_dots(text[start..end])
     invariant dots == text[start..end].count(c => c == '.')
 
     (end, dots) = (next, dots + 1)

@@ -41,19 +41,9 @@ fn follows_sentence(draft: [Char], at: Size, pause_end: Size?) -> Bool {
   claim result == has_ended(draft[..at], pause_end)
 
   start = chars.run_start(draft, at, may_follow_stop)
-  proof closers_end_sentence(draft[..at], start)
   last = chars.at(draft, start - 1)
   is_broken_off = start < at and (chars.is_dash(last) or pause_end == start)
   is_broken_off or last is '.' | '?' | '!' | ':' | '…'
 }
 
 fn may_follow_stop(c: Char) -> Bool { chars.is_quote(c) or chars.is_emphasis(c) or c is ')' | ']' }
-
-proof fn closers_end_sentence(text: [Char], start: Int) {
-  require 0 <= start <= text.size, every at in start..text.size { is_closer(text[at]) }
-
-  claim ends_sentence(text)
-    == (ends_sentence(text[..start]) or (start < text.size and text[..start] is [.., '–' | '—']))
-
-  if start < text.size { closers_end_sentence(text[..text.size - 1], start) }
-}

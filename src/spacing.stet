@@ -144,9 +144,6 @@ pub proof fn only_dots_keep_a_gap(text: [Char], start: Int, end: Int) {
   if end + 1 < text.size { spacing_step(text, end + 1) }
   if end + 2 < text.size { spacing_step(text, end + 2) }
   if spacing(text[..end + 1]) == :third_dot { third_dot_is_loose(text, end) }
-  if end + 1 < text.size and spacing(text[..end + 2]) == :third_dot {
-    third_dot_is_loose(text, end + 1)
-  }
 
   if end + 2 < text.size and spacing(text[..end + 3]) == :second_dot_gap {
     third_dot_follows(text, end + 3)
@@ -228,14 +225,6 @@ pub proof fn sentences_join(before: [Char], after: [Char]) {
   if after.size > 0 { sentences_join(before, after[..after.size - 1]) }
 }
 
-proof fn dots_join(before: [Char], after: [Char]) {
-  require ends_at_break(before)
-
-  claim final_dots(before + after) == final_dots(after)
-
-  if after.size > 0 { sentences_join(before, after[..after.size - 1]) }
-}
-
 pub proof fn spacings_join(before: [Char], after: [Char]) {
   require ends_at_break(before)
 
@@ -245,6 +234,5 @@ pub proof fn spacings_join(before: [Char], after: [Char]) {
     spacings_join(before, after[..after.size - 1])
     sentences_join(before, after[..after.size - 1])
     outlines_join(before, after[..after.size - 1])
-    dots_join(before, after[..after.size - 1])
   }
 }

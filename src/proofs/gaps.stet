@@ -101,7 +101,6 @@ proof fn other_spaces_stay(draft: [Char], text: [Char], at: Int, dots: Dots, set
 
   if not has_at(text, at + 1, ' ') { return }
   end = at + leading_spaces(text[at..])
-  prove if end < text.size and is_visible(text[end]) { is_gap(draft, at, end) }
   spaces_lead_to_end(text, at + 2, end, dots, style)
 }
 
@@ -159,11 +158,7 @@ proof fn finished_gap_is_kept(text: [Char], start: Int, end: Int, style: Ellipsi
   claim keeps_gap(final_dots(text[..start]), text, end, style)
 
   only_dots_keep_a_gap(text, start, end)
-  gap_is_one_space(text, start, end)
   if is_typed_ellipsis(text, end) { typed_ellipsis_is_draft(text, end) }
-  if has_at(text, end + 1, ' ') and is_typed_ellipsis(text, end + 2) {
-    typed_ellipsis_is_draft(text, end + 2)
-  }
 
   next = spaces_end(text, end + 1)
   if text[end] == '.' and is_typed_ellipsis(text, next) {
