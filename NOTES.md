@@ -62,7 +62,7 @@
 **Spaces between sentences**
 - A gap after the end of a sentence is printed as one space, in every style, with no query. Columns count all of the draft's spaces.
 - A sentence ends with `.`, `?`, `!`, `:` or an ellipsis, and then any number of quote marks, `)`, `]`, `*` and `_`. An abbreviation's full stop counts.
-- So does a dash, typed or printed, if at least one of those marks follows it. That includes `----`. A typed dash takes in its spaces first, so `"I was-- "` ends a sentence, but `“I was— ”` doesn't.
+- A dash ends one too, typed or printed, if at least one of those marks follows it. That includes `----`. A typed dash takes in its spaces first, so `"I was-- "` ends a sentence, but `“I was— ”` doesn't.
 - A straight quote counts with any code, even if `\#` prints it as a prime. A prime that's typed as `′` or `″` doesn't count, and nor does a brace, so the spaces in `{Go.}  Now` stay.
 - A gap is two or more ordinary spaces with more text after them on their line, which may be a verbatim passage. A run that has a tab, any other kind of space or a byte order mark isn't one.
 - Dashes and ellipses are found before any gap is closed. So a dash still takes in the spaces around it, and `ended.  . . . Then` gives `ended. … Then`.
