@@ -1,8 +1,5 @@
 # Notes
 
-## Open questions
-- Does a dash with spaces around it count as next to a mark, for a doubtful apostrophe? For now it does, so `Kevin' - she said` and `arm -- 'you` are queried as they would be without the spaces.
-
 ## Rules that must always hold
 1. **My words are never changed.** Letters, digits, line breaks and paragraph breaks come out as they went in, and words are never joined or split.
 2. **What I mark verbatim is untouched.**
@@ -32,7 +29,7 @@
 
 **Codes**
 - A code goes directly before a straight quote, outside any verbatim passage, and is left out of the result. Any other backslash is plain text, and one backslash doesn't escape another, so `\\'` gives `\’`.
-- `\<` opens a quotation, or reopens a running speech, as any opening mark does.
+- `\<` opens a quotation. It reopens a running speech only if nothing but quote marks, emphasis and spaces comes before it in its paragraph.
 - `\>` is a sure closing mark of its typed kind, so it outranks look-alikes before it and is never doubtful. With nothing to close, it keeps its typed kind and is queried as unopened.
 - `\'` is an apostrophe, and `\#` makes a prime or a double prime. These open nothing, close nothing and get no query.
 - A code settles only its own mark. Other marks, dashes and ellipses are judged as if its characters weren't there. Columns count them, and a query points at the quote.
