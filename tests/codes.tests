@@ -23,6 +23,8 @@ test coded {
   `"Go\>' now."`                        => "“Go’ now.” [unopened_speech 1:6]"
   `\<'Go,’ he said.`                    => "‘Go,’ he said. []"
   `In 1849\' and six\#'.`               => "In 1849’ and six′. []"
+  `\<'12 Monkeys\>' opened.`            => "“12 Monkeys” opened. []"
+  `He O.K.\'ed it.`                     => "He O.K.’ed it. []"
   `5\#'10" tall`                        => "5′10\u{2033} tall []"
 }
 
@@ -42,6 +44,12 @@ test "a listed elision overrules any code but an apostrophe's, with one query" {
 test "an overruled code neither closes a speech nor reopens one" {
   expect coded(`'Get\>'em now.`) == "“Get’em now. [overruled_code 1:7, unclosed_speech 1:1]"
   expect coded(`'One.¶\<'Tis two.`) == "“One.¶’Tis two. [overruled_code 3:3, unclosed_speech 1:1]"
+}
+
+test "a code reopens a speech only at the start of its paragraph" {
+  expect coded(`"Dear Tom.¶{\noindent}\<"Yours."`)
+    == `“Dear Tom.¶{\noindent}“Yours.” [unclosed_speech 1:1]`
+  expect coded(`"Dear Tom.¶\<"{\noindent}Yours."`) == `“Dear Tom.¶“{\noindent}Yours.” []`
 }
 
 test "only a single mark in prose begins an elision" {

@@ -134,6 +134,13 @@ test doubtful {
 expect doubtful(`'I was goin', and he knew.¶'So I went.'`, "'spect goin'")
   == "“I was goin’, and he knew.¶“So I went.” []"
 
+test "a line's last mark is a doubtful quote, but a paragraph's is a doubtful apostrophe" {
+  draft = "'Hello, Kevin'\n'Hi,' he said."
+  expect proofread(draft) == "“Hello, Kevin”\n“Hi,” he said. [doubtful_quote 1:14]"
+  expect proofread(draft, Style { paragraphs: :every_line })
+    == "“Hello, Kevin’\n“Hi,” he said. [doubtful_apostrophe 1:14]"
+}
+
 test "a speech that ends at a word gets a closing quote or a query, though another speaker is next" {
   last = each("Kevin", "Ha ha", "Mo", "Plan D", "boys", "love", "*Berlin*", `{aspirin}`)
   next = each("\n\n", "\r\n\r\n", " \n \n") + "'Hello,' he said."

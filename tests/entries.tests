@@ -46,6 +46,12 @@ test "an ending is matched in any case and script, with either apostrophe" {
     == "’Arris Co.’ and ’Arris.’ too []"
 }
 
+test "a second run may ask about a mark that an ending settled" {
+  book = "“Casablanca” was made on Warner Bros.’ lot."
+  expect proofread("'Casablanca' was made on Warner Bros.' lot.", elisions: "Bros.'") == "{book} []"
+  expect proofread(book, elisions: "Bros.'") == "{book} [unopened_speech 1:38]"
+}
+
 // A # stands where a listed ending has its effect.
 table Phrase | typed: Str {
   clipped    | " comin#'"
@@ -92,6 +98,11 @@ test "a word that's taken off the list can begin a quotation" {
   expect proofread(draft, elisions: each("-cause", "-'cause", "-’CAUSE", "-cause -cause cause'"))
     == "“Cause and effect,” he said. ’Tis so. []"
 }
+
+expect proofread(`"She said 'N-no' and left."`, elisions: "-n") == "“She said ‘N-no’ and left.” []"
+
+expect proofread(`"'*Cause* and effect,' he said."`, elisions: "-cause")
+  == "“‘*Cause* and effect,’ he said.” []"
 
 expect proofread(`51°30\#'N`, elisions: "-n") == "51°30′N []"
 

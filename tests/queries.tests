@@ -1,4 +1,4 @@
-import ./helpers { listed, run }
+import ./helpers { listed, proofread, run }
 
 fn queries(draft: Str) -> Text { listed(run([copy draft.bytes]).queries) }
 
@@ -23,4 +23,9 @@ test queries {
   "One\n- - -\nTwo"                               => ""
   "- eggs\n- milk"                                => ""
   "He said\n-\"Go.\""                             => ""
+}
+
+test "a paragraph's queries come in a fixed order" {
+  expect proofread("\"One.\n\nSo 'dogs' ran\n- off.\" Get \\<'em. 'Well, 'spect so.'")
+    == "“One.\n\nSo “dogs” ran\n- off.” Get ’em. “Well, ’spect so.” [overruled_code 4:15, unclosed_speech 1:1, unopened_speech 4:7, doubtful_quote 3:9, doubtful_apostrophe 4:27, split_pause 4:1]"
 }

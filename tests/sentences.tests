@@ -29,6 +29,7 @@ test closed {
   "Wait…··Then·go."                 => "Wait…·Then·go."
   "Stop.··--··Go."                  => "Stop.—Go."
   `It·rained.··"Come·in.`           => "It·rained.·“Come·in. [unclosed_speech 1:13]"
+  "'So.··'spect·so.'"               => "“So.·’spect·so.” [doubtful_apostrophe 1:7]"
   "Go.··Now.··\n··Here,··then··go." => "Go.·Now.··\n··Here,··then··go."
   `[_"'Go?'"_]··So`                 => "[_“‘Go?’”_]·So"
   `12·in.\#"··So`                   => "12·in.\u{2033}·So"

@@ -25,11 +25,31 @@ class ExportTest(unittest.TestCase):
         self.assertEqual(export(b"caf\xe9 noir"), (2, "", message))
         self.assertEqual(export(b"caf\xc3"), (2, "", message))
 
+    def test_a_draft_that_cannot_be_read(self):
+        folder = os.open(".", os.O_RDONLY)
+        self.addCleanup(os.close, folder)
+        run = subprocess.run([os.environ["EXPORT"]], stdin=folder, capture_output=True, timeout=120)
+        self.assertEqual(run.returncode, 2)
+        self.assertRegex(run.stderr.decode(), "^export: can't read the draft")
+
+    @unittest.skipUnless(os.path.exists("/dev/full"), "this system has no full device")
+    def test_a_result_that_cannot_be_written(self):
+        with open("/dev/full", "wb") as full:
+            run = subprocess.run([os.environ["EXPORT"]], input=b"So.", stdout=full, stderr=subprocess.PIPE, timeout=120)
+        self.assertEqual(run.returncode, 2)
+        self.assertRegex(run.stderr.decode(), "^export: can't write the result")
+
     def test_house_styles(self):
         draft = "\"'Tis 'ome--so... 'sweet.'\"\n"
         self.assertEqual(export(draft, "--elisions=ome"), (0, "“’Tis ’ome—so… ‘sweet.’”\n", ""))
         british = ["--quotes=single-first", "--dashes=spaced-en", "--ellipses=spaced-dots", "--elisions=ome"]
         self.assertEqual(export(draft, *british), (0, "‘’Tis ’ome – so\xa0.\xa0.\xa0. “sweet.”’\n", ""))
+
+    def test_typed_quotes_and_a_paragraph_on_each_line(self):
+        options = ["--quotes=as-typed", "--dashes=spaced-em", "--line-paragraphs"]
+        book = "‘Wait — no.’\n“Go.\nHe left.\n"
+        message = "2:1: This speech never closes. Where does it end?\n"
+        self.assertEqual(export("'Wait--no.'\n\"Go.\nHe left.\n", *options), (1, book, message))
 
     def test_queries(self):
         messages = (
