@@ -2,9 +2,9 @@
 // Dialect looks just the same, so the guess is kept and the author is asked.
 
 import ./chars
+import ./dashes
 import ./marks { Mark }
 import ./pairing { Span, is_in_order }
-import ./pauses
 import ./queries { Query }
 
 // Returns true if the mark at `at` begins a word where a speech could resume, as in: he said, 'and.
@@ -13,7 +13,7 @@ pub fn may_resume_speech(text: [Char], at: Size) -> Bool {
 
   if not chars.is_word(chars.at(text, at + 1)) { return false }
   start = chars.run_start(text, at, chars.is_gap)
-  pauses.is_dash_at(text, start - 1) or (start < at and is_stop(chars.at(text, start - 1)))
+  dashes.is_dash_at(text, start - 1) or (start < at and is_stop(chars.at(text, start - 1)))
 }
 
 // Returns true if a speech could end at the mark at `at`, which ends a word, as in: Kevin', I said.
@@ -22,7 +22,7 @@ pub fn may_end_speech(text: [Char], at: Size) -> Bool {
 
   is_stop(chars.at(text, at + 1))
     or chars.run_end(text, at + 1, chars.is_gap) == text.size
-    or pauses.is_dash_at(text, chars.run_end(text, at + 1, chars.is_blank))
+    or dashes.is_dash_at(text, chars.run_end(text, at + 1, chars.is_blank))
 }
 
 fn is_stop(c: Char) -> Bool { c is ',' | ';' | ':' | '.' | '?' | '!' }

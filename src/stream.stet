@@ -18,12 +18,12 @@ import ./dialogue { Dialogue }
 import ./elisions { Elisions }
 import ./finished { is_finished, scans_join }
 import ./outline { ends_at_break, outline, outlines_join }
-import ./pauses
 import ./queries { Batch, Position, Query }
 import ./quotes { Quotes, asks_rightly }
 import ./replay { is_in_step }
 import ./spacing { is_closed_up, spacings_join }
 import ./style { Style }
+import ./typesetting
 import ./verbatim
 import ./wraps
 
@@ -235,7 +235,7 @@ fn Converter.convert(edit self, text: [Char], end: Position) -> Batch {
 
   // Quotes come first, since the spaces around a dash depend on which way they face.
   curled = @quotes.curl(text, plain, start)
-  out = pauses.typeset(curled.text, plain, @style, proof_only(@quotes.elisions.own))
+  out = typesetting.typeset(curled.text, plain, @style, proof_only(@quotes.elisions.own))
   split = wraps.split_pauses(curled.text, start)
   proof curling_keeps_pauses(
     split,

@@ -1,11 +1,11 @@
-// Queries the dots and hyphens that a wrap has left at the start of a line, where pauses.stet
+// Queries the dots and hyphens that a wrap has left at the start of a line, where typesetting.stet
 // doesn't take them for a pause.
 
 import ./asking { Place, ends_in_indent, points_at_mark }
 import ./changes { is_prose }
 import ./chars
+import ./dashes
 import ./outline { outline }
-import ./pauses
 import ./queries { Position, Query }
 import ./verbatim
 
@@ -82,7 +82,7 @@ fn is_lone_hyphen(text: [Char], at: Size) -> Bool {
 
   end = chars.run_end(text, at + 1, c => c == '-' or chars.is_blank(c))
   is_scene_break = chars.at(text, end) == '\n' and text[at + 1..end].has('-')
-  text[at] == '-' and pauses.may_end_dash(text, at) and not is_scene_break
+  text[at] == '-' and dashes.may_end_dash(text, at) and not is_scene_break
 }
 
 // Counts a row of dots, spaced or not, up to any whole ellipsis or word such as .45.

@@ -1,40 +1,6 @@
-// The terms and lemmas that the proofs in pauses.stet use for the gaps between sentences.
+// The terms and lemmas that the proofs in typesetting.stet use for the gaps between sentences.
 
-part of pauses
-
-// What's printed for text[at..] begins with a dot.
-spec fn shows_dot(text: [Char], at: Int, style: EllipsisStyle) -> Bool {
-  if not has_at(text, at, '.') or text.size > Size.max_items() { return false }
-  ellipsis = ellipsis_at(text, at, style) else return true
-  has_at(ellipsis.printed, 0, '.')
-}
-
-// These dots, one space and what's printed for text[at..] make ". . .".
-spec fn joins_dots(dots: Dots, text: [Char], at: Int, style: EllipsisStyle) -> Bool {
-  match dots {
-    :no_dot => false
-    :tied_dot | :loose_dot | :loose_dots => has_at(text, at, '.')
-      and has_at(text, at + 1, ' ')
-      and not is_typed_ellipsis(text, at)
-      and shows_dot(text, at + 2, style)
-    :two_dots => shows_dot(text, at, style)
-  }
-}
-
-// The dot at `at` is printed as it is, and isn't tied to the next.
-spec fn stays_loose(text: [Char], at: Int) -> Bool {
-  has_loose_dot_at(text, at) and not is_typed_ellipsis(text, at)
-}
-
-// A gap stays between these dots and text[at..].
-spec fn keeps_gap(dots: Dots, text: [Char], at: Int, style: EllipsisStyle) -> Bool {
-  joins_dots(dots, text, at, style)
-    or (stays_loose(text, at) and match dots {
-      :loose_dot => stays_loose(text, spaces_end(text, at + 1))
-      :loose_dots | :two_dots => true
-      :no_dot | :tied_dot => false
-    })
-}
+part of typesetting
 
 // This says less than `dots_stay`, since a gap that's closed may leave a dot next to an ellipsis.
 spec fn dots_stay_apart(tail: DotTail, text: [Char], at: Int, style: EllipsisStyle) -> Bool {
@@ -74,18 +40,6 @@ spec fn gap_stays(dots: Dots, text: [Char], at: Int, style: EllipsisStyle) -> Bo
 
   if has_at(text, at, ' ') { return gap_stays(dots, text, at + 1, style) }
   text.get(at) is not some(c) or not is_visible(c) or keeps_gap(dots, text, at, style)
-}
-
-// A pause prints no space next to another, unless it's a dash that ends with one, and doesn't tie
-// itself to a dot.
-spec fn keeps_spaces_apart(pause: Pause, text: [Char], start: Int) -> Bool {
-  size = pause.printed.size
-  (not has_at(text, start - 1, ' ')
-      or (not has_at(text, start, ' ') and not has_at(pause.printed, 0, ' ')))
-    and not (has_at(text, start - 1, '.') and has_at(pause.printed, 0, '\u{a0}'))
-    and (not has_at(text, start, '.')
-      or not has_at(pause.printed, size - 1, ' ')
-      or text.get(pause.end) is not some(' ' | '-'))
 }
 
 // The spaces after a sentence may stay if they aren't a gap, or if dots keep it.

@@ -1,0 +1,124 @@
+// Finds the dots that stand for an ellipsis, and says how it's printed.
+
+import unicode
+import ./changes { is_ellipsis }
+import ./chars
+import ./finished { has_at }
+import ./pauses { Pause, is_pause_from, keeps_spaces_apart }
+import ./style { EllipsisStyle }
+
+const no_break_space = '\u{a0}'
+
+pub spec fn is_typed_ellipsis(text: [Char], at: Int) -> Bool {
+  tight = has_at(text, at + 1, '.') and has_at(text, at + 2, '.')
+  spaced = has_at(text, at + 1, ' ')
+    and has_at(text, at + 2, '.')
+    and has_at(text, at + 3, ' ')
+    and has_at(text, at + 4, '.')
+  has_at(text, at, '.') and (tight or spaced)
+}
+
+// What's printed for text[at..] begins with a dot.
+pub spec fn shows_dot(text: [Char], at: Int, style: EllipsisStyle) -> Bool {
+  if not has_at(text, at, '.') or text.size > Size.max_items() { return false }
+  ellipsis = ellipsis_at(text, at, style) else return true
+  has_at(ellipsis.printed, 0, '.')
+}
+
+// Returns the ellipsis that begins with the dot at `start`, which is typed as "..." or ". . .".
+pub fn ellipsis_at(text: [Char], start: Size, style: EllipsisStyle) -> Pause? {
+  require start < text.size
+
+  claim if result is some(pause) {
+    is_pause_from(pause, text, start) and pause.printed[0] != ' '
+  }
+
+  claim if result is some(pause) { is_ellipsis(text[start..pause.end], pause.printed, style) }
+  claim (result is not none) == is_typed_ellipsis(text, start)
+  claim if result is some(pause) { keeps_spaces_apart(pause, text, start) }
+
+  var end = try third_dot_end(text, start), dots = 3
+  while further_dot_end(text, end) is some(next) {
+    invariant dots == text[start..end].count(c => c == '.')
+
+    (end, dots) = (next, dots + 1)
+  }
+
+  // Four dots are a full stop and an ellipsis. Any more are just a long ellipsis.
+  has_full_stop = dots == 4
+  var printed = List<Char>()
+  if has_full_stop { printed.push('.') }
+  if style == :one_character {
+    printed.push('…')
+  } else {
+    if has_full_stop or follows_phrase(text, start) { printed.push(no_break_space) }
+    printed.extend(['.', no_break_space, '.', no_break_space, '.'])
+    if precedes_phrase(text, end) { printed.push(' ') }
+  }
+
+  Pause { end, printed }
+}
+
+pub fn third_dot_end(text: [Char], start: Size) -> Size? {
+  require start <= text.size
+
+  match text[start..] {
+    ['.', '.', '.', ..] => start + 3
+    ['.', ' ', '.', ' ', '.', ..] => start + 5
+    else => none
+  }
+}
+
+// After a space, a dot may begin another ellipsis, or a word such as .45 or .bashrc. But in
+// "gone. . . .Then", it's the last of a spaced row.
+fn further_dot_end(text: [Char], at: Size) -> Size? {
+  require at <= text.size
+
+  match text[at..] {
+    ['.', ..] => at + 1
+    [' ', '.', next, ..] if unicode.is_upper(next) and chars.at(text, at - 2) == ' ' => at + 2
+    [' ', '.', next, ..] if next == '.' or chars.is_word(next) => none
+    [' ', '.', ..] => at + 2
+    else => none
+  }
+}
+
+// Returns true just after a word, or the punctuation that ends one.
+fn follows_phrase(text: [Char], at: Size) -> Bool {
+  require at <= text.size
+
+  c = chars.at(text, chars.run_start(text, at, chars.is_emphasis) - 1)
+  chars.is_word(c) or c is '}' | '’' | '”' | '′' | '\u{2033}' | ')' | ']' | ',' | ';' | '!' | '?'
+}
+
+// Returns true just before a word, or the punctuation that begins one.
+fn precedes_phrase(text: [Char], at: Size) -> Bool {
+  require at <= text.size
+
+  next = chars.run_end(text, at, chars.is_emphasis)
+  match chars.at(text, next) {
+    '’' => chars.is_word(chars.at(text, next + 1))
+    c => chars.is_word(c) or c is '{' | '‘' | '“' | '(' | '['
+  }
+}
+
+// Returns true if what's printed for text[at..] begins with a dot.
+pub fn prints_dot(text: [Char], at: Size, style: EllipsisStyle) -> Bool {
+  claim result == shows_dot(text, at, style)
+
+  if chars.at(text, at) != '.' { return false }
+  ellipsis = ellipsis_at(text, at, style) else return true
+  ellipsis.printed[0] == '.'
+}
+
+pub fn is_loose_dot(text: [Char], at: Size) -> Bool {
+  require at <= text.size
+
+  text[at..] is ['.', ..]
+    and text[at..] is not ['.', '\u{a0}', '.', ..]
+    and third_dot_end(text, at) is none
+}
+
+pub fn ends_with_loose_dot(out: [Char]) -> Bool {
+  out is [.., '.'] and out is not [.., '.', '\u{a0}', '.']
+}
