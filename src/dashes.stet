@@ -48,6 +48,14 @@ pub fn margin_at(text: [Char], line_start: Size) -> Margin {
 
 fn is_hyphen_or_blank(c: Char) -> Bool { c == '-' or chars.is_blank(c) }
 
+// This is the one rule for what is typed as a dash. It judges the first hyphen of a run by the
+// characters on either side. Two hyphens are always a dash, and one is if it stands alone, as in
+// "this - that". In a margin, that would be a bullet.
+fn begins_dash(before: Char, after: Char?, is_in_margin: Bool) -> Bool {
+  stands_alone = before == ' ' and after is some(' ' | '\t' | '\r' | '\n' | '”' | '’')
+  after == '-' or (stands_alone and not is_in_margin)
+}
+
 // Returns the dash that begins at `start`, with the spaces on both sides of it.
 pub fn dash_at(text: [Char], start: Size, is_in_margin: Bool, style: DashStyle) -> Pause? {
   require start < text.size
@@ -70,16 +78,16 @@ pub fn dash_at(text: [Char], start: Size, is_in_margin: Bool, style: DashStyle) 
   claim if result is none { not is_typed_dash(text, start, is_in_margin) }
 
   first = chars.run_end(text, start, c => c == ' ')
-  after = chars.run_end(text, first, c => c == '-')
-  hyphens = after - first
   proof spaces_lead_to_dash(text, start, first, is_in_margin)
-  if hyphens >= long_dash_hyphens {
-    // It's part of a word, or a word by itself, so its spaces are left as they are.
-    return if first == start { Pause { end: after, printed: ['—', '—'] } } else { none }
+  if chars.at(text, first) != '-'
+      or not begins_dash(chars.at(text, first - 1), text.get(first + 1), is_in_margin) {
+    return none
   }
 
-  if hyphens == 0 or (hyphens == 1 and (is_in_margin or not stands_alone(text, first))) {
-    return none
+  after = chars.run_end(text, first, c => c == '-')
+  if after - first >= long_dash_hyphens {
+    // It's part of a word, or a word by itself, so its spaces are left as they are.
+    return if first == start { Pause { end: after, printed: ['—', '—'] } } else { none }
   }
 
   end = chars.run_end(text, after, c => c == ' ')
@@ -94,30 +102,6 @@ pub fn dash_at(text: [Char], start: Size, is_in_margin: Bool, style: DashStyle) 
   }
 
   Pause { end, printed }
-}
-
-// Returns true if the character at `at` is a printed dash, or one of the hyphens typed for a dash.
-// The quotes needn't be curly yet, and a straight single one is taken for an apostrophe.
-pub fn is_dash_at(text: [Char], at: Int) -> Bool {
-  if text.get(at) != '-' { return chars.is_dash(chars.at(text, at)) }
-  start = chars.run_start(text, at, is_hyphen_or_blank)
-  is_in_margin = chars.at(text, start - 1) == '\n'
-  if is_in_margin and margin_at(text, start).is_whole_line { return false }
-  match (chars.at(text, at - 1), chars.at(text, at + 1)) {
-    ('-', _) | (_, '-') => true
-    (' ', next) => not is_in_margin and (next == '\'' or may_end_dash(text, at))
-    else => false
-  }
-}
-
-// Returns true if a single hyphen is meant as a dash, as in "this - that".
-fn stands_alone(text: [Char], at: Size) -> Bool {
-  chars.at(text, at - 1) == ' ' and may_end_dash(text, at)
-}
-
-// Returns true if what follows the single hyphen at `at` sets it apart, as a dash would be.
-pub fn may_end_dash(text: [Char], at: Size) -> Bool {
-  text.get(at + 1) is some(' ' | '\t' | '\r' | '\n' | '”' | '’')
 }
 
 // Returns false at the start of a line, a speech or a bracket, where a dash gets no space before
@@ -139,6 +123,32 @@ fn precedes_text(text: [Char], at: Size) -> Bool {
     '”' | ')' | ']' | ',' | ';' | ':' | '!' | '?' | '…' => false
     c => not c.is_space()
   }
+}
+
+// Returns true if the character at `at` is a printed dash, or one of the hyphens typed for a dash.
+// The quotes needn't be curly yet, and a straight single one is taken for an apostrophe.
+pub fn is_dash_at(text: [Char], at: Int) -> Bool {
+  if text.get(at) != '-' { return chars.is_dash(chars.at(text, at)) }
+  start = chars.run_start(text, at, is_hyphen_or_blank)
+  is_in_margin = chars.at(text, start - 1) == '\n'
+  if is_in_margin and margin_at(text, start).is_whole_line { return false }
+  first = chars.run_start(text, at, c => c == '-')
+  after: Char? = if text.get(first + 1) == '\'' { '’' } else { text.get(first + 1) }
+  begins_dash(chars.at(text, first - 1), after, is_in_margin)
+}
+
+// Returns true if the line's first mark, at `at`, is a single hyphen that would be a dash in the
+// middle of a line. The first of a scene break such as "- - -" wouldn't.
+pub fn is_stranded_dash(text: [Char], at: Size) -> Bool {
+  require at < text.size
+
+  after = text.get(at + 1)
+  if text[at] != '-' or after == '-' or not begins_dash(' ', after, is_in_margin: false) {
+    return false
+  }
+
+  margin = margin_at(text, at)
+  not (margin.is_whole_line and text[at + 1..margin.end].has('-'))
 }
 
 proof fn spaces_lead_to_dash(text: [Char], start: Int, end: Int, is_in_margin: Bool) {

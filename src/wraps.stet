@@ -29,7 +29,7 @@ pub fn split_pauses(text: [Char], start: Position) -> List<Query> {
 
   if not may_have_split(text) { return [] }
   lines = line_starts(text, start)
-  is_list = lines.count(line => is_lone_hyphen(text, line.at)) > 1
+  is_list = lines.count(line => dashes.is_stranded_dash(text, line.at)) > 1
   var queries = List<Query>()
   for line in lines {
     if is_split(text, line.at, is_list) { queries.push(Query.new(:split_pause, line.position)) }
@@ -71,18 +71,8 @@ fn is_split(text: [Char], at: Size, is_list: Bool) -> Bool {
 
   // A paragraph's first line has no line before it.
   before = text.get(chars.run_start(text, at, chars.is_gap) - 1) else return false
-  if is_lone_hyphen(text, at) { return before != ':' and not is_list }
+  if dashes.is_stranded_dash(text, at) { return before != ':' and not is_list }
   before == '.' and count_loose_dots(text, at) is 1 | 2
-}
-
-// Returns true for a hyphen that would be a dash in the middle of a line, unless it begins a scene
-// break such as "- - -".
-fn is_lone_hyphen(text: [Char], at: Size) -> Bool {
-  require at < text.size
-
-  end = chars.run_end(text, at + 1, c => c == '-' or chars.is_blank(c))
-  is_scene_break = chars.at(text, end) == '\n' and text[at + 1..end].has('-')
-  text[at] == '-' and dashes.may_end_dash(text, at) and not is_scene_break
 }
 
 // Counts a row of dots, spaced or not, up to any whole ellipsis or word such as .45.
