@@ -37,7 +37,7 @@ pub fn ellipsis_at(text: [Char], start: Size, style: EllipsisStyle) -> Pause? {
   claim (result is not none) == is_typed_ellipsis(text, start)
   claim if result is some(pause) { keeps_spaces_apart(pause, text, start) }
 
-  var end = try third_dot_end(text, start), dots = 3
+  var end = try typed_end(text, start), dots = 3
   while further_dot_end(text, end) is some(next) {
     invariant dots == text[start..end].count(c => c == '.')
 
@@ -59,14 +59,23 @@ pub fn ellipsis_at(text: [Char], start: Size, style: EllipsisStyle) -> Pause? {
   Pause { end, printed }
 }
 
-pub fn third_dot_end(text: [Char], start: Size) -> Size? {
+// This is the one rule for what makes an ellipsis: three dots that touch, or that have one space
+// between each and the next. Returns the end of the third.
+inline fn third_dot_end(text: [Char], start: Size, is_space: pure fn(Char) -> Bool) -> Size? {
   require start <= text.size
 
   match text[start..] {
     ['.', '.', '.', ..] => start + 3
-    ['.', ' ', '.', ' ', '.', ..] => start + 5
+    ['.', first, '.', second, '.', ..] if is_space(first) and is_space(second) => start + 5
     else => none
   }
+}
+
+// Only ordinary spaces count in a typed ellipsis, so that a second run leaves a printed one alone.
+fn typed_end(text: [Char], start: Size) -> Size? {
+  require start <= text.size
+
+  third_dot_end(text, start, c => c == ' ')
 }
 
 // After a space, a dot may begin another ellipsis, or a word such as .45 or .bashrc. But in
@@ -102,6 +111,36 @@ fn precedes_phrase(text: [Char], at: Size) -> Bool {
   }
 }
 
+// Returns true if the dot at `at` begins an ellipsis, whether it's typed or an earlier run printed
+// it. That may be the full stop before one.
+pub fn begins_ellipsis(text: [Char], at: Size) -> Bool {
+  require at <= text.size
+
+  text[at..] is ['.', '…', ..]
+    or third_dot_end(text, at, c => c == ' ' or c == no_break_space) is not none
+}
+
+// Returns true for a dot that will be printed as it is, since it begins no typed ellipsis.
+pub fn is_plain_dot(text: [Char], at: Size) -> Bool {
+  require at <= text.size
+
+  chars.at(text, at) == '.' and typed_end(text, at) is none
+}
+
+// A loose dot is a plain one that isn't tied to another, as those of a printed ellipsis are.
+pub fn is_loose_dot(text: [Char], at: Size) -> Bool {
+  require at <= text.size
+
+  is_plain_dot(text, at) and not are_tied(text[at..].first_items(3))
+}
+
+// Takes text that has been printed, and so has no typed ellipsis.
+pub fn ends_with_loose_dot(out: [Char]) -> Bool {
+  out is [.., '.'] and not are_tied(out.last_items(3))
+}
+
+fn are_tied(dots: [Char]) -> Bool { dots is ['.', between, '.'] and between == no_break_space }
+
 // Returns true if what's printed for text[at..] begins with a dot.
 pub fn prints_dot(text: [Char], at: Size, style: EllipsisStyle) -> Bool {
   claim result == shows_dot(text, at, style)
@@ -109,16 +148,4 @@ pub fn prints_dot(text: [Char], at: Size, style: EllipsisStyle) -> Bool {
   if chars.at(text, at) != '.' { return false }
   ellipsis = ellipsis_at(text, at, style) else return true
   ellipsis.printed[0] == '.'
-}
-
-pub fn is_loose_dot(text: [Char], at: Size) -> Bool {
-  require at <= text.size
-
-  text[at..] is ['.', ..]
-    and text[at..] is not ['.', '\u{a0}', '.', ..]
-    and third_dot_end(text, at) is none
-}
-
-pub fn ends_with_loose_dot(out: [Char]) -> Bool {
-  out is [.., '.'] and out is not [.., '.', '\u{a0}', '.']
 }

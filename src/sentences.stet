@@ -108,7 +108,7 @@ fn would_join_dots(out: [Char], text: [Char], at: Size, style: EllipsisStyle) ->
   match out {
     [.., '.', ' ', '.'] => ellipses.prints_dot(text, at, style)
     [.., '.'] => text[at..] is ['.', ' ', ..]
-      and ellipses.third_dot_end(text, at) is none
+      and ellipses.is_plain_dot(text, at)
       and ellipses.prints_dot(text, at + 2, style)
     else => false
   }

@@ -5,6 +5,7 @@ import ./asking { Place, ends_in_indent, points_at_mark }
 import ./changes { is_prose }
 import ./chars
 import ./dashes
+import ./ellipses
 import ./outline { outline }
 import ./queries { Position, Query }
 import ./verbatim
@@ -72,17 +73,19 @@ fn is_split(text: [Char], at: Size, is_list: Bool) -> Bool {
   // A paragraph's first line has no line before it.
   before = text.get(chars.run_start(text, at, chars.is_gap) - 1) else return false
   if dashes.is_stranded_dash(text, at) { return before != ':' and not is_list }
-  before == '.' and count_loose_dots(text, at) is 1 | 2
+  before == '.' and count_stranded_dots(text, at) is 1 | 2
 }
 
 // Counts a row of dots, spaced or not, up to any whole ellipsis or word such as .45.
-fn count_loose_dots(text: [Char], start: Size) -> Size {
+fn count_stranded_dots(text: [Char], start: Size) -> Size {
   require start <= text.size
 
   var dots: Size = 0
   for at in start..text.size {
     if chars.is_blank(text[at]) { continue }
-    if text[at] != '.' or begins_ellipsis(text[at..]) or chars.is_word(chars.at(text, at + 1)) {
+    if text[at] != '.'
+        or ellipses.begins_ellipsis(text, at)
+        or chars.is_word(chars.at(text, at + 1)) {
       break
     }
 
@@ -90,13 +93,4 @@ fn count_loose_dots(text: [Char], start: Size) -> Size {
   }
 
   dots
-}
-
-// The ellipsis may be typed, or printed by an earlier run.
-fn begins_ellipsis(text: [Char]) -> Bool {
-  match text {
-    ['.', '.', '.', ..] | ['.', '…', ..] => true
-    ['.', ' ' | '\u{a0}', '.', ' ' | '\u{a0}', '.', ..] => true
-    else => false
-  }
 }
