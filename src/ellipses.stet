@@ -5,6 +5,7 @@ import ./changes { is_ellipsis }
 import ./chars
 import ./finished { has_at }
 import ./pauses { Pause, is_pause_from, keeps_spaces_apart }
+import ./spacing { has_loose_dot_at, has_loose_dot_before }
 import ./style { EllipsisStyle }
 
 const no_break_space = '\u{a0}'
@@ -131,11 +132,15 @@ pub fn is_plain_dot(text: [Char], at: Size) -> Bool {
 pub fn is_loose_dot(text: [Char], at: Size) -> Bool {
   require at <= text.size
 
+  claim result == (has_loose_dot_at(text, at) and not is_typed_ellipsis(text, at))
+
   is_plain_dot(text, at) and not are_tied(text[at..].first_items(3))
 }
 
 // Takes text that has been printed, and so has no typed ellipsis.
 pub fn ends_with_loose_dot(out: [Char]) -> Bool {
+  claim result == has_loose_dot_before(out, out.size)
+
   out is [.., '.'] and not are_tied(out.last_items(3))
 }
 

@@ -1,7 +1,7 @@
 // Turns a paragraph's hyphens into dashes and its dots into ellipses, and closes the gaps between
 // its sentences.
 
-part proofs/gaps, proofs/pauses
+part proofs/gaps, proofs/pauses, proofs/typesetting
 
 import ./changes {
   Settings, add_piece, curling_keeps_braces, is_prose, leading_spaces, may_become, may_curl,
@@ -36,46 +36,26 @@ pub fn typeset(
   proved require is_curled(text), may_curl(draft, text, elisions)
 
   spec settings = Settings { style, elisions }
-  spec is_done = draft == text and is_finished(text) and is_closed_up(text)
 
   claim may_become(draft, result, settings)
   claim outline(result) == outline(text)
   claim marks_in(result) == marks_in(text)
   claim is_finished(result) and is_closed_up(result)
-  claim if is_done { result == text }
+  claim if draft == text and is_finished(text) and is_closed_up(text) { result == text }
 
   var out = List<Char>(), at: Size = 0, depth: Size = 0, margin = dashes.margin_at(text, 0)
-  var pause_end: Size? = none
-  while at < text.size {
-    invariant at <= text.size
-      and outline(out) == outline(text[..at])
-      and depth == outline(out).open_braces
-    invariant prefix_may_become(draft, at, out, settings)
-    invariant marks_in(out) == marks_in(text[..at])
-    invariant is_finished(out)
-    invariant if is_done { out == text[..at] and pause_end is none }
-    invariant margin.end <= text.size and every i in at..margin.end { is_margin_char(text[i]) }
-    invariant if depth > 0 { scan(out).dash == :other and scan(out).dots == :no_dots }
-    invariant if depth == 0 { hyphens_stay(scan(out).dash, text, at, margin) }
-    invariant dots_stay_apart(scan(out).dots, text, at, style.ellipses)
-    invariant spaces_stay(spacing(out), text, at, style.ellipses)
-    invariant if pause_end is some(end) { end <= at and ends_pause(draft, end) }
-    invariant if ends_sentence(out) { sentences.has_ended(draft[..at], pause_end) }
-    invariant if out is [.., '–' | '—'] { draft[..at] is [.., '–' | '—'] or pause_end == at }
-    invariant if depth > 0 { spacing(out) == :clear }
 
-    proof spacing_fits(out)
+  // A typed dash can end a sentence, as in "I was -- ", but looking back from a gap doesn't show
+  // whether some hyphens were taken for one. So this notes where the latest pause ended.
+  var pause_end: Size? = none
+
+  while at < text.size {
+    invariant is_right(Progress { out, at, depth, margin, pause_end }, text, draft, settings)
+
+    spec so_far = Progress { out, at, depth, margin, pause_end }
     if depth == 0 and pause_at(text, at, margin, style) is some(pause) {
-      proof pause_adds_a_gap(out, pause.printed)
-      proof pause_adds_a_gap(text[..at], text[at..pause.end])
-      proof printed_pause_is_finished(out, pause.printed)
-      proof if is_done { typed_pause_is_draft(text, at, margin) }
-      proof piece_keeps_marks(text, at, pause.end, out, pause.printed)
-      proof dot_is_no_dash(text, at, at < margin.end)
-      proof pause_ends_in_draft(draft, text, at, pause.end, pause.printed, settings)
-      proof pause_keeps_spacing(out, pause.printed)
-      proof pause_of_both_passes(draft, text, at, pause.end, pause.printed, settings)
-      proof add_piece(draft, at, pause.end, out, pause.printed, settings)
+      // Print a dash or an ellipsis.
+      proof pause_step(so_far, pause, text, draft, settings)
       out.extend(pause.printed)
       at = pause.end
       pause_end = at
@@ -83,56 +63,30 @@ pub fn typeset(
     } else if depth == 0
         and sentences.gap_end(draft, at, pause_end) is some(end)
         and not sentences.dots_keep_gap(out, text, end, style.ellipses) {
-      proof ended_sentence_is_typed(draft[..at], pause_end)
-      proof curling_keeps_braces(draft, text, at, elisions)
-      proof add_piece(draft, at, end, out, [' '], settings)
-      proof gap_is_one_space(text, at, end)
-      proof piece_keeps_marks(text, at, end, out, [' '])
-      proof dots_end_text(out)
-      proof if is_done { finished_gap_is_kept(text, at, end, style.ellipses) }
+      // Close a gap.
+      proof gap_step(so_far, end, text, draft, settings)
       out.push(' ')
       at = end
     } else {
+      // Copy one character.
       c = text[at]
-      proof if c == ' ' and depth == 0 and ends_sentence(out) {
-        other_spaces_stay(draft, text, at, final_dots(out), settings)
-      }
-
-      proof piece_keeps_marks(text, at, at + 1, out, [c])
-      proof add_piece(draft, at, at + 1, out, [c], settings)
       out.push(c)
       at += 1
       depth = verbatim.depth_after(depth, c)
       if c == '\n' { margin = dashes.margin_at(text, at) }
+      proof copy_step(so_far, depth, margin, text, draft, settings)
     }
   }
 
   out
 }
 
+// Returns the dash or the ellipsis that begins at `at`, which is outside any verbatim passage.
 fn pause_at(text: [Char], at: Size, margin: Margin, style: Style) -> Pause? {
   require at < text.size
 
-  claim if result is some(pause) { is_pause_from(pause, text, at) }
-  claim if result is some(pause) { may_print_pause(text, at, pause.end, pause.printed, style) }
-  claim if result is not none {
-    text[at] is '.' | '-' | ' ' and not (at < margin.end and margin.is_whole_line)
-  }
-
-  claim if text[at] == '.' and at >= margin.end {
-    shows_dot(text, at, style.ellipses) == (result is not some(pause) or pause.printed[0] == '.')
-  }
-
-  claim if result is some(pause) { keeps_spaces_apart(pause, text, at) }
-  claim if result is some(pause) and text[at] != '.' { pause.printed[0] != '.' }
-  claim if result is some(pause) and text[at] == '.' { pause.printed[0] != ' ' }
-  claim if result is not none {
-    is_typed_ellipsis(text, at) or leads_to_dash(text, at, at < margin.end)
-  }
-
-  claim if result is none and not (at < margin.end and margin.is_whole_line) {
-    not is_typed_ellipsis(text, at) and not is_typed_dash(text, at, at < margin.end)
-  }
+  claim if result is some(pause) { is_pause_at(pause, text, at, margin, style) }
+  claim if result is none { is_no_pause_at(text, at, margin, style) }
 
   is_in_margin = at < margin.end
   if is_in_margin and margin.is_whole_line { return none }
