@@ -1,9 +1,11 @@
 // Follows speech from one paragraph to the next, and queries the marks that have no sure partner.
 
-import ./apostrophes
 import ./asking { tells_of }
+import ./doubt_queries {
+  has_doubtful_end, is_about_apostrophe, is_about_end, is_doubtful_apostrophe,
+}
 import ./marks { Kind, Mark, last_double }
-import ./pairing { Pairing, Span, first_running, is_in_order, running_alternate }
+import ./pairing { Pairing, Span, first_running, is_in_order }
 import ./queries { Concern, Query }
 
 // A speech that a paragraph left open, and what to ask if it never closes.
@@ -39,8 +41,8 @@ pub spec fn is_placed(query: Query, marks: [Mark], earlier: [Query]) -> Bool {
       mark.position == query.at and match query.concern {
         :unclosed_speech => mark.can_open()
         :unopened_speech => mark.leaning == :closes
-        :doubtful_quote => mark.may_end_word
-        :doubtful_apostrophe => mark.may_resume_speech or mark.may_end_speech
+        :doubtful_quote => mark.doubts.is_look_alike
+        :doubtful_apostrophe => mark.doubts.may_be_quote()
         :unclosed_verbatim | :split_pause | :overruled_code => false
       }
     }
@@ -62,19 +64,6 @@ spec fn is_about_speech(query: Query, opener: Int, marks: [Mark], running: [Spee
       == if is_reopened(running, opener, marks) { running[opener].query.at } else { mark.position }
 }
 
-// The quotation is closed by what may be an apostrophe or a prime, and one of its marks is
-// straight.
-spec fn has_doubtful_end(span: Span, marks: [Mark]) -> Bool {
-  span.is_closed
-    and marks.get(span.end) is some(closer)
-    and closer.may_end_word
-    and (not closer.is_curly or marks.get(span.opener)?.is_curly == false)
-}
-
-spec fn is_about_end(query: Query, span: Span, marks: [Mark]) -> Bool {
-  query.concern == :doubtful_quote and marks.get(span.end)?.position == query.at
-}
-
 // It's about a speech that wasn't reopened, one that's given up, one that has a doubtful end, a
 // doubtful apostrophe, or a mark that can only close.
 spec fn has_cause(query: Query, spans: [Span], marks: [Mark], running: [Speech]) -> Bool {
@@ -88,7 +77,7 @@ spec fn has_cause(query: Query, spans: [Span], marks: [Mark], running: [Speech])
       has_doubtful_end(span, marks) and is_about_end(query, span, marks)
     })
     or (any index, mark in marks {
-      apostrophes.is_doubtful(index, spans, marks) and apostrophes.is_about(query, mark)
+      is_doubtful_apostrophe(index, spans, marks) and is_about_apostrophe(query, mark)
     })
     or any mark in marks {
       mark.leaning == :closes and query.concern == :unopened_speech and query.at == mark.position
@@ -137,8 +126,8 @@ pub fn Dialogue.pair(edit self, marks: [Mark]) -> Paired {
 
   // An apostrophe is queried if it may be a quote.
   claim every index, mark in marks {
-    if apostrophes.is_doubtful(index, result.spans, marks) {
-      any query in result.queries { apostrophes.is_about(query, mark) }
+    if is_doubtful_apostrophe(index, result.spans, marks) {
+      any query in result.queries { is_about_apostrophe(query, mark) }
     }
   }
 
@@ -176,8 +165,8 @@ pub fn Dialogue.pair(edit self, marks: [Mark]) -> Paired {
   }
 
   prove every query in queries { has_cause(query, pairing.spans, marks, before) }
-  queries.append(doubtful_ends(pairing.spans, marks))
-  queries.append(apostrophes.doubtful(pairing.spans, marks))
+  queries.append(doubt_queries.doubtful_quotes(pairing.spans, marks))
+  queries.append(doubt_queries.doubtful_apostrophes(pairing.spans, marks))
 
   var left_open = List<Speech>()
   for at, span in pairing.spans {
@@ -227,32 +216,4 @@ fn query_about(concern: Concern, index: Size, marks: [Mark], reopened: [Speech])
   at = marks[index].position
   speech = reopened.get(index) else return Query.new(concern, at)
   Query { ..speech.query, last_opened_line: at.line }
-}
-
-// Queries each closing mark that may be an apostrophe or a prime, unless its pair is curly already.
-fn doubtful_ends(spans: [Span], marks: [Mark]) -> List<Query> {
-  proved require every span in spans { span.fits(marks) }
-
-  claim every span in spans {
-    if has_doubtful_end(span, marks) {
-      any query in result { is_about_end(query, span, marks) }
-    }
-  }
-
-  claim every query in result {
-    any span in spans {
-      has_doubtful_end(span, marks) and is_about_end(query, span, marks)
-    }
-  }
-
-  var queries = List<Query>()
-  for span in spans {
-    if not span.is_closed { continue }
-    (opener, closer) = (marks[span.opener], marks[span.end])
-    if closer.may_end_word and not (opener.is_curly and closer.is_curly) {
-      queries.push(Query.new(:doubtful_quote, closer.position))
-    }
-  }
-
-  queries
 }

@@ -1,6 +1,5 @@
 // Finds a paragraph's quote marks, and judges each one by its code or the characters around it.
 
-import ./apostrophes
 import ./asking { Place, last_double_quote, may_be_doubtful_quote, plainly_opens, points_at_mark }
 import ./changes { is_prose }
 import ./chars { is_gap }
@@ -9,13 +8,13 @@ import ./coding {
   binding_code, code_at, code_size, uncoded, uncoding_keeps_braces, uncoding_keeps_elision,
   uncoding_keeps_mark, uncoding_step,
 }
+import ./doubts { Doubts }
 import ./elisions { Elisions }
-import ./leanings { Cluster, Leaning, cluster_around, follows_word, is_in_cluster, leaning_of }
+import ./leanings { Cluster, Leaning, cluster_around, is_in_cluster, leaning_of }
 import ./measures
 import ./outline { outline }
 import ./queries { Position, Query }
 import ./verbatim
-import ./words
 
 pub type Kind = single | double
 
@@ -26,11 +25,7 @@ pub data Mark {
   leaning: Leaning,
   // If it isn't a quote, it's a prime, since it follows a number or is coded as one.
   is_measure: Bool,
-  // It may belong to the word or the number before it, as in boys', goin' and 5'10".
-  may_end_word: Bool,
-  // It's a straight single mark that nothing has settled, where a speech could resume or end.
-  may_resume_speech: Bool,
-  may_end_speech: Bool,
+  doubts: Doubts,
   // Speech opens after punctuation or at the start of a paragraph, but a quoted phrase after a
   // word.
   is_mid_sentence: Bool,
@@ -77,9 +72,8 @@ pub spec fn Mark.is_at(self, text: [Char], at: Int, start: Position) -> Bool {
     and Place.of(start).after(text[..at]) == Place.of(@position)
     and (not @can_open() or text[at] is '\'' | '"' | '‘' | '“')
     and (@leaning != :closes or text[at] is '\'' | '"' | '’' | '”')
-    and (not @may_end_word or may_be_doubtful_quote(text, at))
-    and (not (@may_resume_speech or @may_end_speech)
-      or (text[at] == '\'' and code_at(text, at) is none))
+    and (not @doubts.is_look_alike or may_be_doubtful_quote(text, at))
+    and (not @doubts.may_be_quote() or (text[at] == '\'' and code_at(text, at) is none))
     and (@leaning == :opens or not plainly_opens(text, at))
 }
 
@@ -174,21 +168,17 @@ pub fn find(
       }
 
       is_measure = if code is none { measures.is_measure(plain, plain_at) } else { code == :prime }
-      is_guess = c == '\'' and code is none and not is_measure
       marks.push(Mark {
         position,
         kind,
         is_curly,
         leaning,
         is_measure,
-        may_end_word: code is none and may_end_word(plain, plain_at, leaning),
-        may_resume_speech: is_guess
-          and leaning is :may_open(:likely) | :neither
-          and apostrophes.may_resume_speech(plain, plain_at),
-        may_end_speech: is_guess
-          and leaning is :may_close(_)
-          and follows_word(plain, plain_at)
-          and apostrophes.may_end_speech(plain, plain_at),
+        doubts: if code is none {
+          Doubts.of(plain, plain_at, leaning, is_measure)
+        } else {
+          Doubts {}
+        },
         is_mid_sentence: cluster.is_mid_sentence,
         is_leading: plain_at < leading_end,
         is_before_word: cluster.after == :word,
@@ -214,14 +204,4 @@ table leaning_for(code: Code) -> Leaning {
   :opening              => :opens
   :closing              => :closes
   :apostrophe or :prime => :neither
-}
-
-fn may_end_word(text: [Char], at: Size, leaning: Leaning) -> Bool {
-  require at < text.size
-
-  if measures.is_measure(text, at) {
-    leaning != :opens and measures.closing_odds(text, at) == :unlikely
-  } else {
-    text[at] is '\'' | '’' and leaning is :may_close(_) and words.may_take_apostrophe(text, at)
-  }
 }

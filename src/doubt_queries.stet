@@ -1,39 +1,30 @@
-// Finds the marks that were taken for apostrophes, but stand where a speech's own quote could.
-// Dialect looks just the same, so the guess is kept and the author is asked.
+// Queries the marks whose doubts still stand once a paragraph is paired. Possessives and dialect
+// look just like quotes, so the guess is kept and the author is asked.
 
-import ./chars
-import ./dashes
 import ./marks { Mark }
 import ./pairing { Span, is_in_order }
 import ./queries { Query }
 
-// Returns true if the mark at `at` begins a word where a speech could resume, as in: he said, 'and.
-pub fn may_resume_speech(text: [Char], at: Size) -> Bool {
-  require at < text.size
-
-  if not chars.is_word(chars.at(text, at + 1)) { return false }
-  start = chars.run_start(text, at, chars.is_gap)
-  dashes.is_dash_at(text, start - 1) or (start < at and is_stop(chars.at(text, start - 1)))
+// The quotation is closed by what may be an apostrophe or a prime, and one of its marks is
+// straight.
+pub spec fn has_doubtful_end(span: Span, marks: [Mark]) -> Bool {
+  span.is_closed
+    and marks.get(span.end) is some(closer)
+    and closer.doubts.is_look_alike
+    and (not closer.is_curly or marks.get(span.opener)?.is_curly == false)
 }
 
-// Returns true if a speech could end at the mark at `at`, which ends a word, as in: Kevin', I said.
-pub fn may_end_speech(text: [Char], at: Size) -> Bool {
-  require at < text.size
-
-  is_stop(chars.at(text, at + 1))
-    or chars.run_end(text, at + 1, chars.is_gap) == text.size
-    or dashes.is_dash_at(text, chars.run_end(text, at + 1, chars.is_blank))
+pub spec fn is_about_end(query: Query, span: Span, marks: [Mark]) -> Bool {
+  query.concern == :doubtful_quote and marks.get(span.end)?.position == query.at
 }
-
-fn is_stop(c: Char) -> Bool { c is ',' | ';' | ':' | '.' | '?' | '!' }
 
 // The mark at `index` is no quotation's own, but could be the innermost one's.
-pub spec fn is_doubtful(index: Int, spans: [Span], marks: [Mark]) -> Bool {
+pub spec fn is_doubtful_apostrophe(index: Int, spans: [Span], marks: [Mark]) -> Bool {
   mark = marks.get(index) else return false
   not is_paired(index, spans)
     and innermost(index, spans) is some(speech)
     and marks.get(speech.opener)?.kind == :single
-    and (mark.may_resume_speech or (mark.may_end_speech and speech.end == marks.size))
+    and (mark.doubts.may_resume_speech or (mark.doubts.may_end_speech and speech.end == marks.size))
 }
 
 spec fn is_paired(index: Int, spans: [Span]) -> Bool {
@@ -48,25 +39,56 @@ spec fn innermost(index: Int, spans: [Span]) -> Span? {
   if span.opener < index < span.end { span } else { innermost(index, spans[..spans.size - 1]) }
 }
 
-pub spec fn is_about(query: Query, mark: Mark) -> Bool {
+pub spec fn is_about_apostrophe(query: Query, mark: Mark) -> Bool {
   query.concern == :doubtful_apostrophe and query.at == mark.position
 }
 
-// Takes a paragraph's quotations, in the order that they open, and its marks.
-pub fn doubtful(spans: [Span], marks: [Mark]) -> List<Query> {
-  proved require is_in_order(spans), every span in spans { span.fits(marks) }
+// Queries each closing mark that may be an apostrophe or a prime, unless its pair is curly already.
+pub fn doubtful_quotes(spans: [Span], marks: [Mark]) -> List<Query> {
+  proved require every span in spans { span.fits(marks) }
 
-  claim every index, mark in marks {
-    if is_doubtful(index, spans, marks) {
-      any query in result { is_about(query, mark) }
+  claim every span in spans {
+    if has_doubtful_end(span, marks) {
+      any query in result { is_about_end(query, span, marks) }
     }
   }
 
   claim every query in result {
-    any index, mark in marks { is_doubtful(index, spans, marks) and is_about(query, mark) }
+    any span in spans {
+      has_doubtful_end(span, marks) and is_about_end(query, span, marks)
+    }
   }
 
-  if not marks.any(mark => mark.may_resume_speech or mark.may_end_speech) { return [] }
+  var queries = List<Query>()
+  for span in spans {
+    if not span.is_closed { continue }
+    (opener, closer) = (marks[span.opener], marks[span.end])
+    if closer.doubts.is_look_alike and not (opener.is_curly and closer.is_curly) {
+      queries.push(Query.new(:doubtful_quote, closer.position))
+    }
+  }
+
+  queries
+}
+
+// Queries each apostrophe that may be a quote of the single speech around it. The quotations are in
+// the order that they open.
+pub fn doubtful_apostrophes(spans: [Span], marks: [Mark]) -> List<Query> {
+  proved require is_in_order(spans), every span in spans { span.fits(marks) }
+
+  claim every index, mark in marks {
+    if is_doubtful_apostrophe(index, spans, marks) {
+      any query in result { is_about_apostrophe(query, mark) }
+    }
+  }
+
+  claim every query in result {
+    any index, mark in marks {
+      is_doubtful_apostrophe(index, spans, marks) and is_about_apostrophe(query, mark)
+    }
+  }
+
+  if not marks.any(mark => mark.doubts.may_be_quote()) { return [] }
   var is_quote = List.filled(marks.size, false)
   for at, span in spans {
     invariant every index in 0..marks.size { is_quote[index] == is_paired(index, spans[..at]) }
@@ -85,13 +107,15 @@ pub fn doubtful(spans: [Span], marks: [Mark]) -> List<Query> {
     }
 
     invariant every done, earlier in marks[..index] {
-      if is_doubtful(done, spans, marks) {
-        any query in queries { is_about(query, earlier) }
+      if is_doubtful_apostrophe(done, spans, marks) {
+        any query in queries { is_about_apostrophe(query, earlier) }
       }
     }
 
     invariant every query in queries {
-      any done, earlier in marks { is_doubtful(done, spans, marks) and is_about(query, earlier) }
+      any done, earlier in marks {
+        is_doubtful_apostrophe(done, spans, marks) and is_about_apostrophe(query, earlier)
+      }
     }
 
     while enclosing.last() is some(inner) and inner.end <= index {
@@ -107,7 +131,8 @@ pub fn doubtful(spans: [Span], marks: [Mark]) -> List<Query> {
     if not is_quote[index]
         and enclosing.last() is some(speech)
         and marks[speech.opener].kind == :single
-        and (mark.may_resume_speech or (mark.may_end_speech and speech.end == marks.size)) {
+        and (mark.doubts.may_resume_speech
+          or (mark.doubts.may_end_speech and speech.end == marks.size)) {
       queries.push(Query.new(:doubtful_apostrophe, mark.position))
     }
 
