@@ -42,7 +42,7 @@ pub spec fn is_placed(query: Query, marks: [Mark], earlier: [Query]) -> Bool {
         :unclosed_speech => mark.can_open()
         :unopened_speech => mark.leaning == :closes
         :doubtful_quote => mark.doubts.is_look_alike
-        :doubtful_apostrophe => mark.doubts.may_be_quote()
+        :doubtful_apostrophe => mark.doubts.may_resume_speech or mark.doubts.may_end_speech
         :unclosed_verbatim | :split_pause | :overruled_code => false
       }
     }

@@ -88,7 +88,10 @@ pub fn doubtful_apostrophes(spans: [Span], marks: [Mark]) -> List<Query> {
     }
   }
 
-  if not marks.any(mark => mark.doubts.may_be_quote()) { return [] }
+  if not marks.any(mark => mark.doubts.may_resume_speech or mark.doubts.may_end_speech) {
+    return []
+  }
+
   var is_quote = List.filled(marks.size, false)
   for at, span in spans {
     invariant every index in 0..marks.size { is_quote[index] == is_paired(index, spans[..at]) }

@@ -18,8 +18,6 @@ pub data Doubts {
   may_end_speech: Bool = false,
 }
 
-pub fn Doubts.may_be_quote(self) -> Bool { @may_resume_speech or @may_end_speech }
-
 // Takes a mark that nothing has settled, in a paragraph that has no codes.
 pub fn Doubts.of(text: [Char], at: Size, leaning: Leaning, is_measure: Bool) -> Doubts {
   require at < text.size

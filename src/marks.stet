@@ -1,6 +1,6 @@
 // Finds a paragraph's quote marks, and judges each one by its code or the characters around it.
 
-import ./asking { Place, last_double_quote, may_be_doubtful_quote, plainly_opens, points_at_mark }
+import ./asking { Place, last_double_quote, may_be_doubtful_quote, plainly_opens }
 import ./changes { is_prose }
 import ./chars { is_gap }
 import ./codes { Code }
@@ -26,6 +26,8 @@ pub data Mark {
   // If it isn't a quote, it's a prime, since it follows a number or is coded as one.
   is_measure: Bool,
   doubts: Doubts,
+  // It begins a listed elision, so it's an apostrophe though its code says otherwise.
+  is_overruled: Bool,
   // Speech opens after punctuation or at the start of a paragraph, but a quoted phrase after a
   // word.
   is_mid_sentence: Bool,
@@ -73,7 +75,9 @@ pub spec fn Mark.is_at(self, text: [Char], at: Int, start: Position) -> Bool {
     and (not @can_open() or text[at] is '\'' | '"' | '‘' | '“')
     and (@leaning != :closes or text[at] is '\'' | '"' | '’' | '”')
     and (not @doubts.is_look_alike or may_be_doubtful_quote(text, at))
-    and (not @doubts.may_be_quote() or (text[at] == '\'' and code_at(text, at) is none))
+    and (not (@doubts.may_resume_speech or @doubts.may_end_speech)
+      or (text[at] == '\'' and code_at(text, at) is none))
+    and (not @is_overruled or text[at] == '\'')
     and (@leaning == :opens or not plainly_opens(text, at))
 }
 
@@ -104,17 +108,10 @@ pub spec fn last_double(marks: [Mark]) -> Int? {
 
 // Returns the marks that are outside verbatim passages, straight or curly. `start` is where the
 // paragraph begins in the draft. Marks are placed in `text`, but are judged in `plain`, which is
-// the same paragraph without its codes. Each code that's ignored gets a query in `overruled`.
-pub fn find(
-  text: [Char],
-  plain: [Char],
-  start: Position,
-  elisions: Elisions,
-  edit overruled: List<Query>,
-) -> List<Mark> {
-  proved require plain == uncoded(text), overruled.is_empty()
+// the same paragraph without its codes.
+pub fn find(text: [Char], plain: [Char], start: Position, elisions: Elisions) -> List<Mark> {
+  proved require plain == uncoded(text)
 
-  claim every query in overruled { points_at_mark(query, text, Place.of(start)) }
   claim result.size == places(text).size and heed_codes(result, text, text.size, elisions.own)
   claim every mark in result {
     any at in 0..text.size { mark.is_at(text, at, start) }
@@ -154,35 +151,7 @@ pub fn find(
       left_out += typed?.size else 0
       plain_at = at - left_out
       if plain_at >= cluster.end { cluster = cluster_around(plain, plain_at) }
-      kind: Kind = if c is '"' | '“' | '”' { :double } else { :single }
-      is_curly = not chars.is_straight_quote(c)
-      code = deciding_code(typed, plain, plain_at, elisions)
-      if typed is not none and typed != code {
-        overruled.push(Query.new(:overruled_code, position))
-      }
-
-      leaning = if code is some(settled) {
-        leaning_for(settled)
-      } else {
-        leaning_of(plain, plain_at, cluster, elisions)
-      }
-
-      is_measure = if code is none { measures.is_measure(plain, plain_at) } else { code == :prime }
-      marks.push(Mark {
-        position,
-        kind,
-        is_curly,
-        leaning,
-        is_measure,
-        doubts: if code is none {
-          Doubts.of(plain, plain_at, leaning, is_measure)
-        } else {
-          Doubts {}
-        },
-        is_mid_sentence: cluster.is_mid_sentence,
-        is_leading: plain_at < leading_end,
-        is_before_word: cluster.after == :word,
-      })
+      marks.push(judge(plain, plain_at, typed, cluster, elisions, position, plain_at < leading_end))
     }
 
     depth = verbatim.depth_after(depth, c)
@@ -190,6 +159,40 @@ pub fn find(
   }
 
   marks
+}
+
+// Judges the mark at `at`, given the code that was typed before it.
+inline fn judge(
+  plain: [Char],
+  at: Size,
+  typed: Code?,
+  cluster: Cluster,
+  elisions: Elisions,
+  position: Position,
+  is_leading: Bool,
+) -> Mark {
+  require at < plain.size
+
+  code = deciding_code(typed, plain, at, elisions)
+  is_measure = if code is none { measures.is_measure(plain, at) } else { code == :prime }
+  leaning = if code is some(settled) {
+    leaning_for(settled)
+  } else {
+    leaning_of(plain, at, cluster, elisions)
+  }
+
+  Mark {
+    position,
+    kind: if plain[at] is '"' | '“' | '”' { :double } else { :single },
+    is_curly: not chars.is_straight_quote(plain[at]),
+    leaning,
+    is_measure,
+    doubts: if code is none { Doubts.of(plain, at, leaning, is_measure) } else { Doubts {} },
+    is_overruled: typed is not none and typed != code,
+    is_mid_sentence: cluster.is_mid_sentence,
+    is_leading,
+    is_before_word: cluster.after == :word,
+  }
 }
 
 // A listed elision outranks the code that was typed, and that outranks a listed ending.
@@ -204,4 +207,20 @@ table leaning_for(code: Code) -> Leaning {
   :opening              => :opens
   :closing              => :closes
   :apostrophe or :prime => :neither
+}
+
+// Queries each mark whose code was ignored.
+pub fn overruled_codes(marks: [Mark]) -> List<Query> {
+  claim result.size == marks.count(mark => mark.is_overruled)
+  claim every query in result {
+    query.concern == :overruled_code
+      and any mark in marks { mark.is_overruled and mark.position == query.at }
+  }
+
+  var queries = List<Query>()
+  for mark in marks {
+    if mark.is_overruled { queries.push(Query.new(:overruled_code, mark.position)) }
+  }
+
+  queries
 }

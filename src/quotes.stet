@@ -6,9 +6,9 @@ import ./asking { Place, last_double_quote, open_speech_line, points_at_mark, te
 import ./changes { is_prose, may_curl, may_print_char }
 import ./chars
 import ./coding {
-  binding_code, code_at, code_size, nothing_to_uncode, obeys, obeys_codes, obeys_in_place,
-  paragraph_obeys_codes, uncoded, uncoded_index, uncoding_keeps_braces, uncoding_keeps_elision,
-  uncoding_keeps_mark, uncoding_step,
+  binding_code, code_at, code_size, nothing_to_uncode, obeys, obeys_codes, paragraph_obeys_codes,
+  uncoded, uncoded_index, uncoding_keeps_braces, uncoding_keeps_elision, uncoding_keeps_mark,
+  uncoding_step,
 }
 import ./dialogue { Dialogue, Paired }
 import ./elisions { Elisions, is_elision }
@@ -77,8 +77,8 @@ pub fn Quotes.curl(edit self, text: [Char], plain: [Char], start: Position) -> B
 
   proof if is_finished(text) { nothing_to_uncode(text) }
   proof marks.uncoding_keeps_places(text)
-  var overruled = List<Query>()
-  found = marks.find(text, plain, start, @elisions, edit overruled)
+  found = marks.find(text, plain, start, @elisions)
+  overruled = marks.overruled_codes(found)
 
   // Speech runs on past extra blank lines, and past a verbatim paragraph, such as a verse.
   paired = if verbatim.has_prose(text) {
