@@ -4,11 +4,11 @@ import unicode
 import ./spelling { first_word, folded, is_word_char, word_ends_at }
 import ./utf8 { encoded }
 
-// A byte order mark is invisible, so it counts as a space.
-pub fn is_gap(c: Char) -> Bool { c.is_space() or c == '\u{feff}' }
+// Returns true for any kind of space or line break, and for a byte order mark.
+pub fn is_invisible(c: Char) -> Bool { c.is_space() or c == '\u{feff}' }
 
 // Returns true for a character that a blank line may hold before its line feed.
-pub fn is_blank(c: Char) -> Bool { c != '\n' and is_gap(c) }
+pub fn is_blank(c: Char) -> Bool { c != '\n' and is_invisible(c) }
 
 // Returns true for a letter, a digit or an accent, in any script.
 pub fn is_word(c: Char) -> Bool {
@@ -23,7 +23,7 @@ pub fn is_word(c: Char) -> Bool {
 // Returns true for what a plain-text draft puts around words in italics or bold.
 pub fn is_emphasis(c: Char) -> Bool { c is '*' | '_' }
 
-pub fn is_dash(c: Char) -> Bool { c is '–' | '—' }
+pub fn is_printed_dash(c: Char) -> Bool { c is '–' | '—' }
 
 pub fn is_straight_quote(c: Char) -> Bool { c is '\'' | '"' }
 

@@ -6,7 +6,7 @@ import ./asking { Place, ends_in_indent, plainly_opens, points_at_mark }
 import ./changes { is_prose, may_curl, word_stops_at_break }
 import ./codes { Code }
 import ./elisions { is_elision }
-import ./finished { is_finished, scan_step }
+import ./finished { is_finished }
 import ./outline { ends_at_break, is_quote_mark, outline, outlines_join }
 import ./queries { Query }
 import ./spelling { first_word, is_word_char, next_word }

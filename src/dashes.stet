@@ -128,7 +128,7 @@ fn precedes_text(text: [Char], at: Size) -> Bool {
 // Returns true if the character at `at` is a printed dash, or one of the hyphens typed for a dash.
 // The quotes needn't be curly yet, and a straight single one is taken for an apostrophe.
 pub fn is_dash_at(text: [Char], at: Int) -> Bool {
-  if text.get(at) != '-' { return chars.is_dash(chars.at(text, at)) }
+  if text.get(at) != '-' { return chars.is_printed_dash(chars.at(text, at)) }
   start = chars.run_start(text, at, is_hyphen_or_blank)
   is_in_margin = chars.at(text, start - 1) == '\n'
   if is_in_margin and margin_at(text, start).is_whole_line { return false }

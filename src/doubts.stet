@@ -45,7 +45,7 @@ fn is_where_speech_resumes(text: [Char], at: Size) -> Bool {
   require at < text.size
 
   if not chars.is_word(chars.at(text, at + 1)) { return false }
-  start = chars.run_start(text, at, chars.is_gap)
+  start = chars.run_start(text, at, chars.is_invisible)
   dashes.is_dash_at(text, start - 1) or (start < at and ends_clause(chars.at(text, start - 1)))
 }
 
@@ -56,7 +56,7 @@ fn is_where_speech_ends(text: [Char], at: Size) -> Bool {
 
   if not leanings.follows_word(text, at) { return false }
   ends_clause(chars.at(text, at + 1))
-    or chars.run_end(text, at + 1, chars.is_gap) == text.size
+    or chars.run_end(text, at + 1, chars.is_invisible) == text.size
     or dashes.is_dash_at(text, chars.run_end(text, at + 1, chars.is_blank))
 }
 

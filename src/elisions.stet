@@ -2,7 +2,7 @@
 // after them.
 
 import ./chars
-import ./spelling { emphasis_ends_at, first_word, folded, is_word_char, next_word, word_ends_at }
+import ./spelling { emphasis_ends_at, first_word, folded, next_word, word_ends_at }
 import ./utf8 { decoded, encoded }
 import ./words { word_set }
 

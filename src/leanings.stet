@@ -2,7 +2,7 @@
 // neither. pairing.stet has the last word on those that could go either way.
 
 import ./asking { plainly_opens }
-import ./chars { is_gap }
+import ./chars { is_invisible }
 import ./elisions { Elisions }
 import ./measures
 import ./words { Odds }
@@ -19,7 +19,9 @@ pub type Leaning =
 // Quote marks and emphasis that touch, as in *"'Hello. They share the neighbors of the whole run.
 pub data Cluster { end: Size, before: Side, after: Side, is_mid_sentence: Bool = false }
 
-pub type Side = gap | word | punctuation
+// What is next to a cluster. A separator is a space, or whatever sets it apart from the words on
+// that side as a space would, such as the bracket in ("Yes").
+pub type Side = separator | word | punctuation
 
 pub fn is_in_cluster(c: Char) -> Bool { chars.is_quote(c) or chars.is_emphasis(c) }
 
@@ -28,45 +30,45 @@ pub fn cluster_around(text: [Char], at: Size) -> Cluster {
 
   claim result.end <= text.size and every i in at..result.end { is_in_cluster(text[i]) }
   claim if text[at] == '"' and plainly_opens(text, at) {
-    result.before == :gap and result.after == :word
+    result.before == :separator and result.after == :word
   }
 
   start = chars.run_start(text, at, is_in_cluster)
   end = chars.run_end(text, at, is_in_cluster)
-  gap_start = chars.run_start(text, start, is_gap)
+  space_start = chars.run_start(text, start, is_invisible)
   Cluster {
     end,
     before: side_before(text, start),
     after: side_after(text, end),
-    is_mid_sentence: side_before(text, chars.run_start(text, gap_start, is_in_cluster)) == :word,
+    is_mid_sentence: side_before(text, chars.run_start(text, space_start, is_in_cluster)) == :word,
   }
 }
 
 fn side_before(text: [Char], start: Size) -> Side {
   c = chars.at(text, start - 1)
-  if is_gap(c) or c is '(' | '[' { return :gap }
+  if is_invisible(c) or c is '(' | '[' { return :separator }
   if chars.is_word(c) or c == '}' { :word } else { :punctuation }
 }
 
-// A stop or a closing bracket ends a quotation as a space does, but an ellipsis or the dot of .45
-// may begin one.
+// A comma, a full stop or a closing bracket ends a quotation as a space does, but an ellipsis or
+// the dot of .45 may begin one.
 fn side_after(text: [Char], end: Size) -> Side {
   require end <= text.size
 
   if text[end..] is ['.', '.', ..] | ['.', ' ', '.', ..] { return :punctuation }
   c = chars.at(text, end)
   if c == '.' and chars.is_word(chars.at(text, end + 1)) { return :punctuation }
-  if is_gap(c) or c is '.' | ',' | ';' | ':' | '!' | '?' | ')' | ']' { return :gap }
+  if is_invisible(c) or c is '.' | ',' | ';' | ':' | '!' | '?' | ')' | ']' { return :separator }
   if chars.is_word(c) or c == '{' { :word } else { :punctuation }
 }
 
 table leaning_between(before: Side, after: Side) -> Leaning {
-  :gap         | :gap  => :either
-  :gap         | _     => :opens
-  :word        | :word => :either
-  :word        | _     => :closes
-  :punctuation | :gap  => :closes
-  :punctuation | _     => :either
+  :separator   | :separator => :either
+  :separator   | _          => :opens
+  :word        | :word      => :either
+  :word        | _          => :closes
+  :punctuation | :separator => :closes
+  :punctuation | _          => :either
 }
 
 pub fn leaning_of(text: [Char], at: Size, cluster: Cluster, elisions: Elisions) -> Leaning {
@@ -74,7 +76,7 @@ pub fn leaning_of(text: [Char], at: Size, cluster: Cluster, elisions: Elisions) 
 
   claim if text[at] is '’' | '”' { result is :closes | :may_close(_) | :neither }
   claim if text[at] is '‘' | '“' { result == :opens }
-  claim if plainly_opens(text, at) and cluster.before == :gap and cluster.after == :word {
+  claim if plainly_opens(text, at) and cluster.before == :separator and cluster.after == :word {
     result == :opens
   }
 
@@ -113,7 +115,7 @@ fn is_inside_word(text: [Char], at: Size, cluster: Cluster) -> Bool {
   require at < text.size
 
   match cluster.before {
-    :gap => false
+    :separator => false
     :word => chars.is_word(chars.at(text, at + 1))
     :punctuation => match chars.word_at(text, at + 1) {
       "s" => true

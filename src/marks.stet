@@ -2,7 +2,7 @@
 
 import ./asking { Place, last_double_quote, may_be_doubtful_quote, plainly_opens }
 import ./changes { is_prose }
-import ./chars { is_gap }
+import ./chars { is_invisible }
 import ./codes { Code }
 import ./coding {
   binding_code, code_at, code_size, uncoded, uncoding_keeps_braces, uncoding_keeps_elision,
@@ -122,10 +122,12 @@ pub fn find(text: [Char], plain: [Char], start: Position, elisions: Elisions) ->
     result[index].is_at(text, at, start)
   }
 
-  var marks = List<Mark>(), depth: Size = 0, cluster = Cluster { end: 0, before: :gap, after: :gap }
+  var marks = List<Mark>()
+  var depth: Size = 0
+  var cluster = Cluster { end: 0, before: :separator, after: :separator }
   var position = start, left_out: Size = 0
   spec var passed = 0  // The end of the latest mark.
-  leading_end = chars.run_end(plain, 0, c => is_gap(c) or is_in_cluster(c))
+  leading_end = chars.run_end(plain, 0, c => is_invisible(c) or is_in_cluster(c))
   for at, c in text {
     invariant depth <= at and depth == outline(text[..at]).open_braces
     invariant Place.of(start).after(text[..at]) == Place.of(position)

@@ -6,11 +6,11 @@
 // So they have the same words, lines and blank lines.
 
 // What comes between two characters that are kept.
-pub spec type Gap = spaces(Int) | pause
+pub spec type Filler = spaces(Int) | pause
 
-pub spec data Kept { gap: Gap, char: Char }
+pub spec data Kept { filler: Filler, char: Char }
 
-pub spec data Outline { kept: List<Kept>, last_gap: Gap, open_braces: Int }
+pub spec data Outline { kept: List<Kept>, last_filler: Filler, open_braces: Int }
 
 pub spec fn is_pause_mark(c: Char) -> Bool { c is '-' | '–' | '—' | '.' | '…' | '\u{a0}' }
 
@@ -20,29 +20,29 @@ pub spec fn is_quote_mark(c: Char) -> Bool {
 
 pub spec fn outline(text: [Char]) -> Outline {
   claim 0 <= result.open_braces <= text.size
-  claim if result.last_gap is :spaces(count) { count >= 0 }
+  claim if result.last_filler is :spaces(count) { count >= 0 }
 
-  last = text.last() else return Outline { kept: [], last_gap: :spaces(0), open_braces: 0 }
+  last = text.last() else return Outline { kept: [], last_filler: :spaces(0), open_braces: 0 }
   extended(outline(text[..text.size - 1]), last)
 }
 
 pub spec fn extended(before: Outline, c: Char) -> Outline {
   is_prose = before.open_braces == 0
-  if is_prose and is_pause_mark(c) { return Outline { ..before, last_gap: :pause } }
+  if is_prose and is_pause_mark(c) { return Outline { ..before, last_filler: :pause } }
   if is_prose and c == ' ' {
-    :spaces(count) = before.last_gap else return before
+    :spaces(count) = before.last_filler else return before
     if count > 0 and before.kept.last() is some(kept) and may_end_sentence(kept.char) {
       return before
     }
 
-    return Outline { ..before, last_gap: :spaces(count + 1) }
+    return Outline { ..before, last_filler: :spaces(count + 1) }
   }
 
   char = if is_prose and is_quote_mark(c) { '"' } else { c }
   change = if c == '{' { 1 } else if c == '}' and not is_prose { -1 } else { 0 }
   Outline {
-    kept: before.kept + [Kept { gap: before.last_gap, char }],
-    last_gap: :spaces(0),
+    kept: before.kept + [Kept { filler: before.last_filler, char }],
+    last_filler: :spaces(0),
     open_braces: before.open_braces + change,
   }
 }
@@ -55,10 +55,10 @@ pub spec fn is_pause(text: [Char]) -> Bool {
 }
 
 // Any one pause has the same effect on an outline as any other.
-pub proof fn pause_adds_a_gap(before: [Char], run: [Char]) {
+pub proof fn pause_is_filler(before: [Char], run: [Char]) {
   require outline(before).open_braces == 0, is_pause(run)
 
-  claim outline(before + run) == Outline { ..outline(before), last_gap: :pause }
+  claim outline(before + run) == Outline { ..outline(before), last_filler: :pause }
 
   spaces_and_marks(before, run)
 }
@@ -68,7 +68,7 @@ proof fn spaces_and_marks(before: [Char], run: [Char]) {
 
   claim outline(before + run).open_braces == 0
   claim outline(before + run).kept == outline(before).kept
-  claim if any c in run { is_pause_mark(c) } { outline(before + run).last_gap is :pause }
+  claim if any c in run { is_pause_mark(c) } { outline(before + run).last_filler is :pause }
 
   if run.size > 0 { spaces_and_marks(before, run[..run.size - 1]) }
 }

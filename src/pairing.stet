@@ -55,7 +55,7 @@ type Quotation {
   // It's speech, and not a phrase in the middle of a sentence.
   is_speech: Bool,
   // If its opener may be an apostrophe, the odds that it isn't.
-  doubt: Odds?,
+  opener_odds: Odds?,
   // Where it will end, unless a mark turns up that can only be a closing quote.
   candidate: Candidate? = none,
 }
@@ -145,7 +145,12 @@ fn Pairing.reopen(edit self, index: Size) {
   claim @follows(old self, index) and @is_before(index + 1)
   claim @is_opener(index) and @open.last()?.kind == @marks[index].kind
 
-  @open.push(Quotation { kind: @marks[index].kind, opener: index, is_speech: true, doubt: none })
+  @open.push(Quotation {
+    kind: @marks[index].kind,
+    opener: index,
+    is_speech: true,
+    opener_odds: none,
+  })
 }
 
 fn Pairing.add(edit self, index: Size) {
@@ -175,7 +180,7 @@ fn Pairing.is_innermost(self, kind: Kind) -> Bool { @open.last()?.kind == kind }
 fn Pairing.reachable(self, kind: Kind) -> Size? {
   innermost = try @open.last()
   if innermost.kind == kind { return @open.size - 1 }
-  if innermost.candidate is none and innermost.doubt is none { return none }
+  if innermost.candidate is none and innermost.opener_odds is none { return none }
   Size.of(@open.size - 2)
 }
 
@@ -200,19 +205,19 @@ fn Pairing.is_dropped_letter(self, odds: Odds) -> Bool {
   if outer.kind != :single or outer.has_likely_end() { return false }
   if odds == :unlikely { return true }
   if outer.is_speech {
-    outer.doubt != :unlikely
+    outer.opener_odds != :unlikely
   } else {
-    outer.candidate is none and outer.doubt is none
+    outer.candidate is none and outer.opener_odds is none
   }
 }
 
 // A quotation can't be directly inside one of its own kind, so that one must be over.
-fn Pairing.begin(edit self, index: Size, doubt: Odds?) {
+fn Pairing.begin(edit self, index: Size, opener_odds: Odds?) {
   require index < @marks.size
   proved require @is_before(index), @marks[index].can_open()
 
   claim @follows(old self, index) and @is_before(index + 1)
-  claim if doubt is none { @is_opener(index) }
+  claim if opener_odds is none { @is_opener(index) }
 
   mark = @marks[index]
   if @is_innermost(mark.kind) { @settle_innermost(index, :another_mark) }
@@ -220,7 +225,7 @@ fn Pairing.begin(edit self, index: Size, doubt: Odds?) {
     kind: mark.kind,
     opener: index,
     is_speech: not mark.is_mid_sentence,
-    doubt,
+    opener_odds,
   })
 }
 
@@ -318,7 +323,7 @@ fn Quotation.offer(edit self, candidate: Candidate) {
 // paragraph, and a year needs no closer.
 fn Quotation.closer(self, boundary: Boundary) -> Size? {
   candidate = try @candidate
-  needs_none = @doubt == :unlikely or (@is_speech and boundary == :paragraph_end)
+  needs_none = @opener_odds == :unlikely or (@is_speech and boundary == :paragraph_end)
   if candidate.odds == :unlikely and needs_none { none } else { candidate.index }
 }
 
@@ -326,6 +331,6 @@ fn Quotation.closer(self, boundary: Boundary) -> Size? {
 // lower case, as in: he said, 'and then. So that counts as a quote unless it's cut off inside
 // another.
 fn Quotation.is_apostrophe(self, boundary: Boundary, is_nested: Bool) -> Bool {
-  odds = @doubt else return false
+  odds = @opener_odds else return false
   odds == :unlikely or not @is_speech or (is_nested and boundary == :another_mark)
 }

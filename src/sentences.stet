@@ -64,7 +64,7 @@ pub fn gap_end(draft: [Char], start: Size, pause_end: Size?) -> Size? {
   }
 
   end = chars.run_end(draft, start, c => c == ' ')
-  if chars.is_gap(chars.at(draft, end)) { none } else { end }
+  if chars.is_invisible(chars.at(draft, end)) { none } else { end }
 }
 
 fn follows_sentence(draft: [Char], at: Size, pause_end: Size?) -> Bool {
@@ -74,7 +74,7 @@ fn follows_sentence(draft: [Char], at: Size, pause_end: Size?) -> Bool {
 
   start = chars.run_start(draft, at, may_follow_stop)
   last = chars.at(draft, start - 1)
-  is_broken_off = start < at and (chars.is_dash(last) or pause_end == start)
+  is_broken_off = start < at and (chars.is_printed_dash(last) or pause_end == start)
   is_broken_off or last is '.' | '?' | '!' | ':' | '…'
 }
 

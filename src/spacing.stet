@@ -4,11 +4,12 @@
 import ./changes { is_prose }
 import ./outline { ends_at_break, outline, outlines_join }
 
-// Two or more ordinary spaces after a sentence, with more text on their line.
+// A gap after a sentence, as the draft has it.
 pub spec fn is_sentence_gap(text: [Char], start: Int, end: Int) -> Bool {
   is_gap(text, start, end) and (ends_sentence(text[..start]) or is_broken_off(text[..start]))
 }
 
+// Two or more ordinary spaces, with more text on their line.
 pub spec fn is_gap(text: [Char], start: Int, end: Int) -> Bool {
   0 <= start
     and start + 2 <= end < text.size
@@ -69,8 +70,8 @@ pub spec fn is_closed_up(text: [Char]) -> Bool {
 // and any other dot is loose.
 pub type Dots =
   | no_dot
-  | tied_dot
-  | loose_dot
+  | tied_dot    // The last of a printed ellipsis.
+  | loose_dot   // One by itself.
   | loose_dots  // Two, with nothing but spaces between them.
   | two_dots    // Any two, with just one space between them.
 
@@ -90,19 +91,21 @@ pub spec fn has_loose_dot_at(text: [Char], at: Int) -> Bool {
   text.get(at) == '.' and not (text.get(at + 1) == '\u{a0}' and text.get(at + 2) == '.')
 }
 
-// How the text so far ends, as far as a gap is concerned.
+// How the text so far ends, as far as a gap is concerned. A gap before a dot may stay only if the
+// right dots follow, and the states from `gap_dot` to `third_dot_tie` wait to see whether they do.
+// In the examples, · is a space and ~ is a no-break space.
 pub type Spacing =
-  | clear
+  | clear  // Nothing is pending.
   | space(Dots)  // A sentence and one space.
-  | gap(Dots)    // A sentence and more than one.
-  | gap_dot      // A gap between a tied dot and another, which needs " ." next.
-  | gap_dot_space
-  | second_dot  // A gap between two loose dots, which needs a third.
-  | second_dot_space
-  | second_dot_gap
-  | third_dot  // It has to be loose too.
-  | third_dot_tie
-  | closable  // It has had a gap that could be closed.
+  | gap(Dots)  // A sentence and more than one.
+  | gap_dot  // "~.··." A gap after an ellipsis. It needs "·." next, for closing it to make ". . .".
+  | gap_dot_space  // "~.··.·" It has had that space, and needs the dot.
+  | second_dot  // ".··." A gap between two loose dots, which needs a third.
+  | second_dot_space  // ".··.·" Any dot will do next, since closing the gap would make ". . .".
+  | second_dot_gap  // ".··.··" Only a loose dot will do, after any more spaces.
+  | third_dot  // ".··.··." The row is complete, unless this dot turns out to be tied to the next.
+  | third_dot_tie  // ".··.··.~" If a dot is next, the third was part of an ellipsis after all.
+  | closable  // It has had a gap that could be closed, whatever follows.
 
 pub spec fn spacing(text: [Char]) -> Spacing {
   c = text.last() else return :clear

@@ -15,7 +15,7 @@ import ./finished {
   DashTail, DotTail, dots_stay, ends_lone_hyphen, has_at, is_curled, is_finished, is_margin,
   is_margin_char, is_printed, printed_pause_is_finished, scan, scan_step,
 }
-import ./outline { is_quote_mark, may_end_sentence, outline, pause_adds_a_gap }
+import ./outline { is_quote_mark, may_end_sentence, outline, pause_is_filler }
 import ./pauses { Pause, is_pause_from, keeps_spaces_apart }
 import ./sentences { joins_dots, keeps_gap, stays_loose }
 import ./spacing {

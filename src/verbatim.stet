@@ -19,7 +19,7 @@ pub fn has_prose(text: [Char]) -> Bool {
   for at, c in text {
     invariant depth <= at and depth == outline(text[..at]).open_braces
 
-    if depth == 0 and c != '{' and not chars.is_gap(c) { return true }
+    if depth == 0 and c != '{' and not chars.is_invisible(c) { return true }
     depth = depth_after(depth, c)
   }
 

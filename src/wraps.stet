@@ -71,7 +71,7 @@ fn is_split(text: [Char], at: Size, is_list: Bool) -> Bool {
   require at < text.size
 
   // A paragraph's first line has no line before it.
-  before = text.get(chars.run_start(text, at, chars.is_gap) - 1) else return false
+  before = text.get(chars.run_start(text, at, chars.is_invisible) - 1) else return false
   if dashes.is_stranded_dash(text, at) { return before != ':' and not is_list }
   before == '.' and count_stranded_dots(text, at) is 1 | 2
 }

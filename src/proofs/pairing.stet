@@ -22,7 +22,7 @@ spec fn Pairing.opened_by(self, index: Int) -> Int {
 
 // The mark at `index` opens a quotation, and can't turn out to be an apostrophe.
 spec fn Pairing.is_opener(self, index: Int) -> Bool {
-  (any quotation in @open { quotation.opener == index and quotation.doubt is none })
+  (any quotation in @open { quotation.opener == index and quotation.opener_odds is none })
     or any span in @spans { span.opener == index }
 }
 

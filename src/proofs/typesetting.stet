@@ -87,8 +87,8 @@ proof fn pause_step(
 
   Progress { out, at, margin, .. } = so_far
   spacing_fits(out)
-  pause_adds_a_gap(out, pause.printed)
-  pause_adds_a_gap(text[..at], text[at..pause.end])
+  pause_is_filler(out, pause.printed)
+  pause_is_filler(text[..at], text[at..pause.end])
   printed_pause_is_finished(out, pause.printed)
   if is_done(text, draft) { typed_pause_is_draft(text, at, margin) }
   piece_keeps_marks(text, at, pause.end, out, pause.printed)
