@@ -134,18 +134,18 @@ Quotes are told from apostrophes by English spelling, and dashes from bullets by
 
 ## What's proved
 These are proved of the bytes that go in and out of `Filter_new`, `Filter_push` and `Filter_finish`, for any manuscript, style, elisions and chunks. Start at proved.stet, and at `keeps_rules` in punctuate.stet.
-- **Words and paragraph breaks never change, and verbatim passages are untouched.** Codes are left out, and no other backslash is (`uncoded` in src/coding.stet). Words are never joined or split, and blank lines stay as they are (src/outline.stet).
-- **Apart from the codes, only straight quotes, typed dashes, typed ellipses and gaps between sentences change** (src/changes.stet). So a lone full stop, the point in `3.14`, the hyphen in `well-known` and a mark that's already curly all stay.
+- **Words and paragraph breaks never change, and verbatim passages are untouched.** Codes are left out, and no other backslash is (`uncoded` in src/spec/code_terms.stet). Words are never joined or split, and blank lines stay as they are (src/spec/outline.stet).
+- **Apart from the codes, only straight quotes, typed dashes, typed ellipses and gaps between sentences change** (src/spec/changes.stet). So a lone full stop, the point in `3.14`, the hyphen in `well-known` and a mark that's already curly all stay.
   - A straight quote becomes one curly mark or prime.
   - Two or three hyphens may become the house style's dash, and the spaces around them may change. So may one hyphen that has a space before it, and a space, a tab, a line break, a quote or an apostrophe after it. Four or more may become `——`.
   - A row of three or more dots becomes the style's ellipsis.
-  - A gap after a sentence may become one space (`is_sentence_gap` in src/spacing.stet). For this claim, a hyphen after a space or another hyphen counts as a dash.
-- **The result has no gap after a sentence,** outside a verbatim passage, unless closing it would make `. . .`, or it's among three dots that aren't in an ellipsis (`is_closed_up` and `only_dots_keep_a_gap` in src/spacing.stet).
+  - A gap after a sentence may become one space (`is_sentence_gap` in src/spec/sentence_terms.stet). For this claim, a hyphen after a space or another hyphen counts as a dash.
+- **The result has no gap after a sentence,** outside a verbatim passage, unless closing it would make `. . .`, or it's among three dots that aren't in an ellipsis (`is_closed_up` and `only_dots_keep_a_gap` in src/spec/sentence_terms.stet).
 - **A listed elision always gets an apostrophe,** if its mark is straight, is outside any verbatim passage, and has nothing but `*` and `_` between it and the word. It holds for the author's own words and the built-in ones that aren't taken off, in capitals or not, and with any code (`is_elision` in src/elisions.stet).
-- **A coded mark is printed as its code says,** unless it begins a listed elision (`obeys_codes` in src/coding.stet). It's an opening quote, a closing quote, an apostrophe, a prime or a double prime. Whether a quote is single or double is only tested.
+- **A coded mark is printed as its code says,** unless it begins a listed elision (`obeys_codes` in src/spec/code_terms.stet). It's an opening quote, a closing quote, an apostrophe, a prime or a double prime. Whether a quote is single or double is only tested.
 - **A second run changes nothing in the text,** even in another style.
 - **The cuts make no difference to the text or the queries.** Chunks may be empty or uneven, or end inside a character. A manuscript in UTF-8 is never refused, and a chunk that is refused leaves the filter as it was.
-- **Each query points at the kind of mark that it asks about** (src/asking.stet): a quote mark, a dot or a hyphen that begins its line, or the brace of a verbatim passage that never closes. It never points inside a verbatim passage. Its line and column are those of the draft, with the codes counted.
+- **Each query points at the kind of mark that it asks about** (src/spec/query_terms.stet): a quote mark, a dot or a hyphen that begins its line, or the brace of a verbatim passage that never closes. It never points inside a verbatim passage. Its line and column are those of the draft, with the codes counted.
 - **A coded mark never gets a doubtful quote or a doubtful apostrophe query.** The first points at a double mark only after a number, and the second only at a straight single one.
 - **A verbatim passage that never closes is queried.**
 - **Speech that never ends is queried if it opens with the manuscript's last double quote.** That has to be a `“`, or a `"` between a space or a line's start and a letter from A to Z. For any other speech, including all speech in single quotes, see below.

@@ -1,11 +1,11 @@
 // Rules about whole runs, which make the same calls as a C program does.
 
 import ./punctuate { Filter, keeps_rules }
-import ./src/changes { Settings }
 import ./src/decoder { NotUtf8 }
 import ./src/queries { Query }
+import ./src/spec/changes { Settings }
+import ./src/spec/utf8 { Sequel, prefix_begins_utf8 }
 import ./src/style { Style }
-import ./src/utf8 { Sequel, prefix_begins_utf8 }
 
 // The chunks may be any bytes, of any sizes.
 pub data Run { chunks: List<List<u8>>, style: Style, elisions: List<u8> }

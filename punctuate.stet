@@ -3,22 +3,22 @@
 // A panic would end the caller's process.
 must only panic explicitly
 
-import ./src/asking { are_queries_right }
-import ./src/changes { Settings, may_become }
-import ./src/coding { obeys_codes, uncoded }
 import ./src/counts
 import ./src/decoder { Decoder, NotUtf8 }
 import ./src/elisions { BadElision, Elisions, are_well_formed }
-import ./src/finished { is_finished }
-import ./src/outline { outline }
+import ./src/proofs/replay { is_in_step, replay }
 import ./src/queries { Query }
-import ./src/replay { is_in_step, replay }
-import ./src/spacing { is_closed_up }
-import ./src/stream { Stream }
-import ./src/style { Style }
-import ./src/utf8 {
+import ./src/spec/changes { Settings, may_become }
+import ./src/spec/code_terms { obeys_codes, uncoded }
+import ./src/spec/finished { is_finished }
+import ./src/spec/outline { outline }
+import ./src/spec/query_terms { are_queries_right }
+import ./src/spec/sentence_terms { is_closed_up }
+import ./src/spec/utf8 {
   begins_utf8, decoded, decoding_undoes_encoding, encoded, rest_begins_utf8, rest_is_utf8,
 }
+import ./src/stream { Stream }
+import ./src/style { Style }
 
 // The next part of the result, and the queries in the order that they came to light.
 pub data Output { text: Text, queries: List<Query> }

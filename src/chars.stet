@@ -1,8 +1,8 @@
 // Kinds of character, and runs of them.
 
 import unicode
-import ./spelling { first_word, folded, is_word_char, word_ends_at }
-import ./utf8 { encoded }
+import ./spec/spelling { first_word, folded, is_word_char, word_ends_at }
+import ./spec/utf8 { encoded }
 
 // Returns true for any kind of space or line break, and for a byte order mark.
 pub fn is_invisible(c: Char) -> Bool { c.is_space() or c == '\u{feff}' }

@@ -1,8 +1,8 @@
 // The codes by which an author settles a straight quote, such as the \> in 'friends\>'.
 
-import ./changes { is_prose }
-import ./coding { code_at, uncoded, uncoding_step }
-import ./outline { outline }
+import ./spec/changes { is_prose }
+import ./spec/code_terms { code_at, uncoded, uncoding_step }
+import ./spec/outline { outline }
 import ./verbatim
 
 pub table Code | size: Size {

@@ -1,9 +1,9 @@
 // Finds the hyphens that stand for a dash, and says how it's printed.
 
-import ./changes { is_dash, is_long_dash, is_set_apart, leading_spaces }
 import ./chars
-import ./finished { ends_lone_hyphen, has_at, is_margin_char }
 import ./pauses { Pause, is_pause_from }
+import ./spec/changes { is_dash, is_long_dash, is_set_apart, leading_spaces }
+import ./spec/finished { ends_lone_hyphen, has_at, is_margin_char }
 import ./style { DashStyle }
 
 // The blanks and hyphens that begin a line. They may be its indent, a bullet or a scene break.

@@ -1,7 +1,7 @@
 // Decodes UTF-8 that arrives in chunks, which may end in the middle of a character.
 
 import ./counts
-import ./utf8 { begins_utf8, encoded, encoding_undoes_decoding }
+import ./spec/utf8 { begins_utf8, encoded, encoding_undoes_decoding }
 
 // The manuscript isn't UTF-8. Adding curly quotes to it would leave a file in two encodings.
 pub data NotUtf8 {

@@ -1,12 +1,12 @@
 // Follows speech from one paragraph to the next, and queries the marks that have no sure partner.
 
-import ./asking { tells_of }
 import ./doubt_queries {
   has_doubtful_end, is_about_apostrophe, is_about_end, is_doubtful_apostrophe,
 }
 import ./marks { Kind, Mark, last_double }
 import ./pairing { Pairing, Span, first_running, is_in_order }
 import ./queries { Concern, Query }
+import ./spec/query_terms { tells_of }
 
 // A speech that a paragraph left open, and what to ask if it never closes.
 type Speech { kind: Kind, query: Query }
@@ -136,7 +136,7 @@ pub fn Dialogue.pair(edit self, marks: [Mark]) -> Paired {
   // Those that run to the paragraph's end wait for the next one.
   claim are_left_open(@running, result.spans, marks, before)
 
-  // The rules in asking.stet need these, which follow from the claims above.
+  // The rules in spec/query_terms.stet need these, which follow from the claims above.
   claim every query in result.queries { is_placed(query, marks, (old self).pending()) }
   claim every query in @pending() { is_placed(query, marks, (old self).pending()) }
   claim if last_double(marks) is some(index) and marks[index].leaning == :opens {

@@ -2,8 +2,8 @@
 // after them.
 
 import ./chars
-import ./spelling { emphasis_ends_at, first_word, folded, next_word, word_ends_at }
-import ./utf8 { decoded, encoded }
+import ./spec/spelling { emphasis_ends_at, first_word, folded, next_word, word_ends_at }
+import ./spec/utf8 { decoded, encoded }
 import ./words { word_set }
 
 // An entry in the author's list is malformed, or takes off a word that isn't built in.

@@ -1,11 +1,11 @@
 // Finds the dots that stand for an ellipsis, and says how it's printed.
 
 import unicode
-import ./changes { is_ellipsis }
 import ./chars
-import ./finished { has_at }
 import ./pauses { Pause, is_pause_from, keeps_spaces_apart }
-import ./spacing { has_loose_dot_at, has_loose_dot_before }
+import ./spec/changes { is_ellipsis }
+import ./spec/finished { has_at }
+import ./spec/sentence_terms { has_loose_dot_at, has_loose_dot_before }
 import ./style { EllipsisStyle }
 
 const no_break_space = '\u{a0}'

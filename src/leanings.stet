@@ -1,10 +1,10 @@
 // Guesses from the characters around a quote mark whether it opens a quotation, closes one or does
 // neither. pairing.stet has the last word on those that could go either way.
 
-import ./asking { plainly_opens }
 import ./chars { is_invisible }
 import ./elisions { Elisions }
 import ./measures
+import ./spec/query_terms { plainly_opens }
 import ./words { Odds }
 
 // What a mark seems to do.

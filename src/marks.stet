@@ -1,19 +1,19 @@
 // Finds a paragraph's quote marks, and judges each one by its code or the characters around it.
 
-import ./asking { Place, last_double_quote, may_be_doubtful_quote, plainly_opens }
-import ./changes { is_prose }
 import ./chars { is_invisible }
 import ./codes { Code }
-import ./coding {
-  binding_code, code_at, code_size, uncoded, uncoding_keeps_braces, uncoding_keeps_elision,
-  uncoding_keeps_mark, uncoding_step,
-}
 import ./doubts { Doubts }
 import ./elisions { Elisions }
 import ./leanings { Cluster, Leaning, cluster_around, is_in_cluster, leaning_of }
 import ./measures
-import ./outline { outline }
 import ./queries { Position, Query }
+import ./spec/changes { is_prose }
+import ./spec/code_terms {
+  binding_code, code_at, code_size, uncoded, uncoding_keeps_braces, uncoding_keeps_elision,
+  uncoding_keeps_mark, uncoding_step,
+}
+import ./spec/outline { outline }
+import ./spec/query_terms { Place, last_double_quote, may_be_doubtful_quote, plainly_opens }
 import ./verbatim
 
 pub type Kind = single | double

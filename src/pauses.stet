@@ -1,7 +1,7 @@
 // A pause is a dash or an ellipsis. dashes.stet and ellipses.stet each find one kind.
 
-import ./finished { dots_stay, has_at, is_printed }
-import ./outline { is_pause }
+import ./spec/finished { dots_stay, has_at, is_printed }
+import ./spec/outline { is_pause }
 
 // What stands for a pause in the draft, up to the index `end`, and what is printed for it.
 pub data Pause { end: Size, printed: List<Char> }

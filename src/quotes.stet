@@ -2,21 +2,21 @@
 
 part proofs/quotes
 
-import ./asking { Place, last_double_quote, open_speech_line, points_at_mark, tells_of }
-import ./changes { is_prose, may_curl, may_print_char }
 import ./chars
-import ./coding {
+import ./dialogue { Dialogue, Paired }
+import ./elisions { Elisions, is_elision }
+import ./marks { Kind, Mark }
+import ./pairing { Span }
+import ./queries { Batch, Position, Query }
+import ./spec/changes { is_prose, may_curl, may_print_char }
+import ./spec/code_terms {
   binding_code, code_at, code_size, nothing_to_uncode, obeys, obeys_codes, paragraph_obeys_codes,
   uncoded, uncoded_index, uncoding_keeps_braces, uncoding_keeps_elision, uncoding_keeps_mark,
   uncoding_step,
 }
-import ./dialogue { Dialogue, Paired }
-import ./elisions { Elisions, is_elision }
-import ./finished { is_curled, is_finished, scan_step }
-import ./marks { Kind, Mark }
-import ./outline { outline }
-import ./pairing { Span }
-import ./queries { Batch, Position, Query }
+import ./spec/finished { is_curled, is_finished, scan_step }
+import ./spec/outline { outline }
+import ./spec/query_terms { Place, last_double_quote, open_speech_line, points_at_mark, tells_of }
 import ./style { QuoteStyle }
 import ./verbatim
 
@@ -41,7 +41,8 @@ pub fn Quotes.new(style: QuoteStyle, take elisions: Elisions) -> Quotes {
   Quotes { style, elisions, dialogue: Dialogue.new() }
 }
 
-// What a paragraph has to ask and to leave pending, for the rules in asking.stet to go on holding.
+// What a paragraph has to ask and to leave pending, for the rules in spec/query_terms.stet to go on
+// holding.
 pub spec fn asks_rightly(
   before: Dialogue,
   text: [Char],
@@ -197,7 +198,7 @@ fn write(text: [Char], glyphs: [Glyph], elisions: Elisions) -> List<Char> {
 
     invariant has_glyphs(out, text, glyphs, elisions.own)
 
-    // Whatever the glyphs are, each character so far has been printed as changes.stet allows.
+    // Whatever the glyphs are, each character so far has been printed as spec/changes.stet allows.
     invariant every i in 0..at { may_print_char(text, i, out[i], elisions.own) }
 
     if depth == 0 and chars.is_straight_quote(c) {

@@ -2,8 +2,8 @@
 
 import ./chars
 import ./ellipses { is_typed_ellipsis, shows_dot }
-import ./finished { has_at }
-import ./spacing {
+import ./spec/finished { has_at }
+import ./spec/sentence_terms {
   Dots, ends_sentence, final_dots, has_loose_dot_at, is_closer, is_gap, spaces_end,
 }
 import ./style { EllipsisStyle }

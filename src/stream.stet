@@ -3,25 +3,25 @@
 
 part proofs/stream
 
-import ./asking {
-  Place, are_queries_right, curling_keeps_pauses, open_brace, open_speech_line, open_speeches_join,
-  pointing_joins, points_at_mark, tells_of,
-}
-import ./changes { Settings, may_become, paragraphs_join }
 import ./chars
 import ./codes
-import ./coding {
+import ./dialogue { Dialogue }
+import ./elisions { Elisions }
+import ./proofs/replay { is_in_step }
+import ./queries { Batch, Position, Query }
+import ./quotes { Quotes, asks_rightly }
+import ./spec/changes { Settings, may_become, paragraphs_join }
+import ./spec/code_terms {
   nothing_to_uncode, obeying_joins, obeys_codes, uncoded, uncoding_joins, uncoding_keeps_braces,
   uncoding_keeps_pause,
 }
-import ./dialogue { Dialogue }
-import ./elisions { Elisions }
-import ./finished { is_finished, scans_join }
-import ./outline { ends_at_break, outline, outlines_join }
-import ./queries { Batch, Position, Query }
-import ./quotes { Quotes, asks_rightly }
-import ./replay { is_in_step }
-import ./spacing { is_closed_up, spacings_join }
+import ./spec/finished { is_finished, scans_join }
+import ./spec/outline { ends_at_break, outline, outlines_join }
+import ./spec/query_terms {
+  Place, are_queries_right, curling_keeps_pauses, open_brace, open_speech_line, open_speeches_join,
+  pointing_joins, points_at_mark, tells_of,
+}
+import ./spec/sentence_terms { is_closed_up, spacings_join }
 import ./style { Style }
 import ./typesetting
 import ./verbatim
@@ -113,7 +113,7 @@ pub fn Stream.finish(take self) -> Batch {
   // Words, paragraph breaks and verbatim passages never change.
   claim outline((old self).book() + result.text) == outline(uncoded((old self).draft()))
 
-  // It makes no change but those that changes.stet lists.
+  // It makes no change but those that spec/changes.stet lists.
   claim may_become(
     uncoded((old self).draft()),
     (old self).book() + result.text,

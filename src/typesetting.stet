@@ -3,22 +3,22 @@
 
 part proofs/gaps, proofs/pauses, proofs/typesetting
 
-import ./changes {
+import ./chars
+import ./dashes { Margin, is_margin_end, is_typed_dash, leads_to_dash }
+import ./ellipses { is_typed_ellipsis, shows_dot }
+import ./pauses { Pause, is_pause_from, keeps_spaces_apart }
+import ./sentences { joins_dots, keeps_gap, stays_loose }
+import ./spec/changes {
   Settings, add_piece, curling_keeps_braces, is_prose, leading_spaces, may_become, may_curl,
   may_print_pause, pause_of_both_passes, prefix_may_become,
 }
-import ./chars
-import ./coding { marks_in }
-import ./dashes { Margin, is_margin_end, is_typed_dash, leads_to_dash }
-import ./ellipses { is_typed_ellipsis, shows_dot }
-import ./finished {
+import ./spec/code_terms { marks_in }
+import ./spec/finished {
   DashTail, DotTail, dots_stay, ends_lone_hyphen, has_at, is_curled, is_finished, is_margin,
   is_margin_char, is_printed, printed_pause_is_finished, scan, scan_step,
 }
-import ./outline { is_quote_mark, may_end_sentence, outline, pause_is_filler }
-import ./pauses { Pause, is_pause_from, keeps_spaces_apart }
-import ./sentences { joins_dots, keeps_gap, stays_loose }
-import ./spacing {
+import ./spec/outline { is_quote_mark, may_end_sentence, outline, pause_is_filler }
+import ./spec/sentence_terms {
   Dots, Spacing, ends_sentence, final_dots, has_loose_dot_at, is_broken_off, is_closed_up, is_gap,
   is_visible, may_end_typed_dash, only_dots_keep_a_gap, spaces_end, spacing, spacing_fits,
 }

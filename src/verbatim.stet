@@ -1,8 +1,8 @@
 // A verbatim passage is in braces, which nest. Its depth is the number of braces that are open.
 
-import ./changes { is_prose }
 import ./chars
-import ./outline { outline }
+import ./spec/changes { is_prose }
+import ./spec/outline { outline }
 
 // Returns the depth after `c`, given the depth before it. A `}` that closes nothing is plain text.
 pub fn depth_after(depth: Size, c: Char) -> Size {

@@ -1,13 +1,13 @@
 // Queries the dots and hyphens that a wrap has left at the start of a line, where typesetting.stet
 // doesn't take them for a pause.
 
-import ./asking { Place, ends_in_indent, points_at_mark }
-import ./changes { is_prose }
 import ./chars
 import ./dashes
 import ./ellipses
-import ./outline { outline }
 import ./queries { Position, Query }
+import ./spec/changes { is_prose }
+import ./spec/outline { outline }
+import ./spec/query_terms { Place, ends_in_indent, points_at_mark }
 import ./verbatim
 
 // A dot or a hyphen that begins a line, after any indent.

@@ -1,10 +1,10 @@
 // Says in the draft's own terms where a query may point, and when there has to be one. Only claims
 // use this, and it calls none of the code.
 
+import ../queries { Position, Query }
 import ./changes { curling_keeps_braces, is_prose, may_curl }
-import ./coding { code_at }
+import ./code_terms { code_at }
 import ./outline { ends_at_break, outline, outlines_join }
-import ./queries { Position, Query }
 
 // The rules about all of a manuscript's queries.
 pub spec fn are_queries_right(queries: [Query], draft: [Char]) -> Bool {

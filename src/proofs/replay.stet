@@ -4,11 +4,11 @@
 // The code is called through functions with optional results, which a proof takes to be none if
 // the call doesn't return.
 
-import ./changes { Settings }
-import ./elisions { Elisions }
-import ./queries { Batch, Query }
-import ./stream { Stream }
-import ./style { Style }
+import ../elisions { Elisions }
+import ../queries { Batch, Query }
+import ../spec/changes { Settings }
+import ../stream { Stream }
+import ../style { Style }
 
 pub spec data Replay { book: List<Char>, queries: List<Query> }
 

@@ -2,11 +2,11 @@
 
 part proofs/changes
 
-import ./elisions { is_elision }
+import ../elisions { is_elision }
+import ../style { DashStyle, EllipsisStyle, Style }
 import ./outline { ends_at_break, outline, outlines_join }
-import ./spacing { is_sentence_gap, sentences_join }
+import ./sentence_terms { is_sentence_gap, sentences_join }
 import ./spelling { first_word, next_word }
-import ./style { DashStyle, EllipsisStyle, Style }
 
 // What a filter was made with.
 pub spec data Settings { style: Style, elisions: List<u8> }

@@ -1,14 +1,14 @@
 // Defines the codes, and a draft without them. Only claims use this, and it calls none of the code.
 
-part proofs/coding
+part proofs/code_terms
 
-import ./asking { Place, ends_in_indent, plainly_opens, points_at_mark }
+import ../codes { Code }
+import ../elisions { is_elision }
+import ../queries { Query }
 import ./changes { is_prose, may_curl, word_stops_at_break }
-import ./codes { Code }
-import ./elisions { is_elision }
 import ./finished { is_finished }
 import ./outline { ends_at_break, is_quote_mark, outline, outlines_join }
-import ./queries { Query }
+import ./query_terms { Place, ends_in_indent, plainly_opens, points_at_mark }
 import ./spelling { first_word, is_word_char, next_word }
 
 // The code that comes directly before the character at `at`.

@@ -1,6 +1,6 @@
 // The lemmas that relate a draft to the same draft without its codes.
 
-part of coding
+part of code_terms
 
 // Reading one more character takes back its code, if it has one.
 pub proof fn uncoding_step(text: [Char], at: Int) {
