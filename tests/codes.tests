@@ -1,7 +1,7 @@
 // A code settles one mark.
 
 import ../src/style { Style }
-import ./helpers { proofread, run }
+import ./helpers { convert, proofread, run }
 
 // A ¶ stands for a blank line.
 fn coded(draft: Str) -> Text { proofread(draft.replace("¶", "\n\n")).replace("\n\n", "¶") }
@@ -71,11 +71,12 @@ test "a column counts the codes on its own line" {
 }
 
 test "a chunk may end inside a code" {
-  bytes = `\<'ad\>' \'Arry\#" \\'`.bytes
+  draft = `\<'ad\>' \'Arry\#" \\'`
+  bytes = draft.bytes
   for second in 0..=bytes.size {
     for first in 0..=second {
       chunks = [copy bytes[..first], copy bytes[first..second], copy bytes[second..]]
-      expect run(chunks) == run([copy bytes])
+      expect run(chunks) == convert(draft)
     }
   }
 }

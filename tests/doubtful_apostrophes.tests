@@ -2,7 +2,7 @@
 
 import ../src/queries { Position }
 import ../src/style { QuoteStyle, Style }
-import ./helpers { end_of, proofread, run }
+import ./helpers { convert, end_of, proofread }
 
 // A ¶ stands for a blank line.
 fn doubtful(draft: Str, elisions: Str = "") -> Text {
@@ -33,7 +33,7 @@ test doubtful {
 
 // Returns the places of a draft's doubtful apostrophes.
 fn doubts(draft: Str, style: Style = Style {}, elisions: Str = "") -> List<Position> {
-  queries = run([copy draft.bytes], style, elisions).queries
+  queries = convert(draft, style, elisions).queries
   queries.filter(query => query.concern == :doubtful_apostrophe).map(query => query.at)
 }
 
@@ -49,7 +49,7 @@ test "a speech that resumes gets an opening quote or a query, even if a quote wa
   for pause in dashes + [", ", "; ", ": ", ".  ", "? ", "! ", "... ", ",\n", ",\r\n  "] {
     start = "{outer}'{first} he said{pause}"
     draft = "{start}'{word} so.'"
-    out = run([copy draft.bytes], style)
+    out = convert(draft, style)
     is_apostrophe = out.text.contains("’{word} so")
     expect doubts(draft, style) == if is_apostrophe and not is_over { [end_of(start)] } else { [] }
     if is_apostrophe and is_over {
@@ -149,7 +149,7 @@ test "a speech that ends at a word gets a closing quote or a query, though anoth
       + dashes.map(dash => "{dash}she said.") {
     start = "'Hello, {last}"
     draft = "{start}'{tag}{next}"
-    is_apostrophe = run([copy draft.bytes]).text.contains("{last}’")
+    is_apostrophe = convert(draft).text.contains("{last}’")
     expect doubts(draft) == if is_apostrophe { [end_of(start)] } else { [] }
     for code in [`\<`, `\>`, `\#`, `\`] { expect doubts("{start}{code}'{tag}{next}") == [] }
   }

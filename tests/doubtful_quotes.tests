@@ -1,7 +1,7 @@
 // A closing quote that could as well be an apostrophe is queried.
 
 import ../src/style { Style }
-import ./helpers { listed, proofread, run }
+import ./helpers { convert, in_any_markup, listed, proofread }
 
 fn doubtful(draft: Str) -> Text { proofread(draft) }
 
@@ -21,10 +21,6 @@ expect proofread(`"Tell 'Arry I'm comin'."`, elisions: "'Arry") == "“Tell ’A
 
 const look_alikes = "boys Joneses JAMES cafés 1990s goin NOTHIN ha tho"
 
-fn in_any_markup(word: Str) -> List<Text> {
-  ["#", "*#*", "__#__", `{#}`].map(markup => markup.replace("#", word))
-}
-
 test "an apostrophe never hides a lost closing quote" {
   (before, after) = each(("", ""), ("", " 'Bye.'"), ("", "\n\nSo."), ("\"Say, ", "\""))
   rest = each(".", ", then.", " for tea.", " hats.", "--so.", "\nand so.", `{1}.`)
@@ -33,7 +29,7 @@ test "an apostrophe never hides a lost closing quote" {
   style = Style { quotes: if before.is_empty() { :double_first } else { :single_first } }
   for word in look_alikes.words().list().flat_map(in_any_markup) {
     speech = "{before}'Go, {word}"
-    out = run([copy "{speech}'{rest}{after}".bytes], style)
+    out = convert("{speech}'{rest}{after}", style)
     query = if out.text.contains("{word}”") {
       "doubtful_quote 1:{speech.char_count() + 1}"
     } else if rest is "." | ", then." | "--so." {
@@ -58,7 +54,7 @@ test "a look-alike's closing quote is queried, unless it's double or the pair is
   )
   for word in "{look_alikes} ol o an".words().list().flat_map(in_any_markup) {
     phrase = "The {opener}Good, {word}"
-    out = run([copy "{phrase}{closer}, he said.".bytes], style)
+    out = convert("{phrase}{closer}, he said.", style)
     query = "doubtful_quote 1:{phrase.char_count() + 1}"
     expect listed(out.queries) == if is_queried { query } else { "" }
   }
@@ -67,7 +63,7 @@ test "a look-alike's closing quote is queried, unless it's double or the pair is
 test "a closing quote isn't queried after a whole word, punctuation or a space" {
   end = each("yes", "His", "begin", "again", "rain", "in", "don't", "Cap'n", "love", "101")
   for phrase in in_any_markup(end) + ["boys.", "goin!", "boys--", "(boys)", "boys ", `boys {}`] {
-    expect run([copy "The 'Good {phrase}', he said.".bytes]).queries == []
+    expect convert("The 'Good {phrase}', he said.").queries == []
   }
 }
 
@@ -98,7 +94,7 @@ test "a measure never hides a lost closing quote" {
   for measure in measures {
     (number, rest) = measure.cut('#')
     speech = "{before}{mark}Go, {number}"
-    out = run([copy "{speech}{mark}{rest else ""}.{after}".bytes], style)
+    out = convert("{speech}{mark}{rest else ""}.{after}", style)
     query = if out.text.contains("{number}”") {
       "doubtful_quote 1:{speech.char_count() + 1}"
     } else {
@@ -125,12 +121,12 @@ test "a plain measure's closing quote is queried, unless it's coded or the pair 
   for measure in measures {
     (number, rest) = measure.cut('#')
     phrase = "The {opener}Good, {number}"
-    out = run([copy "{phrase}{closer}{rest else ""}.".bytes])
+    out = convert("{phrase}{closer}{rest else ""}.")
     query = "doubtful_quote 1:{phrase.char_count() + 1}"
     expect listed(out.queries) == if is_queried { query } else { "" }
   }
 
   for number in ["Room 12", "1984", "a 10", "8½"] {
-    expect run([copy "The {opener}Good, {number}{closer} was it.".bytes]).queries == []
+    expect convert("The {opener}Good, {number}{closer} was it.").queries == []
   }
 }

@@ -1,7 +1,7 @@
 import ../punctuate { Filter }
 import ../src/elisions { BadElision }
 import ../src/style { Style }
-import ./helpers { proofread, run, typeset }
+import ./helpers { convert, proofread, typeset }
 
 fn american(draft: Str) -> Text { typeset(draft) }
 
@@ -24,7 +24,7 @@ test "every built-in elision gets an apostrophe, in any case and any style" {
   style = Style { quotes: each(:double_first, :single_first, :as_typed), dashes: :spaced_en }
   for lower in built_in.words() {
     for word in [copy lower, lower.upper_ascii(), lower[..1].upper_ascii() + lower[1..]] {
-      out = run([copy "'{word} so. He said, '{word}--'{word}...('{word}".bytes], style)
+      out = convert("'{word} so. He said, '{word}--'{word}...('{word}", style)
       expect out.text == "’{word} so. He said, ’{word} – ’{word}…(’{word}".replace("'", "’")
       expect out.queries.is_empty()
     }
@@ -92,8 +92,8 @@ test "emphasis after a listed elision's mark changes no mark and no query" (
     for word in ["Tis", "em", "ARRY", if before == "'Go" { "n" } else { "n' roll" }] {
       // The wrap keeps the later marks' columns the same.
       (start, end) = ("{before}{code}'", "{word}\n{after}")
-      out = run([concat([start, marks, end])], style, "'Arry")
-      bare = run([concat([start, end])], style, "'Arry")
+      out = convert(start + marks + end, style, "'Arry")
+      bare = convert(start + end, style, "'Arry")
       expect out.text.contains("’{marks}{word[..1]}")
       expect out.text.replace("*", "").replace("_", "") == bare.text and out.queries == bare.queries
     }

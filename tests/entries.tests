@@ -3,7 +3,7 @@
 import ../punctuate { Filter }
 import ../src/elisions { BadElision }
 import ../src/style { Style }
-import ./helpers { proofread, run, typeset }
+import ./helpers { convert, proofread, typeset }
 
 const endings = "Bros.' comin' Joneses' 'avin'"
 
@@ -69,8 +69,8 @@ table Phrase | typed: Str {
 
 test "an ending does what an apostrophe's code does" (phrases: List<Phrase>, style: Style) {
   draft = phrases.map(phrase => phrase.typed).join("")
-  listed = run([draft.replace("#", "").into_bytes()], style, endings)
-  coded = run([draft.replace("#", `\`).into_bytes()], style)
+  listed = convert(draft.replace("#", ""), style, endings)
+  coded = convert(draft.replace("#", `\`), style)
   expect listed.text == coded.text
   expect listed.queries.map(query => (query.concern, query.at.line))
     == coded.queries.map(query => (query.concern, query.at.line))

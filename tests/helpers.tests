@@ -17,9 +17,14 @@ pub fn joined(parts: [Output]) -> Output {
   }
 }
 
+// Returns all that a draft gives when it's pushed whole.
+pub fn convert(draft: Str, style: Style = Style {}, elisions: Str = "") -> Output {
+  run([copy draft.bytes], style, elisions)
+}
+
 // Returns the text that a whole draft becomes.
 pub fn typeset(draft: Str, style: Style = Style {}, elisions: Str = "") -> Text {
-  run([copy draft.bytes], style, elisions).text
+  convert(draft, style, elisions).text
 }
 
 // Returns each query's concern, line and column.
@@ -29,7 +34,7 @@ pub fn listed(queries: [Query]) -> Text {
 
 // Returns the text that a whole draft becomes, and then its queries in brackets.
 pub fn proofread(draft: Str, style: Style = Style {}, elisions: Str = "") -> Text {
-  out = run([copy draft.bytes], style, elisions)
+  out = convert(draft, style, elisions)
   "{out.text} [{listed(out.queries)}]"
 }
 
@@ -52,4 +57,9 @@ pub fn straightened(book: Str, kept: Int? = none) -> Text {
   }
 
   draft
+}
+
+// Returns a word as it is, in each kind of emphasis, and as a verbatim passage.
+pub fn in_any_markup(word: Str) -> List<Text> {
+  ["#", "*#*", "__#__", `{#}`].map(markup => markup.replace("#", word))
 }

@@ -1,7 +1,7 @@
 // Puts phrases whose marks only look like quotes into each kind of speech. They must never open or
 // close one, raise a query or hide one.
 
-import ./helpers { run, typeset }
+import ./helpers { convert, in_any_markup, typeset }
 
 // A # stands for the phrase.
 table Setting     | draft: Str                    | book: Str                   | is_unclosed: Bool {
@@ -18,7 +18,7 @@ table Setting     | draft: Str                    | book: Str                   
 
 fn expect_everywhere(typed: Str, printed: Str) {
   for setting in Setting.all {
-    out = run([setting.draft.replace("#", typed).into_bytes()])
+    out = convert(setting.draft.replace("#", typed))
     expect out.text == setting.book.replace("#", printed)
     expect out.queries.size == Int(setting.is_unclosed)
     expect out.queries.all(query => query.at.line == 1 and query.at.column == 1)
@@ -27,10 +27,8 @@ fn expect_everywhere(typed: Str, printed: Str) {
 
 fn expect_apostrophes(typed: Str) { expect_everywhere(typed, typed.replace("'", "’")) }
 
-fn in_any_markup(word: Str) -> Text { each("#", "*#*", "__#__", `{#}`).replace("#", word) }
-
 test "italics and braces don't turn an apostrophe into a quote" {
-  (boys, hats) = (in_any_markup("boys"), in_any_markup("hats"))
+  (boys, hats) = (each(in_any_markup("boys")), each(in_any_markup("hats")))
   expect_apostrophes("the {boys}' {hats}")
   expect_apostrophes("the *boys'* {hats}")
   expect_apostrophes("the {boys} 'ammering")
@@ -98,7 +96,7 @@ test "a clipped word between two others ends no quotation, however doubtful the 
   expect_apostrophes(typed)
   expect typeset("The '{typed} years' ended.") == "The “{printed} years” ended."
 
-  out = run([copy "'Have {typed}, he said. 'No.'".bytes])
+  out = convert("'Have {typed}, he said. 'No.'")
   expect out.text == "“Have {printed}, he said. “No.”" and out.queries.size == 1
 }
 
@@ -112,7 +110,7 @@ test "a speech ends at a common word that owns nothing and has lost nothing" {
   lead = each("", "He said, ", "He said ")
   for word in "Yes This His Us Was Always Perhaps Don't I'd Cap'n Begin Within Cousin".words() {
     for speech in [copy word, "Oh, {word.lower_ascii()}", "*{word}*"] {
-      out = run([copy "{lead}'{speech}' came next.".bytes])
+      out = convert("{lead}'{speech}' came next.")
       expect out.text == "{lead}“{speech}” came next.".replace("'", "’")
       expect out.queries.is_empty()
     }

@@ -3,7 +3,7 @@
 
 import ../src/queries { Concern, Position, Query }
 import ../src/style { QuoteStyle, Style }
-import ./helpers { end_of, run }
+import ./helpers { convert, end_of }
 
 table Words   | typed: Str {
   plain       | "The night was long"
@@ -196,7 +196,7 @@ fn in_draft_order(queries: [Query]) -> List<Query> {
 
 // If it stopped here, each open speech would be queried.
 fn Novel.compare(self) {
-  out = run([copy @draft.bytes], Style { quotes: @style })
+  out = convert(@draft, Style { quotes: @style })
   expect out.text == @book
   expect in_draft_order(out.queries) == in_draft_order(@queries + @open)
 }

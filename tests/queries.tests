@@ -1,6 +1,6 @@
-import ./helpers { listed, proofread, run }
+import ./helpers { convert, listed, proofread }
 
-fn queries(draft: Str) -> Text { listed(run([copy draft.bytes]).queries) }
+fn queries(draft: Str) -> Text { listed(convert(draft).queries) }
 
 test queries {
   `"One," he said. "Two."`                        => ""

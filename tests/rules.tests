@@ -3,7 +3,7 @@
 import ../punctuate { Filter, Output }
 import ../src/decoder { NotUtf8 }
 import ../src/style { Style }
-import ./helpers { joined, run, typeset }
+import ./helpers { convert, joined, run, typeset }
 
 table Piece        | typed: Str {
   single           | "'"
@@ -156,8 +156,9 @@ test "a second run changes no short run of dots and gaps, even in another style"
 }
 
 test "the chunks make no difference" (pieces: List<Piece>, style: Style, size: u8) {
-  bytes = draft_of(pieces).into_bytes()
-  expect run(bytes.chunks(size % 7 + 1).map(chunk => copy chunk), style) == run([bytes], style)
+  draft = draft_of(pieces)
+  bytes = draft.bytes
+  expect run(bytes.chunks(size % 7 + 1).map(chunk => copy chunk), style) == convert(draft, style)
 }
 
 type ChunkSize = Int where 0 <= it <= 12
@@ -170,7 +171,8 @@ test "empty, uneven and refused chunks make no difference" (
   style: Style,
   pushes: List<Push>,
 ) {
-  bytes = draft_of(pieces).into_bytes()
+  draft = draft_of(pieces)
+  bytes = draft.bytes
   var filter = Filter.new(style), parts = List<Output>(), taken = 0
   for push in pushes {
     chunk = bytes[taken..].first_items(push.size)
@@ -186,7 +188,7 @@ test "empty, uneven and refused chunks make no difference" (
 
   parts.push(filter.push(bytes[taken..]))
   parts.push(filter.finish())
-  expect joined(parts) == run([bytes], style)
+  expect joined(parts) == convert(draft, style)
 }
 
 test "the two ways to type an ellipsis give the same book" (

@@ -1,11 +1,11 @@
 // A gap between sentences is printed as one space. Here · is a space, and ~ is a no-break space.
 
 import ../src/style { Style }
-import ./helpers { listed, run, typeset }
+import ./helpers { convert, listed, typeset }
 
 // Returns what a draft becomes, and then any queries in brackets.
 fn printed(draft: Str, style: Style = Style {}) -> Text {
-  out = run([draft.replace("·", " ").replace("~", "\u{a0}").into_bytes()], style)
+  out = convert(draft.replace("·", " ").replace("~", "\u{a0}"), style)
   book = out.text.replace(" ", "·").replace("\u{a0}", "~")
   if out.queries.is_empty() { book } else { "{book} [{listed(out.queries)}]" }
 }
@@ -138,8 +138,8 @@ test "just the gaps after a sentence are closed" (steps: List<(Blanks, Piece)>, 
 
 test "a wider gap gives the same book, and moves only the queries on its line" (style: Style) {
   (before, after) = (each("So.", `"Go!"`, "'Why?", "So..."), each(`"On`, "'dogs'", `\<'tis`, `{a`))
-  narrow = run([concat(["{before} {after}\n- so"])], style)
-  var wide = run([concat(["{before}    {after}\n- so"])], style)
+  narrow = convert("{before} {after}\n- so", style)
+  var wide = convert("{before}    {after}\n- so", style)
   for edit query in wide.queries {
     if query.at.line == 1 and query.at.column > before.size { query.at.column -= 3 }
   }

@@ -1,10 +1,10 @@
 import ../src/queries { Position, Query }
 import ../src/style { Style }
-import ./helpers { proofread, run, straightened, typeset }
+import ./helpers { convert, proofread, straightened, typeset }
 
 // A | stands for a paragraph break. Each query is shown after the text, by its line and column.
 fn speech(draft: Str) -> Text {
-  out = run([copy draft.replace("|", "\n").bytes], Style { paragraphs: :every_line })
+  out = convert(draft.replace("|", "\n"), Style { paragraphs: :every_line })
   out.text.replace("\n", "|")
     + out.queries.map(query => " {query.at.line}:{query.at.column}").join("")
 }
@@ -37,7 +37,7 @@ test "a doubtful mark doesn't hide a speech that was never closed" {
 expect speech(`'See "Room 101" now. 'Two.'|'Three.'`) == "“See ‘Room 101’ now. “Two.”|“Three.” 1:1"
 
 test "a speech that never ends is queried once, where it began" {
-  out = run([copy "He said, \"One\nmore.\n\n\"Two.\n\n\"Three.\n\nHe left.\n".bytes])
+  out = convert("He said, \"One\nmore.\n\n\"Two.\n\n\"Three.\n\nHe left.\n")
   expect out.queries == [
     Query { concern: :unclosed_speech, at: Position { line: 1, column: 10 }, last_opened_line: 6 },
   ]

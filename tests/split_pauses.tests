@@ -2,7 +2,7 @@
 
 import ../src/queries { Query }
 import ../src/style { Style }
-import ./helpers { end_of, proofread, run, typeset }
+import ./helpers { convert, end_of, proofread, typeset }
 
 fn dots(draft: Str) -> Text { proofread(draft) }
 
@@ -104,10 +104,10 @@ test "wherever a paragraph is wrapped, just the broken pauses are queried" (
 
   draft.add("\n\n. After.\n\n- So.")
   wrapped = Style { ..style, paragraphs: :blank_line }
-  expect run([copy draft.bytes], wrapped).queries == expected
+  expect convert(draft, wrapped).queries == expected
 
   by_line = Style { ..style, paragraphs: :every_line }
-  expect run([copy draft.bytes], by_line).queries.all(query => query.concern != :split_pause)
+  expect convert(draft, by_line).queries.all(query => query.concern != :split_pause)
 }
 
 test "an ellipsis that's printed at the start of a line isn't queried in a second run" {

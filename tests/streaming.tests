@@ -1,7 +1,7 @@
 import ../punctuate { Filter }
 import ../src/decoder { NotUtf8 }
 import ../src/style { Style }
-import ./helpers { listed, run }
+import ./helpers { convert, listed, run }
 
 test "a paragraph comes out once its blank line has arrived" {
   var filter = Filter.new(Style {})
@@ -72,7 +72,7 @@ test "nothing invisible changes what a blank line, a scene break or a bullet is"
     if c == '\n' or not (c.is_space() or c == '\u{feff}') { continue }
 
     draft = "{c}---{c}\n{c}- a\n\n“One.\n{c}\n{c}\n“Two.”"
-    out = run([copy draft.bytes])
+    out = convert(draft)
     expect out.text == draft
     expect listed(out.queries) == "split_pause 2:2"
   }
