@@ -3,10 +3,7 @@
 import ../src/style { Style }
 import ./helpers { convert, proofread, run }
 
-// A ¶ stands for a blank line.
-fn coded(draft: Str) -> Text { proofread(draft.replace("¶", "\n\n")).replace("\n\n", "¶") }
-
-test coded {
+test proofread {
   `"He called them 'friends\>' once."`  => "“He called them ‘friends’ once.” []"
   `He called them \<'friends' once.`    => "He called them “friends” once. [doubtful_quote 1:26]"
   `'We went to the Joneses\' for tea.`  => "“We went to the Joneses’ for tea. [unclosed_speech 1:1]"
@@ -31,7 +28,7 @@ test coded {
 expect proofread(`"He called them 'friends\>' once."`, Style { quotes: :single_first })
   == "‘He called them “friends” once.’ []"
 
-expect coded(`\<'Cause and effect,' he said.`)
+expect proofread(`\<'Cause and effect,' he said.`)
   == "’Cause and effect,’ he said. [overruled_code 1:3, unopened_speech 1:21]"
 
 test "a listed elision overrules any code but an apostrophe's, with one query" {
@@ -42,32 +39,33 @@ test "a listed elision overrules any code but an apostrophe's, with one query" {
 }
 
 test "an overruled code neither closes a speech nor reopens one" {
-  expect coded(`'Get\>'em now.`) == "“Get’em now. [overruled_code 1:7, unclosed_speech 1:1]"
-  expect coded(`'One.¶\<'Tis two.`) == "“One.¶’Tis two. [overruled_code 3:3, unclosed_speech 1:1]"
+  expect proofread(`'Get\>'em now.`) == "“Get’em now. [overruled_code 1:7, unclosed_speech 1:1]"
+  expect proofread(`'One.¶\<'Tis two.`)
+    == "“One.¶’Tis two. [overruled_code 3:3, unclosed_speech 1:1]"
 }
 
 test "a code reopens a speech only at the start of its paragraph" {
-  expect coded(`"Dear Tom.¶{\noindent}\<"Yours."`)
+  expect proofread(`"Dear Tom.¶{\noindent}\<"Yours."`)
     == `“Dear Tom.¶{\noindent}“Yours.” [unclosed_speech 1:1]`
-  expect coded(`"Dear Tom.¶\<"{\noindent}Yours."`) == `“Dear Tom.¶“{\noindent}Yours.” []`
+  expect proofread(`"Dear Tom.¶\<"{\noindent}Yours."`) == `“Dear Tom.¶“{\noindent}Yours.” []`
 }
 
 test "only a single mark in prose begins an elision" {
-  expect coded(`\<"Tis so.\>" {\<'tis}`) == `“Tis so.” {\<'tis} []`
+  expect proofread(`\<"Tis so.\>" {\<'tis}`) == `“Tis so.” {\<'tis} []`
 }
 
 test "any other backslash is plain text" {
   draft = each(`{\<'a\>'}`, `a\b \< c`, `\<‘a’`, `a\’b`, `\#′`, `a \`, `a \>`)
-  expect coded(draft) == "{draft} []"
-  expect coded(`a \\'b`) == `a \’b []`
-  expect coded(`"a\"`) == `“a\” []`
-  expect coded(`a\<\'b`) == `a\<’b []`
-  expect coded(`{a\}'s {\<}'s`) == `{a\}’s {\<}’s []`
+  expect proofread(draft) == "{draft} []"
+  expect proofread(`a \\'b`) == `a \’b []`
+  expect proofread(`"a\"`) == `“a\” []`
+  expect proofread(`a\<\'b`) == `a\<’b []`
+  expect proofread(`{a\}'s {\<}'s`) == `{a\}’s {\<}’s []`
 }
 
 test "a column counts the codes on its own line" {
-  expect proofread("\\<'A\\>' \\'b \"c\n- d\\#' e.\\>'")
-    == "“A” ’b “c\n- d′ e.’ [unopened_speech 2:12, split_pause 2:1, unclosed_speech 1:13]"
+  expect proofread("\\<'A\\>' \\'b \"c↵- d\\#' e.\\>'")
+    == "“A” ’b “c↵- d′ e.’ [unopened_speech 2:12, split_pause 2:1, unclosed_speech 1:13]"
 }
 
 test "a chunk may end inside a code" {

@@ -4,27 +4,22 @@ import ../src/queries { Position }
 import ../src/style { QuoteStyle, Style }
 import ./helpers { convert, end_of, proofread }
 
-// A ¶ stands for a blank line.
-fn doubtful(draft: Str, elisions: Str = "") -> Text {
-  proofread(draft.replace("¶", "\n\n"), elisions: elisions).replace("\n\n", "¶")
-}
-
-expect doubtful(`'Come in, he said, 'and sit down.'`)
+expect proofread(`'Come in, he said, 'and sit down.'`)
   == "“Come in, he said, ’and sit down.” [doubtful_apostrophe 1:20]"
 
-expect doubtful(`'Come in, he said, \<'and sit down.'`)
+expect proofread(`'Come in, he said, \<'and sit down.'`)
   == "“Come in, he said, “and sit down.” [unclosed_speech 1:1]"
 
-expect doubtful(`'Listen, Martin'--she took his arm--'you must go.'`)
+expect proofread(`'Listen, Martin'--she took his arm--'you must go.'`)
   == "“Listen, Martin’—she took his arm—’you must go.” [doubtful_apostrophe 1:37]"
 
-expect doubtful(`'Listen, Martin\>'--she took his arm--\<'you must go.'`)
+expect proofread(`'Listen, Martin\>'--she took his arm--\<'you must go.'`)
   == "“Listen, Martin”—she took his arm—“you must go.” []"
 
-expect doubtful(`'Well, 'spect so.'`) == "“Well, ’spect so.” [doubtful_apostrophe 1:8]"
-expect doubtful(`'Well, 'spect so.'`, "'spect goin'") == "“Well, ’spect so.” []"
+expect proofread(`'Well, 'spect so.'`) == "“Well, ’spect so.” [doubtful_apostrophe 1:8]"
+expect proofread(`'Well, 'spect so.'`, elisions: "'spect goin'") == "“Well, ’spect so.” []"
 
-test doubtful {
+test proofread {
   `'Well, 'e said so.'` => "“Well, ’e said so.” []"
   `'I 'spect so.'`      => "“I ’spect so.” []"
   `"Well, 'spect so."`  => "“Well, ’spect so.” []"
@@ -122,7 +117,7 @@ test "an apostrophe isn't queried unless the speech just around it is single" {
   expect doubts("{start}{each(Lead.all).typed}{each(Dropped.all).typed} so{end}") == []
 }
 
-test doubtful {
+test proofread {
   `'Hello, Kevin', she said.¶'Hello', he said.`   => "“Hello, Kevin’, she said.¶“Hello”, he said. [doubtful_apostrophe 1:14]"
   `'Hello, Kevin', she said.`                     => "“Hello, Kevin’, she said. [doubtful_apostrophe 1:14, unclosed_speech 1:1]"
   `'Hello, Kevin\>', she said.¶'Hello', he said.` => "“Hello, Kevin”, she said.¶“Hello”, he said. []"
@@ -131,14 +126,14 @@ test doubtful {
   `'I was goin', and he knew.¶'So I went.'`       => "“I was goin’, and he knew.¶“So I went.” [doubtful_apostrophe 1:12]"
 }
 
-expect doubtful(`'I was goin', and he knew.¶'So I went.'`, "'spect goin'")
+expect proofread(`'I was goin', and he knew.¶'So I went.'`, elisions: "'spect goin'")
   == "“I was goin’, and he knew.¶“So I went.” []"
 
 test "a line's last mark is a doubtful quote, but a paragraph's is a doubtful apostrophe" {
-  draft = "'Hello, Kevin'\n'Hi,' he said."
-  expect proofread(draft) == "“Hello, Kevin”\n“Hi,” he said. [doubtful_quote 1:14]"
+  draft = "'Hello, Kevin'↵'Hi,' he said."
+  expect proofread(draft) == "“Hello, Kevin”↵“Hi,” he said. [doubtful_quote 1:14]"
   expect proofread(draft, Style { paragraphs: :every_line })
-    == "“Hello, Kevin’\n“Hi,” he said. [doubtful_apostrophe 1:14]"
+    == "“Hello, Kevin’↵“Hi,” he said. [doubtful_apostrophe 1:14]"
 }
 
 test "a speech that ends at a word gets a closing quote or a query, though another speaker is next" {

@@ -3,9 +3,7 @@
 import ../src/style { Style }
 import ./helpers { convert, in_any_markup, listed, proofread }
 
-fn doubtful(draft: Str) -> Text { proofread(draft) }
-
-test doubtful {
+test proofread {
   `'We went to the Joneses' for tea.` => "“We went to the Joneses” for tea. [doubtful_quote 1:24]"
   `'I'm goin' home, he said. 'Bye.'`  => "“I’m goin” home, he said. “Bye.” [doubtful_quote 1:10]"
   `In '49 we stayed at the Joneses'.` => "In “49 we stayed at the Joneses”. [doubtful_quote 1:32]"
@@ -67,7 +65,7 @@ test "a closing quote isn't queried after a whole word, punctuation or a space" 
   }
 }
 
-test doubtful {
+test proofread {
   `"Come in, he said. He was 5'10" tall. "Sit down."`   => "“Come in, he said. He was 5′10” tall. “Sit down.” [doubtful_quote 1:31]"
   `"Come in, he said. He was 5'10\#" tall. "Sit down."` => "“Come in, he said. He was 5′10\u{2033} tall. “Sit down.” [unclosed_speech 1:1]"
   `"He is 5'10" tall," she said. "Sit down."`           => "“He is 5′10\u{2033} tall,” she said. “Sit down.” []"

@@ -64,9 +64,7 @@ test "an elision has to be one word" {
   expect Filter.new(Style {}, [0xe9]) fails BadElision { index: 0 }
 }
 
-fn emphasized(draft: Str) -> Text { proofread(draft) }
-
-test emphasized {
+test proofread {
   `"'*Tis* true," he said.`     => "“’*Tis* true,” he said. []"
   `"Get '_em_!" he said.`       => "“Get ’_em_!” he said. []"
   `'*Tom* is here,' she said.`  => "“*Tom* is here,” she said. []"

@@ -1,12 +1,9 @@
 import ../src/style { Style }
-import ./helpers { typeset }
+import ./helpers { shown, typeset }
 
 fn one_character(draft: Str) -> Text { typeset(draft) }
 
-// A ~ stands for a no-break space.
-fn spaced(draft: Str) -> Text {
-  typeset(draft, Style { ellipses: :spaced_dots }).replace("\u{a0}", "~")
-}
+fn spaced(draft: Str) -> Text { shown(typeset(draft, Style { ellipses: :spaced_dots })) }
 
 test one_character {
   "wait...what"         => "wait…what"
@@ -34,7 +31,7 @@ test spaced {
 
 test "other dots are left alone" {
   draft = each("The end.", "J. R. R. T.", "3.14", "so..", ". .\n.", `{wait... . . .}`)
-  expect one_character(draft) == draft and spaced(draft) == draft
+  expect one_character(draft) == draft and spaced(draft) == shown(draft)
   expect one_character("a...b {draft} c--d") == "a…b {draft} c—d"
 }
 

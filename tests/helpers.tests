@@ -32,10 +32,19 @@ pub fn listed(queries: [Query]) -> Text {
   queries.map(query => "{query.concern.name} {query.at.line}:{query.at.column}").join(", ")
 }
 
-// Returns the text that a whole draft becomes, and then its queries in brackets.
+// Returns the text that a whole draft becomes, and then its queries in brackets. Both texts are
+// written as `shown` writes them.
 pub fn proofread(draft: Str, style: Style = Style {}, elisions: Str = "") -> Text {
-  out = convert(draft, style, elisions)
-  "{out.text} [{listed(out.queries)}]"
+  typed = draft.replace("¶", "\n\n").replace("↵", "\n").replace("·", " ").replace("~", "\u{a0}")
+  out = convert(typed, style, elisions)
+  "{shown(out.text)} [{listed(out.queries)}]"
+}
+
+// Makes a text's spaces easy to see. A ¶ is a blank line, ↵ is a line break, ~ is a no-break space,
+// and · is each space in a run of two or more.
+pub fn shown(text: Str) -> Text {
+  lines = text.replace("\n\n", "¶").replace("\n", "↵")
+  lines.replace("\u{a0}", "~").replace("  ", "··").replace("· ", "··")
 }
 
 // Returns where the draft's next character would be.

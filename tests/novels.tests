@@ -32,7 +32,7 @@ type Step =
 type Slip = reopen_too_few(u8) | open_without_closing | close_only_outer | close_without_opening
 
 // What comes before each mark that reopens a speech.
-table Spacing | typed: Str {
+table Padding | typed: Str {
   touching    | ""
   space       | " "
   tab         | "\t"
@@ -41,7 +41,7 @@ table Spacing | typed: Str {
 }
 
 type Novel {
-  spacing: Spacing,
+  padding: Padding,
   types_single_first: Bool,
   line_end: Text,
   style: QuoteStyle,
@@ -119,7 +119,7 @@ fn Novel.abandon(edit self, kept: Int) {
 fn Novel.new_paragraph(edit self, is_curly: Bool = false) {
   @write("\n\n")
   for level in 0..@open.size {
-    @write(@spacing.typed)
+    @write(@padding.typed)
     @open[level].last_opened_line = @position().line
     if is_curly { @keeps_typed_kind = true } else { @code(`\<`) }
     @quote(level, "‘", "“", is_curly)
@@ -205,11 +205,11 @@ test "nested speech is followed across paragraphs, and each slip is queried at i
   steps: List<Step>,
   types_single_first: Bool,
   has_crlf: Bool,
-  spacing: Spacing,
+  padding: Padding,
   style: QuoteStyle,
 ) {
   line_end = if has_crlf { "\r\n" } else { "\n" }
-  var novel = Novel { spacing, types_single_first, line_end, style }
+  var novel = Novel { padding, types_single_first, line_end, style }
   for step in steps { novel.take_step(step) }
   novel.compare()
 

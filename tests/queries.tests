@@ -1,31 +1,29 @@
-import ./helpers { convert, listed, proofread }
+import ./helpers { proofread }
 
-fn queries(draft: Str) -> Text { listed(convert(draft).queries) }
-
-test queries {
-  `"One," he said. "Two."`                        => ""
-  `The boys' dog is 'ome, and 3' tall.`           => ""
-  `{"} and "{'}"`                                 => ""
-  `"One, he said. "Two."`                         => "unclosed_speech 1:1"
-  `"He said, 'Stop," she said.`                   => "unclosed_speech 1:11"
-  `'Well,' he said, 'it began.`                   => "unclosed_speech 1:18"
-  `'The boys' hats.`                              => "unclosed_speech 1:1"
-  `I was--’--he said "so."`                       => "unopened_speech 1:8"
-  `'Tis so,' he said.`                            => "unopened_speech 1:9"
-  "é...\r\n\r\nand\r\né--é \"Go.\r\n\r\nHe went." => "unclosed_speech 4:6"
-  "\{a} \{b\n\n\{c} \"d"                          => "unclosed_verbatim 1:5"
-  "\"One.\n\u{c}\n\"Two.\""                       => ""
-  "So.\n..then"                                   => "split_pause 2:1"
-  "So . .\n. .45"                                 => "split_pause 2:1"
-  "So . .\n. ...then"                             => "split_pause 2:1"
-  "So.\n.. . then"                                => ""
-  "He ran\n-\nhome"                               => "split_pause 2:1"
-  "One\n- - -\nTwo"                               => ""
-  "- eggs\n- milk"                                => ""
-  "He said\n-\"Go.\""                             => ""
+test proofread {
+  `"One," he said. "Two."`                   => "“One,” he said. “Two.” []"
+  `The boys' dog is 'ome, and 3' tall.`      => "The boys’ dog is ’ome, and 3′ tall. []"
+  `{"} and "{'}"`                            => "\{\"} and “\{'}” []"
+  `"One, he said. "Two."`                    => "“One, he said. “Two.” [unclosed_speech 1:1]"
+  `"He said, 'Stop," she said.`              => "“He said, ‘Stop,” she said. [unclosed_speech 1:11]"
+  `'Well,' he said, 'it began.`              => "“Well,” he said, “it began. [unclosed_speech 1:18]"
+  `'The boys' hats.`                         => "“The boys’ hats. [unclosed_speech 1:1]"
+  `I was--’--he said "so."`                  => "I was—’—he said “so.” [unopened_speech 1:8]"
+  `'Tis so,' he said.`                       => "’Tis so,’ he said. [unopened_speech 1:9]"
+  "é...\r↵\r↵and\r↵é--é \"Go.\r↵\r↵He went." => "é…\r↵\r↵and\r↵é—é “Go.\r↵\r↵He went. [unclosed_speech 4:6]"
+  "\{a} \{b¶\{c} \"d"                        => "\{a} \{b¶\{c} \"d [unclosed_verbatim 1:5]"
+  "\"One.↵\u{c}↵\"Two.\""                    => "“One.↵\u{c}↵“Two.” []"
+  "So.↵..then"                               => "So.↵..then [split_pause 2:1]"
+  "So . .↵. .45"                             => "So . .↵. .45 [split_pause 2:1]"
+  "So . .↵. ...then"                         => "So . .↵. …then [split_pause 2:1]"
+  "So.↵.. . then"                            => "So.↵.. . then []"
+  "He ran↵-↵home"                            => "He ran↵-↵home [split_pause 2:1]"
+  "One↵- - -↵Two"                            => "One↵- - -↵Two []"
+  "- eggs↵- milk"                            => "- eggs↵- milk []"
+  "He said↵-\"Go.\""                         => "He said↵-“Go.” []"
 }
 
 test "a paragraph's queries come in a fixed order" {
-  expect proofread("\"One.\n\nSo 'dogs' ran\n- off.\" Get \\<'em. 'Well, 'spect so.'")
-    == "“One.\n\nSo “dogs” ran\n- off.” Get ’em. “Well, ’spect so.” [overruled_code 4:15, unclosed_speech 1:1, unopened_speech 4:7, doubtful_quote 3:9, doubtful_apostrophe 4:27, split_pause 4:1]"
+  expect proofread("\"One.¶So 'dogs' ran↵- off.\" Get \\<'em. 'Well, 'spect so.'")
+    == "“One.¶So “dogs” ran↵- off.” Get ’em. “Well, ’spect so.” [overruled_code 4:15, unclosed_speech 1:1, unopened_speech 4:7, doubtful_quote 3:9, doubtful_apostrophe 4:27, split_pause 4:1]"
 }

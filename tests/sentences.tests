@@ -1,54 +1,45 @@
-// A gap between sentences is printed as one space. Here · is a space, and ~ is a no-break space.
+// A gap between sentences is printed as one space.
 
 import ../src/style { Style }
-import ./helpers { convert, listed, typeset }
-
-// Returns what a draft becomes, and then any queries in brackets.
-fn printed(draft: Str, style: Style = Style {}) -> Text {
-  out = convert(draft.replace("·", " ").replace("~", "\u{a0}"), style)
-  book = out.text.replace(" ", "·").replace("\u{a0}", "~")
-  if out.queries.is_empty() { book } else { "{book} [{listed(out.queries)}]" }
-}
-
-fn closed(draft: Str) -> Text { printed(draft) }
+import ./helpers { convert, proofread, typeset }
 
 fn spaced(draft: Str) -> Text {
-  printed(draft, Style { dashes: :spaced_en, ellipses: :spaced_dots })
+  proofread(draft, Style { dashes: :spaced_en, ellipses: :spaced_dots })
 }
 
-expect closed("It·rained.··We·stayed·in!···Why?··Note:··Mr.··Lee·knew.")
-  == "It·rained.·We·stayed·in!·Why?·Note:·Mr.·Lee·knew."
+expect proofread("It rained.··We stayed in!···Why?··Note:··Mr.··Lee knew.")
+  == "It rained. We stayed in! Why? Note: Mr. Lee knew. []"
 
-expect closed(`"Go."··He·went.··(He·did.)··*Never!*··So.`)
-  == "“Go.”·He·went.·(He·did.)·*Never!*·So."
+expect proofread(`"Go."··He went.··(He did.)··*Never!*··So.`)
+  == "“Go.” He went. (He did.) *Never!* So. []"
 
-test closed {
-  `'Go.\>'··He·went.`               => "“Go.”·He·went."
-  "“Go.”··He·went."                 => "“Go.”·He·went."
-  "Wait...··Then·go."               => "Wait…·Then·go."
-  "Wait…··Then·go."                 => "Wait…·Then·go."
-  "Stop.··--··Go."                  => "Stop.—Go."
-  `It·rained.··"Come·in.`           => "It·rained.·“Come·in. [unclosed_speech 1:13]"
-  "'So.··'spect·so.'"               => "“So.·’spect·so.” [doubtful_apostrophe 1:7]"
-  "Go.··Now.··\n··Here,··then··go." => "Go.·Now.··\n··Here,··then··go."
-  `[_"'Go?'"_]··So`                 => "[_“‘Go?’”_]·So"
-  `12·in.\#"··So`                   => "12·in.\u{2033}·So"
-  `“Go.\”··So`                      => `“Go.\”··So`
-  `Go.··{a.··b}··c.··d`             => `Go.·{a.··b}··c.·d`
-  "Mr.··----··left.··-5"            => "Mr.·——··left.·-5"
-  "It·ended.··.·.·.··Then"          => "It·ended.·…·Then"
-  "Wait...··.··So.··.45"            => "Wait…·.·So.·.45"
-  "Go.··So.\n-·a.··'Dogs'"          => "Go.·So.\n-·a.·“Dogs” [doubtful_quote 2:12, split_pause 2:1]"
+test proofread {
+  `'Go.\>'··He went.`              => "“Go.” He went. []"
+  "“Go.”··He went."                => "“Go.” He went. []"
+  "Wait...··Then go."              => "Wait… Then go. []"
+  "Wait…··Then go."                => "Wait… Then go. []"
+  "Stop.··--··Go."                 => "Stop.—Go. []"
+  `It rained.··"Come in.`          => "It rained. “Come in. [unclosed_speech 1:13]"
+  "'So.··'spect so.'"              => "“So. ’spect so.” [doubtful_apostrophe 1:7]"
+  "Go.··Now.··↵··Here,··then··go." => "Go. Now.··↵··Here,··then··go. []"
+  `[_"'Go?'"_]··So`                => "[_“‘Go?’”_] So []"
+  `12 in.\#"··So`                  => "12 in.\u{2033} So []"
+  `“Go.\”··So`                     => `“Go.\”··So []`
+  `Go.··{a.··b}··c.··d`            => `Go. {a.··b}··c. d []`
+  "Mr.··----··left.··-5"           => "Mr. ——··left. -5 []"
+  "It ended.··. . .··Then"         => "It ended. … Then []"
+  "Wait...··.··So.··.45"           => "Wait… . So. .45 []"
+  "Go.··So.↵- a.··'Dogs'"          => "Go. So.↵- a. “Dogs” [doubtful_quote 2:12, split_pause 2:1]"
 }
 
 test spaced {
-  "Stop.··--··Go."         => "Stop.·–·Go."
-  "Wait...··Then·go."      => "Wait~.~.~.·Then·go."
-  "Wait~.~.~.··Then·go."   => "Wait~.~.~.·Then·go."
-  "It·ended.··.·.·.··Then" => "It·ended.·.~.~.·Then"
+  "Stop.··--··Go."         => "Stop. – Go. []"
+  "Wait...··Then go."      => "Wait~.~.~. Then go. []"
+  "Wait~.~.~.··Then go."   => "Wait~.~.~. Then go. []"
+  "It ended.··. . .··Then" => "It ended. .~.~. Then []"
 }
 
-expect printed("Stop.··--··Go.", Style { dashes: :spaced_en }) == "Stop.·–·Go."
+expect proofread("Stop.··--··Go.", Style { dashes: :spaced_en }) == "Stop. – Go. []"
 
 test "other spaces stay as they are" {
   draft = each(
@@ -58,32 +49,33 @@ test "other spaces stay as they are" {
     "Go.··~Now.",
     "Go.··\u{feff}Now.",
     "Go.··",
-    "Go.··\r\nNow.",
-    "Go.\n··Now.",
+    "Go.··\r↵Now.",
+    "Go.↵··Now.",
     "Go;··(now)··“so”··on",
-    "Go.·)··Now.",
+    "Go. )··Now.",
     "Go.—··Now.",
-    "12·in.\u{2033}··So.′··So",
+    "12 in.\u{2033}··So.′··So",
     `{Go.}··Now.}··So`,
   )
-  expect closed(draft) == draft and spaced(draft) == draft
+  expect proofread(draft) == "{draft} []" and spaced(draft) == "{draft} []"
 }
 
 test "a gap stays if closing it would print dots that a second run takes for an ellipsis" {
   (draft, with_one_character, with_spaced_dots) = each(
-    ("so.··.", "so.·.", "so.·."),
-    ("so.··.·.", "so.··.·.", "so.··.·."),
-    ("so.·.···.", "so.·.···.", "so.·.···."),
-    ("so.··.··.··On", "so.··.··.·On", "so.··.··.·On"),
-    ("so.··.··...", "so.·.·…", "so.·.··.~.~."),
-    ("so.·.··...", "so.·.·…", "so.·.··.~.~."),
-    ("so.·.··....", "so.·.··.…", "so.·.··.~.~.~."),
-    ("so.··.·...", "so.·.·…", "so.··.·.~.~."),
-    ("so...··.·.", "so…·.·.", "so~.~.~.··.·."),
+    ("so.··.", "so. .", "so. ."),
+    ("so.··. .", "so.··. .", "so.··. ."),
+    ("so. .···.", "so. .···.", "so. .···."),
+    ("so.··.··.··On", "so.··.··. On", "so.··.··. On"),
+    ("so.··.··...", "so. . …", "so. .··.~.~."),
+    ("so. .··...", "so. . …", "so. .··.~.~."),
+    ("so. .··....", "so. .··.…", "so. .··.~.~.~."),
+    ("so.··. ...", "so. . …", "so.··. .~.~."),
+    ("so...··. .", "so… . .", "so~.~.~.··. ."),
   )
-  expect closed(draft) == with_one_character and spaced(draft) == with_spaced_dots
+  expect proofread(draft) == "{with_one_character} []"
+  expect spaced(draft) == "{with_spaced_dots} []"
   for book in [with_one_character, with_spaced_dots] {
-    expect closed(book) == book and spaced(book) == book
+    expect proofread(book) == "{book} []" and spaced(book) == "{book} []"
   }
 }
 
@@ -147,14 +139,15 @@ test "a wider gap gives the same book, and moves only the queries on its line" (
   expect wide == narrow
 }
 
-test closed {
-  `"I·was--"··He·stopped.` => "“I·was—”·He·stopped."
-  "“I·was—”··He·stopped."  => "“I·was—”·He·stopped."
-  `"I·was-"··He`           => "“I·was-”··He"
-  "I·was—··He"             => "I·was—··He"
+test proofread {
+  `"I was--"··He stopped.` => "“I was—” He stopped. []"
+  "“I was—”··He stopped."  => "“I was—” He stopped. []"
+  `"I was-"··He`           => "“I was-”··He []"
+  "I was—··He"             => "I was—··He []"
 }
 
-expect printed(`"I·was--"··He·stopped.`, Style { dashes: :spaced_en }) == "“I·was·–”·He·stopped."
+expect proofread(`"I was--"··He stopped.`, Style { dashes: :spaced_en })
+  == "“I was –” He stopped. []"
 
 test "a dash ends a sentence if a closing mark follows it, however it's typed" (
   pieces: List<Piece>,
@@ -180,18 +173,18 @@ test "a dash ends a sentence if a closing mark follows it, however it's typed" (
   }
 }
 
-test closed {
-  "so.··.··."          => "so.··.··."
-  "So.··.··.··.··Then" => "So.··.··.··.·Then"
-  "ended.··.·.·.·Then" => "ended.·…·Then"
+test proofread {
+  "so.··.··."          => "so.··.··. []"
+  "So.··.··.··.··Then" => "So.··.··.··. Then []"
+  "ended.··. . . Then" => "ended. … Then []"
 }
 
 table Dots         | typed: Str | one_character: Str | spaced: Str | loose_dots: Int {
   one              | "."        | "."                | "."         | 1
   two              | ".."       | ".."               | ".."        | 2
-  two_spaced       | ".·."      | ".·."              | ".·."       | 2
+  two_spaced       | ". ."      | ". ."              | ". ."       | 2
   ellipsis         | "..."      | "…"                | ".~.~."     | 0
-  spaced_ellipsis  | ".·.·."    | "…"                | ".~.~."     | 0
+  spaced_ellipsis  | ". . ."    | "…"                | ".~.~."     | 0
   four             | "...."     | ".…"               | ".~.~.~."   | 0
   printed_ellipsis | ".~.~."    | ".~.~."            | ".~.~."     | 0
   question         | "?"        | "?"                | "?"         | 0
@@ -210,12 +203,12 @@ test "gaps stay among three dots that aren't in an ellipsis, and are closed else
       and not after.is_empty()
       and (before + after).sum(other => other.loose_dots) >= 3
     next = if has_spaced_dots { piece.spaced } else { piece.one_character }
-    would_join = "{book.last_bytes(4)}·{next}".contains(".·.·.")
+    would_join = "{book.last_bytes(3)} {next}".contains(". . .")
     gap = if is_wider { "···" } else { "··" }
     draft.add(gap + piece.typed)
-    book.add((if is_among_dots or would_join { gap } else { "·" }) + next)
+    book.add((if is_among_dots or would_join { gap } else { " " }) + next)
   }
 
-  expect (if has_spaced_dots { spaced(draft) } else { closed(draft) }) == book
-  expect closed(book) == book and spaced(book) == book
+  expect (if has_spaced_dots { spaced(draft) } else { proofread(draft) }) == "{book} []"
+  expect proofread(book) == "{book} []" and spaced(book) == "{book} []"
 }

@@ -2,29 +2,25 @@
 
 import ../src/queries { Query }
 import ../src/style { Style }
-import ./helpers { convert, end_of, proofread, typeset }
+import ./helpers { convert, end_of, proofread, shown, typeset }
 
-fn dots(draft: Str) -> Text { proofread(draft) }
-
-fn hyphen(draft: Str) -> Text { proofread(draft) }
-
-test dots {
-  "\"I thought . .\n. never mind.\"" => "“I thought . .\n. never mind.” [split_pause 2:1]"
-  "It ended. . .\n  . Then"          => "It ended…\n  . Then [split_pause 2:3]"
-  "It ended.\n. . . Then"            => "It ended.\n… Then []"
-  "It ended.\n.45 shells lay there." => "It ended.\n.45 shells lay there. []"
-  "\{Well . .\n. no.}"               => "\{Well . .\n. no.} []"
+test proofread {
+  "\"I thought . .↵. never mind.\"" => "“I thought . .↵. never mind.” [split_pause 2:1]"
+  "It ended. . .↵··. Then"          => "It ended…↵··. Then [split_pause 2:3]"
+  "It ended.↵. . . Then"            => "It ended.↵… Then []"
+  "It ended.↵.45 shells lay there." => "It ended.↵.45 shells lay there. []"
+  "\{Well . .↵. no.}"               => "\{Well . .↵. no.} []"
 }
 
-test hyphen {
-  "He ran\n- or walked - home."   => "He ran\n- or walked—home. [split_pause 2:1]"
-  "He ran\r\n- or walked - home." => "He ran\r\n- or walked—home. [split_pause 2:1]"
-  "Buy:\n- eggs"                  => "Buy:\n- eggs []"
-  "Buy\n- eggs\n- milk"           => "Buy\n- eggs\n- milk []"
+test proofread {
+  "He ran↵- or walked - home."   => "He ran↵- or walked—home. [split_pause 2:1]"
+  "He ran\r↵- or walked - home." => "He ran\r↵- or walked—home. [split_pause 2:1]"
+  "Buy:↵- eggs"                  => "Buy:↵- eggs []"
+  "Buy↵- eggs↵- milk"            => "Buy↵- eggs↵- milk []"
 }
 
-expect proofread("He ran\n- or walked - home.", Style { paragraphs: :every_line })
-  == "He ran\n- or walked—home. []"
+expect proofread("He ran↵- or walked - home.", Style { paragraphs: :every_line })
+  == "He ran↵- or walked—home. []"
 
 // A wrap may come at any space in one of these, or before it.
 table Phrase      | typed: Str {
@@ -114,5 +110,5 @@ test "an ellipsis that's printed at the start of a line isn't queried in a secon
   style = Style { ellipses: each(:one_character, :spaced_dots) }
   (typed, rest) = (each("...", ". . .", "....", ". . . ."), each("", "Then", " Then"))
   book = typeset("It ended.\n{typed}{rest}", style)
-  expect proofread(book, style) == "{book} []"
+  expect proofread(book, style) == "{shown(book)} []"
 }
