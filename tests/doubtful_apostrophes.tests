@@ -4,26 +4,37 @@ import ../src/queries { Position }
 import ../src/style { QuoteStyle, Style }
 import ./helpers { convert, end_of, proofread }
 
-expect proofread(`'Come in, he said, 'and sit down.'`)
-  == "“Come in, he said, ’and sit down.” [doubtful_apostrophe 1:20]"
-
-expect proofread(`'Come in, he said, \<'and sit down.'`)
-  == "“Come in, he said, “and sit down.” [unclosed_speech 1:1]"
-
-expect proofread(`'Listen, Martin'--she took his arm--'you must go.'`)
-  == "“Listen, Martin’—she took his arm—’you must go.” [doubtful_apostrophe 1:37]"
-
-expect proofread(`'Listen, Martin\>'--she took his arm--\<'you must go.'`)
-  == "“Listen, Martin”—she took his arm—“you must go.” []"
-
-expect proofread(`'Well, 'spect so.'`) == "“Well, ’spect so.” [doubtful_apostrophe 1:8]"
-expect proofread(`'Well, 'spect so.'`, elisions: "'spect goin'") == "“Well, ’spect so.” []"
-
 test proofread {
-  `'Well, 'e said so.'` => "“Well, ’e said so.” []"
-  `'I 'spect so.'`      => "“I ’spect so.” []"
-  `"Well, 'spect so."`  => "“Well, ’spect so.” []"
-  `'Well, \'spect so.'` => "“Well, ’spect so.” []"
+  // Where a speech could resume.
+  `'Come in, he said, 'and sit down.'`                     => "“Come in, he said, ’and sit down.” [doubtful_apostrophe 1:20]"
+  `'Come in, he said, \<'and sit down.'`                   => "“Come in, he said, “and sit down.” [unclosed_speech 1:1]"
+  `'Listen, Martin'--she took his arm--'you must go.'`     => "“Listen, Martin’—she took his arm—’you must go.” [doubtful_apostrophe 1:37]"
+  `'Listen, Martin\>'--she took his arm--\<'you must go.'` => "“Listen, Martin”—she took his arm—“you must go.” []"
+  `'Well, 'spect so.'`                                     => "“Well, ’spect so.” [doubtful_apostrophe 1:8]"
+  `'Well, 'e said so.'`                                    => "“Well, ’e said so.” []"
+  `'I 'spect so.'`                                         => "“I ’spect so.” []"
+  `"Well, 'spect so."`                                     => "“Well, ’spect so.” []"
+  `'Well, \'spect so.'`                                    => "“Well, ’spect so.” []"
+  // Where a speech could end.
+  `'Hello, Kevin', she said.¶'Hello', he said.`            => "“Hello, Kevin’, she said.¶“Hello”, he said. [doubtful_apostrophe 1:14]"
+  `'Hello, Kevin', she said.`                              => "“Hello, Kevin’, she said. [doubtful_apostrophe 1:14, unclosed_speech 1:1]"
+  `'Hello, Kevin\>', she said.¶'Hello', he said.`          => "“Hello, Kevin”, she said.¶“Hello”, he said. []"
+  `'I'm goin', Ma,' he said.`                              => "“I’m goin’, Ma,” he said. []"
+  `'The boys' hats were gone.¶'So I went.'`                => "“The boys’ hats were gone.¶“So I went.” []"
+  `'I was goin', and he knew.¶'So I went.'`                => "“I was goin’, and he knew.¶“So I went.” [doubtful_apostrophe 1:12]"
+}
+
+test "a listed word isn't queried" {
+  expect proofread(`'Well, 'spect so.'`, elisions: "'spect goin'") == "“Well, ’spect so.” []"
+  expect proofread(`'I was goin', and he knew.¶'So I went.'`, elisions: "'spect goin'")
+    == "“I was goin’, and he knew.¶“So I went.” []"
+}
+
+test "a line's last mark is a doubtful quote, but a paragraph's is a doubtful apostrophe" {
+  draft = "'Hello, Kevin'↵'Hi,' he said."
+  expect proofread(draft) == "“Hello, Kevin”↵“Hi,” he said. [doubtful_quote 1:14]"
+  expect proofread(draft, Style { paragraphs: :every_line })
+    == "“Hello, Kevin’↵“Hi,” he said. [doubtful_apostrophe 1:14]"
 }
 
 // Returns the places of a draft's doubtful apostrophes.
@@ -115,25 +126,6 @@ test "just the unknown words where a speech could resume are queried" (
 test "an apostrophe isn't queried unless the speech just around it is single" {
   (start, end) = each(("So", "."), (`"So`, `."`), (`'Say, "So`, `."'`), ("'Go.' So", "."))
   expect doubts("{start}{each(Lead.all).typed}{each(Dropped.all).typed} so{end}") == []
-}
-
-test proofread {
-  `'Hello, Kevin', she said.¶'Hello', he said.`   => "“Hello, Kevin’, she said.¶“Hello”, he said. [doubtful_apostrophe 1:14]"
-  `'Hello, Kevin', she said.`                     => "“Hello, Kevin’, she said. [doubtful_apostrophe 1:14, unclosed_speech 1:1]"
-  `'Hello, Kevin\>', she said.¶'Hello', he said.` => "“Hello, Kevin”, she said.¶“Hello”, he said. []"
-  `'I'm goin', Ma,' he said.`                     => "“I’m goin’, Ma,” he said. []"
-  `'The boys' hats were gone.¶'So I went.'`       => "“The boys’ hats were gone.¶“So I went.” []"
-  `'I was goin', and he knew.¶'So I went.'`       => "“I was goin’, and he knew.¶“So I went.” [doubtful_apostrophe 1:12]"
-}
-
-expect proofread(`'I was goin', and he knew.¶'So I went.'`, elisions: "'spect goin'")
-  == "“I was goin’, and he knew.¶“So I went.” []"
-
-test "a line's last mark is a doubtful quote, but a paragraph's is a doubtful apostrophe" {
-  draft = "'Hello, Kevin'↵'Hi,' he said."
-  expect proofread(draft) == "“Hello, Kevin”↵“Hi,” he said. [doubtful_quote 1:14]"
-  expect proofread(draft, Style { paragraphs: :every_line })
-    == "“Hello, Kevin’↵“Hi,” he said. [doubtful_apostrophe 1:14]"
 }
 
 test "a speech that ends at a word gets a closing quote or a query, though another speaker is next" {

@@ -4,15 +4,21 @@ import ../src/style { Style }
 import ./helpers { convert, in_any_markup, listed, proofread }
 
 test proofread {
-  `'We went to the Joneses' for tea.` => "“We went to the Joneses” for tea. [doubtful_quote 1:24]"
-  `'I'm goin' home, he said. 'Bye.'`  => "“I’m goin” home, he said. “Bye.” [doubtful_quote 1:10]"
-  `In '49 we stayed at the Joneses'.` => "In “49 we stayed at the Joneses”. [doubtful_quote 1:32]"
-  `"Tell 'Arry I'm comin'."`          => "“Tell ‘Arry I’m comin’.” [doubtful_quote 1:22]"
-  `He called them 'friends' once.`    => "He called them “friends” once. [doubtful_quote 1:24]"
-  `He called them ‘friends’ once.`    => "He called them ‘friends’ once. []"
-  `He called them "friends" once.`    => "He called them “friends” once. []"
-  `He said 'yes' twice.`              => "He said “yes” twice. []"
-  `'I saw the boys' hats,' he said.`  => "“I saw the boys’ hats,” he said. []"
+  // After a word.
+  `'We went to the Joneses' for tea.`                   => "“We went to the Joneses” for tea. [doubtful_quote 1:24]"
+  `'I'm goin' home, he said. 'Bye.'`                    => "“I’m goin” home, he said. “Bye.” [doubtful_quote 1:10]"
+  `In '49 we stayed at the Joneses'.`                   => "In “49 we stayed at the Joneses”. [doubtful_quote 1:32]"
+  `"Tell 'Arry I'm comin'."`                            => "“Tell ‘Arry I’m comin’.” [doubtful_quote 1:22]"
+  `He called them 'friends' once.`                      => "He called them “friends” once. [doubtful_quote 1:24]"
+  `He called them ‘friends’ once.`                      => "He called them ‘friends’ once. []"
+  `He called them "friends" once.`                      => "He called them “friends” once. []"
+  `He said 'yes' twice.`                                => "He said “yes” twice. []"
+  `'I saw the boys' hats,' he said.`                    => "“I saw the boys’ hats,” he said. []"
+  // After a number.
+  `"Come in, he said. He was 5'10" tall. "Sit down."`   => "“Come in, he said. He was 5′10” tall. “Sit down.” [doubtful_quote 1:31]"
+  `"Come in, he said. He was 5'10\#" tall. "Sit down."` => "“Come in, he said. He was 5′10\u{2033} tall. “Sit down.” [unclosed_speech 1:1]"
+  `"He is 5'10" tall," she said. "Sit down."`           => "“He is 5′10\u{2033} tall,” she said. “Sit down.” []"
+  `He wrote "Room 12" on it. "No."`                     => "He wrote “Room 12” on it. “No.” []"
 }
 
 expect proofread(`"Tell 'Arry I'm comin'."`, elisions: "'Arry") == "“Tell ’Arry I’m comin’.” []"
@@ -63,13 +69,6 @@ test "a closing quote isn't queried after a whole word, punctuation or a space" 
   for phrase in in_any_markup(end) + ["boys.", "goin!", "boys--", "(boys)", "boys ", `boys {}`] {
     expect convert("The 'Good {phrase}', he said.").queries == []
   }
-}
-
-test proofread {
-  `"Come in, he said. He was 5'10" tall. "Sit down."`   => "“Come in, he said. He was 5′10” tall. “Sit down.” [doubtful_quote 1:31]"
-  `"Come in, he said. He was 5'10\#" tall. "Sit down."` => "“Come in, he said. He was 5′10\u{2033} tall. “Sit down.” [unclosed_speech 1:1]"
-  `"He is 5'10" tall," she said. "Sit down."`           => "“He is 5′10\u{2033} tall,” she said. “Sit down.” []"
-  `He wrote "Room 12" on it. "No."`                     => "He wrote “Room 12” on it. “No.” []"
 }
 
 // A # stands for the measure's last mark.

@@ -1,3 +1,6 @@
+// The queries about speech and verbatim passages that have no end or no start, and the order of all
+// the queries. The other kinds are tested with their own subjects.
+
 import ./helpers { proofread }
 
 test proofread {
@@ -13,14 +16,6 @@ test proofread {
   "é...\r↵\r↵and\r↵é--é \"Go.\r↵\r↵He went." => "é…\r↵\r↵and\r↵é—é “Go.\r↵\r↵He went. [unclosed_speech 4:6]"
   "\{a} \{b¶\{c} \"d"                        => "\{a} \{b¶\{c} \"d [unclosed_verbatim 1:5]"
   "\"One.↵\u{c}↵\"Two.\""                    => "“One.↵\u{c}↵“Two.” []"
-  "So.↵..then"                               => "So.↵..then [split_pause 2:1]"
-  "So . .↵. .45"                             => "So . .↵. .45 [split_pause 2:1]"
-  "So . .↵. ...then"                         => "So . .↵. …then [split_pause 2:1]"
-  "So.↵.. . then"                            => "So.↵.. . then []"
-  "He ran↵-↵home"                            => "He ran↵-↵home [split_pause 2:1]"
-  "One↵- - -↵Two"                            => "One↵- - -↵Two []"
-  "- eggs↵- milk"                            => "- eggs↵- milk []"
-  "He said↵-\"Go.\""                         => "He said↵-“Go.” []"
 }
 
 test "a paragraph's queries come in a fixed order" {

@@ -7,29 +7,36 @@ fn spaced(draft: Str) -> Text {
   proofread(draft, Style { dashes: :spaced_en, ellipses: :spaced_dots })
 }
 
-expect proofread("It rained.··We stayed in!···Why?··Note:··Mr.··Lee knew.")
-  == "It rained. We stayed in! Why? Note: Mr. Lee knew. []"
-
-expect proofread(`"Go."··He went.··(He did.)··*Never!*··So.`)
-  == "“Go.” He went. (He did.) *Never!* So. []"
-
 test proofread {
-  `'Go.\>'··He went.`              => "“Go.” He went. []"
-  "“Go.”··He went."                => "“Go.” He went. []"
-  "Wait...··Then go."              => "Wait… Then go. []"
-  "Wait…··Then go."                => "Wait… Then go. []"
-  "Stop.··--··Go."                 => "Stop.—Go. []"
-  `It rained.··"Come in.`          => "It rained. “Come in. [unclosed_speech 1:13]"
-  "'So.··'spect so.'"              => "“So. ’spect so.” [doubtful_apostrophe 1:7]"
-  "Go.··Now.··↵··Here,··then··go." => "Go. Now.··↵··Here,··then··go. []"
-  `[_"'Go?'"_]··So`                => "[_“‘Go?’”_] So []"
-  `12 in.\#"··So`                  => "12 in.\u{2033} So []"
-  `“Go.\”··So`                     => `“Go.\”··So []`
-  `Go.··{a.··b}··c.··d`            => `Go. {a.··b}··c. d []`
-  "Mr.··----··left.··-5"           => "Mr. ——··left. -5 []"
-  "It ended.··. . .··Then"         => "It ended. … Then []"
-  "Wait...··.··So.··.45"           => "Wait… . So. .45 []"
-  "Go.··So.↵- a.··'Dogs'"          => "Go. So.↵- a. “Dogs” [doubtful_quote 2:12, split_pause 2:1]"
+  // After a stop, and any closing marks.
+  "It rained.··We stayed in!···Why?··Note:··Mr.··Lee knew." => "It rained. We stayed in! Why? Note: Mr. Lee knew. []"
+  `"Go."··He went.··(He did.)··*Never!*··So.` => "“Go.” He went. (He did.) *Never!* So. []"
+  `'Go.\>'··He went.`                         => "“Go.” He went. []"
+  "“Go.”··He went."                           => "“Go.” He went. []"
+  "Go.··Now.··↵··Here,··then··go."            => "Go. Now.··↵··Here,··then··go. []"
+  `[_"'Go?'"_]··So`                           => "[_“‘Go?’”_] So []"
+  `12 in.\#"··So`                             => "12 in.\u{2033} So []"
+  `“Go.\”··So`                                => `“Go.\”··So []`
+  `Go.··{a.··b}··c.··d`                       => `Go. {a.··b}··c. d []`
+  // Beside a dash.
+  "Stop.··--··Go."                            => "Stop.—Go. []"
+  "Mr.··----··left.··-5"                      => "Mr. ——··left. -5 []"
+  `"I was--"··He stopped.`                    => "“I was—” He stopped. []"
+  "“I was—”··He stopped."                     => "“I was—” He stopped. []"
+  `"I was-"··He`                              => "“I was-”··He []"
+  "I was—··He"                                => "I was—··He []"
+  // Beside an ellipsis, or among dots.
+  "Wait...··Then go."                         => "Wait… Then go. []"
+  "Wait…··Then go."                           => "Wait… Then go. []"
+  "It ended.··. . .··Then"                    => "It ended. … Then []"
+  "Wait...··.··So.··.45"                      => "Wait… . So. .45 []"
+  "ended.··. . . Then"                        => "ended. … Then []"
+  "so.··.··."                                 => "so.··.··. []"
+  "So.··.··.··.··Then"                        => "So.··.··.··. Then []"
+  // A column counts every space of the draft.
+  `It rained.··"Come in.`                     => "It rained. “Come in. [unclosed_speech 1:13]"
+  "'So.··'spect so.'"                         => "“So. ’spect so.” [doubtful_apostrophe 1:7]"
+  "Go.··So.↵- a.··'Dogs'"                     => "Go. So.↵- a. “Dogs” [doubtful_quote 2:12, split_pause 2:1]"
 }
 
 test spaced {
@@ -40,6 +47,9 @@ test spaced {
 }
 
 expect proofread("Stop.··--··Go.", Style { dashes: :spaced_en }) == "Stop. – Go. []"
+
+expect proofread(`"I was--"··He stopped.`, Style { dashes: :spaced_en })
+  == "“I was –” He stopped. []"
 
 test "other spaces stay as they are" {
   draft = each(
@@ -58,25 +68,6 @@ test "other spaces stay as they are" {
     `{Go.}··Now.}··So`,
   )
   expect proofread(draft) == "{draft} []" and spaced(draft) == "{draft} []"
-}
-
-test "a gap stays if closing it would print dots that a second run takes for an ellipsis" {
-  (draft, with_one_character, with_spaced_dots) = each(
-    ("so.··.", "so. .", "so. ."),
-    ("so.··. .", "so.··. .", "so.··. ."),
-    ("so. .···.", "so. .···.", "so. .···."),
-    ("so.··.··.··On", "so.··.··. On", "so.··.··. On"),
-    ("so.··.··...", "so. . …", "so. .··.~.~."),
-    ("so. .··...", "so. . …", "so. .··.~.~."),
-    ("so. .··....", "so. .··.…", "so. .··.~.~.~."),
-    ("so.··. ...", "so. . …", "so.··. .~.~."),
-    ("so...··. .", "so… . .", "so~.~.~.··. ."),
-  )
-  expect proofread(draft) == "{with_one_character} []"
-  expect spaced(draft) == "{with_spaced_dots} []"
-  for book in [with_one_character, with_spaced_dots] {
-    expect proofread(book) == "{book} []" and spaced(book) == "{book} []"
-  }
 }
 
 // No dot here is next to another, so a draft made of these has no pause.
@@ -139,16 +130,6 @@ test "a wider gap gives the same book, and moves only the queries on its line" (
   expect wide == narrow
 }
 
-test proofread {
-  `"I was--"··He stopped.` => "“I was—” He stopped. []"
-  "“I was—”··He stopped."  => "“I was—” He stopped. []"
-  `"I was-"··He`           => "“I was-”··He []"
-  "I was—··He"             => "I was—··He []"
-}
-
-expect proofread(`"I was--"··He stopped.`, Style { dashes: :spaced_en })
-  == "“I was –” He stopped. []"
-
 test "a dash ends a sentence if a closing mark follows it, however it's typed" (
   pieces: List<Piece>,
   style: Style,
@@ -173,10 +154,28 @@ test "a dash ends a sentence if a closing mark follows it, however it's typed" (
   }
 }
 
-test proofread {
-  "so.··.··."          => "so.··.··. []"
-  "So.··.··.··.··Then" => "So.··.··.··. Then []"
-  "ended.··. . . Then" => "ended. … Then []"
+// Expects a book in each style of ellipsis, and that a second run in either style leaves it alone.
+fn expect_books(draft: Str, with_one_character: Str, with_spaced_dots: Str) {
+  expect proofread(draft) == "{with_one_character} []"
+  expect spaced(draft) == "{with_spaced_dots} []"
+  for book in [with_one_character, with_spaced_dots] {
+    expect proofread(book) == "{book} []" and spaced(book) == "{book} []"
+  }
+}
+
+test "a gap stays among three loose dots, but not between two" {
+  expect_books("so.··.", "so. .", "so. .")
+  expect_books("so.··. .", "so.··. .", "so.··. .")
+  expect_books("so. .···.", "so. .···.", "so. .···.")
+  expect_books("so.··.··.··On", "so.··.··. On", "so.··.··. On")
+}
+
+test "a gap beside an ellipsis stays if closing it would print what a second run takes for one" {
+  expect_books("so.··.··...", "so. . …", "so. .··.~.~.")
+  expect_books("so. .··...", "so. . …", "so. .··.~.~.")
+  expect_books("so. .··....", "so. .··.…", "so. .··.~.~.~.")
+  expect_books("so.··. ...", "so. . …", "so.··. .~.~.")
+  expect_books("so...··. .", "so… . .", "so~.~.~.··. .")
 }
 
 table Dots         | typed: Str | one_character: Str | spaced: Str | loose_dots: Int {

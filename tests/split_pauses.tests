@@ -5,22 +5,36 @@ import ../src/style { Style }
 import ./helpers { convert, end_of, proofread, shown, typeset }
 
 test proofread {
+  // Dots.
   "\"I thought . .↵. never mind.\"" => "“I thought . .↵. never mind.” [split_pause 2:1]"
   "It ended. . .↵··. Then"          => "It ended…↵··. Then [split_pause 2:3]"
   "It ended.↵. . . Then"            => "It ended.↵… Then []"
   "It ended.↵.45 shells lay there." => "It ended.↵.45 shells lay there. []"
   "\{Well . .↵. no.}"               => "\{Well . .↵. no.} []"
-}
-
-test proofread {
-  "He ran↵- or walked - home."   => "He ran↵- or walked—home. [split_pause 2:1]"
-  "He ran\r↵- or walked - home." => "He ran\r↵- or walked—home. [split_pause 2:1]"
-  "Buy:↵- eggs"                  => "Buy:↵- eggs []"
-  "Buy↵- eggs↵- milk"            => "Buy↵- eggs↵- milk []"
+  "So.↵..then"                      => "So.↵..then [split_pause 2:1]"
+  "So . .↵. .45"                    => "So . .↵. .45 [split_pause 2:1]"
+  "So . .↵. ...then"                => "So . .↵. …then [split_pause 2:1]"
+  "So.↵.. . then"                   => "So.↵.. . then []"
+  // Hyphens.
+  "He ran↵- or walked - home."      => "He ran↵- or walked—home. [split_pause 2:1]"
+  "He ran\r↵- or walked - home."    => "He ran\r↵- or walked—home. [split_pause 2:1]"
+  "Buy:↵- eggs"                     => "Buy:↵- eggs []"
+  "Buy↵- eggs↵- milk"               => "Buy↵- eggs↵- milk []"
+  "He ran↵-↵home"                   => "He ran↵-↵home [split_pause 2:1]"
+  "One↵- - -↵Two"                   => "One↵- - -↵Two []"
+  "- eggs↵- milk"                   => "- eggs↵- milk []"
+  "He said↵-\"Go.\""                => "He said↵-“Go.” []"
 }
 
 expect proofread("He ran↵- or walked - home.", Style { paragraphs: :every_line })
   == "He ran↵- or walked—home. []"
+
+test "an ellipsis that's printed at the start of a line isn't queried in a second run" {
+  style = Style { ellipses: each(:one_character, :spaced_dots) }
+  (typed, rest) = (each("...", ". . .", "....", ". . . ."), each("", "Then", " Then"))
+  book = typeset("It ended.\n{typed}{rest}", style)
+  expect proofread(book, style) == "{shown(book)} []"
+}
 
 // A wrap may come at any space in one of these, or before it.
 table Phrase      | typed: Str {
@@ -104,11 +118,4 @@ test "wherever a paragraph is wrapped, just the broken pauses are queried" (
 
   by_line = Style { ..style, paragraphs: :every_line }
   expect convert(draft, by_line).queries.all(query => query.concern != :split_pause)
-}
-
-test "an ellipsis that's printed at the start of a line isn't queried in a second run" {
-  style = Style { ellipses: each(:one_character, :spaced_dots) }
-  (typed, rest) = (each("...", ". . .", "....", ". . . ."), each("", "Then", " Then"))
-  book = typeset("It ended.\n{typed}{rest}", style)
-  expect proofread(book, style) == "{shown(book)} []"
 }
