@@ -75,10 +75,3 @@
 - Braces mark a passage, `{like "this"}`. They nest, and may span paragraphs. They stay in the result, since a second run would otherwise convert the passage, so the export tool has to drop them before printing.
 - A passage counts as one word of its paragraph, even if it has blank lines. One that never closes runs to the end of the manuscript, which is then held in memory, and gets a query.
 - A `}` that closes nothing is plain text.
-
-**Known limits, without a code or an entry**
-- `'Hard Times' sold well.` at the start of a sentence is taken for a speech that hasn't closed, and isn't queried if the next paragraph begins with a single quote.
-- The quotes in `The 'ad campaigns' ran.` are taken for two apostrophes.
-- A possessive isn't known after a full stop, so `Warner Bros.' lot` looks like a speech's end, and leads to a false query.
-- A listed elision wins even after a digit, so the latitude `51°30'N` gets the apostrophe of `'n` and not a prime.
-- It takes four hyphens to stand for missing letters, so a spaced style prints `d--n` as `d – n`. Sums and web addresses have to be marked verbatim.

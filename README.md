@@ -121,16 +121,7 @@ Any other entry is refused, and so is taking off a word that isn't built in. The
 | `doubtful_apostrophe` | 6 | A straight mark inside single quotes that was taken for an apostrophe, but may be a quote. It begins a word after a dash or punctuation, as in `'Come in, he said, 'and sit down.'` Or it ends a word before one of those or the paragraph's end, in a speech that stays open, as in `'Hello, Kevin', she said.` Dialect gets one too, such as `'Well, 'spect so.'` | If it's an apostrophe, type `\'` or list the word, as in `'spect` or `goin'`. If it closes the speech, type `\>'`. If it opens one, type `\<'`, and then supply the closing quote before it, or code that with `\>` if it was missed |
 
 ## What can be wrong without a query
-Quotes are told from apostrophes by English spelling, and dashes from bullets by the lines around them. A code or an entry corrects a wrong guess about a straight mark.
-- A quotation can close at a clipped word that isn't known (`'Gimme som' more.`), or at a measure that doesn't look like one (`"It was 12" or so.`), which hides a lost closing quote. A measure isn't known with emphasis before its mark (`*5'10*"`), and isn't queried if both marks of the pair are curly.
-- A closing quote can be taken for a prime, as in `"He was 5'10", she said.`, which isn't queried if the next paragraph begins with the same kind of quote.
-- Inside single quotes, an opening quote is taken for an apostrophe with no query if no dash or `,;:.?!` leads up to it (`'Come in, he said 'and sit down.'`), or if emphasis, a bracket or a printed `…` comes just before it. So is one before a two-digit year or a common word that has lost its h (`he said, 'ave a seat.'`).
-- A single closing quote is taken for an apostrophe with no query if a word, emphasis or a bracket comes next, and the speech seems to run on (`'Hello, Kevin' she said.`). So is one whose speech seems to close later in its paragraph, which hides a lost opening quote (`'Hello', he said. Sit down.'`).
-- Quotes can be taken for apostrophes, as in `The 'ad campaigns' ran.` and `the letter 'n'`.
-- A speech that's left open isn't queried if the next paragraph begins with the same kind of quote. That covers a lost closing quote before another speaker, and `'Hard Times' sold well.`
-- `51°30'N` gets an apostrophe and not a prime, unless the list has `-n`, and `d--n` gets a dash.
-- A dash that a wrap has left at a line's start is taken for a bullet after a colon, or if its paragraph has another. The last dot of a split `. . .` is taken for part of the next word if it touches it.
-- A curly mark makes a speech keep its typed kind of quote from that paragraph on. The earlier paragraphs have gone out already in the house style, so such a speech can still open with one kind and close with the other.
+LIMITS.md lists the guesses that are known to go wrong, with a cure for most.
 
 ## What's proved
 These are proved of the bytes that go in and out of `Filter_new`, `Filter_push` and `Filter_finish`, for any manuscript, style, elisions and chunks. Start at proved.stet, and at `keeps_rules` in punctuate.stet.
