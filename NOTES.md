@@ -10,68 +10,69 @@
 7. **A mark that I've coded is printed as I said,** in every style and whatever is around it, unless it begins a listed elision.
 
 ## Other rules
+These are the rules that neither SPEC.md nor README.md gives. LIMITS.md says where they lead to a wrong guess.
+
 **Quotes**
-- The house style chooses between single and double quotes by how deeply the speech is nested, whichever the author typed. One setting keeps the author's choice.
-- A mark that's curly already is never changed, even a wrong one as in `‘tis`, or one in another house's style. A British result can rightly hold `‘Tis` for a typed `"Tis`, so mending those would let a second run change the text.
-- A mark such as the one in `boys'` or `goin'` closes a quotation only if no surer closing mark follows. Of several, the first that doesn't look like a possessive or a dropped letter wins. Those in `rock 'n' roll` and `cup o' tea` never close one, unless a code says so.
-- If only such look-alikes follow a speech that runs to its paragraph's end, the speech stays open.
-- A single mark that closes a quotation gets a "doubtful quote" query if it's straight after a word that ends in s, or looks like `goin'` or `ol'`. Emphasis marks or a closing brace may come between them. There's none after a word that's known to be whole, such as yes, begin or again, or if both marks of the pair are curly. In a speech of several paragraphs, the pair is the two marks of the last one.
-- A straight single mark that's printed as an apostrophe gets one "doubtful apostrophe" query if it could be a quote of the innermost speech or quoted phrase around it. That has to be typed in single quotes, straight or curly. There's none if a code, a listed elision or an entry has settled the mark.
-  - It could open one if it begins a word, and follows a dash, or one of `,;:.?!` and then spaces or a line break. A two-digit year or decade, or a common word that has lost its h, isn't queried.
-  - It could close one if it ends a word, and one of `,;:.?!`, a dash or the paragraph's end comes straight after it. The speech has to be still open when that paragraph ends. Emphasis marks or a closing brace may come between the word and the mark, and spaces between the mark and the paragraph's end.
+- The house style chooses between single and double quotes by how deeply the speech is nested, whichever the author typed.
+- Nested quotes have to alternate between single and double in the draft. A second opening mark of the same kind ends the first speech, with a query. If a mark such as the one in `'ome` comes between them, and the first speech does close later in its paragraph, the second is taken to be inside it.
+- A mark that's curly already is never changed, even a wrong one, and a curly closing quote never opens a speech. A British result can rightly hold `‘Tis` for a typed `"Tis`, so mending such marks would break rule 4.
+- A curly mark makes its pair keep the kind that was typed, along with the quotes that are nested with it. That holds from its paragraph to the speech's end. Earlier paragraphs, and the next speech, have the house style.
+
+**Apostrophes and primes**
+- A listed elision is matched even where a quote was meant, and any run of `*` and `_` may come between its mark and the word, as in `'*Tis*`. Its accents have to be encoded as they are in the list.
+- A mark before an unlisted lower-case word, as in `'is hat`, is an apostrophe if nothing closes it, unless it stands where a speech could begin. One before a capital, as in `'Arry`, has to be listed or coded.
+- A mark before a two-digit year or a common word that has lost its h, as in `'49` and `'ome`, is an apostrophe wherever it stands, unless it's closed by a mark that isn't a look-alike. The words are in src/words.stet.
+- After a digit or a fraction, a mark that closes nothing is a prime, except in a word such as `1990's`.
+- A *look-alike* is the mark of a possessive, a dropped letter or a plain measure, as in `boys'`, `goin'`, `5'10"`, `a 12" record` and `6' tall`. It closes a quotation only if no surer closing mark follows. Of several marks that could, the first that isn't a look-alike wins. If only look-alikes follow a speech that runs to its paragraph's end, the speech stays open.
+- The marks in `rock 'n' roll` and `cup o' tea` never close a quotation, unless a code says so. With `-n` listed, `'n'` is judged like any other quoted letter, so in `rock 'n' roll` it gets a doubtful quote query.
+
+**Doubtful marks**
+- A doubtful mark gets one query, and none if a code or the list has settled it. Emphasis marks or a closing brace may come between a word and the mark that ends it.
+- A closing quote is doubtful if it's a plain measure's, or if it's single and follows a word that ends in s or looks like `goin'` or `ol'`. It isn't after a word that's known to be whole, such as yes, begin or again, or if both marks of the pair are curly. In a speech of several paragraphs, the pair is the two marks of the last one.
+- A straight single mark that's printed as an apostrophe is doubtful if it could be a quote of the innermost speech or quoted phrase around it. That has to be typed in single quotes, straight or curly.
+  - It could open one if it begins a word, and follows a dash, or one of `,;:.?!` and then spaces or a line break. A two-digit year or decade, or a common word that has lost its h, doesn't count.
+  - It could close one if it ends a word, and one of `,;:.?!`, a dash or the paragraph's end comes straight after it. Spaces may come before the paragraph's end, and the speech has to be still open there.
   - The dash may be typed or printed, and spaces may come between it and the mark. So may a line break, if the dash is first. A bullet or a line of only hyphens isn't one.
-- A listed elision is matched as a whole word, in any case, even where a quote was meant, as in `the letter 'n'`. Any run of `*` and `_` may come between the mark and the word, as in `'*Tis*`. Its accents have to be encoded as they are in the list.
-- An unlisted one before a lower-case word, as in `'is hat`, is an apostrophe if nothing closes it, unless it stands where a speech could begin. One with a capital, as in `'Arry`, has to be listed or coded.
-- One before a two-digit year or a common word that has lost its h, as in `'49` and `'ome`, is an apostrophe wherever it stands, unless it's closed by a mark that doesn't look like a possessive or a dropped letter. The words are in src/words.stet.
-- After a digit or a fraction, a mark that closes nothing is a prime, except in a word such as `1990's`. One that's plainly a measure, as in `5'10"`, `a 12" record` or `6' tall`, is a look-alike, as a possessive is. If it closes a quotation it gets a doubtful quote query, whether it's single or double, unless it's coded or both marks of the pair are curly.
-- Nested quotes have to alternate between single and double in the draft. A second opening mark of the same kind ends the first speech, with a query. If a doubtful mark such as the one in `'ome` comes between them, and the first speech does close later in its paragraph, the second is taken to be inside it.
-- If one mark of a pair is curly already, the pair keeps the kind that was typed, and so do the quotes nested with it in its paragraph.
 
 **Codes**
-- A code goes directly before a straight quote, outside any verbatim passage, and is left out of the result. Any other backslash is plain text, and one backslash doesn't escape another, so `\\'` gives `\’`.
-- `\<` opens a quotation. It reopens a running speech only if nothing but quote marks, emphasis and spaces comes before it in its paragraph.
-- `\>` is a sure closing mark of its typed kind, so it outranks look-alikes before it and is never doubtful. With nothing to close, it keeps its typed kind and is queried as unopened.
-- `\'` is an apostrophe, and `\#` makes a prime or a double prime. These open nothing, close nothing and get no query.
-- A code settles only its own mark. Other marks, dashes and ellipses are judged as if its characters weren't there. Columns count them, and a query points at the quote.
-- A listed elision overrules any code but `\'`, and its mark then gets one "overruled code" query. These come first among a paragraph's queries.
+- A backslash that isn't part of a code is plain text, even in `\"`. One backslash doesn't escape another, so `\\'` gives `\’`.
+- `\>` is a sure closing mark of its typed kind, so it outranks look-alikes before it. With nothing to close, it keeps its typed kind and is queried as unopened.
+- A mark that's coded as an apostrophe or a prime opens nothing, closes nothing and gets no query.
+- Other marks, dashes and ellipses are judged as if a code's characters weren't there.
+- A listed elision overrules any code but `\'`, with one query. A code outranks an entry such as `comin'`, with none.
 
 **The author's list**
-- An entry such as `comin'` or `Bros.'` makes a straight single mark after that spelling an apostrophe, as `\'` would. A code on the mark outranks it, with no query. `'avin'` counts as both `'avin` and `avin'`.
+- A word is a run of letters and digits. So `Briens'` matches in `O'Briens'`, and `t'` matches in `can't'`.
 - The full stop is part of the spelling, so `Bros.'` and `Bros'` are different entries. Emphasis marks may come just before the mark, as in `*Bros.*'`, but not before the full stop, and a brace may not.
-- For any entry, a word is a run of letters and digits. So `Briens'` matches in `O'Briens'`, and `t'` matches in `can't'`.
-- `-cause` or `-'cause` takes a built-in elision off the list, unless another entry adds it. Any other entry that begins with a hyphen is refused, even `-'n'`.
-- With `-n`, `'n'` is judged like any other quoted letter, even in `rock 'n' roll`, where it then gets a doubtful quote query.
 
-**Speech across paragraphs**
-- A speech goes on if the next paragraph begins with its opening mark, and nested ones reopen in order, with or without spaces between their marks. So a forgotten closing quote just before another speaker's paragraph can't be noticed.
-- Once a curly mark has made a speech keep its typed kind in one paragraph, it keeps that kind to its end, and so do the quotes nested in it. Its earlier paragraphs, and the next speech, have the house style.
-- Extra blank lines and wholly verbatim paragraphs don't interrupt a speech. A scene break does.
-- A speech that never ends gets one query, at its first opening mark. A closing quote with no opening one gets a query too, and a curly closing quote never opens a speech.
+**Paragraphs and queries**
 - Lines end with LF or CR LF. A line is blank if it has only spaces of any kind, form feeds or a byte order mark.
+- A speech goes on if the next paragraph begins with its opening mark, and nested ones reopen in order, with or without spaces between their marks. Extra blank lines and wholly verbatim paragraphs don't interrupt a speech, but a scene break does.
+- A speech that never ends gets one query, at its first opening mark, which also gives the line where it last reopened.
+- A column counts every character of the draft, with its codes and spaces. A query about a coded mark points at the quote.
+- A paragraph's queries come in this order: overruled codes, earlier speeches that it doesn't reopen, its own marks that have no partner, doubtful quotes, doubtful apostrophes and split pauses.
 
 **Dashes and ellipses**
-- Two or three hyphens are a dash, and so is one with a space before it and a space, a line break or a closing quote after it. Four or more become `——`, as in `Mr. D——`.
+- Two or three hyphens are a dash, and so is one with a space before it and a space, a tab, a line break, a closing quote or an apostrophe after it. Four or more become `——`, as in `Mr. D——`.
 - Hyphens in words and number ranges, a lone one at the start of a line, and a line of only hyphens are left alone.
 - The style sets the spaces around a dash, but a line keeps its indent.
-- Spaced dots are set apart from the words on either side, but not from the inside of a quote or a bracket.
 - `...` and `. . .` are an ellipsis. Exactly four dots are a full stop and an ellipsis, and more are one ellipsis. A dot between a space and a word, as in `.45` or `.bashrc`, isn't a fourth, unless it ends a spaced row before a capital.
-
-**Spaces between sentences**
-- A gap after the end of a sentence is printed as one space, in every style, with no query. Columns count all of the draft's spaces.
-- A sentence ends with `.`, `?`, `!`, `:` or an ellipsis, and then any number of quote marks, `)`, `]`, `*` and `_`. An abbreviation's full stop counts.
-- A dash ends one too, typed or printed, if at least one of those marks follows it. That includes `----`. A typed dash takes in its spaces first, so `"I was-- "` ends a sentence, but `“I was— ”` doesn't.
-- A straight quote counts with any code, even if `\#` prints it as a prime. A prime that's typed as `′` or `″` doesn't count, and nor does a brace, so the spaces in `{Go.}  Now` stay.
-- A gap is two or more ordinary spaces with more text after them on their line, which may be a verbatim passage. A run that has a tab, any other kind of space or a byte order mark isn't one.
-- Dashes and ellipses are found before any gap is closed. So a dash still takes in the spaces around it, and `ended.  . . . Then` gives `ended. … Then`.
-- Dots with wide spaces aren't an ellipsis. Where three or more dots have nothing but ordinary spaces between them, and none is part of an ellipsis, those spaces stay as typed, as in `so.  .  .` and `so..  .`. Every dot of a typed `....` is part of an ellipsis, and so is a dot that a no-break space ties to another.
-- Beside an ellipsis, a gap also stays if closing it would print `. . .` with ordinary spaces, since rule 4 comes first. Gaps are closed from the left, so with spaced dots `so.  .  ...` keeps only its second.
+- Spaced dots are set apart from the words on either side, but not from the inside of a quote or a bracket.
 
 **Pauses that a wrap has split**
-- These stay as typed, and get one "split pause" query at the first dot or hyphen of a line that isn't its paragraph's first. The line's indent, and blanks at the end of the line before, make no difference.
+- These stay as typed, and get one query at the first dot or hyphen of a line that isn't its paragraph's first. The line's indent, and blanks at the end of the line before, make no difference.
 - One or two dots, spaced or not, are queried if the line before ends with a dot in the draft. A whole ellipsis doesn't count, typed or printed, and nor does a dot that touches the next word, as in `.45`.
 - A lone hyphen is queried if it would be a dash in the middle of a line, even if it's all that its line has. It's a bullet if the line before ends with a colon, or another line of the paragraph begins with such a hyphen outside a verbatim passage. A scene break such as `- - -` is neither.
 
-**Verbatim**
-- Braces mark a passage, `{like "this"}`. They nest, and may span paragraphs. They stay in the result, since a second run would otherwise convert the passage, so the export tool has to drop them before printing.
-- A passage counts as one word of its paragraph, even if it has blank lines. One that never closes runs to the end of the manuscript, which is then held in memory, and gets a query.
-- A `}` that closes nothing is plain text.
+**Gaps between sentences**
+- A *gap* is two or more ordinary spaces with more text after them on their line, which may be a verbatim passage. A run that has a tab, any other kind of space or a byte order mark isn't one. A gap after a sentence is closed to one space in every style, with no query.
+- A sentence ends with `.`, `?`, `!`, `:` or an ellipsis, and then any number of quote marks, `)`, `]`, `*` and `_`. An abbreviation's full stop counts. So does a straight quote that `\#` prints as a prime, but a typed `′` or `″` doesn't, and nor does a brace.
+- A dash ends a sentence too, typed or printed, if at least one of those closing marks follows it. That includes `----`.
+- Dashes and ellipses are found before gaps, and a typed dash takes in its spaces. So `"I was-- "` ends a sentence, but `“I was— ”` doesn't, and `ended.  . . . Then` gives `ended. … Then`.
+- A gap stays in a row of three or more *loose* dots that have only ordinary spaces between them, as in `so.  .  .` and `so..  .`. A dot is loose unless it's part of a typed ellipsis, even one of four dots, or a no-break space ties it to another.
+- Beside an ellipsis, a gap also stays if closing it would print `. . .` with ordinary spaces, since rule 4 comes first. Gaps are closed from the left, so with spaced dots `so.  .  ...` keeps only its second.
+
+**Verbatim passages**
+- Braces nest, and may span paragraphs. A `}` that closes nothing is plain text. They stay in the result, since a second run would otherwise convert the passage, so the caller has to drop them before printing.
+- A passage counts as one word of its paragraph, even if it has blank lines.
+- The filter holds back only the current paragraph. A passage that never closes runs to the end of the manuscript, so all of that is held in memory.
