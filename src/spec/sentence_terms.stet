@@ -143,8 +143,6 @@ pub proof fn only_dots_keep_a_gap(text: [Char], start: Int, end: Int) {
         or has_loose_dot_at(text, spaces_end(text, end + 1))))
 
   spaces_make_a_gap(text, start, end)
-  spacing_step(text, end)
-  if end + 1 < text.size { spacing_step(text, end + 1) }
   if end + 2 < text.size { spacing_step(text, end + 2) }
   if spacing(text[..end + 1]) == :third_dot { third_dot_is_loose(text, end) }
 
