@@ -28,7 +28,7 @@ These are the rules that neither SPEC.md nor README.md gives. LIMITS.md says whe
 
 **Doubtful marks**
 - A doubtful mark gets one query, and none if a code or the list has settled it. Emphasis marks or a closing brace may come between a word and the mark that ends it.
-- A closing quote is doubtful if it's a plain measure's, or if it's single and follows a word that ends in s or looks like `goin'` or `ol'`. It isn't after a word that's known to be whole, such as yes, begin or again, or if both marks of the pair are curly. In a speech of several paragraphs, the pair is the two marks of the last one.
+- A closing quote is doubtful if it's a plain measure's, or if it's single and comes straight after a word that ends in s or looks like `goin'` or `ol'`. It isn't after a word that's known to be whole, such as yes, begin or again, or if both marks of the pair are curly. In a speech of several paragraphs, the pair is the two marks of the last one.
 - A straight single mark that's printed as an apostrophe is doubtful if it could be a quote of the innermost speech or quoted phrase around it. That has to be typed in single quotes, straight or curly.
   - It could open one if it begins a word, and follows a dash, or one of `,;:.?!` and then spaces or a line break. A two-digit year or decade, or a common word that has lost its h, doesn't count.
   - It could close one if it ends a word, and one of `,;:.?!`, a dash or the paragraph's end comes straight after it. Spaces may come before the paragraph's end, and the speech has to be still open there.

@@ -12,6 +12,7 @@ pub data Margin { end: Size, is_whole_line: Bool }
 // Four hyphens stand for the rest of a name, as in "Mr. D----".
 const long_dash_hyphens = 4
 
+// The claims' own statement of `begins_dash`.
 pub spec fn is_typed_dash(text: [Char], at: Int, is_in_margin: Bool) -> Bool {
   is_lone = not is_in_margin
     and has_at(text, at - 1, ' ')

@@ -10,6 +10,7 @@ import ./style { EllipsisStyle }
 
 const no_break_space = '\u{a0}'
 
+// The claims' own statement of what `typed_end` finds.
 pub spec fn is_typed_ellipsis(text: [Char], at: Int) -> Bool {
   tight = has_at(text, at + 1, '.') and has_at(text, at + 2, '.')
   spaced = has_at(text, at + 1, ' ')

@@ -163,7 +163,7 @@ pub fn find(text: [Char], plain: [Char], start: Position, elisions: Elisions) ->
   marks
 }
 
-// Judges the mark at `at`, given the code that was typed before it.
+// Judges the mark at `at`, given the code that was typed before it. It's inline for speed.
 inline fn judge(
   plain: [Char],
   at: Size,

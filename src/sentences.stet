@@ -80,6 +80,7 @@ fn follows_sentence(draft: [Char], at: Size, pause_end: Size?) -> Bool {
 
 fn may_follow_stop(c: Char) -> Bool { chars.is_quote(c) or chars.is_emphasis(c) or c is ')' | ']' }
 
+// Returns true if the gap between `out`, which has been printed, and text[at..] stays as typed.
 pub fn dots_keep_gap(out: [Char], text: [Char], at: Size, style: EllipsisStyle) -> Bool {
   require at <= text.size
 
@@ -89,7 +90,7 @@ pub fn dots_keep_gap(out: [Char], text: [Char], at: Size, style: EllipsisStyle) 
 }
 
 // Returns true if the gap between `out` and text[at..] is in a row of three or more loose dots, as
-// in "so.  .  .". A dot is loose if it isn't part of an ellipsis, typed or printed.
+// in "so.  .  .".
 fn is_among_loose_dots(out: [Char], text: [Char], at: Size) -> Bool {
   require at <= text.size
 

@@ -45,8 +45,8 @@ pub fn typeset(
 
   var out = List<Char>(), at: Size = 0, depth: Size = 0, margin = dashes.margin_at(text, 0)
 
-  // A typed dash can end a sentence, as in "I was -- ", but looking back from a gap doesn't show
-  // whether some hyphens were taken for one. So this notes where the latest pause ended.
+  // A typed dash ends a sentence if a closing mark follows it, as in "I was--". Looking back from a
+  // gap doesn't show whether hyphens were taken for a dash, so this is where the last pause ended.
   var pause_end: Size? = none
 
   while at < text.size {
