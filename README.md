@@ -152,6 +152,6 @@ The rest is tested with examples, and by comparing generated drafts with simple 
 - **Queries.** They check those for a closing quote with no opening one, an overruled code and a split pause. They also check that a whole manuscript gets one query for each speech that never ends, and one for each doubtful mark.
 - **Layout.** They check where paragraphs end, the spaces around a dash or an ellipsis, and that a long run of hyphens or dots is taken as one. They also check that bullets, scene breaks and widely spaced dots are left alone, and that the gap after a coded prime is closed.
 - **The list.** They check which words are built in apart from 'tis, what an entry such as `comin'` does, and how a word that's taken off is judged.
-- **The C side.** They run the export tool, check the byte or the entry that a refusal names, and check that the time grows in step with the draft. It converts over 20 MB a second. The proofs don't cover a bad pointer, or a style field that's out of range.
+- **The C side.** They run the export tool, check the byte or the entry that a refusal names, and check that the time grows in step with the draft. It converts ordinary prose at over 20 MB a second. The proofs don't cover a bad pointer, or a style field that's out of range.
 
 To run the proofs and the tests, use `stet prove --thorough` and then `stet test --thorough --scripts`. NOTES.md has the finer rules, and AGENTS.md has a map of the code.
